@@ -1,0 +1,19 @@
+// Steps for the tests that run the real server on a simulated network, disk and clock. Each scene
+// starts on Monday 2027-03-01, just after 09:00 UTC.
+import json
+import server/scenarios { TestClient, anonymous, as_user }
+import ./main
+
+pub fn with_server(scene: fn()) { scenarios.run(main.main, scene) }
+
+pub fn credentials(call_sign: Str) -> Text {
+  json.object().put("call_sign", call_sign).put("password", "a long password").finish()
+}
+
+pub fn joined(call_sign: Str) -> TestClient {
+  as_user(call_sign).with_login(anonymous().post("/join", credentials(call_sign)))
+}
+
+pub fn logged_in(call_sign: Str) -> TestClient {
+  as_user(call_sign).with_login(anonymous().post("/login", credentials(call_sign)))
+}

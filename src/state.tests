@@ -1,0 +1,20 @@
+// These tests break each rule in `State.rules` on purpose. The routes never do, so nothing else
+// would notice if a rule were weakened or removed.
+
+// Returns the name of the rule that refuses this edit, or none if it's allowed.
+fn refusal(before: State, user_id: Str, now: Moment, make_edit: fn(edit State)) -> Text? {
+  var after = copy before, tx = saved_state.fake_tx(user_id, now)
+  make_edit(edit after)
+  saved_state.run_rules(before, after, edit tx)
+  tx.broken_rule.map(broken => "{broken.text()}")
+}
+
+test "a call sign never changes" {
+  var state = State {}
+  state.operators.insert("ann", Operator { call_sign: "W1ANN" })
+  rule = "a call sign never changes"
+  expect refusal(state, "ann", Moment.epoch(), after => after.operators.remove("ann")) == rule
+  expect refusal(state, "ann", Moment.epoch(), after => {
+    after.operators.put("ann", Operator { call_sign: "W1BOB" })
+  }) == rule
+}
