@@ -1,0 +1,56 @@
+// Weekly schedules, and the meetings that they stand for. All times are in UTC.
+
+// Whole minutes since 1970. Meetings start and end on the minute, so rounding a time down doesn't
+// change whether one has started or ended.
+pub type Minute = Int
+
+pub const day = 24 * 60
+pub const week = 7 * day
+const first_monday = 4 * day  // 1970 began on a Thursday.
+
+pub fn minute_of(moment: Moment) -> Minute {
+  claim result * 60_000_000 <= moment.micros() < (result + 1) * 60_000_000
+
+  moment.micros().floor_div(60_000_000)
+}
+
+pub fn moment_of(minute: Minute) -> Moment { Moment.from_seconds(minute * 60) }
+
+pub type MinuteOfWeek = Int where 0 <= it < week
+pub type Length = Int where 1 <= it <= day
+
+// A time at which a net meets every week. `start` counts from the beginning of Monday.
+pub data Slot { start: MinuteOfWeek, minutes: Length }
+
+// One week's occurrence of a slot. It's on the air from `starts` until just before `ends`.
+pub data Meeting { starts: Minute, ends: Minute }
+
+pub spec fn Slot.gives(self, meeting: Meeting) -> Bool {
+  (meeting.starts - first_monday).floor_mod(week) == @start
+    and meeting.ends == meeting.starts + @minutes
+}
+
+// Returns the first of this slot's meetings that's still on the air at `time`, or yet to start.
+pub fn Slot.next_meeting(self, time: Minute) -> Meeting {
+  claim @gives(result) and time < result.ends <= time + week
+
+  since_last_end = (time - first_monday - @start - @minutes).floor_mod(week)
+  ends = time - since_last_end + week
+  Meeting { starts: ends - @minutes, ends }
+}
+
+// Returns true if two of the slots are on the air at once, which includes Sunday night's running
+// into Monday's.
+pub fn has_overlap(slots: [Slot]) -> Bool {
+  for i, slot in slots {
+    if slots[..i].any(other => slot.starts_during(other) or other.starts_during(slot)) {
+      return true
+    }
+  }
+
+  false
+}
+
+fn Slot.starts_during(self, other: Slot) -> Bool {
+  (@start - other.start).floor_mod(week) < other.minutes
+}
