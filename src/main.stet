@@ -9,6 +9,7 @@ import server/config
 import server/http
 import server/members
 import server/saved_state
+import ./nets
 import ./operators
 import ./state { database }
 
@@ -16,6 +17,7 @@ const max_operators = 10_000
 
 fn add_routes(edit router: http.Router<Text>) {
   operators.add_routes(edit router)
+  nets.add_routes(edit router)
   router.health("/healthz", () => true)
 }
 

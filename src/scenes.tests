@@ -17,3 +17,14 @@ pub fn joined(call_sign: Str) -> TestClient {
 pub fn logged_in(call_sign: Str) -> TestClient {
   as_user(call_sign).with_login(anonymous().post("/login", credentials(call_sign)))
 }
+
+// Each of `times` is written as "monday 19:00".
+pub fn net_form(name: Str, times: [Str], quota: Int = 10, minutes: Int = 30) -> Text {
+  slots = times.map(text => {
+    (day, time) = text.cut(' ')
+    json.object().put("day", day).put("time", time else "").put("minutes", minutes).finish()
+  })
+
+  "\{\"name\":{json.quote(name)},\"frequency\":\"3.975 MHz\",\"quota\":{quota},"
+    + "\"schedule\":[{slots.join(",")}]}"
+}

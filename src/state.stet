@@ -1,11 +1,13 @@
 // The stored data, and the rules that every change to it has to follow.
 import server/saved_state { Tx }
 import server/store
+import ./nets { Net, NetIndexes }
 import ./operators { Operator, OperatorIndexes }
 
 pub type State {
   // By member id. An operator is never removed, since chains of custody name them.
   pub operators: store.Table<Text, Operator, store.InMemory, OperatorIndexes> = store.Table(),
+  pub nets: store.Table<Text, Net, store.InMemory, NetIndexes> = store.Table(),
 }
 
 pub State is store.Tables
@@ -18,12 +20,17 @@ pub State is saved_state.Stored {
   // This runs after every change, whichever route or job made it. If a rule is broken, nothing is
   // saved.
   fn rules(before: State, after: State, edit tx: Tx) {
-    State { operators } = after  // A new table won't compile until it's listed here.
+    State { operators, nets } = after  // A new table won't compile until it's listed here.
 
     kept_call_signs = tx.keeps_rule(
       "a call sign never changes",
       operators.all_old_rows(before.operators, _ => false),
     )
     proved require kept_call_signs
+
+    by_manager = nets.all_old_rows(before.nets, net => net.manager == tx.user_id)
+      and nets.all_new_values(before.nets, net => net.manager, manager => manager == tx.user_id)
+    kept_by_manager = tx.keeps_rule("only its manager can change a net", by_manager)
+    proved require kept_by_manager
   }
 }

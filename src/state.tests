@@ -18,3 +18,13 @@ test "a call sign never changes" {
     after.operators.put("ann", Operator { call_sign: "W1BOB" })
   }) == rule
 }
+
+test "only its manager can change a net" {
+  net = Net { manager: "ann", name: "Valley", frequency: "3.975 MHz", quota: 1, slots: [] }
+  var state = State {}
+  state.nets.insert("valley", net)
+  rule = "only its manager can change a net"
+  expect refusal(state, "ann", Moment.epoch(), after => after.nets.remove("valley")) is none
+  expect refusal(state, "bob", Moment.epoch(), after => after.nets.remove("valley")) == rule
+  expect refusal(state, "bob", Moment.epoch(), after => after.nets.insert("hill", net)) == rule
+}

@@ -1,0 +1,116 @@
+// Nets, and the routes through which their managers enter them.
+import error
+import json { Json }
+import time
+import unicode
+import server/http { Created, Reply, Request, Response, SignedIn }
+import server/store
+import server/verbs { Verbs }
+import ./operators
+import ./paging { Page, Paging }
+import ./schedule { Length, Slot }
+import ./state { State, database }
+
+const max_nets = 2_000
+const max_nets_per_manager = 50
+const max_slots = 28
+
+// A name that people type, such as a net's or a town's.
+pub type Name = Text
+  where not unicode.trim(it).is_empty() and it.char_count() <= 100, "must have 1 to 100 characters"
+
+pub type Quota = Int where 1 <= it <= 1_000
+
+// `quota` is how many messages each of its meetings can take.
+pub data Net { manager: Text, name: Text, frequency: Text, quota: Quota, slots: List<Slot> }
+
+pub data NetIndexes { manager: store.Index<Text> }
+
+pub NetIndexes is store.Indexes<Text, Net> {
+  fn add_keys(edit self, _id: Text, net: Net) { @manager.add(net.manager) }
+}
+
+pub fn add_routes(edit router: http.Router<Text>) {
+  router.write("POST /nets", create)
+  router.read("GET /nets", list)
+  router.read("GET /nets/:id", show)
+}
+
+// ## What's sent and received
+
+type Weekday = monday | tuesday | wednesday | thursday | friday | saturday | sunday
+
+type ClockTime = Text
+  where it.size == 5 and time.TimeOfDay.parse(it) is not none, "must be a time such as 19:30"
+
+data SlotForm { day: Weekday, time: ClockTime, minutes: Length }
+type ScheduleForm = List<SlotForm> where it.size <= max_slots
+
+data NetForm is Json { name: Name, frequency: Name, quota: Quota, schedule: ScheduleForm }
+
+fn SlotForm.to_slot(self) -> Slot {
+  clock = time.TimeOfDay.parse(@time) else panic("a ClockTime is a time")
+  Slot { start: Int(@day) * schedule.day + clock.hour * 60 + clock.minute, minutes: @minutes }
+}
+
+fn slot_form(slot: Slot) -> SlotForm {
+  minute = slot.start % schedule.day
+  SlotForm {
+    day: Weekday.all[slot.start / schedule.day],
+    time: "{(minute / 60).zero_pad(2)}:{(minute % 60).zero_pad(2)}",
+    minutes: slot.minutes,
+  }
+}
+
+fn NetForm.to_net(self, manager: Str) -> Net {
+  slots = @schedule.map(form => form.to_slot()).sorted_by(slot => slot.start)
+  error.check(not schedule.has_overlap(slots), "a net's meetings can't overlap", code: "overlap")
+  Net { manager, name: @name, frequency: @frequency, quota: @quota, slots }
+}
+
+data NetView is Json {
+  id: Text,
+  name: Text,
+  frequency: Text,
+  manager: Text,
+  quota: Int,
+  schedule: List<SlotForm>,
+}
+
+fn view(state: State, id: Str, net: Net) -> NetView {
+  NetView {
+    id,
+    name: net.name,
+    frequency: net.frequency,
+    manager: operators.call_sign_of(state, net.manager),
+    quota: net.quota,
+    schedule: net.slots.map(slot_form),
+  }
+}
+
+// ## Routes
+
+fn create(caller: SignedIn<Text>, request: Request, form: NetForm) -> Response {
+  database.write(request, caller, (state, tx) => {
+    net = form.to_net(tx.user_id)
+    if state.nets.size() >= max_nets
+        or state.nets.count_by(it => it.manager, tx.user_id) >= max_nets_per_manager {
+      fail error.conflict("there are too many nets", code: "too_many_nets")
+    }
+
+    id = tx.new_id()
+    state.nets.insert(id, net)
+    Created(view(state, id, net)).respond()
+  })
+}
+
+fn list(_: SignedIn<Text>, request: Request, paging: Paging) -> Page<NetView> {
+  database.read(request, state => {
+    page = state.nets.all().page(paging.from, paging.limit, (id, net) => view(state, id, net))
+    Page { items: page.items, next: page.next }
+  })
+}
+
+fn show(_: SignedIn<Text>, request: Request, id: Str) -> NetView {
+  database.read(request, state => view(state, id, error.found(state.nets.get(id))))
+}

@@ -1,0 +1,53 @@
+import server/scenarios
+import ./scenes { joined, net_form, with_server }
+
+with scenarios
+
+test "a manager enters a weekly schedule, and anyone who's signed in can read it" {
+  with_server(() => {
+    (ann, bob) = (joined("W1ANN"), joined("W1BOB"))
+    created = ann.post("/nets", net_form("Valley", ["sunday 23:45", "monday 07:05"], quota: 3))
+    expect created.status() == 201
+
+    net = bob.get("/nets/{created.text_at("id")}")
+    expect net.text_at("manager") == "W1ANN" and net.int_at("quota") == 3
+    expect net.json_at("schedule.0") == `{"day":"monday","time":"07:05","minutes":30}`
+    expect net.json_at("schedule.1") == `{"day":"sunday","time":"23:45","minutes":30}`
+    expect bob.get("/nets/nothing").status() == 404
+  })
+}
+
+test "a net that makes no sense is refused" {
+  with_server(() => {
+    ann = joined("W1ANN")
+    for form in [
+      net_form(" ", ["monday 19:00"]),
+      net_form("Valley", ["monday 19:00"], quota: 0),
+      net_form("Valley", ["monday 19:00"], minutes: 0),
+      net_form("Valley", ["monday 24:00"]),
+      net_form("Valley", ["monday 19:00:30"]),
+      net_form("Valley", ["someday 19:00"]),
+      net_form("Valley", ["sunday 23:45", "monday 00:10"]),
+    ] {
+      expect ann.post("/nets", form).status() == 400
+    }
+
+    expect ann.get("/nets").int_at("items.size") == 0
+  })
+}
+
+test "a manager has a limited number of nets, which are listed in pages" {
+  with_server(() => {
+    ann = joined("W1ANN")
+    for i in 0..50 {
+      expect ann.post("/nets", net_form("Net {i}", [])).status() == 201
+    }
+
+    expect ann.post("/nets", net_form("One more", [])).text_at("error") == "too_many_nets"
+
+    first = ann.get("/nets?limit=30")
+    second = ann.get("/nets?from={first.text_at("next")}")
+    expect first.int_at("items.size") == 30 and second.int_at("items.size") == 20
+    expect second.text_at("items.0.name") == "Net 30" and second.json_at("next") == "null"
+  })
+}
