@@ -11,6 +11,7 @@ import server/members
 import server/saved_state
 import ./nets
 import ./operators
+import ./profiles
 import ./state { database }
 
 const max_operators = 10_000
@@ -18,6 +19,7 @@ const max_operators = 10_000
 fn add_routes(edit router: http.Router<Text>) {
   operators.add_routes(edit router)
   nets.add_routes(edit router)
+  profiles.add_routes(edit router)
   router.health("/healthz", () => true)
 }
 

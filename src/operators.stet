@@ -28,7 +28,6 @@ pub fn call_sign_of(state: State, id: Str) -> Text {
 
 pub fn add_routes(edit router: http.Router<Text>) {
   router.write("POST /logout", log_out)
-  router.read("GET /me", show_profile)
 
   // These hash a password, so they get a longer time limit. server/members limits their rate.
   router.with(members.slow, group => {
@@ -65,10 +64,4 @@ fn log_in(_: Anyone<NoLimit>, request: Request, credentials: Credentials) -> Res
 
 fn log_out(caller: SignedIn<Text>, request: Request) -> Response {
   members.log_out(request, caller, database)
-}
-
-data Profile is Json { call_sign: Text }
-
-fn show_profile(caller: SignedIn<Text>, request: Request) -> Profile {
-  database.read(request, state => Profile { call_sign: call_sign_of(state, caller.id) })
 }

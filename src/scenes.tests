@@ -28,3 +28,15 @@ pub fn net_form(name: Str, times: [Str], quota: Int = 10, minutes: Int = 30) -> 
   "\{\"name\":{json.quote(name)},\"frequency\":\"3.975 MHz\",\"quota\":{quota},"
     + "\"schedule\":[{slots.join(",")}]}"
 }
+
+// The first operator enters the net, and they all attend it. Returns its id.
+pub fn add_net(operators: [TestClient], form: Str) -> Text {
+  id = operators[0].post("/nets", form).text_at("id")
+  for operator in operators { expect operator.put("/me/nets/{id}", "").status() == 204 }
+
+  id
+}
+
+pub fn cover(operator: TestClient, towns: List<Text>) {
+  expect operator.put("/me/towns", json.object().put("towns", towns).finish()).status() == 200
+}

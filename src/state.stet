@@ -3,11 +3,20 @@ import server/saved_state { Tx }
 import server/store
 import ./nets { Net, NetIndexes }
 import ./operators { Operator, OperatorIndexes }
+import ./profiles { Attendance, AttendanceIndexes, Coverage, CoverageIndexes }
 
 pub type State {
   // By member id. An operator is never removed, since chains of custody name them.
   pub operators: store.Table<Text, Operator, store.InMemory, OperatorIndexes> = store.Table(),
   pub nets: store.Table<Text, Net, store.InMemory, NetIndexes> = store.Table(),
+
+  // By operator and net.
+  pub attendance: store.Table<(Text, Text), Attendance, store.InMemory, AttendanceIndexes> =
+    store.Table(),
+
+  // By town and operator.
+  pub coverage: store.Table<(Text, Text), Coverage, store.InMemory, CoverageIndexes> =
+    store.Table(),
 }
 
 pub State is store.Tables
@@ -20,7 +29,8 @@ pub State is saved_state.Stored {
   // This runs after every change, whichever route or job made it. If a rule is broken, nothing is
   // saved.
   fn rules(before: State, after: State, edit tx: Tx) {
-    State { operators, nets } = after  // A new table won't compile until it's listed here.
+    // A new table won't compile until it's listed here.
+    State { operators, nets, attendance, coverage } = after
 
     kept_call_signs = tx.keeps_rule(
       "a call sign never changes",
@@ -32,5 +42,13 @@ pub State is saved_state.Stored {
       and nets.all_new_values(before.nets, net => net.manager, manager => manager == tx.user_id)
     kept_by_manager = tx.keeps_rule("only its manager can change a net", by_manager)
     proved require kept_by_manager
+
+    volunteered = coverage.all_changes(before.coverage, ((_, id), _, _) => id == tx.user_id)
+      and attendance.all_changes(before.attendance, ((id, _), _, row) => {
+        row is none or id == tx.user_id
+      })
+
+    kept_volunteered = tx.keeps_rule("nobody is volunteered by someone else", volunteered)
+    proved require kept_volunteered
   }
 }

@@ -28,3 +28,18 @@ test "only its manager can change a net" {
   expect refusal(state, "bob", Moment.epoch(), after => after.nets.remove("valley")) == rule
   expect refusal(state, "bob", Moment.epoch(), after => after.nets.insert("hill", net)) == rule
 }
+
+test "nobody is volunteered by someone else" {
+  for (user_id, is_refused) in [("ann", false), ("bob", true)] {
+    for_net = refusal(State {}, user_id, Moment.epoch(), after => {
+      after.attendance.put(("ann", "valley"), Attendance {})
+    })
+
+    for_town = refusal(State {}, user_id, Moment.epoch(), after => {
+      after.coverage.put(("salem", "ann"), Coverage { town: "Salem" })
+    })
+
+    expect (for_net == "nobody is volunteered by someone else") == is_refused
+    expect for_town == for_net
+  }
+}

@@ -1,0 +1,113 @@
+// The nets that each operator attends, and the towns that they can deliver to.
+import error
+import json { Json }
+import unicode
+import server/http { Request, Response, SignedIn }
+import server/store
+import server/verbs { Verbs }
+import ./nets { Name }
+import ./operators
+import ./paging { Page, Paging }
+import ./state { State, database }
+
+const max_nets_attended = 30
+const max_towns = 100
+
+// Its key, an operator and a net, says all that there is to say.
+pub data Attendance {}
+
+pub data AttendanceIndexes { net: store.Index<Text> }
+
+pub AttendanceIndexes is store.Indexes<(Text, Text), Attendance> {
+  fn add_keys(edit self, key: (Text, Text), _row: Attendance) { @net.add(key.1) }
+}
+
+// Its key is a `town_key` and an operator. `town` is the name as that operator typed it.
+pub data Coverage { town: Text }
+
+pub data CoverageIndexes { operator: store.Index<Text> }
+
+pub CoverageIndexes is store.Indexes<(Text, Text), Coverage> {
+  fn add_keys(edit self, key: (Text, Text), _row: Coverage) { @operator.add(key.1) }
+}
+
+// Two names are the same town if they differ only in case and spacing.
+pub fn town_key(town: Str) -> Text { unicode.name_key(unicode.words(town).join(" ")) }
+
+pub fn nets_of(state: State, operator: Str) -> List<Text> {
+  state.attendance.keys_in(:under(operator)).map(key => key.1)
+}
+
+pub fn add_routes(edit router: http.Router<Text>) {
+  router.read("GET /me", show)
+  router.write("PUT /me/towns", set_towns)
+  router.write("PUT /me/nets/:id", attend)
+  router.write("DELETE /me/nets/:id", leave)
+  router.read("GET /nets/:id/operators", list_roster)
+}
+
+data Profile is Json { call_sign: Text, nets: List<Text>, towns: List<Text> }
+
+fn profile(state: State, operator: Str) -> Profile {
+  covered = state.coverage.all_with_key(it => it.operator, operator).values()
+  Profile {
+    call_sign: operators.call_sign_of(state, operator),
+    nets: nets_of(state, operator),
+    towns: covered.map(row => row.town),
+  }
+}
+
+fn show(caller: SignedIn<Text>, request: Request) -> Profile {
+  database.read(request, state => profile(state, caller.id))
+}
+
+type Towns = List<Name> where it.size <= max_towns
+data TownsForm is Json { towns: Towns }
+
+fn set_towns(caller: SignedIn<Text>, request: Request, form: TownsForm) -> Response {
+  database.write(request, caller, (state, tx) => {
+    for key in state.coverage.all_with_key(it => it.operator, tx.user_id).keys() {
+      state.coverage.remove(key)
+    }
+
+    for town in form.towns {
+      state.coverage.put((town_key(town), tx.user_id), Coverage { town })
+    }
+
+    http.json_of(200, profile(state, tx.user_id))
+  })
+}
+
+fn attend(caller: SignedIn<Text>, request: Request, id: Str) -> Response {
+  database.write(request, caller, (state, tx) => {
+    if not state.nets.has(id) { fail error.not_found() }
+    state.attendance.put((tx.user_id, id), Attendance {})
+    if state.attendance.count_under(tx.user_id) > max_nets_attended {
+      fail error.conflict("you attend too many nets", code: "too_many_nets")
+    }
+
+    http.empty(204)
+  })
+}
+
+fn leave(caller: SignedIn<Text>, request: Request, id: Str) -> Response {
+  database.write(request, caller, (state, tx) => {
+    if not state.attendance.has((tx.user_id, id)) { fail error.not_found() }
+    state.attendance.remove((tx.user_id, id))
+    http.empty(204)
+  })
+}
+
+fn list_roster(_: SignedIn<Text>, request: Request, id: Str, paging: Paging) -> Page<Text> {
+  database.read(request, state => {
+    if not state.nets.has(id) { fail error.not_found() }
+    page = state.attendance
+      .all_with_key(it => it.net, id)
+      .page(
+        paging.from,
+        paging.limit,
+        ((operator, _), _) => operators.call_sign_of(state, operator),
+      )
+    Page { items: page.items, next: page.next }
+  })
+}

@@ -1,0 +1,47 @@
+import server/scenarios
+import ./scenes { add_net, cover, joined, net_form, with_server }
+
+test "a town's name is compared without its case and spacing" {
+  expect town_key("  New   London ") == town_key("new london")
+  expect town_key("MONTRÉAL") == town_key("montréal")
+  expect town_key("New London") != town_key("London")
+}
+
+test "an operator's list of towns replaces the last one" with scenarios {
+  with_server(() => {
+    (ann, bob) = (joined("W1ANN"), joined("W1BOB"))
+    cover(ann, ["Salem", "Dover", "salem "])
+    cover(bob, ["Salem"])
+    expect ann.get("/me").int_at("towns.size") == 2
+
+    cover(ann, ["Keene"])
+    expect ann.get("/me").json_at("towns") == `["Keene"]`
+    expect bob.get("/me").json_at("towns") == `["Salem"]`
+    expect ann.put("/me/towns", `{"towns":[" "]}`).status() == 400
+  })
+}
+
+test "operators join and leave a net's roster" with scenarios {
+  with_server(() => {
+    (ann, bob) = (joined("W1ANN"), joined("W1BOB"))
+    net = add_net([ann, bob], net_form("Valley", ["monday 19:00"]))
+    expect bob.put("/me/nets/{net}", "").status() == 204
+    expect bob.get("/me").text_at("nets.0") == net
+    expect ann.get("/nets/{net}/operators").json_at("items") == `["W1ANN","W1BOB"]`
+
+    expect bob.delete("/me/nets/{net}").status() == 204
+    expect bob.delete("/me/nets/{net}").status() == 404
+    expect ann.get("/nets/{net}/operators").json_at("items") == `["W1ANN"]`
+    expect bob.put("/me/nets/nothing", "").status() == 404
+  })
+}
+
+test "an operator attends a limited number of nets" with scenarios {
+  with_server(() => {
+    ann = joined("W1ANN")
+    for i in 0..30 { _ = add_net([ann], net_form("Net {i}", [])) }
+    extra = ann.post("/nets", net_form("One more", [])).text_at("id")
+    expect ann.put("/me/nets/{extra}", "").text_at("error") == "too_many_nets"
+    expect ann.get("/me").int_at("nets.size") == 30
+  })
+}
