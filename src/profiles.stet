@@ -38,6 +38,14 @@ pub fn nets_of(state: State, operator: Str) -> List<Text> {
   state.attendance.keys_in(:under(operator)).map(key => key.1)
 }
 
+pub fn roster_of(state: State, net: Str) -> List<Text> {
+  state.attendance.all_with_key(it => it.net, net).keys().map(key => key.0)
+}
+
+pub fn deliverers_to(state: State, town_key: Str) -> List<Text> {
+  state.coverage.keys_in(:under(town_key)).map(key => key.1)
+}
+
 pub fn add_routes(edit router: http.Router<Text>) {
   router.read("GET /me", show)
   router.write("PUT /me/towns", set_towns)

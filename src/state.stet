@@ -4,6 +4,10 @@ import server/store
 import ./nets { Net, NetIndexes }
 import ./operators { Operator, OperatorIndexes }
 import ./profiles { Attendance, AttendanceIndexes, Coverage, CoverageIndexes }
+import ./schedule { Minute }
+
+// One message's share of a meeting's quota. Its key says all that there is to say.
+pub data Place {}
 
 pub type State {
   // By member id. An operator is never removed, since chains of custody name them.
@@ -17,6 +21,9 @@ pub type State {
   // By town and operator.
   pub coverage: store.Table<(Text, Text), Coverage, store.InMemory, CoverageIndexes> =
     store.Table(),
+
+  // By net, the start of the meeting, and message.
+  pub places: store.Table<(Text, Minute, Text), Place> = store.Table(),
 }
 
 pub State is store.Tables
@@ -30,7 +37,7 @@ pub State is saved_state.Stored {
   // saved.
   fn rules(before: State, after: State, edit tx: Tx) {
     // A new table won't compile until it's listed here.
-    State { operators, nets, attendance, coverage } = after
+    State { operators, nets, attendance, coverage, places: _ } = after
 
     kept_call_signs = tx.keeps_rule(
       "a call sign never changes",
