@@ -34,15 +34,29 @@ pub CoverageIndexes is store.Indexes<(Text, Text), Coverage> {
 // Two names are the same town if they differ only in case and spacing.
 pub fn town_key(town: Str) -> Text { unicode.name_key(unicode.words(town).join(" ")) }
 
+pub spec fn attends(state: State, operator: Text, net: Text) -> Bool {
+  state.attendance.row((operator, net)) is not none
+}
+
+pub spec fn delivers(state: State, operator: Text, town_key: Text) -> Bool {
+  state.coverage.row((town_key, operator)) is not none
+}
+
 pub fn nets_of(state: State, operator: Str) -> List<Text> {
+  claim every net: Text { result.has(net) == attends(state, operator, net) }
+
   state.attendance.keys_in(:under(operator)).map(key => key.1)
 }
 
 pub fn roster_of(state: State, net: Str) -> List<Text> {
+  claim every operator: Text { result.has(operator) == attends(state, operator, net) }
+
   state.attendance.all_with_key(it => it.net, net).keys().map(key => key.0)
 }
 
 pub fn deliverers_to(state: State, town_key: Str) -> List<Text> {
+  claim every operator: Text { result.has(operator) == delivers(state, operator, town_key) }
+
   state.coverage.keys_in(:under(town_key)).map(key => key.1)
 }
 

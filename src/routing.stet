@@ -1,6 +1,6 @@
 // Finds a message's earliest route. Routes aren't stored. Each is worked out from the schedules,
 // rosters and places as they are when it's asked for, so none can go stale.
-import ./profiles
+import ./profiles { attends, delivers }
 import ./schedule { Meeting, Minute }
 import ./state { State }
 
@@ -11,13 +11,85 @@ pub data Hop { net: Text, meeting: Meeting, from: Text, to: Text }
 // There are no hops if the holder delivers to the town.
 pub data Route { hops: List<Hop>, deliverer: Text, arrives: Minute }
 
+// ## What the claims mean
+
+// The meeting is on the net's schedule, and doesn't have its full quota.
+pub spec fn is_open(state: State, net_id: Text, meeting: Meeting) -> Bool {
+  state.nets.row(net_id) is some(net)
+    and (any slot in net.slots { slot.gives(meeting) })
+    and state.places.count_in(:under((net_id, meeting.starts))) < net.quota
+}
+
+// A message that's ready at this time can make the hop.
+pub spec fn can_make(state: State, hop: Hop, ready: Minute) -> Bool {
+  attends(state, hop.from, hop.net)
+    and attends(state, hop.to, hop.net)
+    and is_open(state, hop.net, hop.meeting)
+    and ready < hop.meeting.ends
+}
+
+// These two say who has the message after the first `count` hops, and when.
+pub spec fn holder_after(origin: Text, hops: [Hop], count: Int) -> Text {
+  if 0 < count <= hops.size { hops[count - 1].to } else { origin }
+}
+
+pub spec fn time_after(since: Minute, hops: [Hop], count: Int) -> Minute {
+  if 0 < count <= hops.size { hops[count - 1].meeting.ends } else { since }
+}
+
+// A message that `origin` has at the time `since` can make each of the hops in turn.
+pub spec fn can_follow(state: State, origin: Text, since: Minute, hops: [Hop]) -> Bool {
+  every i, hop in hops {
+    hop.from == holder_after(origin, hops, i) and can_make(state, hop, time_after(since, hops, i))
+  }
+}
+
+// It can follow the route, to someone who delivers to the town.
+pub spec fn is_route(
+  state: State,
+  origin: Text,
+  since: Minute,
+  town_key: Text,
+  route: Route,
+) -> Bool {
+  can_follow(state, origin, since, route.hops)
+    and route.deliverer == holder_after(origin, route.hops, route.hops.size)
+    and route.arrives == time_after(since, route.hops, route.hops.size)
+    and delivers(state, route.deliverer, town_key)
+}
+
+// ## Meetings
+
 // Returns the net's first meeting that ends after `time` and has room for another message.
 pub fn next_open_meeting(state: State, net_id: Str, time: Minute) -> Meeting? {
+  claim if result is some(found) { is_open(state, net_id, found) and time < found.ends }
+  claim every other: Meeting {
+    if is_open(state, net_id, other) and time < other.ends {
+      result is some(found) and found.ends <= other.ends
+    }
+  }
+
   net = try state.nets.get(net_id)
   var first: Meeting? = none
-  for slot in net.slots {
+  for done, slot in net.slots {
+    invariant if first is some(found) { is_open(state, net_id, found) and time < found.ends }
+    invariant every i in 0..done {
+      every other: Meeting {
+        if net.slots[i].gives(other) and is_open(state, net_id, other) and time < other.ends {
+          first is some(found) and found.ends <= other.ends
+        }
+      }
+    }
+
     var meeting = slot.next_meeting(time)
     while places_taken(state, net_id, meeting) >= net.quota {
+      invariant slot.gives(meeting) and time < meeting.ends
+      invariant every other: Meeting {
+        if slot.gives(other) and is_open(state, net_id, other) and time < other.ends {
+          meeting.ends <= other.ends
+        }
+      }
+
       meeting = slot.next_meeting(meeting.ends)
     }
 
@@ -32,6 +104,21 @@ pub fn places_taken(state: State, net_id: Str, meeting: Meeting) -> Int {
   state.places.count_under((net_id, meeting.starts))
 }
 
+// ## Routes
+
+// Returns the earliest route for a message that `origin` has at the time `since`, or none if there
+// is no way to its town.
+pub fn earliest_route(state: State, origin: Str, since: Minute, town_key: Str) -> Route? {
+  claim if result is some(route) { is_route(state, origin, since, town_key, route) }
+  claim every other: Route {
+    if is_route(state, origin, since, town_key, other) {
+      result is some(route) and route.arrives <= other.arrives
+    }
+  }
+
+  Reach(state, origin, since).route_to(state, town_key)
+}
+
 // How soon each operator can get a message that `origin` has at the time `since`. One of these
 // serves all of the messages that an operator holds.
 pub type Reach { origin: Text, since: Minute, last_hops: Map<Text, Hop> = Map() }
@@ -40,57 +127,193 @@ fn Reach.arrival(self, operator: Str) -> Minute? {
   if operator == @origin { @since } else { @last_hops.get(operator)?.meeting.ends }
 }
 
+spec fn Reach.has_by(self, operator: Text, time: Minute) -> Bool {
+  @arrival(operator) is some(arrival) and arrival <= time
+}
+
+// Each operator who is reached gets the message by a hop that it can make.
+spec fn Reach.is_sound(self, state: State) -> Bool {
+  every operator: Text {
+    if @last_hops.get(operator) is some(hop) {
+      hop.to == operator
+        and @since < hop.meeting.ends
+        and @arrival(hop.from) is some(ready)
+        and can_make(state, hop, ready)
+    }
+  }
+}
+
+// No hop would get the message to anyone sooner.
+spec fn Reach.is_complete(self, state: State) -> Bool {
+  every hop: Hop {
+    if @arrival(hop.from) is some(ready) and can_make(state, hop, ready) {
+      @has_by(hop.to, hop.meeting.ends)
+    }
+  }
+}
+
+// The same, for the hops on one net of a message that's ready at this time.
+spec fn Reach.has_used(self, state: State, net: Text, ready: Minute) -> Bool {
+  every meeting: Meeting {
+    every operator: Text {
+      if is_open(state, net, meeting) and ready < meeting.ends and attends(state, operator, net) {
+        @has_by(operator, meeting.ends)
+      }
+    }
+  }
+}
+
 // Dijkstra's search. Operators are visited in the order that the message can reach them, so each
-// net is only looked at once, for the first of its operators.
+// net is only boarded once, by the first of its operators. The answer doesn't rest on that order.
 type Search {
   reach: Reach,
   waiting: Heap<(Minute, Text)> = Heap(),
   boarded: Map<Text, Minute> = Map(),  // when the message is ready for each net
 }
 
-pub fn Reach.new(state: State, origin: Str, since: Minute) -> Reach {
-  var search = Search { reach: Reach { origin, since } }
-  search.waiting.push((since, origin), (a, b) => a < b)
-  while search.waiting.pop((a, b) => a < b) is some((time, operator)) {
-    // Otherwise a sooner way to this operator was found after this one.
-    if search.reach.arrival(operator) == time { search.visit(state, operator, time) }
-  }
-
-  search.reach
+spec fn Search.has_boarded(self, net: Text, time: Minute) -> Bool {
+  @boarded.get(net) is some(ready) and ready <= time
 }
 
-fn Search.visit(edit self, state: State, operator: Str, time: Minute) {
-  for net in profiles.nets_of(state, operator) {
-    if @boarded.get(net) is some(earlier) and earlier <= time { continue }
-    if next_open_meeting(state, net, time) is some(meeting) {
-      for to in profiles.roster_of(state, net) {
-        if @reach.arrival(to) is some(known) and known <= meeting.ends { continue }
-        @reach.last_hops[to] = Hop { net, meeting, from: operator, to }
-        @waiting.push((meeting.ends, to), (a, b) => a < b)
+spec fn Search.has_visited(self, state: State, operator: Text, time: Minute) -> Bool {
+  every net: Text {
+    if attends(state, operator, net) { @has_boarded(net, time) }
+  }
+}
+
+// What holds while the operator `visiting` is part way through their nets.
+spec fn Search.is_on_track(self, state: State, visiting: (Minute, Text)?) -> Bool {
+  @reach.is_sound(state)
+    and (every net: Text {
+      if @boarded.get(net) is some(ready) { @reach.has_used(state, net, ready) }
+    })
+    and every operator: Text {
+      if @reach.arrival(operator) is some(time) {
+        visiting == (time, operator)
+          or @waiting.items().has((time, operator))
+          or @has_visited(state, operator, time)
       }
     }
+}
 
-    @boarded[net] = time
+pub fn Reach.new(state: State, origin: Str, since: Minute) -> Reach {
+  claim result.origin == origin and result.since == since
+  claim result.is_sound(state) and result.is_complete(state)
+
+  var search = Search { reach: Reach { origin, since } }
+  search.waiting.push((since, origin), (a, b) => a < b)
+  loop {
+    invariant search.reach.origin == origin and search.reach.since == since
+    invariant search.is_on_track(state, none)
+
+    (time, operator) = search.waiting.pop((a, b) => a < b) else return search.reach
+    prove search.is_on_track(state, (time, operator))
+
+    // A sooner way to this operator may have been found since.
+    if search.reach.arrival(operator) != time { continue }
+
+    nets = profiles.nets_of(state, operator)
+    for done, net in nets {
+      invariant search.reach.origin == origin and search.reach.since == since
+      invariant search.reach.arrival(operator) == time
+      invariant search.is_on_track(state, (time, operator))
+      invariant every i in 0..done { search.has_boarded(nets[i], time) }
+
+      search.board(state, net, operator, time)
+    }
+
+    prove search.has_visited(state, operator, time)
   }
+}
+
+// Passes the message to everyone on the net who wouldn't have it by the end of its next meeting.
+fn Search.board(edit self, state: State, net: Str, from: Str, time: Minute) {
+  proved require @is_on_track(state, (time, from))
+  proved require @reach.arrival(from) == time and attends(state, from, net)
+  claim @is_on_track(state, (time, from)) and @reach.arrival(from) == time
+  claim @reach.origin == old @reach.origin and @reach.since == old @reach.since
+  claim @has_boarded(net, time)
+  claim every other: Text {
+    if (old self).has_boarded(other, time) { @has_boarded(other, time) }
+  }
+
+  if @boarded.get(net) is some(earlier) and earlier <= time { return }
+  if next_open_meeting(state, net, time) is some(meeting) {
+    roster = profiles.roster_of(state, net)
+    for done, to in roster {
+      invariant @is_on_track(state, (time, from)) and @reach.arrival(from) == time
+      invariant @reach.origin == old @reach.origin and @reach.since == old @reach.since
+      invariant identical(@boarded, old @boarded)
+      invariant every i in 0..done { @reach.has_by(roster[i], meeting.ends) }
+
+      if @reach.arrival(to) is some(known) and known <= meeting.ends { continue }
+      @reach.last_hops[to] = Hop { net, meeting, from, to }
+      @waiting.push((meeting.ends, to), (a, b) => a < b)
+    }
+  }
+
+  prove @reach.has_used(state, net, time)
+  @boarded[net] = time
 }
 
 // Returns the earliest route to anyone who delivers to the town, or none if there's no way there.
 pub fn Reach.route_to(self, state: State, town_key: Str) -> Route? {
+  proved require @is_sound(state) and @is_complete(state)
+  claim if result is some(route) { is_route(state, @origin, @since, town_key, route) }
+  claim every other: Route {
+    if is_route(state, @origin, @since, town_key, other) {
+      result is some(route) and route.arrives <= other.arrives
+    }
+  }
+
+  prove every other: Route {
+    if is_route(state, @origin, @since, town_key, other) { @has_by(other.deliverer, other.arrives) }
+  } by {
+    nothing_is_sooner(self, state, other.hops, other.hops.size)
+  }
+
   var first: (Text, Minute)? = none
-  for operator in profiles.deliverers_to(state, town_key) {
+  deliverers = profiles.deliverers_to(state, town_key)
+  for done, operator in deliverers {
+    invariant if first is some((best, time)) { deliverers.has(best) and @arrival(best) == time }
+    invariant every i in 0..done {
+      if @arrival(deliverers[i]) is some(other) { first is some((_, time)) and time <= other }
+    }
+
     arrives = @arrival(operator) else continue
     if first is some((_, other)) and other <= arrives { continue }
     first = (operator, arrives)
   }
 
   (deliverer, arrives) = try first
-  Route { hops: @hops_to(deliverer), deliverer, arrives }
+  Route { hops: @hops_to(state, deliverer, arrives), deliverer, arrives }
 }
 
-fn Reach.hops_to(self, operator: Str) -> List<Hop> {
-  if operator == @origin { return [] }
-  hop = @last_hops.get(operator) else panic("every hop starts at an operator who was reached")
-  var hops = @hops_to(hop.from)
-  hops.push(hop)
-  hops
+proof fn nothing_is_sooner(reach: Reach, state: State, hops: [Hop], count: Int) {
+  require reach.is_complete(state) and can_follow(state, reach.origin, reach.since, hops)
+  require 0 <= count <= hops.size
+  claim reach.has_by(holder_after(reach.origin, hops, count), time_after(reach.since, hops, count))
+
+  if count > 0 { nothing_is_sooner(reach, state, hops, count - 1) }
+}
+
+fn Reach.hops_to(self, state: State, operator: Str, arrives: Minute) -> List<Hop> {
+  proved require @is_sound(state) and @arrival(operator) == arrives
+  claim can_follow(state, @origin, @since, result)
+  claim holder_after(@origin, result, result.size) == operator
+  claim time_after(@since, result, result.size) == arrives
+
+  var hops = List<Hop>(), at: Text = operator  // The hops are found from last to first.
+  while at != @origin {
+    invariant @arrival(at) is some(time)
+      and can_follow(state, at, time, hops.reversed())
+      and holder_after(at, hops.reversed(), hops.size) == operator
+      and time_after(time, hops.reversed(), hops.size) == arrives
+
+    hop = @last_hops.get(at) else panic("every hop starts at an operator who was reached")
+    hops.push(hop)
+    at = hop.from
+  }
+
+  hops.reversed()
 }

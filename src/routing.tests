@@ -19,7 +19,7 @@ fn State.cover(edit self, operator: Str) {
 }
 
 fn State.route_from_ann(self, since: Minute) -> Route? {
-  Reach(self, "ann", since).route_to(self, "salem")
+  earliest_route(self, "ann", since, "salem")
 }
 
 // Describes the route as "valley>bob hill>cal 21", which ends with the hour that it arrives.

@@ -32,7 +32,10 @@ pub spec fn Slot.gives(self, meeting: Meeting) -> Bool {
 
 // Returns the first of this slot's meetings that's still on the air at `time`, or yet to start.
 pub fn Slot.next_meeting(self, time: Minute) -> Meeting {
-  claim @gives(result) and time < result.ends <= time + week
+  claim @gives(result) and time < result.ends
+  claim every other: Meeting {
+    if @gives(other) and time < other.ends { other == result or result.ends < other.ends }
+  }
 
   since_last_end = (time - first_monday - @start - @minutes).floor_mod(week)
   ends = time - since_last_end + week
