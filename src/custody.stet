@@ -1,0 +1,114 @@
+// A message, and the ways in which it can change hands. Only this module can change one.
+import unicode
+import server/store
+import ./routing { Hop }
+import ./schedule { minute_of }
+
+// A word is whatever lies between white space, as in the "check" of a radiogram.
+pub fn count_words(text: Str) -> Int { unicode.words(text).size }
+
+// What the receiver of a hop has to copy off the air, and so mustn't be shown beforehand.
+pub data Contents { addressee: Text, text: Text, word_count: Int }
+
+// `word_count` is the one that the receiver gave.
+pub data Handover { hop: Hop, at: Moment, word_count: Int }
+
+pub type Status = waiting | claimed(Hop) | delivered(Moment)
+
+pub type Message {
+  pub readonly sender: Text,
+  pub readonly sent_at: Moment,
+  pub readonly town: Text,
+  contents: Contents,
+  pub readonly status: Status = :waiting,
+  handovers: List<Handover> = [],
+}
+  // The chain of custody has no gaps, and everyone in it copied the right number of words.
+  claim every i, handover in @handovers {
+    handover.hop.from == (if i == 0 { @sender } else { @handovers[i - 1].hop.to })
+      and handover.word_count == @contents.word_count
+  }
+  // Only the holder has a claim.
+  claim if @status is :claimed(hop) { hop.from == (@handovers.last()?.hop.to else @sender) }
+
+pub Message is store.Row
+
+pub type Refusal =
+  | not_holder
+  | already_claimed
+  | not_claimed
+  | not_receiver
+  | not_on_air
+  | word_count_mismatch
+
+pub fn Message.new(sender: Str, sent_at: Moment, town: Str, addressee: Str, text: Str) -> Message {
+  claim result.holder() == sender and result.contents.word_count == count_words(text)
+
+  contents = Contents { addressee, text, word_count: count_words(text) }
+  Message { sender, sent_at, town, contents }
+}
+
+// The holder isn't stored, so there's no way to have two, or one that the chain doesn't end with.
+pub fn Message.holder(self) -> Text? {
+  claim (result is none) == (@status is :delivered(_))
+
+  if @status is :delivered(_) { none } else { @last_holder() }
+}
+
+pub fn Message.last_holder(self) -> Text { @handovers.last()?.hop.to else @sender }
+
+pub fn Message.claimed_hop(self) -> Hop? {
+  if @status is :claimed(hop) { hop } else { none }
+}
+
+// The handovers are private too, since they have the word count.
+pub data Record { contents: Contents, handovers: List<Handover> }
+
+// Returns none unless the reader holds the message, or once did.
+pub fn Message.record_for(self, reader: Str) -> Record? {
+  claim (result is not none)
+    == (reader == @sender or any handover in @handovers { handover.hop.to == reader })
+
+  has_held = reader == @sender or @handovers.any(handover => handover.hop.to == reader)
+  if has_held { Record { contents: @contents, handovers: @handovers } } else { none }
+}
+
+// The caller has to make sure that the hop is on offer, and take its place at the meeting.
+pub fn Message.claim_hop(edit self, hop: Hop) {
+  claim succeeds == (old @status is :waiting and old @holder() == hop.from)
+  claim identical(
+    self,
+    if succeeds { Message { ..old self, status: :claimed(hop) } } else { old self },
+  )
+
+  if @holder() != hop.from { fail Refusal.not_holder }
+  if @status is :claimed(_) { fail Refusal.already_claimed }
+  @status = :claimed(hop)
+}
+
+// Passes custody to the receiver of the claimed hop.
+pub fn Message.confirm(edit self, receiver: Str, word_count: Int, now: Moment) {
+  claim succeeds
+    == (old @status is :claimed(hop)
+      and receiver == hop.to
+      and hop.meeting.starts <= minute_of(now) < hop.meeting.ends
+      and word_count == old @contents.word_count)
+  claim if succeeds { @holder() == receiver } else { identical(self, old self) }
+
+  :claimed(hop) = @status else fail Refusal.not_claimed
+  if receiver != hop.to { fail Refusal.not_receiver }
+  if not hop.meeting.starts <= minute_of(now) < hop.meeting.ends { fail Refusal.not_on_air }
+  if word_count != @contents.word_count { fail Refusal.word_count_mismatch }
+  @handovers.push(Handover { hop, at: now, word_count })
+  @status = :waiting
+}
+
+// The caller has to make sure that the operator delivers to the town.
+pub fn Message.deliver(edit self, operator: Str, now: Moment) {
+  claim succeeds == (old @status is :waiting and old @holder() == operator)
+  claim if succeeds { @holder() is none } else { identical(self, old self) }
+
+  if @holder() != operator { fail Refusal.not_holder }
+  if @status is :claimed(_) { fail Refusal.already_claimed }
+  @status = :delivered(now)
+}
