@@ -31,6 +31,7 @@ pub type Message {
   // Only the holder has a claim.
   claim if @status is :claimed(hop) { hop.from == (@handovers.last()?.hop.to else @sender) }
 
+pub Message is Equal
 pub Message is store.Row
 
 pub type Refusal =
@@ -59,6 +60,16 @@ pub fn Message.last_holder(self) -> Text { @handovers.last()?.hop.to else @sende
 
 pub fn Message.claimed_hop(self) -> Hop? {
   if @status is :claimed(hop) { hop } else { none }
+}
+
+pub fn Message.is_new(self) -> Bool { @status is :waiting and @handovers.is_empty() }
+
+// Returns true if this is the same message, with nothing taken from its history.
+pub fn Message.continues(self, earlier: Message) -> Bool {
+  (@sender, @sent_at, @town) == (earlier.sender, earlier.sent_at, earlier.town)
+    and @contents == earlier.contents
+    and @handovers.first_items(earlier.handovers.size) == earlier.handovers
+    and (earlier.status is not :delivered(_) or self == earlier)
 }
 
 // The handovers are private too, since they have the word count.

@@ -9,6 +9,7 @@ import server/config
 import server/http
 import server/members
 import server/saved_state
+import ./messages
 import ./nets
 import ./operators
 import ./profiles
@@ -20,6 +21,7 @@ fn add_routes(edit router: http.Router<Text>) {
   operators.add_routes(edit router)
   nets.add_routes(edit router)
   profiles.add_routes(edit router)
+  messages.add_routes(edit router)
   router.health("/healthz", () => true)
 }
 

@@ -2,7 +2,7 @@
 import server/access_test { Customer }
 import server/request_search
 import server/scenarios
-import ./scenes { add_net, cover, joined, logged_in, net_form, with_server }
+import ./scenes { add_net, cover, joined, logged_in, message_form, net_form, with_server }
 
 with scenarios
 
@@ -10,6 +10,7 @@ fn set_up_customer(name: Str) -> Customer {
   (owner, spare) = (joined("W1{name}"), logged_in("W1{name}"))
   _ = add_net([owner], net_form("Valley", ["monday 09:00"], quota: 2))
   cover(owner, ["{name} town"])
+  _ = owner.post("/messages", message_form("{name} town", "HELLO {name}"))
   Customer { people: [owner], leavers: [(spare, spare.new_request("POST", "/logout", ""))] }
 }
 

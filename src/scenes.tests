@@ -40,3 +40,31 @@ pub fn add_net(operators: [TestClient], form: Str) -> Text {
 pub fn cover(operator: TestClient, towns: List<Text>) {
   expect operator.put("/me/towns", json.object().put("towns", towns).finish()).status() == 200
 }
+
+pub fn message_form(town: Str, text: Str = "HOME SUNDAY X LOVE") -> Text {
+  json.object().put("town", town).put("addressee", "Gran, 4 Elm St").put("text", text).finish()
+}
+
+// Cal delivers to Salem. Ann can reach him through Bob on Monday, or by herself on Tuesday.
+pub data Board {
+  ann: TestClient,
+  bob: TestClient,
+  cal: TestClient,
+  valley: Text,
+  hill: Text,
+  coast: Text,
+}
+
+pub fn Board.new(valley_quota: Int = 10) -> Board {
+  (ann, bob, cal) = (joined("W1ANN"), joined("W1BOB"), joined("W1CAL"))
+  valley = add_net([ann, bob], net_form("Valley", ["monday 18:00"], quota: valley_quota))
+  hill = add_net([bob, cal], net_form("Hill", ["monday 20:00"]))
+  coast = add_net([cal, ann], net_form("Coast", ["tuesday 19:00"]))
+  cover(cal, ["Salem"])
+  Board { ann, bob, cal, valley, hill, coast }
+}
+
+// Ann sends a message of four words. Returns its id.
+pub fn Board.send_to_salem(self) -> Text {
+  @ann.post("/messages", message_form("Salem")).text_at("id")
+}

@@ -1,6 +1,8 @@
 // The stored data, and the rules that every change to it has to follow.
 import server/saved_state { Tx }
 import server/store
+import ./custody { Message }
+import ./messages { MessageIndexes }
 import ./nets { Net, NetIndexes }
 import ./operators { Operator, OperatorIndexes }
 import ./profiles { Attendance, AttendanceIndexes, Coverage, CoverageIndexes }
@@ -22,6 +24,8 @@ pub type State {
   pub coverage: store.Table<(Text, Text), Coverage, store.InMemory, CoverageIndexes> =
     store.Table(),
 
+  pub messages: store.Table<Text, Message, store.InMemory, MessageIndexes> = store.Table(),
+
   // By net, the start of the meeting, and message.
   pub places: store.Table<(Text, Minute, Text), Place> = store.Table(),
 }
@@ -37,7 +41,7 @@ pub State is saved_state.Stored {
   // saved.
   fn rules(before: State, after: State, edit tx: Tx) {
     // A new table won't compile until it's listed here.
-    State { operators, nets, attendance, coverage, places: _ } = after
+    State { operators, nets, attendance, coverage, messages, places: _ } = after
 
     kept_call_signs = tx.keeps_rule(
       "a call sign never changes",
@@ -57,5 +61,14 @@ pub State is saved_state.Stored {
 
     kept_volunteered = tx.keeps_rule("nobody is volunteered by someone else", volunteered)
     proved require kept_volunteered
+
+    history_stands = messages.all_changes(before.messages, (_, was, now) => match (was, now) {
+      (none, some(message)) => message.sender == tx.user_id and message.is_new()
+      (some(earlier), some(message)) => message.continues(earlier)
+      (_, none) => false
+    })
+
+    kept_history = tx.keeps_rule("a message and its history are never rewritten", history_stands)
+    proved require kept_history
   }
 }

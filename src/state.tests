@@ -1,5 +1,7 @@
 // These tests break each rule in `State.rules` on purpose. The routes never do, so nothing else
 // would notice if a rule were weakened or removed.
+import ./routing { Hop }
+import ./schedule { Meeting, moment_of }
 
 // Returns the name of the rule that refuses this edit, or none if it's allowed.
 fn refusal(before: State, user_id: Str, now: Moment, make_edit: fn(edit State)) -> Text? {
@@ -41,5 +43,49 @@ test "nobody is volunteered by someone else" {
 
     expect (for_net == "nobody is volunteered by someone else") == is_refused
     expect for_town == for_net
+  }
+}
+
+const to_bob = Hop {
+  net: "valley",
+  meeting: Meeting { starts: 60, ends: 90 },
+  from: "ann",
+  to: "bob",
+}
+
+fn from_ann(text: Str = "HOME SUNDAY") -> Message {
+  Message("ann", moment_of(0), "Salem", "Gran", text)
+}
+
+fn passed_to_bob() -> Message {
+  var message = from_ann()
+  message.claim_hop(to_bob)
+  message.confirm("bob", 2, moment_of(70))
+  message
+}
+
+test "a message and its history are never rewritten" {
+  var delivered = passed_to_bob()
+  delivered.deliver("bob", moment_of(80))
+  rule = "a message and its history are never rewritten"
+  changes: List<(Message?, Message?)> = [
+    (none, passed_to_bob()),
+    (none, Message("bob", moment_of(0), "Salem", "Gran", "FORGED")),
+    (from_ann(), from_ann("HOME MONDAY")),
+    (from_ann(), none),
+    (passed_to_bob(), from_ann()),
+    (delivered, passed_to_bob()),
+  ]
+
+  for (was, now) in changes {
+    var state = State {}
+    if was is some(message) { state.messages.put("m", message) }
+    expect refusal(state, "ann", moment_of(70), after => {
+      if now is some(message) {
+        after.messages.put("m", message)
+      } else {
+        after.messages.remove("m")
+      }
+    }) == rule
   }
 }

@@ -1,0 +1,71 @@
+// The routes for sending a message and following it.
+import error
+import json { Json }
+import server/http { Created, Reply, Request, Response, SignedIn }
+import server/store
+import server/verbs { Verbs }
+import ./custody { Message, count_words }
+import ./nets { Name }
+import ./paging { Page, Paging }
+import ./schedule { minute_of }
+import ./state { State, database }
+import ./views { Detail, Summary }
+
+const max_sent = 50_000
+const max_undelivered = 1_000
+
+pub data MessageIndexes {
+  sender: store.Index<Text>,
+  awaited_by: store.Index<Text>,  // the sender, until it's delivered
+}
+
+pub MessageIndexes is store.Indexes<Text, Message> {
+  fn add_keys(edit self, _id: Text, message: Message) {
+    @sender.add(message.sender)
+    if message.holder() is not none { @awaited_by.add(message.sender) }
+  }
+}
+
+pub fn add_routes(edit router: http.Router<Text>) {
+  router.write("POST /messages", send)
+  router.read("GET /messages", list_sent)
+  router.read("GET /messages/:id", show)
+}
+
+type Addressee = Text where count_words(it) > 0 and it.size <= 500, "must have 1 to 500 bytes"
+type Body = Text where count_words(it) > 0 and it.size <= 2_000, "must have 1 to 2,000 bytes"
+
+data MessageForm is Json { town: Name, addressee: Addressee, text: Body }
+
+fn send(caller: SignedIn<Text>, request: Request, form: MessageForm) -> Response {
+  database.write(request, caller, (state, tx) => {
+    if state.messages.count_by(it => it.sender, tx.user_id) >= max_sent
+        or state.messages.count_by(it => it.awaited_by, tx.user_id) >= max_undelivered {
+      fail error.conflict("you have sent too many messages", code: "too_many_messages")
+    }
+
+    id = tx.new_id()
+    message = Message(tx.user_id, tx.now, form.town, form.addressee, form.text)
+    state.messages.insert(id, message)
+    Created(views.summary(state, id, message)).respond()
+  })
+}
+
+// The newest comes first.
+fn list_sent(caller: SignedIn<Text>, request: Request, paging: Paging) -> Page<Summary> {
+  database.read(request, state => {
+    page = state.messages
+      .all_with_key(it => it.sender, caller.id)
+      .reversed()
+      .page(paging.from, paging.limit, (id, message) => views.summary(state, id, message))
+    Page { items: page.items, next: page.next }
+  })
+}
+
+fn show(caller: SignedIn<Text>, request: Request, id: Str) -> Detail {
+  now = minute_of(Clock.now())
+  database.read(request, state => {
+    message = error.found(state.messages.get(id))
+    views.detail(state, id, message, error.found(message.record_for(caller.id)), now)
+  })
+}

@@ -1,0 +1,56 @@
+import server/scenarios
+import ./scenes { Board, cover, joined, message_form, with_server }
+
+with scenarios
+
+test "a sender sees the earliest route, and the start of the chain of custody" {
+  with_server(() => {
+    board = Board()
+    message = board.ann.get("/messages/{board.send_to_salem()}")
+    expect message.text_at("holder") == "W1ANN" and message.text_at("status") == "waiting"
+    expect message.int_at("word_count") == 4
+    expect message.int_at("route.hops.size") == 2
+    expect message.text_at("route.hops.0.starts") == "2027-03-01T18:00:00Z"
+    expect message.text_at("route.hops.0.to") == "W1BOB"
+    expect message.text_at("route.hops.1.net_name") == "Hill"
+    expect message.text_at("route.deliverer") == "W1CAL"
+    expect message.text_at("route.arrives") == "2027-03-01T20:30:00Z"
+    expect message.int_at("custody.size") == 1 and message.text_at("custody.0.event") == "sent"
+  })
+}
+
+test "a message with no route waits until there is one" {
+  with_server(() => {
+    board = Board()
+    id = board.ann.post("/messages", message_form("New  London")).text_at("id")
+    expect board.ann.get("/messages/{id}").json_at("route") == "null"
+
+    cover(board.bob, ["new london"])
+    expect board.ann.get("/messages/{id}").text_at("route.deliverer") == "W1BOB"
+  })
+}
+
+test "a sender lists their own messages, newest first, and nobody else can read them" {
+  with_server(() => {
+    board = Board()
+    (first, second) = (board.send_to_salem(), board.send_to_salem())
+    sent = board.ann.get("/messages")
+    expect sent.text_at("items.0.id") == second and sent.text_at("items.1.id") == first
+    expect board.bob.get("/messages").int_at("items.size") == 0
+    expect board.bob.get("/messages/{first}").status() == 404
+  })
+}
+
+test "a message needs a town and some words, and a sender has a quota" {
+  with_server(() => {
+    ann = joined("W1ANN")
+    expect ann.post("/messages", message_form(" ")).status() == 400
+    expect ann.post("/messages", message_form("Salem", " \u{a0}")).status() == 400
+    expect ann.post("/messages", message_form("Salem", "A".repeat(2_001))).status() == 400
+    for _ in 0..1_000 {
+      expect ann.post("/messages", message_form("Salem")).status() == 201
+    }
+
+    expect ann.post("/messages", message_form("Salem")).text_at("error") == "too_many_messages"
+  })
+}
