@@ -2,7 +2,7 @@
 import unicode
 import server/store
 import ./routing { Hop }
-import ./schedule { minute_of }
+import ./schedule { Minute, minute_of }
 
 // A word is whatever lies between white space, as in the "check" of a radiogram.
 pub fn count_words(text: Str) -> Int { unicode.words(text).size }
@@ -62,6 +62,12 @@ pub fn Message.claimed_hop(self) -> Hop? {
   if @status is :claimed(hop) { hop } else { none }
 }
 
+// Returns true if the message was passed at this meeting, or has a claim to be.
+pub fn Message.uses_meeting(self, net: Str, starts: Minute) -> Bool {
+  (@status is :claimed(hop) and hop.net == net and hop.meeting.starts == starts)
+    or @handovers.any(handover => handover.hop.net == net and handover.hop.meeting.starts == starts)
+}
+
 pub fn Message.is_new(self) -> Bool { @status is :waiting and @handovers.is_empty() }
 
 // Returns true if this is the same message, with nothing taken from its history.
@@ -95,6 +101,14 @@ pub fn Message.claim_hop(edit self, hop: Hop) {
   if @holder() != hop.from { fail Refusal.not_holder }
   if @status is :claimed(_) { fail Refusal.already_claimed }
   @status = :claimed(hop)
+}
+
+// The message stays with its holder. The caller has to give back its place at the meeting.
+pub fn Message.end_claim(edit self) {
+  require @status is :claimed(_)
+  claim @holder() == old @holder()
+
+  @status = :waiting
 }
 
 // Passes custody to the receiver of the claimed hop.

@@ -13,6 +13,7 @@ import ./messages
 import ./nets
 import ./operators
 import ./profiles
+import ./relay
 import ./state { database }
 
 const max_operators = 10_000
@@ -22,6 +23,7 @@ fn add_routes(edit router: http.Router<Text>) {
   nets.add_routes(edit router)
   profiles.add_routes(edit router)
   messages.add_routes(edit router)
+  relay.add_routes(edit router)
   router.health("/healthz", () => true)
 }
 

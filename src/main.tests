@@ -2,16 +2,28 @@
 import server/access_test { Customer }
 import server/request_search
 import server/scenarios
-import ./scenes { add_net, cover, joined, logged_in, message_form, net_form, with_server }
+import ./scenes {
+  add_net, claim_offer, cover, joined, logged_in, message_form, net_form, with_server,
+}
 
 with scenarios
 
+// A customer is two operators who share a net, which is on the air, and some messages between them.
 fn set_up_customer(name: Str) -> Customer {
-  (owner, spare) = (joined("W1{name}"), logged_in("W1{name}"))
-  _ = add_net([owner], net_form("Valley", ["monday 09:00"], quota: 2))
-  cover(owner, ["{name} town"])
-  _ = owner.post("/messages", message_form("{name} town", "HELLO {name}"))
-  Customer { people: [owner], leavers: [(spare, spare.new_request("POST", "/logout", ""))] }
+  (sender, receiver, spare) = (joined("W1{name}"), joined("W2{name}"), logged_in("W1{name}"))
+  _ = add_net([sender, receiver], net_form("Valley", ["monday 09:00"], quota: 3))
+  cover(receiver, ["{name} town"])
+  ids = List.filled_by(3, _ => {
+    sender.post("/messages", message_form("{name} town", "HELLO {name}")).text_at("id")
+  })
+
+  for id in ids { _ = claim_offer(sender, id) }
+
+  _ = sender.delete("/messages/{ids[0]}/claim")
+  Customer {
+    people: [sender, receiver],
+    leavers: [(spare, spare.new_request("POST", "/logout", ""))],
+  }
 }
 
 test "each route keeps strangers apart" {

@@ -17,12 +17,16 @@ const max_undelivered = 1_000
 pub data MessageIndexes {
   sender: store.Index<Text>,
   awaited_by: store.Index<Text>,  // the sender, until it's delivered
+  holder: store.Index<Text>,
 }
 
 pub MessageIndexes is store.Indexes<Text, Message> {
   fn add_keys(edit self, _id: Text, message: Message) {
     @sender.add(message.sender)
-    if message.holder() is not none { @awaited_by.add(message.sender) }
+    if message.holder() is some(holder) {
+      @awaited_by.add(message.sender)
+      @holder.add(holder)
+    }
   }
 }
 

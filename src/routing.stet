@@ -104,6 +104,15 @@ pub fn places_taken(state: State, net_id: Str, meeting: Meeting) -> Int {
   state.places.count_under((net_id, meeting.starts))
 }
 
+// Returns true if a message that's ready now can make the hop, at its net's next open meeting.
+pub fn is_next_hop(state: State, hop: Hop, now: Minute) -> Bool {
+  claim if result { can_make(state, hop, now) }
+
+  state.attendance.has((hop.from, hop.net))
+    and state.attendance.has((hop.to, hop.net))
+    and next_open_meeting(state, hop.net, now) == hop.meeting
+}
+
 // ## Routes
 
 // Returns the earliest route for a message that `origin` has at the time `since`, or none if there

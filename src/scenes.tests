@@ -1,7 +1,7 @@
 // Steps for the tests that run the real server on a simulated network, disk and clock. Each scene
 // starts on Monday 2027-03-01, just after 09:00 UTC.
 import json
-import server/scenarios { TestClient, anonymous, as_user }
+import server/scenarios { Reply, TestClient, anonymous, as_user }
 import ./main
 
 pub fn with_server(scene: fn()) { scenarios.run(main.main, scene) }
@@ -67,4 +67,18 @@ pub fn Board.new(valley_quota: Int = 10) -> Board {
 // Ann sends a message of four words. Returns its id.
 pub fn Board.send_to_salem(self) -> Text {
   @ann.post("/messages", message_form("Salem")).text_at("id")
+}
+
+pub fn claim_form(net: Str, starts: Str, to: Str) -> Text {
+  json.object().put("net", net).put("starts", starts).put("to", to).finish()
+}
+
+// Claims the first hop of the message's route.
+pub fn claim_offer(holder: TestClient, id: Str) -> Reply {
+  message = holder.get("/messages/{id}")
+  [net, starts, to] = ["net", "starts", "to"].map(field => message.text_at("route.hops.0.{field}"))
+    else panic("there are three")
+  reply = holder.post("/messages/{id}/claim", claim_form(net, starts, to))
+  expect reply.status() == 200
+  reply
 }

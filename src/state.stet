@@ -6,7 +6,7 @@ import ./messages { MessageIndexes }
 import ./nets { Net, NetIndexes }
 import ./operators { Operator, OperatorIndexes }
 import ./profiles { Attendance, AttendanceIndexes, Coverage, CoverageIndexes }
-import ./schedule { Minute }
+import ./schedule { Minute, minute_of }
 
 // One message's share of a meeting's quota. Its key says all that there is to say.
 pub data Place {}
@@ -41,7 +41,7 @@ pub State is saved_state.Stored {
   // saved.
   fn rules(before: State, after: State, edit tx: Tx) {
     // A new table won't compile until it's listed here.
-    State { operators, nets, attendance, coverage, messages, places: _ } = after
+    State { operators, nets, attendance, coverage, messages, places } = after
 
     kept_call_signs = tx.keeps_rule(
       "a call sign never changes",
@@ -70,5 +70,39 @@ pub State is saved_state.Stored {
 
     kept_history = tx.keeps_rule("a message and its history are never rewritten", history_stands)
     proved require kept_history
+
+    claims_can_be_made = messages.all_new_values(
+      before.messages,
+      message => message.claimed_hop(),
+      claimed => {
+        hop = claimed else return true
+        hop.from == tx.user_id
+          and attendance.has((hop.from, hop.net))
+          and attendance.has((hop.to, hop.net))
+          and minute_of(tx.now) < hop.meeting.ends
+      },
+    )
+    kept_claims = tx.keeps_rule("a holder only claims a hop that can be made", claims_can_be_made)
+    proved require kept_claims
+
+    // The quota takes two rules. The first sees that every message is counted.
+    are_counted = messages.all_changes(before.messages, (id, was, now) => {
+      hop = now?.claimed_hop() else return true
+      was?.claimed_hop() == hop or places.has((hop.net, hop.meeting.starts, id))
+    })
+      and places.all_changes(before.places, ((net, starts, id), _, place) => {
+        place is not none or messages.get(id)?.uses_meeting(net, starts) != true
+      })
+
+    kept_counted = tx.keeps_rule("a message has a place at each meeting that it uses", are_counted)
+    proved require kept_counted
+
+    within_quota = places.all_changes(before.places, ((net_id, starts, _), _, place) => {
+      place is none
+        or (nets.get(net_id) is some(net) and places.count_under((net_id, starts)) <= net.quota)
+    })
+
+    kept_quota = tx.keeps_rule("no place is given beyond a meeting's quota", within_quota)
+    proved require kept_quota
   }
 }

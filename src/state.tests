@@ -89,3 +89,60 @@ test "a message and its history are never rewritten" {
     }) == rule
   }
 }
+
+// Ann holds the message "m". She and Bob attend a net whose quota is 1.
+fn valley() -> State {
+  var state = State {}
+  state.nets.insert("valley", Net {
+    manager: "ann",
+    name: "Valley",
+    frequency: "3.975 MHz",
+    quota: 1,
+    slots: [],
+  })
+
+  for operator in ["ann", "bob"] { state.attendance.insert((operator, "valley"), Attendance {}) }
+
+  state.messages.insert("m", from_ann())
+  state
+}
+
+fn State.book(edit self, hop: Hop = to_bob) {
+  var message = from_ann()
+  message.claim_hop(hop)
+  @messages.put("m", message)
+  @places.put(("valley", 60, "m"), Place {})
+}
+
+test "a holder only claims a hop that can be made" {
+  rule = "a holder only claims a hop that can be made"
+  expect refusal(valley(), "ann", moment_of(89), after => after.book()) is none
+  expect refusal(valley(), "ann", moment_of(90), after => after.book()) == rule
+  expect refusal(valley(), "bob", moment_of(0), after => after.book()) == rule
+  expect refusal(valley(), "ann", moment_of(0), after => after.book(Hop { ..to_bob, to: "cal" }))
+    == rule
+}
+
+test "a message has a place at each meeting that it uses" {
+  rule = "a message has a place at each meeting that it uses"
+  var state = valley()
+  expect refusal(state, "ann", moment_of(0), after => {
+    after.book()
+    after.places.remove(("valley", 60, "m"))
+  }) == rule
+
+  state.book()
+  expect refusal(state, "ann", moment_of(0), after => after.places.remove(("valley", 60, "m")))
+    == rule
+
+  state.messages.put("m", passed_to_bob())
+  expect refusal(state, "ann", moment_of(0), after => after.places.remove(("valley", 60, "m")))
+    == rule
+}
+
+test "no place is given beyond a meeting's quota" {
+  var state = valley()
+  state.places.insert(("valley", 60, "other"), Place {})
+  expect refusal(state, "ann", moment_of(0), after => after.book())
+    == "no place is given beyond a meeting's quota"
+}

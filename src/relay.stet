@@ -1,0 +1,147 @@
+// The routes for carrying messages: seeing what's on offer, and claiming a hop.
+import error
+import format { Flat }
+import json { Json }
+import time { Timestamp }
+import server/http { Request, Response, SignedIn }
+import server/verbs { Verbs }
+import ./custody { Message, Refusal }
+import ./operators
+import ./paging { Page, Paging }
+import ./profiles
+import ./routing { Hop, Reach, Route }
+import ./schedule { Minute, minute_of }
+import ./state { Place, State, database }
+import ./views { HopView, Summary }
+
+pub fn add_routes(edit router: http.Router<Text>) {
+  router.read("GET /offers", list_offers)
+  router.write("POST /messages/:id/claim", claim_hop)
+  router.write("DELETE /messages/:id/claim", release_hop)
+}
+
+// To anyone who has had no part in a message, it doesn't exist.
+fn find(state: State, id: Str, operator: Str) -> Message {
+  message = error.found(state.messages.get(id))
+  is_receiver = message.claimed_hop()?.to == operator
+  if not is_receiver and message.record_for(operator) is none { fail error.not_found() }
+  message
+}
+
+fn find_held(state: State, id: Str, operator: Str) -> Message {
+  message = find(state, id, operator)
+  if message.holder() != operator { fail refused(:not_holder) }
+  message
+}
+
+fn refused(refusal: Refusal) -> error.Error {
+  match refusal {
+    :not_holder => error.forbidden("you don't hold this message", code: "not_holder")
+    :not_receiver => error.forbidden("you aren't this hop's receiver", code: "not_receiver")
+    :already_claimed => error.conflict("a hop is already claimed", code: "already_claimed")
+    :not_claimed => error.conflict("no hop is claimed", code: "not_claimed")
+    :not_on_air => error.conflict("the net isn't on the air", code: "not_on_air")
+    :word_count_mismatch => error.conflict("the word count is wrong", code: "word_count_mismatch")
+  }
+}
+
+fn reply(state: State, id: Str, message: Message) -> Response {
+  http.json_of(200, views.summary(state, id, message))
+}
+
+// ## Offers
+
+// What the holder should do next with a message.
+type Action = claim_hop | pass | deliver | wait_for_route
+
+data Offer { summary: Flat<Summary>, action: Action, offered_hop: HopView? = none }
+Offer is Json { writes_null = true }
+
+// Lists every message that the caller holds, oldest first.
+fn list_offers(caller: SignedIn<Text>, request: Request, paging: Paging) -> Page<Offer> {
+  now = minute_of(Clock.now())
+  database.read(request, state => {
+    held = state.messages.all_with_key(it => it.holder, caller.id)
+    page = held.page(paging.from, paging.limit, (id, message) => (id, message))
+    reach = Reach(state, caller.id, now)
+    var items = List<Offer>()
+    for (id, message) in page.items {
+      items.push(offer(state, id, message, reach.route_to(state, profiles.town_key(message.town))))
+    }
+
+    Page { items, next: page.next }
+  })
+}
+
+fn offer(state: State, id: Str, message: Message, route: Route?) -> Offer {
+  summary = Flat(views.summary(state, id, message))
+  if message.status is :claimed(_) { return Offer { summary, action: :pass } }
+  hops = route?.hops else return Offer { summary, action: :wait_for_route }
+  hop = hops.first() else return Offer { summary, action: :deliver }
+  Offer { summary, action: :claim_hop, offered_hop: views.hop_view(state, hop) }
+}
+
+// ## Claims
+
+// The holder names the hop that they were offered, so that they're never given another.
+data ClaimForm is Json { net: Text, starts: Timestamp, to: Text }
+
+fn ClaimForm.names(self, state: State, hop: Hop) -> Bool {
+  @net == hop.net
+    and @starts == views.timestamp(hop.meeting.starts)
+    and @to.upper_ascii() == operators.call_sign_of(state, hop.to)
+}
+
+fn offered_hop(state: State, id: Str, operator: Str, now: Minute) -> Hop? {
+  message = try state.messages.get(id)
+  if message.holder() != operator { return none }
+  route = try routing.earliest_route(state, operator, now, profiles.town_key(message.town))
+  route.hops.first()
+}
+
+fn claim_hop(caller: SignedIn<Text>, request: Request, id: Str, form: ClaimForm) -> Response {
+  // The search comes first, since other writers would have to wait for it. Its hop may then be gone
+  // by the time of the change, so that's checked again.
+  now = minute_of(Clock.now())
+  offered = database.read(request, state => offered_hop(state, id, caller.id, now))
+  database.write(request, caller, (state, tx) => {
+    var message = find_held(state, id, tx.user_id)
+    if message.status is :claimed(_) { fail refused(:already_claimed) }
+    hop = offered else fail not_on_offer()
+    if not form.names(state, hop) or not routing.is_next_hop(state, hop, minute_of(tx.now)) {
+      fail not_on_offer()
+    }
+
+    message.claim_hop(hop) catch refusal { fail refused(refusal) }
+    state.places.put((hop.net, hop.meeting.starts, id), Place {})
+    state.messages.put(id, message)
+    reply(state, id, message)
+  })
+}
+
+fn not_on_offer() -> error.Error {
+  error.conflict("that hop isn't on offer", code: "not_on_offer")
+}
+
+fn release_hop(caller: SignedIn<Text>, request: Request, id: Str) -> Response {
+  database.write(request, caller, (state, tx) => {
+    if find_held(state, id, tx.user_id).status is not :claimed(_) { fail refused(:not_claimed) }
+    message = end_claim(edit state, id)
+    reply(state, id, message)
+  })
+}
+
+// Ends the message's claim, if it has one, and gives its place back. Returns the message.
+pub fn end_claim(edit state: State, id: Str) -> Message {
+  var message = state.messages.get(id) else panic("a message is never removed")
+  hop = message.claimed_hop() else return message
+  message.end_claim()
+
+  // It keeps the place if it has already been passed once at this meeting.
+  if not message.uses_meeting(hop.net, hop.meeting.starts) {
+    state.places.remove((hop.net, hop.meeting.starts, id))
+  }
+
+  state.messages.put(id, message)
+  message
+}
