@@ -78,6 +78,8 @@ pub fn Message.continues(self, earlier: Message) -> Bool {
     and (earlier.status is not :delivered(_) or self == earlier)
 }
 
+pub fn Message.hop_count(self) -> Int { @handovers.size }
+
 // The handovers are private too, since they have the word count.
 pub data Record { contents: Contents, handovers: List<Handover> }
 

@@ -3,7 +3,8 @@ import server/access_test { Customer }
 import server/request_search
 import server/scenarios
 import ./scenes {
-  add_net, claim_offer, cover, joined, logged_in, message_form, net_form, with_server,
+  add_net, claim_offer, confirm_count, cover, joined, logged_in, message_form, net_form,
+  with_server,
 }
 
 with scenarios
@@ -11,15 +12,21 @@ with scenarios
 // A customer is two operators who share a net, which is on the air, and some messages between them.
 fn set_up_customer(name: Str) -> Customer {
   (sender, receiver, spare) = (joined("W1{name}"), joined("W2{name}"), logged_in("W1{name}"))
-  _ = add_net([sender, receiver], net_form("Valley", ["monday 09:00"], quota: 3))
+  _ = add_net([sender, receiver], net_form("Valley", ["monday 09:00"], quota: 4))
   cover(receiver, ["{name} town"])
-  ids = List.filled_by(3, _ => {
+  ids = List.filled_by(4, _ => {
     sender.post("/messages", message_form("{name} town", "HELLO {name}")).text_at("id")
   })
 
   for id in ids { _ = claim_offer(sender, id) }
 
   _ = sender.delete("/messages/{ids[0]}/claim")
+  for id in ids[1..3] { _ = confirm_count(receiver, id, 2) }
+
+  _ = receiver.post("/messages/{ids[1]}/deliver", "")
+
+  cover(sender, ["{name} home"])
+  _ = claim_offer(receiver, receiver.post("/messages", message_form("{name} home")).text_at("id"))
   Customer {
     people: [sender, receiver],
     leavers: [(spare, spare.new_request("POST", "/logout", ""))],

@@ -18,6 +18,7 @@ pub data MessageIndexes {
   sender: store.Index<Text>,
   awaited_by: store.Index<Text>,  // the sender, until it's delivered
   holder: store.Index<Text>,
+  receiver: store.Index<Text>,  // of the claimed hop
 }
 
 pub MessageIndexes is store.Indexes<Text, Message> {
@@ -27,6 +28,8 @@ pub MessageIndexes is store.Indexes<Text, Message> {
       @awaited_by.add(message.sender)
       @holder.add(holder)
     }
+
+    if message.claimed_hop() is some(hop) { @receiver.add(hop.to) }
   }
 }
 

@@ -1,4 +1,4 @@
-// The routes for carrying messages: seeing what's on offer, and claiming a hop.
+// The routes for carrying messages: claiming a hop that's on offer, confirming it, and delivering.
 import error
 import format { Flat }
 import json { Json }
@@ -18,6 +18,9 @@ pub fn add_routes(edit router: http.Router<Text>) {
   router.read("GET /offers", list_offers)
   router.write("POST /messages/:id/claim", claim_hop)
   router.write("DELETE /messages/:id/claim", release_hop)
+  router.read("GET /incoming", list_incoming)
+  router.write("POST /messages/:id/confirm", confirm)
+  router.write("POST /messages/:id/deliver", deliver)
 }
 
 // To anyone who has had no part in a message, it doesn't exist.
@@ -144,4 +147,40 @@ pub fn end_claim(edit state: State, id: Str) -> Message {
 
   state.messages.put(id, message)
   message
+}
+
+// ## Receiving and delivering
+
+// Lists the messages whose claimed hop is to the caller.
+fn list_incoming(caller: SignedIn<Text>, request: Request, paging: Paging) -> Page<Summary> {
+  database.read(request, state => {
+    incoming = state.messages.all_with_key(it => it.receiver, caller.id)
+    page =
+      incoming.page(paging.from, paging.limit, (id, message) => views.summary(state, id, message))
+    Page { items: page.items, next: page.next }
+  })
+}
+
+data ConfirmForm is Json { word_count: Size }
+
+fn confirm(caller: SignedIn<Text>, request: Request, id: Str, form: ConfirmForm) -> Response {
+  database.write(request, caller, (state, tx) => {
+    var message = find(state, id, tx.user_id)
+    message.confirm(tx.user_id, form.word_count, tx.now) catch refusal { fail refused(refusal) }
+    state.messages.put(id, message)
+    reply(state, id, message)
+  })
+}
+
+fn deliver(caller: SignedIn<Text>, request: Request, id: Str) -> Response {
+  database.write(request, caller, (state, tx) => {
+    var message = find_held(state, id, tx.user_id)
+    if not state.coverage.has((profiles.town_key(message.town), tx.user_id)) {
+      fail error.conflict("you don't deliver to this town", code: "not_your_town")
+    }
+
+    message.deliver(tx.user_id, tx.now) catch refusal { fail refused(refusal) }
+    state.messages.put(id, message)
+    reply(state, id, message)
+  })
 }

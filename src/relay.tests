@@ -1,6 +1,6 @@
 import tasks
-import server/scenarios { wait }
-import ./scenes { Board, claim_form, claim_offer, cover, message_form, with_server }
+import server/scenarios { kill, start, wait }
+import ./scenes { Board, claim_form, claim_offer, confirm_count, cover, message_form, with_server }
 
 with scenarios
 
@@ -81,5 +81,120 @@ test "when three claims race for two places, two get them" {
     })
 
     expect statuses.sorted() == [200, 200, 409]
+  })
+}
+
+// ## Receiving and delivering
+
+test "a message is carried to its town, and its sender sees the chain of custody" {
+  with_server(() => {
+    board = Board()
+    id = board.send_to_salem()
+    _ = claim_offer(board.ann, id)
+    wait(9h + 5m)
+    expect confirm_count(board.bob, id).text_at("holder") == "W1BOB"
+    expect board.ann.get("/offers").int_at("items.size") == 0
+    expect board.bob.get("/incoming").int_at("items.size") == 0
+    expect board.bob.post("/messages/{id}/deliver", "").text_at("error") == "not_your_town"
+
+    _ = claim_offer(board.bob, id)
+    wait(2h)
+    expect confirm_count(board.cal, id).text_at("holder") == "W1CAL"
+    expect board.ann.post("/messages/{id}/deliver", "").text_at("error") == "not_holder"
+    expect board.cal.post("/messages/{id}/deliver", "").text_at("status") == "delivered"
+    expect board.cal.post("/messages/{id}/deliver", "").text_at("error") == "not_holder"
+
+    kill()
+    start([])
+    message = board.ann.get("/messages/{id}")
+    expect message.json_at("holder") == "null" and message.json_at("route") == "null"
+    links = List.filled_by(message.int_at("custody.size"), i => {
+      message.text_at("custody.{i}.event") + " " + message.text_at("custody.{i}.operator")
+    })
+
+    expect links == ["sent W1ANN", "received W1BOB", "received W1CAL", "delivered W1CAL"]
+    expect message.text_at("custody.1.at").starts_with("2027-03-01T18:05")
+    expect message.text_at("custody.2.hop.net_name") == "Hill"
+    expect message.int_at("custody.2.word_count") == 4
+  })
+}
+
+test "a receiver is shown no words until they've confirmed the right count, on the air" {
+  with_server(() => {
+    board = Board()
+    id = board.send_to_salem()
+    _ = claim_offer(board.ann, id)
+    incoming = board.bob.get("/incoming")
+    expect incoming.text_at("items.0.id") == id
+    expect not incoming.contains("SUNDAY") and not incoming.contains("word_count")
+    expect board.bob.get("/messages/{id}").status() == 404
+    expect confirm_count(board.bob, id).text_at("error") == "not_on_air"
+
+    wait(9h)
+    expect confirm_count(board.bob, id, 5).text_at("error") == "word_count_mismatch"
+    expect confirm_count(board.bob, id, -4).status() == 400
+    expect confirm_count(board.ann, id).text_at("error") == "not_receiver"
+    expect confirm_count(board.cal, id).status() == 404
+    expect board.ann.get("/messages/{id}").text_at("holder") == "W1ANN"
+
+    expect confirm_count(board.bob, id).status() == 200
+    expect board.bob.get("/messages/{id}").text_at("text") == "HOME SUNDAY X LOVE"
+  })
+}
+
+test "a message that's been passed keeps its place, even if it's claimed there again and released" {
+  with_server(() => {
+    board = Board(valley_quota: 2)
+    id = board.send_to_salem()
+    _ = claim_offer(board.ann, id)
+    wait(9h)
+    _ = confirm_count(board.bob, id)
+
+    cover(board.ann, ["Salem"])
+    expect claim_offer(board.bob, id).text_at("claimed_hop.net_name") == "Valley"
+    expect board.bob.delete("/messages/{id}/claim").status() == 200
+
+    cover(board.ann, [])
+    expect claim_offer(board.ann, board.send_to_salem()).text_at("claimed_hop.net_name") == "Valley"
+    expect claim_offer(board.ann, board.send_to_salem()).text_at("claimed_hop.net_name") == "Coast"
+  })
+}
+
+test "when two confirmations race with a release, just one of them works" {
+  with_server(() => {
+    board = Board()
+    id = board.send_to_salem()
+    _ = claim_offer(board.ann, id)
+    wait(9h)
+    statuses = simulate(only: [], () => tasks.map_index(3, i => {
+      if i == 0 {
+        board.ann.delete("/messages/{id}/claim").status()
+      } else {
+        confirm_count(board.bob, id).status()
+      }
+    }))
+
+    expect statuses.count(status => status == 200) == 1
+    holders = [board.ann, board.bob].map(client => client.get("/offers").int_at("items.size"))
+    expect holders == if statuses[0] == 200 { [1, 0] } else { [0, 1] }
+  })
+}
+
+test "whatever fails, an acknowledged handover is kept, and a retry doesn't repeat it" {
+  with_server(() => {
+    board = Board()
+    id = board.send_to_salem()
+    _ = claim_offer(board.ann, id)
+    wait(9h)
+    bob = board.bob.with_header("idempotency-key", "copied")
+    first = simulate(() => confirm_count(bob, id))
+    if first.end is :status(200) {
+      expect board.ann.get("/messages/{id}").text_at("holder") == "W1BOB"
+    }
+
+    holders = [board.ann, board.bob].map(client => client.get("/offers").int_at("items.size"))
+    expect holders.sum() == 1
+    expect confirm_count(bob, id).status() == 200
+    expect board.ann.get("/messages/{id}").int_at("custody.size") == 2
   })
 }

@@ -82,3 +82,7 @@ pub fn claim_offer(holder: TestClient, id: Str) -> Reply {
   expect reply.status() == 200
   reply
 }
+
+pub fn confirm_count(receiver: TestClient, id: Str, word_count: Int = 4) -> Reply {
+  receiver.post("/messages/{id}/confirm", json.object().put("word_count", word_count).finish())
+}

@@ -71,6 +71,33 @@ pub State is saved_state.Stored {
     kept_history = tx.keeps_rule("a message and its history are never rewritten", history_stands)
     proved require kept_history
 
+    // Message's own claim covers the word count.
+    by_receiver = messages.all_changes(before.messages, (_, was, now) => {
+      (some(earlier), some(message)) = (was, now) else return true
+      if message.hop_count() == earlier.hop_count() { return true }
+      hop = earlier.claimed_hop() else return false
+      message.hop_count() == earlier.hop_count() + 1
+        and message.holder() == hop.to
+        and tx.user_id == hop.to
+        and hop.meeting.starts <= minute_of(tx.now) < hop.meeting.ends
+    })
+
+    kept_by_receiver =
+      tx.keeps_rule("custody only passes to a hop's receiver, on the air", by_receiver)
+    proved require kept_by_receiver
+
+    by_deliverer = messages.all_changes(before.messages, (_, was, now) => {
+      (some(earlier), some(message)) = (was, now) else return true
+      message.holder() is not none
+        or message == earlier
+        or (earlier.holder() == tx.user_id
+          and coverage.has((profiles.town_key(message.town), tx.user_id)))
+    })
+
+    kept_by_deliverer =
+      tx.keeps_rule("only a holder who covers its town delivers a message", by_deliverer)
+    proved require kept_by_deliverer
+
     claims_can_be_made = messages.all_new_values(
       before.messages,
       message => message.claimed_hop(),

@@ -146,3 +146,42 @@ test "no place is given beyond a meeting's quota" {
   expect refusal(state, "ann", moment_of(0), after => after.book())
     == "no place is given beyond a meeting's quota"
 }
+
+test "custody only passes to a hop's receiver, on the air" {
+  rule = "custody only passes to a hop's receiver, on the air"
+  cases: List<(Bool, Text, Int, Text?)> = [
+    (true, "bob", 70, none),
+    (true, "ann", 70, rule),
+    (true, "bob", 59, rule),
+    (true, "bob", 90, rule),
+    (false, "bob", 70, rule),
+  ]
+
+  for (is_claimed, user_id, minute, expected) in cases {
+    var state = valley()
+    if is_claimed { state.book() }
+    expect refusal(
+      state,
+      user_id,
+      moment_of(minute),
+      after => after.messages.put("m", passed_to_bob()),
+    ) == expected
+  }
+}
+
+test "only a holder who covers its town delivers a message" {
+  rule = "only a holder who covers its town delivers a message"
+  var delivered = from_ann()
+  delivered.deliver("ann", moment_of(0))
+  cases: List<(Text, Text, Text?)> = [
+    ("ann", "salem", none),
+    ("ann", "dover", rule),
+    ("bob", "salem", rule),
+  ]
+  for (user_id, town, expected) in cases {
+    var state = valley()
+    state.coverage.insert((town, user_id), Coverage { town })
+    expect refusal(state, user_id, moment_of(0), after => after.messages.put("m", delivered))
+      == expected
+  }
+}
