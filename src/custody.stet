@@ -22,6 +22,7 @@ pub type Message {
   contents: Contents,
   pub readonly status: Status = :waiting,
   handovers: List<Handover> = [],
+  pub readonly misses: List<Hop> = [],  // claimed hops whose meetings ended with no handover
 }
   // The chain of custody has no gaps, and everyone in it copied the right number of words.
   claim every i, handover in @handovers {
@@ -68,13 +69,16 @@ pub fn Message.uses_meeting(self, net: Str, starts: Minute) -> Bool {
     or @handovers.any(handover => handover.hop.net == net and handover.hop.meeting.starts == starts)
 }
 
-pub fn Message.is_new(self) -> Bool { @status is :waiting and @handovers.is_empty() }
+pub fn Message.is_new(self) -> Bool {
+  @status is :waiting and @handovers.is_empty() and @misses.is_empty()
+}
 
 // Returns true if this is the same message, with nothing taken from its history.
 pub fn Message.continues(self, earlier: Message) -> Bool {
   (@sender, @sent_at, @town) == (earlier.sender, earlier.sent_at, earlier.town)
     and @contents == earlier.contents
     and @handovers.first_items(earlier.handovers.size) == earlier.handovers
+    and @misses.first_items(earlier.misses.size) == earlier.misses
     and (earlier.status is not :delivered(_) or self == earlier)
 }
 
@@ -105,12 +109,25 @@ pub fn Message.claim_hop(edit self, hop: Hop) {
   @status = :claimed(hop)
 }
 
-// The message stays with its holder. The caller has to give back its place at the meeting.
-pub fn Message.end_claim(edit self) {
-  require @status is :claimed(_)
-  claim @holder() == old @holder()
+pub fn Message.has_missed_hop(self, now: Minute) -> Bool {
+  @status is :claimed(hop) and hop.meeting.ends <= now
+}
 
+// The message stays with its holder. The caller has to give back its place at the meeting.
+pub fn Message.end_claim(edit self, now: Minute) {
+  require @status is :claimed(_)
+  claim @status is :waiting and @holder() == old @holder()
+
+  if @has_missed_hop(now) and @status is :claimed(hop) { @misses.push(hop) }
   @status = :waiting
+}
+
+// A miss is saved by a job, which may run late. This is the message as it will be once it has.
+pub fn Message.as_of(take self, now: Minute) -> Message {
+  claim not result.has_missed_hop(now) and result.holder() == old @holder()
+
+  if @has_missed_hop(now) { @end_claim(now) }
+  self
 }
 
 // Passes custody to the receiver of the claimed hop.

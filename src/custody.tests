@@ -57,3 +57,13 @@ test "a claimed message can't be claimed again or delivered" {
   expect message.claim_hop(Hop { ..to_bob, to: "cal" }) fails :already_claimed
   expect message.deliver("ann", moment_of(10)) fails :already_claimed
 }
+
+test "a claim that's given up in time isn't a miss, and one that outlasts its meeting is" {
+  var released = claimed_for_bob()
+  released.end_claim(89)
+  expect released == from_ann()
+  expect claimed_for_bob().as_of(89) == claimed_for_bob()
+
+  missed = claimed_for_bob().as_of(90)
+  expect missed.misses == [to_bob] and missed.holder() == "ann" and missed.status is :waiting
+}

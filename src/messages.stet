@@ -7,7 +7,7 @@ import server/verbs { Verbs }
 import ./custody { Message, count_words }
 import ./nets { Name }
 import ./paging { Page, Paging }
-import ./schedule { minute_of }
+import ./schedule { minute_of, moment_of }
 import ./state { State, database }
 import ./views { Detail, Summary }
 
@@ -19,6 +19,7 @@ pub data MessageIndexes {
   awaited_by: store.Index<Text>,  // the sender, until it's delivered
   holder: store.Index<Text>,
   receiver: store.Index<Text>,  // of the claimed hop
+  claim_ends: store.Due,
 }
 
 pub MessageIndexes is store.Indexes<Text, Message> {
@@ -29,7 +30,10 @@ pub MessageIndexes is store.Indexes<Text, Message> {
       @holder.add(holder)
     }
 
-    if message.claimed_hop() is some(hop) { @receiver.add(hop.to) }
+    if message.claimed_hop() is some(hop) {
+      @receiver.add(hop.to)
+      @claim_ends.add(moment_of(hop.meeting.ends))
+    }
   }
 }
 
@@ -60,11 +64,16 @@ fn send(caller: SignedIn<Text>, request: Request, form: MessageForm) -> Response
 
 // The newest comes first.
 fn list_sent(caller: SignedIn<Text>, request: Request, paging: Paging) -> Page<Summary> {
+  now = minute_of(Clock.now())
   database.read(request, state => {
     page = state.messages
       .all_with_key(it => it.sender, caller.id)
       .reversed()
-      .page(paging.from, paging.limit, (id, message) => views.summary(state, id, message))
+      .page(
+        paging.from,
+        paging.limit,
+        (id, message) => views.summary(state, id, message.as_of(now)),
+      )
     Page { items: page.items, next: page.next }
   })
 }
@@ -72,7 +81,7 @@ fn list_sent(caller: SignedIn<Text>, request: Request, paging: Paging) -> Page<S
 fn show(caller: SignedIn<Text>, request: Request, id: Str) -> Detail {
   now = minute_of(Clock.now())
   database.read(request, state => {
-    message = error.found(state.messages.get(id))
+    message = error.found(state.messages.get(id)).as_of(now)
     views.detail(state, id, message, error.found(message.record_for(caller.id)), now)
   })
 }

@@ -4,6 +4,8 @@ import format { Flat }
 import json { Json }
 import time { Timestamp }
 import server/http { Request, Response, SignedIn }
+import server/jobs
+import server/saved_state { Tx }
 import server/verbs { Verbs }
 import ./custody { Message, Refusal }
 import ./operators
@@ -14,6 +16,9 @@ import ./schedule { Minute, minute_of }
 import ./state { Place, State, database }
 import ./views { HopView, Summary }
 
+// Each handover or miss makes a message's row longer.
+const max_hops_tried = 1_000
+
 pub fn add_routes(edit router: http.Router<Text>) {
   router.read("GET /offers", list_offers)
   router.write("POST /messages/:id/claim", claim_hop)
@@ -21,6 +26,9 @@ pub fn add_routes(edit router: http.Router<Text>) {
   router.read("GET /incoming", list_incoming)
   router.write("POST /messages/:id/confirm", confirm)
   router.write("POST /messages/:id/deliver", deliver)
+  router.background(
+    () => jobs.when_due(database, s => s.messages.times(it => it.claim_ends), save_miss)
+  )
 }
 
 // To anyone who has had no part in a message, it doesn't exist.
@@ -65,7 +73,7 @@ fn list_offers(caller: SignedIn<Text>, request: Request, paging: Paging) -> Page
   now = minute_of(Clock.now())
   database.read(request, state => {
     held = state.messages.all_with_key(it => it.holder, caller.id)
-    page = held.page(paging.from, paging.limit, (id, message) => (id, message))
+    page = held.page(paging.from, paging.limit, (id, message) => (id, message.as_of(now)))
     reach = Reach(state, caller.id, now)
     var items = List<Offer>()
     for (id, message) in page.items {
@@ -108,8 +116,13 @@ fn claim_hop(caller: SignedIn<Text>, request: Request, id: Str, form: ClaimForm)
   now = minute_of(Clock.now())
   offered = database.read(request, state => offered_hop(state, id, caller.id, now))
   database.write(request, caller, (state, tx) => {
+    save_miss(edit state, edit tx, id)
     var message = find_held(state, id, tx.user_id)
     if message.status is :claimed(_) { fail refused(:already_claimed) }
+    if message.hop_count() + message.misses.size >= max_hops_tried {
+      fail error.conflict("this message has tried too many hops", code: "too_many_hops")
+    }
+
     hop = offered else fail not_on_offer()
     if not form.names(state, hop) or not routing.is_next_hop(state, hop, minute_of(tx.now)) {
       fail not_on_offer()
@@ -129,16 +142,22 @@ fn not_on_offer() -> error.Error {
 fn release_hop(caller: SignedIn<Text>, request: Request, id: Str) -> Response {
   database.write(request, caller, (state, tx) => {
     if find_held(state, id, tx.user_id).status is not :claimed(_) { fail refused(:not_claimed) }
-    message = end_claim(edit state, id)
+    message = end_claim(edit state, id, minute_of(tx.now))
     reply(state, id, message)
   })
 }
 
+// A job does this as each claimed meeting ends. Routes don't wait for it, in case it's late.
+fn save_miss(edit state: State, edit tx: Tx, id: Str) {
+  now = minute_of(tx.now)
+  if state.messages.get(id)?.has_missed_hop(now) == true { _ = end_claim(edit state, id, now) }
+}
+
 // Ends the message's claim, if it has one, and gives its place back. Returns the message.
-pub fn end_claim(edit state: State, id: Str) -> Message {
+pub fn end_claim(edit state: State, id: Str, now: Minute) -> Message {
   var message = state.messages.get(id) else panic("a message is never removed")
   hop = message.claimed_hop() else return message
-  message.end_claim()
+  message.end_claim(now)
 
   // It keeps the place if it has already been passed once at this meeting.
   if not message.uses_meeting(hop.net, hop.meeting.starts) {
@@ -153,10 +172,13 @@ pub fn end_claim(edit state: State, id: Str) -> Message {
 
 // Lists the messages whose claimed hop is to the caller.
 fn list_incoming(caller: SignedIn<Text>, request: Request, paging: Paging) -> Page<Summary> {
+  now = minute_of(Clock.now())
   database.read(request, state => {
     incoming = state.messages.all_with_key(it => it.receiver, caller.id)
-    page =
-      incoming.page(paging.from, paging.limit, (id, message) => views.summary(state, id, message))
+    page = incoming.page(paging.from, paging.limit, (id, message) => {
+      if message.has_missed_hop(now) { none } else { views.summary(state, id, message) }
+    })
+
     Page { items: page.items, next: page.next }
   })
 }
@@ -174,6 +196,7 @@ fn confirm(caller: SignedIn<Text>, request: Request, id: Str, form: ConfirmForm)
 
 fn deliver(caller: SignedIn<Text>, request: Request, id: Str) -> Response {
   database.write(request, caller, (state, tx) => {
+    save_miss(edit state, edit tx, id)
     var message = find_held(state, id, tx.user_id)
     if not state.coverage.has((profiles.town_key(message.town), tx.user_id)) {
       fail error.conflict("you don't deliver to this town", code: "not_your_town")

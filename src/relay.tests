@@ -1,5 +1,5 @@
 import tasks
-import server/scenarios { kill, start, wait }
+import server/scenarios { kill, move_clock, start, wait }
 import ./scenes { Board, claim_form, claim_offer, confirm_count, cover, message_form, with_server }
 
 with scenarios
@@ -196,5 +196,71 @@ test "whatever fails, an acknowledged handover is kept, and a retry doesn't repe
     expect holders.sum() == 1
     expect confirm_count(bob, id).status() == 200
     expect board.ann.get("/messages/{id}").int_at("custody.size") == 2
+  })
+}
+
+// ## Missed nets
+
+test "a missed hop is recorded, and the message is offered the next best route" {
+  with_server(() => {
+    board = Board()
+    id = board.send_to_salem()
+    _ = claim_offer(board.ann, id)
+    wait(9h + 31m)
+    message = board.ann.get("/messages/{id}")
+    expect message.text_at("holder") == "W1ANN" and message.text_at("status") == "waiting"
+    expect message.text_at("missed_hops.0.net_name") == "Valley"
+    expect message.text_at("route.arrives") == "2027-03-02T19:30:00Z"
+    expect board.bob.get("/incoming").int_at("items.size") == 0
+    expect confirm_count(board.bob, id).status() == 404
+
+    // It's been saved, so it stays missed even if the clock is set back.
+    move_clock(-20m)
+    expect board.ann.get("/messages/{id}").int_at("missed_hops.size") == 1
+  })
+}
+
+test "a miss takes effect at once, even if its job hasn't run" {
+  with_server(() => {
+    board = Board()
+    (first, second) = (board.send_to_salem(), board.send_to_salem())
+    for id in [first, second] { _ = claim_offer(board.ann, id) }
+
+    move_clock(10h)
+    expect confirm_count(board.bob, first).text_at("error") == "not_on_air"
+    expect board.bob.get("/incoming").int_at("items.size") == 0
+    expect board.ann.get("/messages").text_at("items.0.status") == "waiting"
+    expect board.ann.get("/offers").text_at("items.0.offered_hop.net_name") == "Coast"
+    expect claim_offer(board.ann, first).text_at("claimed_hop.net_name") == "Coast"
+
+    cover(board.ann, ["Salem"])
+    expect board.ann.post("/messages/{second}/deliver", "").status() == 200
+
+    wait(1m)
+    for id in [first, second] {
+      expect board.ann.get("/messages/{id}").int_at("missed_hops.size") == 1
+    }
+  })
+}
+
+test "a message can't be passed back and forth forever" {
+  set_time_limit(120s)
+  with_server(() => {
+    board = Board()
+    id = board.send_to_salem()
+    clients = [board.ann, board.bob]
+    wait(9h)
+    for turn in 0..=1_000 {
+      (holder, receiver) = (clients[turn % 2], clients[1 - turn % 2])
+      cover(holder, [])
+      cover(receiver, ["Salem"])
+      form = claim_form(board.valley, "2027-03-01T18:00:00Z", ["W1BOB", "W1ANN"][turn % 2])
+      claimed = holder.post("/messages/{id}/claim", form)
+      if turn < 1_000 {
+        expect confirm_count(receiver, id).status() == 200
+      } else {
+        expect claimed.text_at("error") == "too_many_hops"
+      }
+    }
   })
 }

@@ -65,7 +65,8 @@ fn passed_to_bob() -> Message {
 }
 
 test "a message and its history are never rewritten" {
-  var delivered = passed_to_bob()
+  var delivered = passed_to_bob(), missed = from_ann()
+  missed.claim_hop(to_bob)
   delivered.deliver("bob", moment_of(80))
   rule = "a message and its history are never rewritten"
   changes: List<(Message?, Message?)> = [
@@ -74,6 +75,7 @@ test "a message and its history are never rewritten" {
     (from_ann(), from_ann("HOME MONDAY")),
     (from_ann(), none),
     (passed_to_bob(), from_ann()),
+    (missed.as_of(90), from_ann()),
     (delivered, passed_to_bob()),
   ]
 

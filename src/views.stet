@@ -116,6 +116,7 @@ pub data Detail {
   word_count: Int,
   route: RouteView?,
   custody: List<Link>,
+  missed_hops: List<HopView>,
 }
 
 pub Detail is Json { writes_null = true }
@@ -128,6 +129,7 @@ pub fn detail(state: State, id: Str, message: Message, record: Record, now: Minu
     word_count: record.contents.word_count,
     route: remaining_route(state, message, now).map(route => route_view(state, route)),
     custody: chain(state, message, record),
+    missed_hops: message.misses.map(hop => hop_view(state, hop)),
   }
 }
 
