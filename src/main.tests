@@ -12,7 +12,8 @@ with scenarios
 // A customer is two operators who share a net, which is on the air, and some messages between them.
 fn set_up_customer(name: Str) -> Customer {
   (sender, receiver, spare) = (joined("W1{name}"), joined("W2{name}"), logged_in("W1{name}"))
-  _ = add_net([sender, receiver], net_form("Valley", ["monday 09:00"], quota: 4))
+  net = add_net([sender, receiver], net_form("Valley", ["monday 09:00"]))
+  _ = sender.put("/nets/{net}", net_form("Valley", ["monday 09:00", "monday 10:00"], quota: 5))
   cover(receiver, ["{name} town"])
   ids = List.filled_by(4, _ => {
     sender.post("/messages", message_form("{name} town", "HELLO {name}")).text_at("id")

@@ -8,7 +8,8 @@ import server/store
 import server/verbs { Verbs }
 import ./operators
 import ./paging { Page, Paging }
-import ./schedule { Length, Slot }
+import ./relay
+import ./schedule { Length, Slot, minute_of }
 import ./state { State, database }
 
 const max_nets = 2_000
@@ -34,6 +35,7 @@ pub fn add_routes(edit router: http.Router<Text>) {
   router.write("POST /nets", create)
   router.read("GET /nets", list)
   router.read("GET /nets/:id", show)
+  router.write("PUT /nets/:id", update)
 }
 
 // ## What's sent and received
@@ -102,6 +104,23 @@ fn create(caller: SignedIn<Text>, request: Request, form: NetForm) -> Response {
     state.nets.insert(id, net)
     Created(view(state, id, net)).respond()
   })
+}
+
+// A net is never removed, since chains of custody name it. An empty schedule closes it.
+fn update(caller: SignedIn<Text>, request: Request, id: Str, form: NetForm) -> Response {
+  database.write(request, caller, (state, tx) => {
+    check_manager(state, id, tx.user_id)
+    net = form.to_net(tx.user_id)
+    state.nets.put(id, net)
+    relay.end_broken_claims(edit state, id, minute_of(tx.now))
+    http.json_of(200, view(state, id, net))
+  })
+}
+
+pub fn check_manager(state: State, id: Str, operator: Str) {
+  if error.found(state.nets.get(id)).manager != operator {
+    fail error.forbidden("you don't manage this net", code: "not_manager")
+  }
 }
 
 fn list(_: SignedIn<Text>, request: Request, paging: Paging) -> Page<NetView> {

@@ -8,6 +8,8 @@ import server/verbs { Verbs }
 import ./nets { Name }
 import ./operators
 import ./paging { Page, Paging }
+import ./relay
+import ./schedule { Minute, minute_of }
 import ./state { State, database }
 
 const max_nets_attended = 30
@@ -66,6 +68,7 @@ pub fn add_routes(edit router: http.Router<Text>) {
   router.write("PUT /me/nets/:id", attend)
   router.write("DELETE /me/nets/:id", leave)
   router.read("GET /nets/:id/operators", list_roster)
+  router.write("DELETE /nets/:id/operators/:call_sign", strike_off)
 }
 
 data Profile is Json { call_sign: Text, nets: List<Text>, towns: List<Text> }
@@ -114,10 +117,25 @@ fn attend(caller: SignedIn<Text>, request: Request, id: Str) -> Response {
 
 fn leave(caller: SignedIn<Text>, request: Request, id: Str) -> Response {
   database.write(request, caller, (state, tx) => {
-    if not state.attendance.has((tx.user_id, id)) { fail error.not_found() }
-    state.attendance.remove((tx.user_id, id))
+    end_attendance(edit state, tx.user_id, id, minute_of(tx.now))
     http.empty(204)
   })
+}
+
+// Otherwise an operator who has stopped turning up would be offered as a receiver forever.
+fn strike_off(caller: SignedIn<Text>, request: Request, id: Str, call_sign: Str) -> Response {
+  database.write(request, caller, (state, tx) => {
+    nets.check_manager(state, id, tx.user_id)
+    (operator, _) = error.found(state.operators.find(it => it.call_sign, call_sign.upper_ascii()))
+    end_attendance(edit state, operator, id, minute_of(tx.now))
+    http.empty(204)
+  })
+}
+
+fn end_attendance(edit state: State, operator: Str, net: Str, now: Minute) {
+  if not state.attendance.has((operator, net)) { fail error.not_found() }
+  state.attendance.remove((operator, net))
+  relay.end_broken_claims(edit state, net, now)
 }
 
 fn list_roster(_: SignedIn<Text>, request: Request, id: Str, paging: Paging) -> Page<Text> {

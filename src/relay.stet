@@ -12,7 +12,7 @@ import ./operators
 import ./paging { Page, Paging }
 import ./profiles
 import ./routing { Hop, Reach, Route }
-import ./schedule { Minute, minute_of }
+import ./schedule { Meeting, Minute, minute_of }
 import ./state { Place, State, database }
 import ./views { HopView, Summary }
 
@@ -154,7 +154,7 @@ fn save_miss(edit state: State, edit tx: Tx, id: Str) {
 }
 
 // Ends the message's claim, if it has one, and gives its place back. Returns the message.
-pub fn end_claim(edit state: State, id: Str, now: Minute) -> Message {
+fn end_claim(edit state: State, id: Str, now: Minute) -> Message {
   var message = state.messages.get(id) else panic("a message is never removed")
   hop = message.claimed_hop() else return message
   message.end_claim(now)
@@ -166,6 +166,30 @@ pub fn end_claim(edit state: State, id: Str, now: Minute) -> Message {
 
   state.messages.put(id, message)
   message
+}
+
+// Call this after changing a net or its roster. It ends the claims that can no longer be made, so
+// that their messages are routed again. If a meeting is over its quota, the newest messages go.
+pub fn end_broken_claims(edit state: State, net_id: Str, now: Minute) {
+  net = state.nets.get(net_id) else panic("a net is never removed")
+  recent = state.places.all().under(net_id).from((net_id, now - schedule.longest_meeting)).keys()
+  var standing = List<(Text, Meeting)>()
+  for (_, starts, id) in recent {
+    hop = state.messages.get(id)?.claimed_hop() else continue
+    if hop.net != net_id or hop.meeting.starts != starts { continue }
+    is_scheduled = net.slots.any(slot => slot.next_meeting(starts) == hop.meeting)
+    if is_scheduled and routing.both_attend(state, hop) {
+      standing.push((id, hop.meeting))
+    } else {
+      _ = end_claim(edit state, id, now)
+    }
+  }
+
+  for (id, meeting) in reverse standing {
+    if routing.places_taken(state, net_id, meeting) > net.quota {
+      _ = end_claim(edit state, id, now)
+    }
+  }
 }
 
 // ## Receiving and delivering

@@ -1,6 +1,8 @@
 import tasks
 import server/scenarios { kill, move_clock, start, wait }
-import ./scenes { Board, claim_form, claim_offer, confirm_count, cover, message_form, with_server }
+import ./scenes {
+  Board, claim_form, claim_offer, confirm_count, cover, message_form, net_form, with_server,
+}
 
 with scenarios
 
@@ -262,5 +264,79 @@ test "a message can't be passed back and forth forever" {
         expect claimed.text_at("error") == "too_many_hops"
       }
     }
+  })
+}
+
+// ## Changes to a net
+
+test "a claim outlasts an edit of its net, unless its meeting is moved" {
+  with_server(() => {
+    board = Board()
+    id = board.send_to_salem()
+    _ = claim_offer(board.ann, id)
+    path = "/nets/{board.valley}"
+    expect board.bob.put(path, net_form("Mine", [])).text_at("error") == "not_manager"
+    expect board.ann.put(path, net_form("Vale", ["monday 17:30", "monday 18:00"])).status() == 200
+    expect board.ann.get("/messages/{id}").text_at("claimed_hop.net_name") == "Vale"
+
+    _ = board.ann.put(path, net_form("Vale", ["monday 18:00"], minutes: 20))
+    message = board.ann.get("/messages/{id}")
+    expect message.text_at("status") == "waiting" and message.int_at("missed_hops.size") == 0
+    expect claim_offer(board.ann, id).text_at("claimed_hop.ends") == "2027-03-01T18:20:00Z"
+
+    wait(9h + 10m)
+    _ = board.ann.put(path, net_form("Vale", []))
+    expect board.ann.get("/messages/{id}").text_at("route.hops.0.net_name") == "Coast"
+  })
+}
+
+test "a lower quota takes back the newest messages' claims, but not a handover" {
+  with_server(() => {
+    board = Board()
+    ids = List.filled_by(4, _ => board.send_to_salem())
+    for id in ids { _ = claim_offer(board.ann, id) }
+
+    wait(9h)
+    _ = confirm_count(board.bob, ids[3])
+    _ = claim_offer(board.bob, ids[3])
+    _ = board.ann.put("/nets/{board.valley}", net_form("Valley", ["monday 18:00"], quota: 2))
+    statuses = ids.map(id => board.ann.get("/messages/{id}").text_at("status"))
+    expect statuses == ["claimed", "waiting", "waiting", "claimed"]
+  })
+}
+
+test "a claim ends if either operator leaves the net, or is struck off by its manager" {
+  with_server(() => {
+    board = Board()
+    id = board.send_to_salem()
+    _ = claim_offer(board.ann, id)
+    roster = "/nets/{board.valley}/operators"
+    expect board.bob.delete("{roster}/W1ANN").text_at("error") == "not_manager"
+    expect board.ann.delete("{roster}/W1CAL").status() == 404
+
+    (client, path) = each(
+      (board.ann, "/me/nets/{board.valley}"),
+      (board.bob, "/me/nets/{board.valley}"),
+      (board.ann, "{roster}/w1bob"),
+    )
+    expect client.delete(path).status() == 204
+    message = board.ann.get("/messages/{id}")
+    expect message.text_at("status") == "waiting"
+    expect message.text_at("route.hops.0.net_name") == "Coast"
+  })
+}
+
+test "a claim that races with its receiver's leaving doesn't stand" {
+  with_server(() => {
+    board = Board()
+    id = board.send_to_salem()
+    form = claim_form(board.valley, "2027-03-01T18:00:00Z", "W1BOB")
+    statuses = simulate(only: [], () => tasks.map_index(2, i => {
+      if i == 0 { return board.bob.delete("/me/nets/{board.valley}").status() }
+      board.ann.post("/messages/{id}/claim", form).status()
+    }))
+
+    expect statuses == [204, 200] or statuses == [204, 409]
+    expect board.ann.get("/messages/{id}").text_at("status") == "waiting"
   })
 }

@@ -108,9 +108,11 @@ pub fn places_taken(state: State, net_id: Str, meeting: Meeting) -> Int {
 pub fn is_next_hop(state: State, hop: Hop, now: Minute) -> Bool {
   claim if result { can_make(state, hop, now) }
 
-  state.attendance.has((hop.from, hop.net))
-    and state.attendance.has((hop.to, hop.net))
-    and next_open_meeting(state, hop.net, now) == hop.meeting
+  both_attend(state, hop) and next_open_meeting(state, hop.net, now) == hop.meeting
+}
+
+pub fn both_attend(state: State, hop: Hop) -> Bool {
+  state.attendance.has((hop.from, hop.net)) and state.attendance.has((hop.to, hop.net))
 }
 
 // ## Routes
