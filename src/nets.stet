@@ -12,7 +12,6 @@ import ./relay
 import ./schedule { Length, Slot, minute_of }
 import ./state { State, database }
 
-const max_nets = 2_000
 const max_nets_per_manager = 50
 const max_slots = 28
 
@@ -95,9 +94,8 @@ fn view(state: State, id: Str, net: Net) -> NetView {
 fn create(caller: SignedIn<Text>, request: Request, form: NetForm) -> Response {
   database.write(request, caller, (state, tx) => {
     net = form.to_net(tx.user_id)
-    if state.nets.size() >= max_nets
-        or state.nets.count_by(it => it.manager, tx.user_id) >= max_nets_per_manager {
-      fail error.conflict("there are too many nets", code: "too_many_nets")
+    if state.nets.count_by(it => it.manager, tx.user_id) >= max_nets_per_manager {
+      fail error.conflict("you manage too many nets", code: "too_many_nets")
     }
 
     id = tx.new_id()
