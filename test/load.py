@@ -1,0 +1,144 @@
+#!/usr/bin/env python3
+"""Fills the built server to its limits for each operator, then relays and times the largest message.
+
+PROGRAM is the server, and PORT is a free port. The arguments are how many operators there are, and
+how many nets each one manages. slow/largest.sh passes the most that the server takes.
+"""
+import concurrent.futures
+import datetime
+import http.client
+import json
+import os
+import random
+import subprocess
+import sys
+import threading
+import time
+
+OPERATORS, NETS_EACH = map(int, sys.argv[1:] or [60, 5])
+DAYS = "monday tuesday wednesday thursday friday saturday sunday".split()
+TEXT = "A " * 1000
+local = threading.local()
+
+
+def connect(source="127.0.0.1"):
+    return http.client.HTTPConnection("127.0.0.1", int(os.environ["PORT"]), 60, (source, 0))
+
+
+def call(token, method, path, body=None, connection=None):
+    if not hasattr(local, "connection"):
+        local.connection = connect()
+    connection = connection or local.connection
+    headers = {"content-type": "application/json"}
+    if token:
+        headers["authorization"] = "Bearer " + token
+    connection.request(method, path, None if body is None else json.dumps(body), headers)
+    response = connection.getresponse()
+    reply = response.read()
+    assert response.status < 300, (method, path, response.status, reply)
+    return json.loads(reply or "null")
+
+
+def timed(token, method, path, body=None):
+    began = time.monotonic()
+    reply = call(token, method, path, body, connect())
+    route = "/".join(":id" if len(part) > 20 else part for part in path.split("/"))
+    print(f"{(time.monotonic() - began) * 1000:6.0f} ms  {method} {route}", flush=True)
+    return reply
+
+
+def for_each(function, items):
+    with concurrent.futures.ThreadPoolExecutor(16) as pool:
+        return list(pool.map(function, items))
+
+
+def start():
+    server = subprocess.Popen([os.environ["PROGRAM"]], stdout=subprocess.PIPE, stderr=open("log", "a"))
+    assert server.stdout.readline(), "the server didn't start"
+    return server
+
+
+def join(number):
+    # Sign-ups are limited for each address, so a large board's come from several.
+    source = f"127.0.0.{1 + number // 500}"
+    credentials = {"call_sign": f"W{number}AA", "password": "a long password"}
+    return call(None, "POST", "/join", credentials, connect(source))["token"]
+
+
+def net_form(schedule):
+    return {"name": "N" * 100, "frequency": "F" * 100, "quota": 1000, "schedule": schedule}
+
+
+def add_nets(token):
+    rng = random.Random(token)
+    ids = []
+    for _ in range(NETS_EACH):
+        schedule = [
+            {"day": day, "time": f"{hour + rng.randrange(5):02}:{rng.randrange(60):02}", "minutes": 30}
+            for day in DAYS
+            for hour in (0, 6, 12, 18)
+        ]
+        ids.append(call(token, "POST", "/nets", net_form(schedule))["id"])
+    return ids
+
+
+def fill_profile(token, nets):
+    rng = random.Random(token)
+    for net in rng.sample(nets, 30):
+        call(token, "PUT", f"/me/nets/{net}")
+    call(token, "PUT", "/me/towns", {"towns": [f"Town {n}" for n in range(100)]})
+
+
+def send(token, town):
+    return call(token, "POST", "/messages", {"town": town, "addressee": "A" * 500, "text": TEXT})["id"]
+
+
+def claim_form(hop):
+    return {field: hop[field] for field in ("net", "starts", "to")}
+
+
+def main():
+    server = start()
+    try:
+        sender, receiver, *others = for_each(join, range(OPERATORS))
+        nets = [net for ids in for_each(add_nets, others) for net in ids]
+        for_each(lambda token: fill_profile(token, nets), others)
+
+        # The sender reaches the whole board, and shares a net that's on the air with the receiver.
+        now = datetime.datetime.now(datetime.timezone.utc)
+        on_air = net_form([{"day": DAYS[now.weekday()], "time": now.strftime("%H:%M"), "minutes": 120}])
+        direct = call(sender, "POST", "/nets", on_air, connect())["id"]
+        local.connection = connect()
+        for net in nets[:29] + [direct]:
+            call(sender, "PUT", f"/me/nets/{net}")
+        call(receiver, "PUT", f"/me/nets/{direct}")
+        call(receiver, "PUT", "/me/towns", {"towns": ["Salem"]})
+        for_each(lambda n: send(sender, f"Town {n % 100}"), range(999))
+        path = "/messages/" + send(sender, "Salem")
+
+        offers = timed(sender, "GET", "/offers?limit=100")["items"]
+        assert [offer["action"] for offer in offers] == ["claim_hop"] * 100
+        for_each(lambda offer: call(sender, "GET", "/messages/" + offer["id"]), offers[:16])
+        timed(sender, "GET", "/nets?limit=100")
+        timed(sender, "GET", "/messages?limit=100")
+        hop = timed(sender, "GET", path)["route"]["hops"][0]
+        timed(sender, "POST", path + "/claim", claim_form(hop))
+        timed(sender, "PUT", f"/nets/{direct}", on_air)
+        timed(receiver, "GET", "/incoming")
+        timed(receiver, "POST", path + "/confirm", {"word_count": 1000})
+        timed(receiver, "POST", path + "/deliver")
+
+        server.kill()
+        server.wait()
+        began = time.monotonic()
+        server = start()
+        print(f"{(time.monotonic() - began) * 1000:6.0f} ms  to start again")
+        message = timed(sender, "GET", path)
+        assert message["text"] == TEXT
+        assert [link["event"] for link in message["custody"]] == ["sent", "received", "delivered"]
+    finally:
+        server.kill()
+        server.wait()
+
+
+main()
