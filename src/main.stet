@@ -36,7 +36,9 @@ fn main() {
   system.private_file_modes()  // so that this machine's other users can't read what it saves
   host = settings.host("HOST") else "127.0.0.1"
   port = settings.port("PORT") else 8080
-  http_config = http.Config { max_body: 65_536, logged_params: ["id"] }
+
+  // Finding a route takes a while on a large board, so one operator can't ask for many at once.
+  http_config = http.Config { max_body: 65_536, calls_per_tenant: 32, logged_params: ["id"] }
   store_options = saved_state.Options { members: members.Options { max_members: max_operators } }
 
   // Check the settings first, since opening the data may upgrade it, and that can't be undone.

@@ -82,6 +82,9 @@ pub fn next_open_meeting(state: State, net_id: Str, time: Minute) -> Meeting? {
     }
 
     var meeting = slot.next_meeting(time)
+
+    // Most slots are ruled out here, which saves counting their places.
+    if first is some(other) and other.ends <= meeting.ends { continue }
     while places_taken(state, net_id, meeting) >= net.quota {
       invariant slot.gives(meeting) and time < meeting.ends
       invariant every other: Meeting {
