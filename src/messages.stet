@@ -18,7 +18,10 @@ pub data MessageIndexes {
   sender: store.Index<Text>,
   awaited_by: store.Index<Text>,  // the sender, until it's delivered
   holder: store.Index<Text>,
-  receiver: store.Index<Text>,  // of the claimed hop
+
+  // These three are about the claimed hop.
+  net: store.Index<Text>,
+  receiver: store.Index<Text>,
   claim_ends: store.Due,
 }
 
@@ -31,6 +34,7 @@ pub MessageIndexes is store.Indexes<Text, Message> {
     }
 
     if message.claimed_hop() is some(hop) {
+      @net.add(hop.net)
       @receiver.add(hop.to)
       @claim_ends.add(moment_of(hop.meeting.ends))
     }

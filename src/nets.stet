@@ -34,7 +34,7 @@ pub fn add_routes(edit router: http.Router<Text>) {
   router.write("POST /nets", create)
   router.read("GET /nets", list)
   router.read("GET /nets/:id", show)
-  router.write("PUT /nets/:id", update)
+  router.with(relay.may_end_many_claims, group => group.write("PUT /nets/:id", update))
 }
 
 // ## What's sent and received

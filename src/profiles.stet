@@ -66,9 +66,11 @@ pub fn add_routes(edit router: http.Router<Text>) {
   router.read("GET /me", show)
   router.write("PUT /me/towns", set_towns)
   router.write("PUT /me/nets/:id", attend)
-  router.write("DELETE /me/nets/:id", leave)
   router.read("GET /nets/:id/operators", list_roster)
-  router.write("DELETE /nets/:id/operators/:call_sign", strike_off)
+  router.with(relay.may_end_many_claims, group => {
+    group.write("DELETE /me/nets/:id", leave)
+    group.write("DELETE /nets/:id/operators/:call_sign", strike_off)
+  })
 }
 
 data Profile is Json { call_sign: Text, nets: List<Text>, towns: List<Text> }

@@ -19,6 +19,10 @@ import ./views { HopView, Summary }
 // Each handover or miss makes a message's row longer.
 const max_hops_tried = 1_000
 
+// An edit of a net or its roster may have to end all of its claims in one change.
+const max_claims_per_net = 5_000
+pub const may_end_many_claims = http.Options { cpu: 5s }
+
 pub fn add_routes(edit router: http.Router<Text>) {
   router.read("GET /offers", list_offers)
   router.write("POST /messages/:id/claim", claim_hop)
@@ -128,6 +132,10 @@ fn claim_hop(caller: SignedIn<Text>, request: Request, id: Str, form: ClaimForm)
       fail not_on_offer()
     }
 
+    if state.messages.count_by(it => it.net, hop.net) >= max_claims_per_net {
+      fail error.conflict("this net has too many claims waiting", code: "too_many_claims")
+    }
+
     message.claim_hop(hop) catch refusal { fail refused(refusal) }
     state.places.put((hop.net, hop.meeting.starts, id), Place {})
     state.messages.put(id, message)
@@ -172,12 +180,10 @@ fn end_claim(edit state: State, id: Str, now: Minute) -> Message {
 // that their messages are routed again. If a meeting is over its quota, the newest messages go.
 pub fn end_broken_claims(edit state: State, net_id: Str, now: Minute) {
   net = state.nets.get(net_id) else panic("a net is never removed")
-  recent = state.places.all().under(net_id).from((net_id, now - schedule.longest_meeting)).keys()
   var standing = List<(Text, Meeting)>()
-  for (_, starts, id) in recent {
-    hop = state.messages.get(id)?.claimed_hop() else continue
-    if hop.net != net_id or hop.meeting.starts != starts { continue }
-    is_scheduled = net.slots.any(slot => slot.next_meeting(starts) == hop.meeting)
+  for id in state.messages.all_with_key(it => it.net, net_id).keys() {
+    hop = state.messages.get(id)?.claimed_hop() else panic("the index only has claimed messages")
+    is_scheduled = net.slots.any(slot => slot.next_meeting(hop.meeting.starts) == hop.meeting)
     if is_scheduled and routing.both_attend(state, hop) {
       standing.push((id, hop.meeting))
     } else {

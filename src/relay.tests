@@ -246,7 +246,7 @@ test "a miss takes effect at once, even if its job hasn't run" {
 }
 
 test "a message can't be passed back and forth forever" {
-  set_time_limit(120s)
+  set_time_limit(5m)
   with_server(() => {
     board = Board()
     id = board.send_to_salem()

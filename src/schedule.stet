@@ -17,9 +17,7 @@ pub fn minute_of(moment: Moment) -> Minute {
 pub fn moment_of(minute: Minute) -> Moment { Moment.from_seconds(minute * 60) }
 
 pub type MinuteOfWeek = Int where 0 <= it < week
-
-pub const longest_meeting = day
-pub type Length = Int where 1 <= it <= longest_meeting
+pub type Length = Int where 1 <= it <= day
 
 // A time at which a net meets every week. `start` counts from the beginning of Monday.
 pub data Slot { start: MinuteOfWeek, minutes: Length }

@@ -25,7 +25,7 @@ def connect(source="127.0.0.1"):
     return http.client.HTTPConnection("127.0.0.1", int(os.environ["PORT"]), 60, (source, 0))
 
 
-def call(token, method, path, body=None, connection=None):
+def call(token, method, path, body=None, connection=None, refusal=None):
     if not hasattr(local, "connection"):
         local.connection = connect()
     connection = connection or local.connection
@@ -35,7 +35,10 @@ def call(token, method, path, body=None, connection=None):
     connection.request(method, path, None if body is None else json.dumps(body), headers)
     response = connection.getresponse()
     reply = response.read()
-    assert response.status < 300, (method, path, response.status, reply)
+    if refusal:
+        assert json.loads(reply)["error"] == refusal, (method, path, response.status, reply)
+    else:
+        assert response.status < 300, (method, path, response.status, reply)
     return json.loads(reply or "null")
 
 
@@ -97,18 +100,42 @@ def claim_form(hop):
     return {field: hop[field] for field in ("net", "starts", "to")}
 
 
+def close_a_net_with_the_most_claims(manager, holders):
+    # Its meetings are days away, so that none ends during the test.
+    day = DAYS[(datetime.datetime.now(datetime.timezone.utc).weekday() + 3) % 7]
+    net = call(manager, "POST", "/nets", net_form([{"day": day, "time": "19:00", "minutes": 30}]))["id"]
+    call(manager, "PUT", "/me/towns", {"towns": ["Dover"]})
+    for token in [manager] + holders:
+        call(token, "PUT", f"/me/nets/{net}")
+
+    # Each holder fills one meeting, and the last finds that the net has all the claims it can take.
+    for holder in holders:
+        is_last = holder == holders[-1]
+        paths = for_each(lambda _: "/messages/" + send(holder, "Dover"), range(1 if is_last else 1000))
+        form = claim_form(call(holder, "GET", paths[0])["route"]["hops"][0])
+        refusal = "too_many_claims" if is_last else None
+        for_each(lambda path: call(holder, "POST", path + "/claim", form, refusal=refusal), paths)
+
+    timed(holders[-1], "DELETE", f"/me/nets/{net}")
+    timed(manager, "PUT", f"/nets/{net}", net_form([]))
+    assert call(manager, "GET", "/incoming")["items"] == []
+    for token in [manager] + holders[:-1]:
+        call(token, "DELETE", f"/me/nets/{net}")
+
+
 def main():
     server = start()
     try:
         sender, receiver, *others = for_each(join, range(OPERATORS))
+        close_a_net_with_the_most_claims(others[0], others[1:7])
         nets = [net for ids in for_each(add_nets, others) for net in ids]
         for_each(lambda token: fill_profile(token, nets), others)
 
         # The sender reaches the whole board, and shares a net that's on the air with the receiver.
         now = datetime.datetime.now(datetime.timezone.utc)
         on_air = net_form([{"day": DAYS[now.weekday()], "time": now.strftime("%H:%M"), "minutes": 120}])
-        direct = call(sender, "POST", "/nets", on_air, connect())["id"]
-        local.connection = connect()
+        local.connection = connect()  # The server has closed it if it was idle for long.
+        direct = call(sender, "POST", "/nets", on_air)["id"]
         for net in nets[:29] + [direct]:
             call(sender, "PUT", f"/me/nets/{net}")
         call(receiver, "PUT", f"/me/nets/{direct}")
@@ -123,7 +150,6 @@ def main():
         timed(sender, "GET", "/messages?limit=100")
         hop = timed(sender, "GET", path)["route"]["hops"][0]
         timed(sender, "POST", path + "/claim", claim_form(hop))
-        timed(sender, "PUT", f"/nets/{direct}", on_air)
         timed(receiver, "GET", "/incoming")
         timed(receiver, "POST", path + "/confirm", {"word_count": 1000})
         timed(receiver, "POST", path + "/deliver")
