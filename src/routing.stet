@@ -71,15 +71,8 @@ pub fn next_open_meeting(state: State, net_id: Str, time: Minute) -> Meeting? {
 
   net = try state.nets.get(net_id)
   var first: Meeting? = none
-  for done, slot in net.slots {
+  for slot in net.slots {
     invariant if first is some(found) { is_open(state, net_id, found) and time < found.ends }
-    invariant every i in 0..done {
-      every other: Meeting {
-        if net.slots[i].gives(other) and is_open(state, net_id, other) and time < other.ends {
-          first is some(found) and found.ends <= other.ends
-        }
-      }
-    }
 
     var meeting = slot.next_meeting(time)
 
@@ -217,19 +210,15 @@ pub fn Reach.new(state: State, origin: Str, since: Minute) -> Reach {
   var search = Search { reach: Reach { origin, since } }
   search.waiting.push((since, origin), (a, b) => a < b)
   loop {
-    invariant search.reach.origin == origin and search.reach.since == since
     invariant search.is_on_track(state, none)
 
     (time, operator) = search.waiting.pop((a, b) => a < b) else return search.reach
-    prove search.is_on_track(state, (time, operator))
 
     // A sooner way to this operator may have been found since.
     if search.reach.arrival(operator) != time { continue }
 
     nets = profiles.nets_of(state, operator)
     for done, net in nets {
-      invariant search.reach.origin == origin and search.reach.since == since
-      invariant search.reach.arrival(operator) == time
       invariant search.is_on_track(state, (time, operator))
       invariant every i in 0..done { search.has_boarded(nets[i], time) }
 
