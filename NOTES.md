@@ -7,7 +7,8 @@
 - **What takes up a net's quota?** The quota is for each meeting, and a message takes a place when
   its hop is claimed. Later hops aren't reserved, so they change if their meetings fill up first.
 - **Who is a net manager?** Any operator may enter a net, and is then its manager. Nobody checks
-  that a call sign belongs to the person who signs up with it.
+  that a call sign belongs to the person who signs up with it, so a stranger could use up a net's
+  places. A board that's open to the public may need someone to approve operators.
 - **Which clock do schedules follow?** UTC. The manager of a net that follows daylight saving time
   has to move it twice a year.
 
@@ -15,7 +16,33 @@
 1. My message has exactly one holder until it's delivered, and none after that.
 2. It only changes hands when the receiver of the claimed hop confirms the original's word count.
 3. No route uses a meeting that ends before my message can reach it.
-4. No route or claim uses a meeting that already has its full quota.
+4. No hop is offered or claimed at a meeting that already has its full quota.
 5. No other route would get my message to its town sooner than the one that's offered.
 6. The chain of custody shows everyone who has held my message, and is never rewritten.
 7. Nobody can read my message here, or see its word count, until they've held it.
+
+## Other rules
+- A call sign is 3 to 16 letters and digits, in either case. It can't be changed or removed.
+- A word is whatever lies between white space, in the text alone. The addressee isn't counted.
+- Towns match if they differ only in case and spacing.
+- A message with no route is accepted, and waits for one. It can't be edited or withdrawn.
+- Among equally early routes, the one that's offered isn't always the one with the fewest hops.
+- A claimed hop stands even if a sooner route appears. Its holder can release it and claim that one.
+- A receiver confirms from the meeting's start until its end, with no grace period. A wrong count
+  changes nothing and isn't recorded, and they may try again.
+- A claimed hop that isn't confirmed by its meeting's end is recorded as missed. An offer that was
+  never claimed just moves on. The next route may have the same receiver, unless they leave the net
+  or its manager takes them off the roster, which they may join again.
+- A holder has to release a claim before delivering the message themselves.
+- A message takes one place at a meeting, even if it's passed there twice.
+- A claim ends, without a miss, if its meeting's start or length changes or either operator leaves
+  the net. A meeting whose start is moved counts as a new one, with all of its places free.
+- Lowering a quota ends the newest messages' claims until each meeting fits. Handovers stand.
+- A net's meetings can't overlap, and last from a minute to a day. A net can't be removed, and an
+  empty schedule closes it. Its manager doesn't attend it unless they say so.
+- Nets and rosters are shown to everyone who's signed in.
+- There are at most 10,000 operators. Each may manage 50 nets, attend 30, deliver to 100 towns, have
+  32 requests under way, and send 50,000 messages, of which 1,000 may be undelivered.
+- A net has up to 28 meetings a week, a quota of 1 to 1,000, and up to 5,000 claims waiting.
+- A message has up to 2,000 bytes of text and 500 of addressee, and may try 1,000 hops. Names of nets
+  and towns, and frequencies, have up to 100 characters.

@@ -1,4 +1,89 @@
 # Radio Message Relay Board
 
-An HTTP service where amateur radio operators claim messages to carry one hop onward, routed through
-the scheduled nets that deliver them soonest.
+An HTTP service where amateur radio operators claim messages to carry one hop onward. Net managers
+enter weekly schedules, and operators list the nets they attend and the towns they deliver to. The
+board finds each message's earliest route and offers its next hop to whoever holds it. The receiver
+confirms with the word count they copied, a missed net means a new route, and the sender sees the
+chain of custody. NOTES.md has the open questions and the smaller rules.
+
+## Running it
+
+    stet build
+    tmp/main
+
+It listens on `HOST` (127.0.0.1) and `PORT` (8080), and keeps its data in the folder `DATA` (data).
+In another shell, this relays a message through a net that's on the air now:
+
+```sh
+api() { curl -s "127.0.0.1:8080$3" -X "$2" -H "Authorization: Bearer $1" ${4:+--json "$4"}; echo; }
+field() { sed -n "s/.*\"$1\":\"\([^\"]*\)\".*/\1/p"; }
+join() { curl -s 127.0.0.1:8080/join --json "{\"call_sign\":\"$1\",\"password\":\"a long password\"}"; }
+
+ann=$(join W1ANN | field token)
+bob=$(join W1BOB | field token)
+slot=$(LC_ALL=C date -u '+{"day":"%A","time":"%H:%M","minutes":30}' | tr A-Z a-z)
+net=$(api $ann POST /nets '{"name":"Valley","frequency":"3.975 MHz","quota":10,"schedule":['"$slot"']}' | field id)
+api $ann PUT /me/nets/$net
+api $bob PUT /me/nets/$net
+api $bob PUT /me/towns '{"towns":["Salem"]}'
+
+id=$(api $ann POST /messages '{"town":"Salem","addressee":"Gran","text":"HOME SUNDAY X LOVE"}' | field id)
+starts=$(api $ann GET /offers | field starts)
+api $ann POST /messages/$id/claim '{"net":"'$net'","starts":"'$starts'","to":"W1BOB"}'
+api $bob POST /messages/$id/confirm '{"word_count":4}'
+api $bob POST /messages/$id/deliver
+api $ann GET /messages/$id
+```
+
+## Routes
+
+| Route | What it does |
+|-|-|
+| `POST /join`, `/login`, `/logout` | The first two take `call_sign` and `password`, and return the `token` that other routes need |
+| `GET /me` | Your nets and towns |
+| `PUT /me/towns` | Replaces the `towns` that you deliver to |
+| `PUT`, `DELETE /me/nets/:id` | Attends or leaves a net |
+| `POST /nets`, `PUT /nets/:id` | Enters or edits a net that you manage. Times are in UTC |
+| `GET /nets`, `/nets/:id`, `/nets/:id/operators` | Schedules and rosters |
+| `DELETE /nets/:id/operators/:call_sign` | The manager takes someone off the roster |
+| `POST`, `GET /messages` | Sends a message, which you then hold, or lists those you've sent |
+| `GET /messages/:id` | Its text, `route`, `custody` and `missed_hops`, for anyone who has held it |
+| `GET /offers` | The messages you hold, each with an `action`: `claim_hop`, `pass`, `deliver` or `wait_for_route` |
+| `POST`, `DELETE /messages/:id/claim` | Claims the `offered_hop` by its `net`, `starts` and `to`, or gives it back |
+| `GET /incoming` | The messages that others have claimed to pass to you |
+| `POST /messages/:id/confirm` | The receiver gives the `word_count` that they copied, and takes custody |
+| `POST /messages/:id/deliver` | The holder says that it has reached its addressee |
+| `GET /healthz` | Whether the server is up |
+
+A list returns `items` and `next`, and takes `?limit=` (up to 100) and `?from=`, which is the last
+page's `next`. A refusal has a code in `error`, such as `word_count_mismatch` or `not_on_offer`.
+
+## What's proved
+
+The proofs take the store's tables on trust.
+
+- **Routes.** A route that the search finds can be followed to someone who delivers to the town. Each
+  hop is at a scheduled meeting of a net that both operators attend, which has room and ends after
+  the message gets there. No such route arrives sooner, and if there is one, one is found.
+- **Custody.** A message has one holder until it's delivered, and none after. It only passes to the
+  receiver of its claimed hop, at their own request, during that meeting, and with the word count
+  that was stored when it was sent. Only a holder who covers its town can deliver it.
+- **History.** No request or job alters a message's text, or takes anything from its chain of custody.
+- **Quotas.** Each claim has a place at its meeting, and no place is given beyond the quota.
+- **Nets.** Only its manager can edit a net.
+
+All but the first are also checked on every write.
+
+## What's only tested
+
+- Counting words, matching towns' names, and reading schedules from requests.
+- That replies show the search's route, joined to the claimed hop if there is one, and that the hop
+  that's claimed is the one on offer. The server is compared with a plain model.
+- That a passed message keeps its place, and that a claim ends when its meeting is missed or moved,
+  its quota is lowered or either operator leaves.
+- That no reply shows a message's words to someone who hasn't held it. The one function that hands
+  them out is proved to refuse such a reader, but not that routes tell it who's asking.
+- Races, crashes and disk faults, in simulation.
+- Size, by test/load.py and slow/largest.sh. Finding a route took under 0.1 s with 1,000 operators on
+  30 nets each. At the limits, with 10,000 operators and 500,000 nets, it took about 2 s, and the
+  server used 700 MB.
