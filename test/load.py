@@ -127,7 +127,7 @@ def main():
     server = start()
     try:
         sender, receiver, *others = for_each(join, range(OPERATORS))
-        close_a_net_with_the_most_claims(others[0], others[1:7])
+        close_a_net_with_the_most_claims(receiver, others[:6])
         nets = [net for ids in for_each(add_nets, others) for net in ids]
         for_each(lambda token: fill_profile(token, nets), others)
 
