@@ -9,7 +9,7 @@ import server/verbs { Verbs }
 import ./operators
 import ./paging { Page, Paging }
 import ./relay
-import ./schedule { Length, Slot, minute_of }
+import ./schedule { Length, Meeting, Slot, minute_of }
 import ./state { State, database }
 
 const max_nets_per_manager = 50
@@ -23,6 +23,12 @@ pub type Quota = Int where 1 <= it <= 1_000
 
 // `quota` is how many messages each of its meetings can take.
 pub data Net { manager: Text, name: Text, frequency: Text, quota: Quota, slots: List<Slot> }
+
+pub fn Net.has_meeting(self, meeting: Meeting) -> Bool {
+  claim result == any slot in @slots { slot.gives(meeting) }
+
+  @slots.any(slot => slot.next_meeting(meeting.starts) == meeting)
+}
 
 pub data NetIndexes { manager: store.Index<Text> }
 

@@ -183,8 +183,7 @@ pub fn end_broken_claims(edit state: State, net_id: Str, now: Minute) {
   var standing = List<(Text, Meeting)>()
   for id in state.messages.all_with_key(it => it.net, net_id).keys() {
     hop = state.messages.get(id)?.claimed_hop() else panic("the index only has claimed messages")
-    is_scheduled = net.slots.any(slot => slot.next_meeting(hop.meeting.starts) == hop.meeting)
-    if is_scheduled and routing.both_attend(state, hop) {
+    if net.has_meeting(hop.meeting) and routing.both_attend(state, hop) {
       standing.push((id, hop.meeting))
     } else {
       _ = end_claim(edit state, id, now)

@@ -54,6 +54,11 @@ pub State is saved_state.Stored {
     kept_by_manager = tx.keeps_rule("only its manager can change a net", by_manager)
     proved require kept_by_manager
 
+    // Chains of custody name it.
+    nets_stay = nets.all_changes(before.nets, (_, _, net) => net is not none)
+    kept_nets = tx.keeps_rule("a net is never removed", nets_stay)
+    proved require kept_nets
+
     volunteered = coverage.all_changes(before.coverage, ((_, id), _, _) => id == tx.user_id)
       and attendance.all_changes(before.attendance, ((id, _), _, row) => {
         row is none or id == tx.user_id
@@ -106,6 +111,7 @@ pub State is saved_state.Stored {
         hop.from == tx.user_id
           and attendance.has((hop.from, hop.net))
           and attendance.has((hop.to, hop.net))
+          and nets.get(hop.net)?.has_meeting(hop.meeting) == true
           and minute_of(tx.now) < hop.meeting.ends
       },
     )

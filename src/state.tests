@@ -1,7 +1,7 @@
 // These tests break each rule in `State.rules` on purpose. The routes never do, so nothing else
 // would notice if a rule were weakened or removed.
 import ./routing { Hop }
-import ./schedule { Meeting, moment_of }
+import ./schedule { Meeting, Slot, day, moment_of }
 
 // Returns the name of the rule that refuses this edit, or none if it's allowed.
 fn refusal(before: State, user_id: Str, now: Moment, make_edit: fn(edit State)) -> Text? {
@@ -26,9 +26,16 @@ test "only its manager can change a net" {
   var state = State {}
   state.nets.insert("valley", net)
   rule = "only its manager can change a net"
-  expect refusal(state, "ann", Moment.epoch(), after => after.nets.remove("valley")) is none
+  renamed = Net { ..net, name: "Vale" }
+  expect refusal(state, "ann", Moment.epoch(), after => after.nets.put("valley", renamed)) is none
+  expect refusal(state, "bob", Moment.epoch(), after => after.nets.put("valley", renamed)) == rule
   expect refusal(state, "bob", Moment.epoch(), after => after.nets.remove("valley")) == rule
   expect refusal(state, "bob", Moment.epoch(), after => after.nets.insert("hill", net)) == rule
+}
+
+test "a net is never removed, even by its manager" {
+  expect refusal(valley(), "ann", Moment.epoch(), after => after.nets.remove("valley"))
+    == "a net is never removed"
 }
 
 test "nobody is volunteered by someone else" {
@@ -100,7 +107,7 @@ fn valley() -> State {
     name: "Valley",
     frequency: "3.975 MHz",
     quota: 1,
-    slots: [],
+    slots: [Slot { start: 3 * day + 60, minutes: 30 }],  // 1970 began on a Thursday.
   })
 
   for operator in ["ann", "bob"] { state.attendance.insert((operator, "valley"), Attendance {}) }
@@ -123,6 +130,11 @@ test "a holder only claims a hop that can be made" {
   expect refusal(valley(), "bob", moment_of(0), after => after.book()) == rule
   expect refusal(valley(), "ann", moment_of(0), after => after.book(Hop { ..to_bob, to: "cal" }))
     == rule
+
+  for meeting in [Meeting { starts: 60, ends: 91 }, Meeting { starts: 61, ends: 91 }] {
+    expect refusal(valley(), "ann", moment_of(0), after => after.book(Hop { ..to_bob, meeting }))
+      == rule
+  }
 }
 
 test "a message has a place at each meeting that it uses" {
