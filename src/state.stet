@@ -118,7 +118,7 @@ pub State is saved_state.Stored {
     kept_claims = tx.keeps_rule("a holder only claims a hop that can be made", claims_can_be_made)
     proved require kept_claims
 
-    // The quota takes two rules. The first sees that every message is counted.
+    // The quota takes three rules. The first two see that the places count the right messages.
     are_counted = messages.all_changes(before.messages, (id, was, now) => {
       hop = now?.claimed_hop() else return true
       was?.claimed_hop() == hop or places.has((hop.net, hop.meeting.starts, id))
@@ -129,6 +129,19 @@ pub State is saved_state.Stored {
 
     kept_counted = tx.keeps_rule("a message has a place at each meeting that it uses", are_counted)
     proved require kept_counted
+
+    // A place that was left behind would turn other messages away from a meeting that has room.
+    are_used = places.all_changes(before.places, ((net, starts, id), _, place) => {
+      place is none or messages.get(id)?.uses_meeting(net, starts) == true
+    })
+      and messages.all_changes(before.messages, (id, was, now) => {
+        hop = was?.claimed_hop() else return true
+        now?.uses_meeting(hop.net, hop.meeting.starts) == true
+          or not places.has((hop.net, hop.meeting.starts, id))
+      })
+
+    kept_used = tx.keeps_rule("a place belongs to a message that uses its meeting", are_used)
+    proved require kept_used
 
     within_quota = places.all_changes(before.places, ((net_id, starts, _), _, place) => {
       place is none

@@ -154,6 +154,23 @@ test "a message has a place at each meeting that it uses" {
     == rule
 }
 
+test "a place belongs to a message that uses its meeting" {
+  rule = "a place belongs to a message that uses its meeting"
+  var state = valley()
+  for id in ["m", "nothing"] {
+    expect refusal(state, "ann", moment_of(0), after => {
+      after.places.put(("valley", 60, id), Place {})
+    }) == rule
+  }
+
+  state.book()
+  expect refusal(state, "ann", moment_of(0), after => after.messages.put("m", from_ann())) == rule
+  expect refusal(state, "ann", moment_of(0), after => {
+    after.messages.put("m", from_ann())
+    after.places.remove(("valley", 60, "m"))
+  }) is none
+}
+
 test "no place is given beyond a meeting's quota" {
   var state = valley()
   state.places.insert(("valley", 60, "other"), Place {})
