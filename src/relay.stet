@@ -163,6 +163,8 @@ fn save_miss(edit state: State, edit tx: Tx, id: Str) {
 
 // Ends the message's claim, if it has one, and gives its place back. Returns the message.
 fn end_claim(edit state: State, id: Str, now: Minute) -> Message {
+  claim has_only_lost_claims(old state, state) and state.claim_of(id) is none
+
   var message = state.messages.get(id) else panic("a message is never removed")
   hop = message.claimed_hop() else return message
   message.end_claim(now)
@@ -179,9 +181,24 @@ fn end_claim(edit state: State, id: Str, now: Minute) -> Message {
 // Call this after changing a net or its roster. It ends the claims that can no longer be made, so
 // that their messages are routed again. If a meeting is over its quota, the newest messages go.
 pub fn end_broken_claims(edit state: State, net_id: Str, now: Minute) {
+  claim has_only_lost_claims(old state, state)
+  claim every id: Text {
+    if state.claim_of(id) is some(hop) and hop.net == net_id {
+      state.lists(hop) and state.fits_quota(hop)
+    }
+  }
+
   net = state.nets.get(net_id) else panic("a net is never removed")
+  claimed = state.messages.all_with_key(it => it.net, net_id).keys()
   var standing = List<(Text, Meeting)>()
-  for id in state.messages.all_with_key(it => it.net, net_id).keys() {
+  for done, id in claimed {
+    invariant has_only_lost_claims(old state, state)
+    invariant every i in 0..done {
+      if state.claim_of(claimed[i]) is some(hop) {
+        state.lists(hop) and standing.has((claimed[i], hop.meeting))
+      }
+    }
+
     hop = state.messages.get(id)?.claimed_hop() else panic("the index only has claimed messages")
     if net.has_meeting(hop.meeting) and routing.both_attend(state, hop) {
       standing.push((id, hop.meeting))
@@ -190,11 +207,43 @@ pub fn end_broken_claims(edit state: State, net_id: Str, now: Minute) {
     }
   }
 
-  for (id, meeting) in reverse standing {
+  prove every id: Text {
+    if state.claim_of(id) is some(hop) and hop.net == net_id {
+      claimed.has(id) and state.lists(hop) and standing.has((id, hop.meeting))
+    }
+  }
+
+  spec after_first_pass = state
+  for done, (id, meeting) in reverse standing {
+    invariant has_only_lost_claims(old state, state)
+    invariant has_only_lost_claims(after_first_pass, state)
+    invariant every i in done..standing.size {
+      if state.claim_of(standing[i].0) is some(hop)
+          and hop.net == net_id
+          and hop.meeting == standing[i].1 {
+        state.fits_quota(hop)
+      }
+    }
+
     if routing.places_taken(state, net_id, meeting) > net.quota {
       _ = end_claim(edit state, id, now)
     }
   }
+}
+
+// No claim or place has been added, and the nets and rosters are as they were.
+spec fn has_only_lost_claims(before: State, after: State) -> Bool {
+  identical(after.nets, before.nets)
+    and identical(after.attendance, before.attendance)
+    and (every id: Text {
+      after.claim_of(id) is none or after.claim_of(id) == before.claim_of(id)
+    })
+    and every net: Text {
+      every starts: Minute {
+        after.places.count_in(:under((net, starts)))
+          <= before.places.count_in(:under((net, starts)))
+      }
+    }
 }
 
 // ## Receiving and delivering

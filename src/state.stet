@@ -5,7 +5,8 @@ import ./custody { Message }
 import ./messages { MessageIndexes }
 import ./nets { Net, NetIndexes }
 import ./operators { Operator, OperatorIndexes }
-import ./profiles { Attendance, AttendanceIndexes, Coverage, CoverageIndexes }
+import ./profiles { Attendance, AttendanceIndexes, Coverage, CoverageIndexes, attends }
+import ./routing { Hop }
 import ./schedule { Minute, minute_of }
 
 // One message's share of a meeting's quota. Its key says all that there is to say.
@@ -150,5 +151,54 @@ pub State is saved_state.Stored {
 
     kept_quota = tx.keeps_rule("no place is given beyond a meeting's quota", within_quota)
     proved require kept_quota
+
+    // The rules above only look at the rows that changed. These are about all of them, and are
+    // proved but never run.
+    if not tx.skips_proof {
+      proved require if before.has_exact_places() { after.has_exact_places() }
+      proved require if before.has_sound_claims() { after.has_sound_claims() }
+    }
   }
+}
+
+// ## What's true of the whole board
+
+// A meeting's places are those of the messages that are claimed for it or were passed at it.
+pub spec fn State.has_exact_places(self) -> Bool {
+  every net: Text {
+    every starts: Minute {
+      every id: Text {
+        (@places.row((net, starts, id)) is not none)
+          == (@messages.row(id) is some(message) and message.uses_meeting(net, starts))
+      }
+    }
+  }
+}
+
+// The hop's meeting is on its net's schedule, and both operators attend that net.
+pub spec fn State.lists(self, hop: Hop) -> Bool {
+  @nets.row(hop.net) is some(net)
+    and (any slot in net.slots { slot.gives(hop.meeting) })
+    and attends(self, hop.from, hop.net)
+    and attends(self, hop.to, hop.net)
+}
+
+pub spec fn State.fits_quota(self, hop: Hop) -> Bool {
+  @nets.row(hop.net) is some(net)
+    and @places.count_in(:under((hop.net, hop.meeting.starts))) <= net.quota
+}
+
+pub spec fn State.claim_of(self, id: Text) -> Hop? {
+  if @messages.row(id) is some(message) and message.status is :claimed(hop) { hop } else { none }
+}
+
+// However nets and rosters have changed since, each waiting claim can still be made.
+pub spec fn State.has_sound_claims(self) -> Bool {
+  every id: Text {
+    if @claim_of(id) is some(hop) { @lists(hop) and @fits_quota(hop) }
+  }
+}
+
+pub proof fn new_board_is_sound() {
+  claim State {}.has_exact_places() and State {}.has_sound_claims()
 }
