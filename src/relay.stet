@@ -181,7 +181,7 @@ fn end_claim(edit state: State, id: Str, now: Minute) -> Message {
 // Call this after changing a net or its roster. It ends the claims that can no longer be made, so
 // that their messages are routed again. If a meeting is over its quota, the newest messages go.
 pub fn end_broken_claims(edit state: State, net_id: Str, now: Minute) {
-  claim has_only_lost_claims(old state, state)
+  claim has_only_lost_claims(old state, state) and has_spared_sound_claims(old state, state, now)
   claim every id: Text {
     if state.claim_of(id) is some(hop) and hop.net == net_id {
       state.lists(hop) and state.fits_quota(hop)
@@ -193,6 +193,11 @@ pub fn end_broken_claims(edit state: State, net_id: Str, now: Minute) {
   var standing = List<(Text, Meeting)>()
   for done, id in claimed {
     invariant has_only_lost_claims(old state, state)
+    invariant has_spared_sound_claims(old state, state, now)
+    invariant every (kept, meeting) in standing {
+      (old state).claim_of(kept) is some(hop) and hop.net == net_id and hop.meeting == meeting
+    }
+
     invariant every i in 0..done {
       if state.claim_of(claimed[i]) is some(hop) {
         state.lists(hop) and standing.has((claimed[i], hop.meeting))
@@ -216,13 +221,10 @@ pub fn end_broken_claims(edit state: State, net_id: Str, now: Minute) {
   spec after_first_pass = state
   for done, (id, meeting) in reverse standing {
     invariant has_only_lost_claims(old state, state)
+    invariant has_spared_sound_claims(old state, state, now)
     invariant has_only_lost_claims(after_first_pass, state)
     invariant every i in done..standing.size {
-      if state.claim_of(standing[i].0) is some(hop)
-          and hop.net == net_id
-          and hop.meeting == standing[i].1 {
-        state.fits_quota(hop)
-      }
+      if state.claim_of(standing[i].0) is some(hop) { state.fits_quota(hop) }
     }
 
     if routing.places_taken(state, net_id, meeting) > net.quota {
@@ -244,6 +246,19 @@ spec fn has_only_lost_claims(before: State, after: State) -> Bool {
           <= before.places.count_in(:under((net, starts)))
       }
     }
+}
+
+// A message has only changed if its claim couldn't be made. It's a miss if the meeting had ended.
+spec fn has_spared_sound_claims(before: State, after: State, now: Minute) -> Bool {
+  every id: Text {
+    after.messages.row(id) == before.messages.row(id)
+      or (before.messages.row(id) is some(was)
+        and was.status is :claimed(hop)
+        and not (before.lists(hop) and before.fits_quota(hop))
+        and after.messages.row(id) is some(message)
+        and message.status is :waiting
+        and message.misses == if hop.meeting.ends <= now { was.misses + [hop] } else { was.misses })
+  }
 }
 
 // ## Receiving and delivering

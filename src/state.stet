@@ -119,6 +119,37 @@ pub State is saved_state.Stored {
     kept_claims = tx.keeps_rule("a holder only claims a hop that can be made", claims_can_be_made)
     proved require kept_claims
 
+    // Without this, a change could keep every other rule by ending all of the claims.
+    claims_stand = messages.all_changes(before.messages, (_, was, now) => {
+      (some(earlier), some(message)) = (was, now) else return true
+      hop = earlier.claimed_hop() else return true
+      net = nets.get(hop.net) else return true
+      message.claimed_hop() == hop
+        or tx.user_id == hop.from
+        or message.hop_count() > earlier.hop_count()
+        or hop.meeting.ends <= minute_of(tx.now)
+        or not net.has_meeting(hop.meeting)
+        or not (attendance.has((hop.from, hop.net)) and attendance.has((hop.to, hop.net)))
+        or before.places.count_under((hop.net, hop.meeting.starts)) > net.quota
+    })
+
+    kept_standing = tx.keeps_rule("a claim only ends for a reason", claims_stand)
+    proved require kept_standing
+
+    misses_are_true = messages.all_changes(before.messages, (_, was, now) => {
+      (some(earlier), some(message)) = (was, now) else return true
+      if message != earlier
+          and earlier.claimed_hop() is some(hop)
+          and hop.meeting.ends <= minute_of(tx.now) {
+        message.misses == earlier.misses + [hop]
+      } else {
+        message.misses == earlier.misses
+      }
+    })
+
+    kept_misses = tx.keeps_rule("a miss is a claim that outlasted its meeting", misses_are_true)
+    proved require kept_misses
+
     // The quota takes three rules. The first two see that the places count the right messages.
     are_counted = messages.all_changes(before.messages, (id, was, now) => {
       hop = now?.claimed_hop() else return true

@@ -137,6 +137,36 @@ test "a holder only claims a hop that can be made" {
   }
 }
 
+fn State.unbook(edit self, message: Message = from_ann()) {
+  @messages.put("m", message)
+  @places.remove(("valley", 60, "m"))
+}
+
+test "a claim only ends for a reason" {
+  var state = valley()
+  state.book()
+  expect refusal(state, "ann", moment_of(0), after => after.unbook()) is none
+  for user_id in ["bob", "cal", ""] {
+    expect refusal(state, user_id, moment_of(89), after => after.unbook())
+      == "a claim only ends for a reason"
+  }
+
+  expect refusal(state, "bob", moment_of(0), after => {
+    after.attendance.remove(("bob", "valley"))
+    after.unbook()
+  }) is none
+}
+
+test "a miss is a claim that outlasted its meeting" {
+  rule = "a miss is a claim that outlasted its meeting"
+  var state = valley()
+  state.book()
+  missed = state.messages.get("m")?.as_of(90) else panic("it was just booked")
+  expect refusal(state, "", moment_of(90), after => after.unbook(missed)) is none
+  expect refusal(state, "", moment_of(90), after => after.unbook()) == rule
+  expect refusal(state, "ann", moment_of(89), after => after.unbook(missed)) == rule
+}
+
 test "a message has a place at each meeting that it uses" {
   rule = "a message has a place at each meeting that it uses"
   var state = valley()
