@@ -91,6 +91,9 @@ pub data Record { contents: Contents, handovers: List<Handover> }
 pub fn Message.record_for(self, reader: Str) -> Record? {
   claim (result is not none)
     == (reader == @sender or any handover in @handovers { handover.hop.to == reader })
+  claim if result is some(record) {
+    record.contents == @contents and record.handovers == @handovers
+  }
 
   has_held = reader == @sender or @handovers.any(handover => handover.hop.to == reader)
   if has_held { Record { contents: @contents, handovers: @handovers } } else { none }
@@ -125,6 +128,12 @@ pub fn Message.end_claim(edit self, now: Minute) {
 // A miss is saved by a job, which may run late. This is the message as it will be once it has.
 pub fn Message.as_of(take self, now: Minute) -> Message {
   claim not result.has_missed_hop(now) and result.holder() == old @holder()
+  claim result
+    == if old @status is :claimed(hop) and hop.meeting.ends <= now {
+      Message { ..old self, status: :waiting, misses: old @misses + [hop] }
+    } else {
+      old self
+    }
 
   if @has_missed_hop(now) { @end_claim(now) }
   self

@@ -7,7 +7,7 @@ import server/verbs { Verbs }
 import ./custody { Message, count_words }
 import ./nets { Name }
 import ./paging { Page, Paging }
-import ./schedule { minute_of, moment_of }
+import ./schedule { Minute, minute_of, moment_of }
 import ./state { State, database }
 import ./views { Detail, Summary }
 
@@ -83,9 +83,26 @@ fn list_sent(caller: SignedIn<Text>, request: Request, paging: Paging) -> Page<S
 }
 
 fn show(caller: SignedIn<Text>, request: Request, id: Str) -> Detail {
+  claim before detail_for(_, asked, reader, minute) {
+    asked == id
+      and reader == caller.id
+      and any Clock.now() returned time { minute == minute_of(time) }
+  }
+
+  claim if succeeds { detail_for returned result }
+
   now = minute_of(Clock.now())
-  database.read(request, state => {
-    message = error.found(state.messages.get(id)).as_of(now)
-    views.detail(state, id, message, error.found(message.record_for(caller.id)), now)
-  })
+  database.read(request, state => detail_for(state, id, caller.id, now))
+}
+
+fn detail_for(state: State, id: Str, reader: Str, now: Minute) -> Detail {
+  claim if state.messages.row(id)?.as_of(now) is some(message)
+      and message.record_for(reader) is some(record) {
+    succeeds and result == views.detail(state, id, message, record, now)
+  } else {
+    fails
+  }
+
+  message = error.found(state.messages.get(id)).as_of(now)
+  views.detail(state, id, message, error.found(message.record_for(reader)), now)
 }

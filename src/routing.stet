@@ -58,6 +58,22 @@ pub spec fn is_route(
     and delivers(state, route.deliverer, town_key)
 }
 
+// No route arrives sooner than the one that was found, and if none was, there is none.
+pub spec fn is_earliest(
+  state: State,
+  origin: Text,
+  since: Minute,
+  town_key: Text,
+  found: Route?,
+) -> Bool {
+  (if found is some(route) { is_route(state, origin, since, town_key, route) })
+    and every other: Route {
+      if is_route(state, origin, since, town_key, other) {
+        found is some(route) and route.arrives <= other.arrives
+      }
+    }
+}
+
 // ## Meetings
 
 // Returns the net's first meeting that ends after `time` and has room for another message.
@@ -116,12 +132,7 @@ pub fn both_attend(state: State, hop: Hop) -> Bool {
 // Returns the earliest route for a message that `origin` has at the time `since`, or none if there
 // is no way to its town.
 pub fn earliest_route(state: State, origin: Str, since: Minute, town_key: Str) -> Route? {
-  claim if result is some(route) { is_route(state, origin, since, town_key, route) }
-  claim every other: Route {
-    if is_route(state, origin, since, town_key, other) {
-      result is some(route) and route.arrives <= other.arrives
-    }
-  }
+  claim is_earliest(state, origin, since, town_key, result)
 
   Reach(state, origin, since).route_to(state, town_key)
 }
@@ -262,12 +273,7 @@ fn Search.board(edit self, state: State, net: Str, from: Str, time: Minute) {
 // Returns the earliest route to anyone who delivers to the town, or none if there's no way there.
 pub fn Reach.route_to(self, state: State, town_key: Str) -> Route? {
   proved require @is_sound(state) and @is_complete(state)
-  claim if result is some(route) { is_route(state, @origin, @since, town_key, route) }
-  claim every other: Route {
-    if is_route(state, @origin, @since, town_key, other) {
-      result is some(route) and route.arrives <= other.arrives
-    }
-  }
+  claim is_earliest(state, @origin, @since, town_key, result)
 
   prove every other: Route {
     if is_route(state, @origin, @since, town_key, other) { @has_by(other.deliverer, other.arrives) }

@@ -2,14 +2,23 @@
 import format { Flat }
 import json { Json }
 import time { Timestamp }
-import ./custody { Message, Record }
+import ./custody { Contents, Handover, Message, Record }
 import ./operators { call_sign_of }
 import ./profiles
-import ./routing { Hop, Route }
+import ./routing { Hop, Route, holder_after, is_earliest, time_after }
 import ./schedule { Minute, moment_of }
 import ./state { State }
 
-pub fn timestamp(minute: Minute) -> Timestamp { Timestamp.of(moment_of(minute)) }
+pub fn timestamp(minute: Minute) -> Timestamp {
+  // This covers 1970 to beyond the year 9000.
+  claim if 0 <= minute < 4_000_000_000 { result.moment().micros() == minute * 60_000_000 }
+
+  Timestamp.of(moment_of(minute))
+}
+
+pub spec fn is_call_sign(state: State, operator: Text, shown: Text) -> Bool {
+  state.operators.row(operator)?.call_sign == shown
+}
 
 pub data HopView {
   net: Text,
@@ -21,7 +30,22 @@ pub data HopView {
   to: Text,
 }
 
+pub spec fn HopView.shows(self, state: State, hop: Hop) -> Bool {
+  @net == hop.net
+    and state.nets.row(hop.net) is some(net)
+    and (@net_name, @frequency) == (net.name, net.frequency)
+    and (@starts, @ends) == (timestamp(hop.meeting.starts), timestamp(hop.meeting.ends))
+    and is_call_sign(state, hop.from, @from)
+    and is_call_sign(state, hop.to, @to)
+}
+
+spec fn show_hops(state: State, shown: [HopView], hops: [Hop]) -> Bool {
+  shown.size == hops.size and every i, hop in hops { shown[i].shows(state, hop) }
+}
+
 pub fn hop_view(state: State, hop: Hop) -> HopView {
+  claim result.shows(state, hop)
+
   net = state.nets.get(hop.net) else panic("a net is never removed")
   HopView {
     net: hop.net,
@@ -50,6 +74,20 @@ pub data Summary {
 pub Summary is Json { writes_null = true }
 
 pub fn summary(state: State, id: Str, message: Message) -> Summary {
+  claim result.id == id and result.town == message.town
+  claim is_call_sign(state, message.sender, result.sender)
+  claim match message.status {
+    :waiting => result.status is :waiting and result.claimed_hop is none
+    :claimed(hop) =>
+      result.status is :claimed and result.claimed_hop is some(shown) and shown.shows(state, hop)
+    :delivered(_) => result.status is :delivered and result.claimed_hop is none
+  }
+
+  claim match message.holder() {
+    some(holder) => result.holder is some(shown) and is_call_sign(state, holder, shown)
+    none => result.holder is none
+  }
+
   Summary {
     id,
     sender: call_sign_of(state, message.sender),
@@ -68,6 +106,10 @@ pub fn summary(state: State, id: Str, message: Message) -> Summary {
 data RouteView { hops: List<HopView>, deliverer: Text, arrives: Timestamp }
 
 fn route_view(state: State, route: Route) -> RouteView {
+  claim show_hops(state, result.hops, route.hops)
+  claim is_call_sign(state, route.deliverer, result.deliverer)
+  claim result.arrives == timestamp(route.arrives)
+
   RouteView {
     hops: route.hops.map(hop => hop_view(state, hop)),
     deliverer: call_sign_of(state, route.deliverer),
@@ -86,12 +128,34 @@ data Link {
   word_count: Int? = none,
 }
 
+spec fn Link.is_event(self, state: State, event: LinkKind, operator: Text, at: Moment) -> Bool {
+  @event == event and is_call_sign(state, operator, @operator) and @at == Timestamp.of(at)
+}
+
+spec fn Link.shows(self, state: State, handover: Handover) -> Bool {
+  @is_event(state, :received, handover.hop.to, handover.at)
+    and @hop is some(shown)
+    and shown.shows(state, handover.hop)
+    and @word_count == handover.word_count
+}
+
 fn chain(state: State, message: Message, record: Record) -> List<Link> {
+  claim result.size == record.handovers.size + if message.holder() is none { 2 } else { 1 }
+  claim result[0].is_event(state, :sent, message.sender, message.sent_at)
+  claim every i, handover in record.handovers { result[i + 1].shows(state, handover) }
+  claim if message.status is :delivered(at) {
+    result[result.size - 1].is_event(state, :delivered, message.last_holder(), at)
+  }
+
   sender = call_sign_of(state, message.sender)
   var links: List<Link> = [
     Link { event: :sent, operator: sender, at: Timestamp.of(message.sent_at) },
   ]
-  for handover in record.handovers {
+  for done, handover in record.handovers {
+    invariant links.size == done + 1
+    invariant links[0].is_event(state, :sent, message.sender, message.sent_at)
+    invariant every i in 0..done { links[i + 1].shows(state, record.handovers[i]) }
+
     links.push(Link {
       event: :received,
       operator: call_sign_of(state, handover.hop.to),
@@ -122,6 +186,18 @@ pub data Detail {
 pub Detail is Json { writes_null = true }
 
 pub fn detail(state: State, id: Str, message: Message, record: Record, now: Minute) -> Detail {
+  proved require not message.has_missed_hop(now)
+  claim result.summary.value == summary(state, id, message)
+  claim Contents { addressee: result.addressee, text: result.text, word_count: result.word_count }
+    == record.contents
+  claim match remaining_route(state, message, now) {
+    some(route) => result.route == route_view(state, route)
+    none => result.route is none
+  }
+
+  claim result.custody == chain(state, message, record)
+  claim show_hops(state, result.missed_hops, message.misses)
+
   Detail {
     summary: Flat(summary(state, id, message)),
     addressee: record.contents.addressee,
@@ -135,6 +211,27 @@ pub fn detail(state: State, id: Str, message: Message, record: Record, now: Minu
 
 // A claimed hop stands, and the rest of the route starts from its receiver.
 fn remaining_route(state: State, message: Message, now: Minute) -> Route? {
+  proved require not message.has_missed_hop(now)
+  spec town = profiles.town_key(message.town)
+  claim match (message.status, result) {
+    (:waiting, _) => is_earliest(state, message.last_holder(), now, town, result)
+    (:claimed(hop), some(route)) => route.hops.first() == hop
+      and is_earliest(state, hop.to, hop.meeting.ends, town, Route {
+        ..route,
+        hops: route.hops[1..],
+      })
+    (:claimed(hop), none) => is_earliest(state, hop.to, hop.meeting.ends, town, none)
+    (:delivered(_), _) => result is none
+  }
+
+  // Claimed or not, the message is in time for each hop, and is with the operator who makes it.
+  claim if result is some(route) {
+    every i, hop in route.hops {
+      hop.from == holder_after(message.last_holder(), route.hops, i)
+        and time_after(now, route.hops, i) < hop.meeting.ends
+    }
+  }
+
   town_key = profiles.town_key(message.town)
   match message.status {
     :waiting => routing.earliest_route(state, message.last_holder(), now, town_key)
