@@ -74,21 +74,54 @@ Offer is Json { writes_null = true }
 
 // Lists every message that the caller holds, oldest first.
 fn list_offers(caller: SignedIn<Text>, request: Request, paging: Paging) -> Page<Offer> {
-  now = minute_of(Clock.now())
-  database.read(request, state => {
-    held = state.messages.all_with_key(it => it.holder, caller.id)
-    page = held.page(paging.from, paging.limit, (id, message) => (id, message.as_of(now)))
-    reach = Reach(state, caller.id, now)
-    var items = List<Offer>()
-    for (id, message) in page.items {
-      items.push(offer(state, id, message, reach.route_to(state, profiles.town_key(message.town))))
-    }
+  claim before offers_for(_, holder, _, minute) {
+    holder == caller.id and any Clock.now() returned time { minute == minute_of(time) }
+  }
 
-    Page { items, next: page.next }
-  })
+  claim if succeeds { offers_for returned result }
+
+  now = minute_of(Clock.now())
+  database.read(request, state => offers_for(state, caller.id, paging, now))
+}
+
+fn offers_for(state: State, holder: Str, paging: Paging, now: Minute) -> Page<Offer> {
+  claim every item in result.items { item.is_for(state, holder, now) }
+
+  held = state.messages.all_with_key(it => it.holder, holder)
+  page = held.page(paging.from, paging.limit, (id, message) => (id, message))
+  reach = Reach(state, holder, now)
+  var items = List<Offer>()
+  for (id, message) in page.items {
+    invariant every item in items { item.is_for(state, holder, now) }
+
+    route = reach.route_to(state, profiles.town_key(message.town))
+    items.push(offer(state, id, message.as_of(now), route))
+  }
+
+  Page { items, next: page.next }
+}
+
+// It's about a message that the operator holds, and follows the route that the search finds.
+spec fn Offer.is_for(self, state: State, holder: Text, now: Minute) -> Bool {
+  id = @summary.value.id
+  message = state.messages.row(id) else return false
+  route = routing.earliest_route(state, holder, now, profiles.town_key(message.town))
+  message.holder() == holder and self == offer(state, id, message.as_of(now), route)
 }
 
 fn offer(state: State, id: Str, message: Message, route: Route?) -> Offer {
+  claim result.summary.value == views.summary(state, id, message)
+  claim (result.action is :pass) == (message.status is :claimed(_))
+  claim (result.action is :claim_hop) == (result.offered_hop is not none)
+  claim match result.action {
+    :pass => true
+    :wait_for_route => route is none
+    :deliver => route?.hops.size == 0
+    :claim_hop => route?.hops.first() is some(hop)
+      and result.offered_hop is some(shown)
+      and shown.shows(state, hop)
+  }
+
   summary = Flat(views.summary(state, id, message))
   if message.status is :claimed(_) { return Offer { summary, action: :pass } }
   hops = route?.hops else return Offer { summary, action: :wait_for_route }
