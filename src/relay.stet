@@ -132,15 +132,27 @@ fn offer(state: State, id: Str, message: Message, route: Route?) -> Offer {
 // ## Claims
 
 // The holder names the hop that they were offered, so that they're never given another.
-data ClaimForm is Json { net: Text, starts: Timestamp, to: Text }
+pub data ClaimForm is Json { net: Text, starts: Timestamp, to: Text }
 
 fn ClaimForm.names(self, state: State, hop: Hop) -> Bool {
+  claim result
+    == (@net == hop.net
+      and @starts == views.timestamp(hop.meeting.starts)
+      and views.is_call_sign(state, hop.to, @to.upper_ascii()))
+
   @net == hop.net
     and @starts == views.timestamp(hop.meeting.starts)
     and @to.upper_ascii() == operators.call_sign_of(state, hop.to)
 }
 
 fn offered_hop(state: State, id: Str, operator: Str, now: Minute) -> Hop? {
+  claim if state.messages.row(id) is some(message) and message.holder() == operator {
+    result
+      == routing.earliest_route(state, operator, now, profiles.town_key(message.town))?.hops.first()
+  } else {
+    result is none
+  }
+
   message = try state.messages.get(id)
   if message.holder() != operator { return none }
   route = try routing.earliest_route(state, operator, now, profiles.town_key(message.town))
@@ -148,32 +160,81 @@ fn offered_hop(state: State, id: Str, operator: Str, now: Minute) -> Hop? {
 }
 
 fn claim_hop(caller: SignedIn<Text>, request: Request, id: Str, form: ClaimForm) -> Response {
+  claim before offered_hop(_, asked, holder, minute) {
+    asked == id
+      and holder == caller.id
+      and any Clock.now() returned time { minute == minute_of(time) }
+  }
+
+  claim before book(_, asked, _, named, hop, _) {
+    asked == id and named == form and offered_hop returned hop
+  }
+
   // The search comes first, since other writers would have to wait for it. Its hop may then be gone
   // by the time of the change, so that's checked again.
   now = minute_of(Clock.now())
   offered = database.read(request, state => offered_hop(state, id, caller.id, now))
   database.write(request, caller, (state, tx) => {
     save_miss(edit state, edit tx, id)
-    var message = find_held(state, id, tx.user_id)
-    if message.status is :claimed(_) { fail refused(:already_claimed) }
-    if message.hop_count() + message.misses.size >= max_hops_tried {
-      fail error.conflict("this message has tried too many hops", code: "too_many_hops")
-    }
-
-    hop = offered else fail not_on_offer()
-    if not form.names(state, hop) or not routing.is_next_hop(state, hop, minute_of(tx.now)) {
-      fail not_on_offer()
-    }
-
-    if state.messages.count_by(it => it.net, hop.net) >= max_claims_per_net {
-      fail error.conflict("this net has too many claims waiting", code: "too_many_claims")
-    }
-
-    message.claim_hop(hop) catch refusal { fail refused(refusal) }
-    state.places.put((hop.net, hop.meeting.starts, id), Place {})
-    state.messages.put(id, message)
+    message = book(edit state, id, tx.user_id, form, offered, minute_of(tx.now))
     reply(state, id, message)
   })
+}
+
+// Claims the offered hop and takes a place at its meeting. Returns the message.
+fn book(
+  edit state: State,
+  id: Str,
+  holder: Str,
+  form: ClaimForm,
+  offered: Hop?,
+  now: Minute,
+) -> Message {
+  claim if succeeds {
+    offered is some(hop)
+      and form.names(old state, hop)
+      and routing.can_make(old state, hop, now)
+      and state.claim_of(id) == hop
+      and state.messages.row(id) == result
+  }
+
+  var message = find_held(state, id, holder)
+  if message.status is :claimed(_) { fail refused(:already_claimed) }
+  if message.hop_count() + message.misses.size >= max_hops_tried {
+    fail error.conflict("this message has tried too many hops", code: "too_many_hops")
+  }
+
+  hop = offered else fail not_on_offer()
+  if not form.names(state, hop) or not routing.is_next_hop(state, hop, now) { fail not_on_offer() }
+
+  if state.messages.count_by(it => it.net, hop.net) >= max_claims_per_net {
+    fail error.conflict("this net has too many claims waiting", code: "too_many_claims")
+  }
+
+  message.claim_hop(hop) catch refusal { fail refused(refusal) }
+  state.places.put((hop.net, hop.meeting.starts, id), Place {})
+  state.messages.put(id, message)
+  message
+}
+
+// Nothing calls this. It proves that a holder who names the offered hop gets it, if the board
+// hasn't changed and neither limit in NOTES.md is reached.
+pub fn an_offer_can_be_claimed(
+  edit state: State,
+  id: Str,
+  holder: Str,
+  form: ClaimForm,
+  now: Minute,
+) -> Bool fails nothing {
+  claim result
+
+  message = state.messages.get(id) else return true
+  hop = offered_hop(state, id, holder, now) else return true
+  if message.status is :claimed(_) or not form.names(state, hop) { return true }
+  if message.hop_count() + message.misses.size >= 1_000 { return true }
+  if state.messages.count_by(it => it.net, hop.net) >= 5_000 { return true }
+  booked = book(edit state, id, holder, form, hop, now) catch _ { return false }
+  booked.claimed_hop() == hop
 }
 
 fn not_on_offer() -> error.Error {

@@ -133,6 +133,7 @@ pub fn both_attend(state: State, hop: Hop) -> Bool {
 // is no way to its town.
 pub fn earliest_route(state: State, origin: Str, since: Minute, town_key: Str) -> Route? {
   claim is_earliest(state, origin, since, town_key, result)
+  claim if result?.hops.first() is some(hop) { is_next_hop(state, hop, since) }
 
   Reach(state, origin, since).route_to(state, town_key)
 }
@@ -157,6 +158,7 @@ spec fn Reach.is_sound(self, state: State) -> Bool {
         and @since < hop.meeting.ends
         and @arrival(hop.from) is some(ready)
         and can_make(state, hop, ready)
+        and if hop.from == @origin { next_open_meeting(state, hop.net, @since) == hop.meeting }
     }
   }
 }
@@ -274,6 +276,7 @@ fn Search.board(edit self, state: State, net: Str, from: Str, time: Minute) {
 pub fn Reach.route_to(self, state: State, town_key: Str) -> Route? {
   proved require @is_sound(state) and @is_complete(state)
   claim is_earliest(state, @origin, @since, town_key, result)
+  claim if result?.hops.first() is some(hop) { is_next_hop(state, hop, @since) }
 
   prove every other: Route {
     if is_route(state, @origin, @since, town_key, other) { @has_by(other.deliverer, other.arrives) }
@@ -311,6 +314,7 @@ fn Reach.hops_to(self, state: State, operator: Str, arrives: Minute) -> List<Hop
   claim can_follow(state, @origin, @since, result)
   claim holder_after(@origin, result, result.size) == operator
   claim time_after(@since, result, result.size) == arrives
+  claim if result.first() is some(hop) { @last_hops.get(hop.to) == hop }
 
   var hops = List<Hop>(), at: Text = operator  // The hops are found from last to first.
   while at != @origin {
@@ -318,6 +322,7 @@ fn Reach.hops_to(self, state: State, operator: Str, arrives: Minute) -> List<Hop
       and can_follow(state, at, time, hops.reversed())
       and holder_after(at, hops.reversed(), hops.size) == operator
       and time_after(time, hops.reversed(), hops.size) == arrives
+    invariant if hops.last() is some(hop) { @last_hops.get(hop.to) == hop }
 
     hop = @last_hops.get(at) else panic("every hop starts at an operator who was reached")
     hops.push(hop)
