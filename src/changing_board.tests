@@ -1,0 +1,425 @@
+// Compares the server with a plain model, on generated boards whose nets, rosters and towns change
+// while messages are on their way. The model shares no code with the server. Its times are in hours
+// from the beginning of the scene's Monday.
+import json { Json }
+import time
+import server/scenarios { TestClient, kill, move_clock, start, wait }
+import ./scenes { claim_form, confirm_count, cover, joined, logged_in, message_form, with_server }
+
+with scenarios
+
+// ## The model
+
+const week = 7 * 24
+
+type Who = ann | bob | cal | dee
+type Which = Int where 0 <= it < 3  // There are three nets, and three messages.
+type Quota = Int where 1 <= it <= 3
+
+// A net may meet at each of these hours, for the length that its schedule gives. 0 leaves one out.
+const start_hours = [9, 12, 33]
+type Length = Int where 0 <= it <= 3
+
+data Net { roster: List<Who>, lengths: [Length; 3], quota: Quota }
+data Hop { net: Int, starts: Int, ends: Int, from: Who, to: Who }
+
+data Message {
+  sender: Who,
+  passed: List<Hop> = [],
+  claimed: Hop? = none,
+  missed: List<Hop> = [],
+  is_delivered: Bool = false,
+}
+
+data Model { now: Int = 9, nets: List<Net>, deliverers: List<Who>, messages: List<Message> }
+
+fn Message.chain(self) -> List<Who> { [@sender] + @passed.map(hop => hop.to) }
+fn Message.last_holder(self) -> Who { @passed.last()?.to else @sender }
+
+fn Model.load(self, hop: Hop) -> Int {
+  @messages.count(message => {
+    (message.claimed?.net == hop.net and message.claimed?.starts == hop.starts)
+      or message.passed.any(other => other.net == hop.net and other.starts == hop.starts)
+  })
+}
+
+fn Model.lists(self, hop: Hop) -> Bool {
+  net = @nets[hop.net]
+  slot = start_hours.find(hop.starts % week) else return false
+  hop.starts < hop.ends
+    and hop.ends == hop.starts + net.lengths[slot]
+    and net.roster.has(hop.from)
+    and net.roster.has(hop.to)
+}
+
+fn Model.can_make(self, hop: Hop, ready: Int) -> Bool {
+  ready < hop.ends and @lists(hop) and @load(hop) < @nets[hop.net].quota
+}
+
+// Three messages can't fill more than three of a net's meetings in the weeks to come.
+fn Model.next_hop(self, net: Int, from: Who, to: Who, ready: Int) -> Hop? {
+  for weeks in ready / week..ready / week + 5 {
+    for slot, hour in start_hours {
+      starts = weeks * week + hour
+      hop = Hop { net, starts, ends: starts + @nets[net].lengths[slot], from, to }
+      if @can_make(hop, ready) { return hop }
+    }
+  }
+
+  none
+}
+
+// Tries every way that doesn't go back to one of the operators in `path`.
+fn Model.earliest(self, path: List<Who>, ready: Int) -> Int? {
+  holder = path[path.size - 1]
+  if @deliverers.has(holder) { return ready }
+  var arrivals = List<Int>()
+  for to in Who.all.filter(who => not path.has(who)) {
+    for net in 0..3 {
+      hop = @next_hop(net, holder, to, ready) else continue
+      arrivals.push(@earliest(path + [to], hop.ends) else continue)
+    }
+  }
+
+  arrivals.min()
+}
+
+// Ends the claims that NOTES.md says have to end.
+fn Model.settle(edit self) {
+  for i in 0..3 {
+    hop = @messages[i].claimed else continue
+    if hop.ends <= @now { @messages[i].missed.push(hop) }
+    if hop.ends <= @now or not @lists(hop) { @messages[i].claimed = none }
+  }
+
+  for i in reverse 0..3 {
+    hop = @messages[i].claimed else continue
+    if @load(hop) > @nets[hop.net].quota { @messages[i].claimed = none }
+  }
+}
+
+// ## The server, in the model's terms
+
+data Server { clients: List<TestClient>, net_ids: List<Text>, message_ids: List<Text> }
+
+data ShownHop { net: Text, starts: Moment, ends: Moment, from: Text, to: Text }
+data ShownRoute { hops: List<ShownHop>, deliverer: Text, arrives: Moment }
+data ShownLink { operator: Text, hop: ShownHop? }
+
+data ShownMessage is Json {
+  holder: Text?,
+  claimed_hop: ShownHop?,
+  route: ShownRoute?,
+  custody: List<ShownLink>,
+  missed_hops: List<ShownHop>,
+}
+
+data ShownItem { id: Text, action: Text?, offered_hop: ShownHop? }
+data ShownList is Json { items: List<ShownItem> }
+
+fn Who.call_sign(self) -> Text { "W1{@name.upper_ascii()}" }
+
+fn operator_named(call_sign: Str) -> Who {
+  Who.from_name(call_sign[2..].lower_ascii()) else panic("there's no such operator")
+}
+
+fn moment_at(hour: Int) -> Moment {
+  (time.parse("2027-03-01T00:00:00Z") else panic("that's a time")) + 1h * hour
+}
+
+fn hour_at(moment: Moment) -> Int {
+  hour = (moment - moment_at(0)).seconds() / 3_600
+  expect moment_at(hour) == moment
+  hour
+}
+
+fn Net.form(self) -> Text {
+  var slots = List<Text>()
+  for slot, hour in start_hours {
+    if @lengths[slot] == 0 { continue }
+    day = if hour < 24 { "monday" } else { "tuesday" }
+    fields = json.object().put("day", day).put("time", "{(hour % 24).zero_pad(2)}:00")
+    slots.push(fields.put("minutes", @lengths[slot] * 60).finish())
+  }
+
+  "\{\"name\":\"Net\",\"frequency\":\"7 MHz\",\"quota\":{@quota},\"schedule\":[{slots.join(",")}]}"
+}
+
+fn Server.client(self, who: Who) -> TestClient { @clients[Int(who)] }
+fn Server.path(self, message: Int) -> Text { "/messages/{@message_ids[message]}" }
+
+fn Server.hop(self, shown: ShownHop) -> Hop {
+  Hop {
+    net: @net_ids.find(shown.net) else panic("there's no such net"),
+    starts: hour_at(shown.starts),
+    ends: hour_at(shown.ends),
+    from: operator_named(shown.from),
+    to: operator_named(shown.to),
+  }
+}
+
+fn Server.list(self, who: Who, path: Str) -> List<ShownItem> {
+  json.decode<ShownList>(@client(who).get(path).body).items
+}
+
+fn Server.offered_hop(self, holder: Who, message: Int) -> Hop? {
+  offers = @list(holder, "/offers")
+  @hop(try offers.first_where(item => item.id == @message_ids[message])?.offered_hop)
+}
+
+// ## Comparing the two
+
+// Routes may tie, so this follows the one that's shown, and sees that none is sooner.
+fn Model.check_route(self, server: Server, message: Message, shown: ShownRoute?) {
+  var holder = message.claimed?.to else message.last_holder()
+  var ready = message.claimed?.ends else @now
+  earliest = if message.is_delivered { none } else { @earliest([holder], ready) }
+  expect shown.map(route => hour_at(route.arrives)) == earliest
+
+  route = shown else return
+  var hops = route.hops.map(hop => server.hop(hop))
+  if message.claimed is some(claimed) { expect hops.remove(0) == claimed }
+  for hop in hops {
+    expect hop.from == holder and @can_make(hop, ready)
+    holder = hop.to
+    ready = hop.ends
+  }
+
+  expect operator_named(route.deliverer) == holder and @deliverers.has(holder)
+  expect ready == earliest
+}
+
+fn Model.compare(self, server: Server) {
+  offers = Who.all.map(who => server.list(who, "/offers"))
+  incoming = Who.all.map(who => server.list(who, "/incoming"))
+  for i, message in @messages {
+    shown = json.decode<ShownMessage>(server.client(message.sender).get(server.path(i)).body)
+    holder = if message.is_delivered { none } else { message.last_holder() }
+    expect shown.holder.map(call_sign => operator_named(call_sign)) == holder
+    expect shown.claimed_hop.map(hop => server.hop(hop)) == message.claimed
+    expect shown.missed_hops.map(hop => server.hop(hop)) == message.missed
+    expect shown.custody.filter_map(link => link.hop).map(hop => server.hop(hop)) == message.passed
+    expect shown.custody.map(link => operator_named(link.operator))
+      == message.chain() + if message.is_delivered { [message.last_holder()] } else { [] }
+    @check_route(server, message, shown.route)
+
+    id = server.message_ids[i]
+    for who in Who.all {
+      expect incoming[Int(who)].any(item => item.id == id) == (message.claimed?.to == who)
+      expect offers[Int(who)].any(item => item.id == id) == (holder == who)
+      if not message.chain().has(who) {
+        expect server.client(who).get(server.path(i)).status() == 404
+      }
+    }
+
+    offer = offers[Int(holder else continue)].first_where(item => item.id == id) else continue
+    expect (offer.action else "", offer.offered_hop) == match (message.claimed, shown.route) {
+      (some(_), _) => ("pass", none)
+      (_, none) => ("wait_for_route", none)
+      (_, some(route)) =>
+        (if route.hops.is_empty() { "deliver" } else { "claim_hop" }, route.hops.first())
+    }
+  }
+}
+
+// ## Steps
+
+// `claim_all` and `relay` do in one step what random ones would seldom get to.
+type Step =
+  | claim_all
+  | relay(message: Which)
+  | claim_via(message: Which, net: Which, to: Who)
+  | release(message: Which)
+  | confirm(message: Which, by: Who)
+  | deliver(message: Which)
+  | toggle_attendance(net: Which, who: Who)
+  | strike_off(net: Which, who: Who)
+  | set_quota(net: Which, quota: Quota)
+  | set_length(net: Which, slot: Which, length: Length)
+  | toggle_coverage(who: Who)
+  | skip(hours: Length)
+  | crash
+
+// Ann manages every net.
+fn Model.take_step(edit self, edit server: Server, step: Step) {
+  match step {
+    :claim_all => for i in 0..3 { @claim_offer(server, i) }
+    :relay(i) => {
+      @claim_offer(server, i)
+      hop = @messages[i].claimed else return
+      if hop.starts > @now { @skip(edit server, hop.starts - @now) }
+      @take_step(edit server, :confirm(i, hop.to))
+    }
+    :claim_via(i, net, to) => {
+      @try_claim(server, i, @next_hop(net, @messages[i].last_holder(), to, @now) else return)
+    }
+    :release(i) => {
+      reply = server.client(@messages[i].last_holder()).delete("{server.path(i)}/claim")
+      expect (reply.status() == 200) == (@messages[i].claimed is not none)
+      @messages[i].claimed = none
+    }
+    :confirm(i, who) => {
+      (client, id) = (server.client(who), server.message_ids[i])
+      expect confirm_count(client, id, 3).status() is 403 | 404 | 409
+      status = confirm_count(client, id).status()
+      if @messages[i].claimed is some(hop) and hop.to == who and hop.starts <= @now {
+        expect status == 200
+        @messages[i].passed.push(hop)
+        @messages[i].claimed = none
+      } else {
+        expect status is 403 | 404 | 409
+      }
+    }
+    :deliver(i) => {
+      holder = @messages[i].last_holder()
+      may = @deliverers.has(holder)
+        and @messages[i].claimed is none
+        and not @messages[i].is_delivered
+      expect (server.client(holder).post("{server.path(i)}/deliver", "").status() == 200) == may
+      if may { @messages[i].is_delivered = true }
+    }
+    :toggle_attendance(net, who) => {
+      (client, path) = (server.client(who), "/me/nets/{server.net_ids[net]}")
+      reply = if toggle(edit @nets[net].roster, who) {
+        client.put(path, "")
+      } else {
+        client.delete(path)
+      }
+
+      expect reply.status() == 204
+    }
+    :strike_off(net, who) => {
+      reply = server.client(:ann).delete("/nets/{server.net_ids[net]}/operators/{who.call_sign()}")
+      expect reply.status() == if @nets[net].roster.has(who) { 204 } else { 404 }
+      @nets[net].roster.retain(other => other != who)
+    }
+    :set_quota(net, quota) => {
+      @nets[net].quota = quota
+      @save_net(server, net)
+    }
+    :set_length(net, slot, length) => {
+      @nets[net].lengths[slot] = length
+      @save_net(server, net)
+    }
+    :toggle_coverage(who) => {
+      cover(server.client(who), if toggle(edit @deliverers, who) { ["Salem"] } else { ["Dover"] })
+    }
+    :skip(hours) => @skip(edit server, hours)
+    :crash => {
+      kill()
+      start([])
+    }
+  }
+
+  @settle()
+}
+
+// Returns true if it added them.
+fn toggle(edit operators: List<Who>, who: Who) -> Bool {
+  is_new = not operators.has(who)
+  if is_new { operators.push(who) } else { operators.retain(other => other != who) }
+  is_new
+}
+
+fn Model.claim_offer(edit self, server: Server, i: Int) {
+  @try_claim(server, i, server.offered_hop(@messages[i].last_holder(), i) else return)
+}
+
+fn Model.try_claim(edit self, server: Server, i: Int, hop: Hop) {
+  is_offered = server.offered_hop(hop.from, i) == hop
+  form = claim_form(server.net_ids[hop.net], time.format(moment_at(hop.starts)), hop.to.call_sign())
+  expect (server.client(hop.from).post("{server.path(i)}/claim", form).status() == 200)
+    == is_offered
+  if is_offered {
+    expect @can_make(hop, @now)
+    @messages[i].claimed = hop
+  }
+}
+
+fn Model.save_net(self, server: Server, net: Int) {
+  expect server.client(:ann).put("/nets/{server.net_ids[net]}", @nets[net].form()).status() == 200
+}
+
+fn Model.skip(edit self, edit server: Server, hours: Int) {
+  move_clock(1h * hours)
+  wait(2s)  // for the job that saves a miss
+
+  // Sessions last for 30 days.
+  if (@now + hours) / (4 * week) > @now / (4 * week) {
+    server.clients = Who.all.map(who => logged_in(who.call_sign()))
+  }
+
+  @now += hours
+  @settle()
+}
+
+// Ann has sent two messages to Salem and Bob one, and Dee delivers there.
+fn follow(nets: [Net], steps: [Step]) {
+  with_server(() => {
+    senders: List<Who> = [:ann, :ann, :bob]
+    messages = senders.map(sender => Message { sender })
+    var model = Model { nets: copy nets, deliverers: [:dee], messages }
+
+    clients = Who.all.map(who => joined(who.call_sign()))
+    net_ids = nets.map(net => clients[0].post("/nets", net.form()).text_at("id"))
+    for i, net in nets {
+      for who in net.roster { _ = clients[Int(who)].put("/me/nets/{net_ids[i]}", "") }
+    }
+
+    cover(clients[Int(Who.dee)], ["Salem"])
+    message_ids =
+      senders.map(who => clients[Int(who)].post("/messages", message_form("Salem")).text_at("id"))
+    var server = Server { clients, net_ids, message_ids }
+    for step in steps {
+      model.take_step(edit server, step)
+      model.compare(server)
+    }
+  })
+}
+
+// The nets join Ann, Bob, Cal and Dee in a line, and each has one more operator, who may cut it
+// short.
+data Setup { extra: Who, lengths: [Length; 3], quota: Quota }
+
+test "the server agrees with a model whose nets and rosters change" (
+  setups: [Setup; 3],
+  steps: [Step; 16],
+) {
+  set_time_limit(5m)
+  nets = List.filled_by(3, i => {
+    Setup { extra, lengths, quota } = setups[i]
+    Net { roster: [Who.all[i], Who.all[i + 1], extra], lengths, quota }
+  })
+
+  follow(nets, [Step.claim_all] + steps[..8] + [Step.claim_all] + steps[8..])
+}
+
+test "the server agrees with that model through each way that a claim can end" {
+  follow(
+    [
+      Net { roster: [:ann, :bob, :cal], lengths: [0, 2, 1], quota: 3 },
+      Net { roster: [:bob, :cal], lengths: [1, 0, 0], quota: 1 },
+      Net { roster: [:cal, :dee], lengths: [0, 3, 3], quota: 2 },
+    ],
+    [
+      :claim_all,
+      :set_quota(0, 1),
+      :claim_all,
+      :set_length(0, 1, 1),
+      :claim_all,
+      :strike_off(0, :cal),
+      :claim_all,
+      :toggle_attendance(0, :bob),
+      :toggle_attendance(0, :bob),
+      :claim_all,
+      :release(0),
+      :relay(0),
+      :crash,
+      :claim_all,
+      :skip(3),
+      :relay(0),
+      :relay(0),
+      :deliver(0),
+    ],
+  )
+}
