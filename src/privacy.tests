@@ -1,0 +1,68 @@
+// Rule 7 of NOTES.md. The scene is played twice, with different addressees, texts and word counts.
+// Those who haven't held the messages then try every route, and have to be sent the same in both.
+import json
+import server/scenarios { Reply, anonymous, wait }
+import server/two_worlds
+import ./scenes { Board, claim_offer, confirm_count, cover, joined, with_server }
+
+with scenarios
+
+// Ann sends six messages, and leaves each at a different stage. Cal never holds one. The first is
+// claimed for him, at a meeting that's on the air. Returns her list of them, which is newest first.
+fn send_messages(board: Board, addressee: Str, word: Str, count: Int) -> Reply {
+  text = "{word} ".repeat(count)
+  towns = ["Salem", "Salem", "Salem", "Salem", "Dover", "Nowhere"]
+  [on_air, released, missed, claimed, delivered, _] = towns.map(town => {
+    form = json.object().put("town", town).put("addressee", addressee).put("text", text)
+    board.ann.post("/messages", form.finish()).text_at("id")
+  }) else panic("there are six")
+
+  wait(9h)
+  for id in [missed, claimed, delivered] {
+    _ = claim_offer(board.ann, id)
+    expect confirm_count(board.bob, id, count).status() == 200
+  }
+
+  expect board.bob.post("/messages/{delivered}/deliver", "").status() == 200
+  _ = claim_offer(board.bob, missed)
+
+  wait(25h)
+  for (holder, id) in [(board.ann, on_air), (board.ann, released), (board.bob, claimed)] {
+    expect claim_offer(holder, id).text_at("claimed_hop.to") == "W1CAL"
+  }
+
+  expect board.ann.delete("/messages/{released}/claim").status() == 200
+  board.ann.get("/messages")
+}
+
+test "no reply depends on the words of a message that its caller hasn't held" {
+  set_time_limit(5m)
+
+  // The right count is meant to tell a receiver, so the scene sends its own confirmations.
+  two_worlds.run(with_server, except: ["POST /messages/:id/confirm"], worlds => {
+    board = Board()
+    cover(board.bob, ["Dover"])
+    outsiders = [board.cal, joined("W1DEE"), anonymous()]
+    sent = worlds.secretly_either(
+      owner: board.ann,
+      outsiders: outsiders,
+      () => send_messages(board, "Gran, 4 Elm St", "LOVE", 7),
+      () => send_messages(board, "Joe", "SUNDAY", 23),
+    )
+
+    ids = List.filled_by(6, i => sent.text_at("items.{5 - i}.id"))
+    for i, id in ids {
+      for outsider in outsiders {
+        // A wrong guess mustn't be told whether it's high, low or close.
+        for guess in [0, 6, 8, 15, 22, 24] { _ = confirm_count(outsider, id, guess) }
+
+        // Nor may a right one stand out, unless it's the receiver's, on the air.
+        if i > 0 { _ = confirm_count(outsider, id, 7) }
+      }
+    }
+
+    _ = confirm_count(outsiders[1], ids[0], 7)
+    expect confirm_count(board.cal, ids[0], 1).text_at("error") == "word_count_mismatch"
+    expect confirm_count(board.cal, ids[3], 1).text_at("error") == "not_on_air"
+  })
+}
