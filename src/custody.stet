@@ -87,7 +87,15 @@ pub fn Message.hop_count(self) -> Int { @handovers.size }
 // The handovers are private too, since they have the word count.
 pub data Record { contents: Contents, handovers: List<Handover> }
 
-// Returns none unless the reader holds the message, or once did.
+// Returns true if the operator holds the message, or once did.
+pub fn Message.has_been_held_by(self, operator: Str) -> Bool {
+  claim result
+    == (operator == @sender or any handover in @handovers { handover.hop.to == operator })
+
+  operator == @sender or @handovers.any(handover => handover.hop.to == operator)
+}
+
+// This is the only way to read the message. main.stet limits who may call it.
 pub fn Message.record_for(self, reader: Str) -> Record? {
   claim (result is not none)
     == (reader == @sender or any handover in @handovers { handover.hop.to == reader })
@@ -95,8 +103,8 @@ pub fn Message.record_for(self, reader: Str) -> Record? {
     record.contents == @contents and record.handovers == @handovers
   }
 
-  has_held = reader == @sender or @handovers.any(handover => handover.hop.to == reader)
-  if has_held { Record { contents: @contents, handovers: @handovers } } else { none }
+  if not @has_been_held_by(reader) { return none }
+  Record { contents: @contents, handovers: @handovers }
 }
 
 // The caller has to make sure that the hop is on offer, and take its place at the meeting.

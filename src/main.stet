@@ -9,12 +9,17 @@ import server/config
 import server/http
 import server/members
 import server/saved_state
+import ./custody
 import ./messages
 import ./nets
 import ./operators
 import ./profiles
 import ./relay
 import ./state { database }
+
+// A message's words are only read for GET /messages/:id, which proves that it reads as its caller.
+claim never uses custody.Message.record_for except [messages.detail_for]
+claim never uses messages.detail_for except [messages.show]
 
 const max_operators = 10_000
 

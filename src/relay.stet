@@ -39,7 +39,7 @@ pub fn add_routes(edit router: http.Router<Text>) {
 fn find(state: State, id: Str, operator: Str) -> Message {
   message = error.found(state.messages.get(id))
   is_receiver = message.claimed_hop()?.to == operator
-  if not is_receiver and message.record_for(operator) is none { fail error.not_found() }
+  if not is_receiver and not message.has_been_held_by(operator) { fail error.not_found() }
   message
 }
 
