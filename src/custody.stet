@@ -107,6 +107,24 @@ pub fn Message.record_for(self, reader: Str) -> Record? {
   Record { contents: @contents, handovers: @handovers }
 }
 
+// The two are the same but for their addressees, texts and word counts.
+pub spec fn Message.looks_like(self, other: Message) -> Bool {
+  (@sender, @sent_at, @town) == (other.sender, other.sent_at, other.town)
+    and (@status, @misses) == (other.status, other.misses)
+    and @handovers.size == other.handovers.size
+    and every i, handover in @handovers {
+      handover.hop == other.handovers[i].hop and handover.at == other.handovers[i].at
+    }
+}
+
+// The operator is the claimed hop's receiver, is on the air, and has copied the right count.
+pub spec fn Message.accepts(self, operator: Text, word_count: Int, now: Moment) -> Bool {
+  @status is :claimed(hop)
+    and operator == hop.to
+    and hop.meeting.starts <= minute_of(now) < hop.meeting.ends
+    and word_count == @contents.word_count
+}
+
 // The caller has to make sure that the hop is on offer, and take its place at the meeting.
 pub fn Message.claim_hop(edit self, hop: Hop) {
   claim succeeds == (old @status is :waiting and old @holder() == hop.from)
@@ -149,11 +167,7 @@ pub fn Message.as_of(take self, now: Minute) -> Message {
 
 // Passes custody to the receiver of the claimed hop.
 pub fn Message.confirm(edit self, receiver: Str, word_count: Int, now: Moment) {
-  claim succeeds
-    == (old @status is :claimed(hop)
-      and receiver == hop.to
-      and hop.meeting.starts <= minute_of(now) < hop.meeting.ends
-      and word_count == old @contents.word_count)
+  claim succeeds == (old self).accepts(receiver, word_count, now)
   claim if succeeds { @holder() == receiver } else { identical(self, old self) }
 
   :claimed(hop) = @status else fail Refusal.not_claimed

@@ -13,6 +13,7 @@ import ./custody
 import ./messages
 import ./nets
 import ./operators
+import ./privacy
 import ./profiles
 import ./relay
 import ./state { database }

@@ -95,7 +95,7 @@ fn show(caller: SignedIn<Text>, request: Request, id: Str) -> Detail {
   database.read(request, state => detail_for(state, id, caller.id, now))
 }
 
-fn detail_for(state: State, id: Str, reader: Str, now: Minute) -> Detail {
+pub fn detail_for(state: State, id: Str, reader: Str, now: Minute) -> Detail {
   claim if state.messages.row(id)?.as_of(now) is some(message)
       and message.record_for(reader) is some(record) {
     succeeds and result == views.detail(state, id, message, record, now)

@@ -5,7 +5,6 @@ import json { Json }
 import time { Timestamp }
 import server/http { Request, Response, SignedIn }
 import server/jobs
-import server/saved_state { Tx }
 import server/verbs { Verbs }
 import ./custody { Message, Refusal }
 import ./operators
@@ -31,7 +30,11 @@ pub fn add_routes(edit router: http.Router<Text>) {
   router.write("POST /messages/:id/confirm", confirm)
   router.write("POST /messages/:id/deliver", deliver)
   router.background(
-    () => jobs.when_due(database, s => s.messages.times(it => it.claim_ends), save_miss)
+    () => jobs.when_due(
+      database,
+      s => s.messages.times(it => it.claim_ends),
+      (state, tx, id) => save_miss(edit state, id, minute_of(tx.now)),
+    )
   )
 }
 
@@ -145,7 +148,7 @@ fn ClaimForm.names(self, state: State, hop: Hop) -> Bool {
     and @to.upper_ascii() == operators.call_sign_of(state, hop.to)
 }
 
-fn offered_hop(state: State, id: Str, operator: Str, now: Minute) -> Hop? {
+pub fn offered_hop(state: State, id: Str, operator: Str, now: Minute) -> Hop? {
   claim if state.messages.row(id) is some(message) and message.holder() == operator {
     result
       == routing.earliest_route(state, operator, now, profiles.town_key(message.town))?.hops.first()
@@ -175,10 +178,21 @@ fn claim_hop(caller: SignedIn<Text>, request: Request, id: Str, form: ClaimForm)
   now = minute_of(Clock.now())
   offered = database.read(request, state => offered_hop(state, id, caller.id, now))
   database.write(request, caller, (state, tx) => {
-    save_miss(edit state, edit tx, id)
-    message = book(edit state, id, tx.user_id, form, offered, minute_of(tx.now))
-    reply(state, id, message)
+    claim_as(edit state, id, tx.user_id, form, offered, minute_of(tx.now))
   })
+}
+
+pub fn claim_as(
+  edit state: State,
+  id: Str,
+  operator: Str,
+  form: ClaimForm,
+  offered: Hop?,
+  now: Minute,
+) -> Response {
+  save_miss(edit state, id, now)
+  message = book(edit state, id, operator, form, offered, now)
+  reply(state, id, message)
 }
 
 // Claims the offered hop and takes a place at its meeting. Returns the message.
@@ -243,15 +257,18 @@ fn not_on_offer() -> error.Error {
 
 fn release_hop(caller: SignedIn<Text>, request: Request, id: Str) -> Response {
   database.write(request, caller, (state, tx) => {
-    if find_held(state, id, tx.user_id).status is not :claimed(_) { fail refused(:not_claimed) }
-    message = end_claim(edit state, id, minute_of(tx.now))
-    reply(state, id, message)
+    release_as(edit state, id, tx.user_id, minute_of(tx.now))
   })
 }
 
+pub fn release_as(edit state: State, id: Str, operator: Str, now: Minute) -> Response {
+  if find_held(state, id, operator).status is not :claimed(_) { fail refused(:not_claimed) }
+  message = end_claim(edit state, id, now)
+  reply(state, id, message)
+}
+
 // A job does this as each claimed meeting ends. Routes don't wait for it, in case it's late.
-fn save_miss(edit state: State, edit tx: Tx, id: Str) {
-  now = minute_of(tx.now)
+fn save_miss(edit state: State, id: Str, now: Minute) {
   if state.messages.get(id)?.has_missed_hop(now) == true { _ = end_claim(edit state, id, now) }
 }
 
@@ -373,24 +390,38 @@ fn list_incoming(caller: SignedIn<Text>, request: Request, paging: Paging) -> Pa
 data ConfirmForm is Json { word_count: Size }
 
 fn confirm(caller: SignedIn<Text>, request: Request, id: Str, form: ConfirmForm) -> Response {
+  claim before Message.confirm(_, _, word_count, _) { word_count == form.word_count }
+
   database.write(request, caller, (state, tx) => {
-    var message = find(state, id, tx.user_id)
-    message.confirm(tx.user_id, form.word_count, tx.now) catch refusal { fail refused(refusal) }
-    state.messages.put(id, message)
-    reply(state, id, message)
+    confirm_as(edit state, id, tx.user_id, form.word_count, tx.now)
   })
 }
 
-fn deliver(caller: SignedIn<Text>, request: Request, id: Str) -> Response {
-  database.write(request, caller, (state, tx) => {
-    save_miss(edit state, edit tx, id)
-    var message = find_held(state, id, tx.user_id)
-    if not state.coverage.has((profiles.town_key(message.town), tx.user_id)) {
-      fail error.conflict("you don't deliver to this town", code: "not_your_town")
-    }
+pub fn confirm_as(
+  edit state: State,
+  id: Str,
+  operator: Str,
+  word_count: Int,
+  now: Moment,
+) -> Response {
+  var message = find(state, id, operator)
+  message.confirm(operator, word_count, now) catch refusal { fail refused(refusal) }
+  state.messages.put(id, message)
+  reply(state, id, message)
+}
 
-    message.deliver(tx.user_id, tx.now) catch refusal { fail refused(refusal) }
-    state.messages.put(id, message)
-    reply(state, id, message)
-  })
+fn deliver(caller: SignedIn<Text>, request: Request, id: Str) -> Response {
+  database.write(request, caller, (state, tx) => deliver_as(edit state, id, tx.user_id, tx.now))
+}
+
+pub fn deliver_as(edit state: State, id: Str, operator: Str, now: Moment) -> Response {
+  save_miss(edit state, id, minute_of(now))
+  var message = find_held(state, id, operator)
+  if not state.coverage.has((profiles.town_key(message.town), operator)) {
+    fail error.conflict("you don't deliver to this town", code: "not_your_town")
+  }
+
+  message.deliver(operator, now) catch refusal { fail refused(refusal) }
+  state.messages.put(id, message)
+  reply(state, id, message)
 }

@@ -1,0 +1,74 @@
+// Proves rule 7 of NOTES.md for the replies that are about a message: they're the same whatever its
+// addressee, text and word count are, unless the caller has held it. Nothing calls this code.
+import error
+import server/http { Response }
+import ./custody { Message }
+import ./messages
+import ./relay { ClaimForm }
+import ./schedule { Minute, minute_of }
+import ./state { State }
+import ./views
+
+// Every route that takes a message's id. Add a case for each new one.
+pub type Ask = show | claim_hop(ClaimForm) | release | confirm(word_count: Int) | deliver
+
+type Outcome = shown(views.Detail) | replied(Response) | refused(error.Error)
+
+fn outcome_of(edit state: State, id: Str, caller: Str, ask: Ask, now: Moment) -> Outcome {
+  minute = minute_of(now)
+  {
+    match ask {
+      :show => :shown(messages.detail_for(state, id, caller, minute))
+      :claim_hop(form) => {
+        offered = relay.offered_hop(state, id, caller, minute)
+        :replied(relay.claim_as(edit state, id, caller, form, offered, minute))
+      }
+      :release => :replied(relay.release_as(edit state, id, caller, minute))
+      :confirm(word_count) => :replied(relay.confirm_as(edit state, id, caller, word_count, now))
+      :deliver => :replied(relay.deliver_as(edit state, id, caller, now))
+    }
+  } catch refusal {
+    :refused(refusal)
+  }
+}
+
+// The one exception is a receiver who confirms the right count, and so becomes the holder.
+pub fn words_change_no_reply(
+  edit state: State,
+  id: Str,
+  other: Message,
+  caller: Str,
+  ask: Ask,
+  now: Moment,
+) -> ProofOnly<Bool> fails nothing {
+  claim result
+
+  message = state.messages.get(id) else return proof_only(true)
+  if message.has_been_held_by(caller) { return proof_only(true) }
+
+  var other_state = copy state
+
+  // allow(lost-edit): this copy is only compared.
+  other_state.messages.put(id, other)
+  outcome = outcome_of(edit state, id, caller, ask, now)
+  other_outcome = outcome_of(edit other_state, id, caller, ask, now)
+  proof_only(
+    not message.looks_like(other)
+      or (ask is :confirm(count)
+        and (message.accepts(caller, count, now) or other.accepts(caller, count, now)))
+      or identical(outcome, other_outcome)
+  )
+}
+
+// A summary is all that a list shows of a message, as GET /incoming does to its receiver.
+pub fn words_change_no_summary(
+  state: State,
+  id: Str,
+  message: Message,
+  other: Message,
+) -> ProofOnly<Bool> fails nothing {
+  claim result
+
+  is_same = views.summary(state, id, message) == views.summary(state, id, other)
+  proof_only(is_same or not message.looks_like(other))
+}
