@@ -340,3 +340,44 @@ test "a claim that races with its receiver's leaving doesn't stand" {
     expect board.ann.get("/messages/{id}").text_at("status") == "waiting"
   })
 }
+
+test "a claim that races with its meeting's moving doesn't stand, or keep a place" {
+  with_server(() => {
+    board = Board(valley_quota: 1)
+    id = board.send_to_salem()
+    path = "/nets/{board.valley}"
+    form = claim_form(board.valley, "2027-03-01T18:00:00Z", "W1BOB")
+    statuses = simulate(only: [], () => tasks.map_index(2, i => {
+      if i == 0 {
+        return board.ann.put(path, net_form("Valley", ["monday 17:00"])).status()
+      }
+
+      board.ann.post("/messages/{id}/claim", form).status()
+    }))
+
+    expect statuses == [200, 200] or statuses == [200, 409]
+    expect board.ann.get("/messages/{id}").text_at("status") == "waiting"
+
+    _ = board.ann.put(path, net_form("Valley", ["monday 18:00"], quota: 1))
+    expect board.ann.post("/messages/{board.send_to_salem()}/claim", form).status() == 200
+  })
+}
+
+test "when two claims race with a lower quota, just one stands" {
+  with_server(() => {
+    board = Board()
+    ids = [board.send_to_salem(), board.send_to_salem()]
+    form = claim_form(board.valley, "2027-03-01T18:00:00Z", "W1BOB")
+    lower = net_form("Valley", ["monday 18:00"], quota: 1)
+    statuses = simulate(only: [], () => tasks.map_index(3, i => {
+      if i == 2 { return board.ann.put("/nets/{board.valley}", lower).status() }
+      board.ann.post("/messages/{ids[i]}/claim", form).status()
+    }))
+
+    // If both were accepted, the newer message has lost its claim.
+    expect statuses == [200, 200, 200] or statuses == [200, 409, 200] or statuses == [409, 200, 200]
+    incoming = board.bob.get("/incoming")
+    expect incoming.int_at("items.size") == 1
+    expect incoming.text_at("items.0.id") == ids[if statuses[0] == 200 { 0 } else { 1 }]
+  })
+}
