@@ -44,7 +44,8 @@ pub type Refusal =
   | word_count_mismatch
 
 pub fn Message.new(sender: Str, sent_at: Moment, town: Str, addressee: Str, text: Str) -> Message {
-  claim result.holder() == sender and result.contents.word_count == count_words(text)
+  claim result.holder() == sender and result.town == town
+  claim result.contents == Contents { addressee, text, word_count: count_words(text) }
 
   contents = Contents { addressee, text, word_count: count_words(text) }
   Message { sender, sent_at, town, contents }
@@ -169,6 +170,9 @@ pub fn Message.as_of(take self, now: Minute) -> Message {
 pub fn Message.confirm(edit self, receiver: Str, word_count: Int, now: Moment) {
   claim succeeds == (old self).accepts(receiver, word_count, now)
   claim if succeeds { @holder() == receiver } else { identical(self, old self) }
+  claim if succeeds and old @status is :claimed(hop) {
+    @handovers == old @handovers + [Handover { hop, at: now, word_count }]
+  }
 
   :claimed(hop) = @status else fail Refusal.not_claimed
   if receiver != hop.to { fail Refusal.not_receiver }

@@ -17,12 +17,32 @@ fn claimed_for_bob() -> Message {
   message
 }
 
+table Piece | text: Str  | is_gap: Bool {
+  letter    | "A"        | false
+  digit     | "7"        | false
+  hyphen    | "-"        | false
+  stop      | "."        | false
+  accent    | "é"        | false
+  kanji     | "東京"     | false
+  space     | " "        | true
+  tab       | "\t"       | true
+  line      | "\r\n"     | true
+  no_break  | "\u{a0}"   | true
+  wide      | "\u{3000}" | true
+}
+
 test count_words {
   ""                          => 0
   " \n "                      => 0
   "HOME SUNDAY X LOVE"        => 4
   "  ARL\tFIFTY\r\nONE, 73. " => 4
   "NO\u{a0}BREAK\u{3000}WIDE" => 3
+}
+
+test "words are counted by the white space between them" (pieces: List<Piece>) {
+  starts =
+    List.filled_by(pieces.size, i => not pieces[i].is_gap and (i == 0 or pieces[i - 1].is_gap))
+  expect count_words(pieces.map(piece => piece.text).join("")) == starts.count(is_start => is_start)
 }
 
 test "a message passes to its receiver, who delivers it" {

@@ -53,6 +53,10 @@ type Body = Text where count_words(it) > 0 and it.size <= 2_000, "must have 1 to
 data MessageForm is Json { town: Name, addressee: Addressee, text: Body }
 
 fn send(caller: SignedIn<Text>, request: Request, form: MessageForm) -> Response {
+  claim before Message.new(_, _, town, addressee, text) {
+    town == form.town and addressee == form.addressee and text == form.text
+  }
+
   database.write(request, caller, (state, tx) => {
     if state.messages.count_by(it => it.sender, tx.user_id) >= max_sent
         or state.messages.count_by(it => it.awaited_by, tx.user_id) >= max_undelivered {

@@ -17,6 +17,25 @@ test "a manager enters a weekly schedule, and anyone who's signed in can read it
   })
 }
 
+test "every minute of the week is read from its own day and time, and written back" {
+  days = ["monday", "tuesday", "wednesday", "thursday", "friday", "saturday", "sunday"]
+  var start = 0
+  for day in days {
+    for hour in 0..24 {
+      for minute in 0..60 {
+        text =
+          "\{\"day\":\"{day}\",\"time\":\"{hour.zero_pad(2)}:{minute.zero_pad(2)}\",\"minutes\":5}"
+        form = json.decode<NetForm>(
+          "\{\"name\":\"N\",\"frequency\":\"F\",\"quota\":1,\"schedule\":[{text}]}"
+        )
+        slots = form.to_net("ann").slots
+        expect slots == [Slot { start, minutes: 5 }] and slots.map(slot_form) == form.schedule
+        start += 1
+      }
+    }
+  }
+}
+
 test "a net that makes no sense is refused" {
   with_server(() => {
     ann = joined("W1ANN")

@@ -32,3 +32,23 @@ test "slots may touch, but not overlap" {
   expect not has_overlap([Slot { start: 30, minutes: 5 }, sunday_midnight])
   expect has_overlap([Slot { start: 29, minutes: 5 }, sunday_midnight])
 }
+
+// Slots start within hours of the week's end, on either side, so that they often touch.
+type Offset = Int where -12 <= it <= 12
+type Quarters = Int where 1 <= it <= 8
+
+test "slots overlap just if some minute is in two of them" (drawn: [(Offset, Quarters); 3]) {
+  slots = drawn.map(((offset, quarters)) => Slot {
+    start: (offset * 15).floor_mod(week),
+    minutes: quarters * 15,
+  })
+
+  var on_air = Set<Int>(), is_shared = false
+  for slot in slots {
+    for minute in slot.start..slot.start + slot.minutes {
+      if not on_air.add(minute % week) { is_shared = true }
+    }
+  }
+
+  expect has_overlap(slots) == is_shared
+}
