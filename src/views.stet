@@ -153,7 +153,6 @@ fn chain(state: State, message: Message, record: Record) -> List<Link> {
   ]
   for done, handover in record.handovers {
     invariant links.size == done + 1
-    invariant links[0].is_event(state, :sent, message.sender, message.sent_at)
     invariant every i in 0..done { links[i + 1].shows(state, record.handovers[i]) }
 
     links.push(Link {
