@@ -9,6 +9,10 @@
 - **Who is a net manager?** Any operator may enter a net, and is then its manager. Nobody checks
   that a call sign belongs to the person who signs up with it, so a stranger could use up a net's
   places. A board that's open to the public may need someone to approve operators.
+- **Should a receiver's guesses be limited?** They may try any number of word counts, and there are
+  at most 1,000. So a stranger who attends a net and lists a town can, once a hop is claimed for
+  them, take custody and read the message without having copied it. A limit would stop that, but
+  would also turn away an honest receiver on a bad band.
 - **Which clock do schedules follow?** UTC. The manager of a net that follows daylight saving time
   has to move it twice a year.
 
@@ -20,6 +24,8 @@
 5. No other route would get my message to its town sooner than the one that's offered.
 6. The chain of custody shows everyone who has held my message, and is never rewritten.
 7. Nobody can read my message here, or see its word count, until they've held it.
+8. A meeting only counts as full because of messages that are claimed for it or were passed at it.
+9. My claim stands for as long as its hop can be made, unless I release it, and no longer.
 
 ## Other rules
 - A call sign is 3 to 16 letters and digits, in either case. It can't be changed or removed.
@@ -40,6 +46,7 @@
 - Lowering a quota ends the newest messages' claims until each meeting fits. Handovers stand.
 - A net's meetings can't overlap, and last from a minute to a day. A net can't be removed, and an
   empty schedule closes it. Its manager doesn't attend it unless they say so.
+- A past hop is shown with its net's present name and frequency.
 - Nets and rosters are shown to everyone who's signed in.
 - There are at most 10,000 operators. Each may manage 50 nets, attend 30, deliver to 100 towns, have
   32 requests under way, and send 50,000 messages, of which 1,000 may be undelivered.

@@ -60,29 +60,59 @@ page's `next`. A refusal has a code in `error`, such as `word_count_mismatch` or
 
 ## What's proved
 
-The proofs take the store's tables on trust.
+The proofs take the store's tables on trust, and its word for who is making a change. They're about
+calls that return, and stop at the values in a reply, before those are written as JSON.
 
-- **Routes.** A route that the search finds can be followed to someone who delivers to the town. Each
-  hop is at a scheduled meeting of a net that both operators attend, which has room and ends after
-  the message gets there. No such route arrives sooner, and if there is one, one is found.
+**For every request and job,** and checked again on every write:
+
 - **Custody.** A message has one holder until it's delivered, and none after. It only passes to the
   receiver of its claimed hop, at their own request, during that meeting, and with the word count
   that was stored when it was sent. Only a holder who covers its town can deliver it.
-- **History.** No request or job alters a message's text, or takes anything from its chain of custody.
-- **Quotas.** Each claim has a place at its meeting, and no place is given beyond the quota.
-- **Nets.** Only its manager can edit a net.
+- **History.** Nothing alters a message's text, or takes anything from its chain of custody. When a
+  claim ends, it's recorded as a miss if its meeting was over, and nothing else ever is.
+- **Claims.** Only the holder claims a hop, at a scheduled meeting that hasn't ended, of a net that
+  both operators attend. Nobody else can end that claim unless the message is passed, the meeting
+  has ended or left the schedule, one of the two is off the roster, or the meeting is over its quota.
+- **Quotas.** A claim takes a place, which is given back when the claim ends, unless the message was
+  passed at that meeting. No place is given beyond the quota.
+- **Nets.** Only its manager can edit a net, and nobody can remove one.
 
-All but the first are also checked on every write.
+**Of the whole board.** A new board starts out like this, and every change keeps it so. Nothing
+checks that as the server runs, or when it loads its data.
+
+- A meeting's places are exactly those of the messages that are claimed for it or were passed at it.
+- However nets and rosters are edited, each waiting claim is for a meeting that's on the schedule and
+  within its quota, between two operators who attend that net.
+
+**Of replies:**
+
+- **Routes.** The route that a message is shown with can be followed to someone who delivers to the
+  town. Each hop is at a scheduled meeting of a net that both operators attend, which has room and
+  ends after the message gets there. No such route arrives sooner, and if there is one, one is shown.
+  A claimed hop comes first, even if it filled its meeting, and all this is true of the rest.
+- **Offers.** Each offer is for a message that the caller holds. Unless that's claimed, it has the
+  first hop of that same route, or says to deliver if the route has no hops, or to wait if there's
+  no route.
+- **Accepting a claim.** A claim is only accepted if it names the offered hop, and that can still be
+  made. The offer is worked out just before the write, so a sooner route may appear in between. The
+  function that makes the claim accepts the offered hop if the board and the minute haven't changed,
+  and the limits on a message's hops and a net's claims aren't reached.
+- **The chain of custody** that's shown has the sender, each handover in order, and any delivery.
+- **Privacy.** Only `GET /messages/:id` reads out a message's addressee, text and word count, and
+  only to a caller who has held it. For anyone else, they make no difference to the reply or refusal
+  of the five routes that take that message's id, or to its entry in a list. The exception is a
+  receiver who confirms the right count on the air, so a wrong guess does rule that count out.
+  src/privacy.stet lists those routes by hand, and trusts the four that write to pass on their caller.
 
 ## What's only tested
 
 - Counting words, matching towns' names, and reading schedules from requests.
-- That replies show the search's route, joined to the claimed hop if there is one, and that the hop
-  that's claimed is the one on offer. The server is compared with a plain model.
-- That a passed message keeps its place, and that a claim ends when its meeting is missed or moved,
-  its quota is lowered or either operator leaves.
-- That no reply shows a message's words to someone who hasn't held it. The one function that hands
-  them out is proved to refuse such a reader, but not that routes tell it who's asking.
+- Which messages the lists include, and that they leave none out.
+- That a lower quota ends the newest messages' claims, and no more than it has to.
+- That a job saves each miss, and that valid requests are accepted from end to end. The server is
+  compared with two plain models, one of them on boards whose nets, rosters and towns change.
+- That no other reply depends on a message's words. One scene is played with two sets of words, and
+  those who haven't held them try every route in both. How long a reply takes isn't compared.
 - Races, crashes and disk faults, in simulation.
 - Size, by test/load.py and slow/largest.sh. Finding a route took under 0.1 s with 1,000 operators on
   30 nets each. At the limits, with 10,000 operators and 500,000 nets, it took about 2 s, and the
