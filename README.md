@@ -115,5 +115,5 @@ checks that as the server runs, or when it loads its data.
   those who haven't held them try every route in both. How long a reply takes isn't compared.
 - Races, crashes and disk faults, in simulation.
 - Size, by test/load.py and slow/largest.sh. Finding a route took under 0.1 s with 1,000 operators on
-  30 nets each. At the limits, with 10,000 operators and 500,000 nets, it took about 2 s, and the
+  30 nets each. At the limits, with 10,000 operators and 500,000 nets, it took 2 to 3 s, and the
   server used 700 MB.
