@@ -231,8 +231,8 @@ fn book(
   message
 }
 
-// Nothing calls this. It proves that a holder who names the offered hop gets it, if the board
-// hasn't changed and neither limit in NOTES.md is reached.
+// Nothing calls this. It proves that a holder who's told to claim a hop, and names it, gets it if
+// the board hasn't changed.
 pub fn an_offer_can_be_claimed(
   edit state: State,
   id: Str,
@@ -243,10 +243,10 @@ pub fn an_offer_can_be_claimed(
   claim result
 
   message = state.messages.get(id) else return true
+  route = routing.earliest_route(state, holder, now, profiles.town_key(message.town))
+  if offer(state, id, message, route).action is not :claim_hop { return true }
   hop = offered_hop(state, id, holder, now) else return true
-  if message.status is :claimed(_) or not form.names(state, hop) { return true }
-  if message.hop_count() + message.misses.size >= 1_000 { return true }
-  if state.messages.count_by(it => it.net, hop.net) >= 5_000 { return true }
+  if not form.names(state, hop) { return true }
   booked = book(edit state, id, holder, form, hop, now) catch _ { return false }
   booked.claimed_hop() == hop
 }
