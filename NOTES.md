@@ -50,6 +50,8 @@
 - Nets and rosters are shown to everyone who's signed in.
 - There are at most 10,000 operators. Each may manage 50 nets, attend 30, deliver to 100 towns, have
   32 requests under way, and send 50,000 messages, of which 1,000 may be undelivered.
-- A net has up to 28 meetings a week, a quota of 1 to 1,000, and up to 5,000 claims waiting.
-- A message has up to 2,000 bytes of text and 500 of addressee, and may try 1,000 hops. Names of nets
-  and towns, and frequencies, have up to 100 characters.
+- A net has up to 28 meetings a week, a quota of 1 to 1,000, and up to 5,000 claims waiting. While
+  it has that many, routes go around it.
+- A message has up to 2,000 bytes of text and 500 of addressee, and may try 1,000 hops. After that it
+  can only be delivered by its holder.
+- Names of nets and towns, and frequencies, have up to 100 characters.

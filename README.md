@@ -48,7 +48,7 @@ api $ann GET /messages/$id
 | `DELETE /nets/:id/operators/:call_sign` | The manager takes someone off the roster |
 | `POST`, `GET /messages` | Sends a message, which you then hold, or lists those you've sent |
 | `GET /messages/:id` | Its text, `route`, `custody` and `missed_hops`, for anyone who has held it |
-| `GET /offers` | The messages you hold, each with an `action`: `claim_hop`, `pass`, `deliver` or `wait_for_route` |
+| `GET /offers` | The messages you hold, each with an `action`: `claim_hop`, `pass`, `deliver`, `wait_for_route` or `out_of_hops` |
 | `POST`, `DELETE /messages/:id/claim` | Claims the `offered_hop` by its `net`, `starts` and `to`, or gives it back |
 | `GET /incoming` | The messages that others have claimed to pass to you |
 | `POST /messages/:id/confirm` | The receiver gives the `word_count` that they copied, and takes custody |
@@ -88,15 +88,15 @@ checks that as the server runs, or when it loads its data.
 
 - **Routes.** The route that a message is shown with can be followed to someone who delivers to the
   town. Each hop is at a scheduled meeting of a net that both operators attend, which has room and
-  ends after the message gets there. No such route arrives sooner, and if there is one, one is shown.
-  A claimed hop comes first, even if it filled its meeting, and all this is true of the rest.
+  ends after the message gets there. Its net is under the limit on waiting claims. No such route
+  arrives sooner, and if there is one, one is shown. A claimed hop comes first, even if it filled its
+  meeting, and all this is true of the rest.
 - **Offers.** Each offer is for a message that the caller holds. Unless that's claimed, it has the
   first hop of that same route, or says to deliver if the route has no hops, or to wait if there's
-  no route.
+  no route, or that the message has tried its 1,000 hops.
 - **Accepting a claim.** A claim is only accepted if it names the offered hop, and that can still be
   made. The offer is worked out just before the write, so a sooner route may appear in between. The
-  function that makes the claim accepts the offered hop if the board and the minute haven't changed,
-  and the limits on a message's hops and a net's claims aren't reached.
+  function that makes the claim accepts any offered hop if the board and the minute haven't changed.
 - **The chain of custody** that's shown has the sender, each handover in order, and any delivery.
 - **Privacy.** Only `GET /messages/:id` reads out a message's addressee, text and word count, and
   only to a caller who has held it. For anyone else, they make no difference to the reply or refusal

@@ -84,6 +84,7 @@ pub fn Message.continues(self, earlier: Message) -> Bool {
 }
 
 pub fn Message.hop_count(self) -> Int { @handovers.size }
+pub fn Message.hops_tried(self) -> Int { @handovers.size + @misses.size }
 
 // The handovers are private too, since they have the word count.
 pub data Record { contents: Contents, handovers: List<Handover> }

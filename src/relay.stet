@@ -19,7 +19,6 @@ import ./views { HopView, Summary }
 const max_hops_tried = 1_000
 
 // An edit of a net or its roster may have to end all of its claims in one change.
-const max_claims_per_net = 5_000
 pub const may_end_many_claims = http.Options { cpu: 5s }
 
 pub fn add_routes(edit router: http.Router<Text>) {
@@ -70,7 +69,7 @@ fn reply(state: State, id: Str, message: Message) -> Response {
 // ## Offers
 
 // What the holder should do next with a message.
-type Action = claim_hop | pass | deliver | wait_for_route
+type Action = claim_hop | pass | deliver | wait_for_route | out_of_hops
 
 data Offer { summary: Flat<Summary>, action: Action, offered_hop: HopView? = none }
 Offer is Json { writes_null = true }
@@ -120,6 +119,7 @@ fn offer(state: State, id: Str, message: Message, route: Route?) -> Offer {
     :pass => true
     :wait_for_route => route is none
     :deliver => route?.hops.size == 0
+    :out_of_hops => message.hops_tried() >= 1_000 and route?.hops.first() is not none
     :claim_hop => route?.hops.first() is some(hop)
       and result.offered_hop is some(shown)
       and shown.shows(state, hop)
@@ -129,6 +129,7 @@ fn offer(state: State, id: Str, message: Message, route: Route?) -> Offer {
   if message.status is :claimed(_) { return Offer { summary, action: :pass } }
   hops = route?.hops else return Offer { summary, action: :wait_for_route }
   hop = hops.first() else return Offer { summary, action: :deliver }
+  if message.hops_tried() >= max_hops_tried { return Offer { summary, action: :out_of_hops } }
   Offer { summary, action: :claim_hop, offered_hop: views.hop_view(state, hop) }
 }
 
@@ -214,16 +215,12 @@ fn book(
 
   var message = find_held(state, id, holder)
   if message.status is :claimed(_) { fail refused(:already_claimed) }
-  if message.hop_count() + message.misses.size >= max_hops_tried {
+  if message.hops_tried() >= max_hops_tried {
     fail error.conflict("this message has tried too many hops", code: "too_many_hops")
   }
 
   hop = offered else fail not_on_offer()
   if not form.names(state, hop) or not routing.is_next_hop(state, hop, now) { fail not_on_offer() }
-
-  if state.messages.count_by(it => it.net, hop.net) >= max_claims_per_net {
-    fail error.conflict("this net has too many claims waiting", code: "too_many_claims")
-  }
 
   message.claim_hop(hop) catch refusal { fail refused(refusal) }
   state.places.put((hop.net, hop.meeting.starts, id), Place {})

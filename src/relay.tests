@@ -262,7 +262,9 @@ test "a message can't be passed back and forth forever" {
         expect confirm_count(receiver, id).status() == 200
       } else {
         expect claimed.text_at("error") == "too_many_hops"
-        expect holder.get("/offers").json_at("items.0.offered_hop") == "null"
+        offers = holder.get("/offers")
+        expect offers.text_at("items.0.action") == "out_of_hops"
+        expect offers.json_at("items.0.offered_hop") == "null"
       }
     }
   })

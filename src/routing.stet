@@ -11,13 +11,17 @@ pub data Hop { net: Text, meeting: Meeting, from: Text, to: Text }
 // There are no hops if the holder delivers to the town.
 pub data Route { hops: List<Hop>, deliverer: Text, arrives: Minute }
 
+// An edit of a net or its roster may have to end all of its claims in one change.
+const max_claims_per_net = 5_000
+
 // ## What the claims mean
 
-// The meeting is on the net's schedule, and doesn't have its full quota.
+// The meeting is on the net's schedule and doesn't have its full quota, and the net takes claims.
 pub spec fn is_open(state: State, net_id: Text, meeting: Meeting) -> Bool {
   state.nets.row(net_id) is some(net)
     and (any slot in net.slots { slot.gives(meeting) })
     and state.places.count_in(:under((net_id, meeting.starts))) < net.quota
+    and takes_claims(state, net_id)
 }
 
 // A message that's ready at this time can make the hop.
@@ -86,6 +90,7 @@ pub fn next_open_meeting(state: State, net_id: Str, time: Minute) -> Meeting? {
   }
 
   net = try state.nets.get(net_id)
+  if not takes_claims(state, net_id) { return none }
   var first: Meeting? = none
   for slot in net.slots {
     invariant if first is some(found) { is_open(state, net_id, found) and time < found.ends }
@@ -110,6 +115,10 @@ pub fn next_open_meeting(state: State, net_id: Str, time: Minute) -> Meeting? {
   }
 
   first
+}
+
+fn takes_claims(state: State, net_id: Str) -> Bool {
+  state.messages.count_by(it => it.net, net_id) < max_claims_per_net
 }
 
 pub fn places_taken(state: State, net_id: Str, meeting: Meeting) -> Int {

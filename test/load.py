@@ -109,12 +109,16 @@ def close_a_net_with_the_most_claims(manager, holders):
         call(token, "PUT", f"/me/nets/{net}")
 
     # Each holder fills one meeting, and the last finds that the net has all the claims it can take.
-    for holder in holders:
-        is_last = holder == holders[-1]
-        paths = for_each(lambda _: "/messages/" + send(holder, "Dover"), range(1 if is_last else 1000))
+    for holder in holders[:-1]:
+        paths = for_each(lambda _: "/messages/" + send(holder, "Dover"), range(1000))
         form = claim_form(call(holder, "GET", paths[0])["route"]["hops"][0])
-        refusal = "too_many_claims" if is_last else None
-        for_each(lambda path: call(holder, "POST", path + "/claim", form, refusal=refusal), paths)
+        for_each(lambda path: call(holder, "POST", path + "/claim", form), paths)
+
+    path = "/messages/" + send(holders[-1], "Dover")
+    assert call(holders[-1], "GET", path)["route"] is None
+    next_week = datetime.datetime.fromisoformat(form["starts"][:-1]) + datetime.timedelta(weeks=1)
+    form["starts"] = next_week.isoformat() + "Z"
+    call(holders[-1], "POST", path + "/claim", form, refusal="not_on_offer")
 
     timed(holders[-1], "DELETE", f"/me/nets/{net}")
     timed(manager, "PUT", f"/nets/{net}", net_form([]))
