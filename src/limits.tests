@@ -1,15 +1,21 @@
 // Fills a board to the limits in NOTES.md, which would take too many requests in a scene.
-import ./custody { Message }
+import bytes { Bytes }
+import server/saved_state
+import ./custody { Message, Record, Status }
 import ./nets { Net }
 import ./operators { Operator }
 import ./profiles { Attendance, Coverage }
 import ./relay { ClaimForm }
 import ./routing { Hop }
-import ./schedule { Slot, day, moment_of, week }
+import ./schedule { Meeting, Slot, day, moment_of, week }
 import ./state { State }
 import ./views
 
 const monday = 2_982 * week + 4 * day  // 2027-03-01
+
+// These are as long as the server's ids.
+const ann = "m000000000000000000000000000000a1"
+const bob = "m000000000000000000000000000000b1"
 
 // Ann can reach Bob, who delivers to Salem, on any morning by the busy net, or on Sunday evening by
 // the quiet one.
@@ -18,13 +24,13 @@ fn two_nets() -> State {
   mornings = List.filled_by(7, i => Slot { start: i * day + 9 * 60, minutes: 30 })
   sunday: List<Slot> = [Slot { start: 6 * day + 19 * 60, minutes: 30 }]
   for (id, slots) in [("busy", mornings), ("quiet", sunday)] {
-    state.nets.insert(id, Net { manager: "bob", name: id, frequency: "", quota: 1_000, slots })
-    for operator in ["ann", "bob"] { state.attendance.insert((operator, id), Attendance {}) }
+    state.nets.insert(id, Net { manager: bob, name: id, frequency: "", quota: 1_000, slots })
+    for operator in [ann, bob] { state.attendance.insert((operator, id), Attendance {}) }
   }
 
-  state.operators.insert("ann", Operator { call_sign: "W1ANN" })
-  state.operators.insert("bob", Operator { call_sign: "W1BOB" })
-  state.coverage.insert(("salem", "bob"), Coverage { town: "Salem" })
+  state.operators.insert(ann, Operator { call_sign: "W1ANN" })
+  state.operators.insert(bob, Operator { call_sign: "W1BOB" })
+  state.coverage.insert(("salem", bob), Coverage { town: "Salem" })
   state
 }
 
@@ -32,19 +38,53 @@ fn two_nets() -> State {
 fn add_and_claim(edit state: State, message: Message) -> Hop {
   id = "{state.messages.size()}"
   state.messages.insert(id, message)
-  hop = relay.offered_hop(state, id, "ann", monday) else panic("Ann has a way to Bob")
+  hop = relay.offered_hop(state, id, ann, monday) else panic("Ann has a way to Bob")
   form = ClaimForm { net: hop.net, starts: views.timestamp(hop.meeting.starts), to: "W1BOB" }
-  _ = relay.claim_as(edit state, id, "ann", form, hop, monday)
+  _ = relay.claim_as(edit state, id, ann, form, hop, monday)
   hop
 }
 
 test "a message goes around a net that can take no more claims, until one of them ends" {
   var state = two_nets()
-  message = Message("ann", moment_of(monday), "Salem", "Gran", "HOME SUNDAY")
+  message = Message(ann, moment_of(monday), "Salem", "Gran", "HOME SUNDAY")
   for _ in 0..5_000 { expect add_and_claim(edit state, message).net == "busy" }
 
   expect add_and_claim(edit state, message).net == "quiet"
 
-  _ = relay.release_as(edit state, "0", "ann", monday)
+  _ = relay.release_as(edit state, "0", ann, monday)
   expect add_and_claim(edit state, message).net == "busy"
+}
+
+// A message of the largest size, which Ann holds after this many handovers and misses.
+fn well_traveled(handovers: Int, misses: Int) -> Message {
+  var message = Message(ann, moment_of(0), "Salem", "A".repeat(500), "A ".repeat(1_000))
+  meeting = Meeting { starts: monday - day, ends: monday }
+  for i in 0..handovers + misses {
+    to = if i == handovers - 1 { ann } else { bob }
+    message.claim_hop(Hop { net: "n".repeat(32), meeting, from: message.last_holder(), to })
+    if i < handovers {
+      message.confirm(to, 1_000, moment_of(meeting.starts))
+    } else {
+      message.end_claim(meeting.ends)
+    }
+  }
+
+  message
+}
+
+// Only the store can encode a Message. These are the parts of one that can be large.
+data Row is Bytes { record: Record?, misses: List<Hop> }
+
+// Fills the busy net with claims, and returns about how much it would take to write them all.
+fn bytes_to_close(message: Message) -> Int {
+  var state = two_nets(), claims = 0
+  while add_and_claim(edit state, message).net == "busy" { claims += 1 }
+
+  claims * bytes.encode(Row { record: message.record_for(ann), misses: message.misses }).size
+}
+
+const max_change_bytes = saved_state.Options {}.max_change_bytes
+
+test "a net can be closed when it's full of messages that have made 100 hops" {
+  expect bytes_to_close(well_traveled(100, 0)) <= max_change_bytes
 }
