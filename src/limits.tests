@@ -88,3 +88,12 @@ const max_change_bytes = saved_state.Options {}.max_change_bytes
 test "a net can be closed when it's full of messages that have made 100 hops" {
   expect bytes_to_close(well_traveled(100, 0)) <= max_change_bytes
 }
+
+type Tried = Int where 0 <= it < 1_000
+
+// Half of what a change may write leaves room for the places and indexes.
+test "a net can be closed whatever its claimed messages have been through" (a: Tried, b: Tried) {
+  set_time_limit(5m)
+  message = well_traveled(handovers: min(a, b), misses: (a - b).abs())
+  expect bytes_to_close(message) <= max_change_bytes / 2
+}
