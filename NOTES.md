@@ -51,7 +51,8 @@
 - There are at most 10,000 operators. Each may manage 50 nets, attend 30, deliver to 100 towns, have
   32 requests under way, and send 50,000 messages, of which 1,000 may be undelivered.
 - A net has up to 28 meetings a week, a quota of 1 to 1,000, and up to 5,000 claims waiting. While
-  it has that many, routes go around it.
+  it has that many, routes go around it. A claim counts as one more for each 10 hops that its message
+  has tried.
 - A message has up to 2,000 bytes of text and 500 of addressee, and may try 1,000 hops. After that it
   can only be delivered by its holder.
 - Names of nets and towns, and frequencies, have up to 100 characters.

@@ -46,7 +46,7 @@ fn add_and_claim(edit state: State, message: Message) -> Hop {
 
 test "a message goes around a net that can take no more claims, until one of them ends" {
   var state = two_nets()
-  message = Message(ann, moment_of(monday), "Salem", "Gran", "HOME SUNDAY")
+  message = well_traveled(handovers: 5, misses: 4)  // the longest history that counts as one claim
   for _ in 0..5_000 { expect add_and_claim(edit state, message).net == "busy" }
 
   expect add_and_claim(edit state, message).net == "quiet"

@@ -34,7 +34,8 @@ pub MessageIndexes is store.Indexes<Text, Message> {
     }
 
     if message.claimed_hop() is some(hop) {
-      @net.add(hop.net)
+      // Ending a claim rewrites its message, so one with a long history counts as several.
+      @net.add_amount(hop.net, 1 + message.hops_tried() / 10)
       @receiver.add(hop.to)
       @claim_ends.add(moment_of(hop.meeting.ends))
     }

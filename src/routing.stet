@@ -11,7 +11,8 @@ pub data Hop { net: Text, meeting: Meeting, from: Text, to: Text }
 // There are no hops if the holder delivers to the town.
 pub data Route { hops: List<Hop>, deliverer: Text, arrives: Minute }
 
-// An edit of a net or its roster may have to end all of its claims in one change.
+// An edit of a net or its roster may have to end all of its claims in one change. MessageIndexes
+// says how many each message counts as.
 const max_claims_per_net = 5_000
 
 // ## What the claims mean
@@ -118,7 +119,7 @@ pub fn next_open_meeting(state: State, net_id: Str, time: Minute) -> Meeting? {
 }
 
 fn takes_claims(state: State, net_id: Str) -> Bool {
-  state.messages.count_by(it => it.net, net_id) < max_claims_per_net
+  state.messages.sum_by(it => it.net, net_id) < max_claims_per_net
 }
 
 pub fn places_taken(state: State, net_id: Str, meeting: Meeting) -> Int {
