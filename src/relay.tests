@@ -308,6 +308,23 @@ test "a lower quota takes back the newest messages' claims, but not a handover" 
   })
 }
 
+test "a lower quota doesn't end a claim whose message keeps its place anyway" {
+  with_server(() => {
+    board = Board()
+    (older, newer) = (board.send_to_salem(), board.send_to_salem())
+    for id in [older, newer] { _ = claim_offer(board.ann, id) }
+
+    wait(9h)
+    _ = confirm_count(board.bob, newer)
+    cover(board.ann, ["Salem"])
+    expect claim_offer(board.bob, newer).text_at("claimed_hop.net_name") == "Valley"
+
+    _ = board.ann.put("/nets/{board.valley}", net_form("Valley", ["monday 18:00"], quota: 1))
+    statuses = [older, newer].map(id => board.ann.get("/messages/{id}").text_at("status"))
+    expect statuses == ["waiting", "claimed"]
+  })
+}
+
 test "a claim ends if either operator leaves the net, or is struck off by its manager" {
   with_server(() => {
     board = Board()
