@@ -120,17 +120,19 @@ pub State is saved_state.Stored {
     proved require kept_claims
 
     // Without this, a change could keep every other rule by ending all of the claims.
-    claims_stand = messages.all_changes(before.messages, (_, was, now) => {
+    claims_stand = messages.all_changes(before.messages, (id, was, now) => {
       (some(earlier), some(message)) = (was, now) else return true
       hop = earlier.claimed_hop() else return true
       net = nets.get(hop.net) else return true
+      others = places.count_under((hop.net, hop.meeting.starts))
+        - if places.has((hop.net, hop.meeting.starts, id)) { 1 } else { 0 }
       message.claimed_hop() == hop
         or tx.user_id == hop.from
         or message.hop_count() > earlier.hop_count()
         or hop.meeting.ends <= minute_of(tx.now)
         or not net.has_meeting(hop.meeting)
         or not (attendance.has((hop.from, hop.net)) and attendance.has((hop.to, hop.net)))
-        or before.places.count_under((hop.net, hop.meeting.starts)) > net.quota
+        or others >= net.quota
     })
 
     kept_standing = tx.keeps_rule("a claim only ends for a reason", claims_stand)

@@ -157,6 +157,19 @@ test "a claim only ends for a reason" {
   }) is none
 }
 
+test "a lower quota only ends a claim that there's no longer room for" {
+  var state = valley()
+  state.book()
+  state.messages.put("other", state.messages.get("m") else panic("it was just booked"))
+  state.places.put(("valley", 60, "other"), Place {})
+  expect refusal(state, "cal", moment_of(0), after => after.unbook()) is none
+  expect refusal(state, "cal", moment_of(0), after => {
+    after.unbook()
+    after.messages.put("other", from_ann())
+    after.places.remove(("valley", 60, "other"))
+  }) == "a claim only ends for a reason"
+}
+
 test "a miss is a claim that outlasted its meeting" {
   rule = "a miss is a claim that outlasted its meeting"
   var state = valley()
