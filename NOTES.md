@@ -43,7 +43,8 @@
 - A message takes one place at a meeting, even if it's passed there twice.
 - A claim ends, without a miss, if its meeting's start or length changes or either operator leaves
   the net. A meeting whose start is moved counts as a new one, with all of its places free.
-- Lowering a quota ends the newest messages' claims until each meeting fits. Handovers stand.
+- Lowering a quota ends the newest messages' claims until each meeting fits. Handovers stand. A
+  claim to pass a message there again frees no place, so it only ends if they alone are over the quota.
 - A net's meetings can't overlap, and last from a minute to a day. A net can't be removed, and an
   empty schedule closes it. Its manager doesn't attend it unless they say so.
 - A past hop is shown with its net's present name and frequency.

@@ -72,7 +72,8 @@ calls that return, and stop at the values in a reply, before those are written a
   claim ends, it's recorded as a miss if its meeting was over, and nothing else ever is.
 - **Claims.** Only the holder claims a hop, at a scheduled meeting that hasn't ended, of a net that
   both operators attend. Nobody else can end that claim unless the message is passed, the meeting
-  has ended or left the schedule, one of the two is off the roster, or the meeting is over its quota.
+  has ended or left the schedule, one of the two is off the roster, or other messages take up the
+  meeting's whole quota.
 - **Quotas.** A claim takes a place, which is given back when the claim ends, unless the message was
   passed at that meeting. No place is given beyond the quota.
 - **Nets.** Only its manager can edit a net, and nobody can remove one.
@@ -108,7 +109,7 @@ checks that as the server runs, or when it loads its data.
 
 - Counting words, matching towns' names, and reading schedules from requests.
 - Which messages the lists include, and that they leave none out.
-- That a lower quota ends the newest messages' claims, and no more than it has to.
+- That the claims which a lower quota ends are the newest messages'.
 - That a job saves each miss, and that valid requests are accepted from end to end. The server is
   compared with two plain models, one of them on boards whose nets, rosters and towns change.
 - That no other reply depends on a message's words. One scene is played with two sets of words, and

@@ -92,8 +92,13 @@ fn Model.settle(edit self) {
     if hop.ends <= @now or not @lists(hop) { @messages[i].claimed = none }
   }
 
-  for i in reverse 0..3 {
-    hop = @messages[i].claimed else continue
+  // The claims are made again, oldest first, and each stands if its meeting is then within quota.
+  claims = @messages.map(message => message.claimed)
+  for edit message in @messages { message.claimed = none }
+
+  for i, claimed in claims {
+    hop = claimed else continue
+    @messages[i].claimed = hop
     if @load(hop) > @nets[hop.net].quota { @messages[i].claimed = none }
   }
 }

@@ -67,7 +67,11 @@ pub fn Message.claimed_hop(self) -> Hop? {
 // Returns true if the message was passed at this meeting, or has a claim to be.
 pub fn Message.uses_meeting(self, net: Str, starts: Minute) -> Bool {
   (@status is :claimed(hop) and hop.net == net and hop.meeting.starts == starts)
-    or @handovers.any(handover => handover.hop.net == net and handover.hop.meeting.starts == starts)
+    or @was_passed_at(net, starts)
+}
+
+pub fn Message.was_passed_at(self, net: Str, starts: Minute) -> Bool {
+  @handovers.any(handover => handover.hop.net == net and handover.hop.meeting.starts == starts)
 }
 
 pub fn Message.is_new(self) -> Bool {

@@ -290,31 +290,48 @@ fn end_claim(edit state: State, id: Str, now: Minute) -> Message {
 // that their messages are routed again. If a meeting is over its quota, the newest messages go.
 pub fn end_broken_claims(edit state: State, net_id: Str, now: Minute) {
   claim has_only_lost_claims(old state, state) and has_spared_sound_claims(old state, state, now)
+  claim has_spared_claims_with_room(old state, state)
   claim every id: Text {
     if state.claim_of(id) is some(hop) and hop.net == net_id {
       state.lists(hop) and state.fits_quota(hop)
     }
   }
 
+  standing = end_unlisted_claims(edit state, net_id, now)
+  free_places(edit state, net_id, standing, now)
+  end_repeat_claims(edit state, net_id, standing, now)
+}
+
+// Ends the claims that are off the schedule or the roster. Returns the rest, oldest message first.
+fn end_unlisted_claims(edit state: State, net_id: Str, now: Minute) -> List<Standing> {
+  claim has_only_lost_claims(old state, state) and has_spared_sound_claims(old state, state, now)
+  claim has_spared_listed_claims(old state, state)
+  claim every kept in result { kept.describes(state, net_id) }
+  claim every id: Text {
+    if state.claim_of(id) is some(hop) and hop.net == net_id {
+      state.lists(hop) and any kept in result { kept.id == id }
+    }
+  }
+
   net = state.nets.get(net_id) else panic("a net is never removed")
   claimed = state.messages.all_with_key(it => it.net, net_id).keys()
-  var standing = List<(Text, Meeting)>()
+  var standing = List<Standing>()
   for done, id in claimed {
     invariant has_only_lost_claims(old state, state)
     invariant has_spared_sound_claims(old state, state, now)
-    invariant every (kept, meeting) in standing {
-      (old state).claim_of(kept) is some(hop) and hop.net == net_id and hop.meeting == meeting
-    }
-
+    invariant has_spared_listed_claims(old state, state)
+    invariant every kept in standing { kept.describes(old state, net_id) }
     invariant every i in 0..done {
       if state.claim_of(claimed[i]) is some(hop) {
-        state.lists(hop) and standing.has((claimed[i], hop.meeting))
+        state.lists(hop) and any kept in standing { kept.id == claimed[i] }
       }
     }
 
-    hop = state.messages.get(id)?.claimed_hop() else panic("the index only has claimed messages")
+    message = state.messages.get(id) else panic("a message is never removed")
+    hop = message.claimed_hop() else panic("the index only has claimed messages")
     if net.has_meeting(hop.meeting) and routing.both_attend(state, hop) {
-      standing.push((id, hop.meeting))
+      keeps_place = message.was_passed_at(net_id, hop.meeting.starts)
+      standing.push(Standing { id, meeting: hop.meeting, keeps_place })
     } else {
       _ = end_claim(edit state, id, now)
     }
@@ -322,21 +339,108 @@ pub fn end_broken_claims(edit state: State, net_id: Str, now: Minute) {
 
   prove every id: Text {
     if state.claim_of(id) is some(hop) and hop.net == net_id {
-      claimed.has(id) and state.lists(hop) and standing.has((id, hop.meeting))
+      claimed.has(id) and state.lists(hop) and any kept in standing { kept.id == id }
     }
   }
 
-  spec after_first_pass = state
-  for done, (id, meeting) in reverse standing {
+  standing
+}
+
+// Ends the claims that would free a place at a meeting that's over its quota, until it fits.
+fn free_places(edit state: State, net_id: Str, standing: [Standing], now: Minute) {
+  proved require every kept in standing { kept.describes(state, net_id) }
+  claim has_only_lost_claims(old state, state) and has_spared_sound_claims(old state, state, now)
+  claim has_spared_claims_with_room(old state, state)
+  claim every kept in standing {
+    kept.describes(state, net_id)
+      and if state.claim_of(kept.id) is some(hop) { state.fits_quota(hop) or kept.keeps_place }
+  }
+
+  net = state.nets.get(net_id) else panic("a net is never removed")
+  for done, Standing { id, meeting, keeps_place } in reverse standing {
     invariant has_only_lost_claims(old state, state)
     invariant has_spared_sound_claims(old state, state, now)
-    invariant has_only_lost_claims(after_first_pass, state)
-    invariant every i in done..standing.size {
-      if state.claim_of(standing[i].0) is some(hop) { state.fits_quota(hop) }
+    invariant every starts: Minute {
+      state.places.count_in(:under((net_id, starts)))
+        >= min((old state).places.count_in(:under((net_id, starts))), net.quota)
     }
 
-    if routing.places_taken(state, net_id, meeting) > net.quota {
+    invariant every other: Text {
+      if (old state).claim_of(other) is some(hop) and state.claim_of(other) is none {
+        hop.net == net_id
+          and state.places.row((net_id, hop.meeting.starts, other)) is none
+          and (old state).places.count_in(:under((net_id, hop.meeting.starts))) > net.quota
+      }
+    }
+
+    invariant every i in done..standing.size {
+      if state.claim_of(standing[i].id) is some(hop) {
+        state.fits_quota(hop) or standing[i].keeps_place
+      }
+    }
+
+    if not keeps_place and routing.places_taken(state, net_id, meeting) > net.quota {
+      spec earlier = state
       _ = end_claim(edit state, id, now)
+      prove every starts: Minute {
+        state.places.count_in(:under((net_id, starts)))
+          >= earlier.places.count_in(:under((net_id, starts)))
+            - if starts == meeting.starts { 1 } else { 0 }
+      }
+    }
+  }
+}
+
+// Ends the claims that are left at a meeting whose handovers alone are over its quota.
+fn end_repeat_claims(edit state: State, net_id: Str, standing: [Standing], now: Minute) {
+  proved require every kept in standing { kept.describes(state, net_id) }
+  claim has_only_lost_claims(old state, state) and has_spared_sound_claims(old state, state, now)
+  claim has_spared_claims_with_room(old state, state) and identical(state.places, old state.places)
+  claim every kept in standing {
+    if kept.keeps_place and state.claim_of(kept.id) is some(hop) { state.fits_quota(hop) }
+  }
+
+  net = state.nets.get(net_id) else panic("a net is never removed")
+  for done, Standing { id, meeting, keeps_place } in standing {
+    invariant has_only_lost_claims(old state, state)
+    invariant has_spared_sound_claims(old state, state, now)
+    invariant identical(state.places, old state.places)
+    invariant every i in 0..done {
+      if standing[i].keeps_place and state.claim_of(standing[i].id) is some(hop) {
+        state.fits_quota(hop)
+      }
+    }
+
+    if keeps_place and routing.places_taken(state, net_id, meeting) > net.quota {
+      _ = end_claim(edit state, id, now)
+    }
+  }
+}
+
+// A claim that only the quota can end. If its message has already been passed at that meeting, it
+// keeps its place, so ending the claim makes no room.
+data Standing { id: Text, meeting: Meeting, keeps_place: Bool }
+
+spec fn Standing.describes(self, state: State, net_id: Text) -> Bool {
+  if state.messages.row(@id) is some(message) and message.status is :claimed(hop) {
+    (hop.net, hop.meeting) == (net_id, @meeting)
+      and @keeps_place == message.was_passed_at(net_id, @meeting.starts)
+  }
+}
+
+spec fn has_spared_listed_claims(before: State, after: State) -> Bool {
+  every id: Text {
+    if before.claim_of(id) is some(hop) and before.lists(hop) { after.claim_of(id) == hop }
+  }
+}
+
+// A claim that's still on the schedule and roster has only ended if others fill its meeting.
+spec fn has_spared_claims_with_room(before: State, after: State) -> Bool {
+  every id: Text {
+    if before.claim_of(id) is some(hop) and after.claim_of(id) is none and before.lists(hop) {
+      own = if after.places.row((hop.net, hop.meeting.starts, id)) is none { 0 } else { 1 }
+      after.nets.row(hop.net) is some(net)
+        and after.places.count_in(:under((hop.net, hop.meeting.starts))) - own >= net.quota
     }
   }
 }

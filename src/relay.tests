@@ -325,6 +325,26 @@ test "a lower quota doesn't end a claim whose message keeps its place anyway" {
   })
 }
 
+test "a quota that's lowered below a meeting's handovers ends all of its claims" {
+  with_server(() => {
+    board = Board()
+    ids = [board.send_to_salem(), board.send_to_salem()]
+    for id in ids { _ = claim_offer(board.ann, id) }
+
+    wait(9h)
+    for id in ids { _ = confirm_count(board.bob, id) }
+
+    cover(board.ann, ["Salem"])
+    for id in ids { _ = claim_offer(board.bob, id) }
+
+    for (quota, claims) in [(2, 2), (1, 0)] {
+      form = net_form("Valley", ["monday 18:00"], quota: quota)
+      expect board.ann.put("/nets/{board.valley}", form).status() == 200
+      expect board.ann.get("/incoming").int_at("items.size") == claims
+    }
+  })
+}
+
 test "a claim ends if either operator leaves the net, or is struck off by its manager" {
   with_server(() => {
     board = Board()
