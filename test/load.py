@@ -127,6 +127,33 @@ def close_a_net_with_the_most_claims(manager, holders):
         call(token, "DELETE", f"/me/nets/{net}")
 
 
+def search_during_a_flood(flooder, operator):
+    def seconds_to_search():
+        began = time.monotonic()
+        timed(operator, "GET", "/offers")
+        return time.monotonic() - began
+
+    def flood():
+        connection = connect()
+        while not is_over.is_set():
+            # The flooder may be refused, so its replies don't matter.
+            connection.request("GET", "/offers", None, {"authorization": "Bearer " + flooder})
+            connection.getresponse().read()
+
+    alone = seconds_to_search()
+    is_over = threading.Event()
+    with concurrent.futures.ThreadPoolExecutor(32) as pool:
+        floods = [pool.submit(flood) for _ in range(32)]  # as many as one operator may have open
+        try:
+            time.sleep(0.5)
+            for _ in range(3):
+                assert seconds_to_search() < 2 + 3 * alone
+        finally:
+            is_over.set()
+    for done in floods:
+        done.result()
+
+
 def main():
     server = start()
     try:
@@ -157,6 +184,8 @@ def main():
         timed(receiver, "GET", "/incoming")
         timed(receiver, "POST", path + "/confirm", {"word_count": 1000})
         timed(receiver, "POST", path + "/deliver")
+
+        search_during_a_flood(others[0], sender)
 
         server.kill()
         server.wait()
