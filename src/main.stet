@@ -9,6 +9,7 @@ import server/config
 import server/http
 import server/members
 import server/saved_state
+import server/slots
 import ./custody
 import ./messages
 import ./nets
@@ -16,11 +17,15 @@ import ./operators
 import ./privacy
 import ./profiles
 import ./relay
+import ./routing
 import ./state { database }
 
 // A message's words are only read for GET /messages/:id, which proves that it reads as its caller.
 claim never uses custody.Message.record_for except [messages.detail_for]
 claim never uses messages.detail_for except [messages.show]
+
+// Finding a route takes seconds on a large board, so every search has to wait for its turn.
+claim before routing.Reach.new(_, _, _) inside slots.run_when_free { true }
 
 const max_operators = 10_000
 
