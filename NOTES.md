@@ -51,6 +51,8 @@
 - Nets and rosters are shown to everyone who's signed in.
 - There are at most 10,000 operators. Each may manage 50 nets, attend 30, deliver to 100 towns, have
   32 requests under way, and send 50,000 messages, of which 1,000 may be undelivered.
+- Four routes are looked for at once, and operators take turns. A request that has waited 25 s for
+  its turn gets 429 `busy`.
 - A net has up to 28 meetings a week, a quota of 1 to 1,000, and up to 5,000 claims waiting. While
   it has that many, routes go around it. A claim counts as one more for each 10 hops that its message
   has tried.

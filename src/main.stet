@@ -48,13 +48,13 @@ fn main() {
   host = settings.host("HOST") else "127.0.0.1"
   port = settings.port("PORT") else 8080
 
-  // Finding a route takes a while on a large board, so one operator can't ask for many at once.
+  // One operator can't take up the room for requests, as by queueing searches.
   http_config = http.Config { max_body: 65_536, calls_per_tenant: 32, logged_params: ["id"] }
   store_options = saved_state.Options { members: members.Options { max_members: max_operators } }
 
   // Check the settings first, since opening the data may upgrade it, and that can't be undone.
   http_config.validate(host)
-  with saved_state.Store = database.open(store_options) {
+  with saved_state.Store = database.open(store_options), slots.Slots = slots.SlotTable.new() {
     cores.each(config.core_count(port), _ => {
       http.serve(
         host,

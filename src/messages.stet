@@ -8,6 +8,7 @@ import ./custody { Message, count_words }
 import ./nets { Name }
 import ./paging { Page, Paging }
 import ./schedule { Minute, minute_of, moment_of }
+import ./searches
 import ./state { State, database }
 import ./views { Detail, Summary }
 
@@ -45,7 +46,7 @@ pub MessageIndexes is store.Indexes<Text, Message> {
 pub fn add_routes(edit router: http.Router<Text>) {
   router.write("POST /messages", send)
   router.read("GET /messages", list_sent)
-  router.read("GET /messages/:id", show)
+  router.with(searches.may_search, group => group.read("GET /messages/:id", show))
 }
 
 type Addressee = Text where count_words(it) > 0 and it.size <= 500, "must have 1 to 500 bytes"
@@ -97,7 +98,7 @@ fn show(caller: SignedIn<Text>, request: Request, id: Str) -> Detail {
   claim if succeeds { detail_for returned result }
 
   now = minute_of(Clock.now())
-  database.read(request, state => detail_for(state, id, caller.id, now))
+  searches.in_turn(() => database.read(request, state => detail_for(state, id, caller.id, now)))
 }
 
 pub fn detail_for(state: State, id: Str, reader: Str, now: Minute) -> Detail {

@@ -12,6 +12,7 @@ import ./paging { Page, Paging }
 import ./profiles
 import ./routing { Hop, Reach, Route }
 import ./schedule { Meeting, Minute, minute_of }
+import ./searches
 import ./state { Place, State, database }
 import ./views { HopView, Summary }
 
@@ -22,8 +23,11 @@ const max_hops_tried = 1_000
 pub const may_end_many_claims = http.Options { cpu: 5s }
 
 pub fn add_routes(edit router: http.Router<Text>) {
-  router.read("GET /offers", list_offers)
-  router.write("POST /messages/:id/claim", claim_hop)
+  router.with(searches.may_search, group => {
+    group.read("GET /offers", list_offers)
+    group.write("POST /messages/:id/claim", claim_hop)
+  })
+
   router.write("DELETE /messages/:id/claim", release_hop)
   router.read("GET /incoming", list_incoming)
   router.write("POST /messages/:id/confirm", confirm)
@@ -83,7 +87,7 @@ fn list_offers(caller: SignedIn<Text>, request: Request, paging: Paging) -> Page
   claim if succeeds { offers_for returned result }
 
   now = minute_of(Clock.now())
-  database.read(request, state => offers_for(state, caller.id, paging, now))
+  searches.in_turn(() => database.read(request, state => offers_for(state, caller.id, paging, now)))
 }
 
 fn offers_for(state: State, holder: Str, paging: Paging, now: Minute) -> Page<Offer> {
@@ -177,7 +181,8 @@ fn claim_hop(caller: SignedIn<Text>, request: Request, id: Str, form: ClaimForm)
   // The search comes first, since other writers would have to wait for it. Its hop may then be gone
   // by the time of the change, so that's checked again.
   now = minute_of(Clock.now())
-  offered = database.read(request, state => offered_hop(state, id, caller.id, now))
+  offered =
+    searches.in_turn(() => database.read(request, state => offered_hop(state, id, caller.id, now)))
   database.write(request, caller, (state, tx) => {
     claim_as(edit state, id, tx.user_id, form, offered, minute_of(tx.now))
   })

@@ -136,9 +136,10 @@ def search_during_a_flood(flooder, operator):
     def flood():
         connection = connect()
         while not is_over.is_set():
-            # The flooder may be refused, so its replies don't matter.
             connection.request("GET", "/offers", None, {"authorization": "Bearer " + flooder})
-            connection.getresponse().read()
+            response = connection.getresponse()
+            reply = response.read()
+            assert response.status in (200, 429), (response.status, reply)
 
     alone = seconds_to_search()
     is_over = threading.Event()
