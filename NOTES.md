@@ -26,6 +26,9 @@
 7. Nobody can read my message here, or see its word count, until they've held it.
 8. A meeting only counts as full because of messages that are claimed for it or were passed at it.
 9. My claim stands for as long as its hop can be made, unless I release it, and no longer.
+10. I can claim any hop that I'm offered, unless the board has changed since.
+11. Nobody else's claims can stop me from editing a net that I manage, or leaving one.
+12. Only I and the net's manager can take me off its roster.
 
 ## Other rules
 - A call sign is 3 to 16 letters and digits, in either case. It can't be changed or removed.

@@ -76,7 +76,8 @@ calls that return, and stop at the values in a reply, before those are written a
   meeting's whole quota.
 - **Quotas.** A claim takes a place, which is given back when the claim ends, unless the message was
   passed at that meeting. No place is given beyond the quota.
-- **Nets.** Only its manager can edit a net, and nobody can remove one.
+- **Nets.** Only its manager can edit a net, or take someone else off its roster. Nobody can remove a
+  net.
 
 **Of the whole board.** A new board starts out like this, and every change keeps it so. Nothing
 checks that as the server runs, or when it loads its data.

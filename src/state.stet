@@ -68,6 +68,14 @@ pub State is saved_state.Stored {
     kept_volunteered = tx.keeps_rule("nobody is volunteered by someone else", volunteered)
     proved require kept_volunteered
 
+    // Taking someone off a roster also ends their claims there.
+    left_freely = attendance.all_changes(before.attendance, ((id, net), _, row) => {
+      row is not none or id == tx.user_id or nets.get(net)?.manager == tx.user_id
+    })
+
+    kept_rosters = tx.keeps_rule("only its manager takes someone else off a roster", left_freely)
+    proved require kept_rosters
+
     history_stands = messages.all_changes(before.messages, (_, was, now) => match (was, now) {
       (none, some(message)) => message.sender == tx.user_id and message.is_new()
       (some(earlier), some(message)) => message.continues(earlier)

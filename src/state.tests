@@ -116,6 +116,16 @@ fn valley() -> State {
   state
 }
 
+test "only its manager takes someone else off a roster" {
+  rule = "only its manager takes someone else off a roster"
+  cases: List<(Text, Text?)> = [("ann", none), ("bob", none), ("cal", rule), ("", rule)]
+  for (user_id, expected) in cases {
+    expect refusal(valley(), user_id, moment_of(0), after => {
+      after.attendance.remove(("bob", "valley"))
+    }) == expected
+  }
+}
+
 fn State.book(edit self, hop: Hop = to_bob) {
   var message = from_ann()
   message.claim_hop(hop)
