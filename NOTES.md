@@ -3,16 +3,29 @@
 ## Open questions about the spec
 - **When does a message reach its receiver?** It may be passed at any time in a meeting, so routes
   count it as there when the meeting ends. The next meeting has to end after that, though it may
-  have begun. Once a hop is confirmed, the route is found again from the real time.
+  have begun. Once a hop is confirmed, the route is found again from the real time. So a
+  net at 18:00-19:00 doesn't connect to one at 18:30-19:00, and that route waits a week. Counting from
+  a meeting's start would find it, but would promise connections that a late handover misses.
 - **What takes up a net's quota?** The quota is for each meeting, and a message takes a place when
   its hop is claimed. Later hops aren't reserved, so they change if their meetings fill up first.
 - **Who is a net manager?** Any operator may enter a net, and is then its manager. Nobody checks
-  that a call sign belongs to the person who signs up with it, so a stranger could use up a net's
-  places. A board that's open to the public may need someone to approve operators.
+  that a call sign belongs to the person who signs up with it, and anyone may attend any net. Two
+  accounts can claim the next 100 weeks of a weekly net with a quota of 10, in seconds. Its manager
+  can take them off the roster, but they can join again at once. Strangers can also use up the 10,000
+  call signs or the server's memory for good, since nothing is removed. A board that's open to the
+  public needs someone to approve operators or rosters.
+- **May a holder choose another receiver?** They can only claim the offered hop, and a miss doesn't
+  count against its receiver. So one who has gone silent is offered week after week, even if someone
+  else at that meeting would be just as soon, until the manager takes them off the roster. The board
+  could accept any hop that's as early, or pass over a receiver who has missed that message.
+- **What if a holder goes silent?** The message stays with them for good, and counts toward its
+  sender's 1,000. A lost password can't be reset either. The sender could be allowed to withdraw it.
+- **Should claims outlast a change to their meeting's length?** They end, even if the meeting was
+  made longer, and their holders have to claim again. They could move to the new end instead.
 - **Should a receiver's guesses be limited?** They may try any number of word counts, and there are
-  at most 1,000. So a stranger who attends a net and lists a town can, once a hop is claimed for
-  them, take custody and read the message without having copied it. A limit would stop that, but
-  would also turn away an honest receiver on a bad band.
+  at most 1,000, which take under a second. So a stranger who attends a net and lists a town can,
+  once a hop is claimed for them, take custody and read the message without having copied it. A
+  limit would stop that, but would also turn away an honest receiver on a bad band.
 - **Which clock do schedules follow?** UTC. The manager of a net that follows daylight saving time
   has to move it twice a year.
 
@@ -33,7 +46,7 @@
 ## Other rules
 - A call sign is 3 to 16 letters and digits, in either case. It can't be changed or removed.
 - A word is whatever lies between white space, in the text alone. The addressee isn't counted.
-- Towns match if they differ only in case and spacing.
+- Towns match if they differ only in case, or in the white space around and between their words.
 - A message with no route is accepted, and waits for one. It can't be edited or withdrawn.
 - Among equally early routes, the one that's offered isn't always the one with the fewest hops.
 - A claimed hop stands even if a sooner route appears. Its holder can release it and claim that one.

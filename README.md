@@ -63,7 +63,7 @@ page's `next`. A refusal has a code in `error`, such as `word_count_mismatch` or
 The proofs take the store's tables on trust, and its word for who is making a change. They're about
 calls that return, and stop at the values in a reply, before those are written as JSON.
 
-**For every request and job,** and checked again on every write:
+**For every request and job.** All but the word count is checked again on every write:
 
 - **Custody.** A message has one holder until it's delivered, and none after. It only passes to the
   receiver of its claimed hop, at their own request, during that meeting, and with the word count
@@ -78,6 +78,9 @@ calls that return, and stop at the values in a reply, before those are written a
   passed at that meeting. No place is given beyond the quota.
 - **Nets.** Only its manager can edit a net, or take someone else off its roster. Nobody can remove a
   net.
+
+**Of searches.** Every search for a route is made through the queue in which operators take turns.
+That the queue is fair is only tested.
 
 **Of the whole board.** A new board starts out like this, and every change keeps it so. Nothing
 checks that as the server runs, or when it loads its data.
@@ -115,6 +118,7 @@ checks that as the server runs, or when it loads its data.
   compared with two plain models, one of them on boards whose nets, rosters and towns change.
 - That no other reply depends on a message's words. One scene is played with two sets of words, and
   those who haven't held them try every route in both. How long a reply takes isn't compared.
+- That all of a net's claims can be ended in one change, however long their messages' histories are.
 - Races, crashes and disk faults, in simulation.
 - Size, by test/load.py and slow/largest.sh. Finding a route took under 0.1 s with 1,000 operators on
   30 nets each. At the limits, with 10,000 operators and 500,000 nets, it took 2 to 3 s, and the
