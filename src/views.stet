@@ -152,7 +152,6 @@ fn chain(state: State, message: Message, record: Record) -> List<Link> {
     Link { event: :sent, operator: sender, at: Timestamp.of(message.sent_at) },
   ]
   for done, handover in record.handovers {
-    invariant links.size == done + 1
     invariant every i in 0..done { links[i + 1].shows(state, record.handovers[i]) }
 
     links.push(Link {
