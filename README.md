@@ -122,4 +122,4 @@ checks that as the server runs, or when it loads its data.
 - Races, crashes and disk faults, in simulation.
 - Size, by test/load.py and slow/largest.sh. Finding a route took under 0.1 s with 1,000 operators on
   30 nets each. At the limits, with 10,000 operators and 500,000 nets, it took 2 to 3 s, and the
-  server used 700 MB.
+  server used 700 MB. While another operator flooded it with searches, that became 3 to 4 s.
