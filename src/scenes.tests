@@ -1,7 +1,7 @@
 // Steps for the tests that run the real server on a simulated network, disk and clock. Each scene
 // starts on Monday 2027-03-01, just after 09:00 UTC.
 import json
-import server/scenarios { Reply, TestClient, anonymous, as_user }
+import server/scenarios { Reply, TestClient, anonymous, as_user, move_clock }
 import ./main
 
 pub fn with_server(scene: fn()) { scenarios.run(main.main, scene) }
@@ -86,3 +86,35 @@ pub fn claim_offer(holder: TestClient, id: Str) -> Reply {
 pub fn confirm_count(receiver: TestClient, id: Str, word_count: Int = 4) -> Reply {
   receiver.post("/messages/{id}/confirm", json.object().put("word_count", word_count).finish())
 }
+
+// A board with several receivers on a net that's on the air. It's Monday at 18:05, and Valley meets
+// from 18:00 to 18:30 with a quota of 1. Ann manages it, and holds `id`, of four words, for Salem.
+pub data OnAir {
+  ann: TestClient,
+  bob: TestClient,
+  cal: TestClient,
+  valley: Text,
+  coast: Text,
+  id: Text,
+}
+
+pub fn OnAir.new() -> OnAir {
+  move_clock(9h + 5m)
+  [ann, bob, cal, dee, eve] = ["W1ANN", "W1BOB", "W1CAL", "W1DEE", "W1EVE"].map(joined)
+    else panic("there are five")
+  valley = add_net([ann, bob, cal, dee], net_form("Valley", ["monday 18:00"], quota: 1))
+  coast = add_net([cal, dee, eve], net_form("Coast", ["tuesday 19:00"]))
+  for (operator, town) in [(bob, "Salem"), (cal, "Salem"), (eve, "Troy")] {
+    cover(operator, [town])
+  }
+
+  id = ann.post("/messages", message_form("Salem")).text_at("id")
+  OnAir { ann, bob, cal, valley, coast, id }
+}
+
+// Ann claims today's Valley for the message.
+pub fn OnAir.claim_to(self, to: Str) -> Reply {
+  @ann.post("/messages/{@id}/claim", claim_form(@valley, "2027-03-01T18:00:00Z", to))
+}
+
+pub fn OnAir.message(self) -> Reply { @ann.get("/messages/{@id}") }

@@ -1,0 +1,132 @@
+// A claim gives its receiver three tries at the word count.
+import tasks
+import server/scenarios { Reply, kill, set_disk_fault, start, wait }
+import ./scenes { OnAir, confirm_count, with_server }
+
+with scenarios
+
+fn claimed_for_bob() -> OnAir {
+  board = OnAir()
+  expect board.claim_to("W1BOB").status() == 200
+  board
+}
+
+fn tries_left(reply: Reply) -> Int {
+  expect reply.status() == 409 and reply.text_at("error") == "word_count_mismatch"
+  reply.int_at("tries_left")
+}
+
+test "a receiver can't take a message by trying every count" {
+  with_server(() => {
+    board = claimed_for_bob()
+    for guess in 1..=22 { _ = confirm_count(board.bob, board.id, guess) }
+
+    expect board.message().text_at("holder") == "W1ANN"
+  })
+}
+
+test "wrong counts outlast a restart, and are shown with the handover" {
+  with_server(() => {
+    board = claimed_for_bob()
+    expect tries_left(confirm_count(board.bob, board.id, 3)) == 2
+    expect tries_left(confirm_count(board.bob, board.id, 5)) == 1
+    expect confirm_count(board.bob, board.id, -4).status() == 400
+
+    kill()
+    start([])
+    expect board.message().int_at("wrong_counts") == 2
+    expect confirm_count(board.bob, board.id).text_at("holder") == "W1BOB"
+    message = board.message()
+    expect message.int_at("custody.1.wrong_counts") == 2 and message.int_at("wrong_counts") == 0
+  })
+}
+
+test "the third wrong count is a miss, and a new claim has three fresh tries" {
+  with_server(() => {
+    board = claimed_for_bob()
+    for guess in 1..=3 {
+      expect tries_left(confirm_count(board.bob, board.id, guess)) == 3 - guess
+    }
+
+    message = board.message()
+    expect message.text_at("holder") == "W1ANN" and message.text_at("status") == "waiting"
+    expect message.int_at("missed_hops.size") == 1 and message.int_at("wrong_counts") == 0
+    expect message.int_at("missed_hops.0.wrong_counts") == 3
+    expect message.text_at("missed_hops.0.ends") == "2027-03-01T18:30:00Z"
+    expect confirm_count(board.bob, board.id).status() == 404
+
+    expect board.ann.get("/offers").text_at("items.0.offered_hop.starts") == "2027-03-01T18:00:00Z"
+    expect board.claim_to("W1BOB").status() == 200
+    expect tries_left(confirm_count(board.bob, board.id, 5)) == 2
+    expect confirm_count(board.bob, board.id).status() == 200
+  })
+}
+
+test "a missed meeting records its claim's wrong counts, and a release doesn't" {
+  with_server(() => {
+    board = claimed_for_bob()
+    for guess in [1, 2] { _ = confirm_count(board.bob, board.id, guess) }
+
+    expect board.ann.delete("/messages/{board.id}/claim").status() == 200
+    released = board.message()
+    expect released.int_at("wrong_counts") == 0 and released.int_at("missed_hops.size") == 0
+
+    _ = board.claim_to("W1BOB")
+    expect tries_left(confirm_count(board.bob, board.id, 1)) == 2
+    wait(26m)
+    missed = board.message()
+    expect missed.int_at("wrong_counts") == 0 and missed.int_at("missed_hops.0.wrong_counts") == 1
+  })
+}
+
+test "of twenty counts that are sent at once, just three are tried" {
+  with_server(() => {
+    board = claimed_for_bob()
+    replies = simulate(only: [], () => {
+      tasks.map_index(20, i => confirm_count(board.bob, board.id, 11 + i))
+    })
+
+    expect replies.count(reply => reply.status() == 404) == 17
+    expect replies.filter(reply => reply.status() != 404).map(tries_left).sorted() == [0, 1, 2]
+    expect board.message().int_at("missed_hops.size") == 1
+  })
+}
+
+test "a repeat under the same idempotency key uses no try, even after the claim has ended" {
+  with_server(() => {
+    board = claimed_for_bob()
+    for guess in 1..=3 {
+      bob = board.bob.with_header("idempotency-key", "try {guess}")
+      for _ in 0..2 {
+        expect tries_left(confirm_count(bob, board.id, guess)) == 3 - guess
+      }
+    }
+
+    _ = board.claim_to("W1BOB")
+    bob = board.bob.with_header("idempotency-key", "try 3")
+    expect tries_left(confirm_count(bob, board.id, 3)) == 0
+    expect board.message().int_at("wrong_counts") == 0
+  })
+}
+
+test "whatever fails, a count that's called wrong has been saved, and its retry uses no try" {
+  with_server(() => {
+    board = claimed_for_bob()
+    bob = board.bob.with_header("idempotency-key", "garbled")
+    first = simulate(() => confirm_count(bob, board.id, 3))
+    if first.end is :status(409) { expect board.message().int_at("wrong_counts") == 1 }
+
+    expect tries_left(confirm_count(bob, board.id, 3)) == 2
+    expect board.message().int_at("wrong_counts") == 1
+  })
+}
+
+test "while nothing can be saved, a wrong count can't be told from the right one" {
+  with_server(() => {
+    board = claimed_for_bob()
+    set_disk_fault(:full)
+    for guess in 1..=5 {
+      expect confirm_count(board.bob, board.id, guess).status() == 507
+    }
+  })
+}
