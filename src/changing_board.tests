@@ -21,7 +21,7 @@ const start_hours = [9, 12, 33]
 type Length = Int where 0 <= it <= 3
 
 data Net { roster: List<Who>, lengths: [Length; 3], quota: Quota }
-data Hop { net: Int, starts: Int, ends: Int, from: Who, to: Who }
+data Hop { net: Int, starts: Int, ends: Int, from: Who, to: Who, wrong_counts: Int = 0 }
 
 data Message {
   sender: Who,
@@ -88,8 +88,9 @@ fn Model.earliest(self, path: List<Who>, ready: Int) -> Int? {
 fn Model.settle(edit self) {
   for i in 0..3 {
     hop = @messages[i].claimed else continue
-    if hop.ends <= @now { @messages[i].missed.push(hop) }
-    if hop.ends <= @now or not @lists(hop) { @messages[i].claimed = none }
+    is_missed = hop.ends <= @now or hop.wrong_counts == 3
+    if is_missed { @messages[i].missed.push(hop) }
+    if is_missed or not @lists(hop) { @messages[i].claimed = none }
   }
 
   // The claims are made again, oldest first, and each stands if its meeting is then within quota.
@@ -107,13 +108,22 @@ fn Model.settle(edit self) {
 
 data Server { clients: List<TestClient>, net_ids: List<Text>, message_ids: List<Text> }
 
-data ShownHop { net: Text, starts: Moment, ends: Moment, from: Text, to: Text }
+data ShownHop {
+  net: Text,
+  starts: Moment,
+  ends: Moment,
+  from: Text,
+  to: Text,
+  wrong_counts: Int = 0,
+}
+
 data ShownRoute { hops: List<ShownHop>, deliverer: Text, arrives: Moment }
-data ShownLink { operator: Text, hop: ShownHop? }
+data ShownLink { operator: Text, hop: ShownHop?, wrong_counts: Int = 0 }
 
 data ShownMessage is Json {
   holder: Text?,
   claimed_hop: ShownHop?,
+  wrong_counts: Int = 0,
   route: ShownRoute?,
   custody: List<ShownLink>,
   missed_hops: List<ShownHop>,
@@ -153,13 +163,14 @@ fn Net.form(self) -> Text {
 fn Server.client(self, who: Who) -> TestClient { @clients[Int(who)] }
 fn Server.path(self, message: Int) -> Text { "/messages/{@message_ids[message]}" }
 
-fn Server.hop(self, shown: ShownHop) -> Hop {
+fn Server.hop(self, shown: ShownHop, wrong_counts: Int = 0) -> Hop {
   Hop {
     net: @net_ids.find(shown.net) else panic("there's no such net"),
     starts: hour_at(shown.starts),
     ends: hour_at(shown.ends),
     from: operator_named(shown.from),
     to: operator_named(shown.to),
+    wrong_counts,
   }
 }
 
@@ -183,7 +194,10 @@ fn Model.check_route(self, server: Server, message: Message, shown: ShownRoute?)
 
   route = shown else return
   var hops = route.hops.map(hop => server.hop(hop))
-  if message.claimed is some(claimed) { expect hops.remove(0) == claimed }
+  if message.claimed is some(claimed) {
+    expect hops.remove(0) == Hop { ..claimed, wrong_counts: 0 }
+  }
+
   for hop in hops {
     expect hop.from == holder and @can_make(hop, ready)
     holder = hop.to
@@ -201,9 +215,12 @@ fn Model.compare(self, server: Server) {
     shown = json.decode<ShownMessage>(server.client(message.sender).get(server.path(i)).body)
     holder = if message.is_delivered { none } else { message.last_holder() }
     expect shown.holder.map(call_sign => operator_named(call_sign)) == holder
-    expect shown.claimed_hop.map(hop => server.hop(hop)) == message.claimed
-    expect shown.missed_hops.map(hop => server.hop(hop)) == message.missed
-    expect shown.custody.filter_map(link => link.hop).map(hop => server.hop(hop)) == message.passed
+    expect shown.claimed_hop.map(hop => server.hop(hop))
+      == message.claimed.map(hop => Hop { ..hop, wrong_counts: 0 })
+    expect shown.wrong_counts == (message.claimed?.wrong_counts else 0)
+    expect shown.missed_hops.map(hop => server.hop(hop, hop.wrong_counts)) == message.missed
+    expect shown.custody.filter_map(link => server.hop(try link.hop, link.wrong_counts))
+      == message.passed
     expect shown.custody.map(link => operator_named(link.operator))
       == message.chain() + if message.is_delivered { [message.last_holder()] } else { [] }
     @check_route(server, message, shown.route)
@@ -229,13 +246,16 @@ fn Model.compare(self, server: Server) {
 
 // ## Steps
 
-// `claim_all` and `relay` do in one step what random ones would seldom get to.
+type Guesses = Int where 1 <= it <= 4
+
+// `claim_all`, `relay` and `guess` do in one step what random ones would seldom get to.
 type Step =
   | claim_all
   | relay(message: Which)
   | claim_via(message: Which, net: Which, to: Who)
   | release(message: Which)
   | confirm(message: Which, by: Who)
+  | guess(message: Which, times: Guesses)
   | deliver(message: Which)
   | toggle_attendance(net: Which, who: Who)
   | strike_off(net: Which, who: Who)
@@ -264,9 +284,8 @@ fn Model.take_step(edit self, edit server: Server, step: Step) {
       @messages[i].claimed = none
     }
     :confirm(i, who) => {
-      (client, id) = (server.client(who), server.message_ids[i])
-      expect confirm_count(client, id, 3).status() is 403 | 404 | 409
-      status = confirm_count(client, id).status()
+      @miscount(server, i, who)
+      status = confirm_count(server.client(who), server.message_ids[i]).status()
       if @messages[i].claimed is some(hop) and hop.to == who and hop.starts <= @now {
         expect status == 200
         @messages[i].passed.push(hop)
@@ -274,6 +293,11 @@ fn Model.take_step(edit self, edit server: Server, step: Step) {
       } else {
         expect status is 403 | 404 | 409
       }
+    }
+    :guess(i, times) => {
+      hop = @messages[i].claimed else return
+      if hop.starts > @now { @skip(edit server, hop.starts - @now) }
+      for _ in 0..times { @miscount(server, i, hop.to) }
     }
     :deliver(i) => {
       holder = @messages[i].last_holder()
@@ -338,6 +362,19 @@ fn Model.try_claim(edit self, server: Server, i: Int, hop: Hop) {
   if is_offered {
     expect @can_make(hop, @now)
     @messages[i].claimed = hop
+  }
+}
+
+// Anyone who's told that a count is wrong has used one of the claim's three tries.
+fn Model.miscount(edit self, server: Server, i: Int, who: Who) {
+  reply = confirm_count(server.client(who), server.message_ids[i], 3)
+  if @messages[i].claimed is some(hop) and hop.to == who and hop.starts <= @now {
+    expect reply.status() == 409 and reply.text_at("error") == "word_count_mismatch"
+    expect reply.int_at("tries_left") == 2 - hop.wrong_counts
+    @messages[i].claimed = Hop { ..hop, wrong_counts: hop.wrong_counts + 1 }
+    @settle()
+  } else {
+    expect reply.status() is 403 | 404 | 409 and reply.text_at("error") != "word_count_mismatch"
   }
 }
 
@@ -418,6 +455,8 @@ test "the server agrees with that model through each way that a claim can end" {
       :toggle_attendance(0, :bob),
       :claim_all,
       :release(0),
+      :claim_all,
+      :guess(0, 4),
       :relay(0),
       :crash,
       :claim_all,

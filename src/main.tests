@@ -71,7 +71,7 @@ type Step =
 
 type Steps = List<Step> where it.size <= 16
 
-data ModelHop { starts: Int, to: Who }
+data ModelHop { starts: Int, to: Who, wrong_counts: Int = 0 }
 
 data ModelMessage {
   chain: List<Who> = [:ann],
@@ -164,6 +164,13 @@ fn Model.take_step(edit self, step: Step, clients: [TestClient], ids: [Text]) {
     }
     :miscount(i) => if @messages[i].hop is some(hop) {
       expect confirm_count(clients[Int(hop.to)], ids[i], 3).status() == 409
+      if hop.starts > @now { return }
+      if hop.wrong_counts < 2 {
+        @messages[i].hop = ModelHop { ..hop, wrong_counts: hop.wrong_counts + 1 }
+      } else {
+        @messages[i].hop = none
+        @messages[i].misses += 1
+      }
     }
     :deliver(i) => {
       holder = @messages[i].holder()

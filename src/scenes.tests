@@ -100,8 +100,8 @@ pub data OnAir {
 
 pub fn OnAir.new() -> OnAir {
   move_clock(9h + 5m)
-  [ann, bob, cal, dee, eve] = ["W1ANN", "W1BOB", "W1CAL", "W1DEE", "W1EVE"].map(joined)
-    else panic("there are five")
+  [ann, bob, cal, dee, eve] =
+    ["W1ANN", "W1BOB", "W1CAL", "W1DEE", "W1EVE"].map(joined) else panic("there are five")
   valley = add_net([ann, bob, cal, dee], net_form("Valley", ["monday 18:00"], quota: 1))
   coast = add_net([cal, dee, eve], net_form("Coast", ["tuesday 19:00"]))
   for (operator, town) in [(bob, "Salem"), (cal, "Salem"), (eve, "Troy")] {
