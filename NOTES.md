@@ -22,10 +22,6 @@
   sender's 1,000. A lost password can't be reset either. The sender could be allowed to withdraw it.
 - **Should claims outlast a change to their meeting's length?** They end, even if the meeting was
   made longer, and their holders have to claim again. They could move to the new end instead.
-- **Should a receiver's guesses be limited?** They may try any number of word counts, and there are
-  at most 1,000, which take under a second. So a stranger who attends a net and lists a town can,
-  once a hop is claimed for them, take custody and read the message without having copied it. A
-  limit would stop that, but would also turn away an honest receiver on a bad band.
 - **Which clock do schedules follow?** UTC. The manager of a net that follows daylight saving time
   has to move it twice a year.
 
@@ -38,10 +34,13 @@
 6. The chain of custody shows everyone who has held my message, and is never rewritten.
 7. Nobody can read my message here, or see its word count, until they've held it.
 8. A meeting only counts as full because of messages that are claimed for it or were passed at it.
-9. My claim stands for as long as its hop can be made, unless I release it, and no longer.
+9. My claim stands for as long as its hop can be made, and no longer, unless I release it or its
+   receiver uses up their tries.
 10. I can claim any hop that I'm offered, unless the board has changed since.
 11. Nobody else's claims can stop me from editing a net that I manage, or leaving one.
 12. Only I and the net's manager can take me off its roster.
+13. No receiver gets more than three tries at my message's word count without its holder claiming
+    again.
 
 ## Other rules
 - A call sign is 3 to 16 letters and digits, in either case. It can't be changed or removed.
@@ -50,8 +49,13 @@
 - A message with no route is accepted, and waits for one. It can't be edited or withdrawn.
 - Among equally early routes, the one that's offered isn't always the one with the fewest hops.
 - A claimed hop stands even if a sooner route appears. Its holder can release it and claim that one.
-- A receiver confirms from the meeting's start until its end, with no grace period. A wrong count
-  changes nothing and isn't recorded, and they may try again.
+- A receiver confirms from the meeting's start until its end, with no grace period.
+- Each wrong count uses one of a claim's three tries. A confirmation that's refused for another reason
+  uses none, nor does a repeat under the same idempotency key. Another count needs another key.
+- The third wrong count ends the claim as a missed hop, which is shown with its meeting's times. The
+  holder may claim again, even at that meeting, with three fresh tries.
+- A claim's wrong counts are kept with its handover or its miss. One that ends with neither leaves no
+  record. Handovers and misses from before they were counted show 0.
 - A claimed hop that isn't confirmed by its meeting's end is recorded as missed. An offer that was
   never claimed just moves on. The next route may have the same receiver, unless they leave the net
   or its manager takes them off the roster, which they may join again.

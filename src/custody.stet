@@ -1,4 +1,5 @@
 // A message, and the ways in which it can change hands. Only this module can change one.
+import bytes { Bytes }
 import unicode
 import server/store
 import ./routing { Hop }
@@ -10,8 +11,21 @@ pub fn count_words(text: Str) -> Int { unicode.words(text).size }
 // What the receiver of a hop has to copy off the air, and so mustn't be shown beforehand.
 pub data Contents { addressee: Text, text: Text, word_count: Int }
 
-// `word_count` is the one that the receiver gave.
-pub data Handover { hop: Hop, at: Moment, word_count: Int }
+// How many word counts a receiver may give for one claim.
+const max_tries = 3
+
+pub type WrongCounts = Int where 0 <= it <= max_tries
+
+// `word_count` is the one that the receiver gave, after `wrong_counts` others.
+pub data Handover { hop: Hop, at: Moment, word_count: Int, wrong_counts: WrongCounts = 0 }
+
+// A claimed hop whose meeting ended with no handover, or whose receiver used up their tries.
+pub data Miss { hop: Hop, wrong_counts: WrongCounts }
+
+pub Miss is Bytes {
+  version = 2
+  fn upgrade(take old: Hop) -> Miss { Miss { hop: old, wrong_counts: 0 } }
+}
 
 pub type Status = waiting | claimed(Hop) | delivered(Moment)
 
@@ -21,8 +35,9 @@ pub type Message {
   pub readonly town: Text,
   contents: Contents,
   pub readonly status: Status = :waiting,
+  pub readonly wrong_counts: WrongCounts = 0,  // of the present claim
   handovers: List<Handover> = [],
-  pub readonly misses: List<Hop> = [],  // claimed hops whose meetings ended with no handover
+  pub readonly misses: List<Miss> = [],
 }
   // The chain of custody has no gaps, and everyone in it copied the right number of words.
   claim every i, handover in @handovers {
@@ -31,17 +46,15 @@ pub type Message {
   }
   // Only the holder has a claim.
   claim if @status is :claimed(hop) { hop.from == (@handovers.last()?.hop.to else @sender) }
+  // A claim always has a try left, and the next one starts with all of them.
+  claim if @status is :claimed(_) { @wrong_counts < max_tries } else { @wrong_counts == 0 }
 
 pub Message is Equal
 pub Message is store.Row
 
-pub type Refusal =
-  | not_holder
-  | already_claimed
-  | not_claimed
-  | not_receiver
-  | not_on_air
-  | word_count_mismatch
+pub type Refusal = not_holder | already_claimed | not_claimed | not_receiver | not_on_air
+
+pub type Confirmation = passed | wrong_count(tries_left: Int)
 
 pub fn Message.new(sender: Str, sent_at: Moment, town: Str, addressee: Str, text: Str) -> Message {
   claim result.holder() == sender and result.town == town
@@ -116,19 +129,23 @@ pub fn Message.record_for(self, reader: Str) -> Record? {
 // The two are the same but for their addressees, texts and word counts.
 pub spec fn Message.looks_like(self, other: Message) -> Bool {
   (@sender, @sent_at, @town) == (other.sender, other.sent_at, other.town)
-    and (@status, @misses) == (other.status, other.misses)
+    and (@status, @wrong_counts, @misses) == (other.status, other.wrong_counts, other.misses)
     and @handovers.size == other.handovers.size
     and every i, handover in @handovers {
-      handover.hop == other.handovers[i].hop and handover.at == other.handovers[i].at
+      Handover { ..handover, word_count: 0 } == Handover { ..other.handovers[i], word_count: 0 }
     }
 }
 
-// The operator is the claimed hop's receiver, is on the air, and has copied the right count.
-pub spec fn Message.accepts(self, operator: Text, word_count: Int, now: Moment) -> Bool {
+// The operator is the claimed hop's receiver, and is on the air.
+pub spec fn Message.awaits(self, operator: Text, now: Moment) -> Bool {
   @status is :claimed(hop)
     and operator == hop.to
     and hop.meeting.starts <= minute_of(now) < hop.meeting.ends
-    and word_count == @contents.word_count
+}
+
+// They have also copied the right count.
+pub spec fn Message.accepts(self, operator: Text, word_count: Int, now: Moment) -> Bool {
+  @awaits(operator, now) and word_count == @contents.word_count
 }
 
 // The caller has to make sure that the hop is on offer, and take its place at the meeting.
@@ -153,8 +170,12 @@ pub fn Message.end_claim(edit self, now: Minute) {
   require @status is :claimed(_)
   claim @status is :waiting and @holder() == old @holder()
 
-  if @has_missed_hop(now) and @status is :claimed(hop) { @misses.push(hop) }
+  if @has_missed_hop(now) and @status is :claimed(hop) {
+    @misses.push(Miss { hop, wrong_counts: @wrong_counts })
+  }
+
   @status = :waiting
+  @wrong_counts = 0
 }
 
 // A miss is saved by a job, which may run late. This is the message as it will be once it has.
@@ -162,7 +183,8 @@ pub fn Message.as_of(take self, now: Minute) -> Message {
   claim not result.has_missed_hop(now) and result.holder() == old @holder()
   claim result
     == if old @status is :claimed(hop) and hop.meeting.ends <= now {
-      Message { ..old self, status: :waiting, misses: old @misses + [hop] }
+      miss = Miss { hop, wrong_counts: old @wrong_counts }
+      Message { ..old self, status: :waiting, wrong_counts: 0, misses: old @misses + [miss] }
     } else {
       old self
     }
@@ -171,20 +193,50 @@ pub fn Message.as_of(take self, now: Minute) -> Message {
   self
 }
 
-// Passes custody to the receiver of the claimed hop.
-pub fn Message.confirm(edit self, receiver: Str, word_count: Int, now: Moment) {
-  claim succeeds == (old self).accepts(receiver, word_count, now)
-  claim if succeeds { @holder() == receiver } else { identical(self, old self) }
+// Passes custody to the receiver of the claimed hop, or uses one of their tries. If that was the
+// last, the hop is missed, and the caller has to give back its place at the meeting.
+pub fn Message.confirm(edit self, receiver: Str, word_count: Int, now: Moment) -> Confirmation {
+  claim succeeds == (old self).awaits(receiver, now)
+  claim if fails { identical(self, old self) }
+  claim if succeeds {
+    (result is :passed) == (old self).accepts(receiver, word_count, now)
+  }
+
   claim if succeeds and old @status is :claimed(hop) {
-    @handovers == old @handovers + [Handover { hop, at: now, word_count }]
+    match result {
+      :passed => @holder() == receiver
+        and @handovers
+          == old @handovers
+            + [Handover { hop, at: now, word_count, wrong_counts: old @wrong_counts }]
+      :wrong_count(tries_left) => tries_left == 2 - old @wrong_counts
+        and @handovers == old @handovers
+        and if tries_left > 0 {
+          @status == old @status and @wrong_counts == old @wrong_counts + 1
+        } else {
+          @status is :waiting and @misses == old @misses + [Miss { hop, wrong_counts: 3 }]
+        }
+    }
   }
 
   :claimed(hop) = @status else fail Refusal.not_claimed
   if receiver != hop.to { fail Refusal.not_receiver }
   if not hop.meeting.starts <= minute_of(now) < hop.meeting.ends { fail Refusal.not_on_air }
-  if word_count != @contents.word_count { fail Refusal.word_count_mismatch }
-  @handovers.push(Handover { hop, at: now, word_count })
-  @status = :waiting
+  if word_count == @contents.word_count {
+    @handovers.push(Handover { hop, at: now, word_count, wrong_counts: @wrong_counts })
+    @status = :waiting
+    @wrong_counts = 0
+    return :passed
+  }
+
+  @wrong_counts += 1
+  tries_left = max_tries - @wrong_counts
+  if tries_left == 0 {
+    @misses.push(Miss { hop, wrong_counts: @wrong_counts })
+    @status = :waiting
+    @wrong_counts = 0
+  }
+
+  :wrong_count(tries_left)
 }
 
 // The caller has to make sure that the operator delivers to the town.

@@ -49,7 +49,7 @@ test "a message passes to its receiver, who delivers it" {
   var message = claimed_for_bob()
   expect message.holder() == "ann" and message.record_for("bob") is none
 
-  message.confirm("bob", 4, moment_of(60))
+  expect message.confirm("bob", 4, moment_of(60)) is :passed
   expect message.holder() == "bob"
   expect message.record_for("bob")?.contents.text == "HOME SUNDAY X LOVE"
   expect message.record_for("ann")?.handovers.size == 1 and message.record_for("cal") is none
@@ -64,12 +64,12 @@ test "a message passes to its receiver, who delivers it" {
 
 test "custody stays put unless the receiver gives the right count during the meeting" {
   var message = claimed_for_bob()
-  expect message.confirm("bob", 3, moment_of(70)) fails :word_count_mismatch
-  expect message.confirm("bob", 5, moment_of(70)) fails :word_count_mismatch
+  expect message.confirm("bob", 3, moment_of(70)) is :wrong_count(2)
+  expect message.confirm("bob", 5, moment_of(70)) is :wrong_count(1)
   expect message.confirm("ann", 4, moment_of(70)) fails :not_receiver
   expect message.confirm("bob", 4, moment_of(60) - 1ms) fails :not_on_air
   expect message.confirm("bob", 4, moment_of(90)) fails :not_on_air
-  expect message.confirm("bob", 4, moment_of(90) - 1ms) succeeds
+  expect message.confirm("bob", 4, moment_of(90) - 1ms) is :passed
 }
 
 test "a claimed message can't be claimed again or delivered" {
@@ -85,5 +85,6 @@ test "a claim that's given up in time isn't a miss, and one that outlasts its me
   expect claimed_for_bob().as_of(89) == claimed_for_bob()
 
   missed = claimed_for_bob().as_of(90)
-  expect missed.misses == [to_bob] and missed.holder() == "ann" and missed.status is :waiting
+  expect missed.misses == [Miss { hop: to_bob, wrong_counts: 0 }]
+  expect missed.holder() == "ann" and missed.status is :waiting
 }

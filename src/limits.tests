@@ -1,7 +1,7 @@
 // Fills a board to the limits in NOTES.md, which would take too many requests in a scene.
 import bytes { Bytes }
 import server/saved_state
-import ./custody { Message, Record, Status }
+import ./custody { Message, Miss, Record, Status }
 import ./nets { Net }
 import ./operators { Operator }
 import ./profiles { Attendance, Coverage }
@@ -63,7 +63,7 @@ fn well_traveled(handovers: Int, misses: Int) -> Message {
     to = if i == handovers - 1 { ann } else { bob }
     message.claim_hop(Hop { net: "n".repeat(32), meeting, from: message.last_holder(), to })
     if i < handovers {
-      message.confirm(to, 1_000, moment_of(meeting.starts))
+      _ = message.confirm(to, 1_000, moment_of(meeting.starts))
     } else {
       message.end_claim(meeting.ends)
     }
@@ -73,7 +73,7 @@ fn well_traveled(handovers: Int, misses: Int) -> Message {
 }
 
 // Only the store can encode a Message. These are the parts of one that can be large.
-data Row is Bytes { record: Record?, misses: List<Hop> }
+data Row is Bytes { record: Record?, misses: List<Miss> }
 
 // Fills the busy net with claims, and returns about how much it would take to write them all.
 fn bytes_to_close(message: Message) -> Int {

@@ -51,14 +51,19 @@ test "no reply depends on the words of a message that its caller hasn't held" {
     )
 
     ids = List.filled_by(6, i => sent.text_at("items.{5 - i}.id"))
-    for i, id in ids {
-      for outsider in outsiders {
-        // A wrong guess mustn't be told whether it's high, low or close.
-        for guess in [0, 6, 8, 15, 22, 24] { _ = confirm_count(outsider, id, guess) }
+    for guesses in [[0, 6, 8], [15, 22, 24]] {
+      for i, id in ids {
+        for outsider in outsiders {
+          // A wrong guess mustn't be told whether it's high, low or close.
+          for guess in guesses { _ = confirm_count(outsider, id, guess) }
 
-        // Nor may a right one stand out, unless it's the receiver's, on the air.
-        if i > 0 { _ = confirm_count(outsider, id, 7) }
+          // Nor may a right one stand out, unless it's the receiver's, on the air.
+          if i > 0 { _ = confirm_count(outsider, id, 7) }
+        }
       }
+
+      // Cal has used up his tries.
+      expect claim_offer(board.ann, ids[0]).text_at("claimed_hop.to") == "W1CAL"
     }
 
     _ = confirm_count(outsiders[1], ids[0], 7)

@@ -6,7 +6,7 @@ import time { Timestamp }
 import server/http { Request, Response, SignedIn }
 import server/jobs
 import server/verbs { Verbs }
-import ./custody { Message, Refusal }
+import ./custody { Message, Miss, Refusal }
 import ./operators
 import ./paging { Page, Paging }
 import ./profiles
@@ -62,7 +62,6 @@ fn refused(refusal: Refusal) -> error.Error {
     :already_claimed => error.conflict("a hop is already claimed", code: "already_claimed")
     :not_claimed => error.conflict("no hop is claimed", code: "not_claimed")
     :not_on_air => error.conflict("the net isn't on the air", code: "not_on_air")
-    :word_count_mismatch => error.conflict("the word count is wrong", code: "word_count_mismatch")
   }
 }
 
@@ -281,14 +280,18 @@ fn end_claim(edit state: State, id: Str, now: Minute) -> Message {
   var message = state.messages.get(id) else panic("a message is never removed")
   hop = message.claimed_hop() else return message
   message.end_claim(now)
+  save(edit state, id, message, hop)
+  message
+}
 
-  // It keeps the place if it has already been passed once at this meeting.
+// Saves a message that was claimed for this hop. It gives its place back, unless it's still claimed
+// or has been passed at that meeting.
+fn save(edit state: State, id: Str, message: Message, hop: Hop) {
   if not message.uses_meeting(hop.net, hop.meeting.starts) {
     state.places.remove((hop.net, hop.meeting.starts, id))
   }
 
   state.messages.put(id, message)
-  message
 }
 
 // Call this after changing a net or its roster. It ends the claims that can no longer be made, so
@@ -474,7 +477,12 @@ spec fn has_spared_sound_claims(before: State, after: State, now: Minute) -> Boo
         and not (before.lists(hop) and before.fits_quota(hop))
         and after.messages.row(id) is some(message)
         and message.status is :waiting
-        and message.misses == if hop.meeting.ends <= now { was.misses + [hop] } else { was.misses })
+        and message.misses
+          == if hop.meeting.ends <= now {
+            was.misses + [Miss { hop, wrong_counts: was.wrong_counts }]
+          } else {
+            was.misses
+          })
   }
 }
 
@@ -495,12 +503,26 @@ fn list_incoming(caller: SignedIn<Text>, request: Request, paging: Paging) -> Pa
 
 data ConfirmForm is Json { word_count: Size }
 
+// The body of any other refusal, with one more field.
+data Mismatch is Json {
+  error: Text = "word_count_mismatch",
+  message: Text = "the word count is wrong",
+  tries_left: Int,
+}
+
+// The store discards a change that's answered with a 4xx. So a wrong count is saved, and kept for
+// repeats, with this status, and only then turned into a refusal.
+const try_used = 202
+
 fn confirm(caller: SignedIn<Text>, request: Request, id: Str, form: ConfirmForm) -> Response {
   claim before Message.confirm(_, _, word_count, _) { word_count == form.word_count }
 
-  database.write(request, caller, (state, tx) => {
+  response = database.write(request, caller, (state, tx) => {
     confirm_as(edit state, id, tx.user_id, form.word_count, tx.now)
   })
+
+  if response.status != try_used { return response }
+  http.json(409, response.bytes()?.utf8() else panic("a Mismatch is JSON"))
 }
 
 pub fn confirm_as(
@@ -510,10 +532,24 @@ pub fn confirm_as(
   word_count: Int,
   now: Moment,
 ) -> Response {
+  // A count is only answered by using a try, in a change that's saved.
+  claim if (old state).messages.row(id) is some(was) and was.awaits(operator, now) {
+    succeeds
+      and 200 <= result.status < 300
+      and state.messages.row(id) is some(message)
+      and (message.status is :waiting or message.wrong_counts == was.wrong_counts + 1)
+  } else {
+    fails
+  }
+
   var message = find(state, id, operator)
-  message.confirm(operator, word_count, now) catch refusal { fail refused(refusal) }
-  state.messages.put(id, message)
-  reply(state, id, message)
+  hop = message.claimed_hop() else fail refused(:not_claimed)
+  confirmation = message.confirm(operator, word_count, now) catch refusal { fail refused(refusal) }
+  save(edit state, id, message, hop)
+  match confirmation {
+    :passed => reply(state, id, message)
+    :wrong_count(tries_left) => http.json_of(try_used, Mismatch { tries_left })
+  }
 }
 
 fn deliver(caller: SignedIn<Text>, request: Request, id: Str) -> Response {

@@ -1,7 +1,7 @@
 // The stored data, and the rules that every change to it has to follow.
 import server/saved_state { Tx }
 import server/store
-import ./custody { Message }
+import ./custody { Message, Miss }
 import ./messages { MessageIndexes }
 import ./nets { Net, NetIndexes }
 import ./operators { Operator, OperatorIndexes }
@@ -136,7 +136,7 @@ pub State is saved_state.Stored {
         - if places.has((hop.net, hop.meeting.starts, id)) { 1 } else { 0 }
       message.claimed_hop() == hop
         or tx.user_id == hop.from
-        or message.hop_count() > earlier.hop_count()
+        or message.hops_tried() > earlier.hops_tried()
         or hop.meeting.ends <= minute_of(tx.now)
         or not net.has_meeting(hop.meeting)
         or not (attendance.has((hop.from, hop.net)) and attendance.has((hop.to, hop.net)))
@@ -148,17 +148,34 @@ pub State is saved_state.Stored {
 
     misses_are_true = messages.all_changes(before.messages, (_, was, now) => {
       (some(earlier), some(message)) = (was, now) else return true
-      if message != earlier
-          and earlier.claimed_hop() is some(hop)
-          and hop.meeting.ends <= minute_of(tx.now) {
-        message.misses == earlier.misses + [hop]
-      } else {
-        message.misses == earlier.misses
+      hop = earlier.claimed_hop() else return message.misses == earlier.misses
+      if message != earlier and hop.meeting.ends <= minute_of(tx.now) {
+        return message.misses == earlier.misses + [Miss { hop, wrong_counts: earlier.wrong_counts }]
       }
+
+      message.misses == earlier.misses
+        or (tx.user_id == hop.to
+          and earlier.wrong_counts == 2
+          and message.misses == earlier.misses + [Miss { hop, wrong_counts: 3 }])
     })
 
-    kept_misses = tx.keeps_rule("a miss is a claim that outlasted its meeting", misses_are_true)
+    kept_misses =
+      tx.keeps_rule("a miss is a claim that outlasted its meeting or its tries", misses_are_true)
     proved require kept_misses
+
+    // A claim that follows a miss is a new one. Message's own claim keeps each to three tries.
+    tries_stay_used = messages.all_changes(before.messages, (_, was, now) => {
+      (some(earlier), some(message)) = (was, now) else return true
+      hop = message.claimed_hop() else return true
+      used = if message.misses == earlier.misses { earlier.wrong_counts } else { 0 }
+      message.wrong_counts == used or (tx.user_id == hop.to and message.wrong_counts == used + 1)
+    })
+
+    kept_tries = tx.keeps_rule(
+      "only its receiver uses a claim's tries, and none is given back",
+      tries_stay_used,
+    )
+    proved require kept_tries
 
     // The quota takes three rules. The first two see that the places count the right messages.
     are_counted = messages.all_changes(before.messages, (id, was, now) => {

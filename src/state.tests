@@ -67,7 +67,7 @@ fn from_ann(text: Str = "HOME SUNDAY") -> Message {
 fn passed_to_bob() -> Message {
   var message = from_ann()
   message.claim_hop(to_bob)
-  message.confirm("bob", 2, moment_of(70))
+  _ = message.confirm("bob", 2, moment_of(70))
   message
 }
 
@@ -180,14 +180,49 @@ test "a lower quota only ends a claim that there's no longer room for" {
   }) == "a claim only ends for a reason"
 }
 
-test "a miss is a claim that outlasted its meeting" {
-  rule = "a miss is a claim that outlasted its meeting"
+fn miscounted(times: Int) -> Message {
+  var message = from_ann()
+  message.claim_hop(to_bob)
+  for _ in 0..times { _ = message.confirm("bob", 9, moment_of(70)) }
+
+  message
+}
+
+test "a miss is a claim that outlasted its meeting or its tries" {
+  rule = "a miss is a claim that outlasted its meeting or its tries"
   var state = valley()
   state.book()
   missed = state.messages.get("m")?.as_of(90) else panic("it was just booked")
   expect refusal(state, "", moment_of(90), after => after.unbook(missed)) is none
   expect refusal(state, "", moment_of(90), after => after.unbook()) == rule
   expect refusal(state, "ann", moment_of(89), after => after.unbook(missed)) == rule
+  expect refusal(state, "bob", moment_of(70), after => after.unbook(miscounted(3))) == rule
+
+  state.messages.put("m", miscounted(2))
+  expect refusal(state, "bob", moment_of(70), after => after.unbook(miscounted(3))) is none
+  expect refusal(state, "cal", moment_of(70), after => after.unbook(miscounted(3))) == rule
+  expect refusal(state, "", moment_of(90), after => after.unbook(missed)) == rule
+}
+
+test "only its receiver uses a claim's tries, and none is given back" {
+  rule = "only its receiver uses a claim's tries, and none is given back"
+  var state = valley()
+  state.book()
+  state.messages.put("m", miscounted(1))
+  cases: List<(Text, Int, Text?)> = [
+    ("bob", 2, none),
+    ("ann", 2, rule),
+    ("bob", 0, rule),
+    ("ann", 0, rule),
+  ]
+  for (user_id, times, expected) in cases {
+    expect refusal(
+      state,
+      user_id,
+      moment_of(70),
+      after => after.messages.put("m", miscounted(times)),
+    ) == expected
+  }
 }
 
 test "a message has a place at each meeting that it uses" {

@@ -2,7 +2,7 @@
 import format { Flat }
 import json { Json }
 import time { Timestamp }
-import ./custody { Contents, Handover, Message, Record }
+import ./custody { Contents, Handover, Message, Miss, Record }
 import ./operators { call_sign_of }
 import ./profiles
 import ./routing { Hop, Route, holder_after, is_earliest, time_after }
@@ -119,13 +119,14 @@ fn route_view(state: State, route: Route) -> RouteView {
 
 type LinkKind = sent | received | delivered
 
-// One line of the chain of custody. Only a `received` has the last two fields.
+// One line of the chain of custody. Only a `received` has the last three fields.
 data Link {
   event: LinkKind,
   operator: Text,
   at: Timestamp,
   hop: HopView? = none,
   word_count: Int? = none,
+  wrong_counts: Int? = none,
 }
 
 spec fn Link.is_event(self, state: State, event: LinkKind, operator: Text, at: Moment) -> Bool {
@@ -137,6 +138,7 @@ spec fn Link.shows(self, state: State, handover: Handover) -> Bool {
     and @hop is some(shown)
     and shown.shows(state, handover.hop)
     and @word_count == handover.word_count
+    and @wrong_counts == handover.wrong_counts
 }
 
 fn chain(state: State, message: Message, record: Record) -> List<Link> {
@@ -160,6 +162,7 @@ fn chain(state: State, message: Message, record: Record) -> List<Link> {
       at: Timestamp.of(handover.at),
       hop: hop_view(state, handover.hop),
       word_count: handover.word_count,
+      wrong_counts: handover.wrong_counts,
     })
   }
 
@@ -171,14 +174,21 @@ fn chain(state: State, message: Message, record: Record) -> List<Link> {
   links
 }
 
+data MissView { hop: Flat<HopView>, wrong_counts: Int }
+
+fn miss_view(state: State, miss: Miss) -> MissView {
+  MissView { hop: Flat(hop_view(state, miss.hop)), wrong_counts: miss.wrong_counts }
+}
+
 pub data Detail {
   summary: Flat<Summary>,
   addressee: Text,
   text: Text,
   word_count: Int,
+  wrong_counts: Int,
   route: RouteView?,
   custody: List<Link>,
-  missed_hops: List<HopView>,
+  missed_hops: List<MissView>,
 }
 
 pub Detail is Json { writes_null = true }
@@ -194,16 +204,22 @@ pub fn detail(state: State, id: Str, message: Message, record: Record, now: Minu
   }
 
   claim result.custody == chain(state, message, record)
-  claim show_hops(state, result.missed_hops, message.misses)
+  claim result.wrong_counts == message.wrong_counts
+  claim result.missed_hops.size == message.misses.size
+  claim every i, miss in message.misses {
+    result.missed_hops[i].hop.value.shows(state, miss.hop)
+      and result.missed_hops[i].wrong_counts == miss.wrong_counts
+  }
 
   Detail {
     summary: Flat(summary(state, id, message)),
     addressee: record.contents.addressee,
     text: record.contents.text,
     word_count: record.contents.word_count,
+    wrong_counts: message.wrong_counts,
     route: remaining_route(state, message, now).map(route => route_view(state, route)),
     custody: chain(state, message, record),
-    missed_hops: message.misses.map(hop => hop_view(state, hop)),
+    missed_hops: message.misses.map(miss => miss_view(state, miss)),
   }
 }
 

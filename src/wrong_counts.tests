@@ -109,6 +109,19 @@ test "a repeat under the same idempotency key uses no try, even after the claim 
   })
 }
 
+test "a used idempotency key can't be used to try another count" {
+  with_server(() => {
+    board = claimed_for_bob()
+    bob = board.bob.with_header("idempotency-key", "once")
+    expect tries_left(confirm_count(bob, board.id, 1)) == 2
+    for guess in 2..=5 {
+      expect confirm_count(bob, board.id, guess).text_at("error") == "key_reused"
+    }
+
+    expect board.message().int_at("wrong_counts") == 1
+  })
+}
+
 test "whatever fails, a count that's called wrong has been saved, and its retry uses no try" {
   with_server(() => {
     board = claimed_for_bob()
