@@ -1,7 +1,7 @@
 import tasks
 import server/scenarios { kill, move_clock, start, wait }
 import ./scenes {
-  Board, claim_form, claim_offer, confirm_count, cover, message_form, net_form, with_server,
+  Board, OnAir, claim_form, claim_offer, confirm_count, cover, message_form, net_form, with_server,
 }
 
 with scenarios
@@ -45,6 +45,57 @@ test "only the holder can claim, only once, and only the hop that's on offer" {
     expect board.ann.post(path, offered).text_at("status") == "claimed"
     expect board.ann.post(path, offered).text_at("error") == "already_claimed"
     expect board.bob.delete(path).text_at("error") == "not_holder"
+  })
+}
+
+test "a holder may name another receiver who delivers to the town, but nobody slower" {
+  with_server(() => {
+    board = OnAir()
+    for to in ["W1DEE", "W1ANN", "W1EVE", "W1ZED", "", "W".repeat(60_000)] {
+      expect board.claim_to(to).text_at("error") == "not_on_offer"
+    }
+
+    for to in ["W1BOB", "w1cal"] {
+      expect board.claim_to(to).text_at("claimed_hop.to") == to.upper_ascii()
+      expect board.message().text_at("route.arrives") == "2027-03-01T18:30:00Z"
+      expect board.ann.delete("/messages/{board.id}/claim").status() == 200
+      expect board.ann.get("/offers").text_at("items.0.offered_hop.to") == "W1BOB"
+    }
+  })
+}
+
+test "a holder may name another receiver whose onward route is just as soon" {
+  with_server(() => {
+    on_air = OnAir()
+    board = OnAir { ..on_air, id: on_air.ann.post("/messages", message_form("Troy")).text_at("id") }
+    expect board.claim_to("W1BOB").text_at("error") == "not_on_offer"
+    for to in ["W1CAL", "W1DEE"] {
+      expect board.claim_to(to).status() == 200
+      message = board.message()
+      expect message.text_at("route.hops.1.from") == to
+      expect message.text_at("route.hops.1.net") == board.coast
+      expect message.text_at("route.deliverer") == "W1EVE"
+      expect message.text_at("route.arrives") == "2027-03-02T19:30:00Z"
+      expect board.ann.delete("/messages/{board.id}/claim").status() == 200
+    }
+  })
+}
+
+test "a holder can't name themselves or another meeting, even if that's just as soon" {
+  with_server(() => {
+    on_air = OnAir()
+    board = OnAir { ..on_air, id: on_air.ann.post("/messages", message_form("Troy")).text_at("id") }
+    form = net_form("Valley", ["monday 18:00", "monday 20:00"])
+    expect board.ann.put("/nets/{board.valley}", form).status() == 200
+    expect board.claim_to("W1ANN").text_at("error") == "not_on_offer"
+    for to in ["W1CAL", "W1DEE"] {
+      later = claim_form(board.valley, "2027-03-01T20:00:00Z", to)
+      expect board.ann.post("/messages/{board.id}/claim", later).text_at("error") == "not_on_offer"
+    }
+
+    // Bob can now pass it to Cal at 20:00, in time for Coast.
+    expect board.claim_to("W1BOB").status() == 200
+    expect board.message().text_at("route.arrives") == "2027-03-02T19:30:00Z"
   })
 }
 
