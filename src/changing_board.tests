@@ -252,6 +252,7 @@ type Guesses = Int where 1 <= it <= 4
 type Step =
   | claim_all
   | relay(message: Which)
+  | claim_to(message: Which, to: Who)
   | claim_via(message: Which, net: Which, to: Who)
   | release(message: Which)
   | confirm(message: Which, by: Who)
@@ -274,6 +275,10 @@ fn Model.take_step(edit self, edit server: Server, step: Step) {
       hop = @messages[i].claimed else return
       if hop.starts > @now { @skip(edit server, hop.starts - @now) }
       @take_step(edit server, :confirm(i, hop.to))
+    }
+    :claim_to(i, to) => {
+      offered = server.offered_hop(@messages[i].last_holder(), i) else return
+      @try_claim(server, i, Hop { ..offered, to })
     }
     :claim_via(i, net, to) => {
       @try_claim(server, i, @next_hop(net, @messages[i].last_holder(), to, @now) else return)
@@ -354,12 +359,17 @@ fn Model.claim_offer(edit self, server: Server, i: Int) {
   @try_claim(server, i, server.offered_hop(@messages[i].last_holder(), i) else return)
 }
 
+// A claim is accepted if it's for the offered meeting, and no route would be sooner.
 fn Model.try_claim(edit self, server: Server, i: Int, hop: Hop) {
-  is_offered = server.offered_hop(hop.from, i) == hop
+  is_accepted = server.offered_hop(hop.from, i) is some(offered)
+    and hop == Hop { ..offered, to: hop.to }
+    and hop.to != hop.from
+    and @nets[hop.net].roster.has(hop.to)
+    and @earliest([hop.to], hop.ends) == @earliest([hop.from], @now)
   form = claim_form(server.net_ids[hop.net], time.format(moment_at(hop.starts)), hop.to.call_sign())
   expect (server.client(hop.from).post("{server.path(i)}/claim", form).status() == 200)
-    == is_offered
-  if is_offered {
+    == is_accepted
+  if is_accepted {
     expect @can_make(hop, @now)
     @messages[i].claimed = hop
   }
@@ -434,6 +444,26 @@ test "the server agrees with a model whose nets and rosters change" (
   })
 
   follow(nets, [Step.claim_all] + steps[..8] + [Step.claim_all] + steps[8..])
+}
+
+// Bob and Cal share two nets, so they're often just as soon as each other.
+test "a holder may name just those receivers who are as soon as any" (
+  setups: [Setup; 3],
+  deliverer: Who,
+) {
+  set_time_limit(5m)
+  rosters: List<List<Who>> = [[:ann, :bob, :cal], [:bob, :cal, :dee], [setups[2].extra, :dee]]
+  nets = List.filled_by(3, i => Net {
+    roster: rosters[i],
+    lengths: setups[i].lengths,
+    quota: setups[i].quota,
+  })
+
+  name_each = Who.all.flat_map(who => [Step.claim_to(0, who), Step.release(0)])
+  follow(
+    nets,
+    name_each + [Step.toggle_coverage(deliverer), Step.claim_all, Step.release(0)] + name_each,
+  )
 }
 
 test "the server agrees with that model through each way that a claim can end" {
