@@ -14,10 +14,6 @@
   can take them off the roster, but they can join again at once. Strangers can also use up the 10,000
   call signs or the server's memory for good, since nothing is removed. A board that's open to the
   public needs someone to approve operators or rosters.
-- **May a holder choose another receiver?** They can only claim the offered hop, and a miss doesn't
-  count against its receiver. So one who has gone silent is offered week after week, even if someone
-  else at that meeting would be just as soon, until the manager takes them off the roster. The board
-  could accept any hop that's as early, or pass over a receiver who has missed that message.
 - **What if a holder goes silent?** The message stays with them for good, and counts toward its
   sender's 1,000. A lost password can't be reset either. The sender could be allowed to withdraw it.
 - **Should claims outlast a change to their meeting's length?** They end, even if the meeting was
@@ -41,6 +37,8 @@
 12. Only I and the net's manager can take me off its roster.
 13. No receiver gets more than three tries at my message's word count without its holder claiming
     again.
+14. Whichever receiver I name, a claim is only accepted if no route would get my message to its town
+    sooner.
 
 ## Other rules
 - A call sign is 3 to 16 letters and digits, in either case. It can't be changed or removed.
@@ -48,6 +46,8 @@
 - Towns match if they differ only in case, or in the white space around and between their words.
 - A message with no route is accepted, and waits for one. It can't be edited or withdrawn.
 - Among equally early routes, the one that's offered isn't always the one with the fewest hops.
+- A holder may claim the offered meeting for any other operator on its roster through whom the message
+  would arrive just as soon, counting from the meeting's end. They can't claim another meeting.
 - A claimed hop stands even if a sooner route appears. Its holder can release it and claim that one.
 - A receiver confirms from the meeting's start until its end, with no grace period.
 - Each wrong count uses one of a claim's three tries. A confirmation that's refused for another reason

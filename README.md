@@ -49,7 +49,7 @@ api $ann GET /messages/$id
 | `POST`, `GET /messages` | Sends a message, which you then hold, or lists those you've sent |
 | `GET /messages/:id` | Its text, `route`, `custody` and `missed_hops`, for anyone who has held it. The present claim, each handover and each miss have their `wrong_counts` |
 | `GET /offers` | The messages you hold, each with an `action`: `claim_hop`, `pass`, `deliver`, `wait_for_route` or `out_of_hops` |
-| `POST`, `DELETE /messages/:id/claim` | Claims the `offered_hop` by its `net`, `starts` and `to`, or gives it back |
+| `POST`, `DELETE /messages/:id/claim` | Claims the `offered_hop` by its `net`, `starts` and `to`, or gives it back. `to` may be anyone else on that roster who's just as soon |
 | `GET /incoming` | The messages that others have claimed to pass to you |
 | `POST /messages/:id/confirm` | The receiver gives the `word_count` that they copied, and takes custody. A wrong one gets 409 `word_count_mismatch` with `tries_left`, and the third ends the claim |
 | `POST /messages/:id/deliver` | The holder says that it has reached its addressee |

@@ -38,7 +38,7 @@ fn two_nets() -> State {
 fn add_and_claim(edit state: State, message: Message) -> Hop {
   id = "{state.messages.size()}"
   state.messages.insert(id, message)
-  hop = relay.offered_hop(state, id, ann, monday) else panic("Ann has a way to Bob")
+  hop = relay.claimable_hop(state, id, ann, "W1BOB", monday) else panic("Ann has a way to Bob")
   form = ClaimForm { net: hop.net, starts: views.timestamp(hop.meeting.starts), to: "W1BOB" }
   _ = relay.claim_as(edit state, id, ann, form, hop, monday)
   hop

@@ -26,6 +26,12 @@ pub fn call_sign_of(state: State, id: Str) -> Text {
   state.operators.get(id)?.call_sign else panic("every member is an operator, and stays one")
 }
 
+// Returns the id of the operator who has this call sign, in either case.
+pub fn named(state: State, call_sign: Str) -> Text? {
+  (id, _) = try state.operators.find(it => it.call_sign, call_sign.upper_ascii())
+  id
+}
+
 pub fn add_routes(edit router: http.Router<Text>) {
   router.write("POST /logout", log_out)
 

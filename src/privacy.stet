@@ -20,8 +20,8 @@ fn outcome_of(edit state: State, id: Str, caller: Str, ask: Ask, now: Moment) ->
     match ask {
       :show => :shown(messages.detail_for(state, id, caller, minute))
       :claim_hop(form) => {
-        offered = relay.offered_hop(state, id, caller, minute)
-        :replied(relay.claim_as(edit state, id, caller, form, offered, minute))
+        claimable = relay.claimable_hop(state, id, caller, form.to, minute)
+        :replied(relay.claim_as(edit state, id, caller, form, claimable, minute))
       }
       :release => :replied(relay.release_as(edit state, id, caller, minute))
       :confirm(word_count) => :replied(relay.confirm_as(edit state, id, caller, word_count, now))

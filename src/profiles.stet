@@ -128,7 +128,7 @@ fn leave(caller: SignedIn<Text>, request: Request, id: Str) -> Response {
 fn strike_off(caller: SignedIn<Text>, request: Request, id: Str, call_sign: Str) -> Response {
   database.write(request, caller, (state, tx) => {
     nets.check_manager(state, id, tx.user_id)
-    (operator, _) = error.found(state.operators.find(it => it.call_sign, call_sign.upper_ascii()))
+    operator = error.found(operators.named(state, call_sign))
     end_attendance(edit state, operator, id, minute_of(tx.now))
     http.empty(204)
   })

@@ -138,7 +138,7 @@ fn offer(state: State, id: Str, message: Message, route: Route?) -> Offer {
 
 // ## Claims
 
-// The holder names the hop that they were offered, so that they're never given another.
+// The holder names the meeting that they were offered, so that they're never given another.
 pub data ClaimForm is Json { net: Text, starts: Timestamp, to: Text }
 
 fn ClaimForm.names(self, state: State, hop: Hop) -> Bool {
@@ -152,38 +152,43 @@ fn ClaimForm.names(self, state: State, hop: Hop) -> Bool {
     and @to.upper_ascii() == operators.call_sign_of(state, hop.to)
 }
 
-pub fn offered_hop(state: State, id: Str, operator: Str, now: Minute) -> Hop? {
-  claim if state.messages.row(id) is some(message) and message.holder() == operator {
-    result
-      == routing.earliest_route(state, operator, now, profiles.town_key(message.town))?.hops.first()
+// Returns the offered hop with the named receiver, if that's just as soon.
+pub fn claimable_hop(state: State, id: Str, operator: Str, call_sign: Str, now: Minute) -> Hop? {
+  claim if state.messages.row(id) is some(message)
+      and message.holder() == operator
+      and operators.named(state, call_sign) is some(to) {
+    result == routing.first_hop_to(state, operator, now, profiles.town_key(message.town), to)
   } else {
     result is none
   }
 
   message = try state.messages.get(id)
   if message.holder() != operator { return none }
-  route = try routing.earliest_route(state, operator, now, profiles.town_key(message.town))
-  route.hops.first()
+  to = try operators.named(state, call_sign)
+  routing.first_hop_to(state, operator, now, profiles.town_key(message.town), to)
 }
 
 fn claim_hop(caller: SignedIn<Text>, request: Request, id: Str, form: ClaimForm) -> Response {
-  claim before offered_hop(_, asked, holder, minute) {
+  claim before claimable_hop(_, asked, holder, call_sign, minute) {
     asked == id
       and holder == caller.id
+      and call_sign == form.to
       and any Clock.now() returned time { minute == minute_of(time) }
   }
 
   claim before book(_, asked, _, named, hop, _) {
-    asked == id and named == form and offered_hop returned hop
+    asked == id and named == form and claimable_hop returned hop
   }
 
   // The search comes first, since other writers would have to wait for it. Its hop may then be gone
   // by the time of the change, so that's checked again.
   now = minute_of(Clock.now())
-  offered =
-    searches.in_turn(() => database.read(request, state => offered_hop(state, id, caller.id, now)))
+  claimable = searches.in_turn(() => {
+    database.read(request, state => claimable_hop(state, id, caller.id, form.to, now))
+  })
+
   database.write(request, caller, (state, tx) => {
-    claim_as(edit state, id, tx.user_id, form, offered, minute_of(tx.now))
+    claim_as(edit state, id, tx.user_id, form, claimable, minute_of(tx.now))
   })
 }
 
@@ -192,25 +197,25 @@ pub fn claim_as(
   id: Str,
   operator: Str,
   form: ClaimForm,
-  offered: Hop?,
+  claimable: Hop?,
   now: Minute,
 ) -> Response {
   save_miss(edit state, id, now)
-  message = book(edit state, id, operator, form, offered, now)
+  message = book(edit state, id, operator, form, claimable, now)
   reply(state, id, message)
 }
 
-// Claims the offered hop and takes a place at its meeting. Returns the message.
+// Claims the hop that the search found, and takes a place at its meeting. Returns the message.
 fn book(
   edit state: State,
   id: Str,
   holder: Str,
   form: ClaimForm,
-  offered: Hop?,
+  claimable: Hop?,
   now: Minute,
 ) -> Message {
   claim if succeeds {
-    offered is some(hop)
+    claimable is some(hop)
       and form.names(old state, hop)
       and routing.can_make(old state, hop, now)
       and state.claim_of(id) == hop
@@ -223,7 +228,7 @@ fn book(
     fail error.conflict("this message has tried too many hops", code: "too_many_hops")
   }
 
-  hop = offered else fail not_on_offer()
+  hop = claimable else fail not_on_offer()
   if not form.names(state, hop) or not routing.is_next_hop(state, hop, now) { fail not_on_offer() }
 
   message.claim_hop(hop) catch refusal { fail refused(refusal) }
@@ -246,9 +251,12 @@ pub fn an_offer_can_be_claimed(
   message = state.messages.get(id) else return true
   route = routing.earliest_route(state, holder, now, profiles.town_key(message.town))
   if offer(state, id, message, route).action is not :claim_hop { return true }
-  hop = offered_hop(state, id, holder, now) else return true
-  if not form.names(state, hop) { return true }
-  booked = book(edit state, id, holder, form, hop, now) catch _ { return false }
+  hop = route?.hops.first() else return false
+  if message.holder() != holder or not form.names(state, hop) { return true }
+  claimable = claimable_hop(state, id, holder, form.to, now)
+  prove operators.named(state, form.to) == hop.to
+  prove claimable == hop
+  booked = book(edit state, id, holder, form, claimable, now) catch _ { return false }
   booked.claimed_hop() == hop
 }
 

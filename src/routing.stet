@@ -79,6 +79,16 @@ pub spec fn is_earliest(
     }
 }
 
+// There's a way onward from the hop's receiver, counted from its meeting's end, and no route that
+// the holder could take instead arrives sooner.
+pub spec fn is_as_soon_as_any(state: State, hop: Hop, since: Minute, town_key: Text) -> Bool {
+  any onward: Route {
+    is_route(state, hop.to, hop.meeting.ends, town_key, onward) and every other: Route {
+      if is_route(state, hop.from, since, town_key, other) { onward.arrives <= other.arrives }
+    }
+  }
+}
+
 // ## Meetings
 
 // Returns the net's first meeting that ends after `time` and has room for another message.
@@ -143,9 +153,41 @@ pub fn both_attend(state: State, hop: Hop) -> Bool {
 // is no way to its town.
 pub fn earliest_route(state: State, origin: Str, since: Minute, town_key: Str) -> Route? {
   claim is_earliest(state, origin, since, town_key, result)
-  claim if result?.hops.first() is some(hop) { is_next_hop(state, hop, since) }
+  claim if result?.hops.first() is some(hop) { is_next_hop(state, hop, since) and hop.to != origin }
 
   Reach(state, origin, since).route_to(state, town_key)
+}
+
+// Returns the earliest route's first hop with `to` as its receiver, or none unless that's another
+// operator on its net, through whom the message would arrive just as soon.
+pub fn first_hop_to(state: State, origin: Str, since: Minute, town_key: Str, to: Str) -> Hop? {
+  claim if result is some(hop) { is_next_hop(state, hop, since) }
+  claim match earliest_route(state, origin, since, town_key)?.hops.first() {
+    some(offered) => if to != origin
+        and attends(state, to, offered.net)
+        and is_as_soon_as_any(state, Hop { ..offered, to }, since, town_key) {
+      result == Hop { ..offered, to }
+    } else {
+      result is none
+    }
+    none => result is none
+  }
+
+  route = try earliest_route(state, origin, since, town_key)
+  offered = try route.hops.first()
+  if offered.to == to {
+    prove is_route(state, to, offered.meeting.ends, town_key, Route {
+      ..route,
+      hops: route.hops[1..],
+    })
+
+    return offered
+  }
+
+  hop = Hop { ..offered, to }
+  if to == origin or not both_attend(state, hop) { return none }
+  onward = try earliest_route(state, to, hop.meeting.ends, town_key)
+  if onward.arrives <= route.arrives { hop } else { none }
 }
 
 // How soon each operator can get a message that `origin` has at the time `since`. One of these
@@ -286,7 +328,9 @@ fn Search.board(edit self, state: State, net: Str, from: Str, time: Minute) {
 pub fn Reach.route_to(self, state: State, town_key: Str) -> Route? {
   proved require @is_sound(state) and @is_complete(state)
   claim is_earliest(state, @origin, @since, town_key, result)
-  claim if result?.hops.first() is some(hop) { is_next_hop(state, hop, @since) }
+  claim if result?.hops.first() is some(hop) {
+    is_next_hop(state, hop, @since) and hop.to != @origin
+  }
 
   prove every other: Route {
     if is_route(state, @origin, @since, town_key, other) { @has_by(other.deliverer, other.arrives) }
@@ -324,7 +368,7 @@ fn Reach.hops_to(self, state: State, operator: Str, arrives: Minute) -> List<Hop
   claim can_follow(state, @origin, @since, result)
   claim holder_after(@origin, result, result.size) == operator
   claim time_after(@since, result, result.size) == arrives
-  claim if result.first() is some(hop) { @last_hops.get(hop.to) == hop }
+  claim if result.first() is some(hop) { @last_hops.get(hop.to) == hop and hop.to != @origin }
 
   var hops = List<Hop>(), at: Text = operator  // The hops are found from last to first.
   while at != @origin {
@@ -332,7 +376,7 @@ fn Reach.hops_to(self, state: State, operator: Str, arrives: Minute) -> List<Hop
       and can_follow(state, at, time, hops.reversed())
       and holder_after(at, hops.reversed(), hops.size) == operator
       and time_after(time, hops.reversed(), hops.size) == arrives
-    invariant if hops.last() is some(hop) { @last_hops.get(hop.to) == hop }
+    invariant if hops.last() is some(hop) { @last_hops.get(hop.to) == hop and hop.to != @origin }
 
     hop = @last_hops.get(at) else panic("every hop starts at an operator who was reached")
     hops.push(hop)
