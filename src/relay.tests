@@ -333,7 +333,7 @@ test "a claim outlasts an edit of its net, unless its meeting is moved" {
     expect board.ann.put(path, net_form("Vale", ["monday 17:30", "monday 18:00"])).status() == 200
     expect board.ann.get("/messages/{id}").text_at("claimed_hop.net_name") == "Vale"
 
-    _ = board.ann.put(path, net_form("Vale", ["monday 18:00"], minutes: 20))
+    _ = board.ann.put(path, net_form("Vale", ["monday 18:05"], minutes: 15))
     message = board.ann.get("/messages/{id}")
     expect message.text_at("status") == "waiting" and message.int_at("missed_hops.size") == 0
     expect claim_offer(board.ann, id).text_at("claimed_hop.ends") == "2027-03-01T18:20:00Z"
@@ -341,6 +341,114 @@ test "a claim outlasts an edit of its net, unless its meeting is moved" {
     wait(9h + 10m)
     _ = board.ann.put(path, net_form("Vale", []))
     expect board.ann.get("/messages/{id}").text_at("route.hops.0.net_name") == "Coast"
+  })
+}
+
+fn OnAir.set_length(self, minutes: Int, quota: Int = 1) {
+  form = net_form("Valley", ["monday 18:00"], quota, minutes)
+  expect @ann.put("/nets/{@valley}", form).status() == 200
+}
+
+// Bob has given one wrong count, and at 18:25 the meeting was made 45 minutes long. It's now 18:40.
+fn running_late() -> OnAir {
+  board = OnAir()
+  _ = board.claim_to("W1BOB")
+  _ = confirm_count(board.bob, board.id, 3)
+  wait(20m)
+  board.set_length(45)
+  wait(15m)
+  board
+}
+
+test "a claim takes a longer meeting's end, and keeps its place and its wrong counts" {
+  with_server(() => {
+    board = running_late()
+    message = board.message()
+    expect message.text_at("status") == "claimed" and message.int_at("wrong_counts") == 1
+    expect message.text_at("claimed_hop.ends") == "2027-03-01T18:45:00Z"
+    expect message.int_at("missed_hops.size") == 0
+
+    other = board.ann.post("/messages", message_form("Salem")).text_at("id")
+    expect claim_offer(board.ann, other).text_at("claimed_hop.starts") == "2027-03-08T18:00:00Z"
+    expect confirm_count(board.bob, board.id).text_at("holder") == "W1BOB"
+
+    // Next week's claim takes a new end too, and the handover doesn't.
+    board.set_length(60)
+    expect board.ann.get("/messages/{other}").text_at("claimed_hop.ends") == "2027-03-08T19:00:00Z"
+    expect board.message().text_at("custody.1.hop.ends") == "2027-03-01T18:45:00Z"
+  })
+}
+
+test "a silent receiver misses a longer meeting at its new end" {
+  with_server(() => {
+    board = running_late()
+    wait(4m)
+    expect board.message().text_at("status") == "claimed"
+
+    // It's been saved, so it stays missed even if the clock is set back.
+    wait(1m + 5s)
+    move_clock(-3m)
+    board.set_length(60)
+    message = board.message()
+    expect message.text_at("status") == "waiting" and message.int_at("missed_hops.size") == 1
+    expect message.text_at("missed_hops.0.ends") == "2027-03-01T18:45:00Z"
+    expect message.int_at("missed_hops.0.wrong_counts") == 1
+  })
+}
+
+test "a claim takes a shorter meeting's end, or ends without a miss if that has come" {
+  with_server(() => {
+    board = OnAir()
+    _ = board.claim_to("W1BOB")
+    wait(15m)
+    board.set_length(25)
+    expect board.message().text_at("claimed_hop.ends") == "2027-03-01T18:25:00Z"
+
+    wait(1m)
+    board.set_length(each(10, 21))
+    message = board.message()
+    expect message.text_at("status") == "waiting" and message.int_at("missed_hops.size") == 0
+    expect board.ann.get("/offers").text_at("items.0.offered_hop.starts") == "2027-03-08T18:00:00Z"
+  })
+}
+
+test "a longer meeting doesn't undo a miss, even if its job hasn't run" {
+  with_server(() => {
+    board = OnAir()
+    _ = board.claim_to("W1BOB")
+    move_clock(25m)
+    board.set_length(45)
+    message = board.message()
+    expect message.text_at("status") == "waiting"
+    expect message.text_at("missed_hops.0.ends") == "2027-03-01T18:30:00Z"
+    expect board.claim_to("W1BOB").text_at("claimed_hop.ends") == "2027-03-01T18:45:00Z"
+  })
+}
+
+test "an edit of both length and quota keeps the claims that fit" {
+  with_server(() => {
+    board = OnAir()
+    board.set_length(30, quota: 2)
+    newer = board.ann.post("/messages", message_form("Salem")).text_at("id")
+    for id in [board.id, newer] { _ = claim_offer(board.ann, id) }
+
+    board.set_length(45, quota: 1)
+    expect board.message().text_at("claimed_hop.ends") == "2027-03-01T18:45:00Z"
+    expect board.ann.get("/messages/{newer}").text_at("status") == "waiting"
+  })
+}
+
+test "wrong counts that race with a longer meeting are all counted" {
+  with_server(() => {
+    board = OnAir()
+    _ = board.claim_to("W1BOB")
+    _ = simulate(only: [], () => tasks.map_index(3, i => {
+      if i == 0 { board.set_length(45) } else { _ = confirm_count(board.bob, board.id, i) }
+    }))
+
+    message = board.message()
+    expect message.text_at("claimed_hop.ends") == "2027-03-01T18:45:00Z"
+    expect message.int_at("wrong_counts") == 2
   })
 }
 
