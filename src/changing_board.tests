@@ -333,6 +333,13 @@ fn Model.take_step(edit self, edit server: Server, step: Step) {
     }
     :set_length(net, slot, length) => {
       @nets[net].lengths[slot] = length
+      for edit message in @messages {
+        hop = message.claimed else continue
+        if hop.net != net or hop.starts % week != start_hours[slot] { continue }
+        ends = hop.starts + length
+        message.claimed = if ends <= @now { none } else { Hop { ..hop, ends } }
+      }
+
       @save_net(server, net)
     }
     :toggle_coverage(who) => {
@@ -477,6 +484,9 @@ test "the server agrees with that model through each way that a claim can end" {
       :claim_all,
       :set_quota(0, 1),
       :claim_all,
+      :set_length(0, 1, 1),
+      :claim_all,
+      :set_length(0, 1, 0),
       :set_length(0, 1, 1),
       :claim_all,
       :strike_off(0, :cal),

@@ -9,7 +9,7 @@ import server/verbs { Verbs }
 import ./operators
 import ./paging { Page, Paging }
 import ./relay
-import ./schedule { Length, Meeting, Slot, minute_of }
+import ./schedule { Length, Meeting, Minute, Slot, minute_of }
 import ./state { State, database }
 
 const max_nets_per_manager = 50
@@ -28,6 +28,26 @@ pub fn Net.has_meeting(self, meeting: Meeting) -> Bool {
   claim result == any slot in @slots { slot.gives(meeting) }
 
   @slots.any(slot => slot.next_meeting(meeting.starts) == meeting)
+}
+
+// Returns the meeting that has this start, whatever its length is, unless it has ended.
+pub fn Net.unended_meeting(self, starts: Minute, now: Minute) -> Meeting? {
+  claim if result is some(found) {
+    @has_meeting(found) and found.starts == starts and now < found.ends
+  }
+
+  claim every other: Meeting {
+    if (any slot in @slots { slot.gives(other) }) and other.starts == starts and now < other.ends {
+      result is not none
+    }
+  }
+
+  for slot in @slots {
+    meeting = slot.next_meeting(starts)
+    if meeting.starts == starts and now < meeting.ends { return meeting }
+  }
+
+  none
 }
 
 pub data NetIndexes { manager: store.Index<Text> }

@@ -8,6 +8,11 @@ import ./state { State }
 // count the message as there when the meeting ends, since it may be passed at any time until then.
 pub data Hop { net: Text, meeting: Meeting, from: Text, to: Text }
 
+// A meeting is known by its start, so a hop is the same one if only its meeting's length changes.
+pub fn Hop.is_same_but_for_end(self, other: Hop) -> Bool {
+  (@net, @meeting.starts, @from, @to) == (other.net, other.meeting.starts, other.from, other.to)
+}
+
 // There are no hops if the holder delivers to the town.
 pub data Route { hops: List<Hop>, deliverer: Text, arrives: Minute }
 

@@ -127,18 +127,19 @@ pub State is saved_state.Stored {
     kept_claims = tx.keeps_rule("a holder only claims a hop that can be made", claims_can_be_made)
     proved require kept_claims
 
-    // Without this, a change could keep every other rule by ending all of the claims.
+    // Without this, a change could keep every other rule by ending all of the claims. A holder may
+    // release theirs, but not as part of editing its net.
     claims_stand = messages.all_changes(before.messages, (id, was, now) => {
       (some(earlier), some(message)) = (was, now) else return true
       hop = earlier.claimed_hop() else return true
       net = nets.get(hop.net) else return true
       others = places.count_under((hop.net, hop.meeting.starts))
         - if places.has((hop.net, hop.meeting.starts, id)) { 1 } else { 0 }
-      message.claimed_hop() == hop
-        or tx.user_id == hop.from
+      message.claimed_hop()?.is_same_but_for_end(hop) == true
+        or (tx.user_id == hop.from and before.nets.get(hop.net) == net)
         or message.hops_tried() > earlier.hops_tried()
         or hop.meeting.ends <= minute_of(tx.now)
-        or not net.has_meeting(hop.meeting)
+        or net.unended_meeting(hop.meeting.starts, minute_of(tx.now)) is none
         or not (attendance.has((hop.from, hop.net)) and attendance.has((hop.to, hop.net)))
         or others >= net.quota
     })

@@ -167,6 +167,25 @@ test "a claim only ends for a reason" {
   }) is none
 }
 
+// Ann edits her net, which met from minute 60 until 90.
+fn State.reschedule(edit self, starts: Int, ends: Int) {
+  slot = Slot { start: 3 * day + starts, minutes: ends - starts }
+  _ = @nets.update("valley", net => { net.slots = [slot] })
+}
+
+test "a new length only ends a claim if the new end has come, even the manager's own" {
+  var state = valley()
+  state.book()
+  rule = "a claim only ends for a reason"
+  cases: List<(Int, Int, Text?)> = [(60, 105, rule), (60, 71, rule), (60, 70, none), (61, 90, none)]
+  for (starts, ends, expected) in cases {
+    expect refusal(state, "ann", moment_of(70), after => {
+      after.reschedule(starts, ends)
+      after.unbook()
+    }) == expected
+  }
+}
+
 test "a lower quota only ends a claim that there's no longer room for" {
   var state = valley()
   state.book()
