@@ -16,8 +16,6 @@
   public needs someone to approve operators or rosters.
 - **What if a holder goes silent?** The message stays with them for good, and counts toward its
   sender's 1,000. A lost password can't be reset either. The sender could be allowed to withdraw it.
-- **Should claims outlast a change to their meeting's length?** They end, even if the meeting was
-  made longer, and their holders have to claim again. They could move to the new end instead.
 - **Which clock do schedules follow?** UTC. The manager of a net that follows daylight saving time
   has to move it twice a year.
 
@@ -39,6 +37,7 @@
     again.
 14. Whichever receiver I name, a claim is only accepted if no route would get my message to its town
     sooner.
+15. My claim survives a change to its meeting's length, so long as that meeting hasn't ended.
 
 ## Other rules
 - A call sign is 3 to 16 letters and digits, in either case. It can't be changed or removed.
@@ -61,8 +60,11 @@
   or its manager takes them off the roster, which they may join again.
 - A holder has to release a claim before delivering the message themselves.
 - A message takes one place at a meeting, even if it's passed there twice.
-- A claim ends, without a miss, if its meeting's start or length changes or either operator leaves
-  the net. A meeting whose start is moved counts as a new one, with all of its places free.
+- A claim ends, without a miss, if its meeting's start is moved or either operator leaves the net. A
+  meeting whose start is moved counts as a new one, with all of its places free.
+- If only a meeting's length changes, its claims take the new end, and keep their places and wrong
+  counts. If the new end has come, they end without a miss. A claim whose meeting was already over is
+  still a miss, and handovers and misses keep the times that they had.
 - Lowering a quota ends the newest messages' claims until each meeting fits. Handovers stand. A
   claim to pass a message there again frees no place, so it only ends if they alone are over the quota.
 - A net's meetings can't overlap, and last from a minute to a day. A net can't be removed, and an

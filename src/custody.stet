@@ -3,7 +3,7 @@ import bytes { Bytes }
 import unicode
 import server/store
 import ./routing { Hop }
-import ./schedule { Minute, minute_of }
+import ./schedule { Meeting, Minute, minute_of }
 
 // A word is whatever lies between white space, as in the "check" of a radiogram.
 pub fn count_words(text: Str) -> Int { unicode.words(text).size }
@@ -136,6 +136,12 @@ pub spec fn Message.looks_like(self, other: Message) -> Bool {
     }
 }
 
+// The two are the same but for their present claims and their misses.
+pub spec fn Message.differs_only_in_claims(self, other: Message) -> Bool {
+  (@sender, @sent_at, @town) == (other.sender, other.sent_at, other.town)
+    and (@contents, @handovers) == (other.contents, other.handovers)
+}
+
 // The operator is the claimed hop's receiver, and is on the air.
 pub spec fn Message.awaits(self, operator: Text, now: Moment) -> Bool {
   @status is :claimed(hop)
@@ -159,6 +165,15 @@ pub fn Message.claim_hop(edit self, hop: Hop) {
   if @holder() != hop.from { fail Refusal.not_holder }
   if @status is :claimed(_) { fail Refusal.already_claimed }
   @status = :claimed(hop)
+}
+
+// Returns the message with a new end for its claimed hop's meeting. Its wrong counts stand.
+pub fn Message.with_end(take self, ends: Minute) -> Message {
+  if @status is :claimed(hop) {
+    @status = :claimed(Hop { ..hop, meeting: Meeting { ..hop.meeting, ends } })
+  }
+
+  self
 }
 
 pub fn Message.has_missed_hop(self, now: Minute) -> Bool {

@@ -136,7 +136,7 @@ fn update(caller: SignedIn<Text>, request: Request, id: Str, form: NetForm) -> R
     check_manager(state, id, tx.user_id)
     net = form.to_net(tx.user_id)
     state.nets.put(id, net)
-    relay.end_broken_claims(edit state, id, minute_of(tx.now))
+    relay.update_claims(edit state, id, minute_of(tx.now))
     http.json_of(200, view(state, id, net))
   })
 }

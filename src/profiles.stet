@@ -137,7 +137,7 @@ fn strike_off(caller: SignedIn<Text>, request: Request, id: Str, call_sign: Str)
 fn end_attendance(edit state: State, operator: Str, net: Str, now: Minute) {
   if not state.attendance.has((operator, net)) { fail error.not_found() }
   state.attendance.remove((operator, net))
-  relay.end_broken_claims(edit state, net, now)
+  relay.update_claims(edit state, net, now)
 }
 
 fn list_roster(_: SignedIn<Text>, request: Request, id: Str, paging: Paging) -> Page<Text> {

@@ -302,10 +302,58 @@ fn save(edit state: State, id: Str, message: Message, hop: Hop) {
   state.messages.put(id, message)
 }
 
-// Call this after changing a net or its roster. It ends the claims that can no longer be made, so
-// that their messages are routed again. If a meeting is over its quota, the newest messages go.
-pub fn end_broken_claims(edit state: State, net_id: Str, now: Minute) {
-  claim has_only_lost_claims(old state, state) and has_spared_sound_claims(old state, state, now)
+// Call this after changing a net or its roster.
+pub fn update_claims(edit state: State, net_id: Str, now: Minute) {
+  move_ends(edit state, net_id, now)
+  end_broken_claims(edit state, net_id, now)
+}
+
+// Gives each claim its meeting's new end, unless that or the old one has come.
+fn move_ends(edit state: State, net_id: Str, now: Minute) {
+  claim identical(state, State { ..old state, messages: state.messages })
+  claim every id: Text { has_moved_end(old state, state, id, net_id, now) }
+
+  net = state.nets.get(net_id) else panic("a net is never removed")
+  claimed = state.messages.all_with_key(it => it.net, net_id).keys()
+  for done, id in claimed {
+    invariant every other: Text {
+      if claimed[..done].has(other) {
+        has_moved_end(old state, state, other, net_id, now)
+      } else {
+        state.messages.row(other) == (old state).messages.row(other)
+      }
+    }
+
+    message = state.messages.get(id) else panic("a message is never removed")
+    hop = message.claimed_hop() else panic("the index only has claimed messages")
+    if message.has_missed_hop(now) or net.has_meeting(hop.meeting) { continue }
+    meeting = net.unended_meeting(hop.meeting.starts, now) else continue
+    state.messages.put(id, message.with_end(meeting.ends))
+  }
+}
+
+spec fn has_moved_end(before: State, after: State, id: Text, net_id: Text, now: Minute) -> Bool {
+  if before.messages.row(id) is some(was)
+      and was.status is :claimed(hop)
+      and hop.net == net_id
+      and now < hop.meeting.ends
+      and before.nets.row(net_id) is some(net)
+      and not (any slot in net.slots { slot.gives(hop.meeting) })
+      and net.unended_meeting(hop.meeting.starts, now) is some(meeting) {
+    after.messages.row(id) == was.with_end(meeting.ends)
+      and after.claim_of(id) == Hop { ..hop, meeting }
+      and now < meeting.ends
+      and any slot in net.slots { slot.gives(meeting) }
+  } else {
+    after.messages.row(id) == before.messages.row(id)
+  }
+}
+
+// Ends the claims that can no longer be made, so that their messages are routed again. If a meeting
+// is over its quota, the newest messages go.
+fn end_broken_claims(edit state: State, net_id: Str, now: Minute) {
+  claim has_only_lost_claims(old state, state)
+    and has_spared_sound_claims(old state, state, net_id, now)
   claim has_spared_claims_with_room(old state, state)
   claim every id: Text {
     if state.claim_of(id) is some(hop) and hop.net == net_id {
@@ -320,7 +368,8 @@ pub fn end_broken_claims(edit state: State, net_id: Str, now: Minute) {
 
 // Ends the claims that are off the schedule or the roster. Returns the rest, oldest message first.
 fn end_unlisted_claims(edit state: State, net_id: Str, now: Minute) -> List<Standing> {
-  claim has_only_lost_claims(old state, state) and has_spared_sound_claims(old state, state, now)
+  claim has_only_lost_claims(old state, state)
+    and has_spared_sound_claims(old state, state, net_id, now)
   claim has_spared_listed_claims(old state, state)
   claim every kept in result { kept.describes(state, net_id) }
   claim every id: Text {
@@ -334,7 +383,7 @@ fn end_unlisted_claims(edit state: State, net_id: Str, now: Minute) -> List<Stan
   var standing = List<Standing>()
   for done, id in claimed {
     invariant has_only_lost_claims(old state, state)
-    invariant has_spared_sound_claims(old state, state, now)
+    invariant has_spared_sound_claims(old state, state, net_id, now)
     invariant has_spared_listed_claims(old state, state)
     invariant every kept in standing { kept.describes(old state, net_id) }
     invariant every i in 0..done {
@@ -365,7 +414,8 @@ fn end_unlisted_claims(edit state: State, net_id: Str, now: Minute) -> List<Stan
 // Ends the claims that would free a place at a meeting that's over its quota, until it fits.
 fn free_places(edit state: State, net_id: Str, standing: [Standing], now: Minute) {
   proved require every kept in standing { kept.describes(state, net_id) }
-  claim has_only_lost_claims(old state, state) and has_spared_sound_claims(old state, state, now)
+  claim has_only_lost_claims(old state, state)
+    and has_spared_sound_claims(old state, state, net_id, now)
   claim has_spared_claims_with_room(old state, state)
   claim every kept in standing {
     kept.describes(state, net_id)
@@ -375,7 +425,7 @@ fn free_places(edit state: State, net_id: Str, standing: [Standing], now: Minute
   net = state.nets.get(net_id) else panic("a net is never removed")
   for done, Standing { id, meeting, keeps_place } in reverse standing {
     invariant has_only_lost_claims(old state, state)
-    invariant has_spared_sound_claims(old state, state, now)
+    invariant has_spared_sound_claims(old state, state, net_id, now)
     invariant every starts: Minute {
       state.places.count_in(:under((net_id, starts)))
         >= min((old state).places.count_in(:under((net_id, starts))), net.quota)
@@ -410,7 +460,8 @@ fn free_places(edit state: State, net_id: Str, standing: [Standing], now: Minute
 // Ends the claims that are left at a meeting whose handovers alone are over its quota.
 fn end_repeat_claims(edit state: State, net_id: Str, standing: [Standing], now: Minute) {
   proved require every kept in standing { kept.describes(state, net_id) }
-  claim has_only_lost_claims(old state, state) and has_spared_sound_claims(old state, state, now)
+  claim has_only_lost_claims(old state, state)
+    and has_spared_sound_claims(old state, state, net_id, now)
   claim has_spared_claims_with_room(old state, state) and identical(state.places, old state.places)
   claim every kept in standing {
     if kept.keeps_place and state.claim_of(kept.id) is some(hop) { state.fits_quota(hop) }
@@ -419,7 +470,7 @@ fn end_repeat_claims(edit state: State, net_id: Str, standing: [Standing], now: 
   net = state.nets.get(net_id) else panic("a net is never removed")
   for done, Standing { id, meeting, keeps_place } in standing {
     invariant has_only_lost_claims(old state, state)
-    invariant has_spared_sound_claims(old state, state, now)
+    invariant has_spared_sound_claims(old state, state, net_id, now)
     invariant identical(state.places, old state.places)
     invariant every i in 0..done {
       if standing[i].keeps_place and state.claim_of(standing[i].id) is some(hop) {
@@ -461,10 +512,22 @@ spec fn has_spared_claims_with_room(before: State, after: State) -> Bool {
   }
 }
 
-// No claim or place has been added, and the nets and rosters are as they were.
+// Nothing has changed, except that some claims have ended and given back their places.
 spec fn has_only_lost_claims(before: State, after: State) -> Bool {
-  identical(after.nets, before.nets)
-    and identical(after.attendance, before.attendance)
+  identical(after, State { ..before, messages: after.messages, places: after.places })
+    and (every net: Text {
+      every starts: Minute {
+        every id: Text {
+          after.places.row((net, starts, id))
+            == if before.messages.row(id)?.uses_meeting(net, starts) == true
+                and after.messages.row(id)?.uses_meeting(net, starts) != true {
+                  none
+                } else {
+                  before.places.row((net, starts, id))
+                }
+        }
+      }
+    })
     and (every id: Text {
       after.claim_of(id) is none or after.claim_of(id) == before.claim_of(id)
     })
@@ -476,15 +539,18 @@ spec fn has_only_lost_claims(before: State, after: State) -> Bool {
     }
 }
 
-// A message has only changed if its claim couldn't be made. It's a miss if the meeting had ended.
-spec fn has_spared_sound_claims(before: State, after: State, now: Minute) -> Bool {
+// A message has only changed if its claim on this net couldn't be made. It's a miss if the meeting
+// had ended.
+spec fn has_spared_sound_claims(before: State, after: State, net_id: Text, now: Minute) -> Bool {
   every id: Text {
     after.messages.row(id) == before.messages.row(id)
       or (before.messages.row(id) is some(was)
         and was.status is :claimed(hop)
+        and hop.net == net_id
         and not (before.lists(hop) and before.fits_quota(hop))
         and after.messages.row(id) is some(message)
         and message.status is :waiting
+        and message.differs_only_in_claims(was)
         and message.misses
           == if hop.meeting.ends <= now {
             was.misses + [Miss { hop, wrong_counts: was.wrong_counts }]

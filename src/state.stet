@@ -112,18 +112,20 @@ pub State is saved_state.Stored {
       tx.keeps_rule("only a holder who covers its town delivers a message", by_deliverer)
     proved require kept_by_deliverer
 
-    claims_can_be_made = messages.all_new_values(
-      before.messages,
-      message => message.claimed_hop(),
-      claimed => {
-        hop = claimed else return true
-        hop.from == tx.user_id
-          and attendance.has((hop.from, hop.net))
-          and attendance.has((hop.to, hop.net))
-          and nets.get(hop.net)?.has_meeting(hop.meeting) == true
-          and minute_of(tx.now) < hop.meeting.ends
-      },
-    )
+    // A claim whose meeting isn't over may also take that meeting's new end.
+    claims_can_be_made = messages.all_changes(before.messages, (_, was, now) => {
+      hop = now?.claimed_hop() else return true
+      if was?.claimed_hop() == hop { return true }
+      is_new_end = was?.claimed_hop() is some(earlier)
+        and hop.is_same_but_for_end(earlier)
+        and minute_of(tx.now) < earlier.meeting.ends
+      (hop.from == tx.user_id or is_new_end)
+        and attendance.has((hop.from, hop.net))
+        and attendance.has((hop.to, hop.net))
+        and nets.get(hop.net)?.has_meeting(hop.meeting) == true
+        and minute_of(tx.now) < hop.meeting.ends
+    })
+
     kept_claims = tx.keeps_rule("a holder only claims a hop that can be made", claims_can_be_made)
     proved require kept_claims
 
@@ -181,7 +183,8 @@ pub State is saved_state.Stored {
     // The quota takes three rules. The first two see that the places count the right messages.
     are_counted = messages.all_changes(before.messages, (id, was, now) => {
       hop = now?.claimed_hop() else return true
-      was?.claimed_hop() == hop or places.has((hop.net, hop.meeting.starts, id))
+      was?.claimed_hop()?.is_same_but_for_end(hop) == true
+        or places.has((hop.net, hop.meeting.starts, id))
     })
       and places.all_changes(before.places, ((net, starts, id), _, place) => {
         place is not none or messages.get(id)?.uses_meeting(net, starts) != true

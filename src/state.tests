@@ -167,7 +167,7 @@ test "a claim only ends for a reason" {
   }) is none
 }
 
-// Ann edits her net, which met from minute 60 until 90.
+// Edits the net, which met from minute 60 until 90.
 fn State.reschedule(edit self, starts: Int, ends: Int) {
   slot = Slot { start: 3 * day + starts, minutes: ends - starts }
   _ = @nets.update("valley", net => { net.slots = [slot] })
@@ -182,6 +182,27 @@ test "a new length only ends a claim if the new end has come, even the manager's
     expect refusal(state, "ann", moment_of(70), after => {
       after.reschedule(starts, ends)
       after.unbook()
+    }) == expected
+  }
+}
+
+test "a claim only takes an end that its meeting has, and only before either end has come" {
+  var state = valley()
+  _ = state.nets.update("valley", net => { net.manager = "cal" })
+  state.book()
+  rule = "a holder only claims a hop that can be made"
+  cases: List<(Int, Hop, Int, Text?)> = [
+    (105, Hop { ..to_bob, meeting: Meeting { starts: 60, ends: 105 } }, 89, none),
+    (105, Hop { ..to_bob, meeting: Meeting { starts: 60, ends: 105 } }, 90, rule),
+    (105, Hop { ..to_bob, meeting: Meeting { starts: 60, ends: 106 } }, 89, rule),
+    (105, Hop { ..to_bob, meeting: Meeting { starts: 60, ends: 105 }, to: "ann" }, 89, rule),
+    (70, Hop { ..to_bob, meeting: Meeting { starts: 60, ends: 70 } }, 70, rule),
+  ]
+
+  for (ends, hop, minute, expected) in cases {
+    expect refusal(state, "cal", moment_of(minute), after => {
+      after.reschedule(60, ends)
+      after.book(hop)
     }) == expected
   }
 }
