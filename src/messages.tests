@@ -30,6 +30,22 @@ test "a message with no route waits until there is one" {
   })
 }
 
+test "a town is found however its i's and apostrophes were typed, and is shown as typed" {
+  with_server(() => {
+    board = Board()
+    cover(board.bob, ["İzmir", "Diyarbakır", "Coeur d'Alene"])
+    for town in ["İZMİR", "izmir", "DIYARBAKIR", "Coeur d’Alene"] {
+      id = board.ann.post("/messages", message_form(town)).text_at("id")
+      message = board.ann.get("/messages/{id}")
+      expect message.text_at("route.deliverer") == "W1BOB" and message.text_at("town") == town
+    }
+
+    id = board.ann.post("/messages", message_form("Coeur dAlene")).text_at("id")
+    expect board.ann.get("/messages/{id}").json_at("route") == "null"
+    expect board.bob.get("/me").json_at("towns") == `["Coeur d'Alene","Diyarbakır","İzmir"]`
+  })
+}
+
 test "a sender lists their own messages, newest first, and nobody else can read them" {
   with_server(() => {
     board = Board()
