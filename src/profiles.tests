@@ -7,6 +7,41 @@ test "a town's name is compared without its case and spacing" {
   expect town_key("New London") != town_key("London")
 }
 
+// Each row has the ways to type one letter or mark.
+table Letter | spellings: [Str] {
+  i          | ["i", "I", "İ", "ı", "I\u{307}", "i\u{307}"]
+  i_acute    | ["í", "Í", "i\u{301}", "ı\u{301}"]
+  l          | ["l", "L"]
+  s          | ["s", "S"]
+  s_cedilla  | ["ş", "Ş", "s\u{327}"]
+  z          | ["z", "Z"]
+  z_dot      | ["ż", "Ż", "z\u{307}"]
+  q          | ["q", "Q"]
+  q_dot      | ["q\u{307}", "Q\u{307}"]
+  apostrophe | ["'", "’"]
+  open_quote | ["‘"]
+  hyphen     | ["-"]
+}
+
+fn key_of(letters: [Letter], choices: [u8]) -> Text {
+  typed = List.filled_by(letters.size, at => {
+    letters[at].spellings[choices[at] % letters[at].spellings.size]
+  })
+
+  town_key(typed.join(""))
+}
+
+test "two names are one town just when they have the same letters" (
+  letters: [Letter; 6],
+  changed: Letter,
+  choices: [[u8; 6]; 2],
+) {
+  key = key_of(letters, choices[0])
+  expect key_of(letters, choices[1]) == key
+  expect key_of(letters[1..], choices[1]) != key
+  expect (key_of([changed] + letters[1..], choices[1]) == key) == (changed == letters[0])
+}
+
 test "an operator's list of towns replaces the last one" with scenarios {
   with_server(() => {
     (ann, bob) = (joined("W1ANN"), joined("W1BOB"))
