@@ -42,7 +42,8 @@
 ## Other rules
 - A call sign is 3 to 16 letters and digits, in either case. It can't be changed or removed.
 - A word is whatever lies between white space, in the text alone. The addressee isn't counted.
-- Towns match if they differ only in case, or in the white space around and between their words.
+- An operator who lists one town in several spellings keeps the last. A list that was saved when
+  those were different towns keeps them all, until it's replaced.
 - A message with no route is accepted, and waits for one. It can't be edited or withdrawn.
 - Among equally early routes, the one that's offered isn't always the one with the fewest hops.
 - A holder may claim the offered meeting for any other operator on its roster through whom the message

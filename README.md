@@ -58,6 +58,11 @@ api $ann GET /messages/$id
 A list returns `items` and `next`, and takes `?limit=` (up to 100) and `?from=`, which is the last
 page's `next`. A refusal has a code in `error`, such as `word_count_mismatch` or `not_on_offer`.
 
+Two names are the same town if they differ only in case, or in the white space around and between
+their words. In a town's name, i, I, İ and ı are one letter, and ’ is the same as '. Other spellings
+are different towns, such as "Coeur dAlene" and "Coeur d'Alene", or "Montreal" and "Montréal". Names
+are shown as they were typed.
+
 ## What's proved
 
 The proofs take the store's tables on trust, and its word for who is making a change. They're about

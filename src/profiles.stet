@@ -24,24 +24,36 @@ pub AttendanceIndexes is store.Indexes<(Text, Text), Attendance> {
   fn add_keys(edit self, key: (Text, Text), _row: Attendance) { @net.add(key.1) }
 }
 
-// Its key is a `town_key` and an operator. `town` is the name as that operator typed it.
+// `town` is the name as an operator typed it. Its key is a `town_key` and that operator, but the
+// first may come from an older rule for names, so find a town by the index.
 pub data Coverage { town: Text }
 
-pub data CoverageIndexes { operator: store.Index<Text> }
+pub data CoverageIndexes { operator: store.Index<Text>, town: store.Index<Text> }
 
 pub CoverageIndexes is store.Indexes<(Text, Text), Coverage> {
-  fn add_keys(edit self, key: (Text, Text), _row: Coverage) { @operator.add(key.1) }
+  fn add_keys(edit self, key: (Text, Text), row: Coverage) {
+    @operator.add(key.1)
+    @town.add(town_key(row.town))
+  }
 }
 
-// Two names are the same town if they differ only in case and spacing.
-pub fn town_key(town: Str) -> Text { unicode.name_key(unicode.words(town).join(" ")) }
+// Two names are the same town if they differ only in case and spacing, in which of i, I, İ and ı
+// they have, or in ’ for '.
+pub fn town_key(town: Str) -> Text {
+  key = unicode.name_key(unicode.words(town).join(" "))
+
+  // That has made İ an i with a combining dot. The second pass joins an i to any accent after it.
+  unicode.name_key(key.replace("ı", "i").replace("i\u{307}", "i").replace("’", "'"))
+}
 
 pub spec fn attends(state: State, operator: Text, net: Text) -> Bool {
   state.attendance.row((operator, net)) is not none
 }
 
 pub spec fn delivers(state: State, operator: Text, town_key: Text) -> Bool {
-  state.coverage.row((town_key, operator)) is not none
+  any saved_key: Text {
+    state.coverage.rows_with(it => it.town, town_key).get((saved_key, operator)) is not none
+  }
 }
 
 pub fn nets_of(state: State, operator: Str) -> List<Text> {
@@ -59,7 +71,13 @@ pub fn roster_of(state: State, net: Str) -> List<Text> {
 pub fn deliverers_to(state: State, town_key: Str) -> List<Text> {
   claim every operator: Text { result.has(operator) == delivers(state, operator, town_key) }
 
-  state.coverage.keys_in(:under(town_key)).map(key => key.1)
+  state.coverage.all_with_key(it => it.town, town_key).keys().map(key => key.1)
+}
+
+pub fn covers(state: State, operator: Str, town: Str) -> Bool {
+  claim result == delivers(state, operator, town_key(town))
+
+  deliverers_to(state, town_key(town)).has(operator)
 }
 
 pub fn add_routes(edit router: http.Router<Text>) {

@@ -633,7 +633,7 @@ fn deliver(caller: SignedIn<Text>, request: Request, id: Str) -> Response {
 pub fn deliver_as(edit state: State, id: Str, operator: Str, now: Moment) -> Response {
   save_miss(edit state, id, minute_of(now))
   var message = find_held(state, id, operator)
-  if not state.coverage.has((profiles.town_key(message.town), operator)) {
+  if not profiles.covers(state, operator, message.town) {
     fail error.conflict("you don't deliver to this town", code: "not_your_town")
   }
 

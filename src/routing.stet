@@ -158,7 +158,8 @@ pub fn both_attend(state: State, hop: Hop) -> Bool {
 // is no way to its town.
 pub fn earliest_route(state: State, origin: Str, since: Minute, town_key: Str) -> Route? {
   claim is_earliest(state, origin, since, town_key, result)
-  claim if result?.hops.first() is some(hop) { is_next_hop(state, hop, since) and hop.to != origin }
+  claim if result?.hops.first() is some(hop) { is_next_hop(state, hop, since) }
+  claim result?.hops.first()?.to != origin
 
   Reach(state, origin, since).route_to(state, town_key)
 }
@@ -333,9 +334,8 @@ fn Search.board(edit self, state: State, net: Str, from: Str, time: Minute) {
 pub fn Reach.route_to(self, state: State, town_key: Str) -> Route? {
   proved require @is_sound(state) and @is_complete(state)
   claim is_earliest(state, @origin, @since, town_key, result)
-  claim if result?.hops.first() is some(hop) {
-    is_next_hop(state, hop, @since) and hop.to != @origin
-  }
+  claim if result?.hops.first() is some(hop) { is_next_hop(state, hop, @since) }
+  claim result?.hops.first()?.to != @origin
 
   prove every other: Route {
     if is_route(state, @origin, @since, town_key, other) { @has_by(other.deliverer, other.arrives) }

@@ -104,8 +104,7 @@ pub State is saved_state.Stored {
       (some(earlier), some(message)) = (was, now) else return true
       message.holder() is not none
         or message == earlier
-        or (earlier.holder() == tx.user_id
-          and coverage.has((profiles.town_key(message.town), tx.user_id)))
+        or (earlier.holder() == tx.user_id and profiles.covers(after, tx.user_id, message.town))
     })
 
     kept_by_deliverer =
