@@ -120,6 +120,9 @@ def close_a_net_with_the_most_claims(manager, holders):
     form["starts"] = next_week.isoformat() + "Z"
     call(holders[-1], "POST", path + "/claim", form, refusal="not_on_offer")
 
+    timed(manager, "PUT", f"/nets/{net}", net_form([{"day": day, "time": "19:00", "minutes": 45}]))
+    assert call(holders[-2], "GET", paths[-1])["claimed_hop"]["ends"].endswith("T19:45:00Z")
+
     timed(holders[-1], "DELETE", f"/me/nets/{net}")
     timed(manager, "PUT", f"/nets/{net}", net_form([]))
     assert call(manager, "GET", "/incoming")["items"] == []
@@ -158,7 +161,7 @@ def search_during_a_flood(flooder, operator):
 def main():
     server = start()
     try:
-        sender, receiver, *others = for_each(join, range(OPERATORS))
+        sender, receiver, stand_in, *others = for_each(join, range(OPERATORS))
         close_a_net_with_the_most_claims(receiver, others[:6])
         nets = [net for ids in for_each(add_nets, others) for net in ids]
         for_each(lambda token: fill_profile(token, nets), others)
@@ -181,6 +184,15 @@ def main():
         timed(sender, "GET", "/nets?limit=100")
         timed(sender, "GET", "/messages?limit=100")
         hop = timed(sender, "GET", path)["route"]["hops"][0]
+        timed(sender, "POST", path + "/claim", claim_form(hop))
+        for count in (1, 2, 3):
+            call(receiver, "POST", path + "/confirm", {"word_count": count}, connect(), "word_count_mismatch")
+
+        # Only one of the two receivers is on offer, and naming the other takes a second search.
+        call(stand_in, "PUT", f"/me/nets/{direct}", connection=connect())
+        call(stand_in, "PUT", "/me/towns", {"towns": ["Salem"]}, connect())
+        timed(sender, "POST", path + "/claim", {**claim_form(hop), "to": "W2AA"})
+        timed(sender, "DELETE", path + "/claim")
         timed(sender, "POST", path + "/claim", claim_form(hop))
         timed(receiver, "GET", "/incoming")
         timed(receiver, "POST", path + "/confirm", {"word_count": 1000})
