@@ -1,23 +1,7 @@
 # Notes
 
 ## Open questions about the spec
-- **When does a message reach its receiver?** It may be passed at any time in a meeting, so routes
-  count it as there when the meeting ends. The next meeting has to end after that, though it may
-  have begun. Once a hop is confirmed, the route is found again from the real time. So a
-  net at 18:00-19:00 doesn't connect to one at 18:30-19:00, and that route waits a week. Counting from
-  a meeting's start would find it, but would promise connections that a late handover misses.
-- **What takes up a net's quota?** The quota is for each meeting, and a message takes a place when
-  its hop is claimed. Later hops aren't reserved, so they change if their meetings fill up first.
-- **Who is a net manager?** Any operator may enter a net, and is then its manager. Nobody checks
-  that a call sign belongs to the person who signs up with it, and anyone may attend any net. Two
-  accounts can claim the next 100 weeks of a weekly net with a quota of 10, in seconds. Its manager
-  can take them off the roster, but they can join again at once. Strangers can also use up the 10,000
-  call signs or the server's memory for good, since nothing is removed. A board that's open to the
-  public needs someone to approve operators or rosters.
-- **What if a holder goes silent?** The message stays with them for good, and counts toward its
-  sender's 1,000. A lost password can't be reset either. The sender could be allowed to withdraw it.
-- **Which clock do schedules follow?** UTC. The manager of a net that follows daylight saving time
-  has to move it twice a year.
+None.
 
 ## What must always hold
 1. My message has exactly one holder until it's delivered, and none after that.
@@ -40,6 +24,15 @@
 15. My claim survives a change to its meeting's length, so long as that meeting hasn't ended.
 
 ## Other rules
+- A message reaches its receiver at the meeting's end, since it may be passed at any time until then.
+  The next meeting has to end after that, though it may have begun. So a net at 18:00-19:00 doesn't
+  connect to one at 18:30-19:00. Once a hop is confirmed, the route is found again from the real time.
+- A quota is for each meeting, and a message takes a place when its hop is claimed. Later hops aren't
+  reserved, so they change if their meetings fill up first.
+- Schedules are in UTC. The manager of a net that follows daylight saving time moves it twice a year.
+- A silent holder keeps the message, which goes on counting toward its sender's 1,000. A lost password
+  can't be reset.
+- Sign-up and rosters are open. Any operator may attend any net, or enter one and be its manager.
 - A call sign is 3 to 16 letters and digits, in either case. It can't be changed or removed.
 - A word is whatever lies between white space, in the text alone. The addressee isn't counted.
 - An operator who lists one town in several spellings keeps the last. A list that was saved when
@@ -48,6 +41,7 @@
 - Among equally early routes, the one that's offered isn't always the one with the fewest hops.
 - A holder may claim the offered meeting for any other operator on its roster through whom the message
   would arrive just as soon, counting from the meeting's end. They can't claim another meeting.
+  A claim is judged by the board as it was when its search began.
 - A claimed hop stands even if a sooner route appears. Its holder can release it and claim that one.
 - A receiver confirms from the meeting's start until its end, with no grace period.
 - Each wrong count uses one of a claim's three tries. A confirmation that's refused for another reason

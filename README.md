@@ -4,7 +4,11 @@ An HTTP service where amateur radio operators claim messages to carry one hop on
 enter weekly schedules, and operators list the nets they attend and the towns they deliver to. The
 board finds each message's earliest route and offers its next hop to whoever holds it. The receiver
 confirms with the word count they copied, a missed net means a new route, and the sender sees the
-chain of custody. NOTES.md has the open questions and the smaller rules.
+chain of custody. NOTES.md has the smaller rules.
+
+The board is for a group that trusts its members. Anyone who can reach it may sign up, and nobody
+checks that a call sign is theirs. Any operator may attend any net, fill its meetings with claims, and
+join again after being taken off its roster.
 
 ## Running it
 
@@ -57,6 +61,7 @@ api $ann GET /messages/$id
 
 A list returns `items` and `next`, and takes `?limit=` (up to 100) and `?from=`, which is the last
 page's `next`. A refusal has a code in `error`, such as `word_count_mismatch` or `not_on_offer`.
+A request's body may have up to 64 KiB (65,536 bytes), counting any JSON escapes. A larger one gets 413.
 
 Two names are the same town if they differ only in case, or in the white space around and between
 their words. In a town's name, i, I, İ and ı are one letter, and ’ is the same as '. Other spellings
@@ -68,17 +73,22 @@ are shown as they were typed.
 The proofs take the store's tables on trust, and its word for who is making a change. They're about
 calls that return, and stop at the values in a reply, before those are written as JSON.
 
-**For every request and job.** All but the word count is checked again on every write:
+**For every request and job.** All but the word count and the limit of three tries is checked again on
+every write:
 
 - **Custody.** A message has one holder until it's delivered, and none after. It only passes to the
   receiver of its claimed hop, at their own request, during that meeting, and with the word count
   that was stored when it was sent. Only a holder who covers its town can deliver it.
-- **History.** Nothing alters a message's text, or takes anything from its chain of custody. When a
-  claim ends, it's recorded as a miss if its meeting was over, and nothing else ever is.
+- **History.** Nothing alters a message's text, or takes anything from its chain of custody. A claim
+  that ends after its meeting is recorded as a miss, with its wrong counts. The only other miss is one
+  that its receiver adds with a third wrong count.
+- **Tries.** A claim that stands has at most two wrong counts. Only its receiver adds to them, and
+  nothing takes one away.
 - **Claims.** Only the holder claims a hop, at a scheduled meeting that hasn't ended, of a net that
-  both operators attend. Nobody else can end that claim unless the message is passed, the meeting
-  has ended or left the schedule, one of the two is off the roster, or other messages take up the
-  meeting's whole quota.
+  both operators attend. Unless they release it, that claim only ends if the message is passed or
+  missed, the meeting has ended, its start has left the schedule, one of the two is off the roster, or
+  other messages take up the meeting's whole quota. So it outlasts a change of length, unless the new
+  end has come.
 - **Quotas.** A claim takes a place, which is given back when the claim ends, unless the message was
   passed at that meeting. No place is given beyond the quota.
 - **Nets.** Only its manager can edit a net, or take someone else off its roster. Nobody can remove a
@@ -104,19 +114,27 @@ checks that as the server runs, or when it loads its data.
 - **Offers.** Each offer is for a message that the caller holds. Unless that's claimed, it has the
   first hop of that same route, or says to deliver if the route has no hops, or to wait if there's
   no route, or that the message has tried its 1,000 hops.
-- **Accepting a claim.** A claim is only accepted if it names the offered hop, and that can still be
-  made. The offer is worked out just before the write, so a sooner route may appear in between. The
-  function that makes the claim accepts any offered hop if the board and the minute haven't changed.
-- **The chain of custody** that's shown has the sender, each handover in order, and any delivery.
+- **Accepting a claim.** A claim is only accepted if it names the offered meeting, and another
+  operator on that net from whom the message would arrive as soon as by any route. The search allows
+  every such receiver. It's made just before the write, which only checks that the hop can still be
+  made, so the routes may change in between. The function that makes the claim accepts any offered hop
+  if the board and the minute haven't changed.
+- **Confirming.** The function that answers a confirmation refuses anyone but the receiver, on the
+  air. Each count of theirs either passes the message or uses a try. That the try is saved before the
+  409 is sent is only tested.
+- **The chain of custody** that's shown has the sender, each handover in order, and any delivery. The
+  wrong counts that are shown are the stored ones.
 - **Privacy.** Only `GET /messages/:id` reads out a message's addressee, text and word count, and
   only to a caller who has held it. For anyone else, they make no difference to the reply or refusal
   of the five routes that take that message's id, or to its entry in a list. The exception is a
-  receiver who confirms the right count on the air, so a wrong guess does rule that count out.
+  receiver who confirms the right count on the air, so each try does rule one count out.
   src/privacy.stet lists those routes by hand, and trusts the four that write to pass on their caller.
 
 ## What's only tested
 
 - Counting words, matching towns' names, and reading schedules from requests.
+- That a wrong count is saved with its refusal, and that a repeat under the same key uses no try.
+- That data from before wrong counts and the present rule for towns opens, by test/old_data.py.
 - Which messages the lists include, and that they leave none out.
 - That the claims which a lower quota ends are the newest messages'.
 - That a job saves each miss, and that valid requests are accepted from end to end. The server is
@@ -126,5 +144,6 @@ checks that as the server runs, or when it loads its data.
 - That all of a net's claims can be ended in one change, however long their messages' histories are.
 - Races, crashes and disk faults, in simulation.
 - Size, by test/load.py and slow/largest.sh. Finding a route took under 0.1 s with 1,000 operators on
-  30 nets each. At the limits, with 10,000 operators and 500,000 nets, it took 2 to 3 s, and the
-  server used 700 MB. While another operator flooded it with searches, that became 3 to 4 s.
+  30 nets each. At the limits, with 10,000 operators and 500,000 nets, it took 1 to 3 s, and the
+  server used up to 700 MB. While another operator flooded it with searches, that became up to 4 s.
+  A claim for a receiver who isn't the one on offer takes two searches, and so twice as long.

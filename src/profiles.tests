@@ -56,6 +56,15 @@ test "an operator's list of towns replaces the last one" with scenarios {
   })
 }
 
+test "a request's body may have 64 KiB, and no more" with scenarios {
+  with_server(() => {
+    ann = joined("W1ANN")
+    form = `{"towns":["Salem"]}`
+    expect ann.put("/me/towns", form.pad_end(65_536)).status() == 200
+    expect ann.put("/me/towns", form.pad_end(65_537)).status() == 413
+  })
+}
+
 test "operators join and leave a net's roster" with scenarios {
   with_server(() => {
     (ann, bob) = (joined("W1ANN"), joined("W1BOB"))
