@@ -83,7 +83,7 @@ every write:
   that ends after its meeting is recorded as a miss, with its wrong counts. The only other miss is one
   that its receiver adds with a third wrong count.
 - **Tries.** A claim that stands has at most two wrong counts. Only its receiver adds to them, and
-  nothing takes one away.
+  nothing takes one away. Only the holder can make a new claim, which starts with none.
 - **Claims.** Only the holder claims a hop, at a scheduled meeting that hasn't ended, of a net that
   both operators attend. Unless they release it, that claim only ends if the message is passed or
   missed, the meeting has ended, its start has left the schedule, one of the two is off the roster, or

@@ -165,12 +165,16 @@ pub State is saved_state.Stored {
       tx.keeps_rule("a miss is a claim that outlasted its meeting or its tries", misses_are_true)
     proved require kept_misses
 
-    // A claim that follows a miss is a new one. Message's own claim keeps each to three tries.
+    // Only the holder can follow a miss with a new claim. Message keeps each claim to three tries.
     tries_stay_used = messages.all_changes(before.messages, (_, was, now) => {
       (some(earlier), some(message)) = (was, now) else return true
       hop = message.claimed_hop() else return true
-      used = if message.misses == earlier.misses { earlier.wrong_counts } else { 0 }
-      message.wrong_counts == used or (tx.user_id == hop.to and message.wrong_counts == used + 1)
+      if message.misses != earlier.misses {
+        return tx.user_id == hop.from and message.wrong_counts == 0
+      }
+
+      message.wrong_counts == earlier.wrong_counts
+        or (tx.user_id == hop.to and message.wrong_counts == earlier.wrong_counts + 1)
     })
 
     kept_tries = tx.keeps_rule(

@@ -265,6 +265,15 @@ test "only its receiver uses a claim's tries, and none is given back" {
   }
 }
 
+test "only the holder can follow a third wrong count with a new claim" {
+  var state = valley(), claimed_again = miscounted(3)
+  state.book()
+  state.messages.put("m", miscounted(2))
+  claimed_again.claim_hop(to_bob)
+  expect refusal(state, "bob", moment_of(70), after => after.messages.put("m", claimed_again))
+    == "only its receiver uses a claim's tries, and none is given back"
+}
+
 test "a message has a place at each meeting that it uses" {
   rule = "a message has a place at each meeting that it uses"
   var state = valley()
