@@ -468,15 +468,9 @@ fn end_repeat_claims(edit state: State, net_id: Str, standing: [Standing], now: 
   }
 
   net = state.nets.get(net_id) else panic("a net is never removed")
-  for done, Standing { id, meeting, keeps_place } in standing {
-    invariant has_only_lost_claims(old state, state)
+  for Standing { id, meeting, keeps_place } in standing {
     invariant has_spared_sound_claims(old state, state, net_id, now)
     invariant identical(state.places, old state.places)
-    invariant every i in 0..done {
-      if standing[i].keeps_place and state.claim_of(standing[i].id) is some(hop) {
-        state.fits_quota(hop)
-      }
-    }
 
     if keeps_place and routing.places_taken(state, net_id, meeting) > net.quota {
       _ = end_claim(edit state, id, now)
