@@ -8,20 +8,25 @@ None.
 2. It only changes hands when the receiver of the claimed hop confirms the original's word count.
 3. No route uses a meeting that ends before my message can reach it.
 4. No hop is offered or claimed at a meeting that already has its full quota.
-5. No other route would get my message to its town sooner than the one that's offered.
+5. No route through meetings that both operators of each hop will be at would get my message to its
+   town sooner than the one that's offered.
 6. The chain of custody shows everyone who has held my message, and is never rewritten.
 7. Nobody can read my message here, or see its word count, until they've held it.
 8. A meeting only counts as full because of messages that are claimed for it or were passed at it.
 9. My claim stands for as long as its hop can be made, and no longer, unless I release it or its
    receiver uses up their tries.
 10. I can claim any hop that I'm offered, unless the board has changed since.
-11. Nobody else's claims can stop me from editing a net that I manage, or leaving one.
+11. Nobody else's claims can stop me from editing a net that I manage, cancelling one of its
+    meetings, leaving a net, changing my days or going away.
 12. Only I and the net's manager can take me off its roster.
 13. No receiver gets more than three tries at my message's word count without its holder claiming
     again.
 14. Whichever receiver I name, a claim is only accepted if no route would get my message to its town
     sooner.
 15. My claim survives a change to its meeting's length, so long as that meeting hasn't ended.
+16. No route, offer or standing claim uses a cancelled meeting, or one that either operator has said
+    they won't be at.
+17. Nobody else is shown the dates when I'm away, or can change them or my days.
 
 ## Other rules
 - A message reaches its receiver at the meeting's end, since it may be passed at any time until then.
@@ -39,9 +44,9 @@ None.
   those were different towns keeps them all, until it's replaced.
 - A message with no route is accepted, and waits for one. It can't be edited or withdrawn.
 - Among equally early routes, the one that's offered isn't always the one with the fewest hops.
-- A holder may claim the offered meeting for any other operator on its roster through whom the message
-  would arrive just as soon, counting from the meeting's end. They can't claim another meeting.
-  A claim is judged by the board as it was when its search began.
+- A holder may claim the offered meeting for any other operator who will be at it, and through whom
+  the message would arrive just as soon, counting from the meeting's end. They can't claim another
+  meeting. A claim is judged by the board as it was when its search began.
 - A claimed hop stands even if a sooner route appears. Its holder can release it and claim that one.
 - A receiver confirms from the meeting's start until its end, with no grace period.
 - Each wrong count uses one of a claim's three tries. A confirmation that's refused for another reason
@@ -57,6 +62,20 @@ None.
 - A message takes one place at a meeting, even if it's passed there twice.
 - A claim ends, without a miss, if its meeting's start is moved or either operator leaves the net. A
   meeting whose start is moved counts as a new one, with all of its places free.
+- Whether an operator will be at a meeting goes by its start alone, in UTC: that has to be on one of
+  their days for the net, and in none of their periods away. A period has its `from`, but not its
+  `until`.
+- An operator's days may include one on which the net doesn't meet. They're forgotten when the
+  operator leaves the net or is taken off its roster. `"days": null` means every day.
+- An operator who's away keeps their messages, and may send, deliver, and claim later meetings. Their
+  periods may overlap, repeat or lie in the past, and are kept until they replace the list.
+- A meeting can be cancelled or restored until it ends. It stays cancelled through edits that keep its
+  start, even one that puts it back on the air after it had ended. If its start leaves the schedule,
+  the cancellation is forgotten.
+- New days, time away or a cancellation end the claims whose hops they rule out, at once and without a
+  miss, and give back their places. Undoing the change doesn't bring them back. Other claims stand,
+  even if a later hop of their route is lost. Handovers stand, and a claim whose meeting was already
+  over is still a miss.
 - If only a meeting's length changes, its claims take the new end, and keep their places and wrong
   counts. If the new end has come, they end without a miss. A claim whose meeting was already over is
   still a miss, and handovers and misses keep the times that they had.
@@ -75,4 +94,6 @@ None.
   has tried.
 - A message has up to 2,000 bytes of text and 500 of addressee, and may try 1,000 hops. After that it
   can only be delivered by its holder.
+- An operator may list 20 periods away. A period's end, and a cancelled meeting's start, may be up to
+  366 days ahead.
 - Names of nets and towns, and frequencies, have up to 100 characters.
