@@ -48,7 +48,8 @@ api $ann GET /messages/$id
 | `PUT /me/towns` | Replaces the `towns` that you deliver to |
 | `PUT`, `DELETE /me/nets/:id` | Attends or leaves a net |
 | `POST /nets`, `PUT /nets/:id` | Enters or edits a net that you manage. Times are in UTC |
-| `GET /nets`, `/nets/:id`, `/nets/:id/operators` | Schedules and rosters |
+| `POST /nets/:id/cancel`, `/restore` | The manager calls off the meeting with this `starts`, up to 366 days ahead, or puts it back |
+| `GET /nets`, `/nets/:id`, `/nets/:id/operators` | Schedules, the `cancelled` meetings that haven't ended, and rosters |
 | `DELETE /nets/:id/operators/:call_sign` | The manager takes someone off the roster |
 | `POST`, `GET /messages` | Sends a message, which you then hold, or lists those you've sent |
 | `GET /messages/:id` | Its text, `route`, `custody` and `missed_hops`, for anyone who has held it. The present claim, each handover and each miss have their `wrong_counts` |

@@ -20,7 +20,7 @@ type Quota = Int where 1 <= it <= 3
 const start_hours = [9, 12, 33]
 type Length = Int where 0 <= it <= 3
 
-data Net { roster: List<Who>, lengths: [Length; 3], quota: Quota }
+data Net { roster: List<Who>, lengths: [Length; 3], quota: Quota, cancelled: List<Int> = [] }
 data Hop { net: Int, starts: Int, ends: Int, from: Who, to: Who, wrong_counts: Int = 0 }
 
 data Message {
@@ -48,6 +48,7 @@ fn Model.lists(self, hop: Hop) -> Bool {
   slot = start_hours.find(hop.starts % week) else return false
   hop.starts < hop.ends
     and hop.ends == hop.starts + net.lengths[slot]
+    and not net.cancelled.has(hop.starts)
     and net.roster.has(hop.from)
     and net.roster.has(hop.to)
 }
@@ -56,9 +57,9 @@ fn Model.can_make(self, hop: Hop, ready: Int) -> Bool {
   ready < hop.ends and @lists(hop) and @load(hop) < @nets[hop.net].quota
 }
 
-// Three messages can't fill more than three of a net's meetings in the weeks to come.
+// No step rules out a meeting after next week, and three messages can only fill three more.
 fn Model.next_hop(self, net: Int, from: Who, to: Who, ready: Int) -> Hop? {
-  for weeks in ready / week..ready / week + 5 {
+  for weeks in ready / week..ready / week + 7 {
     for slot, hour in start_hours {
       starts = weeks * week + hour
       hop = Hop { net, starts, ends: starts + @nets[net].lengths[slot], from, to }
@@ -247,6 +248,7 @@ fn Model.compare(self, server: Server) {
 // ## Steps
 
 type Guesses = Int where 1 <= it <= 4
+type Weeks = Int where 0 <= it <= 1
 
 // `claim_all`, `relay` and `guess` do in one step what random ones would seldom get to.
 type Step =
@@ -262,6 +264,7 @@ type Step =
   | strike_off(net: Which, who: Who)
   | set_quota(net: Which, quota: Quota)
   | set_length(net: Which, slot: Which, length: Length)
+  | toggle_cancelled(net: Which, slot: Which, weeks_ahead: Weeks)
   | toggle_coverage(who: Who)
   | skip(hours: Length)
   | crash
@@ -333,6 +336,10 @@ fn Model.take_step(edit self, edit server: Server, step: Step) {
     }
     :set_length(net, slot, length) => {
       @nets[net].lengths[slot] = length
+      if length == 0 {
+        @nets[net].cancelled.retain(starts => starts % week != start_hours[slot])
+      }
+
       for edit message in @messages {
         hop = message.claimed else continue
         if hop.net != net or hop.starts % week != start_hours[slot] { continue }
@@ -341,6 +348,16 @@ fn Model.take_step(edit self, edit server: Server, step: Step) {
       }
 
       @save_net(server, net)
+    }
+    :toggle_cancelled(net, slot, weeks_ahead) => {
+      starts = (@now / week + weeks_ahead) * week + start_hours[slot]
+      length = @nets[net].lengths[slot]
+      is_unended = length > 0 and @now < starts + length
+      action = if @nets[net].cancelled.has(starts) { "restore" } else { "cancel" }
+      form = json.object().put("starts", moment_at(starts)).finish()
+      reply = server.client(:ann).post("/nets/{server.net_ids[net]}/{action}", form)
+      expect reply.status() == if is_unended { 200 } else { 409 }
+      if is_unended { _ = toggle(edit @nets[net].cancelled, starts) }
     }
     :toggle_coverage(who) => {
       cover(server.client(who), if toggle(edit @deliverers, who) { ["Salem"] } else { ["Dover"] })
@@ -355,10 +372,10 @@ fn Model.take_step(edit self, edit server: Server, step: Step) {
   @settle()
 }
 
-// Returns true if it added them.
-fn toggle(edit operators: List<Who>, who: Who) -> Bool {
-  is_new = not operators.has(who)
-  if is_new { operators.push(who) } else { operators.retain(other => other != who) }
+// Returns true if it added the item.
+fn toggle<T: Plain + Equal>(edit items: List<T>, item: T) -> Bool {
+  is_new = not items.has(item)
+  if is_new { items.push(item) } else { items.retain(other => other != item) }
   is_new
 }
 
@@ -489,6 +506,9 @@ test "the server agrees with that model through each way that a claim can end" {
       :set_length(0, 1, 0),
       :set_length(0, 1, 1),
       :claim_all,
+      :toggle_cancelled(0, 1, 0),
+      :claim_all,
+      :toggle_cancelled(0, 1, 0),
       :strike_off(0, :cal),
       :claim_all,
       :toggle_attendance(0, :bob),

@@ -15,6 +15,10 @@ fn set_up_customer(name: Str) -> Customer {
   (sender, receiver, spare) = (joined("W1{name}"), joined("W2{name}"), logged_in("W1{name}"))
   net = add_net([sender, receiver], net_form("Valley", ["monday 09:00"]))
   _ = sender.put("/nets/{net}", net_form("Valley", ["monday 09:00", "monday 10:00"], quota: 5))
+  for action in ["cancel", "restore"] {
+    _ = sender.post("/nets/{net}/{action}", `{"starts":"2027-03-08T09:00:00Z"}`)
+  }
+
   cover(receiver, ["{name} town"])
   ids = List.filled_by(4, _ => {
     sender.post("/messages", message_form("{name} town", "HELLO {name}")).text_at("id")

@@ -1,7 +1,7 @@
 // Nets, and the routes through which their managers enter them.
 import error
 import json { Json }
-import time
+import time { Timestamp }
 import unicode
 import server/http { Created, Reply, Request, Response, SignedIn }
 import server/store
@@ -11,6 +11,7 @@ import ./paging { Page, Paging }
 import ./relay
 import ./schedule { Length, Meeting, Minute, Slot, minute_of }
 import ./state { State, database }
+import ./views
 
 const max_nets_per_manager = 50
 const max_slots = 28
@@ -21,8 +22,16 @@ pub type Name = Text
 
 pub type Quota = Int where 1 <= it <= 1_000
 
-// `quota` is how many messages each of its meetings can take.
-pub data Net { manager: Text, name: Text, frequency: Text, quota: Quota, slots: List<Slot> }
+pub type Starts = List<Minute> where it.is_sorted()
+
+pub data Net {
+  manager: Text,
+  name: Text,
+  frequency: Text,
+  quota: Quota,  // how many messages each of its meetings can take
+  slots: List<Slot>,
+  cancelled: Starts = [],
+}
 
 pub fn Net.has_meeting(self, meeting: Meeting) -> Bool {
   claim result == any slot in @slots { slot.gives(meeting) }
@@ -50,6 +59,22 @@ pub fn Net.unended_meeting(self, starts: Minute, now: Minute) -> Meeting? {
   none
 }
 
+pub fn Net.is_cancelled(self, starts: Minute) -> Bool {
+  claim result == @cancelled.has(starts)
+
+  @cancelled.get(@cancelled.partition_point(other => other < starts)) == starts
+}
+
+// Returns the net with these meetings cancelled, leaving out any that isn't on its schedule. One
+// that has ended is kept for as long as a new length could put it back on the air.
+fn Net.with_cancelled(self, cancelled: [Minute], now: Minute) -> Net {
+  kept = cancelled.filter(starts => {
+    now < starts + schedule.day and @unended_meeting(starts, starts) is not none
+  })
+
+  Net { ..self, cancelled: kept.sorted() }
+}
+
 pub data NetIndexes { manager: store.Index<Text> }
 
 pub NetIndexes is store.Indexes<Text, Net> {
@@ -60,7 +85,11 @@ pub fn add_routes(edit router: http.Router<Text>) {
   router.write("POST /nets", create)
   router.read("GET /nets", list)
   router.read("GET /nets/:id", show)
-  router.with(relay.may_end_many_claims, group => group.write("PUT /nets/:id", update))
+  router.with(relay.may_end_many_claims, group => {
+    group.write("PUT /nets/:id", update)
+    group.write("POST /nets/:id/cancel", cancel)
+    group.write("POST /nets/:id/restore", restore)
+  })
 }
 
 // ## What's sent and received
@@ -74,6 +103,7 @@ data SlotForm { day: Weekday, time: ClockTime, minutes: Length }
 type ScheduleForm = List<SlotForm> where it.size <= max_slots
 
 data NetForm is Json { name: Name, frequency: Name, quota: Quota, schedule: ScheduleForm }
+data MeetingForm is Json { starts: Timestamp }
 
 fn SlotForm.to_slot(self) -> Slot {
   clock = time.TimeOfDay.parse(@time) else panic("a ClockTime is a time")
@@ -102,9 +132,11 @@ data NetView is Json {
   manager: Text,
   quota: Int,
   schedule: List<SlotForm>,
+  cancelled: List<Timestamp>,
 }
 
-fn view(state: State, id: Str, net: Net) -> NetView {
+fn view(state: State, id: Str, net: Net, now: Minute) -> NetView {
+  unended = net.cancelled.filter(starts => net.unended_meeting(starts, now) is not none)
   NetView {
     id,
     name: net.name,
@@ -112,6 +144,7 @@ fn view(state: State, id: Str, net: Net) -> NetView {
     manager: operators.call_sign_of(state, net.manager),
     quota: net.quota,
     schedule: net.slots.map(slot_form),
+    cancelled: unended.map(views.timestamp),
   }
 }
 
@@ -126,34 +159,73 @@ fn create(caller: SignedIn<Text>, request: Request, form: NetForm) -> Response {
 
     id = tx.new_id()
     state.nets.insert(id, net)
-    Created(view(state, id, net)).respond()
+    Created(view(state, id, net, minute_of(tx.now))).respond()
   })
 }
 
 // A net is never removed, since chains of custody name it. An empty schedule closes it.
 fn update(caller: SignedIn<Text>, request: Request, id: Str, form: NetForm) -> Response {
   database.write(request, caller, (state, tx) => {
-    check_manager(state, id, tx.user_id)
-    net = form.to_net(tx.user_id)
-    state.nets.put(id, net)
-    relay.update_claims(edit state, id, minute_of(tx.now))
-    http.json_of(200, view(state, id, net))
+    now = minute_of(tx.now)
+    cancelled = managed_by(state, id, tx.user_id).cancelled
+    save(edit state, id, form.to_net(tx.user_id).with_cancelled(cancelled, now), now)
   })
 }
 
-pub fn check_manager(state: State, id: Str, operator: Str) {
-  if error.found(state.nets.get(id)).manager != operator {
+fn cancel(caller: SignedIn<Text>, request: Request, id: Str, form: MeetingForm) -> Response {
+  database.write(request, caller, (state, tx) => {
+    now = minute_of(tx.now)
+    net = managed_by(state, id, tx.user_id)
+    starts = form.start_on(net, now)
+    cancelled = net.cancelled.filter(other => other != starts) + [starts]
+    save(edit state, id, net.with_cancelled(cancelled, now), now)
+  })
+}
+
+fn restore(caller: SignedIn<Text>, request: Request, id: Str, form: MeetingForm) -> Response {
+  database.write(request, caller, (state, tx) => {
+    now = minute_of(tx.now)
+    net = managed_by(state, id, tx.user_id)
+    starts = form.start_on(net, now)
+    cancelled = net.cancelled.filter(other => other != starts)
+    save(edit state, id, net.with_cancelled(cancelled, now), now)
+  })
+}
+
+fn MeetingForm.start_on(self, net: Net, now: Minute) -> Minute {
+  if views.whole_minute(@starts) is some(starts)
+      and starts <= now + schedule.max_notice
+      and net.unended_meeting(starts, now) is not none {
+    return starts
+  }
+
+  fail error.conflict("the net has no such meeting in the next 366 days", code: "no_such_meeting")
+}
+
+fn save(edit state: State, id: Str, net: Net, now: Minute) -> Response {
+  state.nets.put(id, net)
+  relay.update_claims(edit state, id, now)
+  http.json_of(200, view(state, id, net, now))
+}
+
+pub fn managed_by(state: State, id: Str, operator: Str) -> Net {
+  net = error.found(state.nets.get(id))
+  if net.manager != operator {
     fail error.forbidden("you don't manage this net", code: "not_manager")
   }
+
+  net
 }
 
 fn list(_: SignedIn<Text>, request: Request, paging: Paging) -> Page<NetView> {
+  now = minute_of(Clock.now())
   database.read(request, state => {
-    page = state.nets.all().page(paging.from, paging.limit, (id, net) => view(state, id, net))
+    page = state.nets.all().page(paging.from, paging.limit, (id, net) => view(state, id, net, now))
     Page { items: page.items, next: page.next }
   })
 }
 
 fn show(_: SignedIn<Text>, request: Request, id: Str) -> NetView {
-  database.read(request, state => view(state, id, error.found(state.nets.get(id))))
+  now = minute_of(Clock.now())
+  database.read(request, state => view(state, id, error.found(state.nets.get(id)), now))
 }

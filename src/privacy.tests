@@ -69,5 +69,12 @@ test "no reply depends on the words of a message that its caller hasn't held" {
     _ = confirm_count(outsiders[1], ids[0], 7)
     expect confirm_count(board.cal, ids[0], 1).text_at("error") == "word_count_mismatch"
     expect confirm_count(board.cal, ids[3], 1).text_at("error") == "not_on_air"
+
+    // Only Cal manages Coast.
+    for outsider in outsiders {
+      for action in ["cancel", "restore"] {
+        _ = outsider.post("/nets/{board.coast}/{action}", `{"starts":"2027-03-09T19:00:00Z"}`)
+      }
+    }
   })
 }

@@ -145,7 +145,7 @@ fn leave(caller: SignedIn<Text>, request: Request, id: Str) -> Response {
 // Otherwise an operator who has stopped turning up would be offered as a receiver forever.
 fn strike_off(caller: SignedIn<Text>, request: Request, id: Str, call_sign: Str) -> Response {
   database.write(request, caller, (state, tx) => {
-    nets.check_manager(state, id, tx.user_id)
+    _ = nets.managed_by(state, id, tx.user_id)
     operator = error.found(operators.named(state, call_sign))
     end_attendance(edit state, operator, id, minute_of(tx.now))
     http.empty(204)

@@ -366,7 +366,8 @@ fn end_broken_claims(edit state: State, net_id: Str, now: Minute) {
   end_repeat_claims(edit state, net_id, standing, now)
 }
 
-// Ends the claims that are off the schedule or the roster. Returns the rest, oldest message first.
+// Ends the claims whose meetings won't be held, or that are off the roster. Returns the rest,
+// oldest message first.
 fn end_unlisted_claims(edit state: State, net_id: Str, now: Minute) -> List<Standing> {
   claim has_only_lost_claims(old state, state)
     and has_spared_sound_claims(old state, state, net_id, now)
@@ -394,7 +395,9 @@ fn end_unlisted_claims(edit state: State, net_id: Str, now: Minute) -> List<Stan
 
     message = state.messages.get(id) else panic("a message is never removed")
     hop = message.claimed_hop() else panic("the index only has claimed messages")
-    if net.has_meeting(hop.meeting) and routing.both_attend(state, hop) {
+    if net.has_meeting(hop.meeting)
+        and not net.is_cancelled(hop.meeting.starts)
+        and routing.both_attend(state, hop) {
       keeps_place = message.was_passed_at(net_id, hop.meeting.starts)
       standing.push(Standing { id, meeting: hop.meeting, keeps_place })
     } else {

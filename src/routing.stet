@@ -22,10 +22,12 @@ const max_claims_per_net = 5_000
 
 // ## What the claims mean
 
-// The meeting is on the net's schedule and doesn't have its full quota, and the net takes claims.
+// The meeting is on the net's schedule, isn't cancelled and doesn't have its full quota, and the
+// net takes claims.
 pub spec fn is_open(state: State, net_id: Text, meeting: Meeting) -> Bool {
   state.nets.row(net_id) is some(net)
     and (any slot in net.slots { slot.gives(meeting) })
+    and not net.cancelled.has(meeting.starts)
     and state.places.count_in(:under((net_id, meeting.starts))) < net.quota
     and takes_claims(state, net_id)
 }
@@ -96,7 +98,7 @@ pub spec fn is_as_soon_as_any(state: State, hop: Hop, since: Minute, town_key: T
 
 // ## Meetings
 
-// Returns the net's first meeting that ends after `time` and has room for another message.
+// Returns the net's first meeting that ends after `time`, isn't cancelled and has room.
 pub fn next_open_meeting(state: State, net_id: Str, time: Minute) -> Meeting? {
   claim if result is some(found) { is_open(state, net_id, found) and time < found.ends }
   claim every other: Meeting {
@@ -115,7 +117,7 @@ pub fn next_open_meeting(state: State, net_id: Str, time: Minute) -> Meeting? {
 
     // Most slots are ruled out here, which saves counting their places.
     if first is some(other) and other.ends <= meeting.ends { continue }
-    while places_taken(state, net_id, meeting) >= net.quota {
+    while net.is_cancelled(meeting.starts) or places_taken(state, net_id, meeting) >= net.quota {
       invariant slot.gives(meeting) and time < meeting.ends
       invariant every other: Meeting {
         if slot.gives(other) and is_open(state, net_id, other) and time < other.ends {

@@ -118,3 +118,58 @@ pub fn OnAir.claim_to(self, to: Str) -> Reply {
 }
 
 pub fn OnAir.message(self) -> Reply { @ann.get("/messages/{@id}") }
+
+// Ann manages Valley, which meets every day from 18:00 to 18:30 with a quota of 1, and which she,
+// Bob and Cal attend. Eve manages Coast, where she meets Cal on Tuesdays and Fridays at 19:00. Ann
+// holds a message for Salem, where Bob delivers, and one for Troy, where Eve does.
+pub data Daily {
+  ann: TestClient,
+  bob: TestClient,
+  cal: TestClient,
+  eve: TestClient,
+  valley: Text,
+  coast: Text,
+  salem: Text,
+  troy: Text,
+}
+
+pub fn Daily.new() -> Daily {
+  [ann, bob, cal, eve] =
+    ["W1ANN", "W1BOB", "W1CAL", "W1EVE"].map(joined) else panic("there are four")
+  valley = add_net([ann, bob, cal], daily_form())
+  coast = add_net([eve, cal], net_form("Coast", ["tuesday 19:00", "friday 19:00"]))
+  cover(bob, ["Salem"])
+  cover(eve, ["Troy"])
+  salem = ann.post("/messages", message_form("Salem")).text_at("id")
+  troy = ann.post("/messages", message_form("Troy")).text_at("id")
+  Daily { ann, bob, cal, eve, valley, coast, salem, troy }
+}
+
+fn daily_form(quota: Int = 1, minutes: Int = 30, time: Str = "18:00") -> Text {
+  days = ["monday", "tuesday", "wednesday", "thursday", "friday", "saturday", "sunday"]
+  times = days.map(day => "{day} {time}")
+  net_form("Valley", times.map(text => text[..]), quota, minutes)
+}
+
+pub fn Daily.edit_valley(self, quota: Int = 1, minutes: Int = 30, time: Str = "18:00") -> Reply {
+  reply = @ann.put("/nets/{@valley}", daily_form(quota, minutes, time))
+  expect reply.status() == 200
+  reply
+}
+
+// A time in March 2027, as in march(1, "18:00").
+pub fn march(day: Int, time: Str) -> Text { "2027-03-{day.zero_pad(2)}T{time}:00Z" }
+
+pub fn Daily.message(self, id: Str) -> Reply { @ann.get("/messages/{id}") }
+pub fn Daily.arrival(self, id: Str) -> Text { @message(id).text_at("route.arrives") }
+
+// Returns true if the message has no claim, and hasn't missed a hop.
+pub fn Daily.is_waiting(self, id: Str) -> Bool {
+  message = @message(id)
+  message.text_at("status") == "waiting" and message.int_at("missed_hops.size") == 0
+}
+
+// Ann claims Valley's meeting of March 1.
+pub fn Daily.claim_today(self, id: Str, to: Str) -> Reply {
+  @ann.post("/messages/{id}/claim", claim_form(@valley, march(1, "18:00"), to))
+}

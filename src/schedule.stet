@@ -8,6 +8,9 @@ pub const day = 24 * 60
 pub const week = 7 * day
 const first_monday = 4 * day  // 1970 began on a Thursday.
 
+// How far ahead a meeting can be cancelled.
+pub const max_notice = 366 * day
+
 pub fn minute_of(moment: Moment) -> Minute {
   claim result * 60_000_000 <= moment.micros() < (result + 1) * 60_000_000
 

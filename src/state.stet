@@ -121,7 +121,9 @@ pub State is saved_state.Stored {
       (hop.from == tx.user_id or is_new_end)
         and attendance.has((hop.from, hop.net))
         and attendance.has((hop.to, hop.net))
-        and nets.get(hop.net)?.has_meeting(hop.meeting) == true
+        and nets.get(hop.net) is some(net)
+        and net.has_meeting(hop.meeting)
+        and not net.is_cancelled(hop.meeting.starts)
         and minute_of(tx.now) < hop.meeting.ends
     })
 
@@ -141,6 +143,7 @@ pub State is saved_state.Stored {
         or message.hops_tried() > earlier.hops_tried()
         or hop.meeting.ends <= minute_of(tx.now)
         or net.unended_meeting(hop.meeting.starts, minute_of(tx.now)) is none
+        or net.is_cancelled(hop.meeting.starts)
         or not (attendance.has((hop.from, hop.net)) and attendance.has((hop.to, hop.net)))
         or others >= net.quota
     })
@@ -240,10 +243,12 @@ pub spec fn State.has_exact_places(self) -> Bool {
   }
 }
 
-// The hop's meeting is on its net's schedule, and both operators attend that net.
+// The hop's meeting is on its net's schedule and isn't cancelled, and both operators attend that
+// net.
 pub spec fn State.lists(self, hop: Hop) -> Bool {
   @nets.row(hop.net) is some(net)
     and (any slot in net.slots { slot.gives(hop.meeting) })
+    and not net.cancelled.has(hop.meeting.starts)
     and attends(self, hop.from, hop.net)
     and attends(self, hop.to, hop.net)
 }

@@ -167,6 +167,23 @@ test "a claim only ends for a reason" {
   }) is none
 }
 
+test "a cancelled meeting can't be claimed, and ends only its own claims" {
+  var state = valley()
+  _ = state.nets.update("valley", net => { net.cancelled = [60] })
+  expect refusal(state, "ann", moment_of(0), after => after.book())
+    == "a holder only claims a hop that can be made"
+
+  state = valley()
+  state.book()
+  cases: List<(Int, Text?)> = [(60, none), (60 + 7 * day, "a claim only ends for a reason")]
+  for (starts, expected) in cases {
+    expect refusal(state, "ann", moment_of(0), after => {
+      _ = after.nets.update("valley", net => { net.cancelled = [starts] })
+      after.unbook()
+    }) == expected
+  }
+}
+
 // Edits the net, which met from minute 60 until 90.
 fn State.reschedule(edit self, starts: Int, ends: Int) {
   slot = Slot { start: 3 * day + starts, minutes: ends - starts }

@@ -6,7 +6,7 @@ import ./custody { Contents, Handover, Message, Miss, Record }
 import ./operators { call_sign_of }
 import ./profiles
 import ./routing { Hop, Route, holder_after, is_earliest, time_after }
-import ./schedule { Minute, moment_of }
+import ./schedule { Minute, minute_of, moment_of }
 import ./state { State }
 
 pub fn timestamp(minute: Minute) -> Timestamp {
@@ -14,6 +14,12 @@ pub fn timestamp(minute: Minute) -> Timestamp {
   claim if 0 <= minute < 4_000_000_000 { result.moment().micros() == minute * 60_000_000 }
 
   Timestamp.of(moment_of(minute))
+}
+
+// Returns none unless the time is on the minute.
+pub fn whole_minute(given: Timestamp) -> Minute? {
+  minute = minute_of(given.moment())
+  if timestamp(minute) == given { minute } else { none }
 }
 
 pub spec fn is_call_sign(state: State, operator: Text, shown: Text) -> Bool {
