@@ -44,9 +44,9 @@ api $ann GET /messages/$id
 | Route | What it does |
 |-|-|
 | `POST /join`, `/login`, `/logout` | The first two take `call_sign` and `password`, and return the `token` that other routes need |
-| `GET /me` | Your nets and towns |
+| `GET /me` | Your nets, the `days` that you gave for each, and your towns |
 | `PUT /me/towns` | Replaces the `towns` that you deliver to |
-| `PUT`, `DELETE /me/nets/:id` | Attends or leaves a net |
+| `PUT`, `DELETE /me/nets/:id` | Attends or leaves a net. With a body such as `{"days":["tuesday","friday"]}`, you only attend the meetings that start on those days. Without one, you attend them all |
 | `POST /nets`, `PUT /nets/:id` | Enters or edits a net that you manage. Times are in UTC |
 | `POST /nets/:id/cancel`, `/restore` | The manager calls off the meeting with this `starts`, up to 366 days ahead, or puts it back |
 | `GET /nets`, `/nets/:id`, `/nets/:id/operators` | Schedules, the `cancelled` meetings that haven't ended, and rosters |
@@ -54,7 +54,7 @@ api $ann GET /messages/$id
 | `POST`, `GET /messages` | Sends a message, which you then hold, or lists those you've sent |
 | `GET /messages/:id` | Its text, `route`, `custody` and `missed_hops`, for anyone who has held it. The present claim, each handover and each miss have their `wrong_counts` |
 | `GET /offers` | The messages you hold, each with an `action`: `claim_hop`, `pass`, `deliver`, `wait_for_route` or `out_of_hops` |
-| `POST`, `DELETE /messages/:id/claim` | Claims the `offered_hop` by its `net`, `starts` and `to`, or gives it back. `to` may be anyone else on that roster who's just as soon |
+| `POST`, `DELETE /messages/:id/claim` | Claims the `offered_hop` by its `net`, `starts` and `to`, or gives it back. `to` may be anyone else who will be at that meeting, and is just as soon |
 | `GET /incoming` | The messages that others have claimed to pass to you |
 | `POST /messages/:id/confirm` | The receiver gives the `word_count` that they copied, and takes custody. A wrong one gets 409 `word_count_mismatch` with `tries_left`, and the third ends the claim |
 | `POST /messages/:id/deliver` | The holder says that it has reached its addressee |

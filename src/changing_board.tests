@@ -4,7 +4,9 @@
 import json { Json }
 import time
 import server/scenarios { TestClient, kill, move_clock, start, wait }
-import ./scenes { claim_form, confirm_count, cover, joined, logged_in, message_form, with_server }
+import ./scenes {
+  claim_form, confirm_count, cover, give_days, joined, logged_in, message_form, with_server,
+}
 
 with scenarios
 
@@ -20,7 +22,23 @@ type Quota = Int where 1 <= it <= 3
 const start_hours = [9, 12, 33]
 type Length = Int where 0 <= it <= 3
 
-data Net { roster: List<Who>, lengths: [Length; 3], quota: Quota, cancelled: List<Int> = [] }
+// Nets only meet on Monday and Tuesday, which are days 0 and 1.
+table DaySet | names: [Str]          | numbers: [Int] {
+  all        | []                    | [0, 1]
+  monday     | ["monday"]            | [0]
+  tuesday    | ["sunday", "tuesday"] | [1]
+  both       | ["tuesday", "monday"] | [0, 1]
+  neither    | ["wednesday"]         | []
+}
+
+data Net {
+  roster: List<Who>,
+  lengths: [Length; 3],
+  quota: Quota,
+  cancelled: List<Int> = [],
+  days: [DaySet; 4] = [:all; 4],
+}
+
 data Hop { net: Int, starts: Int, ends: Int, from: Who, to: Who, wrong_counts: Int = 0 }
 
 data Message {
@@ -43,14 +61,19 @@ fn Model.load(self, hop: Hop) -> Int {
   })
 }
 
+fn Model.is_at(self, who: Who, hop: Hop) -> Bool {
+  net = @nets[hop.net]
+  net.roster.has(who) and net.days[Int(who)].numbers.has(hop.starts % week / 24)
+}
+
 fn Model.lists(self, hop: Hop) -> Bool {
   net = @nets[hop.net]
   slot = start_hours.find(hop.starts % week) else return false
   hop.starts < hop.ends
     and hop.ends == hop.starts + net.lengths[slot]
     and not net.cancelled.has(hop.starts)
-    and net.roster.has(hop.from)
-    and net.roster.has(hop.to)
+    and @is_at(hop.from, hop)
+    and @is_at(hop.to, hop)
 }
 
 fn Model.can_make(self, hop: Hop, ready: Int) -> Bool {
@@ -261,6 +284,7 @@ type Step =
   | guess(message: Which, times: Guesses)
   | deliver(message: Which)
   | toggle_attendance(net: Which, who: Who)
+  | set_days(net: Which, who: Who, days: DaySet)
   | strike_off(net: Which, who: Who)
   | set_quota(net: Which, quota: Quota)
   | set_length(net: Which, slot: Which, length: Length)
@@ -324,6 +348,19 @@ fn Model.take_step(edit self, edit server: Server, step: Step) {
       }
 
       expect reply.status() == 204
+      @nets[net].days[Int(who)] = :all
+    }
+    :set_days(net, who, days) => {
+      (client, id) = (server.client(who), server.net_ids[net])
+      reply = if days is :all {
+        client.put("/me/nets/{id}", "")
+      } else {
+        give_days(client, id, days.names.map(name => copy name))
+      }
+
+      expect reply.status() == 204
+      _ = @nets[net].roster.push_unique(who)
+      @nets[net].days[Int(who)] = days
     }
     :strike_off(net, who) => {
       reply = server.client(:ann).delete("/nets/{server.net_ids[net]}/operators/{who.call_sign()}")
@@ -388,7 +425,7 @@ fn Model.try_claim(edit self, server: Server, i: Int, hop: Hop) {
   is_accepted = server.offered_hop(hop.from, i) is some(offered)
     and hop == Hop { ..offered, to: hop.to }
     and hop.to != hop.from
-    and @nets[hop.net].roster.has(hop.to)
+    and @is_at(hop.to, hop)
     and @earliest([hop.to], hop.ends) == @earliest([hop.from], @now)
   form = claim_form(server.net_ids[hop.net], time.format(moment_at(hop.starts)), hop.to.call_sign())
   expect (server.client(hop.from).post("{server.path(i)}/claim", form).status() == 200)
@@ -509,6 +546,9 @@ test "the server agrees with that model through each way that a claim can end" {
       :toggle_cancelled(0, 1, 0),
       :claim_all,
       :toggle_cancelled(0, 1, 0),
+      :set_days(0, :ann, :monday),
+      :claim_all,
+      :set_days(0, :ann, :all),
       :strike_off(0, :cal),
       :claim_all,
       :toggle_attendance(0, :bob),

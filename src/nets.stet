@@ -9,7 +9,7 @@ import server/verbs { Verbs }
 import ./operators
 import ./paging { Page, Paging }
 import ./relay
-import ./schedule { Length, Meeting, Minute, Slot, minute_of }
+import ./schedule { Length, Meeting, Minute, Slot, Weekday, minute_of }
 import ./state { State, database }
 import ./views
 
@@ -93,8 +93,6 @@ pub fn add_routes(edit router: http.Router<Text>) {
 }
 
 // ## What's sent and received
-
-type Weekday = monday | tuesday | wednesday | thursday | friday | saturday | sunday
 
 type ClockTime = Text
   where it.size == 5 and time.TimeOfDay.parse(it) is not none, "must be a time such as 19:30"

@@ -1,4 +1,4 @@
-// The nets that each operator attends, and the towns that they can deliver to.
+// The nets that each operator attends and when, and the towns that they can deliver to.
 import error
 import json { Json }
 import unicode
@@ -8,15 +8,16 @@ import server/verbs { Verbs }
 import ./nets { Name }
 import ./operators
 import ./paging { Page, Paging }
+import ./presence { Days, every_day }
 import ./relay
-import ./schedule { Minute, minute_of }
+import ./schedule { Minute, Weekday, minute_of }
 import ./state { State, database }
 
 const max_nets_attended = 30
 const max_towns = 100
 
-// Its key, an operator and a net, says all that there is to say.
-pub data Attendance {}
+// Its key is an operator and a net. If they gave no days, they come on all of them.
+pub data Attendance { days: Days? = none }
 
 pub data AttendanceIndexes { net: store.Index<Text> }
 
@@ -50,6 +51,12 @@ pub spec fn attends(state: State, operator: Text, net: Text) -> Bool {
   state.attendance.row((operator, net)) is not none
 }
 
+// The operator is on the net's roster, and hasn't said that they'll miss a meeting with this start.
+pub spec fn will_be_at(state: State, operator: Text, net: Text, starts: Minute) -> Bool {
+  state.attendance.row((operator, net)) is some(attendance)
+    and if attendance.days is some(days) { days.has(starts) }
+}
+
 pub spec fn delivers(state: State, operator: Text, town_key: Text) -> Bool {
   any saved_key: Text {
     state.coverage.rows_with(it => it.town, town_key).get((saved_key, operator)) is not none
@@ -68,6 +75,12 @@ pub fn roster_of(state: State, net: Str) -> List<Text> {
   state.attendance.all_with_key(it => it.net, net).keys().map(key => key.0)
 }
 
+// Returns none if the operator isn't on the net's roster.
+pub fn presence_of(state: State, operator: Str, net: Str) -> Days? {
+  attendance = try state.attendance.get((operator, net))
+  attendance.days else every_day
+}
+
 pub fn deliverers_to(state: State, town_key: Str) -> List<Text> {
   claim every operator: Text { result.has(operator) == delivers(state, operator, town_key) }
 
@@ -83,21 +96,28 @@ pub fn covers(state: State, operator: Str, town: Str) -> Bool {
 pub fn add_routes(edit router: http.Router<Text>) {
   router.read("GET /me", show)
   router.write("PUT /me/towns", set_towns)
-  router.write("PUT /me/nets/:id", attend)
   router.read("GET /nets/:id/operators", list_roster)
   router.with(relay.may_end_many_claims, group => {
+    group.write("PUT /me/nets/:id", attend)
     group.write("DELETE /me/nets/:id", leave)
     group.write("DELETE /nets/:id/operators/:call_sign", strike_off)
   })
 }
 
-data Profile is Json { call_sign: Text, nets: List<Text>, towns: List<Text> }
+data Profile is Json {
+  call_sign: Text,
+  nets: List<Text>,
+  days: Map<Text, List<Weekday>>,
+  towns: List<Text>,
+}
 
 fn profile(state: State, operator: Str) -> Profile {
   covered = state.coverage.all_with_key(it => it.operator, operator).values()
+  attended = state.attendance.all().under(operator).to_list()
   Profile {
     call_sign: operators.call_sign_of(state, operator),
     nets: nets_of(state, operator),
+    days: Map.of_pairs(attended.filter_map((((_, net), row)) => (net, try row.days?.list()))),
     towns: covered.map(row => row.town),
   }
 }
@@ -123,14 +143,26 @@ fn set_towns(caller: SignedIn<Text>, request: Request, form: TownsForm) -> Respo
   })
 }
 
-fn attend(caller: SignedIn<Text>, request: Request, id: Str) -> Response {
+type Weekdays = List<Weekday> where not it.is_empty(), "must have at least one day"
+data DaysForm is Json { days: Weekdays? = none }
+
+fn attend(
+  caller: SignedIn<Text>,
+  request: Request,
+  id: Str,
+  body: http.Body,
+  form: http.Later<DaysForm>,
+) -> Response {
+  days = if body.bytes.is_empty() { none } else { form.read().days.map(days => Days.of(days)) }
   database.write(request, caller, (state, tx) => {
     if not state.nets.has(id) { fail error.not_found() }
-    state.attendance.put((tx.user_id, id), Attendance {})
+    has_new_days = state.attendance.get((tx.user_id, id)) is some(was) and was.days != days
+    state.attendance.put((tx.user_id, id), Attendance { days })
     if state.attendance.count_under(tx.user_id) > max_nets_attended {
       fail error.conflict("you attend too many nets", code: "too_many_nets")
     }
 
+    if has_new_days { relay.update_claims(edit state, id, minute_of(tx.now)) }
     http.empty(204)
   })
 }

@@ -229,7 +229,7 @@ fn book(
   }
 
   hop = claimable else fail not_on_offer()
-  if not form.names(state, hop) or not routing.is_next_hop(state, hop, now) { fail not_on_offer() }
+  if not form.names(state, hop) or not routing.can_make_now(state, hop, now) { fail not_on_offer() }
 
   message.claim_hop(hop) catch refusal { fail refused(refusal) }
   state.places.put((hop.net, hop.meeting.starts, id), Place {})
@@ -366,7 +366,7 @@ fn end_broken_claims(edit state: State, net_id: Str, now: Minute) {
   end_repeat_claims(edit state, net_id, standing, now)
 }
 
-// Ends the claims whose meetings won't be held, or that are off the roster. Returns the rest,
+// Ends the claims whose meetings won't be held, or will lack either operator. Returns the rest,
 // oldest message first.
 fn end_unlisted_claims(edit state: State, net_id: Str, now: Minute) -> List<Standing> {
   claim has_only_lost_claims(old state, state)
@@ -397,7 +397,7 @@ fn end_unlisted_claims(edit state: State, net_id: Str, now: Minute) -> List<Stan
     hop = message.claimed_hop() else panic("the index only has claimed messages")
     if net.has_meeting(hop.meeting)
         and not net.is_cancelled(hop.meeting.starts)
-        and routing.both_attend(state, hop) {
+        and routing.both_will_come(state, hop) {
       keeps_place = message.was_passed_at(net_id, hop.meeting.starts)
       standing.push(Standing { id, meeting: hop.meeting, keeps_place })
     } else {
@@ -498,7 +498,7 @@ spec fn has_spared_listed_claims(before: State, after: State) -> Bool {
   }
 }
 
-// A claim that's still on the schedule and roster has only ended if others fill its meeting.
+// A claim that's still listed has only ended if others fill its meeting.
 spec fn has_spared_claims_with_room(before: State, after: State) -> Bool {
   every id: Text {
     if before.claim_of(id) is some(hop) and after.claim_of(id) is none and before.lists(hop) {

@@ -1,10 +1,12 @@
 // Finds a message's earliest route. Routes aren't stored. Each is worked out from the schedules,
 // rosters and places as they are when it's asked for, so none can go stale.
-import ./profiles { attends, delivers }
+import ./nets { Net }
+import ./presence { Days, every_day }
+import ./profiles { attends, delivers, will_be_at }
 import ./schedule { Meeting, Minute }
 import ./state { State }
 
-// One operator passes a message to another, at a meeting of a net that they both attend. Routes
+// One operator passes a message to another, at a meeting that they will both be at. Routes
 // count the message as there when the meeting ends, since it may be passed at any time until then.
 pub data Hop { net: Text, meeting: Meeting, from: Text, to: Text }
 
@@ -34,10 +36,17 @@ pub spec fn is_open(state: State, net_id: Text, meeting: Meeting) -> Bool {
 
 // A message that's ready at this time can make the hop.
 pub spec fn can_make(state: State, hop: Hop, ready: Minute) -> Bool {
-  attends(state, hop.from, hop.net)
-    and attends(state, hop.to, hop.net)
+  will_be_at(state, hop.from, hop.net, hop.meeting.starts)
+    and will_be_at(state, hop.to, hop.net, hop.meeting.starts)
     and is_open(state, hop.net, hop.meeting)
     and ready < hop.meeting.ends
+}
+
+// It can make the hop, and no sooner one between the same two operators on that net.
+pub spec fn is_next_hop(state: State, hop: Hop, ready: Minute) -> Bool {
+  can_make(state, hop, ready) and every meeting: Meeting {
+    if can_make(state, Hop { ..hop, meeting }, ready) { hop.meeting.ends <= meeting.ends }
+  }
 }
 
 // These two say who has the message after the first `count` hops, and when.
@@ -98,41 +107,39 @@ pub spec fn is_as_soon_as_any(state: State, hop: Hop, since: Minute, town_key: T
 
 // ## Meetings
 
-// Returns the net's first meeting that ends after `time`, isn't cancelled and has room.
-pub fn next_open_meeting(state: State, net_id: Str, time: Minute) -> Meeting? {
-  claim if result is some(found) { is_open(state, net_id, found) and time < found.ends }
-  claim every other: Meeting {
-    if is_open(state, net_id, other) and time < other.ends {
-      result is some(found) and found.ends <= other.ends
-    }
-  }
+const forever = Int.max_value()
 
-  net = try state.nets.get(net_id)
-  if not takes_claims(state, net_id) { return none }
-  var first: Meeting? = none
+// Returns the net's first meeting on these days that isn't cancelled and has room, of those that
+// end after `time` and no later than `latest`.
+fn next_open_meeting(
+  state: State,
+  net_id: Str,
+  net: Net,
+  days: Days,
+  time: Minute,
+  latest: Minute,
+) -> Meeting? {
+  var first: Meeting? = none, bound = latest
   for slot in net.slots {
-    invariant if first is some(found) { is_open(state, net_id, found) and time < found.ends }
-
     var meeting = slot.next_meeting(time)
+    if not days.has(meeting.starts) { continue }
 
-    // Most slots are ruled out here, which saves counting their places.
-    if first is some(other) and other.ends <= meeting.ends { continue }
-    while net.is_cancelled(meeting.starts) or places_taken(state, net_id, meeting) >= net.quota {
-      invariant slot.gives(meeting) and time < meeting.ends
-      invariant every other: Meeting {
-        if slot.gives(other) and is_open(state, net_id, other) and time < other.ends {
-          meeting.ends <= other.ends
-        }
-      }
-
+    // Most slots are ruled out by the bound, which saves counting their places.
+    while meeting.ends <= bound and not has_room(state, net_id, net, meeting) {
       meeting = slot.next_meeting(meeting.ends)
     }
 
-    if first is some(other) and other.ends <= meeting.ends { continue }
+    if meeting.ends > bound { continue }
     first = meeting
+    bound = meeting.ends - 1
   }
 
   first
+}
+
+// A cancelled meeting has none.
+fn has_room(state: State, net_id: Str, net: Net, meeting: Meeting) -> Bool {
+  not net.is_cancelled(meeting.starts) and places_taken(state, net_id, meeting) < net.quota
 }
 
 fn takes_claims(state: State, net_id: Str) -> Bool {
@@ -143,15 +150,25 @@ pub fn places_taken(state: State, net_id: Str, meeting: Meeting) -> Int {
   state.places.count_under((net_id, meeting.starts))
 }
 
-// Returns true if a message that's ready now can make the hop, at its net's next open meeting.
-pub fn is_next_hop(state: State, hop: Hop, now: Minute) -> Bool {
-  claim if result { can_make(state, hop, now) }
+// Returns true if a message that's ready now can make the hop.
+pub fn can_make_now(state: State, hop: Hop, now: Minute) -> Bool {
+  claim result == can_make(state, hop, now)
 
-  both_attend(state, hop) and next_open_meeting(state, hop.net, now) == hop.meeting
+  net = state.nets.get(hop.net) else return false
+  now < hop.meeting.ends
+    and net.has_meeting(hop.meeting)
+    and has_room(state, hop.net, net, hop.meeting)
+    and takes_claims(state, hop.net)
+    and both_will_come(state, hop)
 }
 
-pub fn both_attend(state: State, hop: Hop) -> Bool {
-  state.attendance.has((hop.from, hop.net)) and state.attendance.has((hop.to, hop.net))
+pub fn both_will_come(state: State, hop: Hop) -> Bool {
+  claim result
+    == (will_be_at(state, hop.from, hop.net, hop.meeting.starts)
+      and will_be_at(state, hop.to, hop.net, hop.meeting.starts))
+
+  profiles.presence_of(state, hop.from, hop.net)?.has(hop.meeting.starts) == true
+    and profiles.presence_of(state, hop.to, hop.net)?.has(hop.meeting.starts) == true
 }
 
 // ## Routes
@@ -167,12 +184,12 @@ pub fn earliest_route(state: State, origin: Str, since: Minute, town_key: Str) -
 }
 
 // Returns the earliest route's first hop with `to` as its receiver, or none unless that's another
-// operator on its net, through whom the message would arrive just as soon.
+// operator at its meeting, through whom the message would arrive just as soon.
 pub fn first_hop_to(state: State, origin: Str, since: Minute, town_key: Str, to: Str) -> Hop? {
-  claim if result is some(hop) { is_next_hop(state, hop, since) }
+  claim if result is some(hop) { can_make(state, hop, since) }
   claim match earliest_route(state, origin, since, town_key)?.hops.first() {
     some(offered) => if to != origin
-        and attends(state, to, offered.net)
+        and will_be_at(state, to, offered.net, offered.meeting.starts)
         and is_as_soon_as_any(state, Hop { ..offered, to }, since, town_key) {
       result == Hop { ..offered, to }
     } else {
@@ -193,7 +210,7 @@ pub fn first_hop_to(state: State, origin: Str, since: Minute, town_key: Str, to:
   }
 
   hop = Hop { ..offered, to }
-  if to == origin or not both_attend(state, hop) { return none }
+  if to == origin or not both_will_come(state, hop) { return none }
   onward = try earliest_route(state, to, hop.meeting.ends, town_key)
   if onward.arrives <= route.arrives { hop } else { none }
 }
@@ -206,7 +223,7 @@ fn Reach.arrival(self, operator: Str) -> Minute? {
   if operator == @origin { @since } else { @last_hops.get(operator)?.meeting.ends }
 }
 
-spec fn Reach.has_by(self, operator: Text, time: Minute) -> Bool {
+fn Reach.has_by(self, operator: Str, time: Minute) -> Bool {
   @arrival(operator) is some(arrival) and arrival <= time
 }
 
@@ -218,7 +235,6 @@ spec fn Reach.is_sound(self, state: State) -> Bool {
         and @since < hop.meeting.ends
         and @arrival(hop.from) is some(ready)
         and can_make(state, hop, ready)
-        and if hop.from == @origin { next_open_meeting(state, hop.net, @since) == hop.meeting }
     }
   }
 }
@@ -232,104 +248,81 @@ spec fn Reach.is_complete(self, state: State) -> Bool {
   }
 }
 
-// The same, for the hops on one net of a message that's ready at this time.
-spec fn Reach.has_used(self, state: State, net: Text, ready: Minute) -> Bool {
-  every meeting: Meeting {
-    every operator: Text {
-      if is_open(state, net, meeting) and ready < meeting.ends and attends(state, operator, net) {
-        @has_by(operator, meeting.ends)
-      }
-    }
-  }
-}
-
 // Dijkstra's search. Operators are visited in the order that the message can reach them, so each
-// net is only boarded once, by the first of its operators. The answer doesn't rest on that order.
-type Search {
-  reach: Reach,
-  waiting: Heap<(Minute, Text)> = Heap(),
-  boarded: Map<Text, Minute> = Map(),  // when the message is ready for each net
-}
+// meeting is only used once, by the first who will be at it. The answer doesn't rest on that order.
+type Search { reach: Reach, waiting: Heap<(Minute, Text)> = Heap() }
 
-spec fn Search.has_boarded(self, net: Text, time: Minute) -> Bool {
-  @boarded.get(net) is some(ready) and ready <= time
-}
+data Member { operator: Text, presence: Days }
 
-spec fn Search.has_visited(self, state: State, operator: Text, time: Minute) -> Bool {
-  every net: Text {
-    if attends(state, operator, net) { @has_boarded(net, time) }
-  }
-}
-
-// What holds while the operator `visiting` is part way through their nets.
-spec fn Search.is_on_track(self, state: State, visiting: (Minute, Text)?) -> Bool {
-  @reach.is_sound(state)
-    and (every net: Text {
-      if @boarded.get(net) is some(ready) { @reach.has_used(state, net, ready) }
-    })
-    and every operator: Text {
-      if @reach.arrival(operator) is some(time) {
-        visiting == (time, operator)
-          or @waiting.items().has((time, operator))
-          or @has_visited(state, operator, time)
-      }
-    }
+// What's left to do on a net, for a message that's ready at this time or later.
+data Boarding {
+  ready: Minute,
+  behind: List<Member>,  // who may yet get it sooner
+  gaps: Days,            // when nobody who has boarded will be there
 }
 
 pub fn Reach.new(state: State, origin: Str, since: Minute) -> Reach {
   claim result.origin == origin and result.since == since
   claim result.is_sound(state) and result.is_complete(state)
 
-  var search = Search { reach: Reach { origin, since } }
+  var search = Search { reach: Reach { origin, since } }, boarded = Map<Text, Boarding>()
   search.waiting.push((since, origin), (a, b) => a < b)
   loop {
-    invariant search.is_on_track(state, none)
-
     (time, operator) = search.waiting.pop((a, b) => a < b) else return search.reach
 
     // A sooner way to this operator may have been found since.
     if search.reach.arrival(operator) != time { continue }
 
-    nets = profiles.nets_of(state, operator)
-    for done, net in nets {
-      invariant search.is_on_track(state, (time, operator))
-      invariant every i in 0..done { search.has_boarded(nets[i], time) }
-
-      search.board(state, net, operator, time)
+    for net in profiles.nets_of(state, operator) {
+      if edit boarded.get(net) is some(boarding) and boarding.ready <= time {
+        search.board(state, net, edit boarding, operator, time)
+      } else {
+        var boarding = Boarding(state, search.reach, net, time)
+        search.board(state, net, edit boarding, operator, time)
+        boarded[net] = boarding
+      }
     }
-
-    prove search.has_visited(state, operator, time)
   }
 }
 
-// Passes the message to everyone on the net who wouldn't have it by the end of its next meeting.
-fn Search.board(edit self, state: State, net: Str, from: Str, time: Minute) {
-  proved require @is_on_track(state, (time, from))
-  proved require @reach.arrival(from) == time and attends(state, from, net)
-  claim @is_on_track(state, (time, from)) and @reach.arrival(from) == time
-  claim @reach.origin == old @reach.origin and @reach.since == old @reach.since
-  claim @has_boarded(net, time)
-  claim every other: Text {
-    if (old self).has_boarded(other, time) { @has_boarded(other, time) }
+fn Boarding.new(state: State, reach: Reach, net: Str, ready: Minute) -> Boarding {
+  var behind = List<Member>()
+  for operator in profiles.roster_of(state, net) {
+    if reach.has_by(operator, ready) { continue }
+    presence = profiles.presence_of(state, operator, net) else panic("they're on its roster")
+    behind.push(Member { operator, presence })
   }
 
-  if @boarded.get(net) is some(earlier) and earlier <= time { return }
-  if next_open_meeting(state, net, time) is some(meeting) {
-    roster = profiles.roster_of(state, net)
-    for done, to in roster {
-      invariant @is_on_track(state, (time, from)) and @reach.arrival(from) == time
-      invariant @reach.origin == old @reach.origin and @reach.since == old @reach.since
-      invariant identical(@boarded, old @boarded)
-      invariant every i in 0..done { @reach.has_by(roster[i], meeting.ends) }
+  if not behind.is_empty() and not takes_claims(state, net) { behind.clear() }
+  Boarding { ready, behind, gaps: every_day }
+}
 
-      if @reach.arrival(to) is some(known) and known <= meeting.ends { continue }
-      @reach.last_hops[to] = Hop { net, meeting, from, to }
-      @waiting.push((meeting.ends, to), (a, b) => a < b)
-    }
+// Passes the message on at those of the net's meetings that nobody before `from` will be at.
+fn Search.board(
+  edit self,
+  state: State,
+  net_id: Str,
+  edit boarding: Boarding,
+  from: Str,
+  time: Minute,
+) {
+  if boarding.behind.is_empty() or boarding.gaps.is_empty() { return }
+  net = state.nets.get(net_id) else return
+  presence = profiles.presence_of(state, from, net_id) else return
+  filled = boarding.gaps.intersection(presence)
+  boarding.gaps = boarding.gaps.difference(presence)
+  boarding.ready = time
+
+  soonest = next_open_meeting(state, net_id, net, filled, time, forever) else return
+  boarding.behind.retain(member => not @reach.has_by(member.operator, time))
+  for member in boarding.behind {
+    latest = if @reach.arrival(member.operator) is some(known) { known - 1 } else { forever }
+    if latest < soonest.ends { continue }
+    days = filled.intersection(member.presence)
+    meeting = next_open_meeting(state, net_id, net, days, soonest.ends - 1, latest) else continue
+    @reach.last_hops[member.operator] = Hop { net: net_id, meeting, from, to: member.operator }
+    @waiting.push((meeting.ends, member.operator), (a, b) => a < b)
   }
-
-  prove @reach.has_used(state, net, time)
-  @boarded[net] = time
 }
 
 // Returns the earliest route to anyone who delivers to the town, or none if there's no way there.

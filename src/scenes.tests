@@ -37,6 +37,10 @@ pub fn add_net(operators: [TestClient], form: Str) -> Text {
   id
 }
 
+pub fn give_days(operator: TestClient, net: Str, days: List<Text>) -> Reply {
+  operator.put("/me/nets/{net}", json.object().put("days", days).finish())
+}
+
 pub fn cover(operator: TestClient, towns: List<Text>) {
   expect operator.put("/me/towns", json.object().put("towns", towns).finish()).status() == 200
 }

@@ -5,7 +5,7 @@ import ./custody { Message, Miss }
 import ./messages { MessageIndexes }
 import ./nets { Net, NetIndexes }
 import ./operators { Operator, OperatorIndexes }
-import ./profiles { Attendance, AttendanceIndexes, Coverage, CoverageIndexes, attends }
+import ./profiles { Attendance, AttendanceIndexes, Coverage, CoverageIndexes, will_be_at }
 import ./routing { Hop }
 import ./schedule { Minute, minute_of }
 
@@ -119,8 +119,7 @@ pub State is saved_state.Stored {
         and hop.is_same_but_for_end(earlier)
         and minute_of(tx.now) < earlier.meeting.ends
       (hop.from == tx.user_id or is_new_end)
-        and attendance.has((hop.from, hop.net))
-        and attendance.has((hop.to, hop.net))
+        and routing.both_will_come(after, hop)
         and nets.get(hop.net) is some(net)
         and net.has_meeting(hop.meeting)
         and not net.is_cancelled(hop.meeting.starts)
@@ -131,7 +130,7 @@ pub State is saved_state.Stored {
     proved require kept_claims
 
     // Without this, a change could keep every other rule by ending all of the claims. A holder may
-    // release theirs, but not as part of editing its net.
+    // release theirs, but not as part of editing its net or their days.
     claims_stand = messages.all_changes(before.messages, (id, was, now) => {
       (some(earlier), some(message)) = (was, now) else return true
       hop = earlier.claimed_hop() else return true
@@ -139,12 +138,14 @@ pub State is saved_state.Stored {
       others = places.count_under((hop.net, hop.meeting.starts))
         - if places.has((hop.net, hop.meeting.starts, id)) { 1 } else { 0 }
       message.claimed_hop()?.is_same_but_for_end(hop) == true
-        or (tx.user_id == hop.from and before.nets.get(hop.net) == net)
+        or (tx.user_id == hop.from
+          and before.nets.get(hop.net) == net
+          and before.attendance.get((hop.from, hop.net)) == attendance.get((hop.from, hop.net)))
         or message.hops_tried() > earlier.hops_tried()
         or hop.meeting.ends <= minute_of(tx.now)
         or net.unended_meeting(hop.meeting.starts, minute_of(tx.now)) is none
         or net.is_cancelled(hop.meeting.starts)
-        or not (attendance.has((hop.from, hop.net)) and attendance.has((hop.to, hop.net)))
+        or not routing.both_will_come(after, hop)
         or others >= net.quota
     })
 
@@ -243,14 +244,13 @@ pub spec fn State.has_exact_places(self) -> Bool {
   }
 }
 
-// The hop's meeting is on its net's schedule and isn't cancelled, and both operators attend that
-// net.
+// The hop's meeting is on its net's schedule and isn't cancelled, and both operators will be at it.
 pub spec fn State.lists(self, hop: Hop) -> Bool {
   @nets.row(hop.net) is some(net)
     and (any slot in net.slots { slot.gives(hop.meeting) })
     and not net.cancelled.has(hop.meeting.starts)
-    and attends(self, hop.from, hop.net)
-    and attends(self, hop.to, hop.net)
+    and will_be_at(self, hop.from, hop.net, hop.meeting.starts)
+    and will_be_at(self, hop.to, hop.net, hop.meeting.starts)
 }
 
 pub spec fn State.fits_quota(self, hop: Hop) -> Bool {

@@ -1,7 +1,8 @@
 // These tests break each rule in `State.rules` on purpose. The routes never do, so nothing else
 // would notice if a rule were weakened or removed.
+import ./presence { Days }
 import ./routing { Hop }
-import ./schedule { Meeting, Slot, day, moment_of }
+import ./schedule { Meeting, Slot, Weekday, day, moment_of }
 
 // Returns the name of the rule that refuses this edit, or none if it's allowed.
 fn refusal(before: State, user_id: Str, now: Moment, make_edit: fn(edit State)) -> Text? {
@@ -179,6 +180,28 @@ test "a cancelled meeting can't be claimed, and ends only its own claims" {
   for (starts, expected) in cases {
     expect refusal(state, "ann", moment_of(0), after => {
       _ = after.nets.update("valley", net => { net.cancelled = [starts] })
+      after.unbook()
+    }) == expected
+  }
+}
+
+fn State.come_on(edit self, operator: Str, weekday: Weekday) {
+  @attendance.put((operator, "valley"), Attendance { days: Days.of([weekday]) })
+}
+
+test "a hop is only claimed on a day of both its operators, and new days only end one that isn't" {
+  operator = each("ann", "bob")
+  var state = valley()
+  state.come_on(operator, :friday)
+  expect refusal(state, "ann", moment_of(0), after => after.book())
+    == "a holder only claims a hop that can be made"
+
+  state = valley()
+  state.book()
+  cases: List<(Weekday, Text?)> = [(:friday, none), (:thursday, "a claim only ends for a reason")]
+  for (weekday, expected) in cases {
+    expect refusal(state, operator, moment_of(0), after => {
+      after.come_on(operator, weekday)
       after.unbook()
     }) == expected
   }
