@@ -1,6 +1,10 @@
 // When an operator will be on the air. A meeting is judged by its start alone.
 import arrays
-import ./schedule { Minute, Weekday, weekday_of }
+import ./schedule { Meeting, Minute, Slot, Weekday, weekday_of }
+
+pub const forever = Int.max_value()
+
+// ## Days
 
 // A set of weekdays, Monday first.
 pub data Days { chosen: [Bool; 7] }
@@ -17,12 +21,111 @@ pub fn Days.of(weekdays: [Weekday]) -> Days {
 pub fn Days.list(self) -> List<Weekday> { Weekday.all.filter(weekday => @chosen[Int(weekday)]) }
 
 pub fn Days.has(self, starts: Minute) -> Bool { @chosen[weekday_of(starts)] }
-pub fn Days.is_empty(self) -> Bool { @chosen == [false; 7] }
 
-pub fn Days.intersection(self, other: Days) -> Days {
+fn Days.intersection(self, other: Days) -> Days {
   Days { chosen: arrays.filled_by(i => @chosen[i] and other.chosen[i]) }
 }
 
-pub fn Days.difference(self, other: Days) -> Days {
+fn Days.difference(self, other: Days) -> Days {
   Days { chosen: arrays.filled_by(i => @chosen[i] and not other.chosen[i]) }
+}
+
+// ## Time away
+
+pub data Period { from: Minute, until: Minute }
+
+// An operator's periods away, which may overlap.
+pub data Away { periods: Frozen<List<Period>> = Frozen.of([]) }
+
+pub spec fn Away.has(self, starts: Minute) -> Bool {
+  any period in @periods.value { period.from <= starts < period.until }
+}
+
+// Returns a time until which the operator stays away, or this one if they aren't away then.
+pub fn Away.back_from(self, time: Minute) -> Minute {
+  claim result >= time and (result > time) == @has(time)
+  claim every minute: Minute {
+    if time <= minute < result { @has(minute) }
+  }
+
+  var back = time
+  for period in @periods.value {
+    if period.from <= back < period.until { back = period.until }
+  }
+
+  back
+}
+
+// Returns the first minute, from this one on, at which the operator is away.
+fn Away.next_absence(self, time: Minute) -> Minute {
+  claim result >= time
+  claim every minute: Minute {
+    if time <= minute < result { not @has(minute) }
+  }
+
+  var leaves = forever
+  for period in @periods.value {
+    if time < period.until { leaves = min(leaves, max(period.from, time)) }
+  }
+
+  leaves
+}
+
+// ## Both together
+
+// The meetings that start on these days, at or after `from` and before `until`.
+pub data Span { days: Days, from: Minute, until: Minute }
+
+pub spec fn Span.has(self, starts: Minute) -> Bool {
+  @from <= starts < @until and @days.has(starts)
+}
+
+fn Span.is_empty(self) -> Bool { @until <= @from or @days.chosen == [false; 7] }
+
+// Returns the slot's first meeting in the span that ends after `time`.
+pub fn Span.next_meeting(self, slot: Slot, time: Minute) -> Meeting? {
+  claim if result is some(found) {
+    slot.gives(found) and @has(found.starts) and time < found.ends
+  }
+
+  claim every other: Meeting {
+    if slot.gives(other) and @has(other.starts) and time < other.ends {
+      result is some(found) and found.ends <= other.ends
+    }
+  }
+
+  meeting = slot.next_meeting(max(time, @from + slot.minutes - 1))
+  if meeting.starts < @until and @days.has(meeting.starts) { meeting } else { none }
+}
+
+// What an operator has said about their coming to one net.
+pub data Presence { days: Days = every_day, away: Away = Away {} }
+
+pub fn Presence.has(self, starts: Minute) -> Bool {
+  claim result == (@days.has(starts) and not @away.has(starts))
+
+  @days.has(starts) and @away.back_from(starts) == starts
+}
+
+// Narrows the span to the operator's days, and begins it once they're back. Returns none if that
+// leaves nothing.
+pub fn Presence.narrow(self, span: Span) -> Span? {
+  rest = Span { ..span, days: span.days.intersection(@days), from: @away.back_from(span.from) }
+  if rest.is_empty() { none } else { rest }
+}
+
+// Adds the parts of the span for which they will be there to `present`. Returns the other parts.
+pub fn Presence.split(self, span: Span, edit present: List<Span>) -> List<Span> {
+  var absent: List<Span> = [Span { ..span, days: span.days.difference(@days) }]
+  days = span.days.intersection(@days)
+  var from = span.from
+  while from < span.until {
+    back = min(@away.back_from(from), span.until)
+    leaves = min(@away.next_absence(back), span.until)
+    if from < back { absent.push(Span { days, from, until: back }) }
+    if back < leaves { present.push(Span { days, from: back, until: leaves }) }
+    from = leaves
+  }
+
+  absent
 }

@@ -8,7 +8,7 @@ import server/verbs { Verbs }
 import ./nets { Name }
 import ./operators
 import ./paging { Page, Paging }
-import ./presence { Days, every_day }
+import ./presence { Away, Days, Presence, every_day }
 import ./relay
 import ./schedule { Minute, Weekday, minute_of }
 import ./state { State, database }
@@ -54,7 +54,8 @@ pub spec fn attends(state: State, operator: Text, net: Text) -> Bool {
 // The operator is on the net's roster, and hasn't said that they'll miss a meeting with this start.
 pub spec fn will_be_at(state: State, operator: Text, net: Text, starts: Minute) -> Bool {
   state.attendance.row((operator, net)) is some(attendance)
-    and if attendance.days is some(days) { days.has(starts) }
+    and (if attendance.days is some(days) { days.has(starts) })
+    and if state.away.row(operator) is some(away) { not away.has(starts) }
 }
 
 pub spec fn delivers(state: State, operator: Text, town_key: Text) -> Bool {
@@ -76,9 +77,9 @@ pub fn roster_of(state: State, net: Str) -> List<Text> {
 }
 
 // Returns none if the operator isn't on the net's roster.
-pub fn presence_of(state: State, operator: Str, net: Str) -> Days? {
+pub fn presence_of(state: State, operator: Str, net: Str) -> Presence? {
   attendance = try state.attendance.get((operator, net))
-  attendance.days else every_day
+  Presence { days: attendance.days else every_day, away: state.away.get(operator) else Away {} }
 }
 
 pub fn deliverers_to(state: State, town_key: Str) -> List<Text> {

@@ -1,9 +1,9 @@
 // Finds a message's earliest route. Routes aren't stored. Each is worked out from the schedules,
 // rosters and places as they are when it's asked for, so none can go stale.
 import ./nets { Net }
-import ./presence { Days, every_day }
+import ./presence { Away, Presence, Span, every_day, forever }
 import ./profiles { attends, delivers, will_be_at }
-import ./schedule { Meeting, Minute }
+import ./schedule { Meeting, Minute, Slot }
 import ./state { State }
 
 // One operator passes a message to another, at a meeting that they will both be at. Routes
@@ -107,34 +107,52 @@ pub spec fn is_as_soon_as_any(state: State, hop: Hop, since: Minute, town_key: T
 
 // ## Meetings
 
-const forever = Int.max_value()
-
-// Returns the net's first meeting on these days that isn't cancelled and has room, of those that
-// end after `time` and no later than `latest`.
+// Returns the net's first meeting in the spans that the operator will be at and that has room, of
+// those that end after `time` and no later than `latest`.
 fn next_open_meeting(
   state: State,
   net_id: Str,
   net: Net,
-  days: Days,
+  spans: [Span],
+  presence: Presence,
   time: Minute,
   latest: Minute,
 ) -> Meeting? {
   var first: Meeting? = none, bound = latest
-  for slot in net.slots {
-    var meeting = slot.next_meeting(time)
-    if not days.has(meeting.starts) { continue }
-
-    // Most slots are ruled out by the bound, which saves counting their places.
-    while meeting.ends <= bound and not has_room(state, net_id, net, meeting) {
-      meeting = slot.next_meeting(meeting.ends)
+  for whole in spans {
+    if whole.from >= bound { continue }
+    span = presence.narrow(whole) else continue
+    for slot in net.slots {
+      meeting =
+        next_open_in_slot(state, net_id, net, slot, span, presence.away, time, bound) else continue
+      first = meeting
+      bound = meeting.ends - 1
     }
-
-    if meeting.ends > bound { continue }
-    first = meeting
-    bound = meeting.ends - 1
   }
 
   first
+}
+
+fn next_open_in_slot(
+  state: State,
+  net_id: Str,
+  net: Net,
+  slot: Slot,
+  span: Span,
+  away: Away,
+  time: Minute,
+  latest: Minute,
+) -> Meeting? {
+  var after = time
+  loop {
+    meeting = try span.next_meeting(slot, after)
+
+    // Most slots are ruled out here, which saves counting their places.
+    if meeting.ends > latest { return none }
+    back = away.back_from(meeting.starts)
+    if back == meeting.starts and has_room(state, net_id, net, meeting) { return meeting }
+    after = max(meeting.ends, back + slot.minutes - 1)
+  }
 }
 
 // A cancelled meeting has none.
@@ -252,13 +270,13 @@ spec fn Reach.is_complete(self, state: State) -> Bool {
 // meeting is only used once, by the first who will be at it. The answer doesn't rest on that order.
 type Search { reach: Reach, waiting: Heap<(Minute, Text)> = Heap() }
 
-data Member { operator: Text, presence: Days }
+data Member { operator: Text, presence: Presence }
 
 // What's left to do on a net, for a message that's ready at this time or later.
 data Boarding {
   ready: Minute,
   behind: List<Member>,  // who may yet get it sooner
-  gaps: Days,            // when nobody who has boarded will be there
+  gaps: List<Span>,      // when nobody who has boarded will be there
 }
 
 pub fn Reach.new(state: State, origin: Str, since: Minute) -> Reach {
@@ -294,7 +312,30 @@ fn Boarding.new(state: State, reach: Reach, net: Str, ready: Minute) -> Boarding
   }
 
   if not behind.is_empty() and not takes_claims(state, net) { behind.clear() }
-  Boarding { ready, behind, gaps: every_day }
+
+  // No meeting that began a day ago is still on the air.
+  gap = Span { days: every_day, from: ready - schedule.day, until: forever }
+  Boarding { ready, behind, gaps: [gap] }
+}
+
+// Takes the times at which this operator will be there out of the gaps, and returns them.
+fn Boarding.fill_gaps(edit self, net: Net, presence: Presence, time: Minute) -> List<Span> {
+  var filled = List<Span>(), gaps = List<Span>()
+  for gap in @gaps {
+    if presence.narrow(gap) is none {
+      gaps.push(gap)
+      continue
+    }
+
+    // Only keeping the parts that have a meeting stops a large roster from making thousands.
+    for part in presence.split(gap, edit filled) {
+      if net.slots.any(slot => part.next_meeting(slot, time) is not none) { gaps.push(part) }
+    }
+  }
+
+  @gaps = gaps
+  @ready = time
+  filled
 }
 
 // Passes the message on at those of the net's meetings that nobody before `from` will be at.
@@ -309,17 +350,21 @@ fn Search.board(
   if boarding.behind.is_empty() or boarding.gaps.is_empty() { return }
   net = state.nets.get(net_id) else return
   presence = profiles.presence_of(state, from, net_id) else return
-  filled = boarding.gaps.intersection(presence)
-  boarding.gaps = boarding.gaps.difference(presence)
-  boarding.ready = time
-
-  soonest = next_open_meeting(state, net_id, net, filled, time, forever) else return
+  filled = boarding.fill_gaps(net, presence, time)
+  soonest = next_open_meeting(state, net_id, net, filled, presence, time, forever) else return
   boarding.behind.retain(member => not @reach.has_by(member.operator, time))
   for member in boarding.behind {
     latest = if @reach.arrival(member.operator) is some(known) { known - 1 } else { forever }
     if latest < soonest.ends { continue }
-    days = filled.intersection(member.presence)
-    meeting = next_open_meeting(state, net_id, net, days, soonest.ends - 1, latest) else continue
+    meeting = next_open_meeting(
+      state,
+      net_id,
+      net,
+      filled,
+      member.presence,
+      soonest.ends - 1,
+      latest,
+    ) else continue
     @reach.last_hops[member.operator] = Hop { net: net_id, meeting, from, to: member.operator }
     @waiting.push((meeting.ends, member.operator), (a, b) => a < b)
   }

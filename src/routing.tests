@@ -1,6 +1,8 @@
+import random
 import ./nets { Net, Quota }
+import ./presence { Days, Period }
 import ./profiles { Attendance, Coverage }
-import ./schedule { Slot, day, week }
+import ./schedule { Slot, Weekday, day, week }
 import ./state { Place }
 
 const monday = 2_982 * week + 4 * day  // 2027-03-01
@@ -126,4 +128,122 @@ test "a route arrives just when flooding every net would get there" (
 
   expected = flood(nets, deliverers, since).map(half_day => hour(half_day * 12))
   expect state.route_from_ann(hour(since * 12))?.arrives == expected
+}
+
+// ## The same, with days, time away and cancellations
+//
+// Times are in quarter days. Nets meet at the start of some of them, for one, and nothing is ruled
+// out after the third week, except by its weekday.
+
+const quarter = day / 4
+const horizon = 3 * 28
+
+data Seat { who: Who, days: List<Int> }
+data BusyNet { seats: List<Seat>, slots: Set<Int>, cancelled: Set<Int>, full: Set<Int> }
+data Busy { nets: List<BusyNet>, away: List<(Who, Int, Int)> }
+
+fn some_of(edit rng: random.Rng, count: Int, below: Int) -> Set<Int> {
+  Set.of(List.filled_by(count, _ => rng.below(below)))
+}
+
+fn Busy.new(seed: u64) -> Busy {
+  var rng = random.new(seed)
+  nets = List.filled_by(1 + rng.below(3), _ => BusyNet {
+    seats: some_of(edit rng, 6, 5)
+      .keys()
+      .map(who => Seat { who: Who.all[who], days: some_of(edit rng, 1 + rng.below(9), 7).keys() }),
+    slots: some_of(edit rng, 1 + rng.below(28), 28),
+    cancelled: some_of(edit rng, rng.below(40), horizon),
+    full: some_of(edit rng, rng.below(20), horizon),
+  })
+
+  away = List.filled_by(rng.below(30), _ => {
+    from = rng.below(horizon)
+    (Who.all[rng.below(5)], from, min(from + 1 + rng.below(30), horizon))
+  })
+
+  Busy { nets, away }
+}
+
+// Returns who will be at the net in this quarter day, which is nobody unless it takes messages
+// then.
+fn Busy.present(self, net: BusyNet, now: Int) -> List<Who> {
+  if not net.slots.has(now % 28) or net.cancelled.has(now) or net.full.has(now) { return [] }
+  regulars = net.seats.filter(seat => seat.days.has(now / 4 % 7)).map(seat => seat.who)
+  regulars.filter(
+    who => not @away.any(((gone, from, until)) => gone == who and from <= now < until)
+  )
+}
+
+fn Busy.flood(self, deliverer: Who, since: Int) -> Int? {
+  var have: Set<Who> = Set.of([Who.ann])
+  for now in since..horizon + 5 * 28 {
+    if have.has(deliverer) { return now }
+    had = copy have
+    for net in @nets {
+      present = @present(net, now)
+      if present.any(who => had.has(who)) { have.extend(present) }
+    }
+  }
+
+  none
+}
+
+fn Busy.state(self) -> State {
+  var state = State {}
+  for i, net in @nets {
+    id = "{i}"
+    slots = net.slots.keys().sorted().map(at => Slot { start: at * quarter, minutes: quarter })
+    cancelled = net.cancelled.map(at => monday + at * quarter).sorted()
+    state.nets.insert(id, Net {
+      manager: "ann",
+      name: id,
+      frequency: "",
+      quota: 1,
+      slots,
+      cancelled,
+    })
+
+    for at in net.full {
+      state.places.insert((id, monday + at * quarter, "other"), Place {})
+    }
+
+    for seat in net.seats {
+      days = Days.of(seat.days.map(number => Weekday.all[number]))
+      state.attendance.insert((seat.who.name, id), Attendance { days })
+    }
+  }
+
+  for who in Who.all {
+    periods = @away.filter(period => period.0 == who).map(((_, from, until)) => Period {
+      from: monday + from * quarter,
+      until: monday + until * quarter,
+    })
+
+    state.away.insert(who.name, Away { periods: Frozen.of(periods) })
+  }
+
+  state
+}
+
+test "a route arrives just when flooding the meetings that take place would get there" (
+  seed: u64,
+  since: HalfDay,
+) {
+  board = Busy(seed)
+  for deliverer in Who.all {
+    var state = board.state()
+    state.cover(deliverer.name)
+
+    // Meetings are on the air as the search begins.
+    route = state.route_from_ann(monday + since * quarter + 1)
+    expected = board.flood(deliverer, since).map(at => max(at * quarter, since * quarter + 1))
+    expect route.map(found => found.arrives - monday) == expected
+
+    for hop in route?.hops else [] {
+      net = board.nets[hop.net.to_int() else panic("its id is its position")]
+      present = board.present(net, (hop.meeting.starts - monday) / quarter).map(who => who.name)
+      expect present.has(hop.from) and present.has(hop.to)
+    }
+  }
 }

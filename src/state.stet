@@ -5,6 +5,7 @@ import ./custody { Message, Miss }
 import ./messages { MessageIndexes }
 import ./nets { Net, NetIndexes }
 import ./operators { Operator, OperatorIndexes }
+import ./presence { Away }
 import ./profiles { Attendance, AttendanceIndexes, Coverage, CoverageIndexes, will_be_at }
 import ./routing { Hop }
 import ./schedule { Minute, minute_of }
@@ -20,6 +21,8 @@ pub type State {
   // By operator and net.
   pub attendance: store.Table<(Text, Text), Attendance, store.InMemory, AttendanceIndexes> =
     store.Table(),
+
+  pub away: store.Table<Text, Away> = store.Table(),  // by operator
 
   // By town and operator.
   pub coverage: store.Table<(Text, Text), Coverage, store.InMemory, CoverageIndexes> =
@@ -42,7 +45,7 @@ pub State is saved_state.Stored {
   // saved.
   fn rules(before: State, after: State, edit tx: Tx) {
     // A new table won't compile until it's listed here.
-    State { operators, nets, attendance, coverage, messages, places } = after
+    State { operators, nets, attendance, away, coverage, messages, places } = after
 
     kept_call_signs = tx.keeps_rule(
       "a call sign never changes",
@@ -67,6 +70,10 @@ pub State is saved_state.Stored {
 
     kept_volunteered = tx.keeps_rule("nobody is volunteered by someone else", volunteered)
     proved require kept_volunteered
+
+    are_own_dates = away.all_changes(before.away, (id, _, _) => id == tx.user_id)
+    kept_dates = tx.keeps_rule("only an operator says when they're away", are_own_dates)
+    proved require kept_dates
 
     // Taking someone off a roster also ends their claims there.
     left_freely = attendance.all_changes(before.attendance, ((id, net), _, row) => {
@@ -130,7 +137,7 @@ pub State is saved_state.Stored {
     proved require kept_claims
 
     // Without this, a change could keep every other rule by ending all of the claims. A holder may
-    // release theirs, but not as part of editing its net or their days.
+    // release theirs, but not as part of editing its net, their days or their time away.
     claims_stand = messages.all_changes(before.messages, (id, was, now) => {
       (some(earlier), some(message)) = (was, now) else return true
       hop = earlier.claimed_hop() else return true
@@ -140,7 +147,8 @@ pub State is saved_state.Stored {
       message.claimed_hop()?.is_same_but_for_end(hop) == true
         or (tx.user_id == hop.from
           and before.nets.get(hop.net) == net
-          and before.attendance.get((hop.from, hop.net)) == attendance.get((hop.from, hop.net)))
+          and before.attendance.get((hop.from, hop.net)) == attendance.get((hop.from, hop.net))
+          and before.away.get(hop.from) == away.get(hop.from))
         or message.hops_tried() > earlier.hops_tried()
         or hop.meeting.ends <= minute_of(tx.now)
         or net.unended_meeting(hop.meeting.starts, minute_of(tx.now)) is none

@@ -1,6 +1,6 @@
 // These tests break each rule in `State.rules` on purpose. The routes never do, so nothing else
 // would notice if a rule were weakened or removed.
-import ./presence { Days }
+import ./presence { Days, Period }
 import ./routing { Hop }
 import ./schedule { Meeting, Slot, Weekday, day, moment_of }
 
@@ -204,6 +204,37 @@ test "a hop is only claimed on a day of both its operators, and new days only en
       after.come_on(operator, weekday)
       after.unbook()
     }) == expected
+  }
+}
+
+fn State.go_away(edit self, operator: Str, from: Int, until: Int) {
+  @away.put(operator, Away { periods: Frozen.of([Period { from, until }]) })
+}
+
+test "only an operator says when they're away" {
+  rule = "only an operator says when they're away"
+  var state = valley()
+  expect refusal(state, "bob", moment_of(0), after => after.go_away("bob", 0, 9)) is none
+  expect refusal(state, "ann", moment_of(0), after => after.go_away("bob", 0, 9)) == rule
+
+  state.go_away("bob", 0, 9)
+  expect refusal(state, "ann", moment_of(0), after => after.away.remove("bob")) == rule
+}
+
+test "time away rules out a hop, and ends its claim, just if it has the meeting's start" {
+  operator = each("ann", "bob")
+  for (from, until, is_away) in [(60, 61, true), (0, 60, false), (61, 200, false)] {
+    var state = valley()
+    state.go_away(operator, from, until)
+    expect refusal(state, "ann", moment_of(0), after => after.book())
+      == if is_away { "a holder only claims a hop that can be made" } else { none }
+
+    state = valley()
+    state.book()
+    expect refusal(state, operator, moment_of(0), after => {
+      after.go_away(operator, from, until)
+      after.unbook()
+    }) == if is_away { none } else { "a claim only ends for a reason" }
   }
 }
 
