@@ -44,9 +44,10 @@ api $ann GET /messages/$id
 | Route | What it does |
 |-|-|
 | `POST /join`, `/login`, `/logout` | The first two take `call_sign` and `password`, and return the `token` that other routes need |
-| `GET /me` | Your nets, the `days` that you gave for each, and your towns |
+| `GET /me` | Your nets, the `days` that you gave for each, your time `away`, and your towns |
 | `PUT /me/towns` | Replaces the `towns` that you deliver to |
 | `PUT`, `DELETE /me/nets/:id` | Attends or leaves a net. With a body such as `{"days":["tuesday","friday"]}`, you only attend the meetings that start on those days. Without one, you attend them all |
+| `PUT /me/away` | Replaces your list, `away`, of up to 20 periods. You miss every meeting that starts at or after a period's `from` and before its `until`. Both are whole minutes, at most 366 days ahead |
 | `POST /nets`, `PUT /nets/:id` | Enters or edits a net that you manage. Times are in UTC |
 | `POST /nets/:id/cancel`, `/restore` | The manager calls off the meeting with this `starts`, up to 366 days ahead, or puts it back |
 | `GET /nets`, `/nets/:id`, `/nets/:id/operators` | Schedules, the `cancelled` meetings that haven't ended, and rosters |

@@ -5,7 +5,8 @@ import json { Json }
 import time
 import server/scenarios { TestClient, kill, move_clock, start, wait }
 import ./scenes {
-  claim_form, confirm_count, cover, give_days, joined, logged_in, message_form, with_server,
+  claim_form, confirm_count, cover, give_days, go_away, joined, logged_in, message_form,
+  with_server,
 }
 
 with scenarios
@@ -49,7 +50,15 @@ data Message {
   is_delivered: Bool = false,
 }
 
-data Model { now: Int = 9, nets: List<Net>, deliverers: List<Who>, messages: List<Message> }
+data Absence { who: Who, from: Int, until: Int }
+
+data Model {
+  now: Int = 9,
+  nets: List<Net>,
+  deliverers: List<Who>,
+  messages: List<Message>,
+  away: List<Absence> = [],
+}
 
 fn Message.chain(self) -> List<Who> { [@sender] + @passed.map(hop => hop.to) }
 fn Message.last_holder(self) -> Who { @passed.last()?.to else @sender }
@@ -63,7 +72,9 @@ fn Model.load(self, hop: Hop) -> Int {
 
 fn Model.is_at(self, who: Who, hop: Hop) -> Bool {
   net = @nets[hop.net]
-  net.roster.has(who) and net.days[Int(who)].numbers.has(hop.starts % week / 24)
+  net.roster.has(who)
+    and net.days[Int(who)].numbers.has(hop.starts % week / 24)
+    and not @away.any(gone => gone.who == who and gone.from <= hop.starts < gone.until)
 }
 
 fn Model.lists(self, hop: Hop) -> Bool {
@@ -80,7 +91,8 @@ fn Model.can_make(self, hop: Hop, ready: Int) -> Bool {
   ready < hop.ends and @lists(hop) and @load(hop) < @nets[hop.net].quota
 }
 
-// No step rules out a meeting after next week, and three messages can only fill three more.
+// No step rules out a meeting more than two weeks ahead, and three messages can only fill three
+// more.
 fn Model.next_hop(self, net: Int, from: Who, to: Who, ready: Int) -> Hop? {
   for weeks in ready / week..ready / week + 7 {
     for slot, hour in start_hours {
@@ -271,6 +283,8 @@ fn Model.compare(self, server: Server) {
 // ## Steps
 
 type Guesses = Int where 1 <= it <= 4
+type Notice = Int where -3 <= it <= 27
+type HoursAway = Int where 1 <= it <= 200
 type Weeks = Int where 0 <= it <= 1
 
 // `claim_all`, `relay` and `guess` do in one step what random ones would seldom get to.
@@ -285,6 +299,8 @@ type Step =
   | deliver(message: Which)
   | toggle_attendance(net: Which, who: Who)
   | set_days(net: Which, who: Who, days: DaySet)
+  | go_away(who: Who, notice: Notice, hours: HoursAway)
+  | come_back(who: Who)
   | strike_off(net: Which, who: Who)
   | set_quota(net: Which, quota: Quota)
   | set_length(net: Which, slot: Which, length: Length)
@@ -361,6 +377,14 @@ fn Model.take_step(edit self, edit server: Server, step: Step) {
       expect reply.status() == 204
       _ = @nets[net].roster.push_unique(who)
       @nets[net].days[Int(who)] = days
+    }
+    :go_away(who, notice, hours) => {
+      @away.push(Absence { who, from: @now + notice, until: @now + notice + hours })
+      @save_away(server, who)
+    }
+    :come_back(who) => {
+      @away.retain(gone => gone.who != who)
+      @save_away(server, who)
     }
     :strike_off(net, who) => {
       reply = server.client(:ann).delete("/nets/{server.net_ids[net]}/operators/{who.call_sign()}")
@@ -453,6 +477,13 @@ fn Model.save_net(self, server: Server, net: Int) {
   expect server.client(:ann).put("/nets/{server.net_ids[net]}", @nets[net].form()).status() == 200
 }
 
+fn Model.save_away(self, server: Server, who: Who) {
+  periods = @away
+    .filter(gone => gone.who == who)
+    .map(gone => (time.format(moment_at(gone.from)), time.format(moment_at(gone.until))))
+  expect go_away(server.client(who), periods).status() == 200
+}
+
 fn Model.skip(edit self, edit server: Server, hours: Int) {
   move_clock(1h * hours)
   wait(2s)  // for the job that saves a miss
@@ -507,6 +538,23 @@ test "the server agrees with a model whose nets and rosters change" (
   follow(nets, [Step.claim_all] + steps[..8] + [Step.claim_all] + steps[8..])
 }
 
+// Everyone is on every net, so who's on the air decides the routes.
+test "the server agrees with that model as operators and meetings come and go" (
+  lengths: [[Length; 3]; 3],
+  rounds: [(Who, Which, DaySet, Notice, HoursAway, Which); 4],
+) {
+  set_time_limit(5m)
+  nets = lengths.map(own => Net { roster: Who.all.list(), lengths: own, quota: 2 })
+  follow(nets, rounds.flat_map(((who, net, days, notice, hours, which)) => [
+    Step.claim_all,
+    Step.set_days(net, who, days),
+    Step.go_away(Who.all[(Int(who) + which) % 4], notice, hours),
+    Step.claim_to(which, who),
+    Step.toggle_cancelled(net, which, 0),
+    Step.relay(which),
+  ]))
+}
+
 // Bob and Cal share two nets, so they're often just as soon as each other.
 test "a holder may name just those receivers who are as soon as any" (
   setups: [Setup; 3],
@@ -549,6 +597,9 @@ test "the server agrees with that model through each way that a claim can end" {
       :set_days(0, :ann, :monday),
       :claim_all,
       :set_days(0, :ann, :all),
+      :go_away(:cal, 0, 30),
+      :claim_all,
+      :come_back(:cal),
       :strike_off(0, :cal),
       :claim_all,
       :toggle_attendance(0, :bob),

@@ -4,8 +4,8 @@ import server/access_test { Customer }
 import server/request_search
 import server/scenarios { TestClient, kill, move_clock, start, wait }
 import ./scenes {
-  Board, add_net, claim_offer, confirm_count, cover, give_days, joined, logged_in, message_form,
-  net_form, with_server,
+  Board, add_net, claim_offer, confirm_count, cover, give_days, go_away, joined, march, logged_in,
+  message_form, net_form, with_server,
 }
 
 with scenarios
@@ -20,6 +20,7 @@ fn set_up_customer(name: Str) -> Customer {
   }
 
   _ = give_days(receiver, net, ["monday"])
+  _ = go_away(receiver, [(march(2, "00:00"), march(20, "00:00"))])
   cover(receiver, ["{name} town"])
   ids = List.filled_by(4, _ => {
     sender.post("/messages", message_form("{name} town", "HELLO {name}")).text_at("id")

@@ -20,9 +20,10 @@ pub data MessageIndexes {
   awaited_by: store.Index<Text>,  // the sender, until it's delivered
   holder: store.Index<Text>,
 
-  // These three are about the claimed hop.
+  // These four are about the claimed hop.
   net: store.Index<Text>,
   receiver: store.Index<Text>,
+  party: store.Index<Text>,  // both of its operators
   claim_ends: store.Due,
 }
 
@@ -38,6 +39,8 @@ pub MessageIndexes is store.Indexes<Text, Message> {
       // Ending a claim rewrites its message, so one with a long history counts as several.
       @net.add_amount(hop.net, 1 + message.hops_tried() / 10)
       @receiver.add(hop.to)
+      @party.add(hop.from)
+      @party.add(hop.to)
       @claim_ends.add(moment_of(hop.meeting.ends))
     }
   }

@@ -3,7 +3,7 @@
 import json
 import server/scenarios { Reply, anonymous, wait }
 import server/two_worlds
-import ./scenes { Board, claim_offer, confirm_count, cover, joined, with_server }
+import ./scenes { Board, claim_offer, confirm_count, cover, go_away, joined, march, with_server }
 
 with scenarios
 
@@ -70,8 +70,9 @@ test "no reply depends on the words of a message that its caller hasn't held" {
     expect confirm_count(board.cal, ids[0], 1).text_at("error") == "word_count_mismatch"
     expect confirm_count(board.cal, ids[3], 1).text_at("error") == "not_on_air"
 
-    // Only Cal manages Coast.
+    // Only Cal manages Coast, or has a claim to end.
     for outsider in outsiders {
+      _ = go_away(outsider, [(march(8, "00:00"), march(9, "00:00"))])
       for action in ["cancel", "restore"] {
         _ = outsider.post("/nets/{board.coast}/{action}", `{"starts":"2027-03-09T19:00:00Z"}`)
       }

@@ -1,6 +1,7 @@
 // The nets that each operator attends and when, and the towns that they can deliver to.
 import error
 import json { Json }
+import time { Timestamp }
 import unicode
 import server/http { Request, Response, SignedIn }
 import server/store
@@ -8,13 +9,15 @@ import server/verbs { Verbs }
 import ./nets { Name }
 import ./operators
 import ./paging { Page, Paging }
-import ./presence { Away, Days, Presence, every_day }
+import ./presence { Away, Days, Period, Presence, every_day }
 import ./relay
 import ./schedule { Minute, Weekday, minute_of }
 import ./state { State, database }
+import ./views
 
 const max_nets_attended = 30
 const max_towns = 100
+const max_periods_away = 20
 
 // Its key is an operator and a net. If they gave no days, they come on all of them.
 pub data Attendance { days: Days? = none }
@@ -100,25 +103,34 @@ pub fn add_routes(edit router: http.Router<Text>) {
   router.read("GET /nets/:id/operators", list_roster)
   router.with(relay.may_end_many_claims, group => {
     group.write("PUT /me/nets/:id", attend)
+    group.write("PUT /me/away", set_away)
     group.write("DELETE /me/nets/:id", leave)
     group.write("DELETE /nets/:id/operators/:call_sign", strike_off)
   })
 }
 
+data PeriodForm { from: Timestamp, until: Timestamp }
+
 data Profile is Json {
   call_sign: Text,
   nets: List<Text>,
   days: Map<Text, List<Weekday>>,
+  away: List<PeriodForm>,
   towns: List<Text>,
 }
 
 fn profile(state: State, operator: Str) -> Profile {
   covered = state.coverage.all_with_key(it => it.operator, operator).values()
   attended = state.attendance.all().under(operator).to_list()
+  away = state.away.get(operator) else Away {}
   Profile {
     call_sign: operators.call_sign_of(state, operator),
     nets: nets_of(state, operator),
     days: Map.of_pairs(attended.filter_map((((_, net), row)) => (net, try row.days?.list()))),
+    away: away.periods.value.map(period => PeriodForm {
+      from: views.timestamp(period.from),
+      until: views.timestamp(period.until),
+    }),
     towns: covered.map(row => row.town),
   }
 }
@@ -140,6 +152,29 @@ fn set_towns(caller: SignedIn<Text>, request: Request, form: TownsForm) -> Respo
       state.coverage.put((town_key(town), tx.user_id), Coverage { town })
     }
 
+    http.json_of(200, profile(state, tx.user_id))
+  })
+}
+
+type Periods = List<PeriodForm> where it.size <= max_periods_away
+data AwayForm is Json { away: Periods }
+
+fn PeriodForm.to_period(self, now: Minute) -> Period {
+  (some(from), some(until)) = (views.whole_minute(@from), views.whole_minute(@until))
+    else fail error.bad_request("a period's times must be whole minutes")
+  error.check(from < until, "a period must begin before it ends")
+  error.check(until <= now + schedule.max_notice, "a period must end within 366 days")
+  Period { from, until }
+}
+
+fn set_away(caller: SignedIn<Text>, request: Request, form: AwayForm) -> Response {
+  database.write(request, caller, (state, tx) => {
+    now = minute_of(tx.now)
+    periods = form.away
+      .map(period => period.to_period(now))
+      .sorted_by(period => (period.from, period.until))
+    state.away.put(tx.user_id, Away { periods: Frozen.of(periods) })
+    relay.end_claims_during_absence(edit state, tx.user_id, now)
     http.json_of(200, profile(state, tx.user_id))
   })
 }

@@ -308,6 +308,15 @@ pub fn update_claims(edit state: State, net_id: Str, now: Minute) {
   end_broken_claims(edit state, net_id, now)
 }
 
+// Call this after changing an operator's time away. It only looks at their own hops, since their
+// nets may have far more claims than one change could read.
+pub fn end_claims_during_absence(edit state: State, operator: Str, now: Minute) {
+  for id in state.messages.all_with_key(it => it.party, operator).keys() {
+    hop = state.messages.get(id)?.claimed_hop() else panic("the index only has claimed messages")
+    if not routing.both_will_come(state, hop) { _ = end_claim(edit state, id, now) }
+  }
+}
+
 // Gives each claim its meeting's new end, unless that or the old one has come.
 fn move_ends(edit state: State, net_id: Str, now: Minute) {
   claim identical(state, State { ..old state, messages: state.messages })

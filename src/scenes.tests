@@ -41,6 +41,16 @@ pub fn give_days(operator: TestClient, net: Str, days: List<Text>) -> Reply {
   operator.put("/me/nets/{net}", json.object().put("days", days).finish())
 }
 
+pub fn periods_json(periods: [(Text, Text)]) -> Text {
+  items =
+    periods.map(((from, until)) => json.object().put("from", from).put("until", until).finish())
+  "[{items.join(",")}]"
+}
+
+pub fn go_away(operator: TestClient, periods: [(Text, Text)]) -> Reply {
+  operator.put("/me/away", "\{\"away\":{periods_json(periods)}}")
+}
+
 pub fn cover(operator: TestClient, towns: List<Text>) {
   expect operator.put("/me/towns", json.object().put("towns", towns).finish()).status() == 200
 }

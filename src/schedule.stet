@@ -8,7 +8,7 @@ pub const day = 24 * 60
 pub const week = 7 * day
 const first_monday = 4 * day  // 1970 began on a Thursday.
 
-// How far ahead a meeting can be cancelled.
+// How far ahead a meeting can be cancelled, or time away can end.
 pub const max_notice = 366 * day
 
 pub fn minute_of(moment: Moment) -> Minute {
