@@ -35,10 +35,10 @@ fn Days.difference(self, other: Days) -> Days {
 pub data Period { from: Minute, until: Minute }
 
 // An operator's periods away, which may overlap.
-pub data Away { periods: Frozen<List<Period>> = Frozen.of([]) }
+pub data Away { periods: List<Period> = [] } where periods.is_sorted_by(period => period.from)
 
 pub spec fn Away.has(self, starts: Minute) -> Bool {
-  any period in @periods.value { period.from <= starts < period.until }
+  any period in @periods { period.from <= starts < period.until }
 }
 
 // Returns a time until which the operator stays away, or this one if they aren't away then.
@@ -49,8 +49,9 @@ pub fn Away.back_from(self, time: Minute) -> Minute {
   }
 
   var back = time
-  for period in @periods.value {
-    if period.from <= back < period.until { back = period.until }
+  for period in @periods {
+    if back < period.from { break }
+    back = max(back, period.until)
   }
 
   back
@@ -63,12 +64,8 @@ fn Away.next_absence(self, time: Minute) -> Minute {
     if time <= minute < result { not @has(minute) }
   }
 
-  var leaves = forever
-  for period in @periods.value {
-    if time < period.until { leaves = min(leaves, max(period.from, time)) }
-  }
-
-  leaves
+  period = @periods.first_where(period => time < period.until) else return forever
+  max(period.from, time)
 }
 
 // ## Both together

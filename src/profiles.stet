@@ -127,7 +127,7 @@ fn profile(state: State, operator: Str) -> Profile {
     call_sign: operators.call_sign_of(state, operator),
     nets: nets_of(state, operator),
     days: Map.of_pairs(attended.filter_map((((_, net), row)) => (net, try row.days?.list()))),
-    away: away.periods.value.map(period => PeriodForm {
+    away: away.periods.map(period => PeriodForm {
       from: views.timestamp(period.from),
       until: views.timestamp(period.until),
     }),
@@ -173,7 +173,7 @@ fn set_away(caller: SignedIn<Text>, request: Request, form: AwayForm) -> Respons
     periods = form.away
       .map(period => period.to_period(now))
       .sorted_by(period => (period.from, period.until))
-    state.away.put(tx.user_id, Away { periods: Frozen.of(periods) })
+    state.away.put(tx.user_id, Away { periods })
     relay.end_claims_during_absence(edit state, tx.user_id, now)
     http.json_of(200, profile(state, tx.user_id))
   })

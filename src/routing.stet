@@ -275,8 +275,8 @@ data Member { operator: Text, presence: Presence }
 // What's left to do on a net, for a message that's ready at this time or later.
 data Boarding {
   ready: Minute,
-  behind: List<Member>,  // who may yet get it sooner
-  gaps: List<Span>,      // when nobody who has boarded will be there
+  behind: List<Member> = [],  // who may yet get it sooner
+  gaps: List<Span> = [],      // when nobody who has boarded will be there
 }
 
 pub fn Reach.new(state: State, origin: Str, since: Minute) -> Reach {
@@ -303,19 +303,25 @@ pub fn Reach.new(state: State, origin: Str, since: Minute) -> Reach {
   }
 }
 
-fn Boarding.new(state: State, reach: Reach, net: Str, ready: Minute) -> Boarding {
-  var behind = List<Member>()
-  for operator in profiles.roster_of(state, net) {
-    if reach.has_by(operator, ready) { continue }
-    presence = profiles.presence_of(state, operator, net) else panic("they're on its roster")
-    behind.push(Member { operator, presence })
-  }
-
-  if not behind.is_empty() and not takes_claims(state, net) { behind.clear() }
+fn Boarding.new(state: State, reach: Reach, net_id: Str, ready: Minute) -> Boarding {
+  var boarding = Boarding { ready }
+  roster = profiles.roster_of(state, net_id)
+  if roster.all(operator => reach.has_by(operator, ready)) { return boarding }
+  net = state.nets.get(net_id) else return boarding
+  if not takes_claims(state, net_id) { return boarding }
 
   // No meeting that began a day ago is still on the air.
   gap = Span { days: every_day, from: ready - schedule.day, until: forever }
-  Boarding { ready, behind, gaps: [gap] }
+  soonest =
+    next_open_meeting(state, net_id, net, [gap], Presence {}, ready, forever) else return boarding
+  for operator in roster {
+    if reach.has_by(operator, soonest.ends) { continue }
+    presence = profiles.presence_of(state, operator, net_id) else panic("they're on its roster")
+    boarding.behind.push(Member { operator, presence })
+  }
+
+  if not boarding.behind.is_empty() { boarding.gaps.push(gap) }
+  boarding
 }
 
 // Takes the times at which this operator will be there out of the gaps, and returns them.

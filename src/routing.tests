@@ -220,7 +220,7 @@ fn Busy.state(self) -> State {
       until: monday + until * quarter,
     })
 
-    state.away.insert(who.name, Away { periods: Frozen.of(periods) })
+    state.away.insert(who.name, Away { periods: periods.sorted_by(period => period.from) })
   }
 
   state

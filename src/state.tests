@@ -208,7 +208,7 @@ test "a hop is only claimed on a day of both its operators, and new days only en
 }
 
 fn State.go_away(edit self, operator: Str, from: Int, until: Int) {
-  @away.put(operator, Away { periods: Frozen.of([Period { from, until }]) })
+  @away.put(operator, Away { periods: [Period { from, until }] })
 }
 
 test "only an operator says when they're away" {

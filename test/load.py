@@ -15,7 +15,6 @@ import sys
 import threading
 import time
 
-OPERATORS, NETS_EACH = map(int, sys.argv[1:] or [60, 5])
 DAYS = "monday tuesday wednesday thursday friday saturday sunday".split()
 TEXT = "A " * 1000
 local = threading.local()
@@ -72,10 +71,10 @@ def net_form(schedule):
     return {"name": "N" * 100, "frequency": "F" * 100, "quota": 1000, "schedule": schedule}
 
 
-def add_nets(token):
+def add_nets(token, count):
     rng = random.Random(token)
     ids = []
-    for _ in range(NETS_EACH):
+    for _ in range(count):
         schedule = [
             {"day": day, "time": f"{hour + rng.randrange(5):02}:{rng.randrange(60):02}", "minutes": 30}
             for day in DAYS
@@ -158,12 +157,12 @@ def search_during_a_flood(flooder, operator):
         done.result()
 
 
-def main():
+def main(operators, nets_each):
     server = start()
     try:
-        sender, receiver, stand_in, *others = for_each(join, range(OPERATORS))
+        sender, receiver, stand_in, *others = for_each(join, range(operators))
         close_a_net_with_the_most_claims(receiver, others[:6])
-        nets = [net for ids in for_each(add_nets, others) for net in ids]
+        nets = [net for ids in for_each(lambda token: add_nets(token, nets_each), others) for net in ids]
         for_each(lambda token: fill_profile(token, nets), others)
 
         # The sender reaches the whole board, and shares a net that's on the air with the receiver.
@@ -213,4 +212,5 @@ def main():
         server.wait()
 
 
-main()
+if __name__ == "__main__":
+    main(*map(int, sys.argv[1:] or [60, 5]))

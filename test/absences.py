@@ -1,0 +1,86 @@
+#!/usr/bin/env python3
+"""Times routes on boards whose operators are each on 30 nets, and all use days and time away.
+
+PROGRAM is the server, and PORT is a free port. The argument is how many operators there are.
+slow/absences.sh passes 1,000, for which a route has to come within a second.
+"""
+import datetime
+import random
+import sys
+import time
+
+from load import DAYS, add_nets, call, connect, for_each, join, net_form, send, start, timed
+
+MIDNIGHT = datetime.datetime.now(datetime.timezone.utc).replace(hour=0, minute=0, second=0, microsecond=0)
+
+
+def at(days):
+    return (MIDNIGHT + datetime.timedelta(minutes=round(days * 1440))).strftime("%Y-%m-%dT%H:%M:00Z")
+
+
+# Each of these returns an operator's days for each of 30 nets, and their periods away, in days from
+# today. The sender's number is even, and the deliverer's is odd.
+
+
+def ordinary(number, rng):
+    starts = [rng.uniform(0, 350) for _ in range(20)]
+    return [rng.sample(DAYS, 5) for _ in range(30)], [(day, day + rng.uniform(1, 14)) for day in starts]
+
+
+def half_gone_for_a_year(number, rng):
+    days, away = ordinary(number, rng)
+    return days, [(18 * i - 1, 18 * i + 17) for i in range(20)] if number % 2 else away
+
+
+def halves_on_different_days(number, rng):
+    return [rng.sample(DAYS[number % 2 :: 2], 2) for _ in range(30)], ordinary(number, rng)[1]
+
+
+def halves_taking_turns(number, rng):
+    """Each is only there for half a day now and then, and the halves don't meet for a year."""
+    visits = [18 * i + 9 * (number % 2) + 3 + rng.uniform(0, 8) for i in range(19)]
+    home = 2 if number % 2 == 0 else -1
+    return [DAYS] * 30, list(zip([home] + [day + 0.5 for day in visits], visits + [365]))
+
+
+def set_habits(habits, number, token, nets):
+    days, away = habits(number, random.Random(number))
+    for net, own in zip(nets, days):
+        call(token, "PUT", f"/me/nets/{net}", {"days": own})
+    call(token, "PUT", "/me/away", {"away": [{"from": at(a), "until": at(b)} for a, b in away]})
+
+
+def time_routes(tokens, nets, path):
+    attended = [random.Random(number).sample(nets, 30) for number in range(len(tokens))]
+    for habits in (ordinary, half_gone_for_a_year, halves_on_different_days, halves_taking_turns):
+        for_each(lambda n: set_habits(habits, n, tokens[n], attended[n]), range(len(tokens)))
+        began = time.monotonic()
+        route = call(tokens[0], "GET", path, connection=connect())["route"]
+        seconds = time.monotonic() - began
+        print(f"{seconds * 1000:6.0f} ms  {len(nets)} nets, {habits.__name__}", flush=True)
+        assert seconds < max(1, len(tokens) / 1000)
+        assert (route is None) == (habits is halves_on_different_days)
+        if habits in (half_gone_for_a_year, halves_taking_turns):
+            assert route["arrives"] > at(359)
+
+    for_each(lambda n: [call(tokens[n], "DELETE", f"/me/nets/{net}") for net in attended[n]], range(len(tokens)))
+
+
+def main(operators):
+    server = start()
+    try:
+        tokens = for_each(join, range(operators))
+        call(tokens[1], "PUT", "/me/towns", {"towns": ["Salem"]})
+        path = "/messages/" + send(tokens[0], "Salem")
+        nets = [net for ids in for_each(lambda token: add_nets(token, 10), tokens) for net in ids]
+
+        # Everyone is on the same nets, and then there are ever more, with smaller rosters.
+        for count in (30, operators, len(nets)):
+            time_routes(tokens, nets[:count], path)
+    finally:
+        server.kill()
+        server.wait()
+
+
+if __name__ == "__main__":
+    main(*map(int, sys.argv[1:] or [60]))
