@@ -92,6 +92,9 @@ None.
 - A net has up to 28 meetings a week, a quota of 1 to 1,000, and up to 5,000 claims waiting. While
   it has that many, routes go around it. A claim counts as one more for each 10 hops that its message
   has tried.
+- An operator has up to 10,000 claims waiting, to and from them together, counted in the same way.
+  While they have that many, routes go around them, and the messages that they hold wait for a route.
+  Claims that were saved before this limit stand, however many there are.
 - A message has up to 2,000 bytes of text and 500 of addressee, and may try 1,000 hops. After that it
   can only be delivered by its holder.
 - An operator may list 20 periods away. A period's end, and a cancelled meeting's start, may be up to

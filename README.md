@@ -65,6 +65,10 @@ A list returns `items` and `next`, and takes `?limit=` (up to 100) and `?from=`,
 page's `next`. A refusal has a code in `error`, such as `word_count_mismatch` or `not_on_offer`.
 A request's body may have up to 64 KiB (65,536 bytes), counting any JSON escapes. A larger one gets 413.
 
+Going away ends all the claims that it rules out in one change, so an operator may have at most 10,000
+claims waiting, to and from them together. A claim counts as one more for each 10 hops that its message
+has tried. While an operator has that many, no hop to or from them is offered or can be claimed.
+
 Two names are the same town if they differ only in case, or in the white space around and between
 their words. In a town's name, i, I, İ and ı are one letter, and ’ is the same as '. Other spellings
 are different towns, such as "Coeur dAlene" and "Coeur d'Alene", or "Montreal" and "Montréal". Names

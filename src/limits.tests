@@ -4,6 +4,7 @@ import server/saved_state
 import ./custody { Message, Miss, Record, Status }
 import ./nets { Net }
 import ./operators { Operator }
+import ./presence { Away, Period }
 import ./profiles { Attendance, Coverage }
 import ./relay { ClaimForm }
 import ./routing { Hop }
@@ -53,6 +54,42 @@ test "a message goes around a net that can take no more claims, until one of the
 
   _ = relay.release_as(edit state, "0", ann, monday)
   expect add_and_claim(edit state, message).net == "busy"
+}
+
+test "routes go around an operator who has the most claims, until they go away" {
+  var state = two_nets()
+  message = well_traveled(handovers: 0, misses: 990)  // Each of these counts as 100 claims.
+  for _ in 0..100 { _ = add_and_claim(edit state, message) }
+
+  // There's room on a third net, where Cal and Dee meet the two of them.
+  hill = Net {
+    manager: bob,
+    name: "hill",
+    frequency: "",
+    quota: 1,
+    slots: [Slot { start: 0, minutes: 30 }],
+  }
+
+  state.nets.insert("hill", hill)
+  for operator in [ann, bob, "cal", "dee"] {
+    state.attendance.insert((operator, "hill"), Attendance {})
+  }
+
+  state.coverage.insert(("dover", "dee"), Coverage { town: "Dover" })
+  meeting = Meeting { starts: monday, ends: monday + 30 }
+  expect routing.earliest_route(state, "cal", monday, "dover") is not none
+  for (from, to, town) in [("cal", bob, "salem"), (ann, "dee", "dover")] {
+    expect routing.earliest_route(state, from, monday, town) is none
+    expect not routing.can_make_now(state, Hop { net: "hill", meeting, from, to }, monday)
+  }
+
+  _ = relay.release_as(edit state, "0", ann, monday)
+  expect routing.earliest_route(state, "cal", monday, "salem") is not none
+  expect routing.earliest_route(state, ann, monday, "dover") is not none
+
+  state.away.put(bob, Away { periods: [Period { from: monday, until: monday + week }] })
+  relay.end_claims_during_absence(edit state, bob, monday)
+  expect state.places.size() == 0
 }
 
 // A message of the largest size, which Ann holds after this many handovers and misses.

@@ -50,7 +50,10 @@ fn main() {
 
   // One operator can't take up the room for requests, as by queueing searches.
   http_config = http.Config { max_body: 65_536, calls_per_tenant: 32, logged_params: ["id"] }
-  store_options = saved_state.Options { members: members.Options { max_members: max_operators } }
+  store_options = saved_state.Options {
+    members: members.Options { max_members: max_operators },
+    max_change_bytes: relay.max_change_bytes,
+  }
 
   // Check the settings first, since opening the data may upgrade it, and that can't be undone.
   http_config.validate(host)

@@ -37,10 +37,11 @@ pub MessageIndexes is store.Indexes<Text, Message> {
 
     if message.claimed_hop() is some(hop) {
       // Ending a claim rewrites its message, so one with a long history counts as several.
-      @net.add_amount(hop.net, 1 + message.hops_tried() / 10)
+      weight = 1 + message.hops_tried() / 10
+      @net.add_amount(hop.net, weight)
       @receiver.add(hop.to)
-      @party.add(hop.from)
-      @party.add(hop.to)
+      @party.add_amount(hop.from, weight)
+      @party.add_amount(hop.to, weight)
       @claim_ends.add(moment_of(hop.meeting.ends))
     }
   }

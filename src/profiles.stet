@@ -101,9 +101,9 @@ pub fn add_routes(edit router: http.Router<Text>) {
   router.read("GET /me", show)
   router.write("PUT /me/towns", set_towns)
   router.read("GET /nets/:id/operators", list_roster)
+  router.with(relay.may_end_claims_on_many_nets, group => group.write("PUT /me/away", set_away))
   router.with(relay.may_end_many_claims, group => {
     group.write("PUT /me/nets/:id", attend)
-    group.write("PUT /me/away", set_away)
     group.write("DELETE /me/nets/:id", leave)
     group.write("DELETE /nets/:id/operators/:call_sign", strike_off)
   })

@@ -22,6 +22,12 @@ const max_hops_tried = 1_000
 // An edit of a net or its roster may have to end all of its claims in one change.
 pub const may_end_many_claims = http.Options { cpu: 5s }
 
+// Going away ends an operator's claims on all of their nets. Those are limited, but data from
+// before that limit may have 30 full nets' worth, so this and `max_change_bytes` leave room for
+// that many.
+pub const may_end_claims_on_many_nets = http.Options { cpu: 60s, memory: 4 << 30 }
+pub const max_change_bytes = 1 << 30
+
 pub fn add_routes(edit router: http.Router<Text>) {
   router.with(searches.may_search, group => {
     group.read("GET /offers", list_offers)

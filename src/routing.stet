@@ -22,6 +22,9 @@ pub data Route { hops: List<Hop>, deliverer: Text, arrives: Minute }
 // says how many each message counts as.
 const max_claims_per_net = 5_000
 
+// Likewise, going away may have to end all of the claims to and from an operator, on any net.
+const max_claims_per_operator = 10_000
+
 // ## What the claims mean
 
 // The meeting is on the net's schedule, isn't cancelled and doesn't have its full quota, and the
@@ -34,10 +37,15 @@ pub spec fn is_open(state: State, net_id: Text, meeting: Meeting) -> Bool {
     and takes_claims(state, net_id)
 }
 
+// The operator will be at the meeting, and can take on another claim.
+pub spec fn is_available(state: State, operator: Text, net: Text, meeting: Meeting) -> Bool {
+  will_be_at(state, operator, net, meeting.starts) and can_take_claim(state, operator)
+}
+
 // A message that's ready at this time can make the hop.
 pub spec fn can_make(state: State, hop: Hop, ready: Minute) -> Bool {
-  will_be_at(state, hop.from, hop.net, hop.meeting.starts)
-    and will_be_at(state, hop.to, hop.net, hop.meeting.starts)
+  is_available(state, hop.from, hop.net, hop.meeting)
+    and is_available(state, hop.to, hop.net, hop.meeting)
     and is_open(state, hop.net, hop.meeting)
     and ready < hop.meeting.ends
 }
@@ -164,6 +172,10 @@ fn takes_claims(state: State, net_id: Str) -> Bool {
   state.messages.sum_by(it => it.net, net_id) < max_claims_per_net
 }
 
+fn can_take_claim(state: State, operator: Str) -> Bool {
+  state.messages.sum_by(it => it.party, operator) < max_claims_per_operator
+}
+
 pub fn places_taken(state: State, net_id: Str, meeting: Meeting) -> Int {
   state.places.count_under((net_id, meeting.starts))
 }
@@ -177,6 +189,8 @@ pub fn can_make_now(state: State, hop: Hop, now: Minute) -> Bool {
     and net.has_meeting(hop.meeting)
     and has_room(state, hop.net, net, hop.meeting)
     and takes_claims(state, hop.net)
+    and can_take_claim(state, hop.from)
+    and can_take_claim(state, hop.to)
     and both_will_come(state, hop)
 }
 
@@ -207,7 +221,7 @@ pub fn first_hop_to(state: State, origin: Str, since: Minute, town_key: Str, to:
   claim if result is some(hop) { can_make(state, hop, since) }
   claim match earliest_route(state, origin, since, town_key)?.hops.first() {
     some(offered) => if to != origin
-        and will_be_at(state, to, offered.net, offered.meeting.starts)
+        and is_available(state, to, offered.net, offered.meeting)
         and is_as_soon_as_any(state, Hop { ..offered, to }, since, town_key) {
       result == Hop { ..offered, to }
     } else {
@@ -228,7 +242,7 @@ pub fn first_hop_to(state: State, origin: Str, since: Minute, town_key: Str, to:
   }
 
   hop = Hop { ..offered, to }
-  if to == origin or not both_will_come(state, hop) { return none }
+  if to == origin or not can_make_now(state, hop, since) { return none }
   onward = try earliest_route(state, to, hop.meeting.ends, town_key)
   if onward.arrives <= route.arrives { hop } else { none }
 }
@@ -289,7 +303,7 @@ pub fn Reach.new(state: State, origin: Str, since: Minute) -> Reach {
     (time, operator) = search.waiting.pop((a, b) => a < b) else return search.reach
 
     // A sooner way to this operator may have been found since.
-    if search.reach.arrival(operator) != time { continue }
+    if search.reach.arrival(operator) != time or not can_take_claim(state, operator) { continue }
 
     for net in profiles.nets_of(state, operator) {
       if edit boarded.get(net) is some(boarding) and boarding.ready <= time {
@@ -315,7 +329,7 @@ fn Boarding.new(state: State, reach: Reach, net_id: Str, ready: Minute) -> Board
   soonest =
     next_open_meeting(state, net_id, net, [gap], Presence {}, ready, forever) else return boarding
   for operator in roster {
-    if reach.has_by(operator, soonest.ends) { continue }
+    if reach.has_by(operator, soonest.ends) or not can_take_claim(state, operator) { continue }
     presence = profiles.presence_of(state, operator, net_id) else panic("they're on its roster")
     boarding.behind.push(Member { operator, presence })
   }

@@ -1,5 +1,6 @@
 #!/usr/bin/env python3
 """Times routes on boards whose operators are each on 30 nets, and all use days and time away.
+Before that, an operator goes away with the most claims that one may have.
 
 PROGRAM is the server, and PORT is a free port. The argument is how many operators there are.
 slow/absences.sh passes 1,000, for which a route has to come within a second.
@@ -9,7 +10,7 @@ import random
 import sys
 import time
 
-from load import DAYS, add_nets, call, connect, for_each, join, net_form, send, start, timed
+from load import DAYS, add_nets, call, claim_form, connect, for_each, join, net_form, send, start, timed
 
 MIDNIGHT = datetime.datetime.now(datetime.timezone.utc).replace(hour=0, minute=0, second=0, microsecond=0)
 
@@ -66,10 +67,44 @@ def time_routes(tokens, nets, path):
     for_each(lambda n: [call(tokens[n], "DELETE", f"/me/nets/{net}") for net in attended[n]], range(len(tokens)))
 
 
+def rule_out_the_most_claims(receiver, holders):
+    # Their meetings are days away, so that none ends during the test.
+    slot = {"day": DAYS[(MIDNIGHT.weekday() + 3) % 7], "time": "19:00", "minutes": 30}
+    nets = [call(receiver, "POST", "/nets", net_form([slot]))["id"] for _ in range(3)]
+    call(receiver, "PUT", "/me/towns", {"towns": ["Dover"]})
+    for net in nets:
+        call(receiver, "PUT", f"/me/nets/{net}")
+
+    def fill_a_meeting(holder):
+        paths = for_each(lambda _: "/messages/" + send(holder, "Dover"), range(1000))
+        form = claim_form(call(holder, "GET", paths[0])["route"]["hops"][0])
+        for_each(lambda path: call(holder, "POST", path + "/claim", form), paths)
+
+    # Ten holders fill two nets, and the last finds that the receiver can take no more on a third.
+    for number, holder in enumerate(holders):
+        call(holder, "PUT", f"/me/nets/{nets[number // 5]}")
+    for holder in holders[:10]:
+        fill_a_meeting(holder)
+    path = "/messages/" + send(holders[10], "Dover")
+    assert call(holders[10], "GET", path)["route"] is None
+
+    timed(receiver, "PUT", f"/me/nets/{nets[0]}", {"days": [slot["day"]]})
+    timed(receiver, "PUT", "/me/away", {"away": [{"from": at(0), "until": at(365)}]})
+    assert call(receiver, "GET", "/incoming")["items"] == []
+    assert call(holders[10], "GET", path)["route"]["arrives"] > at(365)
+
+    call(receiver, "PUT", "/me/away", {"away": []})
+    for number, holder in enumerate(holders):
+        call(holder, "DELETE", f"/me/nets/{nets[number // 5]}")
+    for net in nets:
+        call(receiver, "DELETE", f"/me/nets/{net}")
+
+
 def main(operators):
     server = start()
     try:
         tokens = for_each(join, range(operators))
+        rule_out_the_most_claims(tokens[2], tokens[3:14])
         call(tokens[1], "PUT", "/me/towns", {"towns": ["Salem"]})
         path = "/messages/" + send(tokens[0], "Salem")
         nets = [net for ids in for_each(lambda token: add_nets(token, 10), tokens) for net in ids]
