@@ -1,11 +1,15 @@
 #!/usr/bin/env python3
-"""Runs the built server on old_data.tar.gz, a data folder that was saved at commit ee8b7df.
+"""Runs the built server on two data folders that older builds saved.
 
-That build counted no wrong counts, and took İ, ı and ’ for other characters than i and '. In its data:
+old_data.tar.gz is from commit ee8b7df. That build counted no wrong counts, and took İ, ı and ’ for
+other characters than i and '. In its data:
 - W1ANN manages a net, which she and W1BOB attend.
 - W1BOB lists İzmir, Diyarbakır and Coeur d'Alene. W1CAL lists both Iğdır and IĞDIR.
 - W1ANN has sent three messages of four words. The first is for İZMİR, and had no route. She has passed
   the second to W1BOB. The third has missed a hop, and is claimed again.
+
+old_claims.tar.gz is from commit b680a5e, which had no days, time away or cancellations. W1ANN has filled
+a weekly net with claims to W1BOB, so that the last of them stands until 22 December 2036.
 """
 import datetime
 import json
@@ -36,7 +40,7 @@ def send(token, town):
     return "/messages/" + call(token, "POST", "/messages", form)["id"]
 
 
-def check():
+def check_counts_and_towns():
     ann, bob, cal = map(log_in, ["W1ANN", "W1BOB", "W1CAL"])
     missed, passed, to_izmir = ["/messages/" + item["id"] for item in call(ann, "GET", "/messages")["items"]]
 
@@ -67,11 +71,30 @@ def check():
     assert call(cal, "PUT", "/me/towns", {"towns": ["Iğdır", "IĞDIR"]})["towns"] == ["IĞDIR"]
 
 
-def main():
-    with tarfile.open(os.path.join(os.path.dirname(__file__), "old_data.tar.gz")) as archive:
-        os.mkdir("data", 0o700)
-        archive.extractall("data")
-    server = subprocess.Popen([os.environ["PROGRAM"]], stdout=subprocess.PIPE, stderr=open("log", "a"))
+def check_claims():
+    ann, bob = map(log_in, ["W1ANN", "W1BOB"])
+    for token in (ann, bob):
+        profile = call(token, "GET", "/me")
+        assert (profile["days"], profile["away"], len(profile["nets"])) == ({}, [], 1)
+    assert [net["cancelled"] for net in call(ann, "GET", "/nets")["items"]] == [[]]
+
+    last = "/messages/" + call(ann, "GET", "/messages")["items"][0]["id"]
+    assert call(ann, "GET", last)["claimed_hop"]["starts"] == "2036-12-22T18:00:00Z"
+
+    # Going away finds the old claims, and leaves the later ones.
+    soon = call(bob, "GET", "/incoming?limit=100")["items"][1]
+    period = {"from": soon["claimed_hop"]["starts"], "until": soon["claimed_hop"]["ends"]}
+    call(bob, "PUT", "/me/away", {"away": [period]})
+    assert call(ann, "GET", "/messages/" + soon["id"])["status"] == "waiting"
+    assert call(ann, "GET", last)["status"] == "claimed"
+
+
+def run(name, check):
+    with tarfile.open(os.path.join(os.path.dirname(__file__), name + ".tar.gz")) as archive:
+        os.mkdir(name, 0o700)
+        archive.extractall(name)
+    settings = {**os.environ, "DATA": name}
+    server = subprocess.Popen([os.environ["PROGRAM"]], env=settings, stdout=subprocess.PIPE, stderr=open("log", "a"))
     try:
         assert server.stdout.readline(), "the server didn't start"
         check()
@@ -80,4 +103,5 @@ def main():
         server.wait()
 
 
-main()
+run("old_data", check_counts_and_towns)
+run("old_claims", check_claims)
