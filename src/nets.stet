@@ -68,6 +68,16 @@ pub fn Net.is_cancelled(self, starts: Minute) -> Bool {
 // Returns the net with these meetings cancelled, leaving out any that isn't on its schedule. One
 // that has ended is kept for as long as a new length could put it back on the air.
 fn Net.with_cancelled(self, cancelled: [Minute], now: Minute) -> Net {
+  claim result == Net { ..self, cancelled: result.cancelled }
+  claim every starts in result.cancelled { cancelled.has(starts) }
+  claim every meeting: Meeting {
+    if cancelled.has(meeting.starts)
+        and (any slot in @slots { slot.gives(meeting) })
+        and now < meeting.starts + schedule.day {
+      result.cancelled.has(meeting.starts)
+    }
+  }
+
   kept = cancelled.filter(starts => {
     now < starts + schedule.day and @unended_meeting(starts, starts) is not none
   })

@@ -12,10 +12,7 @@ pub data Days { chosen: [Bool; 7] }
 pub const every_day = Days { chosen: [true; 7] }
 
 pub fn Days.of(weekdays: [Weekday]) -> Days {
-  var chosen = [false; 7]
-  for weekday in weekdays { chosen[Int(weekday)] = true }
-
-  Days { chosen }
+  Days { chosen: arrays.filled_by(i => weekdays.has(Weekday.all[i])) }
 }
 
 pub fn Days.list(self) -> List<Weekday> { Weekday.all.filter(weekday => @chosen[Int(weekday)]) }
@@ -77,6 +74,10 @@ pub spec fn Span.has(self, starts: Minute) -> Bool {
   @from <= starts < @until and @days.has(starts)
 }
 
+pub spec fn any_has(spans: [Span], starts: Minute) -> Bool {
+  any span in spans { span.has(starts) }
+}
+
 fn Span.is_empty(self) -> Bool { @until <= @from or @days.chosen == [false; 7] }
 
 // Returns the slot's first meeting in the span that ends after `time`.
@@ -98,8 +99,12 @@ pub fn Span.next_meeting(self, slot: Slot, time: Minute) -> Meeting? {
 // What an operator has said about their coming to one net.
 pub data Presence { days: Days = every_day, away: Away = Away {} }
 
+pub spec fn Presence.includes(self, starts: Minute) -> Bool {
+  @days.has(starts) and not @away.has(starts)
+}
+
 pub fn Presence.has(self, starts: Minute) -> Bool {
-  claim result == (@days.has(starts) and not @away.has(starts))
+  claim result == @includes(starts)
 
   @days.has(starts) and @away.back_from(starts) == starts
 }
@@ -107,16 +112,40 @@ pub fn Presence.has(self, starts: Minute) -> Bool {
 // Narrows the span to the operator's days, and begins it once they're back. Returns none if that
 // leaves nothing.
 pub fn Presence.narrow(self, span: Span) -> Span? {
+  claim every starts: Minute {
+    (span.has(starts) and @includes(starts))
+      == (result is some(part) and part.has(starts) and not @away.has(starts))
+  }
+
   rest = Span { ..span, days: span.days.intersection(@days), from: @away.back_from(span.from) }
   if rest.is_empty() { none } else { rest }
 }
 
 // Adds the parts of the span for which they will be there to `present`. Returns the other parts.
 pub fn Presence.split(self, span: Span, edit present: List<Span>) -> List<Span> {
+  claim every starts: Minute {
+    any_has(present, starts)
+        == (any_has(old present, starts) or (span.has(starts) and @includes(starts)))
+      and if span.has(starts) and not @includes(starts) { any_has(result, starts) }
+  }
+
   var absent: List<Span> = [Span { ..span, days: span.days.difference(@days) }]
   days = span.days.intersection(@days)
   var from = span.from
   while from < span.until {
+    invariant span.from <= from
+    invariant every starts: Minute {
+      any_has(present, starts)
+        == (any_has(old present, starts)
+          or (span.has(starts) and starts < from and @includes(starts)))
+    }
+
+    invariant every starts: Minute {
+      if span.has(starts) and (not @days.has(starts) or (starts < from and @away.has(starts))) {
+        any_has(absent, starts)
+      }
+    }
+
     back = min(@away.back_from(from), span.until)
     leaves = min(@away.next_absence(back), span.until)
     if from < back { absent.push(Span { days, from, until: back }) }

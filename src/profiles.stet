@@ -81,6 +81,11 @@ pub fn roster_of(state: State, net: Str) -> List<Text> {
 
 // Returns none if the operator isn't on the net's roster.
 pub fn presence_of(state: State, operator: Str, net: Str) -> Presence? {
+  claim (result is not none) == attends(state, operator, net)
+  claim every starts: Minute {
+    will_be_at(state, operator, net, starts) == (result is some(found) and found.includes(starts))
+  }
+
   attendance = try state.attendance.get((operator, net))
   Presence { days: attendance.days else every_day, away: state.away.get(operator) else Away {} }
 }

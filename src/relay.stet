@@ -317,7 +317,22 @@ pub fn update_claims(edit state: State, net_id: Str, now: Minute) {
 // Call this after changing an operator's time away. It only looks at their own hops, since their
 // nets may have far more claims than one change could read.
 pub fn end_claims_during_absence(edit state: State, operator: Str, now: Minute) {
-  for id in state.messages.all_with_key(it => it.party, operator).keys() {
+  claim has_only_lost_claims(old state, state)
+    and has_only_ended_absent_claims(old state, state, now)
+  claim every id: Text {
+    if state.claim_of(id) is some(hop) and (hop.from == operator or hop.to == operator) {
+      state.has_both(hop)
+    }
+  }
+
+  claimed = state.messages.all_with_key(it => it.party, operator).keys()
+  for done, id in claimed {
+    invariant has_only_lost_claims(old state, state)
+    invariant has_only_ended_absent_claims(old state, state, now)
+    invariant every i in 0..done {
+      if state.claim_of(claimed[i]) is some(hop) { state.has_both(hop) }
+    }
+
     hop = state.messages.get(id)?.claimed_hop() else panic("the index only has claimed messages")
     if not routing.both_will_come(state, hop) { _ = end_claim(edit state, id, now) }
   }
@@ -551,8 +566,7 @@ spec fn has_only_lost_claims(before: State, after: State) -> Bool {
     }
 }
 
-// A message has only changed if its claim on this net couldn't be made. It's a miss if the meeting
-// had ended.
+// A message has only changed if its claim on this net couldn't be made.
 spec fn has_spared_sound_claims(before: State, after: State, net_id: Text, now: Minute) -> Bool {
   every id: Text {
     after.messages.row(id) == before.messages.row(id)
@@ -561,15 +575,32 @@ spec fn has_spared_sound_claims(before: State, after: State, net_id: Text, now: 
         and hop.net == net_id
         and not (before.lists(hop) and before.fits_quota(hop))
         and after.messages.row(id) is some(message)
-        and message.status is :waiting
-        and message.differs_only_in_claims(was)
-        and message.misses
-          == if hop.meeting.ends <= now {
-            was.misses + [Miss { hop, wrong_counts: was.wrong_counts }]
-          } else {
-            was.misses
-          })
+        and has_ended_claim(was, message, hop, now))
   }
+}
+
+// The same, for a claim on any net that one of its operators won't be there for.
+spec fn has_only_ended_absent_claims(before: State, after: State, now: Minute) -> Bool {
+  every id: Text {
+    after.messages.row(id) == before.messages.row(id)
+      or (before.messages.row(id) is some(was)
+        and was.status is :claimed(hop)
+        and not before.has_both(hop)
+        and after.messages.row(id) is some(message)
+        and has_ended_claim(was, message, hop, now))
+  }
+}
+
+// It's a miss if the meeting had ended.
+spec fn has_ended_claim(was: Message, message: Message, hop: Hop, now: Minute) -> Bool {
+  message.status is :waiting
+    and message.differs_only_in_claims(was)
+    and message.misses
+      == if hop.meeting.ends <= now {
+        was.misses + [Miss { hop, wrong_counts: was.wrong_counts }]
+      } else {
+        was.misses
+      }
 }
 
 // ## Receiving and delivering

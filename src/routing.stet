@@ -1,7 +1,7 @@
 // Finds a message's earliest route. Routes aren't stored. Each is worked out from the schedules,
 // rosters and places as they are when it's asked for, so none can go stale.
 import ./nets { Net }
-import ./presence { Away, Presence, Span, every_day, forever }
+import ./presence { Away, Presence, Span, any_has, every_day, forever }
 import ./profiles { attends, delivers, will_be_at }
 import ./schedule { Meeting, Minute, Slot }
 import ./state { State }
@@ -126,41 +126,122 @@ fn next_open_meeting(
   time: Minute,
   latest: Minute,
 ) -> Meeting? {
+  proved require state.nets.row(net_id) == net and takes_claims(state, net_id)
+  claim if result is some(found) {
+    is_open(state, net_id, found)
+      and any_has(spans, found.starts)
+      and presence.includes(found.starts)
+      and time < found.ends <= latest
+  }
+
+  claim every other: Meeting {
+    if is_open(state, net_id, other)
+        and any_has(spans, other.starts)
+        and presence.includes(other.starts)
+        and time < other.ends <= latest {
+      result is some(found) and found.ends <= other.ends
+    }
+  }
+
   var first: Meeting? = none, bound = latest
-  for whole in spans {
+  for done, whole in spans {
+    invariant match first {
+      some(found) => is_open(state, net_id, found)
+        and any_has(spans, found.starts)
+        and presence.includes(found.starts)
+        and time < found.ends <= latest
+        and bound == found.ends - 1
+      none => bound == latest
+    }
+
+    invariant every other: Meeting {
+      every i in 0..done {
+        if is_open(state, net_id, other)
+            and spans[i].has(other.starts)
+            and presence.includes(other.starts)
+            and time < other.ends {
+          bound < other.ends
+        }
+      }
+    }
+
     if whole.from >= bound { continue }
     span = presence.narrow(whole) else continue
-    for slot in net.slots {
-      meeting =
-        next_open_in_slot(state, net_id, net, slot, span, presence.away, time, bound) else continue
-      first = meeting
-      bound = meeting.ends - 1
-    }
+    meeting = next_open_in_span(state, net_id, net, span, presence.away, time, bound) else continue
+    first = meeting
+    bound = meeting.ends - 1
   }
 
   first
 }
 
-fn next_open_in_slot(
+// The meeting is open, and in the span, and the operator isn't away for it.
+spec fn suits(state: State, net_id: Text, span: Span, away: Away, meeting: Meeting) -> Bool {
+  is_open(state, net_id, meeting) and span.has(meeting.starts) and not away.has(meeting.starts)
+}
+
+fn next_open_in_span(
   state: State,
   net_id: Str,
   net: Net,
-  slot: Slot,
   span: Span,
   away: Away,
   time: Minute,
   latest: Minute,
 ) -> Meeting? {
-  var after = time
-  loop {
-    meeting = try span.next_meeting(slot, after)
-
-    // Most slots are ruled out here, which saves counting their places.
-    if meeting.ends > latest { return none }
-    back = away.back_from(meeting.starts)
-    if back == meeting.starts and has_room(state, net_id, net, meeting) { return meeting }
-    after = max(meeting.ends, back + slot.minutes - 1)
+  proved require state.nets.row(net_id) == net and takes_claims(state, net_id)
+  claim if result is some(found) {
+    suits(state, net_id, span, away, found) and time < found.ends <= latest
   }
+
+  claim every other: Meeting {
+    if suits(state, net_id, span, away, other) and time < other.ends <= latest {
+      result is some(found) and found.ends <= other.ends
+    }
+  }
+
+  var first: Meeting? = none, bound = latest
+  for done, slot in net.slots {
+    invariant match first {
+      some(found) => suits(state, net_id, span, away, found)
+        and time < found.ends <= latest
+        and bound == found.ends - 1
+      none => bound == latest
+    }
+
+    invariant every other: Meeting {
+      every i in 0..done {
+        if net.slots[i].gives(other)
+            and suits(state, net_id, span, away, other)
+            and time < other.ends {
+          bound < other.ends
+        }
+      }
+    }
+
+    var after = time
+
+    // Most slots are ruled out by the bound, which saves counting their places.
+    while span.next_meeting(slot, after) is some(meeting) and meeting.ends <= bound {
+      invariant time <= after
+      invariant every other: Meeting {
+        if slot.gives(other) and suits(state, net_id, span, away, other) and time < other.ends {
+          after < other.ends
+        }
+      }
+
+      back = away.back_from(meeting.starts)
+      if back == meeting.starts and has_room(state, net_id, net, meeting) {
+        first = meeting
+        bound = meeting.ends - 1
+        break
+      }
+
+      after = max(meeting.ends, back + slot.minutes - 1)
+    }
+  }
+
+  first
 }
 
 // A cancelled meeting has none.
@@ -280,17 +361,70 @@ spec fn Reach.is_complete(self, state: State) -> Bool {
   }
 }
 
+// The same, for the hops on one net from an operator who has the message at this time.
+spec fn Reach.has_used(self, state: State, net: Text, from: Text, ready: Minute) -> Bool {
+  every meeting: Meeting {
+    every to: Text {
+      if can_make(state, Hop { net, meeting, from, to }, ready) { @has_by(to, meeting.ends) }
+    }
+  }
+}
+
+// Nobody gets the message later than they did.
+spec fn Reach.improves_on(self, earlier: Reach) -> Bool {
+  (@origin, @since) == (earlier.origin, earlier.since) and every operator: Text {
+    if earlier.arrival(operator) is some(time) { @has_by(operator, time) }
+  }
+}
+
 // Dijkstra's search. Operators are visited in the order that the message can reach them, so each
 // meeting is only used once, by the first who will be at it. The answer doesn't rest on that order.
 type Search { reach: Reach, waiting: Heap<(Minute, Text)> = Heap() }
 
+// What holds while the operator `visiting` is part way through their nets.
+spec fn Search.is_on_track(self, state: State, visiting: (Minute, Text)?) -> Bool {
+  @reach.is_sound(state) and every operator: Text {
+    if @reach.arrival(operator) is some(time) {
+      visiting == (time, operator)
+        or @waiting.items().has((time, operator))
+        or every net: Text { @reach.has_used(state, net, operator, time) }
+    }
+  }
+}
+
 data Member { operator: Text, presence: Presence }
+
+spec fn Member.is_on(self, state: State, net: Text) -> Bool {
+  takes_claims(state, net) and can_take_claim(state, @operator) and every starts: Minute {
+    @presence.includes(starts) == will_be_at(state, @operator, net, starts)
+  }
+}
 
 // What's left to do on a net, for a message that's ready at this time or later.
 data Boarding {
   ready: Minute,
   behind: List<Member> = [],  // who may yet get it sooner
   gaps: List<Span> = [],      // when nobody who has boarded will be there
+}
+
+// If a meeting would get the message to an operator sooner, they're behind and it's in a gap.
+spec fn Boarding.is_on_track(self, state: State, net: Text, reach: Reach) -> Bool {
+  (every member in @behind { member.is_on(state, net) }) and every meeting: Meeting {
+    every operator: Text {
+      if is_open(state, net, meeting)
+          and @ready < meeting.ends
+          and is_available(state, operator, net, meeting)
+          and not reach.has_by(operator, meeting.ends) {
+        any_has(@gaps, meeting.starts) and any member in @behind { member.operator == operator }
+      }
+    }
+  }
+}
+
+spec fn are_on_track(state: State, boarded: Map<Text, Boarding>, reach: Reach) -> Bool {
+  every net: Text {
+    if boarded.get(net) is some(boarding) { boarding.is_on_track(state, net, reach) }
+  }
 }
 
 pub fn Reach.new(state: State, origin: Str, since: Minute) -> Reach {
@@ -300,24 +434,55 @@ pub fn Reach.new(state: State, origin: Str, since: Minute) -> Reach {
   var search = Search { reach: Reach { origin, since } }, boarded = Map<Text, Boarding>()
   search.waiting.push((since, origin), (a, b) => a < b)
   loop {
+    invariant search.is_on_track(state, none) and are_on_track(state, boarded, search.reach)
+    invariant search.reach.origin == origin and search.reach.since == since
+
     (time, operator) = search.waiting.pop((a, b) => a < b) else return search.reach
 
     // A sooner way to this operator may have been found since.
     if search.reach.arrival(operator) != time or not can_take_claim(state, operator) { continue }
 
-    for net in profiles.nets_of(state, operator) {
-      if edit boarded.get(net) is some(boarding) and boarding.ready <= time {
-        search.board(state, net, edit boarding, operator, time)
-      } else {
-        var boarding = Boarding(state, search.reach, net, time)
-        search.board(state, net, edit boarding, operator, time)
-        boarded[net] = boarding
-      }
+    nets = profiles.nets_of(state, operator)
+    for done, net in nets {
+      invariant search.is_on_track(state, (time, operator))
+        and are_on_track(state, boarded, search.reach)
+      invariant search.reach.origin == origin and search.reach.since == since
+      invariant search.reach.arrival(operator) == time
+      invariant every i in 0..done { search.reach.has_used(state, nets[i], operator, time) }
+
+      search.visit(state, edit boarded, net, operator, time)
     }
+
+    prove every net: Text { search.reach.has_used(state, net, operator, time) }
+  }
+}
+
+fn Search.visit(
+  edit self,
+  state: State,
+  edit boarded: Map<Text, Boarding>,
+  net: Str,
+  from: Str,
+  time: Minute,
+) {
+  proved require @is_on_track(state, (time, from)) and are_on_track(state, boarded, @reach)
+  proved require @reach.arrival(from) == time and can_take_claim(state, from)
+  claim @is_on_track(state, (time, from)) and are_on_track(state, boarded, @reach)
+  claim @reach.arrival(from) == time and @reach.improves_on(old @reach)
+  claim @reach.has_used(state, net, from, time)
+
+  if edit boarded.get(net) is some(boarding) and boarding.ready <= time {
+    @board(state, net, edit boarding, from, time)
+  } else {
+    var boarding = Boarding(state, @reach, net, time)
+    @board(state, net, edit boarding, from, time)
+    boarded[net] = boarding
   }
 }
 
 fn Boarding.new(state: State, reach: Reach, net_id: Str, ready: Minute) -> Boarding {
+  claim result.ready == ready and result.is_on_track(state, net_id, reach)
+
   var boarding = Boarding { ready }
   roster = profiles.roster_of(state, net_id)
   if roster.all(operator => reach.has_by(operator, ready)) { return boarding }
@@ -328,7 +493,15 @@ fn Boarding.new(state: State, reach: Reach, net_id: Str, ready: Minute) -> Board
   gap = Span { days: every_day, from: ready - schedule.day, until: forever }
   soonest =
     next_open_meeting(state, net_id, net, [gap], Presence {}, ready, forever) else return boarding
-  for operator in roster {
+  for done, operator in roster {
+    invariant boarding.ready == ready
+      and every member in boarding.behind { member.is_on(state, net_id) }
+    invariant every i in 0..done {
+      reach.has_by(roster[i], soonest.ends)
+        or not can_take_claim(state, roster[i])
+        or any member in boarding.behind { member.operator == roster[i] }
+    }
+
     if reach.has_by(operator, soonest.ends) or not can_take_claim(state, operator) { continue }
     presence = profiles.presence_of(state, operator, net_id) else panic("they're on its roster")
     boarding.behind.push(Member { operator, presence })
@@ -340,22 +513,59 @@ fn Boarding.new(state: State, reach: Reach, net_id: Str, ready: Minute) -> Board
 
 // Takes the times at which this operator will be there out of the gaps, and returns them.
 fn Boarding.fill_gaps(edit self, net: Net, presence: Presence, time: Minute) -> List<Span> {
+  claim @ready == time and identical(@behind, old @behind)
+  claim every starts: Minute {
+    any_has(result, starts) == (any_has(old @gaps, starts) and presence.includes(starts))
+  }
+
+  claim every meeting: Meeting {
+    if (any slot in net.slots { slot.gives(meeting) })
+        and time < meeting.ends
+        and any_has(old @gaps, meeting.starts)
+        and not presence.includes(meeting.starts) {
+      any_has(@gaps, meeting.starts)
+    }
+  }
+
   var filled = List<Span>(), gaps = List<Span>()
-  for gap in @gaps {
+  for done, gap in @gaps {
+    invariant every starts: Minute {
+      any_has(filled, starts) == (any_has(@gaps[..done], starts) and presence.includes(starts))
+    }
+
+    invariant every meeting: Meeting {
+      if (any slot in net.slots { slot.gives(meeting) })
+          and time < meeting.ends
+          and any_has(@gaps[..done], meeting.starts)
+          and not presence.includes(meeting.starts) {
+        any_has(gaps, meeting.starts)
+      }
+    }
+
     if presence.narrow(gap) is none {
       gaps.push(gap)
       continue
     }
 
     // Only keeping the parts that have a meeting stops a large roster from making thousands.
-    for part in presence.split(gap, edit filled) {
-      if net.slots.any(slot => part.next_meeting(slot, time) is not none) { gaps.push(part) }
-    }
+    gaps.append(with_meetings(net, presence.split(gap, edit filled), time))
   }
 
   @gaps = gaps
   @ready = time
   filled
+}
+
+fn with_meetings(net: Net, spans: [Span], time: Minute) -> List<Span> {
+  claim every meeting: Meeting {
+    if (any slot in net.slots { slot.gives(meeting) })
+        and time < meeting.ends
+        and any_has(spans, meeting.starts) {
+      any_has(result, meeting.starts)
+    }
+  }
+
+  spans.filter(span => net.slots.any(slot => span.next_meeting(slot, time) is not none))
 }
 
 // Passes the message on at those of the net's meetings that nobody before `from` will be at.
@@ -367,14 +577,36 @@ fn Search.board(
   from: Str,
   time: Minute,
 ) {
+  proved require @is_on_track(state, (time, from)) and boarding.is_on_track(state, net_id, @reach)
+  proved require @reach.arrival(from) == time
+    and can_take_claim(state, from)
+    and boarding.ready <= time
+  claim @is_on_track(state, (time, from)) and boarding.is_on_track(state, net_id, @reach)
+  claim @reach.arrival(from) == time and @reach.improves_on(old @reach)
+  claim @reach.has_used(state, net_id, from, time)
+
   if boarding.behind.is_empty() or boarding.gaps.is_empty() { return }
   net = state.nets.get(net_id) else return
   presence = profiles.presence_of(state, from, net_id) else return
   filled = boarding.fill_gaps(net, presence, time)
   soonest = next_open_meeting(state, net_id, net, filled, presence, time, forever) else return
   boarding.behind.retain(member => not @reach.has_by(member.operator, time))
-  for member in boarding.behind {
-    latest = if @reach.arrival(member.operator) is some(known) { known - 1 } else { forever }
+  for done, member in boarding.behind {
+    invariant @is_on_track(state, (time, from))
+    invariant @reach.arrival(from) == time and @reach.improves_on(old @reach)
+    invariant every meeting: Meeting {
+      every i in 0..done {
+        if is_open(state, net_id, meeting)
+            and time < meeting.ends
+            and any_has(filled, meeting.starts)
+            and boarding.behind[i].presence.includes(meeting.starts) {
+          @reach.has_by(boarding.behind[i].operator, meeting.ends)
+        }
+      }
+    }
+
+    to = member.operator
+    latest = if @reach.arrival(to) is some(known) { known - 1 } else { forever }
     if latest < soonest.ends { continue }
     meeting = next_open_meeting(
       state,
@@ -385,9 +617,18 @@ fn Search.board(
       soonest.ends - 1,
       latest,
     ) else continue
-    @reach.last_hops[member.operator] = Hop { net: net_id, meeting, from, to: member.operator }
-    @waiting.push((meeting.ends, member.operator), (a, b) => a < b)
+    @pass(state, Hop { net: net_id, meeting, from, to }, time)
   }
+}
+
+fn Search.pass(edit self, state: State, hop: Hop, ready: Minute) {
+  proved require @is_on_track(state, (ready, hop.from)) and @reach.arrival(hop.from) == ready
+  proved require can_make(state, hop, ready) and not @reach.has_by(hop.to, hop.meeting.ends)
+  claim @is_on_track(state, (ready, hop.from)) and @reach.arrival(hop.from) == ready
+  claim @reach.improves_on(old @reach) and @reach.has_by(hop.to, hop.meeting.ends)
+
+  @reach.last_hops[hop.to] = hop
+  @waiting.push((hop.meeting.ends, hop.to), (a, b) => a < b)
 }
 
 // Returns the earliest route to anyone who delivers to the town, or none if there's no way there.

@@ -22,7 +22,12 @@ pub fn moment_of(minute: Minute) -> Moment { Moment.from_seconds(minute * 60) }
 pub type Weekday = monday | tuesday | wednesday | thursday | friday | saturday | sunday
 
 // Returns the position in `Weekday.all` of the day that this minute is in.
-pub fn weekday_of(minute: Minute) -> Int { (minute - first_monday).floor_mod(week) / day }
+pub fn weekday_of(minute: Minute) -> Int {
+  claim result == (minute - first_monday).floor_mod(week) / day
+
+  // This order can't overflow, which would leave a claim about every minute saying nothing.
+  (minute.floor_mod(week) - first_monday).floor_mod(week) / day
+}
 
 pub type MinuteOfWeek = Int where 0 <= it < week
 pub type Length = Int where 1 <= it <= day

@@ -257,7 +257,11 @@ pub spec fn State.lists(self, hop: Hop) -> Bool {
   @nets.row(hop.net) is some(net)
     and (any slot in net.slots { slot.gives(hop.meeting) })
     and not net.cancelled.has(hop.meeting.starts)
-    and will_be_at(self, hop.from, hop.net, hop.meeting.starts)
+    and @has_both(hop)
+}
+
+pub spec fn State.has_both(self, hop: Hop) -> Bool {
+  will_be_at(self, hop.from, hop.net, hop.meeting.starts)
     and will_be_at(self, hop.to, hop.net, hop.meeting.starts)
 }
 
