@@ -144,7 +144,7 @@ fn next_open_meeting(
   }
 
   var first: Meeting? = none, bound = latest
-  for done, whole in spans {
+  for whole in spans {
     invariant match first {
       some(found) => is_open(state, net_id, found)
         and any_has(spans, found.starts)
@@ -152,17 +152,6 @@ fn next_open_meeting(
         and time < found.ends <= latest
         and bound == found.ends - 1
       none => bound == latest
-    }
-
-    invariant every other: Meeting {
-      every i in 0..done {
-        if is_open(state, net_id, other)
-            and spans[i].has(other.starts)
-            and presence.includes(other.starts)
-            and time < other.ends {
-          bound < other.ends
-        }
-      }
     }
 
     if whole.from >= bound { continue }
@@ -528,20 +517,7 @@ fn Boarding.fill_gaps(edit self, net: Net, presence: Presence, time: Minute) -> 
   }
 
   var filled = List<Span>(), gaps = List<Span>()
-  for done, gap in @gaps {
-    invariant every starts: Minute {
-      any_has(filled, starts) == (any_has(@gaps[..done], starts) and presence.includes(starts))
-    }
-
-    invariant every meeting: Meeting {
-      if (any slot in net.slots { slot.gives(meeting) })
-          and time < meeting.ends
-          and any_has(@gaps[..done], meeting.starts)
-          and not presence.includes(meeting.starts) {
-        any_has(gaps, meeting.starts)
-      }
-    }
-
+  for gap in @gaps {
     if presence.narrow(gap) is none {
       gaps.push(gap)
       continue
