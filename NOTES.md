@@ -69,6 +69,8 @@ None.
   operator leaves the net or is taken off its roster. `"days": null` means every day.
 - An operator who's away keeps their messages, and may send, deliver, and claim later meetings. Their
   periods may overlap, repeat or lie in the past, and are kept until they replace the list.
+- A route passes over the meetings that an operator will miss, so others may be able to tell from it
+  roughly when they're away.
 - A meeting can be cancelled or restored until it ends. It stays cancelled through edits that keep its
   start, even one that puts it back on the air after it had ended. If its start leaves the schedule,
   the cancellation is forgotten.
@@ -84,7 +86,7 @@ None.
 - A net's meetings can't overlap, and last from a minute to a day. A net can't be removed, and an
   empty schedule closes it. Its manager doesn't attend it unless they say so.
 - A past hop is shown with its net's present name and frequency.
-- Nets and rosters are shown to everyone who's signed in.
+- Nets, their cancelled meetings and their rosters are shown to everyone who's signed in.
 - There are at most 10,000 operators. Each may manage 50 nets, attend 30, deliver to 100 towns, have
   32 requests under way, and send 50,000 messages, of which 1,000 may be undelivered.
 - Four routes are looked for at once, and operators take turns. A request that has waited 25 s for

@@ -1,10 +1,10 @@
 # Radio Message Relay Board
 
 An HTTP service where amateur radio operators claim messages to carry one hop onward. Net managers
-enter weekly schedules, and operators list the nets they attend and the towns they deliver to. The
-board finds each message's earliest route and offers its next hop to whoever holds it. The receiver
-confirms with the word count they copied, a missed net means a new route, and the sender sees the
-chain of custody. NOTES.md has the smaller rules.
+enter weekly schedules and cancel meetings. Operators list the nets they attend and on which days, when
+they'll be away, and the towns they deliver to. The board finds each message's earliest route and offers
+its next hop to whoever holds it. The receiver confirms with the word count they copied, a missed net
+means a new route, and the sender sees the chain of custody. NOTES.md has the smaller rules.
 
 The board is for a group that trusts its members. Anyone who can reach it may sign up, and nobody
 checks that a call sign is theirs. Any operator may attend any net, fill its meetings with claims, and
@@ -62,7 +62,8 @@ api $ann GET /messages/$id
 | `GET /healthz` | Whether the server is up |
 
 A list returns `items` and `next`, and takes `?limit=` (up to 100) and `?from=`, which is the last
-page's `next`. A refusal has a code in `error`, such as `word_count_mismatch` or `not_on_offer`.
+page's `next`. A page of large items may be shorter than its limit, so go on until `next` is null.
+A refusal has a code in `error`, such as `word_count_mismatch` or `not_on_offer`.
 A request's body may have up to 64 KiB (65,536 bytes), counting any JSON escapes. A larger one gets 413.
 
 Going away ends all the claims that it rules out in one change, so an operator may have at most 10,000
@@ -90,15 +91,17 @@ every write:
   that its receiver adds with a third wrong count.
 - **Tries.** A claim that stands has at most two wrong counts. Only its receiver adds to them, and
   nothing takes one away. Only the holder can make a new claim, which starts with none.
-- **Claims.** Only the holder claims a hop, at a scheduled meeting that hasn't ended, of a net that
-  both operators attend. Unless they release it, that claim only ends if the message is passed or
-  missed, the meeting has ended, its start has left the schedule, one of the two is off the roster, or
-  other messages take up the meeting's whole quota. So it outlasts a change of length, unless the new
-  end has come.
+- **Claims.** Only the holder claims a hop, at a scheduled meeting that hasn't ended or been cancelled,
+  and that both operators will be at. That means that each is on its roster, and that it starts on one
+  of their days and not while they're away. Unless the holder releases it, that claim only ends if the
+  message is passed or missed, the meeting has ended or been cancelled, its start has left the
+  schedule, one of the two won't be at it, or other messages take up the meeting's whole quota. So it
+  outlasts a change of length, unless the new end has come.
 - **Quotas.** A claim takes a place, which is given back when the claim ends, unless the message was
   passed at that meeting. No place is given beyond the quota.
-- **Nets.** Only its manager can edit a net, or take someone else off its roster. Nobody can remove a
-  net.
+- **Nets.** Only its manager can edit a net, cancel or restore its meetings, or take someone else off
+  its roster. Nobody can remove a net.
+- **Days and time away.** Nobody can set another operator's.
 
 **Of searches.** Every search for a route is made through the queue in which operators take turns.
 That the queue is fair is only tested.
@@ -107,21 +110,21 @@ That the queue is fair is only tested.
 checks that as the server runs, or when it loads its data.
 
 - A meeting's places are exactly those of the messages that are claimed for it or were passed at it.
-- However nets and rosters are edited, each waiting claim is for a meeting that's on the schedule and
-  within its quota, between two operators who attend that net.
+- However nets, rosters, days and time away are edited, each waiting claim is for a meeting that's on
+  the schedule, isn't cancelled and is within its quota, between two operators who will be at it.
 
 **Of replies:**
 
 - **Routes.** The route that a message is shown with can be followed to someone who delivers to the
-  town. Each hop is at a scheduled meeting of a net that both operators attend, which has room and
-  ends after the message gets there. Its net is under the limit on waiting claims. No such route
-  arrives sooner, and if there is one, one is shown. A claimed hop comes first, even if it filled its
-  meeting, and all this is true of the rest.
+  town. Each hop is at a scheduled meeting that isn't cancelled and that both operators will be at,
+  which has room and ends after the message gets there. Its net and both operators are under their
+  limits on waiting claims. No such route arrives sooner, and if there is one, one is shown. A claimed
+  hop comes first, even if it filled its meeting, and all this is true of the rest.
 - **Offers.** Each offer is for a message that the caller holds. Unless that's claimed, it has the
   first hop of that same route, or says to deliver if the route has no hops, or to wait if there's
   no route, or that the message has tried its 1,000 hops.
 - **Accepting a claim.** A claim is only accepted if it names the offered meeting, and another
-  operator on that net from whom the message would arrive as soon as by any route. The search allows
+  operator at it from whom the message would arrive as soon as by any route. The search allows
   every such receiver. It's made just before the write, which only checks that the hop can still be
   made, so the routes may change in between. The function that makes the claim accepts any offered hop
   if the board and the minute haven't changed.
@@ -138,18 +141,28 @@ checks that as the server runs, or when it loads its data.
 
 ## What's only tested
 
-- Counting words, matching towns' names, and reading schedules from requests.
+- Counting words, matching towns' names, reading schedules, days and time away from requests, and
+  showing them again.
+- Which meetings can be cancelled, which cancellations a net shows, and that they outlast its edits.
+- That nobody else is shown an operator's dates away.
 - That a wrong count is saved with its refusal, and that a repeat under the same key uses no try.
-- That data from before wrong counts and the present rule for towns opens, by test/old_data.py.
+- That older builds' data opens, and that its claims stand, by test/old_data.py.
 - Which messages the lists include, and that they leave none out.
 - That the claims which a lower quota ends are the newest messages'.
 - That a job saves each miss, and that valid requests are accepted from end to end. The server is
-  compared with two plain models, one of them on boards whose nets, rosters and towns change.
+  compared with two plain models, one of them on boards whose nets, rosters, days, time away and
+  towns change.
 - That no other reply depends on a message's words. One scene is played with two sets of words, and
   those who haven't held them try every route in both. How long a reply takes isn't compared.
 - That all of a net's claims can be ended in one change, however long their messages' histories are.
+- That all of an operator's can be too. Going away with 10,000 claims took 0.8 s. Data from before that
+  limit may have 150,000, which were tried once by hand: they took 13 s and 1.2 GB more memory, while
+  other writes waited.
 - Races, crashes and disk faults, in simulation.
 - Size, by test/load.py and slow/largest.sh. Finding a route took under 0.1 s with 1,000 operators on
   30 nets each. At the limits, with 10,000 operators and 500,000 nets, it took 1 to 3 s, and the
   server used up to 700 MB. While another operator flooded it with searches, that became up to 4 s.
   A claim for a receiver who isn't the one on offer takes two searches, and so twice as long.
+- Size with absences, by test/absences.py and slow/absences.sh. With 1,000 operators on 30 nets each,
+  all using days and 20 periods away, a route took 0.1 to 0.3 s. On boards that were arranged so that
+  half of them can't meet the rest for a year, or ever, it took up to 0.6 s.

@@ -1,6 +1,6 @@
-// Compares the server with a plain model, on generated boards whose nets, rosters and towns change
-// while messages are on their way. The model shares no code with the server. Its times are in hours
-// from the beginning of the scene's Monday.
+// Compares the server with a plain model, on generated boards whose nets, rosters, days, time away
+// and towns change while messages are on their way. The model shares no code with the server. Its
+// times are in hours from the beginning of the scene's Monday.
 import json { Json }
 import time
 import server/scenarios { TestClient, kill, move_clock, start, wait }

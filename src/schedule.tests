@@ -24,6 +24,11 @@ test "a meeting falls on its weekday and time, in any year" (slot: Slot, minute:
   expect (time.date(starts).weekday() - 1) * day + clock.hour * 60 + clock.minute == slot.start
 }
 
+test "a minute is on the calendar's weekday, in any year" (drawn: i32) {
+  minute = Int(drawn) / 4
+  expect weekday_of(minute) == time.date(moment_of(minute)).weekday() - 1
+}
+
 test "slots may touch, but not overlap" {
   expect not has_overlap([])
   expect not has_overlap([monday_evening, Slot { start: 19 * 60 + 30, minutes: 30 }])
