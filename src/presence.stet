@@ -1,5 +1,4 @@
 // When an operator will be on the air. A meeting is judged by its start alone.
-import arrays
 import ./schedule { Meeting, Minute, Slot, Weekday, weekday_of }
 
 pub const forever = Int.max_value()
@@ -11,20 +10,20 @@ pub data Days { chosen: [Bool; 7] }
 
 pub const every_day = Days { chosen: [true; 7] }
 
-pub fn Days.of(weekdays: [Weekday]) -> Days {
-  Days { chosen: arrays.filled_by(i => weekdays.has(Weekday.all[i])) }
+fn days_where(has: fn(Int) -> Bool) -> Days {
+  Days { chosen: [has(0), has(1), has(2), has(3), has(4), has(5), has(6)] }
 }
+
+pub fn Days.of(weekdays: [Weekday]) -> Days { days_where(i => weekdays.has(Weekday.all[i])) }
 
 pub fn Days.list(self) -> List<Weekday> { Weekday.all.filter(weekday => @chosen[Int(weekday)]) }
 
 pub fn Days.has(self, starts: Minute) -> Bool { @chosen[weekday_of(starts)] }
 
-fn Days.intersection(self, other: Days) -> Days {
-  Days { chosen: arrays.filled_by(i => @chosen[i] and other.chosen[i]) }
-}
+fn Days.intersection(self, other: Days) -> Days { days_where(i => @chosen[i] and other.chosen[i]) }
 
 fn Days.difference(self, other: Days) -> Days {
-  Days { chosen: arrays.filled_by(i => @chosen[i] and not other.chosen[i]) }
+  days_where(i => @chosen[i] and not other.chosen[i])
 }
 
 // ## Time away
