@@ -481,6 +481,10 @@ fn free_places(edit state: State, net_id: Str, standing: [Standing], now: Minute
     if not keeps_place and routing.places_taken(state, net_id, meeting) > net.quota {
       spec earlier = state
       _ = end_claim(edit state, id, now)
+
+      // Without this, the next step takes a long search.
+      prove identical(state.places, earlier.places)
+        or state.places.differs_only_at(earlier.places, (net_id, meeting.starts, id))
       prove every starts: Minute {
         state.places.count_in(:under((net_id, starts)))
           >= earlier.places.count_in(:under((net_id, starts)))
