@@ -1,7 +1,10 @@
 # Notes
 
 ## Open questions about the spec
-None.
+- Should net control see the length of a message that they haven't held? The traffic list is meant to
+  tell them how long each one is, but rule 7 forbids that: a receiver could read the count there, and
+  confirm without copying the message. Anyone may join a roster, and a manager may be a receiver too.
+  So for now an item's `word_count` is null unless the caller has held that message.
 
 ## What must always hold
 1. My message has exactly one holder until it's delivered, and none after that.
@@ -27,6 +30,9 @@ None.
 16. No route, offer or standing claim uses a cancelled meeting, or one that either operator has said
     they won't be at.
 17. Nobody else is shown the dates when I'm away, or can change them or my days.
+18. A meeting's traffic list has exactly the messages that are claimed for it or were passed at it,
+    each once.
+19. Asking for a traffic list changes nothing.
 
 ## Other rules
 - A message reaches its receiver at the meeting's end, since it may be passed at any time until then.
@@ -87,6 +93,11 @@ None.
   empty schedule closes it. Its manager doesn't attend it unless they say so.
 - A past hop is shown with its net's present name and frequency.
 - Nets, their cancelled meetings and their rosters are shown to everyone who's signed in.
+- Whoever is on a net's roster now may list any of its meetings' traffic, even from before they joined,
+  and whatever their days and time away are. They see each item's id, sender, town and hop, whether
+  or not they've had a part in that message.
+- A traffic list's `starts` is read first, so its 400 comes before a 404 or a 403. It may have any
+  offset from UTC. One that isn't on the minute gives an empty list.
 - There are at most 10,000 operators. Each may manage 50 nets, attend 30, deliver to 100 towns, have
   32 requests under way, and send 50,000 messages, of which 1,000 may be undelivered.
 - Four routes are looked for at once, and operators take turns. A request that has waited 25 s for
