@@ -87,6 +87,13 @@ pub fn Message.was_passed_at(self, net: Str, starts: Minute) -> Bool {
   @handovers.any(handover => handover.hop.net == net and handover.hop.meeting.starts == starts)
 }
 
+// Returns the hop that's claimed at this meeting, or else the last that was made there, and when.
+pub fn Message.hop_at(self, net: Str, starts: Minute) -> (Hop, Moment?)? {
+  if @status is :claimed(hop) and hop.is_at(net, starts) { return (hop, none) }
+  handover = try @handovers.last_where(handover => handover.hop.is_at(net, starts))
+  (handover.hop, handover.at)
+}
+
 pub fn Message.is_new(self) -> Bool {
   @status is :waiting and @handovers.is_empty() and @misses.is_empty()
 }
@@ -114,7 +121,7 @@ pub fn Message.has_been_held_by(self, operator: Str) -> Bool {
   operator == @sender or @handovers.any(handover => handover.hop.to == operator)
 }
 
-// This is the only way to read the message. main.stet limits who may call it.
+// This and `word_count_for` are the only ways to read the message. main.stet limits who calls them.
 pub fn Message.record_for(self, reader: Str) -> Record? {
   claim (result is not none)
     == (reader == @sender or any handover in @handovers { handover.hop.to == reader })
@@ -124,6 +131,10 @@ pub fn Message.record_for(self, reader: Str) -> Record? {
 
   if not @has_been_held_by(reader) { return none }
   Record { contents: @contents, handovers: @handovers }
+}
+
+pub fn Message.word_count_for(self, reader: Str) -> Int? {
+  if @has_been_held_by(reader) { @contents.word_count } else { none }
 }
 
 // The two are the same but for their addressees, texts and word counts.

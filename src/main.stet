@@ -19,10 +19,14 @@ import ./profiles
 import ./relay
 import ./routing
 import ./state { database }
+import ./traffic
 
 // A message's words are only read for GET /messages/:id, which proves that it reads as its caller.
 claim never uses custody.Message.record_for except [messages.detail_for]
 claim never uses messages.detail_for except [messages.show]
+
+// A traffic list reads the word count alone.
+claim never uses custody.Message.word_count_for except [traffic.list]
 
 // Finding a route takes seconds on a large board, so every search has to wait for its turn.
 claim before routing.Reach.new(_, _, _) inside slots.run_when_free { true }
@@ -35,6 +39,7 @@ fn add_routes(edit router: http.Router<Text>) {
   profiles.add_routes(edit router)
   messages.add_routes(edit router)
   relay.add_routes(edit router)
+  traffic.add_routes(edit router)
   router.health("/healthz", () => true)
 }
 

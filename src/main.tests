@@ -32,6 +32,7 @@ fn set_up_customer(name: Str) -> Customer {
   for id in ids[1..3] { _ = confirm_count(receiver, id, 2) }
 
   _ = receiver.post("/messages/{ids[1]}/deliver", "")
+  _ = sender.get("/nets/{net}/traffic?starts={march(1, "09:00")}")
 
   cover(sender, ["{name} home"])
   _ = claim_offer(receiver, receiver.post("/messages", message_form("{name} home")).text_at("id"))

@@ -15,6 +15,10 @@ pub fn Hop.is_same_but_for_end(self, other: Hop) -> Bool {
   (@net, @meeting.starts, @from, @to) == (other.net, other.meeting.starts, other.from, other.to)
 }
 
+pub fn Hop.is_at(self, net: Str, starts: Minute) -> Bool {
+  @net == net and @meeting.starts == starts
+}
+
 // There are no hops if the holder delivers to the town.
 pub data Route { hops: List<Hop>, deliverer: Text, arrives: Minute }
 

@@ -159,7 +159,7 @@ pub fn Daily.new() -> Daily {
   Daily { ann, bob, cal, eve, valley, coast, salem, troy }
 }
 
-fn daily_form(quota: Int = 1, minutes: Int = 30, time: Str = "18:00") -> Text {
+pub fn daily_form(quota: Int = 1, minutes: Int = 30, time: Str = "18:00") -> Text {
   days = ["monday", "tuesday", "wednesday", "thursday", "friday", "saturday", "sunday"]
   times = days.map(day => "{day} {time}")
   net_form("Valley", times.map(text => text[..]), quota, minutes)
