@@ -58,6 +58,7 @@ data Model {
   deliverers: List<Who>,
   messages: List<Message>,
   away: List<Absence> = [],
+  meetings: List<(Int, Int)> = [],  // the net and start of each that has ever had a claim
 }
 
 fn Message.chain(self) -> List<Who> { [@sender] + @passed.map(hop => hop.to) }
@@ -168,6 +169,9 @@ data ShownMessage is Json {
 data ShownItem { id: Text, action: Text?, offered_hop: ShownHop? }
 data ShownList is Json { items: List<ShownItem> }
 
+data ShownPassage { id: Text, word_count: Int?, from: Text, to: Text, passed_at: Moment? }
+data ShownTraffic is Json { items: List<ShownPassage> }
+
 fn Who.call_sign(self) -> Text { "W1{@name.upper_ascii()}" }
 
 fn operator_named(call_sign: Str) -> Who {
@@ -244,7 +248,34 @@ fn Model.check_route(self, server: Server, message: Message, shown: ShownRoute?)
   expect ready == earliest
 }
 
+fn Model.check_traffic(self, server: Server, net: Int, starts: Int, who: Who) {
+  path = "/nets/{server.net_ids[net]}/traffic?starts={time.format(moment_at(starts))}"
+  reply = server.client(who).get(path)
+  if who is not :ann and not @nets[net].roster.has(who) {
+    expect reply.status() == 403
+    return
+  }
+
+  var shown = json.decode<ShownTraffic>(reply.body).items
+  for i, message in @messages {
+    is_claimed = message.claimed?.net == net and message.claimed?.starts == starts
+    passed = message.passed.filter(hop => hop.net == net and hop.starts == starts)
+    hop = (if is_claimed { message.claimed } else { passed.last() }) else continue
+    item = shown.remove(0)
+    expect item.id == server.message_ids[i]
+    expect (item.from, item.to) == (hop.from.call_sign(), hop.to.call_sign())
+    expect (item.passed_at is none) == is_claimed
+    expect item.word_count == if message.chain().has(who) { some(4) } else { none }
+  }
+
+  expect shown.is_empty()
+}
+
 fn Model.compare(self, server: Server) {
+  for (net, starts) in @meetings {
+    for who in Who.all { @check_traffic(server, net, starts, who) }
+  }
+
   offers = Who.all.map(who => server.list(who, "/offers"))
   incoming = Who.all.map(who => server.list(who, "/incoming"))
   for i, message in @messages {
@@ -457,6 +488,7 @@ fn Model.try_claim(edit self, server: Server, i: Int, hop: Hop) {
   if is_accepted {
     expect @can_make(hop, @now)
     @messages[i].claimed = hop
+    _ = @meetings.push_unique((hop.net, hop.starts))
   }
 }
 

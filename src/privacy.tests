@@ -70,6 +70,18 @@ test "no reply depends on the words of a message that its caller hasn't held" {
     expect confirm_count(board.cal, ids[0], 1).text_at("error") == "word_count_mismatch"
     expect confirm_count(board.cal, ids[3], 1).text_at("error") == "not_on_air"
 
+    // Cal manages Coast, attends Hill and joins Valley, so he's shown both claims and handovers.
+    expect board.cal.put("/me/nets/{board.valley}", "").status() == 204
+    meetings = [
+      (board.coast, march(2, "19:00")),
+      (board.hill, march(8, "20:00")),
+      (board.valley, march(1, "18:00")),
+    ]
+    for (net, starts) in meetings {
+      replies = outsiders.map(outsider => outsider.get("/nets/{net}/traffic?starts={starts}"))
+      expect replies[0].int_at("items.size") > 0
+    }
+
     // Only Cal manages Coast, or has a claim to end.
     for outsider in outsiders {
       _ = go_away(outsider, [(march(8, "00:00"), march(9, "00:00"))])

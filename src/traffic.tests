@@ -1,4 +1,7 @@
-import server/scenarios { Reply, TestClient, kill, move_clock, start }
+import tasks
+import server/scenarios {
+  Reply, TestClient, kill, move_clock, set_disk_fault, start, stored_rows, wait,
+}
 import ./scenes {
   add_net, claim_offer, confirm_count, cover, daily_form, joined, march, message_form, with_server,
 }
@@ -214,4 +217,61 @@ test "a word count is null until the caller has held the message, even for the m
 
 fn Valley.counts(self, reader: TestClient) -> List<Int?> {
   @list(reader).map(item => item.word_count)
+}
+
+test "a miss that isn't saved yet is left out, and asking for the list saves nothing" {
+  with_server(() => {
+    valley = Valley()
+    for id in valley.ids { _ = claim_offer(valley.ann, id) }
+
+    passed = valley.pass_first()
+    cover(valley.bob, [])
+    cover(valley.cal, ["Salem"])
+    _ = claim_offer(valley.bob, valley.ids[0])
+    rows = stored_rows()
+    expect valley.list(valley.ann).size == 3
+    expect stored_rows() == rows
+
+    // This holds up the job that saves a miss.
+    set_disk_fault(:full)
+    wait(30m)
+    reply = valley.ask(valley.ann, paging: "&limit=1")
+    expect items_of(reply) == [passed] and reply.json_at("next") == "null"
+    expect stored_rows() == rows
+  })
+}
+
+test "a list that races with a handover and a release has each message once" {
+  with_server(() => {
+    valley = Valley()
+    for id in valley.ids { _ = claim_offer(valley.ann, id) }
+
+    move_clock(9h + 5m)
+    replies = simulate(only: [], () => tasks.map_index(3, i => match i {
+      0 => confirm_count(valley.bob, valley.ids[0])
+      1 => valley.ann.delete("/messages/{valley.ids[2]}/claim")
+      else => valley.ask(valley.cal)
+    }))
+
+    expect replies.all(reply => reply.status() == 200)
+    listed = items_of(replies[2]).map(item => item.id)
+    expect listed == valley.ids or listed == valley.ids[..2]
+    expect valley.list(valley.cal).map(item => item.id) == valley.ids[..2]
+  })
+}
+
+test "the next page follows on, even if the last one's claim has ended" {
+  with_server(() => {
+    valley = Valley()
+    for id in valley.ids { _ = claim_offer(valley.ann, id) }
+
+    next = valley.ask(valley.ann, paging: "&limit=1").text_at("next")
+    expect valley.ann.delete("/messages/{valley.ids[0]}/claim").status() == 200
+    rest = valley.ask(valley.ann, paging: "&from={next}")
+    expect items_of(rest) == [valley.claimed(1), valley.claimed(2)]
+
+    // A cursor doesn't lead out of the meeting that's asked for.
+    other = add_net([valley.eve], daily_form())
+    expect items_of(valley.eve.get("/nets/{other}/traffic?starts={today}&from={next}")).is_empty()
+  })
 }
