@@ -44,7 +44,7 @@ def call(token, method, path, body=None, connection=None, refusal=None):
 def timed(token, method, path, body=None):
     began = time.monotonic()
     reply = call(token, method, path, body, connect())
-    route = "/".join(":id" if len(part) > 20 else part for part in path.split("/"))
+    route = "/".join(":id" if len(part) > 20 else part for part in path.split("?")[0].split("/"))
     print(f"{(time.monotonic() - began) * 1000:6.0f} ms  {method} {route}", flush=True)
     return reply
 
@@ -99,6 +99,16 @@ def claim_form(hop):
     return {field: hop[field] for field in ("net", "starts", "to")}
 
 
+def list_traffic(token, hop):
+    path = f"/nets/{hop['net']}/traffic?starts={hop['starts']}&limit=100"
+    page = timed(token, "GET", path)
+    items = page["items"]
+    while page["next"]:
+        page = call(token, "GET", path + "&from=" + page["next"])
+        items += page["items"]
+    return items
+
+
 def close_a_net_with_the_most_claims(manager, holders):
     # Its meetings are days away, so that none ends during the test.
     day = DAYS[(datetime.datetime.now(datetime.timezone.utc).weekday() + 3) % 7]
@@ -112,6 +122,8 @@ def close_a_net_with_the_most_claims(manager, holders):
         paths = for_each(lambda _: "/messages/" + send(holder, "Dover"), range(1000))
         form = claim_form(call(holder, "GET", paths[0])["route"]["hops"][0])
         for_each(lambda path: call(holder, "POST", path + "/claim", form), paths)
+
+    assert ["/messages/" + item["id"] for item in list_traffic(manager, form)] == sorted(paths)
 
     path = "/messages/" + send(holders[-1], "Dover")
     assert call(holders[-1], "GET", path)["route"] is None

@@ -40,11 +40,18 @@ def send(token, town):
     return "/messages/" + call(token, "POST", "/messages", form)["id"]
 
 
+def traffic_at(token, hop):
+    items = call(token, "GET", f"/nets/{hop['net']}/traffic?starts={hop['starts']}")["items"]
+    return {"/messages/" + item["id"]: item["passed_at"] for item in items}
+
+
 def check_counts_and_towns():
     ann, bob, cal = map(log_in, ["W1ANN", "W1BOB", "W1CAL"])
     missed, passed, to_izmir = ["/messages/" + item["id"] for item in call(ann, "GET", "/messages")["items"]]
 
-    assert call(ann, "GET", passed)["custody"][1]["wrong_counts"] == 0
+    handover = call(ann, "GET", passed)["custody"][1]
+    assert handover["wrong_counts"] == 0
+    assert traffic_at(ann, handover["hop"]) == {passed: handover["at"]}
     message = call(ann, "GET", missed)
     miss = message["missed_hops"][0]
     assert (message["wrong_counts"], miss["wrong_counts"]) == (0, 0)
@@ -79,7 +86,9 @@ def check_claims():
     assert [net["cancelled"] for net in call(ann, "GET", "/nets")["items"]] == [[]]
 
     last = "/messages/" + call(ann, "GET", "/messages")["items"][0]["id"]
-    assert call(ann, "GET", last)["claimed_hop"]["starts"] == "2036-12-22T18:00:00Z"
+    hop = call(ann, "GET", last)["claimed_hop"]
+    assert hop["starts"] == "2036-12-22T18:00:00Z"
+    assert traffic_at(ann, hop) == {last: None}
 
     # Going away finds the old claims, and leaves the later ones.
     soon = call(bob, "GET", "/incoming?limit=100")["items"][1]
