@@ -89,6 +89,18 @@ pub fn Message.was_passed_at(self, net: Str, starts: Minute) -> Bool {
 
 // Returns the hop that's claimed at this meeting, or else the last that was made there, and when.
 pub fn Message.hop_at(self, net: Str, starts: Minute) -> (Hop, Moment?)? {
+  claim (result is not none) == @uses_meeting(net, starts)
+  claim match result {
+    some((hop, none)) => @claimed_hop() == hop and hop.is_at(net, starts)
+    some((hop, some(at))) => @claimed_hop()?.is_at(net, starts) != true
+      and hop.is_at(net, starts)
+      and any i, handover in @handovers {
+        (handover.hop, handover.at) == (hop, at)
+          and every later in i + 1..@handovers.size { not @handovers[later].hop.is_at(net, starts) }
+      }
+    none => true
+  }
+
   if @status is :claimed(hop) and hop.is_at(net, starts) { return (hop, none) }
   handover = try @handovers.last_where(handover => handover.hop.is_at(net, starts))
   (handover.hop, handover.at)
@@ -134,6 +146,8 @@ pub fn Message.record_for(self, reader: Str) -> Record? {
 }
 
 pub fn Message.word_count_for(self, reader: Str) -> Int? {
+  claim result == @record_for(reader)?.contents.word_count
+
   if @has_been_held_by(reader) { @contents.word_count } else { none }
 }
 

@@ -7,6 +7,7 @@ import ./messages
 import ./relay { ClaimForm }
 import ./schedule { Minute, minute_of }
 import ./state { State }
+import ./traffic
 import ./views
 
 // Every route that takes a message's id. Add a case for each new one.
@@ -60,7 +61,7 @@ pub fn words_change_no_reply(
   )
 }
 
-// A summary is all that a list shows of a message, as GET /incoming does to its receiver.
+// A summary is all that most lists show of a message, as GET /incoming does to its receiver.
 pub fn words_change_no_summary(
   state: State,
   id: Str,
@@ -70,5 +71,23 @@ pub fn words_change_no_summary(
   claim result
 
   is_same = views.summary(state, id, message) == views.summary(state, id, other)
+  proof_only(is_same or not message.looks_like(other))
+}
+
+// A traffic list has word counts too, but only for a reader who has held the message.
+pub fn words_change_no_traffic(
+  state: State,
+  id: Str,
+  message: Message,
+  other: Message,
+  net: Str,
+  starts: Minute,
+  reader: Str,
+) -> ProofOnly<Bool> fails nothing {
+  claim result
+
+  if message.has_been_held_by(reader) { return proof_only(true) }
+  is_same = traffic.item_for(state, id, message, net, starts, reader)
+    == traffic.item_for(state, id, other, net, starts, reader)
   proof_only(is_same or not message.looks_like(other))
 }
