@@ -4,11 +4,12 @@ An HTTP service where amateur radio operators claim messages to carry one hop on
 enter weekly schedules and cancel meetings. Operators list the nets they attend and on which days, when
 they'll be away, and the towns they deliver to. The board finds each message's earliest route and offers
 its next hop to whoever holds it. The receiver confirms with the word count they copied, a missed net
-means a new route, and the sender sees the chain of custody. NOTES.md has the smaller rules.
+means a new route, and the sender sees the chain of custody. Net control gets each meeting's traffic
+list. NOTES.md has the smaller rules.
 
 The board is for a group that trusts its members. Anyone who can reach it may sign up, and nobody
-checks that a call sign is theirs. Any operator may attend any net, fill its meetings with claims, and
-join again after being taken off its roster.
+checks that a call sign is theirs. Any operator may attend any net, list its traffic, fill its meetings
+with claims, and join again after being taken off its roster.
 
 ## Running it
 
@@ -52,6 +53,7 @@ api $ann GET /messages/$id
 | `POST /nets/:id/cancel`, `/restore` | The manager calls off the meeting with this `starts`, up to 366 days ahead, or puts it back |
 | `GET /nets`, `/nets/:id`, `/nets/:id/operators` | Schedules, the `cancelled` meetings that haven't ended, and rosters |
 | `DELETE /nets/:id/operators/:call_sign` | The manager takes someone off the roster |
+| `GET /nets/:id/traffic?starts=` | For the manager and the roster, the messages that are claimed for the meeting with that start, such as `2027-03-01T18:00:00Z`, or were passed at it, oldest first. Each has its `id`, `sender`, `town` and `word_count`, and the `from`, `to` and `passed_at` of its standing claim there, or else of its last handover there. `word_count` is null unless you've held the message |
 | `POST`, `GET /messages` | Sends a message, which you then hold, or lists those you've sent |
 | `GET /messages/:id` | Its text, `route`, `custody` and `missed_hops`, for anyone who has held it. The present claim, each handover and each miss have their `wrong_counts` |
 | `GET /offers` | The messages you hold, each with an `action`: `claim_hop`, `pass`, `deliver`, `wait_for_route` or `out_of_hops` |
@@ -133,21 +135,26 @@ checks that as the server runs, or when it loads its data.
   409 is sent is only tested.
 - **The chain of custody** that's shown has the sender, each handover in order, and any delivery. The
   wrong counts that are shown are the stored ones.
-- **Privacy.** Only `GET /messages/:id` reads out a message's addressee, text and word count, and
-  only to a caller who has held it. For anyone else, they make no difference to the reply or refusal
-  of the five routes that take that message's id, or to its entry in a list. The exception is a
-  receiver who confirms the right count on the air, so each try does rule one count out.
-  src/privacy.stet lists those routes by hand, and trusts the four that write to pass on their caller.
+- **Traffic lists.** Just the net's manager and those on its roster are given one. Each item is for a
+  message that's claimed for that meeting or was passed at it. It shows the claim there, unless that
+  has been missed, and otherwise the last handover there. That none is left out or repeated is only
+  tested. The compiler checks that asking saves nothing.
+- **Privacy.** Only `GET /messages/:id` reads out a message's addressee and text, and only that and a
+  traffic list its word count. Both do so only to a caller who has held it. For anyone else, they make
+  no difference to the reply or refusal of the five routes that take that message's id, or to its entry
+  in a list. The exception is a receiver who confirms the right count on the air, so each try does rule
+  one count out. src/privacy.stet lists those routes by hand, and trusts the four that write to pass on
+  their caller.
 
 ## What's only tested
 
-- Counting words, matching towns' names, reading schedules, days and time away from requests, and
-  showing them again.
+- Counting words, matching towns' names, reading schedules, meetings' starts, days and time away from
+  requests, and showing them again.
 - Which meetings can be cancelled, which cancellations a net shows, and that they outlast its edits.
 - That nobody else is shown an operator's dates away.
 - That a wrong count is saved with its refusal, and that a repeat under the same key uses no try.
 - That older builds' data opens, and that its claims stand, by test/old_data.py.
-- Which messages the lists include, and that they leave none out.
+- Which messages the lists include, in what order, and that they leave none out and repeat none.
 - That the claims which a lower quota ends are the newest messages'.
 - That a job saves each miss, and that valid requests are accepted from end to end. The server is
   compared with two plain models, one of them on boards whose nets, rosters, days, time away and
@@ -163,6 +170,8 @@ checks that as the server runs, or when it loads its data.
   30 nets each. At the limits, with 10,000 operators and 500,000 nets, it took 1 to 3 s, and the
   server used up to 700 MB. While another operator flooded it with searches, that became up to 4 s.
   A claim for a receiver who isn't the one on offer takes two searches, and so twice as long.
+  A page of a full meeting's traffic took 1 ms. Tried once by hand, one of 100 messages that had each
+  made 800 hops took 5 ms.
 - Size with absences, by test/absences.py and slow/absences.sh. With 1,000 operators on 30 nets each,
   all using days and 20 periods away, a route took 0.1 to 0.3 s. On boards that were arranged so that
   half of them can't meet the rest for a year, or ever, it took up to 0.6 s.
