@@ -79,11 +79,11 @@ are shown as they were typed.
 
 ## What's proved
 
-The proofs take the store's tables on trust, and its word for who is making a change. They're about
-calls that return, and stop at the values in a reply, before those are written as JSON.
+The proofs trust the store to keep the data, and to say who is making a change. They cover what a reply
+says, but not how it's written as JSON, how long it takes, or that one is given at all.
 
-**For every request and job.** All but the word count and the limit of three tries is checked again on
-every write:
+**For every request and job.** The server also checks these rules on every write, apart from the word
+count and the limit of three tries:
 
 - **Custody.** A message has one holder until it's delivered, and none after. It only passes to the
   receiver of its claimed hop, at their own request, during that meeting, and with the word count
@@ -93,12 +93,14 @@ every write:
   that its receiver adds with a third wrong count.
 - **Tries.** A claim that stands has at most two wrong counts. Only its receiver adds to them, and
   nothing takes one away. Only the holder can make a new claim, which starts with none.
-- **Claims.** Only the holder claims a hop, at a scheduled meeting that hasn't ended or been cancelled,
-  and that both operators will be at. That means that each is on its roster, and that it starts on one
-  of their days and not while they're away. Unless the holder releases it, that claim only ends if the
-  message is passed or missed, the meeting has ended or been cancelled, its start has left the
-  schedule, one of the two won't be at it, or other messages take up the meeting's whole quota. So it
-  outlasts a change of length, unless the new end has come.
+- **Making a claim.** Only the holder claims a hop, at a scheduled meeting that hasn't ended or been
+  cancelled, and that both operators will be at. That means that each is on its roster, and that it
+  starts on one of their days and not while they're away.
+- **Keeping a claim.** Unless the holder releases it, a claim only ends if the message is passed or
+  missed, the meeting has ended or been cancelled, its start has left the schedule, one of the two
+  won't be at it, or other messages take up the meeting's whole quota. So it outlasts a change of
+  length, unless the new end has come. The proof can't tell a release from most of the holder's other
+  requests, such as sending a message. That those leave the claim alone is only tested.
 - **Quotas.** A claim takes a place, which is given back when the claim ends, unless the message was
   passed at that meeting. No place is given beyond the quota.
 - **Nets.** Only its manager can edit a net, cancel or restore its meetings, or take someone else off
@@ -108,8 +110,8 @@ every write:
 **Of searches.** Every search for a route is made through the queue in which operators take turns.
 That the queue is fair is only tested.
 
-**Of the whole board.** A new board starts out like this, and every change keeps it so. Nothing
-checks that as the server runs, or when it loads its data.
+**Of the whole board.** These are true of a new board, and every change keeps them true. The server
+doesn't check them, so data that an older build saved is taken on trust.
 
 - A meeting's places are exactly those of the messages that are claimed for it or were passed at it.
 - However nets, rosters, days and time away are edited, each waiting claim is for a meeting that's on
@@ -117,42 +119,43 @@ checks that as the server runs, or when it loads its data.
 
 **Of replies:**
 
-- **Routes.** The route that a message is shown with can be followed to someone who delivers to the
-  town. Each hop is at a scheduled meeting that isn't cancelled and that both operators will be at,
-  which has room and ends after the message gets there. Its net and both operators are under their
-  limits on waiting claims. No such route arrives sooner, and if there is one, one is shown. A claimed
-  hop comes first, even if it filled its meeting, and all this is true of the rest.
-- **Offers.** Each offer is for a message that the caller holds. Unless that's claimed, it has the
-  first hop of that same route, or says to deliver if the route has no hops, or to wait if there's
-  no route, or that the message has tried its 1,000 hops.
+- **Routes.** The route that a message is shown with leads to someone who delivers to the town. Each
+  hop is at a scheduled meeting that isn't cancelled and that both operators will be at, which has
+  room and ends after the message gets there. Its net and both operators are under their limits on
+  waiting claims. No such route arrives sooner, and if there is one, one is shown. That's so even for
+  a message that has tried its 1,000 hops, and can make no more.
+- **Routes of claimed messages.** The claimed hop comes first, even if it filled its meeting, and the
+  rest is the earliest route from its receiver. If there's none from there, no route is shown.
+- **Offers.** Each offer is for a message that the caller holds. If it's claimed, the offer says to pass
+  it. Otherwise it has the route's first hop, or says why not: the caller can deliver it, there's no
+  route, or it has tried its 1,000 hops.
 - **Accepting a claim.** A claim is only accepted if it names the offered meeting, and another
-  operator at it from whom the message would arrive as soon as by any route. The search allows
-  every such receiver. It's made just before the write, which only checks that the hop can still be
-  made, so the routes may change in between. The function that makes the claim accepts any offered hop
-  if the board and the minute haven't changed.
-- **Confirming.** The function that answers a confirmation refuses anyone but the receiver, on the
-  air. Each count of theirs either passes the message or uses a try. That the try is saved before the
-  409 is sent is only tested.
+  operator at it from whom the message would arrive as soon as by any route. That's judged just before
+  the claim is saved, so a sooner route may appear in between. The search allows every such receiver,
+  and the offered hop passes the checks on a claim if the board and the minute haven't changed.
+- **Confirming.** A confirmation is refused unless it's from the receiver, during the meeting. Each
+  count of theirs either passes the message or uses a try.
 - **The chain of custody** that's shown has the sender, each handover in order, and any delivery. The
   wrong counts that are shown are the stored ones.
 - **Traffic lists.** Just the net's manager and those on its roster are given one. Each item is for a
   message that's claimed for that meeting or was passed at it. It shows the claim there, unless that
   has been missed, and otherwise the last handover there. That none is left out or repeated is only
   tested. The compiler checks that asking saves nothing.
-- **Privacy.** Only `GET /messages/:id` reads out a message's addressee and text, and only that and a
-  traffic list its word count. Both do so only to a caller who has held it. For anyone else, they make
-  no difference to the reply or refusal of the five routes that take that message's id, or to its entry
-  in a list. The exception is a receiver who confirms the right count on the air, so each try does rule
-  one count out. src/privacy.stet lists those routes by hand, and trusts the four that write to pass on
-  their caller.
+- **Privacy.** A message's addressee and text are only shown by `GET /messages/:id`, and its word count
+  only by that and traffic lists. Both show them only to someone who has held it. Anyone else gets the
+  same answer whatever its words are, when they ask for it, claim, release, confirm or deliver it, or see
+  it in a list. The exception is its receiver, who learns from each try whether that count was right.
+  That claiming, releasing, confirming and delivering are answered for the operator who asked is only
+  tested.
 
 ## What's only tested
 
 - Counting words, matching towns' names, reading schedules, meetings' starts, days and time away from
   requests, and showing them again.
+- Counting a net's or an operator's waiting claims toward their limits.
 - Which meetings can be cancelled, which cancellations a net shows, and that they outlast its edits.
 - That nobody else is shown an operator's dates away.
-- That a wrong count is saved with its refusal, and that a repeat under the same key uses no try.
+- That a wrong count is saved before its 409 is sent, and that a repeat under the same key uses no try.
 - That older builds' data opens, and that its claims stand, by test/old_data.py.
 - Which messages the lists include, in what order, and that they leave none out and repeat none.
 - That the claims which a lower quota ends are the newest messages'.
