@@ -90,6 +90,25 @@ pub fn presence_of(state: State, operator: Str, net: Str) -> Presence? {
   Presence { days: attendance.days else every_day, away: state.away.get(operator) else Away {} }
 }
 
+// Returns each of the operator's nets, with their presence on it.
+pub fn presences_of(state: State, operator: Str) -> List<(Text, Presence)> {
+  claim every net: Text {
+    if attends(state, operator, net) {
+      any item in result { item.0 == net }
+    }
+  }
+
+  claim every (net, presence) in result {
+    every starts: Minute {
+      presence.includes(starts) == will_be_at(state, operator, net, starts)
+    }
+  }
+
+  away = state.away.get(operator) else Away {}
+  attended = state.attendance.all().under(operator).to_list()
+  attended.map((((_, net), row)) => (net, Presence { days: row.days else every_day, away }))
+}
+
 pub fn deliverers_to(state: State, town_key: Str) -> List<Text> {
   claim every operator: Text { result.has(operator) == delivers(state, operator, town_key) }
 

@@ -1,7 +1,9 @@
 // Finds a message's earliest route. Routes aren't stored. Each is worked out from the schedules,
 // rosters and places as they are when it's asked for, so none can go stale.
+import ./agenda { Agenda, Event }
+import ./groups { Group, Member, Outlook }
 import ./nets { Net }
-import ./presence { Away, Presence, Span, any_has, every_day, forever }
+import ./presence { Presence }
 import ./profiles { attends, delivers, will_be_at }
 import ./schedule { Meeting, Minute, Slot }
 import ./state { State }
@@ -119,122 +121,17 @@ pub spec fn is_as_soon_as_any(state: State, hop: Hop, since: Minute, town_key: T
 
 // ## Meetings
 
-// Returns the net's first meeting in the spans that the operator will be at and that has room, of
-// those that end after `time` and no later than `latest`.
-fn next_open_meeting(
-  state: State,
-  net_id: Str,
-  net: Net,
-  spans: [Span],
-  presence: Presence,
-  time: Minute,
-  latest: Minute,
-) -> Meeting? {
+// There's one at most, since a net's meetings don't overlap, but the proof doesn't rest on that.
+fn open_meetings_ending(state: State, net_id: Str, net: Net, time: Minute) -> List<Meeting> {
   proved require state.nets.row(net_id) == net and takes_claims(state, net_id)
-  claim if result is some(found) {
-    is_open(state, net_id, found)
-      and any_has(spans, found.starts)
-      and presence.includes(found.starts)
-      and time < found.ends <= latest
+  claim every meeting: Meeting {
+    result.has(meeting) == (is_open(state, net_id, meeting) and meeting.ends == time)
   }
 
-  claim every other: Meeting {
-    if is_open(state, net_id, other)
-        and any_has(spans, other.starts)
-        and presence.includes(other.starts)
-        and time < other.ends <= latest {
-      result is some(found) and found.ends <= other.ends
-    }
-  }
-
-  var first: Meeting? = none, bound = latest
-  for whole in spans {
-    invariant match first {
-      some(found) => is_open(state, net_id, found)
-        and any_has(spans, found.starts)
-        and presence.includes(found.starts)
-        and time < found.ends <= latest
-        and bound == found.ends - 1
-      none => bound == latest
-    }
-
-    if whole.from >= bound { continue }
-    span = presence.narrow(whole) else continue
-    meeting = next_open_in_span(state, net_id, net, span, presence.away, time, bound) else continue
-    first = meeting
-    bound = meeting.ends - 1
-  }
-
-  first
-}
-
-// The meeting is open, and in the span, and the operator isn't away for it.
-spec fn suits(state: State, net_id: Text, span: Span, away: Away, meeting: Meeting) -> Bool {
-  is_open(state, net_id, meeting) and span.has(meeting.starts) and not away.has(meeting.starts)
-}
-
-fn next_open_in_span(
-  state: State,
-  net_id: Str,
-  net: Net,
-  span: Span,
-  away: Away,
-  time: Minute,
-  latest: Minute,
-) -> Meeting? {
-  proved require state.nets.row(net_id) == net and takes_claims(state, net_id)
-  claim if result is some(found) {
-    suits(state, net_id, span, away, found) and time < found.ends <= latest
-  }
-
-  claim every other: Meeting {
-    if suits(state, net_id, span, away, other) and time < other.ends <= latest {
-      result is some(found) and found.ends <= other.ends
-    }
-  }
-
-  var first: Meeting? = none, bound = latest
-  for done, slot in net.slots {
-    invariant match first {
-      some(found) => suits(state, net_id, span, away, found)
-        and time < found.ends <= latest
-        and bound == found.ends - 1
-      none => bound == latest
-    }
-
-    invariant every other: Meeting {
-      every i in 0..done {
-        if net.slots[i].gives(other)
-            and suits(state, net_id, span, away, other)
-            and time < other.ends {
-          bound < other.ends
-        }
-      }
-    }
-
-    var after = time
-
-    // Most slots are ruled out by the bound, which saves counting their places.
-    while span.next_meeting(slot, after) is some(meeting) and meeting.ends <= bound {
-      invariant time <= after
-      invariant every other: Meeting {
-        if slot.gives(other) and suits(state, net_id, span, away, other) and time < other.ends {
-          after < other.ends
-        }
-      }
-
-      back = away.back_from(meeting.starts)
-      if back == meeting.starts and has_room(state, net_id, net, meeting) {
-        first = meeting
-        bound = meeting.ends - 1
-        break
-      }
-
-      after = max(meeting.ends, back + slot.minutes - 1)
-    }
-  }
-
-  first
+  net.slots.filter_map(slot => {
+    meeting = slot.next_meeting(time - 1)
+    if meeting.ends == time and has_room(state, net_id, net, meeting) { meeting } else { none }
+  })
 }
 
 // A cancelled meeting has none.
@@ -354,262 +251,460 @@ spec fn Reach.is_complete(self, state: State) -> Bool {
   }
 }
 
-// The same, for the hops on one net from an operator who has the message at this time.
-spec fn Reach.has_used(self, state: State, net: Text, from: Text, ready: Minute) -> Bool {
-  every meeting: Meeting {
-    every to: Text {
-      if can_make(state, Hop { net, meeting, from, to }, ready) { @has_by(to, meeting.ends) }
-    }
-  }
+// Returns true if `to` hasn't been reached, or was only reached at this time, by someone who got
+// the message after `from` did. Breaking ties in that way keeps routes short.
+fn Reach.prefers(self, from: Str, to: Str, time: Minute) -> Bool {
+  claim if @arrival(to) is none { result }
+  claim if result { @arrival(to) is none or @arrival(to) == time }
+
+  if to == @origin { return false }
+  known = @last_hops.get(to) else return true
+  known.meeting.ends == time and known.from != from and @rank(from) < @rank(known.from)
 }
 
-// Nobody gets the message later than they did.
-spec fn Reach.improves_on(self, earlier: Reach) -> Bool {
-  (@origin, @since) == (earlier.origin, earlier.since) and every operator: Text {
-    if earlier.arrival(operator) is some(time) { @has_by(operator, time) }
-  }
+fn Reach.rank(self, operator: Str) -> (Minute, Str) {
+  (@arrival(operator) else panic("every hop starts at an operator who was reached"), operator)
 }
 
-// Dijkstra's search. Operators are visited in the order that the message can reach them, so each
-// meeting is only used once, by the first who will be at it. The answer doesn't rest on that order.
-type Search { reach: Reach, waiting: Heap<(Minute, Text)> = Heap() }
+// ## The search
+//
+// It goes forward in time. An operator who is reached boards each of their nets, and as a meeting
+// ends, everyone at it is reached if one of them had boarded. So a meeting is looked at once at
+// most, however many operators are waiting, and only an open one costs a pass over the roster.
 
-// What holds while the operator `visiting` is part way through their nets.
-spec fn Search.is_on_track(self, state: State, visiting: (Minute, Text)?) -> Bool {
-  @reach.is_sound(state) and every operator: Text {
-    if @reach.arrival(operator) is some(time) {
-      visiting == (time, operator)
-        or @waiting.items().has((time, operator))
-        or every net: Text { @reach.has_used(state, net, operator, time) }
-    }
-  }
-}
+type Search { reach: Reach, agenda: Agenda }
 
-data Member { operator: Text, presence: Presence }
-
-spec fn Member.is_on(self, state: State, net: Text) -> Bool {
-  takes_claims(state, net) and can_take_claim(state, @operator) and every starts: Minute {
-    @presence.includes(starts) == will_be_at(state, @operator, net, starts)
-  }
-}
-
-// What's left to do on a net, for a message that's ready at this time or later.
+// A net on which the message may yet be passed. Most operators are reached before their net next
+// meets, so their days and time away aren't read until it does.
 data Boarding {
-  ready: Minute,
-  behind: List<Member> = [],  // who may yet get it sooner
-  gaps: List<Span> = [],      // when nobody who has boarded will be there
+  net: Net,
+  ahead: Group = Group(),   // who has boarded, in that order
+  behind: Group = Group(),  // who is left to reach
+  unread: List<Text>,       // who else may be
+  lull: Lull? = none,
+  due: Minute? = none,  // the end of the next meeting to look at
 }
 
-// If a meeting would get the message to an operator sooner, they're behind and it's in a gap.
-spec fn Boarding.is_on_track(self, state: State, net: Text, reach: Reach) -> Bool {
-  (every member in @behind { member.is_on(state, net) }) and every meeting: Meeting {
-    every operator: Text {
-      if is_open(state, net, meeting)
-          and @ready < meeting.ends
-          and is_available(state, operator, net, meeting)
-          and not reach.has_by(operator, meeting.ends) {
-        any_has(@gaps, meeting.starts) and any member in @behind { member.operator == operator }
-      }
-    }
-  }
-}
+// Once a meeting has come to nothing, the search skips those that either group will miss.
+data Lull { ahead: Outlook, behind: Outlook }
 
-spec fn are_on_track(state: State, boarded: Map<Text, Boarding>, reach: Reach) -> Bool {
-  every net: Text {
-    if boarded.get(net) is some(boarding) { boarding.is_on_track(state, net, reach) }
-  }
-}
+// By net. It's none once there's nobody left to reach there.
+type Boardings = Map<Text, Box<Boarding>?>
 
 pub fn Reach.new(state: State, origin: Str, since: Minute) -> Reach {
   claim result.origin == origin and result.since == since
   claim result.is_sound(state) and result.is_complete(state)
 
-  var search = Search { reach: Reach { origin, since } }, boarded = Map<Text, Boarding>()
-  search.waiting.push((since, origin), (a, b) => a < b)
+  var search = Search { reach: Reach { origin, since }, agenda: Agenda(since) }
+  var boarded: Boardings = Map()
+  search.agenda.add(Event { time: since, kind: :operator_reached, id: origin })
   loop {
-    invariant search.is_on_track(state, none) and are_on_track(state, boarded, search.reach)
+    invariant search.is_sound(state) and are_on_track(state, boarded, search)
     invariant search.reach.origin == origin and search.reach.since == since
+    invariant search.has_boarded_all(state, boarded, none)
+    invariant search.reach.is_complete_before(state, search.agenda.now)
 
-    (time, operator) = search.waiting.pop((a, b) => a < b) else return search.reach
-
-    // A sooner way to this operator may have been found since.
-    if search.reach.arrival(operator) != time or not can_take_claim(state, operator) { continue }
-
-    nets = profiles.nets_of(state, operator)
-    for done, net in nets {
-      invariant search.is_on_track(state, (time, operator))
-        and are_on_track(state, boarded, search.reach)
-      invariant search.reach.origin == origin and search.reach.since == since
-      invariant search.reach.arrival(operator) == time
-      invariant every i in 0..done { search.reach.has_used(state, nets[i], operator, time) }
-
-      search.visit(state, edit boarded, net, operator, time)
+    prove every hop: Hop {
+      if search.reach.wants(state, hop) {
+        any event: Event { search.agenda.has(event) and event.time <= hop.meeting.ends }
+      }
     }
 
-    prove every net: Text { search.reach.has_used(state, net, operator, time) }
+    Event { time, kind, id } = search.agenda.next() else return search.reach
+    match kind {
+      :operator_reached => search.visit(state, edit boarded, id)
+
+      // A sooner meeting may have been planned since.
+      :meeting_ends => if edit boarded.get(id) is some(some(boarding)) and boarding.due == time {
+        search.hold(state, id, edit boarding.value)
+        if boarding.behind.members.is_empty() { boarded[id] = none }
+      }
+    }
   }
 }
 
-fn Search.visit(
-  edit self,
-  state: State,
-  edit boarded: Map<Text, Boarding>,
-  net: Str,
-  from: Str,
-  time: Minute,
-) {
-  proved require @is_on_track(state, (time, from)) and are_on_track(state, boarded, @reach)
-  proved require @reach.arrival(from) == time and can_take_claim(state, from)
-  claim @is_on_track(state, (time, from)) and are_on_track(state, boarded, @reach)
-  claim @reach.arrival(from) == time and @reach.improves_on(old @reach)
-  claim @reach.has_used(state, net, from, time)
+// Has an operator who was just reached board each of their nets.
+fn Search.visit(edit self, state: State, edit boarded: Boardings, operator: Str) {
+  proved require @is_sound(state) and are_on_track(state, boarded, self)
+  proved require @reach.arrival(operator) == @agenda.now and @agenda.is_between_meetings()
+  proved require @has_boarded_all(state, boarded, operator)
+  claim @has_only_planned_since(old self) and are_on_track(state, boarded, self)
+  claim @has_boarded_all(state, boarded, none)
 
-  if edit boarded.get(net) is some(boarding) and boarding.ready <= time {
-    @board(state, net, edit boarding, from, time)
-  } else {
-    var boarding = Boarding(state, @reach, net, time)
-    @board(state, net, edit boarding, from, time)
-    boarded[net] = boarding
+  if not can_take_claim(state, operator) { return }
+  presences = profiles.presences_of(state, operator)
+  for done, (net, presence) in presences {
+    invariant @has_only_planned_since(old self) and are_on_track(state, boarded, self)
+    invariant @has_boarded_all(state, boarded, operator)
+    invariant every i in 0..done { has_boarded(boarded, operator, presences[i].0) }
+
+    if not boarded.has(net) { boarded[net] = @start_boarding(state, net) }
+    if edit boarded.get(net) is some(some(boarding)) {
+      @board(state, net, edit boarding.value, operator, presence)
+    }
   }
 }
 
-fn Boarding.new(state: State, reach: Reach, net_id: Str, ready: Minute) -> Boarding {
-  claim result.ready == ready and result.is_on_track(state, net_id, reach)
-
-  var boarding = Boarding { ready }
-  roster = profiles.roster_of(state, net_id)
-  if roster.all(operator => reach.has_by(operator, ready)) { return boarding }
-  net = state.nets.get(net_id) else return boarding
-  if not takes_claims(state, net_id) { return boarding }
-
-  // No meeting that began a day ago is still on the air.
-  gap = Span { days: every_day, from: ready - schedule.day, until: forever }
-  soonest =
-    next_open_meeting(state, net_id, net, [gap], Presence {}, ready, forever) else return boarding
-  for done, operator in roster {
-    invariant boarding.ready == ready
-      and every member in boarding.behind { member.is_on(state, net_id) }
-    invariant every i in 0..done {
-      reach.has_by(roster[i], soonest.ends)
-        or not can_take_claim(state, roster[i])
-        or any member in boarding.behind { member.operator == roster[i] }
-    }
-
-    if reach.has_by(operator, soonest.ends) or not can_take_claim(state, operator) { continue }
-    presence = profiles.presence_of(state, operator, net_id) else panic("they're on its roster")
-    boarding.behind.push(Member { operator, presence })
+fn Search.start_boarding(self, state: State, net_id: Str) -> Box<Boarding>? {
+  claim match result {
+    some(boarding) => boarding.is_on_track(state, net_id, self)
+    none => is_finished(state, @reach, net_id)
   }
 
-  if not boarding.behind.is_empty() { boarding.gaps.push(gap) }
-  boarding
+  var unread = profiles.roster_of(state, net_id)
+  unread.retain(operator => @reach.arrival(operator) is none)
+  if unread.is_empty() or not takes_claims(state, net_id) { return none }
+  net = try state.nets.get(net_id)
+  Box.of(Boarding { net, unread })
 }
 
-// Takes the times at which this operator will be there out of the gaps, and returns them.
-fn Boarding.fill_gaps(edit self, net: Net, presence: Presence, time: Minute) -> List<Span> {
-  claim @ready == time and identical(@behind, old @behind)
-  claim every starts: Minute {
-    any_has(result, starts) == (any_has(old @gaps, starts) and presence.includes(starts))
-  }
-
-  claim every meeting: Meeting {
-    if (any slot in net.slots { slot.gives(meeting) })
-        and time < meeting.ends
-        and any_has(old @gaps, meeting.starts)
-        and not presence.includes(meeting.starts) {
-      any_has(@gaps, meeting.starts)
-    }
-  }
-
-  var filled = List<Span>(), gaps = List<Span>()
-  for gap in @gaps {
-    if presence.narrow(gap) is none {
-      gaps.push(gap)
-      continue
-    }
-
-    // Only keeping the parts that have a meeting stops a large roster from making thousands.
-    gaps.append(with_meetings(net, presence.split(gap, edit filled), time))
-  }
-
-  @gaps = gaps
-  @ready = time
-  filled
-}
-
-fn with_meetings(net: Net, spans: [Span], time: Minute) -> List<Span> {
-  claim every meeting: Meeting {
-    if (any slot in net.slots { slot.gives(meeting) })
-        and time < meeting.ends
-        and any_has(spans, meeting.starts) {
-      any_has(result, meeting.starts)
-    }
-  }
-
-  spans.filter(span => net.slots.any(slot => span.next_meeting(slot, time) is not none))
-}
-
-// Passes the message on at those of the net's meetings that nobody before `from` will be at.
 fn Search.board(
   edit self,
   state: State,
   net_id: Str,
   edit boarding: Boarding,
-  from: Str,
-  time: Minute,
+  operator: Str,
+  presence: Presence,
 ) {
-  proved require @is_on_track(state, (time, from)) and boarding.is_on_track(state, net_id, @reach)
-  proved require @reach.arrival(from) == time
-    and can_take_claim(state, from)
-    and boarding.ready <= time
-  claim @is_on_track(state, (time, from)) and boarding.is_on_track(state, net_id, @reach)
-  claim @reach.arrival(from) == time and @reach.improves_on(old @reach)
-  claim @reach.has_used(state, net_id, from, time)
+  proved require boarding.is_on_track(state, net_id, self)
+    and is_on(state, net_id, operator, presence)
+  proved require @reach.arrival(operator) == @agenda.now and @agenda.is_between_meetings()
+  claim boarding.is_on_track(state, net_id, self) and @has_only_planned_since(old self)
+  claim every other: Text {
+    boarding.ahead.has(other) == (other == operator or (old boarding.ahead).has(other))
+  }
 
-  if boarding.behind.is_empty() or boarding.gaps.is_empty() { return }
-  net = state.nets.get(net_id) else return
-  presence = profiles.presence_of(state, from, net_id) else return
-  filled = boarding.fill_gaps(net, presence, time)
-  soonest = next_open_meeting(state, net_id, net, filled, presence, time, forever) else return
-  boarding.behind.retain(member => not @reach.has_by(member.operator, time))
-  for done, member in boarding.behind {
-    invariant @is_on_track(state, (time, from))
-    invariant @reach.arrival(from) == time and @reach.improves_on(old @reach)
+  // No meeting that began a day ago is still on the air.
+  var member = Member(operator, presence)
+  if edit boarding.lull is some(lull) {
+    lull.ahead.include(edit member, @agenda.now - schedule.day)
+  }
+
+  boarding.ahead.add(member)
+  if boarding.lull is not none or boarding.due is none { @plan(state, net_id, edit boarding) }
+}
+
+// Passes the message on at the net's meeting that ends now, and plans the next.
+fn Search.hold(edit self, state: State, net_id: Str, edit boarding: Boarding) {
+  proved require @is_sound(state) and boarding.is_sound(state, net_id, self)
+  proved require boarding.due == @agenda.now and boarding.is_due_in_time(state, net_id, @reach)
+  claim @is_sound(state) and @extends(old self) and boarding.is_on_track(state, net_id, self)
+  claim boarding.ahead.has_members_of(old boarding.ahead) and boarding.unread.is_empty()
+
+  now = @agenda.now
+  @read_roster(state, net_id, edit boarding)
+  waiting = boarding.behind.members.size
+  meetings = open_meetings_ending(state, net_id, boarding.net, now)
+  for done, meeting in meetings {
+    invariant @is_sound(state) and @extends(old self) and boarding.is_sound(state, net_id, self)
+    invariant boarding.ahead.has_members_of(old boarding.ahead) and boarding.unread.is_empty()
+    invariant every i in 0..done {
+      has_held(state, @reach, old boarding.ahead, net_id, meetings[i])
+    }
+
+    @pass_at(state, net_id, edit boarding, meeting)
+  }
+
+  boarding.due = none
+  if boarding.behind.members.is_empty() { return }
+
+  if not meetings.is_empty() {
+    boarding.lull = none
+    if boarding.behind.members.size == waiting { boarding.start_lull(now) }
+  }
+
+  @plan(state, net_id, edit boarding)
+}
+
+fn Boarding.start_lull(edit self, now: Minute) {
+  proved require @unread.is_empty()
+  claim @ahead.has_members_of(old @ahead) and @behind.has_members_of(old @behind)
+  claim (@net, @unread, @due) == old (@net, @unread, @due) and @has_true_lull(now)
+
+  since = schedule.next_start(@net.slots, now)
+  together = @ahead.apart_until(@behind, since)
+  @lull = Lull { ahead: @ahead.outlook(together), behind: @behind.outlook(since) }
+}
+
+fn Search.read_roster(self, state: State, net_id: Str, edit boarding: Boarding) {
+  proved require boarding.is_sound(state, net_id, self)
+  claim boarding.is_sound(state, net_id, self) and boarding.unread.is_empty()
+  claim identical(boarding.ahead, old boarding.ahead)
+
+  first =
+    boarding.ahead.members.first() else panic("a meeting is only due once someone has boarded")
+  while boarding.unread.pop() is some(operator) {
+    invariant boarding.is_sound(state, net_id, self)
+
+    if @reach.prefers(first.operator, operator, @agenda.now) and can_take_claim(state, operator) {
+      presence = profiles.presence_of(state, operator, net_id) else panic("they're on its roster")
+      boarding.behind.add(Member(operator, presence))
+    }
+  }
+}
+
+// Of those at the meeting, the first to have boarded passes the message to all who are behind.
+fn Search.pass_at(edit self, state: State, net: Str, edit boarding: Boarding, meeting: Meeting) {
+  proved require @is_sound(state)
+    and boarding.is_sound(state, net, self)
+    and boarding.unread.is_empty()
+  proved require is_open(state, net, meeting) and meeting.ends == @agenda.now
+  proved require were_reached_before(@reach, boarding.ahead, meeting.ends)
+  claim @is_sound(state) and @extends(old self) and boarding.is_sound(state, net, self)
+  claim boarding.ahead.has_members_of(old boarding.ahead) and boarding.unread.is_empty()
+  claim has_held(state, @reach, old boarding.ahead, net, meeting)
+
+  from = boarding.ahead.first_at(meeting.starts) else return
+  receivers = boarding.behind.take_all_at(meeting.starts)
+  for done, receiver in receivers {
+    invariant @is_sound(state) and @extends(old self)
+    invariant every i in 0..done { @reach.arrival(receivers[i].operator) is not none }
+
+    to = receiver.operator
+    if @reach.prefers(from, to, meeting.ends) { @pass(state, Hop { net, meeting, from, to }) }
+  }
+}
+
+fn Search.pass(edit self, state: State, hop: Hop) {
+  proved require @is_sound(state) and hop.meeting.ends == @agenda.now
+  proved require @reach.arrival(hop.from) is some(ready) and can_make(state, hop, ready)
+  proved require @reach.arrival(hop.to) is none or @reach.arrival(hop.to) == @agenda.now
+  claim @is_sound(state) and @extends(old self) and @reach.arrival(hop.to) is not none
+
+  if @reach.arrival(hop.to) is none {
+    @agenda.add(Event { time: hop.meeting.ends, kind: :operator_reached, id: hop.to })
+  }
+
+  @reach.last_hops[hop.to] = hop
+}
+
+// Plans the net's next meeting that it doesn't skip, unless one is due sooner.
+fn Search.plan(edit self, state: State, net_id: Str, edit boarding: Boarding) {
+  proved require boarding.is_sound(state, net_id, self)
+  proved require if boarding.due is some(time) {
+    @agenda.has(Event { time, kind: :meeting_ends, id: net_id }) and @agenda.now < time
+  }
+
+  proved require every hop: Hop {
+    if hop.net == net_id and boarding.ahead.has(hop.from) and @reach.wants(state, hop) {
+      @agenda.now < hop.meeting.ends
+    }
+  }
+
+  claim boarding.is_on_track(state, net_id, self) and @has_only_planned_since(old self)
+  claim identical(boarding, Boarding { ..old boarding, due: boarding.due })
+
+  prove every hop: Hop {
+    if hop.net == net_id and boarding.ahead.has(hop.from) and @reach.wants(state, hop) {
+      is_to_come(boarding.net, hop.meeting, @agenda.now) and not boarding.skips(hop.meeting)
+    }
+  }
+
+  time = boarding.next_end(@agenda.now) else return
+  if boarding.due is some(due) and due <= time { return }
+  boarding.due = time
+  @agenda.add(Event { time, kind: :meeting_ends, id: net_id })
+}
+
+fn Boarding.next_end(self, now: Minute) -> Minute? {
+  claim if result is some(ends) { now < ends }
+  claim every meeting: Meeting {
+    if is_to_come(@net, meeting, now) and not @skips(meeting) {
+      result is some(ends) and ends <= meeting.ends
+    }
+  }
+
+  var first: Minute? = none
+  for done, slot in @net.slots {
+    invariant if first is some(time) { now < time }
     invariant every meeting: Meeting {
       every i in 0..done {
-        if is_open(state, net_id, meeting)
-            and time < meeting.ends
-            and any_has(filled, meeting.starts)
-            and boarding.behind[i].presence.includes(meeting.starts) {
-          @reach.has_by(boarding.behind[i].operator, meeting.ends)
+        if @net.slots[i].gives(meeting) and now < meeting.ends and not @skips(meeting) {
+          first is some(time) and time <= meeting.ends
         }
       }
     }
 
-    to = member.operator
-    latest = if @reach.arrival(to) is some(known) { known - 1 } else { forever }
-    if latest < soonest.ends { continue }
-    meeting = next_open_meeting(
-      state,
-      net_id,
-      net,
-      filled,
-      member.presence,
-      soonest.ends - 1,
-      latest,
-    ) else continue
-    @pass(state, Hop { net: net_id, meeting, from, to }, time)
+    var after = now
+    if @lull is some(lull) {
+      back = max(lull.ahead.back_for(slot) else continue, lull.behind.back_for(slot) else continue)
+      after = max(now, back + slot.minutes - 1)
+    }
+
+    ends = slot.next_meeting(after).ends
+    first = min(ends, first else ends)
+  }
+
+  first
+}
+
+// ## What holds during a search
+
+// No hop that ends before this time would get the message to anyone sooner.
+spec fn Reach.is_complete_before(self, state: State, time: Minute) -> Bool {
+  every hop: Hop {
+    if @arrival(hop.from) is some(ready)
+        and can_make(state, hop, ready)
+        and hop.meeting.ends < time {
+      @has_by(hop.to, hop.meeting.ends)
+    }
   }
 }
 
-fn Search.pass(edit self, state: State, hop: Hop, ready: Minute) {
-  proved require @is_on_track(state, (ready, hop.from)) and @reach.arrival(hop.from) == ready
-  proved require can_make(state, hop, ready) and not @reach.has_by(hop.to, hop.meeting.ends)
-  claim @is_on_track(state, (ready, hop.from)) and @reach.arrival(hop.from) == ready
-  claim @reach.improves_on(old @reach) and @reach.has_by(hop.to, hop.meeting.ends)
-
-  @reach.last_hops[hop.to] = hop
-  @waiting.push((hop.meeting.ends, hop.to), (a, b) => a < b)
+// The hop would get the message to someone who hasn't been reached.
+spec fn Reach.wants(self, state: State, hop: Hop) -> Bool {
+  @arrival(hop.from) is some(ready) and can_make(state, hop, ready) and @arrival(hop.to) is none
 }
+
+spec fn Search.is_sound(self, state: State) -> Bool {
+  @reach.is_sound(state)
+    and (every operator: Text {
+      if @reach.arrival(operator) is some(time) { time <= @agenda.now }
+    })
+    and every event: Event {
+      if @agenda.has(event) and event.kind is :operator_reached {
+        @reach.arrival(event.id) == event.time
+      }
+    }
+}
+
+// It's at the same time, and has only added events and reached operators, who have yet to board.
+spec fn Search.extends(self, earlier: Search) -> Bool {
+  (@reach.origin, @reach.since) == (earlier.reach.origin, earlier.reach.since)
+    and @agenda.now == earlier.agenda.now
+    and (every event: Event {
+      if earlier.agenda.has(event) { @agenda.has(event) }
+    })
+    and every id: Text {
+      @reach.arrival(id) == earlier.reach.arrival(id)
+        or (earlier.reach.arrival(id) is none and @will_board(id))
+    }
+}
+
+// It has only added meetings that end later.
+spec fn Search.has_only_planned_since(self, earlier: Search) -> Bool {
+  identical(@reach, earlier.reach) and @agenda.now == earlier.agenda.now and every event: Event {
+    @agenda.has(event) == earlier.agenda.has(event)
+      or (@agenda.has(event) and event.kind is :meeting_ends and @agenda.now < event.time)
+  }
+}
+
+spec fn Search.will_board(self, id: Text) -> Bool {
+  @reach.arrival(id) is some(time) and @agenda.has(Event { time, kind: :operator_reached, id })
+}
+
+spec fn has_boarded(boarded: Boardings, operator: Text, net: Text) -> Bool {
+  boarded.get(net) is some(entry) and if entry is some(boarding) { boarding.ahead.has(operator) }
+}
+
+spec fn Search.has_boarded_all(self, state: State, boarded: Boardings, visiting: Text?) -> Bool {
+  every operator: Text {
+    every net: Text {
+      if @reach.arrival(operator) is not none and takes_part(state, operator, net) {
+        visiting == operator or @will_board(operator) or has_boarded(boarded, operator, net)
+      }
+    }
+  }
+}
+
+spec fn takes_part(state: State, operator: Text, net: Text) -> Bool {
+  attends(state, operator, net) and can_take_claim(state, operator)
+}
+
+spec fn are_on_track(state: State, boarded: Boardings, search: Search) -> Bool {
+  every net: Text {
+    match boarded.get(net) {
+      some(some(boarding)) => boarding.is_on_track(state, net, search)
+      some(none) => is_finished(state, search.reach, net)
+      none => true
+    }
+  }
+}
+
+spec fn is_finished(state: State, reach: Reach, net: Text) -> Bool {
+  state.nets.row(net) is none or not takes_claims(state, net) or every operator: Text {
+    if takes_part(state, operator, net) { reach.arrival(operator) is not none }
+  }
+}
+
+spec fn Boarding.is_on_track(self, state: State, id: Text, search: Search) -> Bool {
+  @is_sound(state, id, search)
+    and @is_due_in_time(state, id, search.reach)
+    and if @due is some(time) {
+      search.agenda.has(Event { time, kind: :meeting_ends, id }) and every meeting: Meeting {
+        if @lull is none and is_to_come(@net, meeting, search.agenda.now) { time <= meeting.ends }
+      }
+    }
+}
+
+// It agrees with the board, those ahead have been reached, and nobody who hasn't is left out.
+spec fn Boarding.is_sound(self, state: State, id: Text, search: Search) -> Bool {
+  state.nets.row(id) == @net
+    and takes_claims(state, id)
+    and @has_true_lull(search.agenda.now)
+    and are_on(state, id, @ahead)
+    and are_on(state, id, @behind)
+    and were_reached_before(search.reach, @ahead, search.agenda.now + 1)
+    and every operator: Text {
+      if takes_part(state, operator, id) and search.reach.arrival(operator) is none {
+        @behind.has(operator) or @unread.has(operator)
+      }
+    }
+}
+
+spec fn is_on(state: State, net: Text, operator: Text, presence: Presence) -> Bool {
+  can_take_claim(state, operator) and every starts: Minute {
+    presence.includes(starts) == will_be_at(state, operator, net, starts)
+  }
+}
+
+spec fn are_on(state: State, net: Text, group: Group) -> Bool {
+  every member in group.members { is_on(state, net, member.operator, member.presence) }
+}
+
+spec fn were_reached_before(reach: Reach, group: Group, time: Int) -> Bool {
+  every member in group.members {
+    reach.arrival(member.operator) is some(ready) and ready < time
+  }
+}
+
+// The search will be back at this net in time for each hop that's wanted from those ahead.
+spec fn Boarding.is_due_in_time(self, state: State, id: Text, reach: Reach) -> Bool {
+  (if @due is some(time) { were_reached_before(reach, @ahead, time) }) and every hop: Hop {
+    if hop.net == id and @ahead.has(hop.from) and reach.wants(state, hop) {
+      @due is some(time) and time <= hop.meeting.ends
+    }
+  }
+}
+
+spec fn is_to_come(net: Net, meeting: Meeting, now: Minute) -> Bool {
+  (any slot in net.slots { slot.gives(meeting) }) and now < meeting.ends
+}
+
+spec fn Boarding.skips(self, meeting: Meeting) -> Bool {
+  @lull is some(lull) and not (lull.ahead.allows(meeting) and lull.behind.allows(meeting))
+}
+
+spec fn Boarding.has_true_lull(self, now: Minute) -> Bool {
+  if @lull is some(lull) {
+    @unread.is_empty() and every meeting: Meeting {
+      if is_to_come(@net, meeting, now) and @behind.attends(meeting) {
+        lull.behind.allows(meeting) and if @ahead.attends(meeting) { lull.ahead.allows(meeting) }
+      }
+    }
+  }
+}
+
+// No more hops are wanted at this meeting from those ahead.
+spec fn has_held(state: State, reach: Reach, ahead: Group, net: Text, meeting: Meeting) -> Bool {
+  every hop: Hop {
+    if hop.net == net and hop.meeting == meeting and ahead.has(hop.from) {
+      not reach.wants(state, hop)
+    }
+  }
+}
+
+// ## Reading a route from a search
 
 // Returns the earliest route to anyone who delivers to the town, or none if there's no way there.
 pub fn Reach.route_to(self, state: State, town_key: Str) -> Route? {

@@ -1,6 +1,6 @@
 import random
 import ./nets { Net, Quota }
-import ./presence { Days, Period }
+import ./presence { Away, Days, Period }
 import ./profiles { Attendance, Coverage }
 import ./schedule { Slot, Weekday, day, week }
 import ./state { Place }
@@ -54,6 +54,16 @@ test "the next net has to end after the last one, though it may have begun" {
     state.cover("cal")
     expect state.summary(hour(9)) == "valley>bob hill>cal {arrives}"
   }
+}
+
+test "of two meetings that end together, the one with whoever had the message first is taken" {
+  (direct, relayed) = each(("a", "b"), ("b", "a"))
+  var state = State {}
+  state.add_net("valley", 18, 19, ["ann", "abe"])
+  state.add_net(direct, 20, 21, ["ann", "cal"])
+  state.add_net(relayed, 20, 21, ["abe", "cal"])
+  state.cover("cal")
+  expect state.summary(hour(9)) == "{direct}>cal 21"
 }
 
 test "full meetings are passed over, however many weeks that takes" {

@@ -55,6 +55,20 @@ pub fn Slot.next_meeting(self, time: Minute) -> Meeting {
   Meeting { starts: ends - @minutes, ends }
 }
 
+// Returns the first start of the slots' meetings that haven't ended at `time`.
+pub fn next_start(slots: [Slot], time: Minute) -> Minute {
+  claim every meeting: Meeting {
+    if (any slot in slots { slot.gives(meeting) }) and time < meeting.ends {
+      result <= meeting.starts
+    }
+  }
+
+  var first = time + week
+  for slot in slots { first = min(first, slot.next_meeting(time).starts) }
+
+  first
+}
+
 // Returns true if two of the slots are on the air at once, which includes Sunday night's running
 // into Monday's.
 pub fn has_overlap(slots: [Slot]) -> Bool {
