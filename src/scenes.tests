@@ -126,9 +126,21 @@ pub fn OnAir.new() -> OnAir {
   OnAir { ann, bob, cal, valley, coast, id }
 }
 
+// The same, once Bob alone delivers to Salem, and Ann has claimed today's Valley to him.
+pub fn OnAir.claimed_for_bob_alone() -> OnAir {
+  board = OnAir()
+  cover(board.cal, [])
+  expect board.claim_to("W1BOB").status() == 200
+  board
+}
+
 // Ann claims today's Valley for the message.
 pub fn OnAir.claim_to(self, to: Str) -> Reply {
   @ann.post("/messages/{@id}/claim", claim_form(@valley, "2027-03-01T18:00:00Z", to))
+}
+
+pub fn OnAir.traffic_size(self) -> Int {
+  @ann.get("/nets/{@valley}/traffic?starts={march(1, "18:00")}").int_at("items.size")
 }
 
 pub fn OnAir.message(self) -> Reply { @ann.get("/messages/{@id}") }

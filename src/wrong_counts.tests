@@ -1,7 +1,10 @@
 // A claim gives its receiver three tries at the word count.
+import json
 import tasks
 import server/scenarios { Reply, kill, set_disk_fault, start, wait }
-import ./scenes { OnAir, confirm_count, with_server }
+import ./scenes {
+  OnAir, claim_offer, confirm_count, give_days, go_away, march, message_form, net_form, with_server,
+}
 
 with scenarios
 
@@ -62,20 +65,21 @@ test "the third wrong count is a miss, and a new claim has three fresh tries" {
   })
 }
 
-test "a missed meeting records its claim's wrong counts, and a release doesn't" {
+test "a missed meeting records its claim's wrong counts, and so does a release" {
   with_server(() => {
     board = claimed_for_bob()
     for guess in [1, 2] { _ = confirm_count(board.bob, board.id, guess) }
 
     expect board.ann.delete("/messages/{board.id}/claim").status() == 200
     released = board.message()
-    expect released.int_at("wrong_counts") == 0 and released.int_at("missed_hops.size") == 0
+    expect released.int_at("wrong_counts") == 0 and released.int_at("missed_hops.size") == 1
+    expect released.int_at("missed_hops.0.wrong_counts") == 2
 
     _ = board.claim_to("W1BOB")
     expect tries_left(confirm_count(board.bob, board.id, 1)) == 2
     wait(26m)
     missed = board.message()
-    expect missed.int_at("wrong_counts") == 0 and missed.int_at("missed_hops.0.wrong_counts") == 1
+    expect missed.int_at("wrong_counts") == 0 and missed.int_at("missed_hops.1.wrong_counts") == 1
   })
 }
 
@@ -140,6 +144,116 @@ test "while nothing can be saved, a wrong count can't be told from the right one
     set_disk_fault(:full)
     for guess in 1..=5 {
       expect confirm_count(board.bob, board.id, guess).status() == 507
+    }
+  })
+}
+
+// ## Claims that end early
+
+// The message is waiting, after one miss at today's Valley.
+fn expect_one_miss(message: Reply, wrong_counts: Int) {
+  expect message.text_at("status") == "waiting" and message.int_at("wrong_counts") == 0
+  expect message.int_at("missed_hops.size") == 1
+  expect message.int_at("missed_hops.0.wrong_counts") == wrong_counts
+  expect message.text_at("missed_hops.0.starts") == march(1, "18:00")
+  expect message.text_at("missed_hops.0.ends") == march(1, "18:30")
+}
+
+fn edit_valley(board: OnAir, time: Str = "18:00", quota: Int = 1, minutes: Int = 30) -> Reply {
+  board.ann.put("/nets/{board.valley}", net_form("Valley", ["monday {time}"], quota, minutes))
+}
+
+test "a receiver can't wipe their wrong counts by going away or leaving" {
+  with_server(() => {
+    board = OnAir.claimed_for_bob_alone()
+    for guess in [1, 2] { _ = confirm_count(board.bob, board.id, guess) }
+
+    _ = go_away(board.bob, [(march(1, "18:00"), march(1, "18:01"))])
+    _ = go_away(board.bob, [])
+    expect_one_miss(board.message(), wrong_counts: 2)
+    expect board.traffic_size() == 0
+
+    expect board.claim_to("W1BOB").status() == 200
+    expect tries_left(confirm_count(board.bob, board.id, 3)) == 2
+    _ = board.bob.delete("/me/nets/{board.valley}")
+    _ = board.bob.put("/me/nets/{board.valley}", "")
+    expect board.claim_to("W1BOB").status() == 200
+    expect confirm_count(board.bob, board.id).status() == 200
+
+    kill()
+    start([])
+    message = board.message()
+    expect message.int_at("missed_hops.size") == 2 and message.int_at("custody.1.wrong_counts") == 0
+    expect [0, 1].map(i => message.int_at("missed_hops.{i}.wrong_counts")) == [2, 1]
+  })
+}
+
+type Ending = release | holder_away | cancel | strike_off | move | cut_short | new_days
+
+fn end_claim(board: OnAir, ending: Ending) {
+  net = "/nets/{board.valley}"
+  reply = match ending {
+    :release => board.ann.delete("/messages/{board.id}/claim")
+    :holder_away => go_away(board.ann, [(march(1, "18:00"), march(1, "19:00"))])
+    :cancel =>
+      board.ann.post("{net}/cancel", json.object().put("starts", march(1, "18:00")).finish())
+    :strike_off => board.ann.delete("{net}/operators/W1BOB")
+    :move => edit_valley(board, time: "19:00")
+    :cut_short => edit_valley(board, minutes: 3)
+    :new_days => give_days(board.bob, board.valley, ["tuesday"])
+  }
+
+  expect reply.status() == if ending is :strike_off | :new_days { 204 } else { 200 }
+}
+
+test "however a claim ends early, it's a miss just if it has had a wrong count" {
+  (ending, is_miscounted) = (each(Ending.all), each(true, false))
+  with_server(() => {
+    board = OnAir.claimed_for_bob_alone()
+    if is_miscounted { _ = confirm_count(board.bob, board.id, 5) }
+    end_claim(board, ending)
+
+    message = board.message()
+    if is_miscounted {
+      expect_one_miss(message, wrong_counts: 1)
+    } else {
+      expect message.text_at("status") == "waiting" and message.int_at("missed_hops.size") == 0
+    }
+  })
+}
+
+test "an edit that lengthens a meeting and ends a claim there leaves the miss its old end" {
+  with_server(() => {
+    board = OnAir.claimed_for_bob_alone()
+    _ = edit_valley(board, quota: 2)
+    newer = board.ann.post("/messages", message_form("Salem")).text_at("id")
+    _ = claim_offer(board.ann, newer)
+    for id in [board.id, newer] { _ = confirm_count(board.bob, id, 5) }
+
+    _ = edit_valley(board, quota: 1, minutes: 45)
+    kept = board.message()
+    expect kept.text_at("claimed_hop.ends") == march(1, "18:45")
+    expect kept.int_at("wrong_counts") == 1 and kept.int_at("missed_hops.size") == 0
+    expect_one_miss(board.ann.get("/messages/{newer}"), wrong_counts: 1)
+  })
+}
+
+test "wrong counts that race with the end of their claim are all kept" {
+  ending = each(Ending.release, Ending.new_days)
+  with_server(() => {
+    board = OnAir.claimed_for_bob_alone()
+    were_tried = simulate(only: [], () => tasks.map_index(3, i => {
+      if i == 1 {
+        end_claim(board, ending)
+        false
+      } else {
+        confirm_count(board.bob, board.id, i).text_at("error") == "word_count_mismatch"
+      }
+    }))
+
+    match were_tried.count(was_tried => was_tried) {
+      0 => expect board.message().int_at("missed_hops.size") == 0
+      tried => expect_one_miss(board.message(), wrong_counts: tried)
     }
   })
 }
