@@ -121,13 +121,16 @@ fn Model.earliest(self, path: List<Who>, ready: Int) -> Int? {
   arrivals.min()
 }
 
+fn Model.end_claim(edit self, i: Int) {
+  hop = @messages[i].claimed.take() else return
+  if hop.ends <= @now or hop.wrong_counts > 0 { @messages[i].missed.push(hop) }
+}
+
 // Ends the claims that NOTES.md says have to end.
 fn Model.settle(edit self) {
   for i in 0..3 {
     hop = @messages[i].claimed else continue
-    is_missed = hop.ends <= @now or hop.wrong_counts == 3
-    if is_missed { @messages[i].missed.push(hop) }
-    if is_missed or not @lists(hop) { @messages[i].claimed = none }
+    if hop.ends <= @now or hop.wrong_counts == 3 or not @lists(hop) { @end_claim(i) }
   }
 
   // The claims are made again, oldest first, and each stands if its meeting is then within quota.
@@ -137,7 +140,7 @@ fn Model.settle(edit self) {
   for i, claimed in claims {
     hop = claimed else continue
     @messages[i].claimed = hop
-    if @load(hop) > @nets[hop.net].quota { @messages[i].claimed = none }
+    if @load(hop) > @nets[hop.net].quota { @end_claim(i) }
   }
 }
 
@@ -360,7 +363,7 @@ fn Model.take_step(edit self, edit server: Server, step: Step) {
     :release(i) => {
       reply = server.client(@messages[i].last_holder()).delete("{server.path(i)}/claim")
       expect (reply.status() == 200) == (@messages[i].claimed is not none)
-      @messages[i].claimed = none
+      @end_claim(i)
     }
     :confirm(i, who) => {
       @miscount(server, i, who)
@@ -432,11 +435,11 @@ fn Model.take_step(edit self, edit server: Server, step: Step) {
         @nets[net].cancelled.retain(starts => starts % week != start_hours[slot])
       }
 
-      for edit message in @messages {
-        hop = message.claimed else continue
+      for i in 0..3 {
+        hop = @messages[i].claimed else continue
         if hop.net != net or hop.starts % week != start_hours[slot] { continue }
         ends = hop.starts + length
-        message.claimed = if ends <= @now { none } else { Hop { ..hop, ends } }
+        if ends <= @now { @end_claim(i) } else { @messages[i].claimed = Hop { ..hop, ends } }
       }
 
       @save_net(server, net)
@@ -585,6 +588,14 @@ test "the server agrees with that model as operators and meetings come and go" (
     Step.toggle_cancelled(net, which, 0),
     Step.relay(which),
   ]))
+}
+
+test "the server agrees with that model whatever follows a wrong count" (
+  rounds: [(Which, Step); 8],
+) {
+  set_time_limit(5m)
+  nets = List.filled(3, Net { roster: Who.all.list(), lengths: [3, 3, 3], quota: 3 })
+  follow(nets, rounds.flat_map(((i, step)) => [Step.claim_all, Step.guess(i, 1), step]))
 }
 
 // Bob and Cal share two nets, so they're often just as soon as each other.

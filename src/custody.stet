@@ -122,6 +122,12 @@ pub fn Message.continues(self, earlier: Message) -> Bool {
 pub fn Message.hop_count(self) -> Int { @handovers.size }
 pub fn Message.hops_tried(self) -> Int { @handovers.size + @misses.size }
 
+pub fn Message.all_wrong_counts(self) -> Int {
+  @wrong_counts
+    + @handovers.sum(handover => Int(handover.wrong_counts))
+    + @misses.sum(miss => Int(miss.wrong_counts))
+}
+
 // The handovers are private too, since they have the word count.
 pub data Record { contents: Contents, handovers: List<Handover> }
 

@@ -659,6 +659,8 @@ pub fn confirm_as(
       and 200 <= result.status < 300
       and state.messages.row(id) is some(message)
       and (message.status is :waiting or message.wrong_counts == was.wrong_counts + 1)
+      and message.all_wrong_counts() - was.all_wrong_counts()
+        == if was.accepts(operator, word_count, now) { 0 } else { 1 }
   } else {
     fails
   }

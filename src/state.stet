@@ -195,6 +195,16 @@ pub State is saved_state.Stored {
     )
     proved require kept_tries
 
+    // Wherever a change moves them, their total only changes when a receiver gives one more.
+    counts_stay = messages.all_changes(before.messages, (_, was, now) => {
+      (some(earlier), some(message)) = (was, now) else return true
+      added = message.all_wrong_counts() - earlier.all_wrong_counts()
+      added == 0 or (added == 1 and earlier.claimed_hop()?.to == tx.user_id)
+    })
+
+    kept_counts = tx.keeps_rule("a wrong count stays on its message's record, once", counts_stay)
+    proved require kept_counts
+
     // The quota takes three rules. The first two see that the places count the right messages.
     are_counted = messages.all_changes(before.messages, (id, was, now) => {
       hop = now?.claimed_hop() else return true

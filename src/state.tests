@@ -345,6 +345,15 @@ test "only the holder can follow a third wrong count with a new claim" {
     == "only its receiver uses a claim's tries, and none is given back"
 }
 
+test "a wrong count stays on its message's record, once" {
+  rule = "a wrong count stays on its message's record, once"
+  var state = valley()
+  state.book()
+  state.messages.put("m", miscounted(1))
+  expect refusal(state, "ann", moment_of(70), after => after.unbook()) == rule
+  expect refusal(state, "bob", moment_of(70), after => after.messages.put("m", passed_to_bob())) == rule
+}
+
 test "a message has a place at each meeting that it uses" {
   rule = "a message has a place at each meeting that it uses"
   var state = valley()
