@@ -1,10 +1,7 @@
 # Notes
 
 ## Open questions about the spec
-- Should net control see the length of a message that they haven't held? The traffic list is meant to
-  tell them how long each one is, but rule 7 forbids that: a receiver could read the count there, and
-  confirm without copying the message. Anyone may join a roster, and a manager may be a receiver too.
-  So for now an item's `word_count` is null unless the caller has held that message.
+None.
 
 ## What must always hold
 1. My message has exactly one holder until it's delivered, and none after that.
@@ -33,6 +30,8 @@
 18. A meeting's traffic list has exactly the messages that are claimed for it or were passed at it,
     each once.
 19. Asking for a traffic list changes nothing.
+20. Every wrong count that's given for my message stays on its record, once: in the present claim, a
+    handover or a missed hop.
 
 ## Other rules
 - A message reaches its receiver at the meeting's end, since it may be passed at any time until then.
@@ -59,15 +58,17 @@
   uses none, nor does a repeat under the same idempotency key. Another count needs another key.
 - The third wrong count ends the claim as a missed hop, which is shown with its meeting's times. The
   holder may claim again, even at that meeting, with three fresh tries.
-- A claim's wrong counts are kept with its handover or its miss. One that ends with neither leaves no
-  record. Handovers and misses from before they were counted show 0.
+- A claim that has had a wrong count, and ends without a handover, is a missed hop however it ends. The
+  miss has the claim's wrong counts, and the times that it had before the change that ended it. It
+  counts toward the message's 1,000 hops. A claim with none that ends before its meeting is over leaves
+  no record. Handovers and misses from before wrong counts were kept show 0.
 - A claimed hop that isn't confirmed by its meeting's end is recorded as missed. An offer that was
   never claimed just moves on. The next route may have the same receiver, unless they leave the net
   or its manager takes them off the roster, which they may join again.
 - A holder has to release a claim before delivering the message themselves.
 - A message takes one place at a meeting, even if it's passed there twice.
-- A claim ends, without a miss, if its meeting's start is moved or either operator leaves the net. A
-  meeting whose start is moved counts as a new one, with all of its places free.
+- A claim ends if its meeting's start is moved or either operator leaves the net. A meeting whose start
+  is moved counts as a new one, with all of its places free.
 - Whether an operator will be at a meeting goes by its start alone, in UTC: that has to be on one of
   their days for the net, and in none of their periods away. A period has its `from`, but not its
   `until`.
@@ -80,13 +81,12 @@
 - A meeting can be cancelled or restored until it ends. It stays cancelled through edits that keep its
   start, even one that puts it back on the air after it had ended. If its start leaves the schedule,
   the cancellation is forgotten.
-- New days, time away or a cancellation end the claims whose hops they rule out, at once and without a
-  miss, and give back their places. Undoing the change doesn't bring them back. Other claims stand,
-  even if a later hop of their route is lost. Handovers stand, and a claim whose meeting was already
-  over is still a miss.
+- New days, time away or a cancellation end the claims whose hops they rule out at once, and give back
+  their places. Undoing the change doesn't bring them back. Other claims stand, even if a later hop of
+  their route is lost. Handovers stand, and a claim whose meeting was already over is still a miss.
 - If only a meeting's length changes, its claims take the new end, and keep their places and wrong
-  counts. If the new end has come, they end without a miss. A claim whose meeting was already over is
-  still a miss, and handovers and misses keep the times that they had.
+  counts. If the new end has come, they end as if they were released. A claim whose meeting was already
+  over is still a miss, and handovers and misses keep the times that they had.
 - Lowering a quota ends the newest messages' claims until each meeting fits. Handovers stand. A
   claim to pass a message there again frees no place, so it only ends if they alone are over the quota.
 - A net's meetings can't overlap, and last from a minute to a day. A net can't be removed, and an
@@ -96,6 +96,7 @@
 - Whoever is on a net's roster now may list any of its meetings' traffic, even from before they joined,
   and whatever their days and time away are. They see each item's id, sender, town and hop, whether
   or not they've had a part in that message.
+- A traffic item's `word_count` is null for anyone who hasn't held its message, the manager included.
 - A traffic list's `starts` is read first, so its 400 comes before a 404 or a 403. It may have any
   offset from UTC. One that isn't on the minute gives an empty list.
 - There are at most 10,000 operators. Each may manage 50 nets, attend 30, deliver to 100 towns, have

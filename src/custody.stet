@@ -19,7 +19,7 @@ pub type WrongCounts = Int where 0 <= it <= max_tries
 // `word_count` is the one that the receiver gave, after `wrong_counts` others.
 pub data Handover { hop: Hop, at: Moment, word_count: Int, wrong_counts: WrongCounts = 0 }
 
-// A claimed hop whose meeting ended with no handover, or whose receiver used up their tries.
+// A claim that ended with no handover, once its meeting was over or it had had a wrong count.
 pub data Miss { hop: Hop, wrong_counts: WrongCounts }
 
 pub Miss is Bytes {
@@ -216,7 +216,7 @@ pub fn Message.end_claim(edit self, now: Minute) {
   require @status is :claimed(_)
   claim @status is :waiting and @holder() == old @holder()
 
-  if @has_missed_hop(now) and @status is :claimed(hop) {
+  if @status is :claimed(hop) and (@has_missed_hop(now) or @wrong_counts > 0) {
     @misses.push(Miss { hop, wrong_counts: @wrong_counts })
   }
 

@@ -42,7 +42,7 @@ pub fn Net.has_meeting(self, meeting: Meeting) -> Bool {
 // Returns the meeting that has this start, whatever its length is, unless it has ended.
 pub fn Net.unended_meeting(self, starts: Minute, now: Minute) -> Meeting? {
   claim if result is some(found) {
-    @has_meeting(found) and found.starts == starts and now < found.ends
+    (any slot in @slots { slot.gives(found) }) and found.starts == starts and now < found.ends
   }
 
   claim every other: Meeting {

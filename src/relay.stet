@@ -7,6 +7,7 @@ import server/http { Request, Response, SignedIn }
 import server/jobs
 import server/verbs { Verbs }
 import ./custody { Message, Miss, Refusal }
+import ./nets { Net }
 import ./operators
 import ./paging { Page, Paging }
 import ./profiles
@@ -308,10 +309,35 @@ fn save(edit state: State, id: Str, message: Message, hop: Hop) {
   state.messages.put(id, message)
 }
 
-// Call this after changing a net or its roster.
+// Call this after changing a net or its roster. Claims end first, so that a miss keeps its times.
 pub fn update_claims(edit state: State, net_id: Str, now: Minute) {
-  move_ends(edit state, net_id, now)
+  claim has_only_freed_places(old state, state)
+    and has_spared_claims_with_room(old state, state, now)
+  claim every id: Text { has_updated_claim(old state, state, id, net_id, now) }
+
   end_broken_claims(edit state, net_id, now)
+  move_ends(edit state, net_id, now)
+}
+
+// A claim on this net has either ended, or can still be made, perhaps with a new end.
+spec fn has_updated_claim(
+  before: State,
+  after: State,
+  id: Text,
+  net_id: Text,
+  now: Minute,
+) -> Bool {
+  if before.messages.row(id) is some(was) and was.status is :claimed(hop) and hop.net == net_id {
+    message = after.messages.row(id) else return false
+    :claimed(kept) = message.status else return has_ended_claim(was, message, hop, now)
+    after.lists(kept)
+      and after.fits_quota(kept)
+      and (message == was
+        or (message == was.with_end(kept.meeting.ends)
+          and now < min(hop.meeting.ends, kept.meeting.ends)))
+  } else {
+    after.messages.row(id) == before.messages.row(id)
+  }
 }
 
 // Call this after changing an operator's time away. It only looks at their own hops, since their
@@ -376,6 +402,11 @@ spec fn has_moved_end(before: State, after: State, id: Text, net_id: Text, now: 
       and any slot in net.slots { slot.gives(meeting) }
   } else {
     after.messages.row(id) == before.messages.row(id)
+      and if before.claim_of(id) is some(hop)
+          and hop.net == net_id
+          and stays_listed(before, hop, now) {
+            before.lists(hop)
+          }
   }
 }
 
@@ -384,10 +415,10 @@ spec fn has_moved_end(before: State, after: State, id: Text, net_id: Text, now: 
 fn end_broken_claims(edit state: State, net_id: Str, now: Minute) {
   claim has_only_lost_claims(old state, state)
     and has_spared_sound_claims(old state, state, net_id, now)
-  claim has_spared_claims_with_room(old state, state)
+  claim has_spared_claims_with_room(old state, state, now)
   claim every id: Text {
     if state.claim_of(id) is some(hop) and hop.net == net_id {
-      state.lists(hop) and state.fits_quota(hop)
+      stays_listed(state, hop, now) and state.fits_quota(hop)
     }
   }
 
@@ -401,11 +432,11 @@ fn end_broken_claims(edit state: State, net_id: Str, now: Minute) {
 fn end_unlisted_claims(edit state: State, net_id: Str, now: Minute) -> List<Standing> {
   claim has_only_lost_claims(old state, state)
     and has_spared_sound_claims(old state, state, net_id, now)
-  claim has_spared_listed_claims(old state, state)
+  claim has_spared_listed_claims(old state, state, now)
   claim every kept in result { kept.describes(state, net_id) }
   claim every id: Text {
     if state.claim_of(id) is some(hop) and hop.net == net_id {
-      state.lists(hop) and any kept in result { kept.id == id }
+      stays_listed(state, hop, now) and any kept in result { kept.id == id }
     }
   }
 
@@ -415,17 +446,17 @@ fn end_unlisted_claims(edit state: State, net_id: Str, now: Minute) -> List<Stan
   for done, id in claimed {
     invariant has_only_lost_claims(old state, state)
     invariant has_spared_sound_claims(old state, state, net_id, now)
-    invariant has_spared_listed_claims(old state, state)
+    invariant has_spared_listed_claims(old state, state, now)
     invariant every kept in standing { kept.describes(old state, net_id) }
     invariant every i in 0..done {
       if state.claim_of(claimed[i]) is some(hop) {
-        state.lists(hop) and any kept in standing { kept.id == claimed[i] }
+        stays_listed(state, hop, now) and any kept in standing { kept.id == claimed[i] }
       }
     }
 
     message = state.messages.get(id) else panic("a message is never removed")
     hop = message.claimed_hop() else panic("the index only has claimed messages")
-    if net.has_meeting(hop.meeting)
+    if still_meets(net, hop.meeting, now)
         and not net.is_cancelled(hop.meeting.starts)
         and routing.both_will_come(state, hop) {
       keeps_place = message.was_passed_at(net_id, hop.meeting.starts)
@@ -437,11 +468,19 @@ fn end_unlisted_claims(edit state: State, net_id: Str, now: Minute) -> List<Stan
 
   prove every id: Text {
     if state.claim_of(id) is some(hop) and hop.net == net_id {
-      claimed.has(id) and state.lists(hop) and any kept in standing { kept.id == id }
+      claimed.has(id) and stays_listed(state, hop, now) and any kept in standing { kept.id == id }
     }
   }
 
   standing
+}
+
+// Returns true if the meeting is on the schedule, or `move_ends` will give its claims a new end.
+fn still_meets(net: Net, meeting: Meeting, now: Minute) -> Bool {
+  claim result == stays_scheduled(net, meeting, now)
+
+  net.has_meeting(meeting)
+    or (now < meeting.ends and net.unended_meeting(meeting.starts, now) is not none)
 }
 
 // Ends the claims that would free a place at a meeting that's over its quota, until it fits.
@@ -449,7 +488,7 @@ fn free_places(edit state: State, net_id: Str, standing: [Standing], now: Minute
   proved require every kept in standing { kept.describes(state, net_id) }
   claim has_only_lost_claims(old state, state)
     and has_spared_sound_claims(old state, state, net_id, now)
-  claim has_spared_claims_with_room(old state, state)
+  claim has_spared_claims_with_room(old state, state, now)
   claim every kept in standing {
     kept.describes(state, net_id)
       and if state.claim_of(kept.id) is some(hop) { state.fits_quota(hop) or kept.keeps_place }
@@ -499,7 +538,8 @@ fn end_repeat_claims(edit state: State, net_id: Str, standing: [Standing], now: 
   proved require every kept in standing { kept.describes(state, net_id) }
   claim has_only_lost_claims(old state, state)
     and has_spared_sound_claims(old state, state, net_id, now)
-  claim has_spared_claims_with_room(old state, state) and identical(state.places, old state.places)
+  claim has_spared_claims_with_room(old state, state, now)
+    and identical(state.places, old state.places)
   claim every kept in standing {
     if kept.keeps_place and state.claim_of(kept.id) is some(hop) { state.fits_quota(hop) }
   }
@@ -526,16 +566,37 @@ spec fn Standing.describes(self, state: State, net_id: Text) -> Bool {
   }
 }
 
-spec fn has_spared_listed_claims(before: State, after: State) -> Bool {
+// The hop is listed, or will be once it has its meeting's new end.
+spec fn stays_listed(state: State, hop: Hop, now: Minute) -> Bool {
+  state.nets.row(hop.net) is some(net)
+    and stays_scheduled(net, hop.meeting, now)
+    and not net.cancelled.has(hop.meeting.starts)
+    and state.has_both(hop)
+}
+
+spec fn stays_scheduled(net: Net, meeting: Meeting, now: Minute) -> Bool {
+  (any slot in net.slots { slot.gives(meeting) })
+    or (now < meeting.ends and any other: Meeting {
+      (any slot in net.slots { slot.gives(other) })
+        and other.starts == meeting.starts
+        and now < other.ends
+    })
+}
+
+spec fn has_spared_listed_claims(before: State, after: State, now: Minute) -> Bool {
   every id: Text {
-    if before.claim_of(id) is some(hop) and before.lists(hop) { after.claim_of(id) == hop }
+    if before.claim_of(id) is some(hop) and stays_listed(before, hop, now) {
+      after.claim_of(id) == hop
+    }
   }
 }
 
 // A claim that's still listed has only ended if others fill its meeting.
-spec fn has_spared_claims_with_room(before: State, after: State) -> Bool {
+spec fn has_spared_claims_with_room(before: State, after: State, now: Minute) -> Bool {
   every id: Text {
-    if before.claim_of(id) is some(hop) and after.claim_of(id) is none and before.lists(hop) {
+    if before.claim_of(id) is some(hop)
+        and after.claim_of(id) is none
+        and stays_listed(before, hop, now) {
       own = if after.places.row((hop.net, hop.meeting.starts, id)) is none { 0 } else { 1 }
       after.nets.row(hop.net) is some(net)
         and after.places.count_in(:under((hop.net, hop.meeting.starts))) - own >= net.quota
@@ -545,6 +606,13 @@ spec fn has_spared_claims_with_room(before: State, after: State) -> Bool {
 
 // Nothing has changed, except that some claims have ended and given back their places.
 spec fn has_only_lost_claims(before: State, after: State) -> Bool {
+  has_only_freed_places(before, after) and every id: Text {
+    after.claim_of(id) is none or after.claim_of(id) == before.claim_of(id)
+  }
+}
+
+// Only messages have changed, and given back the places that they no longer use.
+spec fn has_only_freed_places(before: State, after: State) -> Bool {
   identical(after, State { ..before, messages: after.messages, places: after.places })
     and (every net: Text {
       every starts: Minute {
@@ -558,9 +626,6 @@ spec fn has_only_lost_claims(before: State, after: State) -> Bool {
                 }
         }
       }
-    })
-    and (every id: Text {
-      after.claim_of(id) is none or after.claim_of(id) == before.claim_of(id)
     })
     and every net: Text {
       every starts: Minute {
@@ -577,7 +642,7 @@ spec fn has_spared_sound_claims(before: State, after: State, net_id: Text, now: 
       or (before.messages.row(id) is some(was)
         and was.status is :claimed(hop)
         and hop.net == net_id
-        and not (before.lists(hop) and before.fits_quota(hop))
+        and not (stays_listed(before, hop, now) and before.fits_quota(hop))
         and after.messages.row(id) is some(message)
         and has_ended_claim(was, message, hop, now))
   }
@@ -595,12 +660,12 @@ spec fn has_only_ended_absent_claims(before: State, after: State, now: Minute) -
   }
 }
 
-// It's a miss if the meeting had ended.
+// It's a miss if the meeting had ended, or the claim had had a wrong count.
 spec fn has_ended_claim(was: Message, message: Message, hop: Hop, now: Minute) -> Bool {
   message.status is :waiting
     and message.differs_only_in_claims(was)
     and message.misses
-      == if hop.meeting.ends <= now {
+      == if hop.meeting.ends <= now or was.wrong_counts > 0 {
         was.misses + [Miss { hop, wrong_counts: was.wrong_counts }]
       } else {
         was.misses

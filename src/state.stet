@@ -149,7 +149,8 @@ pub State is saved_state.Stored {
           and before.nets.get(hop.net) == net
           and before.attendance.get((hop.from, hop.net)) == attendance.get((hop.from, hop.net))
           and before.away.get(hop.from) == away.get(hop.from))
-        or message.hops_tried() > earlier.hops_tried()
+        or message.hop_count() > earlier.hop_count()
+        or message.misses.get(earlier.misses.size)?.wrong_counts == 3
         or hop.meeting.ends <= minute_of(tx.now)
         or net.unended_meeting(hop.meeting.starts, minute_of(tx.now)) is none
         or net.is_cancelled(hop.meeting.starts)
@@ -163,18 +164,22 @@ pub State is saved_state.Stored {
     misses_are_true = messages.all_changes(before.messages, (_, was, now) => {
       (some(earlier), some(message)) = (was, now) else return true
       hop = earlier.claimed_hop() else return message.misses == earlier.misses
+      miss = Miss { hop, wrong_counts: earlier.wrong_counts }
       if message != earlier and hop.meeting.ends <= minute_of(tx.now) {
-        return message.misses == earlier.misses + [Miss { hop, wrong_counts: earlier.wrong_counts }]
+        return message.misses == earlier.misses + [miss]
       }
 
       message.misses == earlier.misses
+        or (miss.wrong_counts > 0 and message.misses == earlier.misses + [miss])
         or (tx.user_id == hop.to
           and earlier.wrong_counts == 2
           and message.misses == earlier.misses + [Miss { hop, wrong_counts: 3 }])
     })
 
-    kept_misses =
-      tx.keeps_rule("a miss is a claim that outlasted its meeting or its tries", misses_are_true)
+    kept_misses = tx.keeps_rule(
+      "a miss is a claim that outlasted its meeting or was miscounted",
+      misses_are_true,
+    )
     proved require kept_misses
 
     // Only the holder can follow a miss with a new claim. Message keeps each claim to three tries.

@@ -299,8 +299,8 @@ fn miscounted(times: Int) -> Message {
   message
 }
 
-test "a miss is a claim that outlasted its meeting or its tries" {
-  rule = "a miss is a claim that outlasted its meeting or its tries"
+test "a miss is a claim that outlasted its meeting or was miscounted" {
+  rule = "a miss is a claim that outlasted its meeting or was miscounted"
   var state = valley()
   state.book()
   missed = state.messages.get("m")?.as_of(90) else panic("it was just booked")
@@ -313,6 +313,16 @@ test "a miss is a claim that outlasted its meeting or its tries" {
   expect refusal(state, "bob", moment_of(70), after => after.unbook(miscounted(3))) is none
   expect refusal(state, "cal", moment_of(70), after => after.unbook(miscounted(3))) == rule
   expect refusal(state, "", moment_of(90), after => after.unbook(missed)) == rule
+}
+
+test "a wrong count makes a release a miss, but lets nobody else end the claim" {
+  var state = valley(), ended = miscounted(1)
+  state.book()
+  state.messages.put("m", ended)
+  ended.end_claim(70)
+  expect refusal(state, "ann", moment_of(70), after => after.unbook(ended)) is none
+  expect refusal(state, each("bob", "cal"), moment_of(70), after => after.unbook(ended))
+    == "a claim only ends for a reason"
 }
 
 test "only its receiver uses a claim's tries, and none is given back" {
@@ -351,7 +361,8 @@ test "a wrong count stays on its message's record, once" {
   state.book()
   state.messages.put("m", miscounted(1))
   expect refusal(state, "ann", moment_of(70), after => after.unbook()) == rule
-  expect refusal(state, "bob", moment_of(70), after => after.messages.put("m", passed_to_bob())) == rule
+  expect refusal(state, "bob", moment_of(70), after => after.messages.put("m", passed_to_bob()))
+    == rule
 }
 
 test "a message has a place at each meeting that it uses" {
