@@ -1,7 +1,8 @@
 import tasks
 import server/scenarios { kill, move_clock, start, wait }
 import ./scenes {
-  Board, OnAir, claim_form, claim_offer, confirm_count, cover, message_form, net_form, with_server,
+  Board, OnAir, claim_form, claim_offer, confirm_count, cover, first_action, message_form, net_form,
+  with_server,
 }
 
 with scenarios
@@ -25,6 +26,32 @@ test "a holder is told what to do with each message" {
     expect offers.text_at("items.0.claimed_hop.to") == "W1BOB"
     expect offers.text_at("items.1.offered_hop.net") == board.valley
     expect board.bob.get("/offers").int_at("items.size") == 0
+  })
+}
+
+test "a holder is warned while their claim's receiver has no way onward, and the claim stands" {
+  with_server(() => {
+    board = OnAir.claimed_for_bob_alone()
+    cover(board.bob, [])
+    expect board.message().text_at("status") == "claimed"
+      and board.message().json_at("route") == "null"
+    offers = board.ann.get("/offers")
+    expect offers.text_at("items.0.action") == "no_route_onward"
+    expect offers.text_at("items.0.claimed_hop.to") == "W1BOB"
+    expect offers.json_at("items.0.offered_hop") == "null"
+    expect board.bob.get("/incoming").int_at("items.size") == 1 and board.traffic_size() == 1
+
+    cover(board.cal, ["Salem"])
+    expect first_action(board.ann) == "pass"
+    message = board.message()
+    expect message.text_at("route.hops.1.from") == "W1BOB"
+    expect message.text_at("route.hops.1.to") == "W1CAL"
+    expect message.text_at("route.arrives") == "2027-03-08T18:30:00Z"
+
+    cover(board.cal, [])
+    expect first_action(board.ann) == "no_route_onward"
+    expect confirm_count(board.bob, board.id).status() == 200
+    expect first_action(board.bob) == "wait_for_route"
   })
 }
 

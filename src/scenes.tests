@@ -97,6 +97,8 @@ pub fn claim_offer(holder: TestClient, id: Str) -> Reply {
   reply
 }
 
+pub fn first_action(holder: TestClient) -> Text { holder.get("/offers").text_at("items.0.action") }
+
 pub fn confirm_count(receiver: TestClient, id: Str, word_count: Int = 4) -> Reply {
   receiver.post("/messages/{id}/confirm", json.object().put("word_count", word_count).finish())
 }
