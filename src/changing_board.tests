@@ -306,7 +306,8 @@ fn Model.compare(self, server: Server) {
 
     offer = offers[Int(holder else continue)].first_where(item => item.id == id) else continue
     expect (offer.action else "", offer.offered_hop) == match (message.claimed, shown.route) {
-      (some(_), _) => ("pass", none)
+      (some(_), some(_)) => ("pass", none)
+      (some(_), none) => ("no_route_onward", none)
       (_, none) => ("wait_for_route", none)
       (_, some(route)) =>
         (if route.hops.is_empty() { "deliver" } else { "claim_hop" }, route.hops.first())

@@ -123,7 +123,7 @@ spec fn Offer.is_for(self, state: State, holder: Text, now: Minute) -> Bool {
 
 fn offer(state: State, id: Str, message: Message, route: Route?) -> Offer {
   claim result.summary.value == views.summary(state, id, message)
-  claim (result.action is :pass) == (message.status is :claimed(_))
+  claim (result.action is :pass) == (message.status is :claimed(_) and route is not none)
   claim (result.action is :claim_hop) == (result.offered_hop is not none)
   claim match result.action {
     :pass => true
