@@ -32,6 +32,7 @@ None.
 19. Asking for a traffic list changes nothing.
 20. Every wrong count that's given for my message stays on its record, once: in the present claim, a
     handover or a missed hop.
+21. An offer only says `pass` when the message has a route to its town.
 
 ## Other rules
 - A message reaches its receiver at the meeting's end, since it may be passed at any time until then.
@@ -53,6 +54,7 @@ None.
   the message would arrive just as soon, counting from the meeting's end. They can't claim another
   meeting. A claim is judged by the board as it was when its search began.
 - A claimed hop stands even if a sooner route appears. Its holder can release it and claim that one.
+- `no_route_onward` is only a warning. The claim stands, and may be released or confirmed.
 - A receiver confirms from the meeting's start until its end, with no grace period.
 - Each wrong count uses one of a claim's three tries. A confirmation that's refused for another reason
   uses none, nor does a repeat under the same idempotency key. Another count needs another key.

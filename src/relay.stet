@@ -79,7 +79,7 @@ fn reply(state: State, id: Str, message: Message) -> Response {
 // ## Offers
 
 // What the holder should do next with a message.
-type Action = claim_hop | pass | deliver | wait_for_route | out_of_hops
+type Action = claim_hop | pass | no_route_onward | deliver | wait_for_route | out_of_hops
 
 data Offer { summary: Flat<Summary>, action: Action, offered_hop: HopView? = none }
 Offer is Json { writes_null = true }
@@ -102,12 +102,20 @@ fn offers_for(state: State, holder: Str, paging: Paging, now: Minute) -> Page<Of
   held = state.messages.all_with_key(it => it.holder, holder)
   page = held.page(paging.from, paging.limit, (id, message) => (id, message))
   reach = Reach(state, holder, now)
-  var items = List<Offer>()
-  for (id, message) in page.items {
+  var others = List<Reach>(), items = List<Offer>()
+  for (id, saved) in page.items {
+    invariant routing.are_exact(state, others)
     invariant every item in items { item.is_for(state, holder, now) }
 
-    route = reach.route_to(state, profiles.town_key(message.town))
-    items.push(offer(state, id, message.as_of(now), route))
+    message = saved.as_of(now)
+    town_key = profiles.town_key(message.town)
+    items.push(match message.claimed_hop() {
+      some(hop) => {
+        has_route = reach.has_route_from(state, hop.to, town_key, edit others)
+        claimed_offer(state, id, message, has_route)
+      }
+      none => offer(state, id, message, reach.route_to(state, town_key))
+    })
   }
 
   Page { items, next: page.next }
@@ -116,17 +124,29 @@ fn offers_for(state: State, holder: Str, paging: Paging, now: Minute) -> Page<Of
 // It's about a message that the operator holds, and follows the route that the search finds.
 spec fn Offer.is_for(self, state: State, holder: Text, now: Minute) -> Bool {
   id = @summary.value.id
-  message = state.messages.row(id) else return false
-  route = routing.earliest_route(state, holder, now, profiles.town_key(message.town))
-  message.holder() == holder and self == offer(state, id, message.as_of(now), route)
+  message = state.messages.row(id)?.as_of(now) else return false
+  town_key = profiles.town_key(message.town)
+  message.holder() == holder and match message.claimed_hop() {
+    some(hop) => self == claimed_offer(state, id, message, @action is :pass)
+      and routing.is_told_by_a_search(state, hop.to, town_key, @action is :pass)
+    none => self == offer(state, id, message, routing.earliest_route(state, holder, now, town_key))
+  }
 }
 
+fn claimed_offer(state: State, id: Str, message: Message, has_route: Bool) -> Offer {
+  claim result.summary.value == views.summary(state, id, message) and result.offered_hop is none
+  claim result.action == if has_route { Action.pass } else { Action.no_route_onward }
+
+  summary = Flat(views.summary(state, id, message))
+  Offer { summary, action: if has_route { :pass } else { :no_route_onward } }
+}
+
+// This is for a message that isn't claimed.
 fn offer(state: State, id: Str, message: Message, route: Route?) -> Offer {
   claim result.summary.value == views.summary(state, id, message)
-  claim (result.action is :pass) == (message.status is :claimed(_) and route is not none)
   claim (result.action is :claim_hop) == (result.offered_hop is not none)
   claim match result.action {
-    :pass => true
+    :pass | :no_route_onward => false
     :wait_for_route => route is none
     :deliver => route?.hops.size == 0
     :out_of_hops => message.hops_tried() >= 1_000 and route?.hops.first() is not none
@@ -136,7 +156,6 @@ fn offer(state: State, id: Str, message: Message, route: Route?) -> Offer {
   }
 
   summary = Flat(views.summary(state, id, message))
-  if message.status is :claimed(_) { return Offer { summary, action: :pass } }
   hops = route?.hops else return Offer { summary, action: :wait_for_route }
   hop = hops.first() else return Offer { summary, action: :deliver }
   if message.hops_tried() >= max_hops_tried { return Offer { summary, action: :out_of_hops } }
@@ -256,6 +275,7 @@ pub fn an_offer_can_be_claimed(
   claim result
 
   message = state.messages.get(id) else return true
+  if message.status is :claimed(_) { return true }
   route = routing.earliest_route(state, holder, now, profiles.town_key(message.town))
   if offer(state, id, message, route).action is not :claim_hop { return true }
   hop = route?.hops.first() else return false

@@ -1,5 +1,7 @@
 // Finds a message's earliest route. Routes aren't stored. Each is worked out from the schedules,
 // rosters and places as they are when it's asked for, so none can go stale.
+part onward
+
 import ./agenda { Agenda, Event }
 import ./groups { Group, Member, Outlook }
 import ./nets { Net }

@@ -257,3 +257,22 @@ test "a route arrives just when flooding the meetings that take place would get 
     }
   }
 }
+
+test "one search tells whether each operator has a route, whenever they set out" (
+  seed: u64,
+  since: HalfDay,
+  later: u8,
+  deliverer: Who,
+) {
+  var state = Busy(seed).state(), others = List<Reach>()
+  state.cover(deliverer.name)
+  reach = Reach(state, "ann", monday + since * quarter)
+  time = monday + Int(later) * quarter
+  for who in Who.all {
+    answer = reach.has_route_from(state, who.name, "salem", edit others)
+    expect answer == (earliest_route(state, who.name, time, "salem") is not none)
+    if reach.includes(who.name) {
+      expect one_search_tells_for_all(state, reach, who.name, time, "salem", answer)
+    }
+  }
+}

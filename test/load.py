@@ -125,6 +125,10 @@ def close_a_net_with_the_most_claims(manager, holders):
 
     assert ["/messages/" + item["id"] for item in list_traffic(manager, form)] == sorted(paths)
 
+    # A holder now has no way to the manager, but their claims still have a route.
+    offers = timed(holders[0], "GET", "/offers?limit=100")["items"]
+    assert [offer["action"] for offer in offers] == ["pass"] * 100
+
     path = "/messages/" + send(holders[-1], "Dover")
     assert call(holders[-1], "GET", path)["route"] is None
     next_week = datetime.datetime.fromisoformat(form["starts"][:-1]) + datetime.timedelta(weeks=1)

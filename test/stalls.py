@@ -82,16 +82,19 @@ def away_except(quarters):
     return [(a + 1, b) for a, b in zip([-1] + home, home + [YEAR]) if a + 1 < b]
 
 
-def fill(net, days, receiver, senders, each=1000):
-    """Fills the net's next meetings on these days, and returns them. It's quicker while its roster is short."""
+def fill(net, days, receiver, senders):
+    """Each sender fills 1,000 of the net's next meetings on these days."""
     for token in [receiver] + senders:
         attend(token, [net], days)
     call(receiver, "PUT", "/me/towns", {"towns": [net]})
-    full = list(itertools.islice(meetings_on(days), each * len(senders)))
+    full = list(itertools.islice(meetings_on(days), 1000 * len(senders)))
     to = call(receiver, "GET", "/me")["call_sign"]
     for quarter, sender in zip(full, itertools.cycle(senders)):
         call(sender, "POST", f"/messages/{send(sender, net)}/claim", {"net": net, "starts": at(quarter), "to": to})
-    return full
+
+
+def limit_for(tokens):
+    return max(1, len(tokens) / 1000)
 
 
 def within(limit, title, token, method, path, body=None):
@@ -105,7 +108,7 @@ def within(limit, title, token, method, path, body=None):
 
 def time_routes(tokens):
     """W0AA sends to Salem, where W1AA delivers, and to Troy, where nobody does. Returns Salem's hops."""
-    holder, limit = tokens[0], max(1, len(tokens) / 1000)
+    holder, limit = tokens[0], limit_for(tokens)
     local.connection = connect()  # The server has closed it if it was idle for long.
     call(tokens[1], "PUT", "/me/towns", {"towns": ["Salem"]})
     salem, troy = ["/messages/" + send(holder, town) for town in ("Salem", "Troy")]
@@ -113,16 +116,14 @@ def time_routes(tokens):
     route = within(limit, "Salem's message", holder, "GET", salem)["route"]
     assert within(limit, "Troy's message", holder, "GET", troy)["route"] is None
     offers = within(limit, "offers", holder, "GET", "/offers")["items"]
-    assert [offer["action"] for offer in offers] == ["claim_hop" if route else "wait_for_route", "wait_for_route"]
+    assert [offer["action"] for offer in offers] == ["claim_hop", "wait_for_route"]
 
     with concurrent.futures.ThreadPoolExecutor(4) as pool:
         searches = [pool.submit(call, holder, "GET", salem) for _ in range(4)]
         time.sleep(0.02)
         within(2 * limit, "another operator's offers", tokens[2], "GET", "/offers")
-    assert all((search.result()["route"] is None) == (route is None) for search in searches)
+    assert all(search.result()["route"] == route for search in searches)
 
-    if route is None:
-        return []
     within(limit, "the claim", holder, "POST", salem + "/claim", claim_form(route["hops"][0]))
     assert within(limit, "offers after it", holder, "GET", "/offers")["items"][0]["action"] == "pass"
     return [(hop["to"], hop["starts"]) for hop in route["hops"]]
@@ -136,6 +137,13 @@ def full_weekdays(tokens, senders):
         for_each(lambda n: attend(others[n], nets, None if n < 2 else WEEKDAYS), range(len(others)))
         weekend = next(meetings_on(DAYS[5:]))
         assert time_routes(tokens) == [("W1AA", at(weekend))]
+
+        # Each of a sender's claims now needs a way onward, from a different time.
+        call(fillers[0], "PUT", "/me/towns", {"towns": []})
+        for towns, action in [([nets[0]], "pass"), ([], "no_route_onward")]:
+            call(tokens[1], "PUT", "/me/towns", {"towns": towns})
+            page = within(limit_for(tokens), "100 claimed offers", fillers[30], "GET", "/offers?limit=100")
+            assert [offer["action"] for offer in page["items"]] == [action] * 100
 
 
 def rota(tokens):
