@@ -348,6 +348,38 @@ test "a message can't be passed back and forth forever" {
   })
 }
 
+test "a message that has tried its 1,000 hops has no route, unless its holder delivers it" {
+  set_time_limit(5m)
+  with_server(() => {
+    board = OnAir.claimed_for_bob_alone()
+    for tried in 0..999 {
+      if tried > 0 { expect board.claim_to("W1BOB").status() == 200 }
+      for guess in 1..=3 { _ = confirm_count(board.bob, board.id, guess) }
+    }
+
+    waiting = board.message()
+    expect waiting.int_at("missed_hops.size") == 999 and waiting.text_at("status") == "waiting"
+    expect waiting.text_at("route.arrives") == "2027-03-01T18:30:00Z"
+    expect first_action(board.ann) == "claim_hop"
+
+    expect board.claim_to("W1BOB").status() == 200 and first_action(board.ann) == "pass"
+    _ = confirm_count(board.bob, board.id, 5)
+    _ = board.ann.delete("/messages/{board.id}/claim")
+    stuck = board.message()
+    expect stuck.int_at("missed_hops.size") == 1_000 and stuck.json_at("route") == "null"
+    expect first_action(board.ann) == "out_of_hops"
+    refused = board.claim_to("W1BOB")
+    expect refused.status() == 409 and refused.text_at("error") == "too_many_hops"
+
+    cover(board.bob, [])
+    expect first_action(board.ann) == "out_of_hops"
+
+    cover(board.ann, ["Salem"])
+    expect board.message().int_at("route.hops.size") == 0 and first_action(board.ann) == "deliver"
+    expect board.ann.post("/messages/{board.id}/deliver", "").text_at("status") == "delivered"
+  })
+}
+
 // ## Changes to a net
 
 test "a claim outlasts an edit of its net, unless its meeting is moved" {
