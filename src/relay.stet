@@ -147,10 +147,11 @@ fn offer(state: State, id: Str, message: Message, route: Route?) -> Offer {
   claim (result.action is :claim_hop) == (result.offered_hop is not none)
   claim match result.action {
     :pass | :no_route_onward => false
-    :wait_for_route => route is none
+    :wait_for_route => message.hops_tried() < 1_000 and route is none
     :deliver => route?.hops.size == 0
-    :out_of_hops => message.hops_tried() >= 1_000 and route?.hops.first() is not none
-    :claim_hop => route?.hops.first() is some(hop)
+    :out_of_hops => message.hops_tried() >= 1_000 and route?.hops.size != 0
+    :claim_hop => message.hops_tried() < 1_000
+      and route?.hops.first() is some(hop)
       and result.offered_hop is some(shown)
       and shown.shows(state, hop)
   }

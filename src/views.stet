@@ -234,6 +234,9 @@ fn remaining_route(state: State, message: Message, now: Minute) -> Route? {
   proved require not message.has_missed_hop(now)
   spec town = profiles.town_key(message.town)
   claim match (message.status, result) {
+    (:waiting, _)
+      if message.hops_tried() >= 1_000
+        and not profiles.delivers(state, message.last_holder(), town) => result is none
     (:waiting, _) => is_earliest(state, message.last_holder(), now, town, result)
     (:claimed(hop), some(route)) => route.hops.first() == hop
       and is_earliest(state, hop.to, hop.meeting.ends, town, Route {
@@ -242,6 +245,11 @@ fn remaining_route(state: State, message: Message, now: Minute) -> Route? {
       })
     (:claimed(hop), none) => is_earliest(state, hop.to, hop.meeting.ends, town, none)
     (:delivered(_), _) => result is none
+  }
+
+  // No hop is shown for a message that can't make one.
+  claim if message.status is :waiting and result?.hops.first() is not none {
+    message.hops_tried() < 1_000
   }
 
   // Claimed or not, the message is in time for each hop, and is with the operator who makes it.
