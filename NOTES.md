@@ -112,7 +112,8 @@ None.
   While they have that many, routes go around them, and the messages that they hold wait for a route.
   Claims that were saved before this limit stand, however many there are.
 - A message has up to 2,000 bytes of text and 500 of addressee, and may try 1,000 hops. After that it
-  can only be delivered by its holder.
+  can only be delivered by its holder. Unless they deliver to its town, its `route` is null and its offer
+  says `out_of_hops`. A message with any hops left is shown its route, however long that is.
 - An operator may list 20 periods away. A period's end, and a cancelled meeting's start, may be up to
   366 days ahead.
 - Names of nets and towns, and frequencies, have up to 100 characters.

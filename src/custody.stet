@@ -11,6 +11,9 @@ pub fn count_words(text: Str) -> Int { unicode.words(text).size }
 // What the receiver of a hop has to copy off the air, and so mustn't be shown beforehand.
 pub data Contents { addressee: Text, text: Text, word_count: Int }
 
+// Each handover or miss makes a message's row longer.
+const max_hops_tried = 1_000
+
 // How many word counts a receiver may give for one claim.
 const max_tries = 3
 
@@ -121,6 +124,7 @@ pub fn Message.continues(self, earlier: Message) -> Bool {
 
 pub fn Message.hop_count(self) -> Int { @handovers.size }
 pub fn Message.hops_tried(self) -> Int { @handovers.size + @misses.size }
+pub fn Message.is_out_of_hops(self) -> Bool { @hops_tried() >= max_hops_tried }
 
 pub fn Message.all_wrong_counts(self) -> Int {
   @wrong_counts

@@ -17,9 +17,6 @@ import ./searches
 import ./state { Place, State, database }
 import ./views { HopView, Summary }
 
-// Each handover or miss makes a message's row longer.
-const max_hops_tried = 1_000
-
 // An edit of a net or its roster may have to end all of its claims in one change.
 pub const may_end_many_claims = http.Options { cpu: 5s }
 
@@ -157,9 +154,9 @@ fn offer(state: State, id: Str, message: Message, route: Route?) -> Offer {
   }
 
   summary = Flat(views.summary(state, id, message))
-  hops = route?.hops else return Offer { summary, action: :wait_for_route }
-  hop = hops.first() else return Offer { summary, action: :deliver }
-  if message.hops_tried() >= max_hops_tried { return Offer { summary, action: :out_of_hops } }
+  if route?.hops.size == 0 { return Offer { summary, action: :deliver } }
+  if message.is_out_of_hops() { return Offer { summary, action: :out_of_hops } }
+  hop = route?.hops.first() else return Offer { summary, action: :wait_for_route }
   Offer { summary, action: :claim_hop, offered_hop: views.hop_view(state, hop) }
 }
 
@@ -251,7 +248,7 @@ fn book(
 
   var message = find_held(state, id, holder)
   if message.status is :claimed(_) { fail refused(:already_claimed) }
-  if message.hops_tried() >= max_hops_tried {
+  if message.is_out_of_hops() {
     fail error.conflict("this message has tried too many hops", code: "too_many_hops")
   }
 

@@ -81,6 +81,13 @@ pub spec fn can_follow(state: State, origin: Text, since: Minute, hops: [Hop]) -
   }
 }
 
+pub proof fn hops_take_time(state: State, origin: Text, since: Minute, hops: [Hop], count: Int) {
+  require can_follow(state, origin, since, hops) and 0 <= count <= hops.size
+  claim since <= time_after(since, hops, count)
+
+  if count > 0 { hops_take_time(state, origin, since, hops, count - 1) }
+}
+
 // It can follow the route, to someone who delivers to the town.
 pub spec fn is_route(
   state: State,

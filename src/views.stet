@@ -262,6 +262,17 @@ fn remaining_route(state: State, message: Message, now: Minute) -> Route? {
 
   town_key = profiles.town_key(message.town)
   match message.status {
+    :waiting if message.is_out_of_hops() => {
+      deliverer = message.last_holder()
+      if not profiles.covers(state, deliverer, message.town) { return none }
+      prove every other: Route {
+        if routing.is_route(state, deliverer, now, town, other) { now <= other.arrives }
+      } by {
+        routing.hops_take_time(state, deliverer, now, other.hops, other.hops.size)
+      }
+
+      Route { hops: [], deliverer, arrives: now }
+    }
     :waiting => routing.earliest_route(state, message.last_holder(), now, town_key)
     :claimed(hop) => {
       onward = try routing.earliest_route(state, hop.to, hop.meeting.ends, town_key)
