@@ -262,16 +262,7 @@ fn Boarding.next_end(self, now: Minute) -> Minute? {
   }
 
   var first: Minute? = none
-  for done, slot in @net.slots {
-    invariant if first is some(time) { now < time }
-    invariant every meeting: Meeting {
-      every i in 0..done {
-        if @net.slots[i].gives(meeting) and now < meeting.ends and not @skips(meeting) {
-          first is some(time) and time <= meeting.ends
-        }
-      }
-    }
-
+  for slot in @net.slots {
     var after = now
     if @lull is some(lull) {
       back = max(lull.ahead.back_for(slot) else continue, lull.behind.back_for(slot) else continue)

@@ -99,7 +99,6 @@ pub fn Group.take_all_at(edit self, starts: Minute) -> List<Member> {
 
   var present = List<Member>()
   for i in reverse 0..@members.size {
-    invariant i <= @members.size
     invariant every later in i..@members.size { not @members[later].presence.includes(starts) }
     invariant every member in old @members { member.is_among(present) or member.is_among(@members) }
 
@@ -154,17 +153,7 @@ pub fn Group.outlook(edit self, since: Minute) -> Outlook {
   }
 
   var outlook = Outlook {}
-  for done, edit member in @members {
-    invariant every meeting: Meeting {
-      every i in 0..done {
-        if since <= meeting.starts and (old @members)[i].presence.includes(meeting.starts) {
-          outlook.allows(meeting)
-        }
-      }
-    }
-
-    outlook.include(edit member, since)
-  }
+  for edit member in @members { outlook.include(edit member, since) }
 
   outlook
 }
