@@ -8,7 +8,8 @@ pub type Kind = meeting_ends | operator_reached
 pub data Event { time: Minute, kind: Kind, id: Text }
 
 fn is_before(a: Event, b: Event) -> Bool {
-  (a.time, Int(a.kind), a.id[..]) < (b.time, Int(b.kind), b.id[..])
+  if a.time != b.time { return a.time < b.time }
+  if a.kind != b.kind { a.kind is :meeting_ends } else { a.id < b.id }
 }
 
 pub type Agenda { pub readonly now: Minute, events: Heap<Event> = Heap() }

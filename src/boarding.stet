@@ -125,7 +125,9 @@ fn Search.hold(edit self, state: State, net_id: Str, edit boarding: Boarding) {
 
   now = @agenda.now
   @read_roster(state, net_id, edit boarding)
+  boarding.due = none
   waiting = boarding.behind.members.size
+  if waiting == 0 { return }
   meetings = open_meetings_ending(state, net_id, boarding.net, now)
   for done, meeting in meetings {
     invariant @is_sound(state) and @extends(old self) and boarding.is_sound(state, net_id, self)
@@ -137,7 +139,6 @@ fn Search.hold(edit self, state: State, net_id: Str, edit boarding: Boarding) {
     @pass_at(state, net_id, edit boarding, meeting)
   }
 
-  boarding.due = none
   if boarding.behind.members.is_empty() { return }
 
   if not meetings.is_empty() {
@@ -197,11 +198,11 @@ fn Search.pass_at(edit self, state: State, net: Str, edit boarding: Boarding, me
   }
 }
 
-fn Search.pass(edit self, state: State, hop: Hop) {
+fn Search.pass(edit self, state: State, take hop: Hop) {
   proved require @is_sound(state) and hop.meeting.ends == @agenda.now
   proved require @reach.arrival(hop.from) is some(ready) and can_make(state, hop, ready)
   proved require @reach.arrival(hop.to) is none or @reach.arrival(hop.to) == @agenda.now
-  claim @is_sound(state) and @extends(old self) and @reach.arrival(hop.to) is not none
+  claim @is_sound(state) and @extends(old self) and @reach.arrival(old hop.to) is not none
 
   if @reach.arrival(hop.to) is none {
     @agenda.add(Event { time: hop.meeting.ends, kind: :operator_reached, id: hop.to })
