@@ -56,7 +56,7 @@ api $ann GET /messages/$id
 | `GET /nets/:id/traffic?starts=` | For the manager and the roster, the messages that are claimed for the meeting with that start, such as `2027-03-01T18:00:00Z`, or were passed at it, oldest first. Each has its `id`, `sender`, `town` and `word_count`, and the `from`, `to` and `passed_at` of its standing claim there, or else of its last handover there. `word_count` is null unless you've held the message |
 | `POST`, `GET /messages` | Sends a message, which you then hold, or lists those you've sent |
 | `GET /messages/:id` | Its text, `route`, `custody` and `missed_hops`, for anyone who has held it. The present claim, each handover and each miss have their `wrong_counts` |
-| `GET /offers` | The messages you hold, each with an `action`: `claim_hop`, `pass`, `deliver`, `wait_for_route` or `out_of_hops` |
+| `GET /offers` | The messages you hold, each with an `action`: `claim_hop`, `deliver`, `wait_for_route` or `out_of_hops`. A claimed one has `pass`, or `no_route_onward` if its receiver has no way to the town |
 | `POST`, `DELETE /messages/:id/claim` | Claims the `offered_hop` by its `net`, `starts` and `to`, or gives it back. `to` may be anyone else who will be at that meeting, and is just as soon |
 | `GET /incoming` | The messages that others have claimed to pass to you |
 | `POST /messages/:id/confirm` | The receiver gives the `word_count` that they copied, and takes custody. A wrong one gets 409 `word_count_mismatch` with `tries_left`, and the third ends the claim |
@@ -89,16 +89,18 @@ count and the limit of three tries:
   receiver of its claimed hop, at their own request, during that meeting, and with the word count
   that was stored when it was sent. Only a holder who covers its town can deliver it.
 - **History.** Nothing alters a message's text, or takes anything from its chain of custody. A claim
-  that ends after its meeting is recorded as a miss, with its wrong counts. The only other miss is one
-  that its receiver adds with a third wrong count.
+  that ends with no handover is recorded as a miss, with its times and wrong counts, just if its meeting
+  is over or it has had a wrong count.
+- **Wrong counts.** Their total, over a message's claim, handovers and misses, only changes when its
+  receiver adds one.
 - **Tries.** A claim that stands has at most two wrong counts. Only its receiver adds to them, and
   nothing takes one away. Only the holder can make a new claim, which starts with none.
 - **Making a claim.** Only the holder claims a hop, at a scheduled meeting that hasn't ended or been
   cancelled, and that both operators will be at. That means that each is on its roster, and that it
   starts on one of their days and not while they're away.
-- **Keeping a claim.** Unless the holder releases it, a claim only ends if the message is passed or
-  missed, the meeting has ended or been cancelled, its start has left the schedule, one of the two
-  won't be at it, or other messages take up the meeting's whole quota. So it outlasts a change of
+- **Keeping a claim.** Unless the holder releases it, a claim only ends if the message is passed, its
+  tries are used up, the meeting has ended or been cancelled, its start has left the schedule, one of
+  the two won't be at it, or other messages take up the meeting's whole quota. So it outlasts a change of
   length, unless the new end has come. The proof can't tell a release from most of the holder's other
   requests, such as sending a message. That those leave the claim alone is only tested.
 - **Quotas.** A claim takes a place, which is given back when the claim ends, unless the message was
@@ -122,19 +124,22 @@ doesn't check them, so data that an older build saved is taken on trust.
 - **Routes.** The route that a message is shown with leads to someone who delivers to the town. Each
   hop is at a scheduled meeting that isn't cancelled and that both operators will be at, which has
   room and ends after the message gets there. Its net and both operators are under their limits on
-  waiting claims. No such route arrives sooner, and if there is one, one is shown. That's so even for
-  a message that has tried its 1,000 hops, and can make no more.
+  waiting claims. No such route arrives sooner, and if there is one, one is shown. The exception is a
+  message that has tried its 1,000 hops. It has a route of no hops if its holder delivers to the town,
+  and otherwise none.
 - **Routes of claimed messages.** The claimed hop comes first, even if it filled its meeting, and the
   rest is the earliest route from its receiver. If there's none from there, no route is shown.
-- **Offers.** Each offer is for a message that the caller holds. If it's claimed, the offer says to pass
-  it. Otherwise it has the route's first hop, or says why not: the caller can deliver it, there's no
-  route, or it has tried its 1,000 hops.
+- **Offers.** Each offer is for a message that the caller holds. If it isn't claimed, the offer has the
+  route's first hop, or the first of these reasons why not: the caller can deliver it, it has tried its
+  1,000 hops, or there's no route. If it's claimed, the offer says `pass` if its receiver has a route
+  onward, and otherwise `no_route_onward`. The proof of that takes for granted that time away,
+  cancellations and full meetings can't rule out a weekly meeting for ever.
 - **Accepting a claim.** A claim is only accepted if it names the offered meeting, and another
   operator at it from whom the message would arrive as soon as by any route. That's judged just before
   the claim is saved, so a sooner route may appear in between. The search allows every such receiver,
   and the offered hop passes the checks on a claim if the board and the minute haven't changed.
 - **Confirming.** A confirmation is refused unless it's from the receiver, during the meeting. Each
-  count of theirs either passes the message or uses a try.
+  count of theirs either passes the message, or uses a try and adds one to its wrong counts.
 - **The chain of custody** that's shown has the sender, each handover in order, and any delivery. The
   wrong counts that are shown are the stored ones.
 - **Traffic lists.** Just the net's manager and those on its roster are given one. Each item is for a
@@ -169,12 +174,17 @@ doesn't check them, so data that an older build saved is taken on trust.
   limit may have 150,000, which were tried once by hand: they took 13 s and 1.2 GB more memory, while
   other writes waited.
 - Races, crashes and disk faults, in simulation.
-- Size, by test/load.py and slow/largest.sh. Finding a route took under 0.1 s with 1,000 operators on
+- Size, by test/load.py and slow/largest.sh. Finding a route took up to 0.1 s with 1,000 operators on
   30 nets each. At the limits, with 10,000 operators and 500,000 nets, it took 1 to 3 s, and the
-  server used up to 700 MB. While another operator flooded it with searches, that became up to 4 s.
+  server used up to 950 MB. While another operator flooded it with searches, that became up to 4 s.
   A claim for a receiver who isn't the one on offer takes two searches, and so twice as long.
   A page of a full meeting's traffic took 1 ms. Tried once by hand, one of 100 messages that had each
   made 800 hops took 5 ms.
 - Size with absences, by test/absences.py and slow/absences.sh. With 1,000 operators on 30 nets each,
-  all using days and 20 periods away, a route took 0.1 to 0.3 s. On boards that were arranged so that
-  half of them can't meet the rest for a year, or ever, it took up to 0.6 s.
+  all using days and 20 periods away, a route took up to 0.1 s. On boards that were arranged so that
+  half of them can't meet the rest for a year, or ever, it took up to 0.2 s.
+- Size with full meetings and rotas of time away, by test/stalls.py and slow/stalls.sh. With 1,000 full
+  meetings on each of 30 nets, or 70 relays taking shifts, a route took 0.1 s among 1,000 operators, and
+  1 s among 10,000. With 4,000 full meetings on each, it took 0.2 s among 1,000. The slowest board that
+  was tried by hand has two halves who take alternate meetings for a year: 0.4 s, and 5 s among 10,000.
+  src/stalls.tests limits a search's steps on drawn boards of these kinds.
