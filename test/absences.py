@@ -8,15 +8,15 @@ slow/absences.sh passes 1,000, for which a route has to come within a second.
 import datetime
 import random
 import sys
-import time
 
-from load import DAYS, add_nets, call, claim_form, connect, for_each, join, net_form, send, start, timed
-
-MIDNIGHT = datetime.datetime.now(datetime.timezone.utc).replace(hour=0, minute=0, second=0, microsecond=0)
+from harness import (
+    DAYS, TODAY, add_busy_nets, add_net, call, cover, distant_slot, fill_a_meeting, for_each, join, route_limit,
+    send, serving, timed, timestamp,
+)
 
 
 def at(days):
-    return (MIDNIGHT + datetime.timedelta(minutes=round(days * 1440))).strftime("%Y-%m-%dT%H:%M:00Z")
+    return timestamp(TODAY + datetime.timedelta(minutes=round(days * 1440)))
 
 
 # Each of these returns an operator's days for each of 30 nets, and their periods away, in days from
@@ -55,11 +55,8 @@ def time_routes(tokens, nets, path):
     attended = [random.Random(number).sample(nets, 30) for number in range(len(tokens))]
     for habits in (ordinary, half_gone_for_a_year, halves_on_different_days, halves_taking_turns):
         for_each(lambda n: set_habits(habits, n, tokens[n], attended[n]), range(len(tokens)))
-        began = time.monotonic()
-        route = call(tokens[0], "GET", path, connection=connect())["route"]
-        seconds = time.monotonic() - began
-        print(f"{seconds * 1000:6.0f} ms  {len(nets)} nets, {habits.__name__}", flush=True)
-        assert seconds < max(1, len(tokens) / 1000)
+        with timed(f"{len(nets)} nets, {habits.__name__}", route_limit(tokens)):
+            route = call(tokens[0], "GET", path)["route"]
         assert (route is None) == (habits is halves_on_different_days)
         if habits in (half_gone_for_a_year, halves_taking_turns):
             assert route["arrives"] > at(359)
@@ -68,28 +65,24 @@ def time_routes(tokens, nets, path):
 
 
 def rule_out_the_most_claims(receiver, holders):
-    # Their meetings are days away, so that none ends during the test.
-    slot = {"day": DAYS[(MIDNIGHT.weekday() + 3) % 7], "time": "19:00", "minutes": 30}
-    nets = [call(receiver, "POST", "/nets", net_form([slot]))["id"] for _ in range(3)]
-    call(receiver, "PUT", "/me/towns", {"towns": ["Dover"]})
+    slot = distant_slot()
+    nets = [add_net(receiver, [slot]) for _ in range(3)]
+    cover(receiver, ["Dover"])
     for net in nets:
         call(receiver, "PUT", f"/me/nets/{net}")
-
-    def fill_a_meeting(holder):
-        paths = for_each(lambda _: "/messages/" + send(holder, "Dover"), range(1000))
-        form = claim_form(call(holder, "GET", paths[0])["route"]["hops"][0])
-        for_each(lambda path: call(holder, "POST", path + "/claim", form), paths)
 
     # Ten holders fill two nets, and the last finds that the receiver can take no more on a third.
     for number, holder in enumerate(holders):
         call(holder, "PUT", f"/me/nets/{nets[number // 5]}")
     for holder in holders[:10]:
-        fill_a_meeting(holder)
-    path = "/messages/" + send(holders[10], "Dover")
+        fill_a_meeting(holder, "Dover")
+    path = send(holders[10], "Dover")
     assert call(holders[10], "GET", path)["route"] is None
 
-    timed(receiver, "PUT", f"/me/nets/{nets[0]}", {"days": [slot["day"]]})
-    timed(receiver, "PUT", "/me/away", {"away": [{"from": at(0), "until": at(365)}]})
+    with timed("new days on a net with 5,000 claims"):
+        call(receiver, "PUT", f"/me/nets/{nets[0]}", {"days": [slot["day"]]})
+    with timed("going away with 10,000 claims"):
+        call(receiver, "PUT", "/me/away", {"away": [{"from": at(0), "until": at(365)}]})
     assert call(receiver, "GET", "/incoming")["items"] == []
     assert call(holders[10], "GET", path)["route"]["arrives"] > at(365)
 
@@ -101,20 +94,16 @@ def rule_out_the_most_claims(receiver, holders):
 
 
 def main(operators):
-    server = start()
-    try:
+    with serving():
         tokens = for_each(join, range(operators))
         rule_out_the_most_claims(tokens[2], tokens[3:14])
-        call(tokens[1], "PUT", "/me/towns", {"towns": ["Salem"]})
-        path = "/messages/" + send(tokens[0], "Salem")
-        nets = [net for ids in for_each(lambda token: add_nets(token, 10), tokens) for net in ids]
+        cover(tokens[1], ["Salem"])
+        path = send(tokens[0], "Salem")
+        nets = add_busy_nets(tokens, 10)
 
         # Everyone is on the same nets, and then there are ever more, with smaller rosters.
         for count in (30, operators, len(nets)):
             time_routes(tokens, nets[:count], path)
-    finally:
-        server.kill()
-        server.wait()
 
 
 if __name__ == "__main__":

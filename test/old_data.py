@@ -11,38 +11,20 @@ other characters than i and '. In its data:
 old_claims.tar.gz is from commit b680a5e, which had no days, time away or cancellations. W1ANN has filled
 a weekly net with claims to W1BOB, so that the last of them stands until 22 December 2036.
 """
-import datetime
-import json
 import os
-import subprocess
 import tarfile
-import urllib.request
 
-DAYS = "monday tuesday wednesday thursday friday saturday sunday".split()
-opener = urllib.request.build_opener(urllib.request.ProxyHandler({}))
+from harness import call, claim, cover, credentials, net_form, send, serving, slot_on_air, traffic_at
 
-
-def call(token, method, path, body=None):
-    headers = {"content-type": "application/json"}
-    if token:
-        headers["authorization"] = "Bearer " + token
-    data = None if body is None else json.dumps(body).encode()
-    with opener.open(urllib.request.Request(os.environ["URL"] + path, data, headers, method=method)) as reply:
-        return json.load(reply)
+FOUR_WORDS = "HOME SUNDAY X LOVE"
 
 
 def log_in(call_sign):
-    return call(None, "POST", "/login", {"call_sign": call_sign, "password": "a long password"})["token"]
+    return call(None, "POST", "/login", credentials(call_sign))["token"]
 
 
-def send(token, town):
-    form = {"town": town, "addressee": "Gran", "text": "HOME SUNDAY X LOVE"}
-    return "/messages/" + call(token, "POST", "/messages", form)["id"]
-
-
-def traffic_at(token, hop):
-    items = call(token, "GET", f"/nets/{hop['net']}/traffic?starts={hop['starts']}")["items"]
-    return {"/messages/" + item["id"]: item["passed_at"] for item in items}
+def times_passed(token, hop):
+    return {"/messages/" + item["id"]: item["passed_at"] for item in traffic_at(token, hop)}
 
 
 def check_counts_and_towns():
@@ -51,7 +33,7 @@ def check_counts_and_towns():
 
     handover = call(ann, "GET", passed)["custody"][1]
     assert handover["wrong_counts"] == 0
-    assert traffic_at(ann, handover["hop"]) == {passed: handover["at"]}
+    assert times_passed(ann, handover["hop"]) == {passed: handover["at"]}
     message = call(ann, "GET", missed)
     miss = message["missed_hops"][0]
     assert (message["wrong_counts"], miss["wrong_counts"]) == (0, 0)
@@ -59,23 +41,18 @@ def check_counts_and_towns():
 
     assert sorted(call(bob, "GET", "/me")["towns"]) == ["Coeur d'Alene", "Diyarbakır", "İzmir"]
     assert sorted(call(cal, "GET", "/me")["towns"]) == ["IĞDIR", "Iğdır"]
-    assert call(ann, "GET", send(ann, "Coeur dAlene"))["route"] is None
+    assert call(ann, "GET", send(ann, "Coeur dAlene", FOUR_WORDS))["route"] is None
 
-    # The net is put on the air.
-    now = datetime.datetime.now(datetime.timezone.utc)
-    slot = {"day": DAYS[now.weekday()], "time": now.strftime("%H:%M"), "minutes": 120}
-    net = {"name": "Valley", "frequency": "3.975 MHz", "quota": 10, "schedule": [slot]}
-    call(ann, "PUT", "/nets/" + miss["net"], net)
-    for path in [to_izmir] + [send(ann, town) for town in ["izmir", "DIYARBAKIR", "Coeur d’Alene"]]:
+    call(ann, "PUT", "/nets/" + miss["net"], net_form([slot_on_air()], quota=10))
+    for path in [to_izmir] + [send(ann, town, FOUR_WORDS) for town in ["izmir", "DIYARBAKIR", "Coeur d’Alene"]]:
         message = call(ann, "GET", path)
         assert message["route"], message["town"] + " has no route"
-        hop = message["route"]["hops"][0]
-        call(ann, "POST", path + "/claim", {field: hop[field] for field in ("net", "starts", "to")})
+        claim(ann, path, message["route"]["hops"][0])
         call(bob, "POST", path + "/confirm", {"word_count": 4})
         assert call(bob, "POST", path + "/deliver")["status"] == "delivered"
 
     # A new list still replaces all of the old one.
-    assert call(cal, "PUT", "/me/towns", {"towns": ["Iğdır", "IĞDIR"]})["towns"] == ["IĞDIR"]
+    assert cover(cal, ["Iğdır", "IĞDIR"])["towns"] == ["IĞDIR"]
 
 
 def check_claims():
@@ -88,7 +65,7 @@ def check_claims():
     last = "/messages/" + call(ann, "GET", "/messages")["items"][0]["id"]
     hop = call(ann, "GET", last)["claimed_hop"]
     assert hop["starts"] == "2036-12-22T18:00:00Z"
-    assert traffic_at(ann, hop) == {last: None}
+    assert times_passed(ann, hop) == {last: None}
 
     # Going away finds the old claims, and leaves the later ones.
     soon = call(bob, "GET", "/incoming?limit=100")["items"][1]
@@ -102,14 +79,8 @@ def run(name, check):
     with tarfile.open(os.path.join(os.path.dirname(__file__), name + ".tar.gz")) as archive:
         os.mkdir(name, 0o700)
         archive.extractall(name)
-    settings = {**os.environ, "DATA": name}
-    server = subprocess.Popen([os.environ["PROGRAM"]], env=settings, stdout=subprocess.PIPE, stderr=open("log", "a"))
-    try:
-        assert server.stdout.readline(), "the server didn't start"
+    with serving(name):
         check()
-    finally:
-        server.kill()
-        server.wait()
 
 
 run("old_data", check_counts_and_towns)

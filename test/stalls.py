@@ -13,10 +13,11 @@ import shutil
 import sys
 import time
 
-from load import DAYS, call, claim_form, connect, for_each, join, local, net_form, send, start
+from harness import (
+    DAYS, TODAY, add_net, call, claim, cover, for_each, join, route_limit, send, serving, timed, timestamp, utc_now,
+)
 
 # Times are in quarter days from the start of today. Every net meets as each begins, for 30 minutes.
-TODAY = datetime.datetime.now(datetime.timezone.utc).replace(hour=0, minute=0, second=0, microsecond=0)
 QUARTER = datetime.timedelta(hours=6)
 LENGTH = datetime.timedelta(minutes=30)
 YEAR = 4 * 365
@@ -25,7 +26,7 @@ WEEKDAYS = DAYS[:5]
 
 
 def at(quarter):
-    return (TODAY + quarter * QUARTER).strftime("%Y-%m-%dT%H:%M:00Z")
+    return timestamp(TODAY + quarter * QUARTER)
 
 
 def day_of(quarter):
@@ -34,7 +35,7 @@ def day_of(quarter):
 
 def first_unended():
     """If that meeting is about to end, this waits until it has, so that the answer holds for a while."""
-    now = datetime.datetime.now(datetime.timezone.utc)
+    now = utc_now()
     last_ended = (now + datetime.timedelta(seconds=30) - LENGTH - TODAY) // QUARTER
     time.sleep(max(0, (TODAY + last_ended * QUARTER + LENGTH - now).total_seconds()))
     return last_ended + 1
@@ -42,17 +43,6 @@ def first_unended():
 
 def meetings_on(days):
     return (quarter for quarter in itertools.count(first_unended()) if day_of(quarter) in days)
-
-
-@contextlib.contextmanager
-def serving():
-    server = start()
-    local.connection = connect()
-    try:
-        yield
-    finally:
-        server.kill()
-        server.wait()
 
 
 def sign_up(operators):
@@ -68,7 +58,7 @@ def fresh_nets(manager, quota):
     shutil.rmtree("data")
     shutil.copytree("signed_up", "data")
     with serving():
-        yield [call(manager, "POST", "/nets", {**net_form(SCHEDULE), "quota": quota})["id"] for _ in range(30)]
+        yield [add_net(manager, SCHEDULE, quota) for _ in range(30)]
 
 
 def attend(token, nets, days, away=()):
@@ -86,46 +76,38 @@ def fill(net, days, receiver, senders):
     """Each sender fills 1,000 of the net's next meetings on these days."""
     for token in [receiver] + senders:
         attend(token, [net], days)
-    call(receiver, "PUT", "/me/towns", {"towns": [net]})
+    cover(receiver, [net])
     full = list(itertools.islice(meetings_on(days), 1000 * len(senders)))
     to = call(receiver, "GET", "/me")["call_sign"]
     for quarter, sender in zip(full, itertools.cycle(senders)):
-        call(sender, "POST", f"/messages/{send(sender, net)}/claim", {"net": net, "starts": at(quarter), "to": to})
-
-
-def limit_for(tokens):
-    return max(1, len(tokens) / 1000)
-
-
-def within(limit, title, token, method, path, body=None):
-    began = time.monotonic()
-    reply = call(token, method, path, body, connect())
-    seconds = time.monotonic() - began
-    print(f"{seconds * 1000:6.0f} ms  {title}", flush=True)
-    assert seconds < limit, f"{title} took {seconds:.1f} s"
-    return reply
+        claim(sender, send(sender, net), {"net": net, "starts": at(quarter), "to": to})
 
 
 def time_routes(tokens):
     """W0AA sends to Salem, where W1AA delivers, and to Troy, where nobody does. Returns Salem's hops."""
-    holder, limit = tokens[0], limit_for(tokens)
-    local.connection = connect()  # The server has closed it if it was idle for long.
-    call(tokens[1], "PUT", "/me/towns", {"towns": ["Salem"]})
-    salem, troy = ["/messages/" + send(holder, town) for town in ("Salem", "Troy")]
+    holder, limit = tokens[0], route_limit(tokens)
+    cover(tokens[1], ["Salem"])
+    salem, troy = [send(holder, town) for town in ("Salem", "Troy")]
 
-    route = within(limit, "Salem's message", holder, "GET", salem)["route"]
-    assert within(limit, "Troy's message", holder, "GET", troy)["route"] is None
-    offers = within(limit, "offers", holder, "GET", "/offers")["items"]
+    with timed("Salem's message", limit):
+        route = call(holder, "GET", salem)["route"]
+    with timed("Troy's message", limit):
+        assert call(holder, "GET", troy)["route"] is None
+    with timed("offers", limit):
+        offers = call(holder, "GET", "/offers")["items"]
     assert [offer["action"] for offer in offers] == ["claim_hop", "wait_for_route"]
 
     with concurrent.futures.ThreadPoolExecutor(4) as pool:
         searches = [pool.submit(call, holder, "GET", salem) for _ in range(4)]
         time.sleep(0.02)
-        within(2 * limit, "another operator's offers", tokens[2], "GET", "/offers")
+        with timed("another operator's offers", 2 * limit):
+            call(tokens[2], "GET", "/offers")
     assert all(search.result()["route"] == route for search in searches)
 
-    within(limit, "the claim", holder, "POST", salem + "/claim", claim_form(route["hops"][0]))
-    assert within(limit, "offers after it", holder, "GET", "/offers")["items"][0]["action"] == "pass"
+    with timed("the claim", limit):
+        claim(holder, salem, route["hops"][0])
+    with timed("offers after it", limit):
+        assert call(holder, "GET", "/offers")["items"][0]["action"] == "pass"
     return [(hop["to"], hop["starts"]) for hop in route["hops"]]
 
 
@@ -139,10 +121,11 @@ def full_weekdays(tokens, senders):
         assert time_routes(tokens) == [("W1AA", at(weekend))]
 
         # Each of a sender's claims now needs a way onward, from a different time.
-        call(fillers[0], "PUT", "/me/towns", {"towns": []})
+        cover(fillers[0], [])
         for towns, action in [([nets[0]], "pass"), ([], "no_route_onward")]:
-            call(tokens[1], "PUT", "/me/towns", {"towns": towns})
-            page = within(limit_for(tokens), "100 claimed offers", fillers[30], "GET", "/offers?limit=100")
+            cover(tokens[1], towns)
+            with timed("100 claimed offers", route_limit(tokens)):
+                page = call(fillers[30], "GET", "/offers?limit=100")
             assert [offer["action"] for offer in page["items"]] == [action] * 100
 
 
