@@ -1,9 +1,10 @@
 // An operator may say when they'll be away from every net.
 import tasks
 import server/scenarios { kill, move_clock, start, wait }
+import ./dates { march }
 import ./scenes {
-  Daily, claim_offer, confirm_count, give_days, go_away, march, message_form, periods_json,
-  with_server,
+  Daily, claim_offer, confirm_count, deliver_message, give_days, go_away, periods_json,
+  send_message, with_server,
 }
 
 with scenarios
@@ -106,9 +107,9 @@ test "an operator who's away keeps their messages, and may send, claim and deliv
     wait(9h)
     _ = confirm_count(board.bob, board.salem)
     _ = go_away(board.bob, [(march(1, "00:00"), march(4, "00:00"))])
-    expect board.bob.post("/messages/{board.salem}/deliver", "").status() == 200
+    expect deliver_message(board.bob, board.salem).status() == 200
 
-    id = board.bob.post("/messages", message_form("Troy")).text_at("id")
+    id = send_message(board.bob, "Troy")
     expect claim_offer(board.bob, id).text_at("claimed_hop.starts") == march(4, "18:00")
   })
 }

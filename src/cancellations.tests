@@ -1,18 +1,13 @@
 // A manager can call off one meeting, and put it back.
 import json
 import tasks
-import server/scenarios { Reply, TestClient, kill, move_clock, start, wait }
-import ./scenes { Daily, claim_offer, confirm_count, march, message_form, with_server }
+import server/scenarios { kill, move_clock, start, wait }
+import ./dates { march }
+import ./scenes {
+  Daily, cancel_meeting, claim_offer, confirm_count, restore_meeting, send_message, with_server,
+}
 
 with scenarios
-
-fn cancel(manager: TestClient, net: Str, starts: Str) -> Reply {
-  manager.post("/nets/{net}/cancel", json.object().put("starts", starts).finish())
-}
-
-fn restore(manager: TestClient, net: Str, starts: Str) -> Reply {
-  manager.post("/nets/{net}/restore", json.object().put("starts", starts).finish())
-}
 
 test "a claim stands when a later meeting of its route is cancelled" {
   with_server(() => {
@@ -20,23 +15,24 @@ test "a claim stands when a later meeting of its route is cancelled" {
     _ = claim_offer(board.ann, board.troy)
     tuesday = march(2, "19:00")
     for _ in 0..2 {
-      expect cancel(board.eve, board.coast, tuesday).json_at("cancelled") == "[\"{tuesday}\"]"
+      expect cancel_meeting(board.eve, board.coast, tuesday).json_at("cancelled")
+        == "[\"{tuesday}\"]"
     }
 
     expect board.message(board.troy).text_at("status") == "claimed"
     expect board.arrival(board.troy) == march(5, "19:30")
 
     for reply in [
-      restore(board.ann, board.coast, tuesday),
-      cancel(board.cal, board.coast, tuesday),
+      restore_meeting(board.ann, board.coast, tuesday),
+      cancel_meeting(board.cal, board.coast, tuesday),
     ] {
       expect reply.status() == 403 and reply.text_at("error") == "not_manager"
     }
 
-    late = cancel(board.eve, board.coast, march(2, "19:05"))
+    late = cancel_meeting(board.eve, board.coast, march(2, "19:05"))
     expect late.status() == 409 and late.text_at("error") == "no_such_meeting"
     for _ in 0..2 {
-      expect restore(board.eve, board.coast, tuesday).json_at("cancelled") == "[]"
+      expect restore_meeting(board.eve, board.coast, tuesday).json_at("cancelled") == "[]"
     }
 
     expect board.arrival(board.troy) == march(2, "19:30")
@@ -48,25 +44,25 @@ test "a meeting that's cancelled on the air keeps its handovers, and stays off i
     board = Daily()
     today = march(1, "18:00")
     _ = board.edit_valley(quota: 2)
-    second = board.ann.post("/messages", message_form("Salem")).text_at("id")
+    second = send_message(board.ann, "Salem")
     for id in [board.salem, second] { expect board.claim_today(id, "W1BOB").status() == 200 }
 
     wait(9h + 5m)
     expect confirm_count(board.bob, board.salem).status() == 200
     wait(5m)
-    expect cancel(board.ann, board.valley, today).status() == 200
+    expect cancel_meeting(board.ann, board.valley, today).status() == 200
     expect board.message(board.salem).text_at("holder") == "W1BOB"
     expect board.is_waiting(second) and confirm_count(board.bob, second).status() == 404
     expect board.arrival(second) == march(2, "18:30")
 
     // It's over, and so isn't shown, but other changes to the net don't forget it.
     wait(30m)
-    expect restore(board.ann, board.valley, today).text_at("error") == "no_such_meeting"
-    expect restore(board.ann, board.valley, march(2, "18:00")).json_at("cancelled") == "[]"
+    expect restore_meeting(board.ann, board.valley, today).text_at("error") == "no_such_meeting"
+    expect restore_meeting(board.ann, board.valley, march(2, "18:00")).json_at("cancelled") == "[]"
     expect board.edit_valley(quota: 2, minutes: 60).json_at("cancelled") == "[\"{today}\"]"
     expect board.ann.get("/offers").text_at("items.1.offered_hop.starts") == march(2, "18:00")
 
-    expect restore(board.ann, board.valley, today).status() == 200
+    expect restore_meeting(board.ann, board.valley, today).status() == 200
     expect board.ann.get("/offers").text_at("items.1.offered_hop.starts") == today
     expect board.is_waiting(second) and board.arrival(second) == march(1, "19:00")
   })
@@ -75,7 +71,9 @@ test "a meeting that's cancelled on the air keeps its handovers, and stays off i
 test "every view of a net has its cancellations in order, until their starts leave its schedule" {
   with_server(() => {
     board = Daily()
-    for day in [9, 1, 4] { _ = cancel(board.ann, board.valley, march(day, "18:00")) }
+    for day in [9, 1, 4] {
+      _ = cancel_meeting(board.ann, board.valley, march(day, "18:00"))
+    }
 
     kill()
     start([])
@@ -103,15 +101,15 @@ test "only a scheduled meeting in the next 366 days can be cancelled or restored
       "0000-01-01T00:00:00Z",
       "9999-12-31T18:00:00Z",
     ] {
-      expect cancel(board.ann, board.valley, starts).text_at("error") == "no_such_meeting"
-      expect restore(board.ann, board.valley, starts).text_at("error") == "no_such_meeting"
+      expect cancel_meeting(board.ann, board.valley, starts).text_at("error") == "no_such_meeting"
+      expect restore_meeting(board.ann, board.valley, starts).text_at("error") == "no_such_meeting"
     }
 
-    expect cancel(board.ann, board.valley, "tomorrow").status() == 400
-    expect cancel(board.ann, "nothing", last).status() == 404
+    expect cancel_meeting(board.ann, board.valley, "tomorrow").status() == 400
+    expect cancel_meeting(board.ann, "nothing", last).status() == 404
 
     move_clock(1m)
-    expect cancel(board.ann, board.valley, last).json_at("cancelled") == "[\"{last}\"]"
+    expect cancel_meeting(board.ann, board.valley, last).json_at("cancelled") == "[\"{last}\"]"
   })
 }
 
@@ -120,14 +118,14 @@ test "a claim that races with its meeting's cancellation doesn't stand, or keep 
     board = Daily()
     statuses = simulate(only: [], () => tasks.map_index(2, i => {
       if i == 0 {
-        return cancel(board.ann, board.valley, march(1, "18:00")).status()
+        return cancel_meeting(board.ann, board.valley, march(1, "18:00")).status()
       }
 
       board.claim_today(board.salem, "W1BOB").status()
     }))
 
     expect statuses == [200, 200] or statuses == [200, 409]
-    _ = restore(board.ann, board.valley, march(1, "18:00"))
+    _ = restore_meeting(board.ann, board.valley, march(1, "18:00"))
     expect board.is_waiting(board.salem) and board.arrival(board.salem) == march(1, "18:30")
   })
 }

@@ -4,8 +4,10 @@
 import json { Json }
 import time
 import server/scenarios { TestClient, kill, move_clock, start, wait }
+import ./dates { after_monday_begins }
 import ./scenes {
-  claim_form, confirm_count, cover, give_days, go_away, joined, logged_in, message_form,
+  ask_for_traffic, cancel_meeting, claim_form, claim_offer, confirm_count, cover, deliver_message,
+  give_days, go_away, joined, logged_in, make_claim, release_claim, restore_meeting, send_message,
   with_server,
 }
 
@@ -181,9 +183,8 @@ fn operator_named(call_sign: Str) -> Who {
   Who.from_name(call_sign[2..].lower_ascii()) else panic("there's no such operator")
 }
 
-fn moment_at(hour: Int) -> Moment {
-  (time.parse("2027-03-01T00:00:00Z") else panic("that's a time")) + 1h * hour
-}
+fn moment_at(hour: Int) -> Moment { after_monday_begins(1h * hour) }
+fn timestamp_at(hour: Int) -> Text { time.format(moment_at(hour)) }
 
 fn hour_at(moment: Moment) -> Int {
   hour = (moment - moment_at(0)).seconds() / 3_600
@@ -252,8 +253,7 @@ fn Model.check_route(self, server: Server, message: Message, shown: ShownRoute?)
 }
 
 fn Model.check_traffic(self, server: Server, net: Int, starts: Int, who: Who) {
-  path = "/nets/{server.net_ids[net]}/traffic?starts={time.format(moment_at(starts))}"
-  reply = server.client(who).get(path)
+  reply = ask_for_traffic(server.client(who), server.net_ids[net], timestamp_at(starts))
   if who is not :ann and not @nets[net].roster.has(who) {
     expect reply.status() == 403
     return
@@ -362,7 +362,7 @@ fn Model.take_step(edit self, edit server: Server, step: Step) {
       @try_claim(server, i, @next_hop(net, @messages[i].last_holder(), to, @now) else return)
     }
     :release(i) => {
-      reply = server.client(@messages[i].last_holder()).delete("{server.path(i)}/claim")
+      reply = release_claim(server.client(@messages[i].last_holder()), server.message_ids[i])
       expect (reply.status() == 200) == (@messages[i].claimed is not none)
       @end_claim(i)
     }
@@ -387,7 +387,7 @@ fn Model.take_step(edit self, edit server: Server, step: Step) {
       may = @deliverers.has(holder)
         and @messages[i].claimed is none
         and not @messages[i].is_delivered
-      expect (server.client(holder).post("{server.path(i)}/deliver", "").status() == 200) == may
+      expect (deliver_message(server.client(holder), server.message_ids[i]).status() == 200) == may
       if may { @messages[i].is_delivered = true }
     }
     :toggle_attendance(net, who) => {
@@ -449,9 +449,13 @@ fn Model.take_step(edit self, edit server: Server, step: Step) {
       starts = (@now / week + weeks_ahead) * week + start_hours[slot]
       length = @nets[net].lengths[slot]
       is_unended = length > 0 and @now < starts + length
-      action = if @nets[net].cancelled.has(starts) { "restore" } else { "cancel" }
-      form = json.object().put("starts", moment_at(starts)).finish()
-      reply = server.client(:ann).post("/nets/{server.net_ids[net]}/{action}", form)
+      (manager, id, meeting) = (server.client(:ann), server.net_ids[net], timestamp_at(starts))
+      reply = if @nets[net].cancelled.has(starts) {
+        restore_meeting(manager, id, meeting)
+      } else {
+        cancel_meeting(manager, id, meeting)
+      }
+
       expect reply.status() == if is_unended { 200 } else { 409 }
       if is_unended { _ = toggle(edit @nets[net].cancelled, starts) }
     }
@@ -486,8 +490,8 @@ fn Model.try_claim(edit self, server: Server, i: Int, hop: Hop) {
     and hop.to != hop.from
     and @is_at(hop.to, hop)
     and @earliest([hop.to], hop.ends) == @earliest([hop.from], @now)
-  form = claim_form(server.net_ids[hop.net], time.format(moment_at(hop.starts)), hop.to.call_sign())
-  expect (server.client(hop.from).post("{server.path(i)}/claim", form).status() == 200)
+  form = claim_form(server.net_ids[hop.net], timestamp_at(hop.starts), hop.to.call_sign())
+  expect (make_claim(server.client(hop.from), server.message_ids[i], form).status() == 200)
     == is_accepted
   if is_accepted {
     expect @can_make(hop, @now)
@@ -516,7 +520,7 @@ fn Model.save_net(self, server: Server, net: Int) {
 fn Model.save_away(self, server: Server, who: Who) {
   periods = @away
     .filter(gone => gone.who == who)
-    .map(gone => (time.format(moment_at(gone.from)), time.format(moment_at(gone.until))))
+    .map(gone => (timestamp_at(gone.from), timestamp_at(gone.until)))
   expect go_away(server.client(who), periods).status() == 200
 }
 
@@ -547,8 +551,7 @@ fn follow(nets: [Net], steps: [Step]) {
     }
 
     cover(clients[Int(Who.dee)], ["Salem"])
-    message_ids =
-      senders.map(who => clients[Int(who)].post("/messages", message_form("Salem")).text_at("id"))
+    message_ids = senders.map(who => send_message(clients[Int(who)], "Salem"))
     var server = Server { clients, net_ids, message_ids }
     for step in steps {
       model.take_step(edit server, step)

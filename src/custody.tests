@@ -78,7 +78,7 @@ test "a claimed message can't be claimed again or delivered" {
   expect message.deliver("ann", moment_of(10)) fails :already_claimed
 }
 
-test "a claim that's given up in time isn't a miss, and one that outlasts its meeting is" {
+test "a claim with no wrong count is only a miss if it outlasts its meeting" {
   var released = claimed_for_bob()
   released.end_claim(89)
   expect released == from_ann()

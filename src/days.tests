@@ -1,7 +1,9 @@
 // An operator may attend a net on only some days of the week.
 import server/scenarios { kill, start }
+import ./dates { march }
 import ./scenes {
-  Daily, add_net, claim_form, claim_offer, cover, give_days, joined, march, net_form, with_server,
+  Daily, add_net, claim_form, claim_offer, cover, give_days, joined, make_claim, net_form,
+  with_server,
 }
 
 with scenarios
@@ -74,7 +76,7 @@ test "a receiver may be named at the offered meeting though they're at an earlie
     expect board.message(board.troy).text_at("route.hops.0.to") == "W1BOB"
 
     form = claim_form(board.valley, march(3, "18:00"), "W1CAL")
-    expect board.ann.post("/messages/{board.troy}/claim", form).status() == 200
+    expect make_claim(board.ann, board.troy, form).status() == 200
     expect board.arrival(board.troy) == march(5, "19:30")
   })
 }

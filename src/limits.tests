@@ -2,6 +2,7 @@
 import bytes { Bytes }
 import server/saved_state
 import ./custody { Message, Miss, Record, Status }
+import ./dates { monday }
 import ./nets { Net }
 import ./operators { Operator }
 import ./presence { Away, Period }
@@ -11,8 +12,6 @@ import ./routing { Hop }
 import ./schedule { Meeting, Slot, day, moment_of, week }
 import ./state { State }
 import ./views
-
-const monday = 2_982 * week + 4 * day  // 2027-03-01
 
 // These are as long as the server's ids.
 const ann = "m000000000000000000000000000000a1"

@@ -3,9 +3,11 @@ import time
 import server/access_test { Customer }
 import server/request_search
 import server/scenarios { TestClient, kill, move_clock, start, wait }
+import ./dates { after_monday_begins, march }
 import ./scenes {
-  Board, add_net, claim_offer, confirm_count, cover, give_days, go_away, joined, march, logged_in,
-  message_form, net_form, with_server,
+  Board, add_net, ask_for_traffic, cancel_meeting, claim_offer, confirm_count, cover,
+  deliver_message, give_days, go_away, joined, logged_in, net_form, release_claim, restore_meeting,
+  send_message, with_server,
 }
 
 with scenarios
@@ -15,27 +17,24 @@ fn set_up_customer(name: Str) -> Customer {
   (sender, receiver, spare) = (joined("W1{name}"), joined("W2{name}"), logged_in("W1{name}"))
   net = add_net([sender, receiver], net_form("Valley", ["monday 09:00"]))
   _ = sender.put("/nets/{net}", net_form("Valley", ["monday 09:00", "monday 10:00"], quota: 5))
-  for action in ["cancel", "restore"] {
-    _ = sender.post("/nets/{net}/{action}", `{"starts":"2027-03-08T09:00:00Z"}`)
-  }
+  _ = cancel_meeting(sender, net, march(8, "09:00"))
+  _ = restore_meeting(sender, net, march(8, "09:00"))
 
   _ = give_days(receiver, net, ["monday"])
   _ = go_away(receiver, [(march(2, "00:00"), march(20, "00:00"))])
   cover(receiver, ["{name} town"])
-  ids = List.filled_by(4, _ => {
-    sender.post("/messages", message_form("{name} town", "HELLO {name}")).text_at("id")
-  })
+  ids = List.filled_by(4, _ => { send_message(sender, "{name} town", "HELLO {name}") })
 
   for id in ids { _ = claim_offer(sender, id) }
 
-  _ = sender.delete("/messages/{ids[0]}/claim")
+  _ = release_claim(sender, ids[0])
   for id in ids[1..3] { _ = confirm_count(receiver, id, 2) }
 
-  _ = receiver.post("/messages/{ids[1]}/deliver", "")
-  _ = sender.get("/nets/{net}/traffic?starts={march(1, "09:00")}")
+  _ = deliver_message(receiver, ids[1])
+  _ = ask_for_traffic(sender, net, march(1, "09:00"))
 
   cover(sender, ["{name} home"])
-  _ = claim_offer(receiver, receiver.post("/messages", message_form("{name} home")).text_at("id"))
+  _ = claim_offer(receiver, send_message(receiver, "{name} home"))
   Customer {
     people: [sender, receiver],
     leavers: [(spare, spare.new_request("POST", "/logout", ""))],
@@ -154,7 +153,7 @@ fn Model.take_step(edit self, step: Step, clients: [TestClient], ids: [Text]) {
       }
     }
     :release(i) => {
-      reply = clients[Int(@messages[i].holder())].delete("/messages/{ids[i]}/claim")
+      reply = release_claim(clients[Int(@messages[i].holder())], ids[i])
       expect (reply.status() == 200) == (@messages[i].hop is not none)
       @messages[i].hop = none
     }
@@ -181,7 +180,7 @@ fn Model.take_step(edit self, step: Step, clients: [TestClient], ids: [Text]) {
     }
     :deliver(i) => {
       holder = @messages[i].holder()
-      is_delivered = clients[Int(holder)].post("/messages/{ids[i]}/deliver", "").status() == 200
+      is_delivered = deliver_message(clients[Int(holder)], ids[i]).status() == 200
       expect is_delivered == (holder is :cal and not @messages[i].is_delivered)
       if is_delivered { @messages[i].is_delivered = true }
     }
@@ -194,7 +193,6 @@ fn Model.take_step(edit self, step: Step, clients: [TestClient], ids: [Text]) {
 }
 
 fn Model.compare(self, clients: [TestClient], ids: [Text]) {
-  monday = time.parse("2027-03-01T00:00:00Z") else panic("that's a time")
   offers = clients.map(client => client.get("/offers"))
   for i, message in @messages {
     for who in Who.all {
@@ -210,7 +208,8 @@ fn Model.compare(self, clients: [TestClient], ids: [Text]) {
     }
 
     if (message.hop else @offer(message.holder())) is some(hop) {
-      expect time.parse(shown.text_at("route.hops.0.starts")) == monday + 1m * hop.starts
+      expect time.parse(shown.text_at("route.hops.0.starts"))
+        == after_monday_begins(1m * hop.starts)
       expect shown.text_at("route.hops.0.to") == "W1{hop.to.name.upper_ascii()}"
     }
   }

@@ -1,5 +1,5 @@
 import server/scenarios
-import ./scenes { Board, cover, joined, message_form, with_server }
+import ./scenes { Board, cover, joined, message_form, send_message, with_server }
 
 with scenarios
 
@@ -22,7 +22,7 @@ test "a sender sees the earliest route, and the start of the chain of custody" {
 test "a message with no route waits until there is one" {
   with_server(() => {
     board = Board()
-    id = board.ann.post("/messages", message_form("New  London")).text_at("id")
+    id = send_message(board.ann, "New  London")
     expect board.ann.get("/messages/{id}").json_at("route") == "null"
 
     cover(board.bob, ["new london"])
@@ -35,12 +35,12 @@ test "a town is found however its i's and apostrophes were typed, and is shown a
     board = Board()
     cover(board.bob, ["İzmir", "Diyarbakır", "Coeur d'Alene"])
     for town in ["İZMİR", "izmir", "DIYARBAKIR", "Coeur d’Alene"] {
-      id = board.ann.post("/messages", message_form(town)).text_at("id")
+      id = send_message(board.ann, town)
       message = board.ann.get("/messages/{id}")
       expect message.text_at("route.deliverer") == "W1BOB" and message.text_at("town") == town
     }
 
-    id = board.ann.post("/messages", message_form("Coeur dAlene")).text_at("id")
+    id = send_message(board.ann, "Coeur dAlene")
     expect board.ann.get("/messages/{id}").json_at("route") == "null"
     expect board.bob.get("/me").json_at("towns") == `["Coeur d'Alene","Diyarbakır","İzmir"]`
   })

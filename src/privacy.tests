@@ -3,7 +3,11 @@
 import json
 import server/scenarios { Reply, anonymous, wait }
 import server/two_worlds
-import ./scenes { Board, claim_offer, confirm_count, cover, go_away, joined, march, with_server }
+import ./dates { march }
+import ./scenes {
+  Board, ask_for_traffic, cancel_meeting, claim_offer, confirm_count, cover, deliver_message,
+  go_away, joined, release_claim, restore_meeting, with_server,
+}
 
 with scenarios
 
@@ -23,7 +27,7 @@ fn send_messages(board: Board, addressee: Str, word: Str, count: Int) -> Reply {
     expect confirm_count(board.bob, id, count).status() == 200
   }
 
-  expect board.bob.post("/messages/{delivered}/deliver", "").status() == 200
+  expect deliver_message(board.bob, delivered).status() == 200
   _ = claim_offer(board.bob, missed)
 
   wait(25h)
@@ -31,7 +35,7 @@ fn send_messages(board: Board, addressee: Str, word: Str, count: Int) -> Reply {
     expect claim_offer(holder, id).text_at("claimed_hop.to") == "W1CAL"
   }
 
-  expect board.ann.delete("/messages/{released}/claim").status() == 200
+  expect release_claim(board.ann, released).status() == 200
   board.ann.get("/messages")
 }
 
@@ -78,16 +82,15 @@ test "no reply depends on the words of a message that its caller hasn't held" {
       (board.valley, march(1, "18:00")),
     ]
     for (net, starts) in meetings {
-      replies = outsiders.map(outsider => outsider.get("/nets/{net}/traffic?starts={starts}"))
+      replies = outsiders.map(outsider => ask_for_traffic(outsider, net, starts))
       expect replies[0].int_at("items.size") > 0
     }
 
     // Only Cal manages Coast, or has a claim to end.
     for outsider in outsiders {
       _ = go_away(outsider, [(march(8, "00:00"), march(9, "00:00"))])
-      for action in ["cancel", "restore"] {
-        _ = outsider.post("/nets/{board.coast}/{action}", `{"starts":"2027-03-09T19:00:00Z"}`)
-      }
+      _ = cancel_meeting(outsider, board.coast, march(9, "19:00"))
+      _ = restore_meeting(outsider, board.coast, march(9, "19:00"))
     }
   })
 }

@@ -1,8 +1,8 @@
 import tasks
 import server/scenarios { kill, move_clock, start, wait }
 import ./scenes {
-  Board, OnAir, claim_form, claim_offer, confirm_count, cover, first_action, message_form, net_form,
-  with_server,
+  Board, OnAir, claim_form, claim_offer, confirm_count, cover, deliver_message, first_action,
+  make_claim, message_form, net_form, release_claim, send_message, with_server,
 }
 
 with scenarios
@@ -85,7 +85,7 @@ test "a holder may name another receiver who delivers to the town, but nobody sl
     for to in ["W1BOB", "w1cal"] {
       expect board.claim_to(to).text_at("claimed_hop.to") == to.upper_ascii()
       expect board.message().text_at("route.arrives") == "2027-03-01T18:30:00Z"
-      expect board.ann.delete("/messages/{board.id}/claim").status() == 200
+      expect release_claim(board.ann, board.id).status() == 200
       expect board.ann.get("/offers").text_at("items.0.offered_hop.to") == "W1BOB"
     }
   })
@@ -94,7 +94,7 @@ test "a holder may name another receiver who delivers to the town, but nobody sl
 test "a holder may name another receiver whose onward route is just as soon" {
   with_server(() => {
     on_air = OnAir()
-    board = OnAir { ..on_air, id: on_air.ann.post("/messages", message_form("Troy")).text_at("id") }
+    board = OnAir { ..on_air, id: send_message(on_air.ann, "Troy") }
     expect board.claim_to("W1BOB").text_at("error") == "not_on_offer"
     for to in ["W1CAL", "W1DEE"] {
       expect board.claim_to(to).status() == 200
@@ -103,7 +103,7 @@ test "a holder may name another receiver whose onward route is just as soon" {
       expect message.text_at("route.hops.1.net") == board.coast
       expect message.text_at("route.deliverer") == "W1EVE"
       expect message.text_at("route.arrives") == "2027-03-02T19:30:00Z"
-      expect board.ann.delete("/messages/{board.id}/claim").status() == 200
+      expect release_claim(board.ann, board.id).status() == 200
     }
   })
 }
@@ -111,13 +111,13 @@ test "a holder may name another receiver whose onward route is just as soon" {
 test "a holder can't name themselves or another meeting, even if that's just as soon" {
   with_server(() => {
     on_air = OnAir()
-    board = OnAir { ..on_air, id: on_air.ann.post("/messages", message_form("Troy")).text_at("id") }
+    board = OnAir { ..on_air, id: send_message(on_air.ann, "Troy") }
     form = net_form("Valley", ["monday 18:00", "monday 20:00"])
     expect board.ann.put("/nets/{board.valley}", form).status() == 200
     expect board.claim_to("W1ANN").text_at("error") == "not_on_offer"
     for to in ["W1CAL", "W1DEE"] {
       later = claim_form(board.valley, "2027-03-01T20:00:00Z", to)
-      expect board.ann.post("/messages/{board.id}/claim", later).text_at("error") == "not_on_offer"
+      expect make_claim(board.ann, board.id, later).text_at("error") == "not_on_offer"
     }
 
     // Bob can now pass it to Cal at 20:00, in time for Coast.
@@ -132,7 +132,7 @@ test "an offer can't be claimed once its meeting has ended" {
     id = board.send_to_salem()
     wait(9h + 30m)
     late = claim_form(board.valley, "2027-03-01T18:00:00Z", "W1BOB")
-    expect board.ann.post("/messages/{id}/claim", late).text_at("error") == "not_on_offer"
+    expect make_claim(board.ann, id, late).text_at("error") == "not_on_offer"
     expect claim_offer(board.ann, id).text_at("claimed_hop.net_name") == "Coast"
   })
 }
@@ -145,8 +145,8 @@ test "a full meeting sends other messages another way, until a place is given ba
     expect board.ann.get("/messages/{first}").text_at("route.arrives") == "2027-03-01T20:30:00Z"
     expect board.ann.get("/messages/{second}").text_at("route.hops.0.net_name") == "Coast"
 
-    expect board.ann.delete("/messages/{first}/claim").text_at("status") == "waiting"
-    expect board.ann.delete("/messages/{first}/claim").text_at("error") == "not_claimed"
+    expect release_claim(board.ann, first).text_at("status") == "waiting"
+    expect release_claim(board.ann, first).text_at("error") == "not_claimed"
     expect board.ann.get("/messages/{second}").text_at("route.hops.0.net_name") == "Valley"
   })
 }
@@ -157,7 +157,7 @@ test "when three claims race for two places, two get them" {
     ids = List.filled_by(3, _ => board.send_to_salem())
     form = claim_form(board.valley, "2027-03-01T18:00:00Z", "W1BOB")
     statuses = simulate(only: [], () => {
-      tasks.map_index(3, i => board.ann.post("/messages/{ids[i]}/claim", form).status())
+      tasks.map_index(3, i => make_claim(board.ann, ids[i], form).status())
     })
 
     expect statuses.sorted() == [200, 200, 409]
@@ -175,14 +175,14 @@ test "a message is carried to its town, and its sender sees the chain of custody
     expect confirm_count(board.bob, id).text_at("holder") == "W1BOB"
     expect board.ann.get("/offers").int_at("items.size") == 0
     expect board.bob.get("/incoming").int_at("items.size") == 0
-    expect board.bob.post("/messages/{id}/deliver", "").text_at("error") == "not_your_town"
+    expect deliver_message(board.bob, id).text_at("error") == "not_your_town"
 
     _ = claim_offer(board.bob, id)
     wait(2h)
     expect confirm_count(board.cal, id).text_at("holder") == "W1CAL"
-    expect board.ann.post("/messages/{id}/deliver", "").text_at("error") == "not_holder"
-    expect board.cal.post("/messages/{id}/deliver", "").text_at("status") == "delivered"
-    expect board.cal.post("/messages/{id}/deliver", "").text_at("error") == "not_holder"
+    expect deliver_message(board.ann, id).text_at("error") == "not_holder"
+    expect deliver_message(board.cal, id).text_at("status") == "delivered"
+    expect deliver_message(board.cal, id).text_at("error") == "not_holder"
 
     kill()
     start([])
@@ -232,7 +232,7 @@ test "a message that's been passed keeps its place, even if it's claimed there a
 
     cover(board.ann, ["Salem"])
     expect claim_offer(board.bob, id).text_at("claimed_hop.net_name") == "Valley"
-    expect board.bob.delete("/messages/{id}/claim").status() == 200
+    expect release_claim(board.bob, id).status() == 200
 
     cover(board.ann, [])
     expect claim_offer(board.ann, board.send_to_salem()).text_at("claimed_hop.net_name") == "Valley"
@@ -248,7 +248,7 @@ test "when two confirmations race with a release, just one of them works" {
     wait(9h)
     statuses = simulate(only: [], () => tasks.map_index(3, i => {
       if i == 0 {
-        board.ann.delete("/messages/{id}/claim").status()
+        release_claim(board.ann, id).status()
       } else {
         confirm_count(board.bob, id).status()
       }
@@ -314,7 +314,7 @@ test "a miss takes effect at once, even if its job hasn't run" {
     expect claim_offer(board.ann, first).text_at("claimed_hop.net_name") == "Coast"
 
     cover(board.ann, ["Salem"])
-    expect board.ann.post("/messages/{second}/deliver", "").status() == 200
+    expect deliver_message(board.ann, second).status() == 200
 
     wait(1m)
     for id in [first, second] {
@@ -335,7 +335,7 @@ test "a message can't be passed back and forth forever" {
       cover(holder, [])
       cover(receiver, ["Salem"])
       form = claim_form(board.valley, "2027-03-01T18:00:00Z", ["W1BOB", "W1ANN"][turn % 2])
-      claimed = holder.post("/messages/{id}/claim", form)
+      claimed = make_claim(holder, id, form)
       if turn < 1_000 {
         expect confirm_count(receiver, id).status() == 200
       } else {
@@ -364,7 +364,7 @@ test "a message that has tried its 1,000 hops has no route, unless its holder de
 
     expect board.claim_to("W1BOB").status() == 200 and first_action(board.ann) == "pass"
     _ = confirm_count(board.bob, board.id, 5)
-    _ = board.ann.delete("/messages/{board.id}/claim")
+    _ = release_claim(board.ann, board.id)
     stuck = board.message()
     expect stuck.int_at("missed_hops.size") == 1_000 and stuck.json_at("route") == "null"
     expect first_action(board.ann) == "out_of_hops"
@@ -376,7 +376,7 @@ test "a message that has tried its 1,000 hops has no route, unless its holder de
 
     cover(board.ann, ["Salem"])
     expect board.message().int_at("route.hops.size") == 0 and first_action(board.ann) == "deliver"
-    expect board.ann.post("/messages/{board.id}/deliver", "").text_at("status") == "delivered"
+    expect deliver_message(board.ann, board.id).text_at("status") == "delivered"
   })
 }
 
@@ -427,7 +427,7 @@ test "a claim takes a longer meeting's end, and keeps its place and its wrong co
     expect message.text_at("claimed_hop.ends") == "2027-03-01T18:45:00Z"
     expect message.int_at("missed_hops.size") == 0
 
-    other = board.ann.post("/messages", message_form("Salem")).text_at("id")
+    other = send_message(board.ann, "Salem")
     expect claim_offer(board.ann, other).text_at("claimed_hop.starts") == "2027-03-08T18:00:00Z"
     expect confirm_count(board.bob, board.id).text_at("holder") == "W1BOB"
 
@@ -488,7 +488,7 @@ test "an edit of both length and quota keeps the claims that fit" {
   with_server(() => {
     board = OnAir()
     board.set_length(30, quota: 2)
-    newer = board.ann.post("/messages", message_form("Salem")).text_at("id")
+    newer = send_message(board.ann, "Salem")
     for id in [board.id, newer] { _ = claim_offer(board.ann, id) }
 
     board.set_length(45, quota: 1)
@@ -591,7 +591,7 @@ test "a claim that races with its receiver's leaving doesn't stand" {
     form = claim_form(board.valley, "2027-03-01T18:00:00Z", "W1BOB")
     statuses = simulate(only: [], () => tasks.map_index(2, i => {
       if i == 0 { return board.bob.delete("/me/nets/{board.valley}").status() }
-      board.ann.post("/messages/{id}/claim", form).status()
+      make_claim(board.ann, id, form).status()
     }))
 
     expect statuses == [204, 200] or statuses == [204, 409]
@@ -610,14 +610,14 @@ test "a claim that races with its meeting's moving doesn't stand, or keep a plac
         return board.ann.put(path, net_form("Valley", ["monday 17:00"])).status()
       }
 
-      board.ann.post("/messages/{id}/claim", form).status()
+      make_claim(board.ann, id, form).status()
     }))
 
     expect statuses == [200, 200] or statuses == [200, 409]
     expect board.ann.get("/messages/{id}").text_at("status") == "waiting"
 
     _ = board.ann.put(path, net_form("Valley", ["monday 18:00"], quota: 1))
-    expect board.ann.post("/messages/{board.send_to_salem()}/claim", form).status() == 200
+    expect make_claim(board.ann, board.send_to_salem(), form).status() == 200
   })
 }
 
@@ -629,7 +629,7 @@ test "when two claims race with a lower quota, just one stands" {
     lower = net_form("Valley", ["monday 18:00"], quota: 1)
     statuses = simulate(only: [], () => tasks.map_index(3, i => {
       if i == 2 { return board.ann.put("/nets/{board.valley}", lower).status() }
-      board.ann.post("/messages/{ids[i]}/claim", form).status()
+      make_claim(board.ann, ids[i], form).status()
     }))
 
     // If both were accepted, the newer message has lost its claim.

@@ -1,11 +1,10 @@
 import random
+import ./dates { monday }
 import ./nets { Net, Quota }
 import ./presence { Away, Days, Period }
 import ./profiles { Attendance, Coverage }
 import ./schedule { Slot, Weekday, day, week }
 import ./state { Place }
-
-const monday = 2_982 * week + 4 * day  // 2027-03-01
 
 fn hour(n: Int) -> Minute { monday + n * 60 }
 

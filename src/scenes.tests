@@ -2,6 +2,7 @@
 // starts on Monday 2027-03-01, just after 09:00 UTC.
 import json
 import server/scenarios { Reply, TestClient, anonymous, as_user, move_clock }
+import ./dates { march }
 import ./main
 
 pub fn with_server(scene: fn()) { scenarios.run(main.main, scene) }
@@ -37,6 +38,21 @@ pub fn add_net(operators: [TestClient], form: Str) -> Text {
   id
 }
 
+fn meeting_form(starts: Str) -> Text { json.object().put("starts", starts).finish() }
+
+pub fn cancel_meeting(manager: TestClient, net: Str, starts: Str) -> Reply {
+  manager.post("/nets/{net}/cancel", meeting_form(starts))
+}
+
+pub fn restore_meeting(manager: TestClient, net: Str, starts: Str) -> Reply {
+  manager.post("/nets/{net}/restore", meeting_form(starts))
+}
+
+// `paging` is written as "&limit=2".
+pub fn ask_for_traffic(reader: TestClient, net: Str, starts: Str, paging: Str = "") -> Reply {
+  reader.get("/nets/{net}/traffic?starts={starts}{paging}")
+}
+
 pub fn give_days(operator: TestClient, net: Str, days: List<Text>) -> Reply {
   operator.put("/me/nets/{net}", json.object().put("days", days).finish())
 }
@@ -55,8 +71,15 @@ pub fn cover(operator: TestClient, towns: List<Text>) {
   expect operator.put("/me/towns", json.object().put("towns", towns).finish()).status() == 200
 }
 
-pub fn message_form(town: Str, text: Str = "HOME SUNDAY X LOVE") -> Text {
+const four_words = "HOME SUNDAY X LOVE"
+
+pub fn message_form(town: Str, text: Str = four_words) -> Text {
   json.object().put("town", town).put("addressee", "Gran, 4 Elm St").put("text", text).finish()
+}
+
+// Returns its id.
+pub fn send_message(sender: TestClient, town: Str, text: Str = four_words) -> Text {
+  sender.post("/messages", message_form(town, text)).text_at("id")
 }
 
 // Cal delivers to Salem. Ann can reach him through Bob on Monday, or by herself on Tuesday.
@@ -79,12 +102,14 @@ pub fn Board.new(valley_quota: Int = 10) -> Board {
 }
 
 // Ann sends a message of four words. Returns its id.
-pub fn Board.send_to_salem(self) -> Text {
-  @ann.post("/messages", message_form("Salem")).text_at("id")
-}
+pub fn Board.send_to_salem(self) -> Text { send_message(@ann, "Salem") }
 
 pub fn claim_form(net: Str, starts: Str, to: Str) -> Text {
   json.object().put("net", net).put("starts", starts).put("to", to).finish()
+}
+
+pub fn make_claim(holder: TestClient, id: Str, form: Str) -> Reply {
+  holder.post("/messages/{id}/claim", form)
 }
 
 // Claims the first hop of the message's route.
@@ -92,15 +117,21 @@ pub fn claim_offer(holder: TestClient, id: Str) -> Reply {
   message = holder.get("/messages/{id}")
   [net, starts, to] = ["net", "starts", "to"].map(field => message.text_at("route.hops.0.{field}"))
     else panic("there are three")
-  reply = holder.post("/messages/{id}/claim", claim_form(net, starts, to))
+  reply = make_claim(holder, id, claim_form(net, starts, to))
   expect reply.status() == 200
   reply
 }
+
+pub fn release_claim(holder: TestClient, id: Str) -> Reply { holder.delete("/messages/{id}/claim") }
 
 pub fn first_action(holder: TestClient) -> Text { holder.get("/offers").text_at("items.0.action") }
 
 pub fn confirm_count(receiver: TestClient, id: Str, word_count: Int = 4) -> Reply {
   receiver.post("/messages/{id}/confirm", json.object().put("word_count", word_count).finish())
+}
+
+pub fn deliver_message(holder: TestClient, id: Str) -> Reply {
+  holder.post("/messages/{id}/deliver", "")
 }
 
 // A board with several receivers on a net that's on the air. It's Monday at 18:05, and Valley meets
@@ -124,7 +155,7 @@ pub fn OnAir.new() -> OnAir {
     cover(operator, [town])
   }
 
-  id = ann.post("/messages", message_form("Salem")).text_at("id")
+  id = send_message(ann, "Salem")
   OnAir { ann, bob, cal, valley, coast, id }
 }
 
@@ -138,11 +169,11 @@ pub fn OnAir.claimed_for_bob_alone() -> OnAir {
 
 // Ann claims today's Valley for the message.
 pub fn OnAir.claim_to(self, to: Str) -> Reply {
-  @ann.post("/messages/{@id}/claim", claim_form(@valley, "2027-03-01T18:00:00Z", to))
+  make_claim(@ann, @id, claim_form(@valley, "2027-03-01T18:00:00Z", to))
 }
 
 pub fn OnAir.traffic_size(self) -> Int {
-  @ann.get("/nets/{@valley}/traffic?starts={march(1, "18:00")}").int_at("items.size")
+  ask_for_traffic(@ann, @valley, march(1, "18:00")).int_at("items.size")
 }
 
 pub fn OnAir.message(self) -> Reply { @ann.get("/messages/{@id}") }
@@ -168,8 +199,8 @@ pub fn Daily.new() -> Daily {
   coast = add_net([eve, cal], net_form("Coast", ["tuesday 19:00", "friday 19:00"]))
   cover(bob, ["Salem"])
   cover(eve, ["Troy"])
-  salem = ann.post("/messages", message_form("Salem")).text_at("id")
-  troy = ann.post("/messages", message_form("Troy")).text_at("id")
+  salem = send_message(ann, "Salem")
+  troy = send_message(ann, "Troy")
   Daily { ann, bob, cal, eve, valley, coast, salem, troy }
 }
 
@@ -185,9 +216,6 @@ pub fn Daily.edit_valley(self, quota: Int = 1, minutes: Int = 30, time: Str = "1
   reply
 }
 
-// A time in March 2027, as in march(1, "18:00").
-pub fn march(day: Int, time: Str) -> Text { "2027-03-{day.zero_pad(2)}T{time}:00Z" }
-
 pub fn Daily.message(self, id: Str) -> Reply { @ann.get("/messages/{id}") }
 pub fn Daily.arrival(self, id: Str) -> Text { @message(id).text_at("route.arrives") }
 
@@ -199,5 +227,5 @@ pub fn Daily.is_waiting(self, id: Str) -> Bool {
 
 // Ann claims Valley's meeting of March 1.
 pub fn Daily.claim_today(self, id: Str, to: Str) -> Reply {
-  @ann.post("/messages/{id}/claim", claim_form(@valley, march(1, "18:00"), to))
+  make_claim(@ann, id, claim_form(@valley, march(1, "18:00"), to))
 }

@@ -1,6 +1,7 @@
 // Draws crowded boards on which most operators can't be reached for a long time, and limits what a
 // search may spend on them. Times are in quarter days from a Monday, and all 30 nets meet in each.
 import tasks
+import ./dates { monday }
 import ./nets { Net }
 import ./presence { Away, Days, Period }
 import ./profiles { Attendance, Coverage }
@@ -8,7 +9,6 @@ import ./routing
 import ./schedule { Minute, Slot, Weekday, day, week }
 import ./state { Place, State }
 
-const monday = 2_982 * week + 4 * day  // 2027-03-01
 const quarter = day / 4
 const year = 52 * 28
 const full_until = 60 * 28

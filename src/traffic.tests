@@ -2,8 +2,10 @@ import tasks
 import server/scenarios {
   Reply, TestClient, kill, move_clock, set_disk_fault, start, stored_rows, wait,
 }
+import ./dates { march }
 import ./scenes {
-  add_net, claim_offer, confirm_count, cover, daily_form, joined, march, message_form, with_server,
+  add_net, ask_for_traffic, cancel_meeting, claim_offer, confirm_count, cover, daily_form,
+  deliver_message, joined, release_claim, send_message, with_server,
 }
 
 with scenarios
@@ -26,14 +28,14 @@ fn Valley.new() -> Valley {
   cover(bob, ["Salem"])
   cover(cal, ["Troy"])
   sent = [("Salem", "HOME SUNDAY X LOVE"), ("Troy", "ALL WELL"), ("Salem", "HAPPY BIRTHDAY GRAN")]
-  ids = sent.map(((town, text)) => ann.post("/messages", message_form(town, text)).text_at("id"))
+  ids = sent.map(((town, text)) => send_message(ann, town, text))
   Valley { ann, bob, cal, eve, net, ids }
 }
 
 const today = "2027-03-01T18:00:00Z"
 
 fn Valley.ask(self, reader: TestClient, starts: Str = today, paging: Str = "") -> Reply {
-  reader.get("/nets/{@net}/traffic?starts={starts}{paging}")
+  ask_for_traffic(reader, @net, starts, paging)
 }
 
 fn items_of(reply: Reply) -> List<Item> {
@@ -85,7 +87,7 @@ test "a handover stays listed after its delivery, a new schedule and a restart" 
     passed = valley.pass_first()
     expect valley.list(valley.bob) == [passed]
 
-    expect valley.bob.post("/messages/{valley.ids[0]}/deliver", "").status() == 200
+    expect deliver_message(valley.bob, valley.ids[0]).status() == 200
     expect valley.ann.put("/nets/{valley.net}", daily_form(10, time: "19:00")).status() == 200
     move_clock(24h * 8)
     kill()
@@ -99,7 +101,7 @@ test "a claim that was released or missed isn't listed" {
     valley = Valley()
     for id in valley.ids { _ = claim_offer(valley.ann, id) }
 
-    expect valley.ann.delete("/messages/{valley.ids[0]}/claim").status() == 200
+    expect release_claim(valley.ann, valley.ids[0]).status() == 200
     move_clock(9h + 10m)
     for _ in 0..3 {
       expect confirm_count(valley.cal, valley.ids[1], 9).status() == 409
@@ -124,7 +126,7 @@ test "a message is listed once, with its standing claim or else its last handove
     onward = Item { ..valley.claimed(0), from: "W1BOB", to: "W1CAL" }
     expect valley.list(valley.bob) == [onward]
 
-    expect valley.bob.delete("/messages/{id}/claim").status() == 200
+    expect release_claim(valley.bob, id).status() == 200
     expect valley.list(valley.bob) == [passed]
 
     _ = claim_offer(valley.bob, id)
@@ -146,8 +148,7 @@ test "the list is paged, and a cancelled meeting's keeps only its handovers" {
     expect items_of(second) == [valley.claimed(2)] and second.json_at("next") == "null"
 
     passed = valley.pass_first()
-    form = json.object().put("starts", today).finish()
-    expect valley.ann.post("/nets/{valley.net}/cancel", form).status() == 200
+    expect cancel_meeting(valley.ann, valley.net, today).status() == 200
     expect valley.list(valley.ann) == [passed]
   })
 }
@@ -173,7 +174,7 @@ test "only the manager and those on the roster may ask, and they have to give a 
     }
 
     expect valley.list(valley.ann, march(1, "18:05")).is_empty()
-    expect valley.ann.get("/nets/unknown/traffic?starts={today}").status() == 404
+    expect ask_for_traffic(valley.ann, "unknown", today).status() == 404
   })
 }
 
@@ -202,7 +203,7 @@ test "a word count is null until the caller has held the message, even for the m
   with_server(() => {
     valley = Valley()
     _ = claim_offer(valley.ann, valley.ids[0])
-    cals = valley.cal.post("/messages", message_form("Salem", "QSL")).text_at("id")
+    cals = send_message(valley.cal, "Salem", "QSL")
     _ = claim_offer(valley.cal, cals)
     expect valley.counts(valley.ann) == [some(4), none]
     expect valley.counts(valley.bob) == [none, none]
@@ -249,7 +250,7 @@ test "a list that races with a handover and a release has each message once" {
     move_clock(9h + 5m)
     replies = simulate(only: [], () => tasks.map_index(3, i => match i {
       0 => confirm_count(valley.bob, valley.ids[0])
-      1 => valley.ann.delete("/messages/{valley.ids[2]}/claim")
+      1 => release_claim(valley.ann, valley.ids[2])
       else => valley.ask(valley.cal)
     }))
 
@@ -266,12 +267,12 @@ test "the next page follows on, even if the last one's claim has ended" {
     for id in valley.ids { _ = claim_offer(valley.ann, id) }
 
     next = valley.ask(valley.ann, paging: "&limit=1").text_at("next")
-    expect valley.ann.delete("/messages/{valley.ids[0]}/claim").status() == 200
+    expect release_claim(valley.ann, valley.ids[0]).status() == 200
     rest = valley.ask(valley.ann, paging: "&from={next}")
     expect items_of(rest) == [valley.claimed(1), valley.claimed(2)]
 
     // A cursor doesn't lead out of the meeting that's asked for.
     other = add_net([valley.eve], daily_form())
-    expect items_of(valley.eve.get("/nets/{other}/traffic?starts={today}&from={next}")).is_empty()
+    expect items_of(ask_for_traffic(valley.eve, other, today, "&from={next}")).is_empty()
   })
 }

@@ -1,9 +1,10 @@
 // A claim gives its receiver three tries at the word count.
-import json
 import tasks
 import server/scenarios { Reply, kill, set_disk_fault, start, wait }
+import ./dates { march }
 import ./scenes {
-  OnAir, claim_offer, confirm_count, give_days, go_away, march, message_form, net_form, with_server,
+  OnAir, cancel_meeting, claim_offer, confirm_count, give_days, go_away, net_form, release_claim,
+  send_message, with_server,
 }
 
 with scenarios
@@ -70,7 +71,7 @@ test "a missed meeting records its claim's wrong counts, and so does a release" 
     board = claimed_for_bob()
     for guess in [1, 2] { _ = confirm_count(board.bob, board.id, guess) }
 
-    expect board.ann.delete("/messages/{board.id}/claim").status() == 200
+    expect release_claim(board.ann, board.id).status() == 200
     released = board.message()
     expect released.int_at("wrong_counts") == 0 and released.int_at("missed_hops.size") == 1
     expect released.int_at("missed_hops.0.wrong_counts") == 2
@@ -191,13 +192,11 @@ test "a receiver can't wipe their wrong counts by going away or leaving" {
 type Ending = release | holder_away | cancel | strike_off | move | cut_short | new_days
 
 fn end_claim(board: OnAir, ending: Ending) {
-  net = "/nets/{board.valley}"
   reply = match ending {
-    :release => board.ann.delete("/messages/{board.id}/claim")
+    :release => release_claim(board.ann, board.id)
     :holder_away => go_away(board.ann, [(march(1, "18:00"), march(1, "19:00"))])
-    :cancel =>
-      board.ann.post("{net}/cancel", json.object().put("starts", march(1, "18:00")).finish())
-    :strike_off => board.ann.delete("{net}/operators/W1BOB")
+    :cancel => cancel_meeting(board.ann, board.valley, march(1, "18:00"))
+    :strike_off => board.ann.delete("/nets/{board.valley}/operators/W1BOB")
     :move => edit_valley(board, time: "19:00")
     :cut_short => edit_valley(board, minutes: 3)
     :new_days => give_days(board.bob, board.valley, ["tuesday"])
@@ -226,7 +225,7 @@ test "an edit that lengthens a meeting and ends a claim there leaves the miss it
   with_server(() => {
     board = OnAir.claimed_for_bob_alone()
     _ = edit_valley(board, quota: 2)
-    newer = board.ann.post("/messages", message_form("Salem")).text_at("id")
+    newer = send_message(board.ann, "Salem")
     _ = claim_offer(board.ann, newer)
     for id in [board.id, newer] { _ = confirm_count(board.bob, id, 5) }
 
