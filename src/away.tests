@@ -1,30 +1,31 @@
 // An operator may say when they'll be away from every net.
 import tasks
 import server/scenarios { kill, move_clock, start, wait }
+import ./boards { daily }
 import ./dates { march }
 import ./scenes {
-  Daily, claim_offer, confirm_count, deliver_message, give_days, go_away, periods_json,
-  send_message, with_server,
+  claim_offer, confirm_count, deliver_message, give_days, go_away, periods_json, send_message,
+  with_server,
 }
 
 with scenarios
 
 test "a message waits for the first meeting that doesn't start while its receiver is away" {
   with_server(() => {
-    board = Daily()
+    (board, salem, _) = daily()
     expect go_away(board.bob, [(march(1, "18:00"), march(8, "18:00"))]).status() == 200
     kill()
     start([])
-    expect board.arrival(board.salem) == march(8, "18:30")
+    expect board.arrival(salem) == march(8, "18:30")
 
     expect go_away(board.bob, [(march(1, "18:01"), march(8, "18:00"))]).status() == 200
-    expect board.arrival(board.salem) == march(1, "18:30")
+    expect board.arrival(salem) == march(1, "18:30")
   })
 }
 
 test "periods are shown in order, to their operator alone" {
   with_server(() => {
-    board = Daily()
+    (board, salem, _) = daily()
     expect board.bob.get("/me").json_at("away") == "[]"
     past: (Text, Text) = ("1960-01-01T00:00:00Z", "1969-12-31T23:59:00Z")
     short = (march(9, "01:23"), march(10, "01:23"))
@@ -34,7 +35,7 @@ test "periods are shown in order, to their operator alone" {
     expect reply.body == board.bob.get("/me").body
 
     net = "/nets/{board.valley}"
-    for path in ["/me", "/nets", net, "{net}/operators", "/offers", "/messages/{board.salem}"] {
+    for path in ["/me", "/nets", net, "{net}/operators", "/offers", "/messages/{salem}"] {
       expect not board.ann.get(path).contains("01:23")
     }
   })
@@ -42,7 +43,7 @@ test "periods are shown in order, to their operator alone" {
 
 test "a list of periods that makes no sense changes nothing" {
   with_server(() => {
-    board = Daily()
+    (board, _, _) = daily()
     (from, until) = (march(1, "18:00"), march(8, "18:00"))
     longest: List<(Text, Text)> = List.filled(20, (from, "2028-03-01T09:00:00Z"))
     profile = go_away(board.bob, longest)
@@ -72,42 +73,42 @@ test "a list of periods that makes no sense changes nothing" {
 
 test "going away ends a claim that it rules out, for good, and gives its place back" {
   with_server(() => {
-    board = Daily()
-    expect board.claim_today(board.salem, "W1BOB").status() == 200
+    (board, salem, _) = daily()
+    expect board.claim_valley(salem, "W1BOB").status() == 200
     operator = each(board.bob, board.ann)
     _ = go_away(operator, [(march(1, "12:00"), march(3, "00:00"))])
-    expect board.is_waiting(board.salem) and board.bob.get("/incoming").int_at("items.size") == 0
-    expect board.arrival(board.salem) == march(3, "18:30")
+    expect board.is_waiting(salem) and board.bob.get("/incoming").int_at("items.size") == 0
+    expect board.arrival(salem) == march(3, "18:30")
 
     expect go_away(operator, []).json_at("away") == "[]"
-    expect board.is_waiting(board.salem)
+    expect board.is_waiting(salem)
     expect board.ann.get("/offers").text_at("items.0.offered_hop.starts") == march(1, "18:00")
   })
 }
 
 test "a claim whose meeting starts in time stands, and one that's over is a miss" {
   with_server(() => {
-    board = Daily()
+    (board, salem, _) = daily()
     _ = go_away(board.bob, [(march(1, "18:30"), march(3, "00:00"))])
-    expect board.claim_today(board.salem, "W1BOB").status() == 200
+    expect board.claim_valley(salem, "W1BOB").status() == 200
     _ = board.edit_valley(minutes: 45)
-    expect board.message(board.salem).text_at("claimed_hop.ends") == march(1, "18:45")
+    expect board.message(salem).text_at("claimed_hop.ends") == march(1, "18:45")
 
     // The job that saves a miss may not have run.
     if each(true, false) { wait(9h + 46m) } else { move_clock(9h + 46m) }
     expect go_away(board.bob, [(march(1, "12:00"), march(3, "00:00"))]).status() == 200
-    expect board.message(board.salem).int_at("missed_hops.size") == 1
+    expect board.message(salem).int_at("missed_hops.size") == 1
   })
 }
 
 test "an operator who's away keeps their messages, and may send, claim and deliver" {
   with_server(() => {
-    board = Daily()
-    _ = claim_offer(board.ann, board.salem)
+    (board, salem, _) = daily()
+    _ = claim_offer(board.ann, salem)
     wait(9h)
-    _ = confirm_count(board.bob, board.salem)
+    _ = confirm_count(board.bob, salem)
     _ = go_away(board.bob, [(march(1, "00:00"), march(4, "00:00"))])
-    expect deliver_message(board.bob, board.salem).status() == 200
+    expect deliver_message(board.bob, salem).status() == 200
 
     id = send_message(board.bob, "Troy")
     expect claim_offer(board.bob, id).text_at("claimed_hop.starts") == march(4, "18:00")
@@ -116,10 +117,10 @@ test "an operator who's away keeps their messages, and may send, claim and deliv
 
 test "a claim that races with its receiver's going away or changing days doesn't stand" {
   with_server(() => {
-    board = Daily()
+    (board, salem, _) = daily()
     is_trip = each(true, false)
     statuses = simulate(only: [], () => tasks.map_index(2, i => {
-      if i == 1 { return board.claim_today(board.salem, "W1BOB").status() }
+      if i == 1 { return board.claim_valley(salem, "W1BOB").status() }
       if is_trip {
         return go_away(board.bob, [(march(1, "00:00"), march(2, "00:00"))]).status()
       }
@@ -128,17 +129,17 @@ test "a claim that races with its receiver's going away or changing days doesn't
     }))
 
     expect statuses[0] == (if is_trip { 200 } else { 204 }) and statuses[1] is 200 | 409
-    expect board.is_waiting(board.salem) and board.arrival(board.salem) == march(2, "18:30")
+    expect board.is_waiting(salem) and board.arrival(salem) == march(2, "18:30")
   })
 }
 
 test "whatever fails, time away is saved with the end of its claims, or neither is" {
   with_server(() => {
-    board = Daily()
-    _ = claim_offer(board.ann, board.salem)
+    (board, salem, _) = daily()
+    _ = claim_offer(board.ann, salem)
     reply = simulate(() => go_away(board.bob, [(march(1, "00:00"), march(2, "00:00"))]))
     is_away = board.bob.get("/me").int_at("away.size") == 1
-    expect board.is_waiting(board.salem) == is_away
+    expect board.is_waiting(salem) == is_away
     if reply.end is :status(200) { expect is_away }
   })
 }

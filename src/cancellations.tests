@@ -2,56 +2,55 @@
 import json
 import tasks
 import server/scenarios { kill, move_clock, start, wait }
+import ./boards { daily }
 import ./dates { march }
-import ./scenes {
-  Daily, cancel_meeting, claim_offer, confirm_count, restore_meeting, send_message, with_server,
-}
+import ./scenes { cancel_meeting, claim_offer, confirm_count, restore_meeting, with_server }
 
 with scenarios
 
 test "a claim stands when a later meeting of its route is cancelled" {
   with_server(() => {
-    board = Daily()
-    _ = claim_offer(board.ann, board.troy)
+    (board, _, troy) = daily()
+    coast = board.id_of_net("Coast")
+    _ = claim_offer(board.ann, troy)
     tuesday = march(2, "19:00")
     for _ in 0..2 {
-      expect cancel_meeting(board.eve, board.coast, tuesday).json_at("cancelled")
-        == "[\"{tuesday}\"]"
+      expect cancel_meeting(board.eve, coast, tuesday).json_at("cancelled") == "[\"{tuesday}\"]"
     }
 
-    expect board.message(board.troy).text_at("status") == "claimed"
-    expect board.arrival(board.troy) == march(5, "19:30")
+    expect board.message(troy).text_at("status") == "claimed"
+    expect board.arrival(troy) == march(5, "19:30")
 
     for reply in [
-      restore_meeting(board.ann, board.coast, tuesday),
-      cancel_meeting(board.cal, board.coast, tuesday),
+      restore_meeting(board.ann, coast, tuesday),
+      cancel_meeting(board.cal, coast, tuesday),
     ] {
       expect reply.status() == 403 and reply.text_at("error") == "not_manager"
     }
 
-    late = cancel_meeting(board.eve, board.coast, march(2, "19:05"))
+    late = cancel_meeting(board.eve, coast, march(2, "19:05"))
     expect late.status() == 409 and late.text_at("error") == "no_such_meeting"
     for _ in 0..2 {
-      expect restore_meeting(board.eve, board.coast, tuesday).json_at("cancelled") == "[]"
+      expect restore_meeting(board.eve, coast, tuesday).json_at("cancelled") == "[]"
     }
 
-    expect board.arrival(board.troy) == march(2, "19:30")
+    expect board.arrival(troy) == march(2, "19:30")
   })
 }
 
 test "a meeting that's cancelled on the air keeps its handovers, and stays off if it's lengthened" {
   with_server(() => {
-    board = Daily()
+    (board, salem, _) = daily()
     today = march(1, "18:00")
     _ = board.edit_valley(quota: 2)
-    second = send_message(board.ann, "Salem")
-    for id in [board.salem, second] { expect board.claim_today(id, "W1BOB").status() == 200 }
+    second = board.send("Salem")
+    for id in [salem, second] { expect board.claim_valley(id, "W1BOB").status() == 200 }
 
     wait(9h + 5m)
-    expect confirm_count(board.bob, board.salem).status() == 200
+    expect confirm_count(board.bob, salem).status() == 200
     wait(5m)
     expect cancel_meeting(board.ann, board.valley, today).status() == 200
-    expect board.message(board.salem).text_at("holder") == "W1BOB"
+    expect board.message(salem).text_at("holder") == "W1BOB"
     expect board.is_waiting(second) and confirm_count(board.bob, second).status() == 404
     expect board.arrival(second) == march(2, "18:30")
 
@@ -70,7 +69,7 @@ test "a meeting that's cancelled on the air keeps its handovers, and stays off i
 
 test "every view of a net has its cancellations in order, until their starts leave its schedule" {
   with_server(() => {
-    board = Daily()
+    (board, salem, _) = daily()
     for day in [9, 1, 4] {
       _ = cancel_meeting(board.ann, board.valley, march(day, "18:00"))
     }
@@ -84,13 +83,13 @@ test "every view of a net has its cancellations in order, until their starts lea
 
     expect board.edit_valley(time: "18:01").json_at("cancelled") == "[]"
     expect board.edit_valley().json_at("cancelled") == "[]"
-    expect board.arrival(board.salem) == march(1, "18:30")
+    expect board.arrival(salem) == march(1, "18:30")
   })
 }
 
 test "only a scheduled meeting in the next 366 days can be cancelled or restored" {
   with_server(() => {
-    board = Daily()
+    (board, _, _) = daily()
     last = "2028-03-01T18:00:00Z"
     move_clock(9h - 1m)
     for starts in [
@@ -115,17 +114,17 @@ test "only a scheduled meeting in the next 366 days can be cancelled or restored
 
 test "a claim that races with its meeting's cancellation doesn't stand, or keep a place" {
   with_server(() => {
-    board = Daily()
+    (board, salem, _) = daily()
     statuses = simulate(only: [], () => tasks.map_index(2, i => {
       if i == 0 {
         return cancel_meeting(board.ann, board.valley, march(1, "18:00")).status()
       }
 
-      board.claim_today(board.salem, "W1BOB").status()
+      board.claim_valley(salem, "W1BOB").status()
     }))
 
     expect statuses == [200, 200] or statuses == [200, 409]
     _ = restore_meeting(board.ann, board.valley, march(1, "18:00"))
-    expect board.is_waiting(board.salem) and board.arrival(board.salem) == march(1, "18:30")
+    expect board.is_waiting(salem) and board.arrival(salem) == march(1, "18:30")
   })
 }

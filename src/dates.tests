@@ -11,3 +11,6 @@ pub fn after_monday_begins(elapsed: Duration) -> Moment {
 
 // A time in March 2027, as in march(1, "18:00").
 pub fn march(date: Int, clock: Str) -> Text { "2027-03-{date.zero_pad(2)}T{clock}:00Z" }
+
+// The start of Valley's first meeting.
+pub const tonight = "2027-03-01T18:00:00Z"

@@ -3,11 +3,12 @@ import time
 import server/access_test { Customer }
 import server/request_search
 import server/scenarios { TestClient, kill, move_clock, start, wait }
+import ./boards { triangle }
 import ./dates { after_monday_begins, march }
 import ./scenes {
-  Board, add_net, ask_for_traffic, cancel_meeting, claim_offer, confirm_count, cover,
-  deliver_message, give_days, go_away, joined, logged_in, net_form, release_claim, restore_meeting,
-  send_message, with_server,
+  add_net, ask_for_traffic, cancel_meeting, claim_offer, confirm_count, cover, deliver_message,
+  give_days, go_away, joined, logged_in, net_form, release_claim, restore_meeting, send_message,
+  with_server,
 }
 
 with scenarios
@@ -217,8 +218,8 @@ fn Model.compare(self, clients: [TestClient], ids: [Text]) {
 
 fn follow(steps: [Step]) {
   with_server(() => {
-    board = Board(valley_quota: 1)
-    ids = [board.send_to_salem(), board.send_to_salem()]
+    board = triangle(valley_quota: 1)
+    ids = [board.send("Salem"), board.send("Salem")]
     var model = Model { messages: [ModelMessage {}, ModelMessage {}] }
     for step in steps {
       model.take_step(step, log_everyone_in(), ids)

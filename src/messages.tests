@@ -1,12 +1,13 @@
 import server/scenarios
-import ./scenes { Board, cover, joined, message_form, send_message, with_server }
+import ./boards { triangle }
+import ./scenes { cover, joined, message_form, with_server }
 
 with scenarios
 
 test "a sender sees the earliest route, and the start of the chain of custody" {
   with_server(() => {
-    board = Board()
-    message = board.ann.get("/messages/{board.send_to_salem()}")
+    board = triangle()
+    message = board.message(board.send("Salem"))
     expect message.text_at("holder") == "W1ANN" and message.text_at("status") == "waiting"
     expect message.int_at("word_count") == 4
     expect message.int_at("route.hops.size") == 2
@@ -21,35 +22,35 @@ test "a sender sees the earliest route, and the start of the chain of custody" {
 
 test "a message with no route waits until there is one" {
   with_server(() => {
-    board = Board()
-    id = send_message(board.ann, "New  London")
-    expect board.ann.get("/messages/{id}").json_at("route") == "null"
+    board = triangle()
+    id = board.send("New  London")
+    expect board.message(id).json_at("route") == "null"
 
     cover(board.bob, ["new london"])
-    expect board.ann.get("/messages/{id}").text_at("route.deliverer") == "W1BOB"
+    expect board.message(id).text_at("route.deliverer") == "W1BOB"
   })
 }
 
 test "a town is found however its i's and apostrophes were typed, and is shown as typed" {
   with_server(() => {
-    board = Board()
+    board = triangle()
     cover(board.bob, ["İzmir", "Diyarbakır", "Coeur d'Alene"])
     for town in ["İZMİR", "izmir", "DIYARBAKIR", "Coeur d’Alene"] {
-      id = send_message(board.ann, town)
-      message = board.ann.get("/messages/{id}")
+      id = board.send(town)
+      message = board.message(id)
       expect message.text_at("route.deliverer") == "W1BOB" and message.text_at("town") == town
     }
 
-    id = send_message(board.ann, "Coeur dAlene")
-    expect board.ann.get("/messages/{id}").json_at("route") == "null"
+    id = board.send("Coeur dAlene")
+    expect board.message(id).json_at("route") == "null"
     expect board.bob.get("/me").json_at("towns") == `["Coeur d'Alene","Diyarbakır","İzmir"]`
   })
 }
 
 test "a sender lists their own messages, newest first, and nobody else can read them" {
   with_server(() => {
-    board = Board()
-    (first, second) = (board.send_to_salem(), board.send_to_salem())
+    board = triangle()
+    (first, second) = (board.send("Salem"), board.send("Salem"))
     sent = board.ann.get("/messages")
     expect sent.text_at("items.0.id") == second and sent.text_at("items.1.id") == first
     expect board.bob.get("/messages").int_at("items.size") == 0

@@ -3,10 +3,11 @@
 import json
 import server/scenarios { Reply, anonymous, wait }
 import server/two_worlds
+import ./boards { Board, triangle }
 import ./dates { march }
 import ./scenes {
-  Board, ask_for_traffic, cancel_meeting, claim_offer, confirm_count, cover, deliver_message,
-  go_away, joined, release_claim, restore_meeting, with_server,
+  ask_for_traffic, attend_net, cancel_meeting, claim_offer, confirm_count, cover, deliver_message,
+  go_away, release_claim, restore_meeting, with_server,
 }
 
 with scenarios
@@ -16,7 +17,7 @@ with scenarios
 fn send_messages(board: Board, addressee: Str, word: Str, count: Int) -> Reply {
   text = "{word} ".repeat(count)
   towns = ["Salem", "Salem", "Salem", "Salem", "Dover", "Nowhere"]
-  [on_air, released, missed, claimed, delivered, _] = towns.map(town => {
+  [for_cal, released, missed, claimed, delivered, _] = towns.map(town => {
     form = json.object().put("town", town).put("addressee", addressee).put("text", text)
     board.ann.post("/messages", form.finish()).text_at("id")
   }) else panic("there are six")
@@ -31,7 +32,7 @@ fn send_messages(board: Board, addressee: Str, word: Str, count: Int) -> Reply {
   _ = claim_offer(board.bob, missed)
 
   wait(25h)
-  for (holder, id) in [(board.ann, on_air), (board.ann, released), (board.bob, claimed)] {
+  for (holder, id) in [(board.ann, for_cal), (board.ann, released), (board.bob, claimed)] {
     expect claim_offer(holder, id).text_at("claimed_hop.to") == "W1CAL"
   }
 
@@ -44,9 +45,10 @@ test "no reply depends on the words of a message that its caller hasn't held" {
 
   // The right count is meant to tell a receiver, so the scene sends its own confirmations.
   two_worlds.run(with_server, except: ["POST /messages/:id/confirm"], worlds => {
-    board = Board()
+    board = triangle()
+    coast = board.id_of_net("Coast")
     cover(board.bob, ["Dover"])
-    outsiders = [board.cal, joined("W1DEE"), anonymous()]
+    outsiders = [board.cal, board.dee, anonymous()]
     sent = worlds.secretly_either(
       owner: board.ann,
       outsiders: outsiders,
@@ -75,10 +77,10 @@ test "no reply depends on the words of a message that its caller hasn't held" {
     expect confirm_count(board.cal, ids[3], 1).text_at("error") == "not_on_air"
 
     // Cal manages Coast, attends Hill and joins Valley, so he's shown both claims and handovers.
-    expect board.cal.put("/me/nets/{board.valley}", "").status() == 204
+    attend_net(board.cal, board.valley)
     meetings = [
-      (board.coast, march(2, "19:00")),
-      (board.hill, march(8, "20:00")),
+      (coast, march(2, "19:00")),
+      (board.id_of_net("Hill"), march(8, "20:00")),
       (board.valley, march(1, "18:00")),
     ]
     for (net, starts) in meetings {
@@ -89,8 +91,8 @@ test "no reply depends on the words of a message that its caller hasn't held" {
     // Only Cal manages Coast, or has a claim to end.
     for outsider in outsiders {
       _ = go_away(outsider, [(march(8, "00:00"), march(9, "00:00"))])
-      _ = cancel_meeting(outsider, board.coast, march(9, "19:00"))
-      _ = restore_meeting(outsider, board.coast, march(9, "19:00"))
+      _ = cancel_meeting(outsider, coast, march(9, "19:00"))
+      _ = restore_meeting(outsider, coast, march(9, "19:00"))
     }
   })
 }

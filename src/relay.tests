@@ -1,8 +1,10 @@
 import tasks
 import server/scenarios { kill, move_clock, start, wait }
+import ./boards { Board, claimed_for_bob, claimed_for_bob_alone, on_air_with_stand_ins, triangle }
+import ./dates { march }
 import ./scenes {
-  Board, OnAir, claim_form, claim_offer, confirm_count, cover, deliver_message, first_action,
-  make_claim, message_form, net_form, release_claim, send_message, with_server,
+  claim_form, claim_offer, confirm_count, cover, deliver_message, first_action, make_claim,
+  net_form, release_claim, with_server,
 }
 
 with scenarios
@@ -11,12 +13,10 @@ with scenarios
 
 test "a holder is told what to do with each message" {
   with_server(() => {
-    board = Board()
+    board = triangle()
     cover(board.ann, ["Dover"])
-    _ = claim_offer(board.ann, board.send_to_salem())
-    for town in ["Salem", "Dover", "Nowhere"] {
-      _ = board.ann.post("/messages", message_form(town))
-    }
+    _ = claim_offer(board.ann, board.send("Salem"))
+    for town in ["Salem", "Dover", "Nowhere"] { _ = board.send(town) }
 
     offers = board.ann.get("/offers")
     for i, action in ["pass", "claim_hop", "deliver", "wait_for_route"] {
@@ -31,37 +31,37 @@ test "a holder is told what to do with each message" {
 
 test "a holder is warned while their claim's receiver has no way onward, and the claim stands" {
   with_server(() => {
-    board = OnAir.claimed_for_bob_alone()
+    (board, id) = claimed_for_bob_alone()
     cover(board.bob, [])
-    expect board.message().text_at("status") == "claimed"
-      and board.message().json_at("route") == "null"
+    expect board.message(id).text_at("status") == "claimed"
+      and board.message(id).json_at("route") == "null"
     offers = board.ann.get("/offers")
     expect offers.text_at("items.0.action") == "no_route_onward"
     expect offers.text_at("items.0.claimed_hop.to") == "W1BOB"
     expect offers.json_at("items.0.offered_hop") == "null"
-    expect board.bob.get("/incoming").int_at("items.size") == 1 and board.traffic_size() == 1
+    expect board.bob.get("/incoming").int_at("items.size") == 1 and board.traffic_ids() == [id]
 
     cover(board.cal, ["Salem"])
     expect first_action(board.ann) == "pass"
-    message = board.message()
+    message = board.message(id)
     expect message.text_at("route.hops.1.from") == "W1BOB"
     expect message.text_at("route.hops.1.to") == "W1CAL"
     expect message.text_at("route.arrives") == "2027-03-08T18:30:00Z"
 
     cover(board.cal, [])
     expect first_action(board.ann) == "no_route_onward"
-    expect confirm_count(board.bob, board.id).status() == 200
+    expect confirm_count(board.bob, id).status() == 200
     expect first_action(board.bob) == "wait_for_route"
   })
 }
 
 test "only the holder can claim, only once, and only the hop that's on offer" {
   with_server(() => {
-    board = Board()
-    path = "/messages/{board.send_to_salem()}/claim"
+    board = triangle()
+    path = "/messages/{board.send("Salem")}/claim"
     offered = claim_form(board.valley, "2027-03-01T18:00:00Z", "w1bob")
     for other in [
-      claim_form(board.coast, "2027-03-01T18:00:00Z", "W1BOB"),
+      claim_form(board.id_of_net("Coast"), "2027-03-01T18:00:00Z", "W1BOB"),
       claim_form(board.valley, "2027-03-08T18:00:00Z", "W1BOB"),
       claim_form(board.valley, "2027-03-01T18:00:00Z", "W1CAL"),
     ] {
@@ -77,15 +77,15 @@ test "only the holder can claim, only once, and only the hop that's on offer" {
 
 test "a holder may name another receiver who delivers to the town, but nobody slower" {
   with_server(() => {
-    board = OnAir()
+    (board, id) = on_air_with_stand_ins()
     for to in ["W1DEE", "W1ANN", "W1EVE", "W1ZED", "", "W".repeat(60_000)] {
-      expect board.claim_to(to).text_at("error") == "not_on_offer"
+      expect board.claim_valley(id, to).text_at("error") == "not_on_offer"
     }
 
     for to in ["W1BOB", "w1cal"] {
-      expect board.claim_to(to).text_at("claimed_hop.to") == to.upper_ascii()
-      expect board.message().text_at("route.arrives") == "2027-03-01T18:30:00Z"
-      expect release_claim(board.ann, board.id).status() == 200
+      expect board.claim_valley(id, to).text_at("claimed_hop.to") == to.upper_ascii()
+      expect board.arrival(id) == "2027-03-01T18:30:00Z"
+      expect release_claim(board.ann, id).status() == 200
       expect board.ann.get("/offers").text_at("items.0.offered_hop.to") == "W1BOB"
     }
   })
@@ -93,71 +93,68 @@ test "a holder may name another receiver who delivers to the town, but nobody sl
 
 test "a holder may name another receiver whose onward route is just as soon" {
   with_server(() => {
-    on_air = OnAir()
-    board = OnAir { ..on_air, id: send_message(on_air.ann, "Troy") }
-    expect board.claim_to("W1BOB").text_at("error") == "not_on_offer"
+    (board, _) = on_air_with_stand_ins()
+    id = board.send("Troy")
+    expect board.claim_valley(id, "W1BOB").text_at("error") == "not_on_offer"
     for to in ["W1CAL", "W1DEE"] {
-      expect board.claim_to(to).status() == 200
-      message = board.message()
+      expect board.claim_valley(id, to).status() == 200
+      message = board.message(id)
       expect message.text_at("route.hops.1.from") == to
-      expect message.text_at("route.hops.1.net") == board.coast
+      expect message.text_at("route.hops.1.net") == board.id_of_net("Coast")
       expect message.text_at("route.deliverer") == "W1EVE"
       expect message.text_at("route.arrives") == "2027-03-02T19:30:00Z"
-      expect release_claim(board.ann, board.id).status() == 200
+      expect release_claim(board.ann, id).status() == 200
     }
   })
 }
 
 test "a holder can't name themselves or another meeting, even if that's just as soon" {
   with_server(() => {
-    on_air = OnAir()
-    board = OnAir { ..on_air, id: send_message(on_air.ann, "Troy") }
+    (board, _) = on_air_with_stand_ins()
+    id = board.send("Troy")
     form = net_form("Valley", ["monday 18:00", "monday 20:00"])
     expect board.ann.put("/nets/{board.valley}", form).status() == 200
-    expect board.claim_to("W1ANN").text_at("error") == "not_on_offer"
+    expect board.claim_valley(id, "W1ANN").text_at("error") == "not_on_offer"
     for to in ["W1CAL", "W1DEE"] {
-      later = claim_form(board.valley, "2027-03-01T20:00:00Z", to)
-      expect make_claim(board.ann, board.id, later).text_at("error") == "not_on_offer"
+      expect board.claim_valley(id, to, march(1, "20:00")).text_at("error") == "not_on_offer"
     }
 
     // Bob can now pass it to Cal at 20:00, in time for Coast.
-    expect board.claim_to("W1BOB").status() == 200
-    expect board.message().text_at("route.arrives") == "2027-03-02T19:30:00Z"
+    expect board.claim_valley(id, "W1BOB").status() == 200
+    expect board.arrival(id) == "2027-03-02T19:30:00Z"
   })
 }
 
 test "an offer can't be claimed once its meeting has ended" {
   with_server(() => {
-    board = Board()
-    id = board.send_to_salem()
+    board = triangle()
+    id = board.send("Salem")
     wait(9h + 30m)
-    late = claim_form(board.valley, "2027-03-01T18:00:00Z", "W1BOB")
-    expect make_claim(board.ann, id, late).text_at("error") == "not_on_offer"
+    expect board.claim_valley(id, "W1BOB").text_at("error") == "not_on_offer"
     expect claim_offer(board.ann, id).text_at("claimed_hop.net_name") == "Coast"
   })
 }
 
 test "a full meeting sends other messages another way, until a place is given back" {
   with_server(() => {
-    board = Board(valley_quota: 1)
-    (first, second) = (board.send_to_salem(), board.send_to_salem())
+    board = triangle(valley_quota: 1)
+    (first, second) = (board.send("Salem"), board.send("Salem"))
     _ = claim_offer(board.ann, first)
-    expect board.ann.get("/messages/{first}").text_at("route.arrives") == "2027-03-01T20:30:00Z"
-    expect board.ann.get("/messages/{second}").text_at("route.hops.0.net_name") == "Coast"
+    expect board.arrival(first) == "2027-03-01T20:30:00Z"
+    expect board.message(second).text_at("route.hops.0.net_name") == "Coast"
 
     expect release_claim(board.ann, first).text_at("status") == "waiting"
     expect release_claim(board.ann, first).text_at("error") == "not_claimed"
-    expect board.ann.get("/messages/{second}").text_at("route.hops.0.net_name") == "Valley"
+    expect board.message(second).text_at("route.hops.0.net_name") == "Valley"
   })
 }
 
 test "when three claims race for two places, two get them" {
   with_server(() => {
-    board = Board(valley_quota: 2)
-    ids = List.filled_by(3, _ => board.send_to_salem())
-    form = claim_form(board.valley, "2027-03-01T18:00:00Z", "W1BOB")
+    board = triangle(valley_quota: 2)
+    ids = List.filled_by(3, _ => board.send("Salem"))
     statuses = simulate(only: [], () => {
-      tasks.map_index(3, i => make_claim(board.ann, ids[i], form).status())
+      tasks.map_index(3, i => board.claim_valley(ids[i], "W1BOB").status())
     })
 
     expect statuses.sorted() == [200, 200, 409]
@@ -168,8 +165,8 @@ test "when three claims race for two places, two get them" {
 
 test "a message is carried to its town, and its sender sees the chain of custody" {
   with_server(() => {
-    board = Board()
-    id = board.send_to_salem()
+    board = triangle()
+    id = board.send("Salem")
     _ = claim_offer(board.ann, id)
     wait(9h + 5m)
     expect confirm_count(board.bob, id).text_at("holder") == "W1BOB"
@@ -186,7 +183,7 @@ test "a message is carried to its town, and its sender sees the chain of custody
 
     kill()
     start([])
-    message = board.ann.get("/messages/{id}")
+    message = board.message(id)
     expect message.json_at("holder") == "null" and message.json_at("route") == "null"
     links = List.filled_by(message.int_at("custody.size"), i => {
       message.text_at("custody.{i}.event") + " " + message.text_at("custody.{i}.operator")
@@ -201,8 +198,8 @@ test "a message is carried to its town, and its sender sees the chain of custody
 
 test "a receiver is shown no words until they've confirmed the right count, on the air" {
   with_server(() => {
-    board = Board()
-    id = board.send_to_salem()
+    board = triangle()
+    id = board.send("Salem")
     _ = claim_offer(board.ann, id)
     incoming = board.bob.get("/incoming")
     expect incoming.text_at("items.0.id") == id
@@ -215,7 +212,7 @@ test "a receiver is shown no words until they've confirmed the right count, on t
     expect confirm_count(board.bob, id, -4).status() == 400
     expect confirm_count(board.ann, id).text_at("error") == "not_receiver"
     expect confirm_count(board.cal, id).status() == 404
-    expect board.ann.get("/messages/{id}").text_at("holder") == "W1ANN"
+    expect board.message(id).text_at("holder") == "W1ANN"
 
     expect confirm_count(board.bob, id).status() == 200
     expect board.bob.get("/messages/{id}").text_at("text") == "HOME SUNDAY X LOVE"
@@ -224,8 +221,8 @@ test "a receiver is shown no words until they've confirmed the right count, on t
 
 test "a message that's been passed keeps its place, even if it's claimed there again and released" {
   with_server(() => {
-    board = Board(valley_quota: 2)
-    id = board.send_to_salem()
+    board = triangle(valley_quota: 2)
+    id = board.send("Salem")
     _ = claim_offer(board.ann, id)
     wait(9h)
     _ = confirm_count(board.bob, id)
@@ -235,15 +232,15 @@ test "a message that's been passed keeps its place, even if it's claimed there a
     expect release_claim(board.bob, id).status() == 200
 
     cover(board.ann, [])
-    expect claim_offer(board.ann, board.send_to_salem()).text_at("claimed_hop.net_name") == "Valley"
-    expect claim_offer(board.ann, board.send_to_salem()).text_at("claimed_hop.net_name") == "Coast"
+    expect claim_offer(board.ann, board.send("Salem")).text_at("claimed_hop.net_name") == "Valley"
+    expect claim_offer(board.ann, board.send("Salem")).text_at("claimed_hop.net_name") == "Coast"
   })
 }
 
 test "when two confirmations race with a release, just one of them works" {
   with_server(() => {
-    board = Board()
-    id = board.send_to_salem()
+    board = triangle()
+    id = board.send("Salem")
     _ = claim_offer(board.ann, id)
     wait(9h)
     statuses = simulate(only: [], () => tasks.map_index(3, i => {
@@ -262,20 +259,18 @@ test "when two confirmations race with a release, just one of them works" {
 
 test "whatever fails, an acknowledged handover is kept, and a retry doesn't repeat it" {
   with_server(() => {
-    board = Board()
-    id = board.send_to_salem()
+    board = triangle()
+    id = board.send("Salem")
     _ = claim_offer(board.ann, id)
     wait(9h)
     bob = board.bob.with_header("idempotency-key", "copied")
     first = simulate(() => confirm_count(bob, id))
-    if first.end is :status(200) {
-      expect board.ann.get("/messages/{id}").text_at("holder") == "W1BOB"
-    }
+    if first.end is :status(200) { expect board.message(id).text_at("holder") == "W1BOB" }
 
     holders = [board.ann, board.bob].map(client => client.get("/offers").int_at("items.size"))
     expect holders.sum() == 1
     expect confirm_count(bob, id).status() == 200
-    expect board.ann.get("/messages/{id}").int_at("custody.size") == 2
+    expect board.message(id).int_at("custody.size") == 2
   })
 }
 
@@ -283,11 +278,11 @@ test "whatever fails, an acknowledged handover is kept, and a retry doesn't repe
 
 test "a missed hop is recorded, and the message is offered the next best route" {
   with_server(() => {
-    board = Board()
-    id = board.send_to_salem()
+    board = triangle()
+    id = board.send("Salem")
     _ = claim_offer(board.ann, id)
     wait(9h + 31m)
-    message = board.ann.get("/messages/{id}")
+    message = board.message(id)
     expect message.text_at("holder") == "W1ANN" and message.text_at("status") == "waiting"
     expect message.text_at("missed_hops.0.net_name") == "Valley"
     expect message.text_at("route.arrives") == "2027-03-02T19:30:00Z"
@@ -296,14 +291,14 @@ test "a missed hop is recorded, and the message is offered the next best route" 
 
     // It's been saved, so it stays missed even if the clock is set back.
     move_clock(-20m)
-    expect board.ann.get("/messages/{id}").int_at("missed_hops.size") == 1
+    expect board.message(id).int_at("missed_hops.size") == 1
   })
 }
 
 test "a miss takes effect at once, even if its job hasn't run" {
   with_server(() => {
-    board = Board()
-    (first, second) = (board.send_to_salem(), board.send_to_salem())
+    board = triangle()
+    (first, second) = (board.send("Salem"), board.send("Salem"))
     for id in [first, second] { _ = claim_offer(board.ann, id) }
 
     move_clock(10h)
@@ -317,17 +312,15 @@ test "a miss takes effect at once, even if its job hasn't run" {
     expect deliver_message(board.ann, second).status() == 200
 
     wait(1m)
-    for id in [first, second] {
-      expect board.ann.get("/messages/{id}").int_at("missed_hops.size") == 1
-    }
+    for id in [first, second] { expect board.message(id).int_at("missed_hops.size") == 1 }
   })
 }
 
 test "a message can't be passed back and forth forever" {
   set_time_limit(5m)
   with_server(() => {
-    board = Board()
-    id = board.send_to_salem()
+    board = triangle()
+    id = board.send("Salem")
     clients = [board.ann, board.bob]
     wait(9h)
     for turn in 0..=1_000 {
@@ -351,32 +344,32 @@ test "a message can't be passed back and forth forever" {
 test "a message that has tried its 1,000 hops has no route, unless its holder delivers it" {
   set_time_limit(5m)
   with_server(() => {
-    board = OnAir.claimed_for_bob_alone()
+    (board, id) = claimed_for_bob_alone()
     for tried in 0..999 {
-      if tried > 0 { expect board.claim_to("W1BOB").status() == 200 }
-      for guess in 1..=3 { _ = confirm_count(board.bob, board.id, guess) }
+      if tried > 0 { expect board.claim_valley(id, "W1BOB").status() == 200 }
+      for guess in 1..=3 { _ = confirm_count(board.bob, id, guess) }
     }
 
-    waiting = board.message()
+    waiting = board.message(id)
     expect waiting.int_at("missed_hops.size") == 999 and waiting.text_at("status") == "waiting"
     expect waiting.text_at("route.arrives") == "2027-03-01T18:30:00Z"
     expect first_action(board.ann) == "claim_hop"
 
-    expect board.claim_to("W1BOB").status() == 200 and first_action(board.ann) == "pass"
-    _ = confirm_count(board.bob, board.id, 5)
-    _ = release_claim(board.ann, board.id)
-    stuck = board.message()
+    expect board.claim_valley(id, "W1BOB").status() == 200 and first_action(board.ann) == "pass"
+    _ = confirm_count(board.bob, id, 5)
+    _ = release_claim(board.ann, id)
+    stuck = board.message(id)
     expect stuck.int_at("missed_hops.size") == 1_000 and stuck.json_at("route") == "null"
     expect first_action(board.ann) == "out_of_hops"
-    refused = board.claim_to("W1BOB")
+    refused = board.claim_valley(id, "W1BOB")
     expect refused.status() == 409 and refused.text_at("error") == "too_many_hops"
 
     cover(board.bob, [])
     expect first_action(board.ann) == "out_of_hops"
 
     cover(board.ann, ["Salem"])
-    expect board.message().int_at("route.hops.size") == 0 and first_action(board.ann) == "deliver"
-    expect deliver_message(board.ann, board.id).text_at("status") == "delivered"
+    expect board.message(id).int_at("route.hops.size") == 0 and first_action(board.ann) == "deliver"
+    expect deliver_message(board.ann, id).text_at("status") == "delivered"
   })
 }
 
@@ -384,71 +377,64 @@ test "a message that has tried its 1,000 hops has no route, unless its holder de
 
 test "a claim outlasts an edit of its net, unless its meeting is moved" {
   with_server(() => {
-    board = Board()
-    id = board.send_to_salem()
+    board = triangle()
+    id = board.send("Salem")
     _ = claim_offer(board.ann, id)
     path = "/nets/{board.valley}"
     expect board.bob.put(path, net_form("Mine", [])).text_at("error") == "not_manager"
     expect board.ann.put(path, net_form("Vale", ["monday 17:30", "monday 18:00"])).status() == 200
-    expect board.ann.get("/messages/{id}").text_at("claimed_hop.net_name") == "Vale"
+    expect board.message(id).text_at("claimed_hop.net_name") == "Vale"
 
     _ = board.ann.put(path, net_form("Vale", ["monday 18:05"], minutes: 15))
-    message = board.ann.get("/messages/{id}")
-    expect message.text_at("status") == "waiting" and message.int_at("missed_hops.size") == 0
+    expect board.is_waiting(id)
     expect claim_offer(board.ann, id).text_at("claimed_hop.ends") == "2027-03-01T18:20:00Z"
 
     wait(9h + 10m)
     _ = board.ann.put(path, net_form("Vale", []))
-    expect board.ann.get("/messages/{id}").text_at("route.hops.0.net_name") == "Coast"
+    expect board.message(id).text_at("route.hops.0.net_name") == "Coast"
   })
 }
 
-fn OnAir.set_length(self, minutes: Int, quota: Int = 1) {
-  form = net_form("Valley", ["monday 18:00"], quota, minutes)
-  expect @ann.put("/nets/{@valley}", form).status() == 200
-}
-
 // Bob has given one wrong count, and at 18:25 the meeting was made 45 minutes long. It's now 18:40.
-fn running_late() -> OnAir {
-  board = OnAir()
-  _ = board.claim_to("W1BOB")
-  _ = confirm_count(board.bob, board.id, 3)
+fn running_late() -> (Board, Text) {
+  (board, id) = claimed_for_bob()
+  _ = confirm_count(board.bob, id, 3)
   wait(20m)
-  board.set_length(45)
+  _ = board.edit_valley(minutes: 45)
   wait(15m)
-  board
+  (board, id)
 }
 
 test "a claim takes a longer meeting's end, and keeps its place and its wrong counts" {
   with_server(() => {
-    board = running_late()
-    message = board.message()
+    (board, id) = running_late()
+    message = board.message(id)
     expect message.text_at("status") == "claimed" and message.int_at("wrong_counts") == 1
     expect message.text_at("claimed_hop.ends") == "2027-03-01T18:45:00Z"
     expect message.int_at("missed_hops.size") == 0
 
-    other = send_message(board.ann, "Salem")
+    other = board.send("Salem")
     expect claim_offer(board.ann, other).text_at("claimed_hop.starts") == "2027-03-08T18:00:00Z"
-    expect confirm_count(board.bob, board.id).text_at("holder") == "W1BOB"
+    expect confirm_count(board.bob, id).text_at("holder") == "W1BOB"
 
     // Next week's claim takes a new end too, and the handover doesn't.
-    board.set_length(60)
-    expect board.ann.get("/messages/{other}").text_at("claimed_hop.ends") == "2027-03-08T19:00:00Z"
-    expect board.message().text_at("custody.1.hop.ends") == "2027-03-01T18:45:00Z"
+    _ = board.edit_valley(minutes: 60)
+    expect board.message(other).text_at("claimed_hop.ends") == "2027-03-08T19:00:00Z"
+    expect board.message(id).text_at("custody.1.hop.ends") == "2027-03-01T18:45:00Z"
   })
 }
 
 test "a silent receiver misses a longer meeting at its new end" {
   with_server(() => {
-    board = running_late()
+    (board, id) = running_late()
     wait(4m)
-    expect board.message().text_at("status") == "claimed"
+    expect board.message(id).text_at("status") == "claimed"
 
     // It's been saved, so it stays missed even if the clock is set back.
     wait(1m + 5s)
     move_clock(-3m)
-    board.set_length(60)
-    message = board.message()
+    _ = board.edit_valley(minutes: 60)
+    message = board.message(id)
     expect message.text_at("status") == "waiting" and message.int_at("missed_hops.size") == 1
     expect message.text_at("missed_hops.0.ends") == "2027-03-01T18:45:00Z"
     expect message.int_at("missed_hops.0.wrong_counts") == 1
@@ -457,55 +443,51 @@ test "a silent receiver misses a longer meeting at its new end" {
 
 test "a claim takes a shorter meeting's end, or ends without a miss if that has come" {
   with_server(() => {
-    board = OnAir()
-    _ = board.claim_to("W1BOB")
+    (board, id) = claimed_for_bob()
     wait(15m)
-    board.set_length(25)
-    expect board.message().text_at("claimed_hop.ends") == "2027-03-01T18:25:00Z"
+    _ = board.edit_valley(minutes: 25)
+    expect board.message(id).text_at("claimed_hop.ends") == "2027-03-01T18:25:00Z"
 
     wait(1m)
-    board.set_length(each(10, 21))
-    message = board.message()
-    expect message.text_at("status") == "waiting" and message.int_at("missed_hops.size") == 0
+    _ = board.edit_valley(minutes: each(10, 21))
+    expect board.is_waiting(id)
     expect board.ann.get("/offers").text_at("items.0.offered_hop.starts") == "2027-03-08T18:00:00Z"
   })
 }
 
 test "a longer meeting doesn't undo a miss, even if its job hasn't run" {
   with_server(() => {
-    board = OnAir()
-    _ = board.claim_to("W1BOB")
+    (board, id) = claimed_for_bob()
     move_clock(25m)
-    board.set_length(45)
-    message = board.message()
+    _ = board.edit_valley(minutes: 45)
+    message = board.message(id)
     expect message.text_at("status") == "waiting"
     expect message.text_at("missed_hops.0.ends") == "2027-03-01T18:30:00Z"
-    expect board.claim_to("W1BOB").text_at("claimed_hop.ends") == "2027-03-01T18:45:00Z"
+    expect board.claim_valley(id, "W1BOB").text_at("claimed_hop.ends") == "2027-03-01T18:45:00Z"
   })
 }
 
 test "an edit of both length and quota keeps the claims that fit" {
   with_server(() => {
-    board = OnAir()
-    board.set_length(30, quota: 2)
-    newer = send_message(board.ann, "Salem")
-    for id in [board.id, newer] { _ = claim_offer(board.ann, id) }
+    (board, id) = on_air_with_stand_ins()
+    _ = board.edit_valley(quota: 2)
+    newer = board.send("Salem")
+    for sent in [id, newer] { _ = claim_offer(board.ann, sent) }
 
-    board.set_length(45, quota: 1)
-    expect board.message().text_at("claimed_hop.ends") == "2027-03-01T18:45:00Z"
-    expect board.ann.get("/messages/{newer}").text_at("status") == "waiting"
+    _ = board.edit_valley(quota: 1, minutes: 45)
+    expect board.message(id).text_at("claimed_hop.ends") == "2027-03-01T18:45:00Z"
+    expect board.message(newer).text_at("status") == "waiting"
   })
 }
 
 test "wrong counts that race with a longer meeting are all counted" {
   with_server(() => {
-    board = OnAir()
-    _ = board.claim_to("W1BOB")
+    (board, id) = claimed_for_bob()
     _ = simulate(only: [], () => tasks.map_index(3, i => {
-      if i == 0 { board.set_length(45) } else { _ = confirm_count(board.bob, board.id, i) }
+      if i == 0 { _ = board.edit_valley(minutes: 45) } else { _ = confirm_count(board.bob, id, i) }
     }))
 
-    message = board.message()
+    message = board.message(id)
     expect message.text_at("claimed_hop.ends") == "2027-03-01T18:45:00Z"
     expect message.int_at("wrong_counts") == 2
   })
@@ -513,23 +495,23 @@ test "wrong counts that race with a longer meeting are all counted" {
 
 test "a lower quota takes back the newest messages' claims, but not a handover" {
   with_server(() => {
-    board = Board()
-    ids = List.filled_by(4, _ => board.send_to_salem())
+    board = triangle()
+    ids = List.filled_by(4, _ => board.send("Salem"))
     for id in ids { _ = claim_offer(board.ann, id) }
 
     wait(9h)
     _ = confirm_count(board.bob, ids[3])
     _ = claim_offer(board.bob, ids[3])
-    _ = board.ann.put("/nets/{board.valley}", net_form("Valley", ["monday 18:00"], quota: 2))
-    statuses = ids.map(id => board.ann.get("/messages/{id}").text_at("status"))
+    _ = board.edit_valley(quota: 2)
+    statuses = ids.map(id => board.message(id).text_at("status"))
     expect statuses == ["claimed", "waiting", "waiting", "claimed"]
   })
 }
 
 test "a lower quota doesn't end a claim whose message keeps its place anyway" {
   with_server(() => {
-    board = Board()
-    (older, newer) = (board.send_to_salem(), board.send_to_salem())
+    board = triangle()
+    (older, newer) = (board.send("Salem"), board.send("Salem"))
     for id in [older, newer] { _ = claim_offer(board.ann, id) }
 
     wait(9h)
@@ -537,16 +519,16 @@ test "a lower quota doesn't end a claim whose message keeps its place anyway" {
     cover(board.ann, ["Salem"])
     expect claim_offer(board.bob, newer).text_at("claimed_hop.net_name") == "Valley"
 
-    _ = board.ann.put("/nets/{board.valley}", net_form("Valley", ["monday 18:00"], quota: 1))
-    statuses = [older, newer].map(id => board.ann.get("/messages/{id}").text_at("status"))
+    _ = board.edit_valley(quota: 1)
+    statuses = [older, newer].map(id => board.message(id).text_at("status"))
     expect statuses == ["waiting", "claimed"]
   })
 }
 
 test "a quota that's lowered below a meeting's handovers ends all of its claims" {
   with_server(() => {
-    board = Board()
-    ids = [board.send_to_salem(), board.send_to_salem()]
+    board = triangle()
+    ids = [board.send("Salem"), board.send("Salem")]
     for id in ids { _ = claim_offer(board.ann, id) }
 
     wait(9h)
@@ -556,8 +538,7 @@ test "a quota that's lowered below a meeting's handovers ends all of its claims"
     for id in ids { _ = claim_offer(board.bob, id) }
 
     for (quota, claims) in [(2, 2), (1, 0)] {
-      form = net_form("Valley", ["monday 18:00"], quota: quota)
-      expect board.ann.put("/nets/{board.valley}", form).status() == 200
+      _ = board.edit_valley(quota)
       expect board.ann.get("/incoming").int_at("items.size") == claims
     }
   })
@@ -565,8 +546,8 @@ test "a quota that's lowered below a meeting's handovers ends all of its claims"
 
 test "a claim ends if either operator leaves the net, or is struck off by its manager" {
   with_server(() => {
-    board = Board()
-    id = board.send_to_salem()
+    board = triangle()
+    id = board.send("Salem")
     _ = claim_offer(board.ann, id)
     roster = "/nets/{board.valley}/operators"
     expect board.bob.delete("{roster}/W1ANN").text_at("error") == "not_manager"
@@ -578,7 +559,7 @@ test "a claim ends if either operator leaves the net, or is struck off by its ma
       (board.ann, "{roster}/w1bob"),
     )
     expect client.delete(path).status() == 204
-    message = board.ann.get("/messages/{id}")
+    message = board.message(id)
     expect message.text_at("status") == "waiting"
     expect message.text_at("route.hops.0.net_name") == "Coast"
   })
@@ -586,50 +567,43 @@ test "a claim ends if either operator leaves the net, or is struck off by its ma
 
 test "a claim that races with its receiver's leaving doesn't stand" {
   with_server(() => {
-    board = Board()
-    id = board.send_to_salem()
-    form = claim_form(board.valley, "2027-03-01T18:00:00Z", "W1BOB")
+    board = triangle()
+    id = board.send("Salem")
     statuses = simulate(only: [], () => tasks.map_index(2, i => {
       if i == 0 { return board.bob.delete("/me/nets/{board.valley}").status() }
-      make_claim(board.ann, id, form).status()
+      board.claim_valley(id, "W1BOB").status()
     }))
 
     expect statuses == [204, 200] or statuses == [204, 409]
-    expect board.ann.get("/messages/{id}").text_at("status") == "waiting"
+    expect board.message(id).text_at("status") == "waiting"
   })
 }
 
 test "a claim that races with its meeting's moving doesn't stand, or keep a place" {
   with_server(() => {
-    board = Board(valley_quota: 1)
-    id = board.send_to_salem()
-    path = "/nets/{board.valley}"
-    form = claim_form(board.valley, "2027-03-01T18:00:00Z", "W1BOB")
+    board = triangle(valley_quota: 1)
+    id = board.send("Salem")
     statuses = simulate(only: [], () => tasks.map_index(2, i => {
-      if i == 0 {
-        return board.ann.put(path, net_form("Valley", ["monday 17:00"])).status()
-      }
+      if i == 0 { return board.edit_valley(quota: 10, time: "17:00").status() }
 
-      make_claim(board.ann, id, form).status()
+      board.claim_valley(id, "W1BOB").status()
     }))
 
     expect statuses == [200, 200] or statuses == [200, 409]
-    expect board.ann.get("/messages/{id}").text_at("status") == "waiting"
+    expect board.message(id).text_at("status") == "waiting"
 
-    _ = board.ann.put(path, net_form("Valley", ["monday 18:00"], quota: 1))
-    expect make_claim(board.ann, board.send_to_salem(), form).status() == 200
+    _ = board.edit_valley(quota: 1)
+    expect board.claim_valley(board.send("Salem"), "W1BOB").status() == 200
   })
 }
 
 test "when two claims race with a lower quota, just one stands" {
   with_server(() => {
-    board = Board()
-    ids = [board.send_to_salem(), board.send_to_salem()]
-    form = claim_form(board.valley, "2027-03-01T18:00:00Z", "W1BOB")
-    lower = net_form("Valley", ["monday 18:00"], quota: 1)
+    board = triangle()
+    ids = [board.send("Salem"), board.send("Salem")]
     statuses = simulate(only: [], () => tasks.map_index(3, i => {
-      if i == 2 { return board.ann.put("/nets/{board.valley}", lower).status() }
-      make_claim(board.ann, ids[i], form).status()
+      if i == 2 { return board.edit_valley(quota: 1).status() }
+      board.claim_valley(ids[i], "W1BOB").status()
     }))
 
     // If both were accepted, the newer message has lost its claim.

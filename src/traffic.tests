@@ -2,40 +2,24 @@ import tasks
 import server/scenarios {
   Reply, TestClient, kill, move_clock, set_disk_fault, start, stored_rows, wait,
 }
-import ./dates { march }
+import ./boards { Board, valley_form }
+import ./dates { march, tonight }
 import ./scenes {
-  add_net, ask_for_traffic, cancel_meeting, claim_offer, confirm_count, cover, daily_form,
-  deliver_message, joined, release_claim, send_message, with_server,
+  add_net, ask_for_traffic, attend_net, cancel_meeting, claim_offer, confirm_count, cover,
+  deliver_message, release_claim, send_message, with_server,
 }
 
 with scenarios
 
-// Ann manages Valley, which meets every day from 18:00 to 18:30, and which she, Bob and Cal attend.
-// Bob delivers to Salem, and Cal to Troy. Ann has sent three messages.
-data Valley {
-  ann: TestClient,
-  bob: TestClient,
-  cal: TestClient,
-  eve: TestClient,
-  net: Text,
-  ids: List<Text>,
-}
-
-fn Valley.new() -> Valley {
-  [ann, bob, cal, eve] =
-    ["W1ANN", "W1BOB", "W1CAL", "W1EVE"].map(joined) else panic("there are four")
-  net = add_net([ann, bob, cal], daily_form(quota: 10))
-  cover(bob, ["Salem"])
-  cover(cal, ["Troy"])
+// Valley meets every day, and Cal attends it too. Bob delivers to Salem, and Cal to Troy. The ids
+// are those of the messages that Ann has sent.
+fn three_messages() -> (Board, List<Text>) {
+  board = Board(:every_day, quota: 10)
+  attend_net(board.cal, board.valley)
+  cover(board.bob, ["Salem"])
+  cover(board.cal, ["Troy"])
   sent = [("Salem", "HOME SUNDAY X LOVE"), ("Troy", "ALL WELL"), ("Salem", "HAPPY BIRTHDAY GRAN")]
-  ids = sent.map(((town, text)) => send_message(ann, town, text))
-  Valley { ann, bob, cal, eve, net, ids }
-}
-
-const today = "2027-03-01T18:00:00Z"
-
-fn Valley.ask(self, reader: TestClient, starts: Str = today, paging: Str = "") -> Reply {
-  ask_for_traffic(reader, @net, starts, paging)
+  (board, sent.map(((town, text)) => send_message(board.ann, town, text)))
 }
 
 fn items_of(reply: Reply) -> List<Item> {
@@ -43,149 +27,148 @@ fn items_of(reply: Reply) -> List<Item> {
   json.decode<List<Item>>(reply.json_at("items"))
 }
 
-fn Valley.list(self, reader: TestClient, starts: Str = today) -> List<Item> {
-  reply = @ask(reader, starts)
+fn Board.list(self, reader: TestClient, starts: Str = tonight) -> List<Item> {
+  reply = ask_for_traffic(reader, @valley, starts)
   expect reply.json_at("next") == "null"
   items_of(reply)
 }
 
 // What Ann is shown of a message whose offered hop she has claimed.
-fn Valley.claimed(self, i: Int) -> Item {
+fn claimed_item(ids: [Text], i: Int) -> Item {
   (town, word_count, to) = [("Salem", 4, "W1BOB"), ("Troy", 2, "W1CAL"), ("Salem", 3, "W1BOB")][i]
-  Item { id: @ids[i], sender: "W1ANN", town, word_count, from: "W1ANN", to, passed_at: none }
+  Item { id: ids[i], sender: "W1ANN", town, word_count, from: "W1ANN", to, passed_at: none }
 }
 
 // Bob confirms the first message at 18:05. Returns what he and Ann should then be shown of it.
-fn Valley.pass_first(self) -> Item {
+fn Board.pass_first(self, ids: [Text]) -> Item {
   move_clock(9h + 5m)
-  expect confirm_count(@bob, @ids[0]).status() == 200
-  at = @ann.get("/messages/{@ids[0]}").text_at("custody.1.at")
+  expect confirm_count(@bob, ids[0]).status() == 200
+  at = @message(ids[0]).text_at("custody.1.at")
   expect at.starts_with("2027-03-01T18:05:")
-  Item { ..@claimed(0), passed_at: Timestamp.parse(at) }
+  Item { ..claimed_item(ids, 0), passed_at: Timestamp.parse(at) }
 }
 
 test "a meeting's list has its claims, oldest message first" {
   with_server(() => {
-    valley = Valley()
-    expect valley.list(valley.ann).is_empty()
+    (board, ids) = three_messages()
+    expect board.list(board.ann).is_empty()
 
-    for i in [1, 0] { _ = claim_offer(valley.ann, valley.ids[i]) }
+    for i in [1, 0] { _ = claim_offer(board.ann, ids[i]) }
 
-    expect valley.list(valley.ann) == [valley.claimed(0), valley.claimed(1)]
-    expect valley.ask(valley.ann).json_at("items.0")
-      == "\{\"id\":\"{valley.ids[0]}\","
+    expect board.list(board.ann) == [claimed_item(ids, 0), claimed_item(ids, 1)]
+    expect ask_for_traffic(board.ann, board.valley, tonight).json_at("items.0")
+      == "\{\"id\":\"{ids[0]}\","
         + `"sender":"W1ANN","town":"Salem","word_count":4,`
         + `"from":"W1ANN","to":"W1BOB","passed_at":null}`
-    expect valley.list(valley.ann, march(2, "18:00")).is_empty()
+    expect board.list(board.ann, march(2, "18:00")).is_empty()
   })
 }
 
 test "a handover stays listed after its delivery, a new schedule and a restart" {
   with_server(() => {
-    valley = Valley()
-    _ = claim_offer(valley.ann, valley.ids[0])
-    passed = valley.pass_first()
-    expect valley.list(valley.bob) == [passed]
+    (board, ids) = three_messages()
+    _ = claim_offer(board.ann, ids[0])
+    passed = board.pass_first(ids)
+    expect board.list(board.bob) == [passed]
 
-    expect deliver_message(valley.bob, valley.ids[0]).status() == 200
-    expect valley.ann.put("/nets/{valley.net}", daily_form(10, time: "19:00")).status() == 200
+    expect deliver_message(board.bob, ids[0]).status() == 200
+    _ = board.edit_valley(time: "19:00")
     move_clock(24h * 8)
     kill()
     start([])
-    expect valley.list(valley.ann) == [passed]
+    expect board.list(board.ann) == [passed]
   })
 }
 
 test "a claim that was released or missed isn't listed" {
   with_server(() => {
-    valley = Valley()
-    for id in valley.ids { _ = claim_offer(valley.ann, id) }
+    (board, ids) = three_messages()
+    for id in ids { _ = claim_offer(board.ann, id) }
 
-    expect release_claim(valley.ann, valley.ids[0]).status() == 200
+    expect release_claim(board.ann, ids[0]).status() == 200
     move_clock(9h + 10m)
-    for _ in 0..3 {
-      expect confirm_count(valley.cal, valley.ids[1], 9).status() == 409
-    }
+    for _ in 0..3 { expect confirm_count(board.cal, ids[1], 9).status() == 409 }
 
-    expect valley.list(valley.ann) == [valley.claimed(2)]
+    expect board.list(board.ann) == [claimed_item(ids, 2)]
 
     move_clock(20m)
-    expect valley.list(valley.ann).is_empty()
+    expect board.list(board.ann).is_empty()
   })
 }
 
 test "a message is listed once, with its standing claim or else its last handover" {
   with_server(() => {
-    valley = Valley()
-    id = valley.ids[0]
-    _ = claim_offer(valley.ann, id)
-    passed = valley.pass_first()
-    cover(valley.bob, [])
-    cover(valley.cal, ["Troy", "Salem"])
-    _ = claim_offer(valley.bob, id)
-    onward = Item { ..valley.claimed(0), from: "W1BOB", to: "W1CAL" }
-    expect valley.list(valley.bob) == [onward]
+    (board, ids) = three_messages()
+    id = ids[0]
+    _ = claim_offer(board.ann, id)
+    passed = board.pass_first(ids)
+    cover(board.bob, [])
+    cover(board.cal, ["Troy", "Salem"])
+    _ = claim_offer(board.bob, id)
+    onward = Item { ..claimed_item(ids, 0), from: "W1BOB", to: "W1CAL" }
+    expect board.list(board.bob) == [onward]
 
-    expect release_claim(valley.bob, id).status() == 200
-    expect valley.list(valley.bob) == [passed]
+    expect release_claim(board.bob, id).status() == 200
+    expect board.list(board.bob) == [passed]
 
-    _ = claim_offer(valley.bob, id)
+    _ = claim_offer(board.bob, id)
     move_clock(5m)
-    expect confirm_count(valley.cal, id).status() == 200
-    at = valley.cal.get("/messages/{id}").text_at("custody.2.at")
-    expect valley.list(valley.bob) == [Item { ..onward, passed_at: Timestamp.parse(at) }]
+    expect confirm_count(board.cal, id).status() == 200
+    at = board.cal.get("/messages/{id}").text_at("custody.2.at")
+    expect board.list(board.bob) == [Item { ..onward, passed_at: Timestamp.parse(at) }]
   })
 }
 
 test "the list is paged, and a cancelled meeting's keeps only its handovers" {
   with_server(() => {
-    valley = Valley()
-    for id in valley.ids { _ = claim_offer(valley.ann, id) }
+    (board, ids) = three_messages()
+    for id in ids { _ = claim_offer(board.ann, id) }
 
-    first = valley.ask(valley.ann, paging: "&limit=2")
-    expect items_of(first) == [valley.claimed(0), valley.claimed(1)]
-    second = valley.ask(valley.ann, paging: "&limit=2&from={first.text_at("next")}")
-    expect items_of(second) == [valley.claimed(2)] and second.json_at("next") == "null"
+    first = ask_for_traffic(board.ann, board.valley, tonight, "&limit=2")
+    expect items_of(first) == [claimed_item(ids, 0), claimed_item(ids, 1)]
+    second =
+      ask_for_traffic(board.ann, board.valley, tonight, "&limit=2&from={first.text_at("next")}")
+    expect items_of(second) == [claimed_item(ids, 2)] and second.json_at("next") == "null"
 
-    passed = valley.pass_first()
-    expect cancel_meeting(valley.ann, valley.net, today).status() == 200
-    expect valley.list(valley.ann) == [passed]
+    passed = board.pass_first(ids)
+    expect cancel_meeting(board.ann, board.valley, tonight).status() == 200
+    expect board.list(board.ann) == [passed]
   })
 }
 
 test "only the manager and those on the roster may ask, and they have to give a time" {
   with_server(() => {
-    valley = Valley()
-    expect valley.list(valley.cal).is_empty()
+    (board, _) = three_messages()
+    expect board.list(board.cal).is_empty()
 
-    for leaver in [valley.ann, valley.cal] {
-      expect leaver.delete("/me/nets/{valley.net}").status() == 204
+    for leaver in [board.ann, board.cal] {
+      expect leaver.delete("/me/nets/{board.valley}").status() == 204
     }
 
-    expect valley.list(valley.ann).is_empty()
-    for outsider in [valley.eve, valley.cal] {
-      reply = valley.ask(outsider)
+    expect board.list(board.ann).is_empty()
+    for outsider in [board.eve, board.cal] {
+      reply = ask_for_traffic(outsider, board.valley, tonight)
       expect reply.status() == 403 and reply.text_at("error") == "not_on_net"
     }
 
-    expect valley.ann.get("/nets/{valley.net}/traffic").status() == 400
+    expect board.ann.get("/nets/{board.valley}/traffic").status() == 400
     for starts in ["tonight", "", "2027-03-01"] {
-      expect valley.ask(valley.ann, starts).status() == 400
+      expect ask_for_traffic(board.ann, board.valley, starts).status() == 400
     }
 
-    expect valley.list(valley.ann, march(1, "18:05")).is_empty()
-    expect ask_for_traffic(valley.ann, "unknown", today).status() == 404
+    expect board.list(board.ann, march(1, "18:05")).is_empty()
+    expect ask_for_traffic(board.ann, "unknown", tonight).status() == 404
   })
 }
 
 test "a meeting is named by its exact start, at any offset" {
   with_server(() => {
-    valley = Valley()
-    _ = claim_offer(valley.ann, valley.ids[0])
+    (board, ids) = three_messages()
+    _ = claim_offer(board.ann, ids[0])
     for same in [
       "2027-03-01T13:00:00-05:00", "2027-03-01T19:00:00%2B01:00", "2027-03-01T18:00:00.000Z",
     ] {
-      expect valley.list(valley.ann, same) == [valley.claimed(0)]
+      expect board.list(board.ann, same) == [claimed_item(ids, 0)]
     }
 
     others = [
@@ -195,48 +178,48 @@ test "a meeting is named by its exact start, at any offset" {
       "0000-01-01T00:00:00Z",
       "9999-12-31T23:59:00Z",
     ]
-    for other in others { expect valley.list(valley.ann, other).is_empty() }
+    for other in others { expect board.list(board.ann, other).is_empty() }
   })
 }
 
 test "a word count is null until the caller has held the message, even for the manager" {
   with_server(() => {
-    valley = Valley()
-    _ = claim_offer(valley.ann, valley.ids[0])
-    cals = send_message(valley.cal, "Salem", "QSL")
-    _ = claim_offer(valley.cal, cals)
-    expect valley.counts(valley.ann) == [some(4), none]
-    expect valley.counts(valley.bob) == [none, none]
-    expect valley.ask(valley.bob).json_at("items.0.word_count") == "null"
+    (board, ids) = three_messages()
+    _ = claim_offer(board.ann, ids[0])
+    cals = send_message(board.cal, "Salem", "QSL")
+    _ = claim_offer(board.cal, cals)
+    expect board.counts(board.ann) == [some(4), none]
+    expect board.counts(board.bob) == [none, none]
+    expect ask_for_traffic(board.bob, board.valley, tonight).json_at("items.0.word_count") == "null"
 
-    passed = valley.pass_first()
-    expect valley.counts(valley.bob) == [some(4), none]
-    expect valley.counts(valley.cal) == [none, some(1)]
-    expect valley.list(valley.cal)[0] == Item { ..passed, word_count: none }
+    passed = board.pass_first(ids)
+    expect board.counts(board.bob) == [some(4), none]
+    expect board.counts(board.cal) == [none, some(1)]
+    expect board.list(board.cal)[0] == Item { ..passed, word_count: none }
   })
 }
 
-fn Valley.counts(self, reader: TestClient) -> List<Int?> {
+fn Board.counts(self, reader: TestClient) -> List<Int?> {
   @list(reader).map(item => item.word_count)
 }
 
 test "a miss that isn't saved yet is left out, and asking for the list saves nothing" {
   with_server(() => {
-    valley = Valley()
-    for id in valley.ids { _ = claim_offer(valley.ann, id) }
+    (board, ids) = three_messages()
+    for id in ids { _ = claim_offer(board.ann, id) }
 
-    passed = valley.pass_first()
-    cover(valley.bob, [])
-    cover(valley.cal, ["Salem"])
-    _ = claim_offer(valley.bob, valley.ids[0])
+    passed = board.pass_first(ids)
+    cover(board.bob, [])
+    cover(board.cal, ["Salem"])
+    _ = claim_offer(board.bob, ids[0])
     rows = stored_rows()
-    expect valley.list(valley.ann).size == 3
+    expect board.list(board.ann).size == 3
     expect stored_rows() == rows
 
     // This holds up the job that saves a miss.
     set_disk_fault(:full)
     wait(30m)
-    reply = valley.ask(valley.ann, paging: "&limit=1")
+    reply = ask_for_traffic(board.ann, board.valley, tonight, "&limit=1")
     expect items_of(reply) == [passed] and reply.json_at("next") == "null"
     expect stored_rows() == rows
   })
@@ -244,35 +227,35 @@ test "a miss that isn't saved yet is left out, and asking for the list saves not
 
 test "a list that races with a handover and a release has each message once" {
   with_server(() => {
-    valley = Valley()
-    for id in valley.ids { _ = claim_offer(valley.ann, id) }
+    (board, ids) = three_messages()
+    for id in ids { _ = claim_offer(board.ann, id) }
 
     move_clock(9h + 5m)
     replies = simulate(only: [], () => tasks.map_index(3, i => match i {
-      0 => confirm_count(valley.bob, valley.ids[0])
-      1 => release_claim(valley.ann, valley.ids[2])
-      else => valley.ask(valley.cal)
+      0 => confirm_count(board.bob, ids[0])
+      1 => release_claim(board.ann, ids[2])
+      else => ask_for_traffic(board.cal, board.valley, tonight)
     }))
 
     expect replies.all(reply => reply.status() == 200)
     listed = items_of(replies[2]).map(item => item.id)
-    expect listed == valley.ids or listed == valley.ids[..2]
-    expect valley.list(valley.cal).map(item => item.id) == valley.ids[..2]
+    expect listed == ids or listed == ids[..2]
+    expect board.list(board.cal).map(item => item.id) == ids[..2]
   })
 }
 
 test "the next page follows on, even if the last one's claim has ended" {
   with_server(() => {
-    valley = Valley()
-    for id in valley.ids { _ = claim_offer(valley.ann, id) }
+    (board, ids) = three_messages()
+    for id in ids { _ = claim_offer(board.ann, id) }
 
-    next = valley.ask(valley.ann, paging: "&limit=1").text_at("next")
-    expect release_claim(valley.ann, valley.ids[0]).status() == 200
-    rest = valley.ask(valley.ann, paging: "&from={next}")
-    expect items_of(rest) == [valley.claimed(1), valley.claimed(2)]
+    next = ask_for_traffic(board.ann, board.valley, tonight, "&limit=1").text_at("next")
+    expect release_claim(board.ann, ids[0]).status() == 200
+    rest = ask_for_traffic(board.ann, board.valley, tonight, "&from={next}")
+    expect items_of(rest) == [claimed_item(ids, 1), claimed_item(ids, 2)]
 
     // A cursor doesn't lead out of the meeting that's asked for.
-    other = add_net([valley.eve], daily_form())
-    expect items_of(ask_for_traffic(valley.eve, other, today, "&from={next}")).is_empty()
+    other = add_net([board.eve], valley_form(:every_day, quota: 1))
+    expect items_of(ask_for_traffic(board.eve, other, tonight, "&from={next}")).is_empty()
   })
 }
