@@ -1,11 +1,11 @@
 // An operator may say when they'll be away from every net.
 import tasks
 import server/scenarios { kill, move_clock, start, wait }
-import ./boards { daily }
-import ./dates { march }
+import ./boards { daily, on_air }
+import ./dates { march, tonight }
 import ./scenes {
-  claim_offer, confirm_count, deliver_message, give_days, go_away, periods_json, send_message,
-  with_server,
+  claim_offer, confirm_count, deliver_message, first_action, give_days, go_away, periods_json,
+  release_claim, send_message, with_server,
 }
 
 with scenarios
@@ -141,5 +141,26 @@ test "whatever fails, time away is saved with the end of its claims, or neither 
     is_away = board.bob.get("/me").int_at("away.size") == 1
     expect board.is_waiting(salem) == is_away
     if reply.end is :status(200) { expect is_away }
+  })
+}
+
+test "a claim for next week stands when its receiver comes back early, until it's released" {
+  with_server(() => {
+    (board, id) = on_air()
+    _ = go_away(board.bob, [(tonight, march(1, "18:01"))])
+    expect board.claim_valley(id, "W1BOB", march(8, "18:00")).status() == 200
+    _ = go_away(board.bob, [])
+    expect first_action(board.ann) == "pass" and board.arrival(id) == march(8, "18:30")
+
+    early = confirm_count(board.bob, id)
+    expect early.status() == 409 and early.text_at("error") == "not_on_air"
+    expect board.message(id).int_at("wrong_counts") == 0
+    sooner = board.claim_valley(id, "W1BOB")
+    expect sooner.status() == 409 and sooner.text_at("error") == "already_claimed"
+
+    expect release_claim(board.ann, id).status() == 200
+    expect board.claim_valley(id, "W1BOB").status() == 200
+    expect board.arrival(id) == march(1, "18:30")
+    expect board.message(id).int_at("missed_hops.size") == 0
   })
 }

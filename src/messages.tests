@@ -1,6 +1,9 @@
 import server/scenarios
-import ./boards { triangle }
-import ./scenes { cover, joined, message_form, with_server }
+import ./boards { on_air, triangle }
+import ./dates { march, tonight }
+import ./scenes {
+  confirm_count, cover, deliver_message, joined, message_form, release_claim, with_server,
+}
 
 with scenarios
 
@@ -69,5 +72,63 @@ test "a message needs a town and some words, and a sender has a quota" {
     }
 
     expect ann.post("/messages", message_form("Salem")).text_at("error") == "too_many_messages"
+  })
+}
+
+test "a message counts toward its sender's quota until it's delivered, whoever holds it" {
+  with_server(() => {
+    (board, id) = on_air()
+    form = message_form("Salem")
+    for _ in 0..999 { expect board.ann.post("/messages", form).status() == 201 }
+
+    refused = board.ann.post("/messages", form)
+    expect refused.status() == 409 and refused.text_at("error") == "too_many_messages"
+
+    expect board.claim_valley(id, "W1BOB").status() == 200
+    expect confirm_count(board.bob, id).status() == 200
+    expect board.ann.post("/messages", form).text_at("error") == "too_many_messages"
+
+    expect deliver_message(board.bob, id).status() == 200
+    expect board.ann.post("/messages", form).status() == 201
+    expect board.ann.post("/messages", form).text_at("error") == "too_many_messages"
+  })
+}
+
+test "a town is limited in characters, and an addressee and a text in bytes" {
+  with_server(() => {
+    too_long = each("nothing", "town", "addressee", "text")
+    var form = json.object()
+    for (field, length) in [("town", 100), ("addressee", 250), ("text", 1_000)] {
+      form = form.put(field, "\u{e9}".repeat(length) + if field == too_long { "A" } else { "" })
+    }
+
+    ann = joined("W1ANN")
+    reply = ann.post("/messages", form.finish())
+    if too_long == "nothing" {
+      expect ann.get("/messages/{reply.text_at("id")}").int_at("word_count") == 1
+    } else {
+      expect reply.status() == 400
+    }
+  })
+}
+
+test "a past hop keeps its times, and is shown with its net's present name and frequency" {
+  with_server(() => {
+    (board, id) = on_air()
+    _ = board.claim_valley(id, "W1BOB")
+    _ = confirm_count(board.bob, id, 5)
+    _ = release_claim(board.ann, id)
+    _ = board.claim_valley(id, "W1BOB")
+    expect confirm_count(board.bob, id).status() == 200
+
+    closed = `{"name":"Vale","frequency":"7.230 MHz","quota":1,"schedule":[]}`
+    expect board.ann.put("/nets/{board.valley}", closed).status() == 200
+    message = board.message(id)
+    for hop in ["missed_hops.0", "custody.1.hop"] {
+      expect message.text_at("{hop}.net_name") == "Vale"
+      expect message.text_at("{hop}.frequency") == "7.230 MHz"
+      expect message.text_at("{hop}.starts") == tonight
+      expect message.text_at("{hop}.ends") == march(1, "18:30")
+    }
   })
 }

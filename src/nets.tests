@@ -1,5 +1,7 @@
 import server/scenarios
-import ./scenes { joined, net_form, with_server }
+import ./boards { on_air }
+import ./dates { march }
+import ./scenes { confirm_count, joined, net_form, with_server }
 
 with scenarios
 
@@ -68,5 +70,33 @@ test "a manager has a limited number of nets, which are listed in pages" {
     second = ann.get("/nets?from={first.text_at("next")}")
     expect first.int_at("items.size") == 30 and second.int_at("items.size") == 20
     expect second.text_at("items.0.name") == "Net 30" and second.json_at("next") == "null"
+  })
+}
+
+test "a net may meet 28 times a week, and no more" {
+  with_server(() => {
+    ann = joined("W1ANN")
+    for (meetings, status) in [(28, 201), (29, 400)] {
+      times = List.filled_by(meetings, i => "monday 19:{i.zero_pad(2)}")
+      form = net_form("Valley", times.map(text => text[..]), minutes: 1)
+      expect ann.post("/nets", form).status() == status
+    }
+  })
+}
+
+test "a moved meeting is a new one, and one that's moved back still has its handovers" {
+  with_server(() => {
+    (board, first) = on_air()
+    _ = board.claim_valley(first, "W1BOB")
+    expect confirm_count(board.bob, first).status() == 200
+    second = board.send("Salem")
+    expect board.arrival(second) == march(8, "18:30")
+
+    _ = board.edit_valley(time: "18:01")
+    expect board.claim_valley(second, "W1BOB", march(1, "18:01")).status() == 200
+    expect board.traffic_ids() == [first] and board.traffic_ids(march(1, "18:01")) == [second]
+
+    _ = board.edit_valley(time: "18:00")
+    expect board.is_waiting(second) and board.arrival(second) == march(8, "18:30")
   })
 }

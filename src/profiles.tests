@@ -89,3 +89,13 @@ test "an operator attends a limited number of nets" with scenarios {
     expect ann.get("/me").int_at("nets.size") == 30
   })
 }
+
+test "an operator delivers to a limited number of towns" with scenarios {
+  with_server(() => {
+    bob = joined("W1BOB")
+    towns = List.filled_by(101, i => "Town {i.zero_pad(3)}")
+    cover(bob, towns[..100])
+    expect bob.put("/me/towns", json.object().put("towns", towns).finish()).status() == 400
+    expect bob.get("/me").json_at("towns") == json.encode(towns[..100])
+  })
+}

@@ -6,8 +6,8 @@ import ./main
 
 pub fn with_server(scene: fn()) { scenarios.run(main.main, scene) }
 
-pub fn credentials(call_sign: Str) -> Text {
-  json.object().put("call_sign", call_sign).put("password", "a long password").finish()
+pub fn credentials(call_sign: Str, password: Str = "a long password") -> Text {
+  json.object().put("call_sign", call_sign).put("password", password).finish()
 }
 
 pub fn joined(call_sign: Str) -> TestClient {

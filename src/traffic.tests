@@ -2,11 +2,11 @@ import tasks
 import server/scenarios {
   Reply, TestClient, kill, move_clock, set_disk_fault, start, stored_rows, wait,
 }
-import ./boards { Board, valley_form }
+import ./boards { Board, on_air, valley_form }
 import ./dates { march, tonight }
 import ./scenes {
   add_net, ask_for_traffic, attend_net, cancel_meeting, claim_offer, confirm_count, cover,
-  deliver_message, release_claim, send_message, with_server,
+  deliver_message, give_days, go_away, release_claim, send_message, with_server,
 }
 
 with scenarios
@@ -257,5 +257,26 @@ test "the next page follows on, even if the last one's claim has ended" {
     // A cursor doesn't lead out of the meeting that's asked for.
     other = add_net([board.eve], valley_form(:every_day, quota: 1))
     expect items_of(ask_for_traffic(board.eve, other, tonight, "&from={next}")).is_empty()
+  })
+}
+
+test "a newcomer to the roster sees earlier traffic, even of a meeting that they aren't at" {
+  with_server(() => {
+    (board, id) = on_air()
+    _ = board.claim_valley(id, "W1BOB")
+    expect confirm_count(board.bob, id).status() == 200
+    refused = ask_for_traffic(board.dee, board.valley, tonight)
+    expect refused.status() == 403 and refused.text_at("error") == "not_on_net"
+    for net in [board.valley, "unknown"] {
+      expect ask_for_traffic(board.dee, net, "tonight").status() == 400
+    }
+
+    expect give_days(board.dee, board.valley, ["tuesday"]).status() == 204
+    expect go_away(board.dee, [(tonight, march(1, "19:00"))]).status() == 200
+    items = board.list(board.dee)
+    expect items.size == 1 and items[0].id == id
+    expect items[0].from == "W1ANN" and items[0].to == "W1BOB"
+    expect items[0].passed_at is not none and items[0].word_count is none
+    expect board.dee.get("/messages/{id}").status() == 404
   })
 }
