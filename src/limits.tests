@@ -11,6 +11,7 @@ import ./relay { ClaimForm }
 import ./routing { Hop }
 import ./schedule { Meeting, Slot, day, moment_of, week }
 import ./state { State }
+import ./upkeep
 import ./views
 
 // These are as long as the server's ids.
@@ -87,7 +88,7 @@ test "routes go around an operator who has the most claims, until they go away" 
   expect routing.earliest_route(state, ann, monday, "dover") is not none
 
   state.away.put(bob, Away { periods: [Period { from: monday, until: monday + week }] })
-  relay.end_claims_during_absence(edit state, bob, monday)
+  upkeep.end_claims_during_absence(edit state, bob, monday)
   expect state.places.size() == 0
 }
 

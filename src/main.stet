@@ -20,6 +20,7 @@ import ./relay
 import ./routing
 import ./state { database }
 import ./traffic
+import ./upkeep
 
 // A message's words are only read for GET /messages/:id, which proves that it reads as its caller.
 claim never uses custody.Message.record_for except [messages.detail_for]
@@ -57,7 +58,7 @@ fn main() {
   http_config = http.Config { max_body: 65_536, calls_per_tenant: 32, logged_params: ["id"] }
   store_options = saved_state.Options {
     members: members.Options { max_members: max_operators },
-    max_change_bytes: relay.max_change_bytes,
+    max_change_bytes: upkeep.max_change_bytes,
   }
 
   // Check the settings first, since opening the data may upgrade it, and that can't be undone.

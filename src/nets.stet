@@ -11,6 +11,7 @@ import ./paging { Page, Paging }
 import ./relay
 import ./schedule { Length, Meeting, Minute, Slot, Weekday, minute_of }
 import ./state { State, database }
+import ./upkeep
 import ./views
 
 const max_nets_per_manager = 50
@@ -95,7 +96,7 @@ pub fn add_routes(edit router: http.Router<Text>) {
   router.write("POST /nets", create)
   router.read("GET /nets", list)
   router.read("GET /nets/:id", show)
-  router.with(relay.may_end_many_claims, group => {
+  router.with(upkeep.may_end_many_claims, group => {
     group.write("PUT /nets/:id", update)
     group.write("POST /nets/:id/cancel", cancel)
     group.write("POST /nets/:id/restore", restore)
@@ -212,7 +213,7 @@ fn MeetingForm.start_on(self, net: Net, now: Minute) -> Minute {
 
 fn save(edit state: State, id: Str, net: Net, now: Minute) -> Response {
   state.nets.put(id, net)
-  relay.update_claims(edit state, id, now)
+  upkeep.update_claims(edit state, id, now)
   http.json_of(200, view(state, id, net, now))
 }
 

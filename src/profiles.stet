@@ -13,6 +13,7 @@ import ./presence { Away, Days, Period, Presence, every_day }
 import ./relay
 import ./schedule { Minute, Weekday, minute_of }
 import ./state { State, database }
+import ./upkeep
 import ./views
 
 const max_nets_attended = 30
@@ -125,8 +126,8 @@ pub fn add_routes(edit router: http.Router<Text>) {
   router.read("GET /me", show)
   router.write("PUT /me/towns", set_towns)
   router.read("GET /nets/:id/operators", list_roster)
-  router.with(relay.may_end_claims_on_many_nets, group => group.write("PUT /me/away", set_away))
-  router.with(relay.may_end_many_claims, group => {
+  router.with(upkeep.may_end_claims_on_many_nets, group => group.write("PUT /me/away", set_away))
+  router.with(upkeep.may_end_many_claims, group => {
     group.write("PUT /me/nets/:id", attend)
     group.write("DELETE /me/nets/:id", leave)
     group.write("DELETE /nets/:id/operators/:call_sign", strike_off)
@@ -198,7 +199,7 @@ fn set_away(caller: SignedIn<Text>, request: Request, form: AwayForm) -> Respons
       .map(period => period.to_period(now))
       .sorted_by(period => (period.from, period.until))
     state.away.put(tx.user_id, Away { periods })
-    relay.end_claims_during_absence(edit state, tx.user_id, now)
+    upkeep.end_claims_during_absence(edit state, tx.user_id, now)
     http.json_of(200, profile(state, tx.user_id))
   })
 }
@@ -222,7 +223,7 @@ fn attend(
       fail error.conflict("you attend too many nets", code: "too_many_nets")
     }
 
-    if has_new_days { relay.update_claims(edit state, id, minute_of(tx.now)) }
+    if has_new_days { upkeep.update_claims(edit state, id, minute_of(tx.now)) }
     http.empty(204)
   })
 }
@@ -247,7 +248,7 @@ fn strike_off(caller: SignedIn<Text>, request: Request, id: Str, call_sign: Str)
 fn end_attendance(edit state: State, operator: Str, net: Str, now: Minute) {
   if not state.attendance.has((operator, net)) { fail error.not_found() }
   state.attendance.remove((operator, net))
-  relay.update_claims(edit state, net, now)
+  upkeep.update_claims(edit state, net, now)
 }
 
 fn list_roster(_: SignedIn<Text>, request: Request, id: Str, paging: Paging) -> Page<Text> {
