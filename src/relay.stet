@@ -354,7 +354,7 @@ pub fn confirm_as(
   var message = find(state, id, operator)
   hop = message.claimed_hop() else fail refused(:not_claimed)
   confirmation = message.confirm(operator, word_count, now) catch refusal { fail refused(refusal) }
-  upkeep.save(edit state, id, message, hop)
+  upkeep.save_message(edit state, id, message, hop)
   match confirmation {
     :passed => reply(state, id, message)
     :wrong_count(tries_left) => http.json_of(try_used, Mismatch { tries_left })
