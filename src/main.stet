@@ -13,6 +13,7 @@ import server/slots
 import ./custody
 import ./messages
 import ./nets
+import ./offers
 import ./operators
 import ./privacy
 import ./profiles
@@ -39,6 +40,7 @@ fn add_routes(edit router: http.Router<Text>) {
   nets.add_routes(edit router)
   profiles.add_routes(edit router)
   messages.add_routes(edit router)
+  offers.add_routes(edit router)
   relay.add_routes(edit router)
   traffic.add_routes(edit router)
   router.health("/healthz", () => true)

@@ -1,59 +1,15 @@
 import tasks
 import server/scenarios { kill, move_clock, start, wait }
-import ./boards { claimed_for_bob_alone, on_air_with_stand_ins, triangle }
+import ./boards { on_air_with_stand_ins, triangle }
 import ./dates { march }
 import ./scenes {
-  claim_form, claim_offer, confirm_count, cover, deliver_message, first_action, make_claim,
-  net_form, release_claim, with_server,
+  claim_form, claim_offer, confirm_count, cover, deliver_message, net_form, release_claim,
+  with_server,
 }
 
 with scenarios
 
-// ## Offers and claims
-
-test "a holder is told what to do with each message" {
-  with_server(() => {
-    board = triangle()
-    cover(board.ann, ["Dover"])
-    _ = claim_offer(board.ann, board.send("Salem"))
-    for town in ["Salem", "Dover", "Nowhere"] { _ = board.send(town) }
-
-    offers = board.ann.get("/offers")
-    for i, action in ["pass", "claim_hop", "deliver", "wait_for_route"] {
-      expect offers.text_at("items.{i}.action") == action
-    }
-
-    expect offers.text_at("items.0.claimed_hop.to") == "W1BOB"
-    expect offers.text_at("items.1.offered_hop.net") == board.valley
-    expect board.bob.get("/offers").int_at("items.size") == 0
-  })
-}
-
-test "a holder is warned while their claim's receiver has no way onward, and the claim stands" {
-  with_server(() => {
-    (board, id) = claimed_for_bob_alone()
-    cover(board.bob, [])
-    expect board.message(id).text_at("status") == "claimed"
-      and board.message(id).json_at("route") == "null"
-    offers = board.ann.get("/offers")
-    expect offers.text_at("items.0.action") == "no_route_onward"
-    expect offers.text_at("items.0.claimed_hop.to") == "W1BOB"
-    expect offers.json_at("items.0.offered_hop") == "null"
-    expect board.bob.get("/incoming").int_at("items.size") == 1 and board.traffic_ids() == [id]
-
-    cover(board.cal, ["Salem"])
-    expect first_action(board.ann) == "pass"
-    message = board.message(id)
-    expect message.text_at("route.hops.1.from") == "W1BOB"
-    expect message.text_at("route.hops.1.to") == "W1CAL"
-    expect message.text_at("route.arrives") == "2027-03-08T18:30:00Z"
-
-    cover(board.cal, [])
-    expect first_action(board.ann) == "no_route_onward"
-    expect confirm_count(board.bob, id).status() == 200
-    expect first_action(board.bob) == "wait_for_route"
-  })
-}
+// ## Claims
 
 test "only the holder can claim, only once, and only the hop that's on offer" {
   with_server(() => {
@@ -271,104 +227,5 @@ test "whatever fails, an acknowledged handover is kept, and a retry doesn't repe
     expect holders.sum() == 1
     expect confirm_count(bob, id).status() == 200
     expect board.message(id).int_at("custody.size") == 2
-  })
-}
-
-// ## Missed nets
-
-test "a missed hop is recorded, and the message is offered the next best route" {
-  with_server(() => {
-    board = triangle()
-    id = board.send("Salem")
-    _ = claim_offer(board.ann, id)
-    wait(9h + 31m)
-    message = board.message(id)
-    expect message.text_at("holder") == "W1ANN" and message.text_at("status") == "waiting"
-    expect message.text_at("missed_hops.0.net_name") == "Valley"
-    expect message.text_at("route.arrives") == "2027-03-02T19:30:00Z"
-    expect board.bob.get("/incoming").int_at("items.size") == 0
-    expect confirm_count(board.bob, id).status() == 404
-
-    // It's been saved, so it stays missed even if the clock is set back.
-    move_clock(-20m)
-    expect board.message(id).int_at("missed_hops.size") == 1
-  })
-}
-
-test "a miss takes effect at once, even if its job hasn't run" {
-  with_server(() => {
-    board = triangle()
-    (first, second) = (board.send("Salem"), board.send("Salem"))
-    for id in [first, second] { _ = claim_offer(board.ann, id) }
-
-    move_clock(10h)
-    expect confirm_count(board.bob, first).text_at("error") == "not_on_air"
-    expect board.bob.get("/incoming").int_at("items.size") == 0
-    expect board.ann.get("/messages").text_at("items.0.status") == "waiting"
-    expect board.ann.get("/offers").text_at("items.0.offered_hop.net_name") == "Coast"
-    expect claim_offer(board.ann, first).text_at("claimed_hop.net_name") == "Coast"
-
-    cover(board.ann, ["Salem"])
-    expect deliver_message(board.ann, second).status() == 200
-
-    wait(1m)
-    for id in [first, second] { expect board.message(id).int_at("missed_hops.size") == 1 }
-  })
-}
-
-test "a message can't be passed back and forth forever" {
-  set_time_limit(5m)
-  with_server(() => {
-    board = triangle()
-    id = board.send("Salem")
-    clients = [board.ann, board.bob]
-    wait(9h)
-    for turn in 0..=1_000 {
-      (holder, receiver) = (clients[turn % 2], clients[1 - turn % 2])
-      cover(holder, [])
-      cover(receiver, ["Salem"])
-      form = claim_form(board.valley, "2027-03-01T18:00:00Z", ["W1BOB", "W1ANN"][turn % 2])
-      claimed = make_claim(holder, id, form)
-      if turn < 1_000 {
-        expect confirm_count(receiver, id).status() == 200
-      } else {
-        expect claimed.text_at("error") == "too_many_hops"
-        offers = holder.get("/offers")
-        expect offers.text_at("items.0.action") == "out_of_hops"
-        expect offers.json_at("items.0.offered_hop") == "null"
-      }
-    }
-  })
-}
-
-test "a message that has tried its 1,000 hops has no route, unless its holder delivers it" {
-  set_time_limit(5m)
-  with_server(() => {
-    (board, id) = claimed_for_bob_alone()
-    for tried in 0..999 {
-      if tried > 0 { expect board.claim_valley(id, "W1BOB").status() == 200 }
-      for guess in 1..=3 { _ = confirm_count(board.bob, id, guess) }
-    }
-
-    waiting = board.message(id)
-    expect waiting.int_at("missed_hops.size") == 999 and waiting.text_at("status") == "waiting"
-    expect waiting.text_at("route.arrives") == "2027-03-01T18:30:00Z"
-    expect first_action(board.ann) == "claim_hop"
-
-    expect board.claim_valley(id, "W1BOB").status() == 200 and first_action(board.ann) == "pass"
-    _ = confirm_count(board.bob, id, 5)
-    _ = release_claim(board.ann, id)
-    stuck = board.message(id)
-    expect stuck.int_at("missed_hops.size") == 1_000 and stuck.json_at("route") == "null"
-    expect first_action(board.ann) == "out_of_hops"
-    refused = board.claim_valley(id, "W1BOB")
-    expect refused.status() == 409 and refused.text_at("error") == "too_many_hops"
-
-    cover(board.bob, [])
-    expect first_action(board.ann) == "out_of_hops"
-
-    cover(board.ann, ["Salem"])
-    expect board.message(id).int_at("route.hops.size") == 0 and first_action(board.ann) == "deliver"
-    expect deliver_message(board.ann, id).text_at("status") == "delivered"
   })
 }
