@@ -63,7 +63,7 @@ pub spec fn Group.has(self, operator: Text) -> Bool {
   any member in @members { member.operator == operator }
 }
 
-pub spec fn Group.attends(self, meeting: Meeting) -> Bool {
+pub spec fn Group.has_anyone_at(self, meeting: Meeting) -> Bool {
   any member in @members { member.presence.includes(meeting.starts) }
 }
 
@@ -113,7 +113,9 @@ pub fn Group.take_all_at(edit self, starts: Minute) -> List<Member> {
 // groups don't look as far ahead.
 pub fn Group.apart_until(self, other: Group, from: Minute) -> Minute {
   claim every meeting: Meeting {
-    if from <= meeting.starts < result { not (@attends(meeting) and other.attends(meeting)) }
+    if from <= meeting.starts < result {
+      not (@has_anyone_at(meeting) and other.has_anyone_at(meeting))
+    }
   }
 
   var time = from
@@ -128,7 +130,7 @@ pub fn Group.apart_until(self, other: Group, from: Minute) -> Minute {
 
 fn Group.all_away_until(self, from: Minute) -> Minute {
   claim from <= result and every meeting: Meeting {
-    if from <= meeting.starts < result { not @attends(meeting) }
+    if from <= meeting.starts < result { not @has_anyone_at(meeting) }
   }
 
   var first = forever
@@ -149,7 +151,7 @@ pub spec fn Outlook.allows(self, meeting: Meeting) -> Bool {
 pub fn Group.outlook(edit self, since: Minute) -> Outlook {
   claim @has_members_of(old self)
   claim every meeting: Meeting {
-    if since <= meeting.starts and @attends(meeting) { result.allows(meeting) }
+    if since <= meeting.starts and @has_anyone_at(meeting) { result.allows(meeting) }
   }
 
   var outlook = Outlook {}

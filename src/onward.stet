@@ -123,7 +123,7 @@ fn in_a_later_week(state: State, hop: Hop, ready: Minute) -> Meeting {
 
   var meeting = hop.meeting
   while meeting.ends <= ready
-      or (state.nets.get(hop.net) is some(net) and not has_room(state, hop.net, net, meeting))
+      or (state.nets.get(hop.net) is some(net) and not is_bookable(state, hop.net, net, meeting))
       or is_away(state, hop.from, meeting.starts)
       or is_away(state, hop.to, meeting.starts) {
     invariant meeting.ends - meeting.starts == hop.meeting.ends - hop.meeting.starts

@@ -1,6 +1,6 @@
 // Finds a message's earliest route. Routes aren't stored. Each is worked out from the schedules,
 // rosters and places as they are when it's asked for, so none can go stale.
-part boarding, onward
+part route_search, onward
 
 import ./agenda { Agenda, Event }
 import ./groups { Group, Member, Outlook }
@@ -139,12 +139,12 @@ fn open_meetings_ending(state: State, net_id: Str, net: Net, time: Minute) -> Li
 
   net.slots.filter_map(slot => {
     meeting = slot.next_meeting(time - 1)
-    if meeting.ends == time and has_room(state, net_id, net, meeting) { meeting } else { none }
+    if meeting.ends == time and is_bookable(state, net_id, net, meeting) { meeting } else { none }
   })
 }
 
-// A cancelled meeting has none.
-fn has_room(state: State, net_id: Str, net: Net, meeting: Meeting) -> Bool {
+// Returns true if the meeting isn't cancelled, and has a free place.
+fn is_bookable(state: State, net_id: Str, net: Net, meeting: Meeting) -> Bool {
   not net.is_cancelled(meeting.starts) and places_taken(state, net_id, meeting) < net.quota
 }
 
@@ -167,7 +167,7 @@ pub fn can_make_now(state: State, hop: Hop, now: Minute) -> Bool {
   net = state.nets.get(hop.net) else return false
   now < hop.meeting.ends
     and net.has_meeting(hop.meeting)
-    and has_room(state, hop.net, net, hop.meeting)
+    and is_bookable(state, hop.net, net, hop.meeting)
     and takes_claims(state, hop.net)
     and can_take_claim(state, hop.from)
     and can_take_claim(state, hop.to)
