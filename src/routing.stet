@@ -1,6 +1,6 @@
 // Finds a message's earliest route. Routes aren't stored. Each is worked out from the schedules,
 // rosters and places as they are when it's asked for, so none can go stale.
-part route_search, onward
+part route_search, onward, onward_proof
 
 import ./agenda { Agenda, Event }
 import ./groups { Group, Member, Outlook }
