@@ -82,12 +82,11 @@ pub fn Message.claimed_hop(self) -> Hop? {
 
 // Returns true if the message was passed at this meeting, or has a claim to be.
 pub fn Message.uses_meeting(self, net: Str, starts: Minute) -> Bool {
-  (@status is :claimed(hop) and hop.net == net and hop.meeting.starts == starts)
-    or @was_passed_at(net, starts)
+  (@status is :claimed(hop) and hop.is_at(net, starts)) or @was_passed_at(net, starts)
 }
 
 pub fn Message.was_passed_at(self, net: Str, starts: Minute) -> Bool {
-  @handovers.any(handover => handover.hop.net == net and handover.hop.meeting.starts == starts)
+  @handovers.any(handover => handover.hop.is_at(net, starts))
 }
 
 // Returns the hop that's claimed at this meeting, or else the last that was made there, and when.
@@ -221,9 +220,18 @@ pub fn Message.end_claim(edit self, now: Minute) {
   claim @status is :waiting and @holder() == old @holder()
 
   if @status is :claimed(hop) and (@has_missed_hop(now) or @wrong_counts > 0) {
-    @misses.push(Miss { hop, wrong_counts: @wrong_counts })
+    @end_as_miss(hop, @wrong_counts)
+  } else {
+    @clear_claim()
   }
+}
 
+fn Message.end_as_miss(edit self, take hop: Hop, wrong_counts: WrongCounts) {
+  @misses.push(Miss { hop, wrong_counts })
+  @clear_claim()
+}
+
+fn Message.clear_claim(edit self) {
   @status = :waiting
   @wrong_counts = 0
 }
@@ -273,19 +281,13 @@ pub fn Message.confirm(edit self, receiver: Str, word_count: Int, now: Moment) -
   if not hop.meeting.starts <= minute_of(now) < hop.meeting.ends { fail Refusal.not_on_air }
   if word_count == @contents.word_count {
     @handovers.push(Handover { hop, at: now, word_count, wrong_counts: @wrong_counts })
-    @status = :waiting
-    @wrong_counts = 0
+    @clear_claim()
     return :passed
   }
 
-  @wrong_counts += 1
-  tries_left = max_tries - @wrong_counts
-  if tries_left == 0 {
-    @misses.push(Miss { hop, wrong_counts: @wrong_counts })
-    @status = :waiting
-    @wrong_counts = 0
-  }
-
+  wrong_counts = @wrong_counts + 1
+  tries_left = max_tries - wrong_counts
+  if tries_left == 0 { @end_as_miss(hop, wrong_counts) } else { @wrong_counts = wrong_counts }
   :wrong_count(tries_left)
 }
 
