@@ -182,21 +182,26 @@ fn update(caller: SignedIn<Text>, request: Request, id: Str, form: NetForm) -> R
 }
 
 fn cancel(caller: SignedIn<Text>, request: Request, id: Str, form: MeetingForm) -> Response {
-  database.write(request, caller, (state, tx) => {
-    now = minute_of(tx.now)
-    net = managed_by(state, id, tx.user_id)
-    starts = form.start_on(net, now)
-    cancelled = net.cancelled.filter(other => other != starts) + [starts]
-    save(edit state, id, net.with_cancelled(cancelled, now), now)
-  })
+  set_cancelled(caller, request, id, form, is_cancelled: true)
 }
 
 fn restore(caller: SignedIn<Text>, request: Request, id: Str, form: MeetingForm) -> Response {
+  set_cancelled(caller, request, id, form, is_cancelled: false)
+}
+
+fn set_cancelled(
+  caller: SignedIn<Text>,
+  request: Request,
+  id: Str,
+  form: MeetingForm,
+  is_cancelled: Bool,
+) -> Response {
   database.write(request, caller, (state, tx) => {
     now = minute_of(tx.now)
     net = managed_by(state, id, tx.user_id)
     starts = form.start_on(net, now)
-    cancelled = net.cancelled.filter(other => other != starts)
+    var cancelled = net.cancelled.filter(other => other != starts)
+    if is_cancelled { cancelled.push(starts) }
     save(edit state, id, net.with_cancelled(cancelled, now), now)
   })
 }

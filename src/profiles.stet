@@ -68,12 +68,6 @@ pub spec fn delivers(state: State, operator: Text, town_key: Text) -> Bool {
   }
 }
 
-pub fn nets_of(state: State, operator: Str) -> List<Text> {
-  claim every net: Text { result.has(net) == attends(state, operator, net) }
-
-  state.attendance.keys_in(:under(operator)).map(key => key.1)
-}
-
 pub fn roster_of(state: State, net: Str) -> List<Text> {
   claim every operator: Text { result.has(operator) == attends(state, operator, net) }
 
@@ -150,7 +144,7 @@ fn profile(state: State, operator: Str) -> Profile {
   away = state.away.get(operator) else Away {}
   Profile {
     call_sign: operators.call_sign_of(state, operator),
-    nets: nets_of(state, operator),
+    nets: attended.map((((_, net), _)) => net),
     days: Map.of_pairs(attended.filter_map((((_, net), row)) => (net, try row.days?.list()))),
     away: away.periods.map(period => PeriodForm {
       from: views.timestamp(period.from),
