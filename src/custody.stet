@@ -280,8 +280,9 @@ pub fn Message.confirm(edit self, receiver: Str, word_count: Int, now: Moment) -
   if receiver != hop.to { fail Refusal.not_receiver }
   if not hop.meeting.starts <= minute_of(now) < hop.meeting.ends { fail Refusal.not_on_air }
   if word_count == @contents.word_count {
-    @handovers.push(Handover { hop, at: now, word_count, wrong_counts: @wrong_counts })
+    handover = Handover { hop, at: now, word_count, wrong_counts: @wrong_counts }
     @clear_claim()
+    @handovers.push(handover)
     return :passed
   }
 
