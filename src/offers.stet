@@ -4,6 +4,7 @@ import json { Json }
 import server/http { Request, SignedIn }
 import server/verbs { Verbs }
 import ./custody { Message }
+import ./itinerary
 import ./paging { Page, Paging }
 import ./profiles
 import ./routing { Reach, Route }
@@ -52,14 +53,18 @@ fn offers_for(state: State, holder: Str, paging: Paging, now: Minute) -> Page<Of
         has_route = reach.has_route_from(state, hop.to, town_key, edit others)
         claimed_offer(state, id, message, has_route)
       }
-      none => offer(state, id, message, reach.route_to(state, town_key))
+      none => {
+        route =
+          itinerary.unclaimed_route(state, message, now, () => reach.route_to(state, town_key))
+        offer(state, id, message, route)
+      }
     })
   }
 
   Page { items, next: page.next }
 }
 
-// It's about a message that the operator holds, and follows the route that the search finds.
+// It's about a message that the operator holds, and follows the route that it's shown with.
 spec fn Offer.is_for(self, state: State, holder: Text, now: Minute) -> Bool {
   id = @summary.value.id
   message = state.messages.row(id)?.as_of(now) else return false
@@ -67,7 +72,7 @@ spec fn Offer.is_for(self, state: State, holder: Text, now: Minute) -> Bool {
   message.holder() == holder and match message.claimed_hop() {
     some(hop) => self == claimed_offer(state, id, message, @action is :pass)
       and routing.is_told_by_a_search(state, hop.to, town_key, @action is :pass)
-    none => self == offer(state, id, message, routing.earliest_route(state, holder, now, town_key))
+    none => self == offer(state, id, message, itinerary.route_on_offer(state, message, now))
   }
 }
 
@@ -79,8 +84,9 @@ fn claimed_offer(state: State, id: Str, message: Message, has_route: Bool) -> Of
   Offer { summary, action: if has_route { :pass } else { :no_route_onward } }
 }
 
-// This is for a message that isn't claimed.
+// This is for a message that isn't claimed, and its remaining route.
 pub fn offer(state: State, id: Str, message: Message, route: Route?) -> Offer {
+  proved require if route?.hops.first() is not none { message.hops_tried() < 1_000 }
   claim result.summary.value == views.summary(state, id, message)
   claim (result.action is :claim_hop) == (result.offered_hop is not none)
   claim match result.action {
@@ -95,8 +101,11 @@ pub fn offer(state: State, id: Str, message: Message, route: Route?) -> Offer {
   }
 
   summary = Flat(views.summary(state, id, message))
-  if route?.hops.size == 0 { return Offer { summary, action: :deliver } }
-  if message.is_out_of_hops() { return Offer { summary, action: :out_of_hops } }
-  hop = route?.hops.first() else return Offer { summary, action: :wait_for_route }
+  found = route else return Offer {
+    summary,
+    action: if message.is_out_of_hops() { :out_of_hops } else { :wait_for_route },
+  }
+
+  hop = found.hops.first() else return Offer { summary, action: :deliver }
   Offer { summary, action: :claim_hop, offered_hop: views.hop_view(state, hop) }
 }

@@ -9,6 +9,7 @@ import server/jobs
 import server/verbs { Verbs }
 import ./custody { Message, Miss, Refusal }
 import ./nets { Net }
+import ./itinerary
 import ./offers
 import ./operators
 import ./paging { Page, Paging }

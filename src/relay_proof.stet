@@ -13,7 +13,7 @@ pub fn an_offer_can_be_claimed(
 
   message = state.messages.get(id) else return true
   if message.status is :claimed(_) { return true }
-  route = routing.earliest_route(state, holder, now, profiles.town_key(message.town))
+  route = itinerary.remaining_route(state, message, now)
   if offers.offer(state, id, message, route).action is not :claim_hop { return true }
   hop = route?.hops.first() else return false
   if message.holder() != holder or not form.names(state, hop) { return true }

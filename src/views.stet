@@ -3,9 +3,9 @@ import format { Flat }
 import json { Json }
 import time { Timestamp }
 import ./custody { Contents, Handover, Message, Miss, Record }
+import ./itinerary
 import ./operators { call_sign_of }
-import ./profiles
-import ./routing { Hop, Route, holder_after, is_earliest, time_after }
+import ./routing { Hop, Route }
 import ./schedule { Minute, minute_of, moment_of }
 import ./state { State }
 
@@ -204,7 +204,7 @@ pub fn detail(state: State, id: Str, message: Message, record: Record, now: Minu
   claim result.summary.value == summary(state, id, message)
   claim Contents { addressee: result.addressee, text: result.text, word_count: result.word_count }
     == record.contents
-  claim match remaining_route(state, message, now) {
+  claim match itinerary.remaining_route(state, message, now) {
     some(route) => result.route == route_view(state, route)
     none => result.route is none
   }
@@ -223,61 +223,8 @@ pub fn detail(state: State, id: Str, message: Message, record: Record, now: Minu
     text: record.contents.text,
     word_count: record.contents.word_count,
     wrong_counts: message.wrong_counts,
-    route: remaining_route(state, message, now).map(route => route_view(state, route)),
+    route: itinerary.remaining_route(state, message, now).map(route => route_view(state, route)),
     custody: chain(state, message, record),
     missed_hops: message.misses.map(miss => miss_view(state, miss)),
-  }
-}
-
-// A claimed hop stands, and the rest of the route starts from its receiver.
-fn remaining_route(state: State, message: Message, now: Minute) -> Route? {
-  proved require not message.has_missed_hop(now)
-  spec town = profiles.town_key(message.town)
-  claim match (message.status, result) {
-    (:waiting, _)
-      if message.hops_tried() >= 1_000
-        and not profiles.delivers(state, message.last_holder(), town) => result is none
-    (:waiting, _) => is_earliest(state, message.last_holder(), now, town, result)
-    (:claimed(hop), some(route)) => route.hops.first() == hop
-      and is_earliest(state, hop.to, hop.meeting.ends, town, Route {
-        ..route,
-        hops: route.hops[1..],
-      })
-    (:claimed(hop), none) => is_earliest(state, hop.to, hop.meeting.ends, town, none)
-    (:delivered(_), _) => result is none
-  }
-
-  // No hop is shown for a message that can't make one.
-  claim if message.status is :waiting and result?.hops.first() is not none {
-    message.hops_tried() < 1_000
-  }
-
-  // Claimed or not, the message is in time for each hop, and is with the operator who makes it.
-  claim if result is some(route) {
-    every i, hop in route.hops {
-      hop.from == holder_after(message.last_holder(), route.hops, i)
-        and time_after(now, route.hops, i) < hop.meeting.ends
-    }
-  }
-
-  town_key = profiles.town_key(message.town)
-  match message.status {
-    :waiting if message.is_out_of_hops() => {
-      deliverer = message.last_holder()
-      if not profiles.covers(state, deliverer, message.town) { return none }
-      prove every other: Route {
-        if routing.is_route(state, deliverer, now, town, other) { now <= other.arrives }
-      } by {
-        routing.hops_take_time(state, deliverer, now, other.hops, other.hops.size)
-      }
-
-      Route { hops: [], deliverer, arrives: now }
-    }
-    :waiting => routing.earliest_route(state, message.last_holder(), now, town_key)
-    :claimed(hop) => {
-      onward = try routing.earliest_route(state, hop.to, hop.meeting.ends, town_key)
-      Route { ..onward, hops: [hop] + onward.hops }
-    }
-    :delivered(_) => none
   }
 }
