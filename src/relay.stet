@@ -7,19 +7,18 @@ import time { Timestamp }
 import server/http { Request, Response, SignedIn }
 import server/jobs
 import server/verbs { Verbs }
-import ./custody { Message, Miss, Refusal }
-import ./nets { Net }
+import ./custody { Message, Refusal }
 import ./itinerary
 import ./offers
 import ./operators
 import ./paging { Page, Paging }
 import ./profiles
-import ./routing { Hop, Reach, Route }
-import ./schedule { Meeting, Minute, minute_of }
+import ./routing { Hop }
+import ./schedule { Minute, minute_of }
 import ./searches
 import ./state { Place, State, database }
 import ./upkeep
-import ./views { HopView, Summary }
+import ./views { Summary }
 
 pub fn add_routes(edit router: http.Router<Text>) {
   router.with(searches.may_search, group => group.write("POST /messages/:id/claim", claim_hop))

@@ -1,5 +1,5 @@
 import tasks
-import server/scenarios { kill, move_clock, start, wait }
+import server/scenarios { kill, start, wait }
 import ./boards { on_air_with_stand_ins, triangle }
 import ./dates { march }
 import ./scenes {

@@ -6,7 +6,7 @@ import ./nets { Net }
 import ./presence { Away, Days, Period }
 import ./profiles { Attendance, Coverage }
 import ./routing
-import ./schedule { Minute, Slot, Weekday, day, week }
+import ./schedule { Minute, Slot, Weekday, day }
 import ./state { Place, State }
 
 const quarter = day / 4
